@@ -1,0 +1,71 @@
+// Decides whether two descriptions are of the same part.
+import ./part { Attribute, Part }
+
+pub type Verdict = identical | possible | different
+
+pub fn compare(a: Part, b: Part) -> Verdict {
+  // Inch and metric threads never match, not even possibly.
+  claim if a.thread is some(x) and b.thread is some(y) and x.system != y.system {
+    result == :different
+  }
+
+  // Parts are identical just when everything is known, understood and equal.
+  claim (result == :identical) == (a == b and says_everything(a))
+
+  // Only what both of them state can rule a match out, so a gap never hides one.
+  claim (result == :different)
+    == (threads_clash(a, b) or clash(a.length, b.length) or names_clash(a, b))
+
+  if are_at_odds(a, b) { return :different }
+  if a.is_certain() and a == b { :identical } else { :possible }
+}
+
+fn are_at_odds(a: Part, b: Part) -> Bool {
+  differ(a.length, b.length)
+    or differ(a.diameter(), b.diameter())
+    or differ(a.spacing(), b.spacing())
+    or differ(a.system(), b.system())
+    or differ(a.head, b.head)
+    or differ(a.material, b.material)
+    or differ(a.finish, b.finish)
+    or differ(a.grade, b.grade)
+    or differ(a.drive, b.drive)
+    or differ(a.feature, b.feature)
+}
+
+fn differ<T: Equal>(a: T?, b: T?) -> Bool { a is some(x) and b is some(y) and x != y }
+
+// The attributes that a buyer has to ask about, to settle a possible match.
+pub fn to_confirm(a: Part, b: Part) -> List<Attribute> {
+  Attribute.all.filter(attribute => {
+    (in_a, in_b) = (a.has(attribute), b.has(attribute))
+    if attribute.is_required { not (in_a and in_b) } else { in_a != in_b }
+  })
+}
+
+spec fn says_everything(part: Part) -> Bool {
+  thread = part.thread else return false
+  thread.diameter != none
+    and thread.spacing != none
+    and part.length != none
+    and part.head != none
+    and part.material != none
+    and part.finish != none
+    and part.doubts.size == 0
+}
+
+spec fn clash<T: Equal>(a: T?, b: T?) -> Bool { a != none and b != none and a != b }
+
+spec fn threads_clash(a: Part, b: Part) -> Bool {
+  (some(x), some(y)) = (a.thread, b.thread) else return false
+  x.system != y.system or clash(x.diameter, y.diameter) or clash(x.spacing, y.spacing)
+}
+
+spec fn names_clash(a: Part, b: Part) -> Bool {
+  clash(a.head, b.head)
+    or clash(a.material, b.material)
+    or clash(a.finish, b.finish)
+    or clash(a.grade, b.grade)
+    or clash(a.drive, b.drive)
+    or clash(a.feature, b.feature)
+}
