@@ -11,8 +11,17 @@ pub data Thread { system: System, diameter: Exact? = none, spacing: Exact? = non
 // millimeter, so that a number of inches converts without rounding.
 pub data Length { ticks: Size }
 
+fn ticks_per_unit(unit: System) -> Int {
+  if unit == :inch { 254 } else { 10 }
+}
+
 pub fn Length.new(amount: Exact, unit: System) -> Length {
-  Length { ticks: amount.units * (if unit == :inch { 254 } else { 10 }) }
+  Length { ticks: amount.units * ticks_per_unit(unit) }
+}
+
+// This is none if the answer would have to be rounded.
+pub fn Length.measured_in(self, unit: System) -> Exact? {
+  exact.from_fraction(@ticks, ticks_per_unit(unit) * exact.scale)
 }
 
 pub proof fn lengths_convert_exactly(a: Exact, b: Exact, unit: System) {

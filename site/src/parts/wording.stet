@@ -1,0 +1,59 @@
+// Writes a part in one uniform way, however its supplier wrote it.
+import ./exact { Exact }
+import ./part { Attribute, Length, Part, System, Thread }
+import ./threads
+
+// For example, "1/4-20 x 1 in, hex head, grade 5 steel, zinc finish".
+pub fn describe(part: Part) -> Text {
+  var pieces: List<Text> = [size(part), "{part.head else "?"} head"]
+  material = part.material else "? material"
+  pieces.push(if part.grade is some(grade) { "{grade} {material}" } else { material })
+  pieces.push("{part.finish else "?"} finish")
+  if part.drive is some(drive) { pieces.push("{drive} drive") }
+  if part.feature is some(feature) { pieces.push(feature) }
+  if not part.doubts.is_empty() { pieces.push("[unread: {part.doubts.join(" ")}]") }
+  pieces.join(", ")
+}
+
+fn size(part: Part) -> Text {
+  diameter = value(part, :diameter) else "?"
+  spacing = part.spacing()?.as_decimal() else "?"
+  "{diameter.trim_suffix(" in")}-{spacing} x {value(part, :length) else "?"}"
+}
+
+pub fn value(part: Part, attribute: Attribute) -> Text? {
+  match attribute {
+    :diameter => diameter_text(try part.thread)
+    :spacing => spacing_text(try part.thread)
+    :length => length_text(try part.length, part.system())
+    :head => part.head
+    :material => part.material
+    :finish => part.finish
+    :grade => part.grade
+    :drive => part.drive
+    :feature => part.feature
+  }
+}
+
+fn diameter_text(thread: Thread) -> Text? {
+  diameter = try thread.diameter
+  if thread.system == :metric { return "M{diameter.as_decimal()}" }
+  if threads.gauge_name(diameter) is some(gauge) {
+    "#{gauge}"
+  } else {
+    "{diameter.as_fraction()} in"
+  }
+}
+
+fn spacing_text(thread: Thread) -> Text? {
+  unit = if thread.system == :inch { "TPI" } else { "mm" }
+  "{(try thread.spacing).as_decimal()} {unit}"
+}
+
+// A length is given in its thread's unit, unless it would have to be rounded.
+fn length_text(length: Length, system: System?) -> Text {
+  inches = length.measured_in(:inch).map(amount => "{amount.as_fraction()} in")
+  millimeters = length.measured_in(:metric).map(amount => "{amount.as_decimal()} mm")
+  (preferred, other) = if system == :metric { (millimeters, inches) } else { (inches, millimeters) }
+  preferred else other else panic("a length is exact in the unit that it came in")
+}
