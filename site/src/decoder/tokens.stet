@@ -1,0 +1,118 @@
+// The first stage cuts a description into words, numbers and dashes. Suppliers leave spaces out, so
+// "M6X20SS" is five tokens.
+import unicode
+import ../parts/part { Attribute }
+
+pub type Kind = word | number | dash
+
+// What stands between a token and the one before it.
+pub type Gap = nothing | space | punctuation
+
+// What the later stages have made of a token.
+pub type Role = leftover | filler | conflict | gives(Attribute)
+
+// `start` and `end` are its bytes in the description, and `text` is its plain, upper-case spelling.
+pub data Token { kind: Kind, text: Text, start: Size, end: Size, gap: Gap, role: Role = :leftover }
+
+pub fn split(description: Str) -> List<Token> {
+  var tokens = List<Token>(), gap = Gap.punctuation, at = 0
+  while first_char(description[at..]) is some(char) {
+    rest = description[at..]
+    (kind, size) = measure_token(rest, char, tokens, gap)
+    if kind is some(found) {
+      tokens.push(Token {
+        kind: found,
+        text: spelling(rest[..size]),
+        start: at,
+        end: at + size,
+        gap,
+      })
+
+      gap = :nothing
+    } else if gap != :punctuation {
+      gap = if is_blank(char) { :space } else { :punctuation }
+    }
+
+    at += size
+  }
+
+  tokens
+}
+
+// Returns the kind and the size of what `rest` starts with. A separator has no kind.
+fn measure_token(rest: Str, char: Char, before: [Token], gap: Gap) -> (Kind?, Int) {
+  if char.is_digit() or is_leading_point(rest, before, gap) {
+    return (:number, decimal_comma_size(rest, before) else number_size(rest))
+  }
+
+  if is_letter(char) {
+    return (:word, unicode.split_prefix_where(rest, is_letter).0.size)
+  }
+
+  if rest.starts_with("''") { return (:word, 2) }
+
+  kind: Kind? = match char {
+    '¼'..='¾' | '⅐'..='⅞' => :number
+    '-' | '‐'..='―' | '−' => :dash
+    ',' | ';' | ':' | '.' | '/' | '_' | '&' | '+' | '=' | '|' | '(' | ')' | '[' | ']' => none
+    else => if is_blank(char) { none } else { :word }
+  }
+
+  (kind, rest.first_chars(1).size)
+}
+
+// The point in "x.75" starts a number, but the one in "GR.5" ends an abbreviation.
+fn is_leading_point(rest: Str, before: [Token], gap: Gap) -> Bool {
+  if not rest.starts_with(".") or not has_digit_at(rest, 1) { return false }
+  last = before.last() else return true
+  gap != :nothing or last.kind != :word or last.text is "X" | "P" | "DIA"
+}
+
+fn number_size(rest: Str) -> Int {
+  var size = 1
+  loop {
+    while has_digit_at(rest, size) { size += 1 }
+    mark = rest[size..].first_chars(1)
+    if mark is not "." | "/" | "\u{2044}" or not has_digit_at(rest, size + mark.size) {
+      return size
+    }
+
+    size += mark.size
+  }
+}
+
+// The comma in "M8x1,25" is a decimal point, but those in "M6x20,8.8" and "1/4-20x1,18-8" aren't.
+// So it counts only in a small number, within a metric size.
+fn decimal_comma_size(rest: Str, before: [Token]) -> Int? {
+  if rest[0] is not '0'..='5' or rest.get(1) != ',' or not has_digit_at(rest, 2) { return none }
+  size = if has_digit_at(rest, 3) { 4 } else { 3 }
+  if has_digit_at(rest, size) or rest.get(size) is some('.' | '/') { return none }
+  if (try before.last()).text is not "M" | "X" | "P" | "-" { return none }
+  if before.any(token => token.text == "M") { size } else { none }
+}
+
+fn spelling(written: Str) -> Text {
+  match written {
+    "×" | "*" => "X"
+    "\"" | "''" | "”" | "“" | "\u{2033}" => "IN"
+    "Ø" | "ø" | "⌀" => "DIA"
+    else => {
+      if written.bytes.all(byte => byte < 128) { return written.upper_ascii().replace(",", ".") }
+      unicode.upper(unicode.nfkc(written)).replace("\u{2044}", "/")
+    }
+  }
+}
+
+fn first_char(text: Str) -> Char? {
+  var rest = text
+  rest.next_char()
+}
+
+fn has_digit_at(text: Str, at: Int) -> Bool { text.get(at) is some('0'..='9') }
+
+fn is_letter(char: Char) -> Bool { unicode.is_letter(char) }
+
+fn is_blank(char: Char) -> Bool {
+  char.is_space()
+    or char is '\u{a0}' | '\u{2000}'..='\u{200f}' | '\u{202f}' | '\u{3000}' | '\u{feff}'
+}
