@@ -1,0 +1,93 @@
+// The dictionary says what abbreviations and phrases stand for.
+import json { Json }
+import ../parts/part { Attribute, System }
+import ./tokens { Token }
+
+// A series gives the thread spacing once the diameter is known. "Metric" gives only the system.
+pub table Series | label: Str | system: System? {
+  unc            | "UNC"      | :inch
+  unf            | "UNF"      | :inch
+  coarse         | "coarse"   | none
+  fine           | "fine"     | none
+  metric         | "metric"   | :metric
+}
+
+pub type Fact =
+  | head(Text)
+  | material(Text)
+  | finish(Text)
+  | grade(Text)
+  | drive(Text)
+  | feature(Text)
+  | series(Series)
+
+pub fn Fact.attribute(self) -> Attribute {
+  match self {
+    :head(_) => :head
+    :material(_) => :material
+    :finish(_) => :finish
+    :grade(_) => :grade
+    :drive(_) => :drive
+    :feature(_) => :feature
+    :series(_) => :spacing
+  }
+}
+
+pub fn Fact.value(self) -> Str {
+  match self {
+    :head(name) | :material(name) | :finish(name) | :grade(name) | :drive(name) | :feature(name) =>
+      name
+    :series(series) => series.label
+  }
+}
+
+pub fn Fact.label(self) -> Text {
+  "{if self is :series(_) { "Thread" } else { @attribute().label }}: {@value()}"
+}
+
+// A term with no facts, such as "screw", is understood but tells nothing about the part.
+pub data Term { phrase: Text, facts: List<Fact> }
+pub Term is Json
+
+// Two phrases are the same if only their case, spaces or punctuation differ, as "Gr.5" and "GR 5"
+// do.
+pub fn key_of(phrase: Str) -> Text {
+  tokens.split(phrase).filter(token => token.kind != :dash).map(token => token.text).join(" ")
+}
+
+// `beginnings` has the first words of each longer phrase, so that a search knows when to stop.
+pub type Dictionary { facts: Map<Text, List<Fact>>, beginnings: Set<Text> }
+
+// A later term takes the place of an earlier one that has the same phrase.
+pub fn Dictionary.new(terms: [Term]) -> Dictionary {
+  var facts = Map<Text, List<Fact>>(), beginnings = Set<Text>()
+  for term in terms {
+    key = key_of(term.phrase)
+    for at, byte in key.bytes {
+      if byte == ' ' { _ = beginnings.add(key[..at]) }
+    }
+
+    facts[key] = term.facts
+  }
+
+  Dictionary { facts, beginnings }
+}
+
+// `end` is the position after the phrase's last token.
+pub data Found { end: Int, facts: List<Fact> }
+
+// Finds the longest phrase that begins at `start`, among the tokens that are still left over.
+pub fn Dictionary.find(self, line: [Token], start: Int) -> Found? {
+  if line[start].kind == :dash { return none }
+  var key = "", longest: Found? = none
+  for at in start..line.size {
+    if line[at].role != :leftover { break }
+    if line[at].kind == :dash { continue }
+    key.add(line[at].text)
+    if @facts.get(key) is some(facts) { longest = Found { end: at + 1, facts } }
+    if not @beginnings.has(key) { break }
+    key.add(" ")
+  }
+
+  longest
+}

@@ -1,0 +1,112 @@
+// The terms that the dictionary starts with. It leaves out those that suppliers use in several
+// ways, such as GALV (hot-dip or electroplated) and BLK (oxide or bare), for each buyer to decide.
+import ./dictionary { Fact, Term }
+
+pub const all: List<Term> = heads() + materials() + finishes() + details() + fillers()
+
+const hex_socket = Fact.drive("hex socket")
+const steel = Fact.material("steel")
+const stainless = Fact.material("stainless steel")
+
+fn terms(facts: List<Fact>, phrases: Str) -> List<Term> {
+  phrases.split_text(", ").map(phrase => Term { phrase, facts })
+}
+
+fn heads() -> List<Term> {
+  terms([:head("hex")], "HEX, HX, HEXAGON, HEXAGONAL, HH, HHCS, HCS, HHB, HXHD")
+    + terms([:head("hex flange")], "FLANGE, FLANGED, FLG, HFB")
+    + terms([:head("hex washer")], "HEX WASHER, HWH")
+    + terms([:head("socket"), hex_socket], "SHCS, SOCKET HEAD, SOCKET HD, SOC HD, SKT HD")
+    + terms([:head("socket"), hex_socket], "SOCKET CAP, SOC CAP, SKT CAP, CAP SOCKET")
+    + terms([:head("socket"), hex_socket], "HEX SOCKET HEAD, HEXAGON SOCKET HEAD")
+    + terms([:head("button")], "BUTTON, BTN")
+    + terms([:head("button"), hex_socket], "BHCS, BHSCS, BUTTON SOCKET, BUTTON HEAD SOCKET")
+    + terms([:head("flat")], "FLAT, FH, FL HD, COUNTERSUNK, CSK")
+    + terms([:head("flat"), hex_socket], "FHCS, FHSCS, FLAT SOCKET, FLAT HEAD SOCKET")
+    + terms([:head("flat"), :drive("Phillips")], "PFH, PFHMS")
+    + terms([:head("pan")], "PAN, PN HD")
+    + terms([:head("pan"), :drive("Phillips")], "PPH, PPHMS, PPMS")
+    + terms([:head("round")], "ROUND, RND, RD HD")
+    + terms([:head("carriage")], "CARRIAGE, CARR, ROUND HEAD SQUARE NECK")
+    + terms([:head("oval")], "OVAL")
+    + terms([:head("truss")], "TRUSS")
+    + terms([:head("cheese")], "CHEESE")
+    + terms([:head("fillister")], "FILLISTER")
+    + terms([:head("square")], "SQUARE HEAD, SQ HD")
+}
+
+fn materials() -> List<Term> {
+  terms([steel], "STEEL, STL, CARBON STEEL")
+    + terms([steel, :grade("alloy")], "ALLOY STEEL, ALLOY STL")
+    + terms([steel, :grade("grade 2")], "GRADE 2, GR 2")
+    + terms([steel, :grade("grade 5")], "GRADE 5, GR 5")
+    + terms([steel, :grade("grade 8 alloy")], "GRADE 8, GR 8")
+    + terms([steel, :grade("A307")], "A307")
+    + terms([steel, :grade("A325")], "A325")
+    + terms([steel, :grade("class 4.8")], "4.8, CLASS 4.8, CL 4.8")
+    + terms([steel, :grade("class 8.8")], "8.8, CLASS 8.8, CL 8.8")
+    + terms([steel, :grade("class 10.9 alloy")], "10.9, CLASS 10.9, CL 10.9")
+    + terms([steel, :grade("class 12.9 alloy")], "12.9, CLASS 12.9, CL 12.9")
+    + terms([stainless], "STAINLESS STEEL, STAINLESS, SS, S/S, SST, STNLS, CRES, INOX")
+    + terms([stainless, :grade("18-8")], "18-8, 18/8, 304, A2")
+    + terms([stainless, :grade("316")], "316, A4")
+    + terms([stainless, :grade("316L")], "316L")
+    + terms([stainless, :grade("410")], "410")
+    + terms([stainless, :grade("18-8"), :feature("class 70")], "A2-70")
+    + terms([stainless, :grade("316"), :feature("class 70")], "A4-70")
+    + terms([stainless, :grade("316"), :feature("class 80")], "A4-80")
+    + terms([:material("brass")], "BRASS, BRS")
+    + terms([:material("silicon bronze")], "SILICON BRONZE, SIL BRZ")
+    + terms([:material("aluminum")], "ALUMINUM, ALUMINIUM, ALUM")
+    + terms([:material("titanium")], "TITANIUM, TI")
+    + terms([:material("nylon")], "NYLON, NYL")
+}
+
+fn finishes() -> List<Term> {
+  terms([:finish("plain")], "PLAIN, PLN, BARE, UNPLATED, UNCOATED, NO FINISH")
+    + terms([:finish("zinc")], "ZINC, ZN, ZP, ZPL, BZP, CLEAR ZINC, ZINC CLEAR")
+    + terms([:finish("yellow zinc")], "YELLOW ZINC, ZINC YELLOW, YEL ZN, ZN YEL, YZ, YZP")
+    + terms([:finish("black zinc")], "BLACK ZINC, BLK ZN")
+    + terms([:finish("hot-dip galvanized")], "HDG, HOT DIP GALVANIZED, HOT DIPPED GALVANIZED")
+    + terms([:finish("hot-dip galvanized")], "HOT DIP GALVANISED, HOT DIP GALV")
+    + terms([:finish("black oxide")], "BLACK OXIDE, BLK OXIDE, BLK OX, BO")
+    + terms([:finish("passivated")], "PASSIVATED, PASS")
+    + terms([:finish("nickel")], "NICKEL PLATED, NI PL")
+    + terms([:finish("brass")], "BRASS PLATED, BRASS FINISH")
+    + terms([:finish("chrome")], "CHROME")
+    + terms([:finish("cadmium")], "CADMIUM, CAD")
+    + terms([:finish("phosphate")], "PHOSPHATE, PHOS")
+}
+
+fn details() -> List<Term> {
+  terms([:series(:unc)], "UNC, NC")
+    + terms([:series(:unf)], "UNF, NF")
+    + terms([:series(:coarse)], "COARSE")
+    + terms([:series(:fine)], "FINE")
+    + terms([:series(:metric)], "METRIC")
+    + terms([hex_socket], "SOCKET, SOC, SKT, ALLEN, HEX SOCKET, HEXAGON SOCKET, HEX DRIVE")
+    + terms([:drive("Phillips")], "PHILLIPS, PHIL, PHL")
+    + terms([:drive("slotted")], "SLOTTED, SLOT, SLTD")
+    + terms([:drive("Torx")], "TORX, SIX LOBE")
+    + terms([:drive("Pozidriv")], "POZIDRIV, POZI")
+    + terms([:drive("square")], "SQUARE DRIVE, SQ DR, ROBERTSON")
+    + terms([:feature("fully threaded")], "FULLY THREADED, FULL THREAD, FULL THD, F/T")
+    + terms([:feature("partially threaded")], "PARTIALLY THREADED, PARTIAL THREAD, PART THD")
+    + terms([:feature("left-hand thread")], "LEFT HAND, LH")
+    + terms([:feature("nylon patch")], "NYLON PATCH, NYL PATCH")
+    + terms([:feature("serrated")], "SERRATED, SERR")
+    + terms([:feature("lag screw")], "LAG")
+    + terms([:feature("wood screw")], "WOOD")
+    + terms([:feature("self-tapping")], "SELF TAPPING, SHEET METAL, SMS")
+    + terms([:feature("self-drilling")], "SELF DRILLING")
+    + terms([:head("hex"), :feature("fully threaded")], "DIN 933, ISO 4017, TAP BOLT")
+    + terms([:head("hex"), :feature("partially threaded")], "DIN 931, ISO 4014")
+    + terms([:head("socket"), hex_socket], "DIN 912, ISO 4762")
+    + terms([:head("button"), hex_socket], "ISO 7380")
+}
+
+fn fillers() -> List<Term> {
+  terms([], "BOLT, BOLTS, BLT, SCREW, SCREWS, SCR, CAP, CAPSCREW, MACHINE, MACH, MS, HEAD, HD")
+    + terms([], "THREAD, THD, DRIVE, FINISH, PLATED, PLTD, COATED, GRADE, GR, TYPE, ASTM, SAE")
+    + terms([], "AND, WITH, W/")
+}
