@@ -1,0 +1,162 @@
+// Finds the diameter, and with it whether the thread is inch or metric.
+import ../parts/exact { Exact }
+import ../parts/part { System, Thread }
+import ../parts/threads
+import ./scan { Figure, Scan }
+
+const widest_inches = 6.0
+const widest_millimeters = 150.0
+
+data Candidate { start: Int, end: Int, system: System, diameter: Exact, reason: Text }
+
+pub fn read(edit line: Scan) -> Thread? {
+  candidates = line.number_starts().filter_map(at => candidate_at(line, at))
+
+  // In "#2 Phillips #8-32", the diameter is the one that the rest of a size follows.
+  chosen = candidates.first_where(it => size_goes_on(line, it.end)) else try candidates.first()
+  start = if line.sign(chosen.start - 1) == :diameter { chosen.start - 1 } else { chosen.start }
+  end = if line.sign(chosen.end) == :diameter { chosen.end + 1 } else { chosen.end }
+  line.mark(start, end, :gives(:diameter))
+  line.explain(:diameter, chosen.reason)
+  Thread { system: chosen.system, diameter: chosen.diameter }
+}
+
+fn candidate_at(line: Scan, at: Int) -> Candidate? {
+  match line.sign(at - 1) {
+    some(:metric) => return after_m(line, at)
+    some(:gauge) => return Candidate {
+      ..try gauge(line, at, "This is a gauge number"),
+      start: at - 1,
+    }
+    some(:times | :length) => return none
+    else => {}
+  }
+
+  figure = try line.figure(at)
+  if shown_system(figure) is some(system) { return measured(line, figure, system) }
+  by_its_spacing(line, figure) else gauge_by_context(line, figure)
+}
+
+fn after_m(line: Scan, at: Int) -> Candidate? {
+  figure = try line.simple_figure(at)
+  if figure.unit == :inch or not (1.0 <= figure.amount.roughly() <= widest_millimeters) {
+    return none
+  }
+
+  Candidate {
+    ..taken_as(figure, :metric, "M marks a metric thread, measured in millimeters."),
+    start: at - 1,
+  }
+}
+
+// A unit shows the system. So does a fraction, or a decimal that's too small to be metric.
+fn shown_system(figure: Figure) -> System? {
+  if figure.unit is some(unit) { return unit }
+  if figure.form == :fraction or 0.0 < figure.amount.roughly() < 1.0 { :inch } else { none }
+}
+
+// A measure by itself might be the length, so something has to mark it as the diameter.
+fn measured(line: Scan, figure: Figure, system: System) -> Candidate? {
+  widest = if system == :inch { widest_inches } else { widest_millimeters }
+  is_labeled = line.sign(figure.start - 1) == :diameter or line.sign(figure.end) == :diameter
+  has_spacing = line.simple_figure(figure.end) is some(next)
+    and threads.is_standard(system, figure.amount, next.amount)
+  is_marked =
+    is_labeled or has_spacing or size_goes_on(line, figure.end) or length_comes_later(line, figure)
+  if not is_marked or not (0.0 < figure.amount.roughly() <= widest) { return none }
+
+  (fraction, decimal) = (figure.amount.as_fraction(), figure.amount.as_decimal())
+  reason = if system == :metric {
+    "A diameter in millimeters makes a metric thread."
+  } else if threads.gauge_name(figure.amount) is some(name) {
+    "An inch thread: {decimal} in is exactly gauge #{name}."
+  } else if fraction != decimal {
+    "An inch thread: {fraction} is exactly {decimal} in."
+  } else {
+    "A diameter in inches makes an inch thread."
+  }
+
+  taken_as(figure, system, reason)
+}
+
+// A bare number could be inches, a gauge or millimeters. The spacing after it fits only one.
+fn by_its_spacing(line: Scan, figure: Figure) -> Candidate? {
+  spacing = try spacing_after(line, figure)
+  written = spacing.amount.as_decimal()
+  is_dashed = line.sign(figure.end) == :dash
+  if figure.amount.roughly() <= widest_inches and fits(figure.amount, spacing.amount, is_dashed) {
+    return taken_as(
+      figure,
+      :inch,
+      "{written} threads per inch is too coarse for a gauge, so this is inches.",
+    )
+  }
+
+  if gauge(line, figure.start, "With {written} threads per inch, this is a gauge") is some(found)
+      and fits(found.diameter, spacing.amount, is_dashed) {
+    return found
+  }
+
+  if spacing.form != :decimal or not threads.is_believable(:metric, figure.amount, spacing.amount) {
+    return none
+  }
+
+  if threads.standard(:metric, figure.amount).coarse is none { return none }
+  taken_as(figure, :metric, "Only a metric thread has a spacing of {written}.")
+}
+
+// After an "x", the number could be a length, so there it has to be a standard spacing.
+fn fits(diameter: Exact, spacing: Exact, is_dashed: Bool) -> Bool {
+  if is_dashed {
+    threads.is_believable(:inch, diameter, spacing)
+  } else {
+    threads.is_standard(:inch, diameter, spacing)
+  }
+}
+
+// Finds the 32 in "6-32" or "6 x 32 x 1/2". It finds nothing in "4 x 40" or "4 x 40 x 0.7", either
+// of which could be an M4 that's 40 mm long.
+fn spacing_after(line: Scan, figure: Figure) -> Figure? {
+  spacing = try line.simple_figure(figure.end + 1)
+  if spacing.unit is not none { return none }
+  if line.sign(figure.end) == :dash { return spacing }
+  if line.sign(figure.end) != :times or line.sign(spacing.end) != :times { return none }
+  third = try line.figure(spacing.end + 1)
+  could_be_pitch = third.form != :fraction
+    and third.unit != :inch
+    and threads.is_standard(:metric, figure.amount, third.amount)
+  if could_be_pitch { none } else { spacing }
+}
+
+// The 8 in "8 x 1-1/4" is a gauge. From 1 to 3, such a number could as well be inches.
+fn gauge_by_context(line: Scan, figure: Figure) -> Candidate? {
+  if 1.0 <= figure.amount.roughly() <= 3.0 or line.sign(figure.end) != :times { return none }
+  length = try line.figure(figure.end + 1)
+  if length.form != :fraction and length.unit != :inch { return none }
+  gauge(line, figure.start, "Before a length in inches, this is a gauge")
+}
+
+fn gauge(line: Scan, at: Int, why: Str) -> Candidate? {
+  name = line.tokens[at].text
+  diameter = try threads.gauge_diameter(name)
+  reason = "{why}: #{name} is {diameter.as_decimal()} in."
+  Candidate { start: at, end: at + 1, system: :inch, diameter, reason }
+}
+
+fn taken_as(figure: Figure, system: System, reason: Str) -> Candidate {
+  Candidate { start: figure.start, end: figure.end, system, diameter: figure.amount, reason }
+}
+
+// Whether another number, or a series such as UNC, is tied on at this position.
+fn size_goes_on(line: Scan, at: Int) -> Bool {
+  (line.sign(at) is some(:dash | :times) and line.is_number(at + 1))
+    or line.tokens.get(at)?.role == :gives(:spacing)
+}
+
+// This is for a line such as "3/8 hex bolt, 2 inches long".
+fn length_comes_later(line: Scan, figure: Figure) -> Bool {
+  if line.sign(figure.end) is some(:long | :length) { return false }
+  line.number_starts().any(
+    at => at >= figure.end and line.figure(at) is some(other) and line.sign(other.end) == :long
+  )
+}

@@ -1,0 +1,126 @@
+// A description on its way through the stages. Each stage takes the tokens that it understands, and
+// later stages see only what's left.
+import ../parts/exact { Exact }
+import ../parts/part { Attribute, System }
+import ./tokens { Role, Token }
+
+// Why an attribute was read as it was, in words for the buyer.
+pub data Note { attribute: Attribute, text: Text }
+
+pub data Scan { tokens: List<Token>, notes: List<Note> = [] }
+
+pub fn Scan.new(description: Str) -> Scan { Scan { tokens: tokens.split(description) } }
+
+pub fn Scan.mark(edit self, start: Int, end: Int, role: Role) {
+  for at in start..end { @tokens[at].role = role }
+}
+
+pub fn Scan.explain(edit self, attribute: Attribute, text: Str) {
+  @notes.push(Note { attribute, text })
+}
+
+// This is none past either end of the line, and for a token that a stage has taken.
+pub fn Scan.leftover(self, at: Int) -> read Token? {
+  token = try @tokens.get(at)
+  if token.role == :leftover { token } else { none }
+}
+
+pub fn Scan.is_number(self, at: Int) -> Bool { @leftover(at)?.kind == :number }
+
+// Whether the token touches the one before it.
+pub fn Scan.is_joined(self, at: Int) -> Bool { @tokens.get(at)?.gap == :nothing }
+
+// The words and signs that give the numbers around them a meaning.
+pub type Sign =
+  | dash
+  | times
+  | metric
+  | gauge
+  | diameter
+  | length
+  | long
+  | pitch
+  | tpi
+  | threads
+  | per
+  | unit(System)
+  | other_unit
+
+table sign_for(text: Str) -> Sign? {
+  "-"                             => :dash
+  "X" or "BY"                     => :times
+  "M"                             => :metric
+  "#" or "NO" or "NUMBER"         => :gauge
+  "DIA" or "DIAM" or "DIAMETER"   => :diameter
+  "LENGTH" or "LEN"               => :length
+  "LONG" or "LG" or "LNG"         => :long
+  "PITCH" or "P"                  => :pitch
+  "TPI"                           => :tpi
+  "THREADS"                       => :threads
+  "PER"                           => :per
+  "IN" or "INCH" or "INCHES"      => :unit(:inch)
+  "MM" or "MILLIMETER" or "MILLIMETERS" or "MILLIMETRE" or "MILLIMETRES" => :unit(:metric)
+  "CM" or "FOOT" or "FEET" or "'" => :other_unit
+  else                            => none
+}
+
+pub fn Scan.sign(self, at: Int) -> Sign? { sign_for((try @leftover(at)).text) }
+
+pub type Form = whole | decimal | fraction
+
+// A number with its unit, if it has one. It covers the tokens from `start` up to `end`.
+pub data Figure { start: Int, end: Int, amount: Exact, form: Form, unit: System? = none }
+
+// Reads one number, so that "20-1/2" gives 20.
+pub fn Scan.simple_figure(self, at: Int) -> Figure? { @with_unit(try @number(at)) }
+
+// Reads a mixed number too, such as "1-1/2" or "1 1/2".
+pub fn Scan.figure(self, at: Int) -> Figure? {
+  first = try @number(at)
+  @with_unit(@mixed_number(first) else first)
+}
+
+fn Scan.number(self, at: Int) -> Figure? {
+  if not @is_number(at) { return none }
+  text = @tokens[at].text
+  amount = try exact.read(text)
+  form: Form = if text.has('/') { :fraction } else if text.has('.') { :decimal } else { :whole }
+
+  // Nobody means five and a half by "11/2". It's likely 1-1/2, but that would be a guess.
+  if form == :fraction and amount.units >= exact.scale { return none }
+  Figure { start: at, end: at + 1, amount, form }
+}
+
+fn Scan.mixed_number(self, whole: Figure) -> Figure? {
+  part = try @number(if @sign(whole.end) == :dash { whole.end + 1 } else { whole.end })
+  if whole.form != :whole or part.form != :fraction { return none }
+  if @tokens[part.start].gap == :punctuation { return none }
+  units = try exact.Units.of(whole.amount.units + part.amount.units)
+  Figure { start: whole.start, end: part.end, amount: Exact { units }, form: :fraction }
+}
+
+fn Scan.with_unit(self, figure: Figure) -> Figure? {
+  at = if @sign(figure.end) == :dash { figure.end + 1 } else { figure.end }
+  match @sign(at) {
+    some(:unit(unit)) => Figure { ..figure, end: at + 1, unit }
+    some(:other_unit) => none
+    else => figure
+  }
+}
+
+// Whether the number is the tail of something that wasn't understood, as in "AB10-32" or "18-8".
+pub fn Scan.is_inside_code(self, at: Int) -> Bool {
+  if not @is_joined(at) { return false }
+  if @sign(at - 1) == :dash { return @is_joined(at - 1) and @is_number(at - 2) }
+  @leftover(at - 1) is not none and @sign(at - 1) is none
+}
+
+// The positions at which a size could begin.
+pub fn Scan.number_starts(self) -> List<Int> {
+  var starts = List<Int>()
+  for at in 0..@tokens.size {
+    if @is_number(at) and not @is_inside_code(at) { starts.push(at) }
+  }
+
+  starts
+}
