@@ -47,21 +47,21 @@ pub type Sign =
   | other_unit
 
 table sign_for(text: Str) -> Sign? {
-  "-"                             => :dash
-  "X" or "BY"                     => :times
-  "M"                             => :metric
-  "#" or "NO" or "NUMBER"         => :gauge
-  "DIA" or "DIAM" or "DIAMETER"   => :diameter
-  "LENGTH" or "LEN"               => :length
-  "LONG" or "LG" or "LNG"         => :long
-  "PITCH" or "P"                  => :pitch
-  "TPI"                           => :tpi
-  "THREADS"                       => :threads
-  "PER"                           => :per
-  "IN" or "INCH" or "INCHES"      => :unit(:inch)
+  "-"                                     => :dash
+  "X" or "BY"                             => :times
+  "M"                                     => :metric
+  "#" or "NO" or "NUMBER"                 => :gauge
+  "DIA" or "DIAM" or "DIAMETER"           => :diameter
+  "LENGTH" or "LEN"                       => :length
+  "LONG" or "LG" or "LNG"                 => :long
+  "PITCH" or "P"                          => :pitch
+  "TPI"                                   => :tpi
+  "THREADS"                               => :threads
+  "PER"                                   => :per
+  "IN" or "INCH" or "INCHES"              => :unit(:inch)
   "MM" or "MILLIMETER" or "MILLIMETERS" or "MILLIMETRE" or "MILLIMETRES" => :unit(:metric)
-  "CM" or "FOOT" or "FEET" or "'" => :other_unit
-  else                            => none
+  "CM" or "FT" or "FOOT" or "FEET" or "'" => :other_unit
+  else                                    => none
 }
 
 pub fn Scan.sign(self, at: Int) -> Sign? { sign_for((try @leftover(at)).text) }

@@ -15,7 +15,7 @@ pub fn describe(part: Part) -> Text {
   pieces.join(", ")
 }
 
-fn size(part: Part) -> Text {
+pub fn size(part: Part) -> Text {
   diameter = value(part, :diameter) else "?"
   spacing = part.spacing()?.as_decimal() else "?"
   "{diameter.trim_suffix(" in")}-{spacing} x {value(part, :length) else "?"}"

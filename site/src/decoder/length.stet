@@ -1,0 +1,52 @@
+// Finds the length, among the numbers that the thread didn't take.
+import ../parts/part { Length, System }
+import ./scan { Figure, Scan }
+
+pub fn read(edit line: Scan, system: System?) -> Length? {
+  figures = line.number_starts().filter_map(at => line.figure(at)).filter(it => it.amount.units > 0)
+  figure = figures.first_where(it => is_introduced(line, it) or is_called_long(line, it))
+    else try figures.first_where(it => stands_as_length(line, it))
+  unit = try unit_of(figure, system)
+
+  if is_called_long(line, figure) { line.mark(figure.end, figure.end + 1, :gives(:length)) }
+  if is_introduced(line, figure) { line.mark(figure.start - 1, figure.start, :filler) }
+  line.mark(figure.start, figure.end, :gives(:length))
+  line.explain(:length, reason(figure, unit, system))
+  Length(figure.amount, unit)
+}
+
+fn is_introduced(line: Scan, figure: Figure) -> Bool {
+  line.sign(figure.start - 1) is some(:times | :length)
+}
+
+// In "316 length 2", the word belongs to the number after it.
+fn is_called_long(line: Scan, figure: Figure) -> Bool {
+  line.sign(figure.end) == :long
+    or (line.sign(figure.end) == :length and not line.is_number(figure.end + 1))
+}
+
+// Once there's a thread, a number with a unit will do, or a fraction right after the thread.
+fn stands_as_length(line: Scan, figure: Figure) -> Bool {
+  last = line.tokens.find_last_where(token => token.role is :gives(:diameter | :spacing))
+    else return false
+  follows_thread = last == figure.start - (if line.sign(figure.start - 1) == :dash { 2 } else { 1 })
+  figure.unit is not none or (figure.form == :fraction and follows_thread)
+}
+
+fn unit_of(figure: Figure, system: System?) -> System? {
+  if figure.unit is some(unit) { unit } else if figure.form == :fraction { :inch } else { system }
+}
+
+fn reason(figure: Figure, unit: System, system: System?) -> Text {
+  (fraction, decimal) = (figure.amount.as_fraction(), figure.amount.as_decimal())
+  if (system else unit) != unit {
+    return "It isn't in the thread's unit. An inch is exactly 25.4 mm."
+  }
+
+  if unit == :inch and fraction != decimal { return "{fraction} is exactly {decimal} in." }
+  if figure.unit is none {
+    "It has no unit, so it takes the thread's."
+  } else {
+    "It gives its own unit."
+  }
+}

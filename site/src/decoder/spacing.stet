@@ -1,0 +1,123 @@
+// Finds the thread spacing: threads per inch, or a metric pitch.
+import ../parts/exact { Exact }
+import ../parts/part { System, Thread }
+import ../parts/threads
+import ./dictionary { Series }
+import ./scan { Figure, Scan }
+
+// `thread` is what the diameter's stage found, and this returns it with the spacing added.
+pub fn read(edit line: Scan, thread: Thread?) -> Thread? {
+  if line.number_starts().filter_map(at => labeled(line, at, thread)).first()
+      is some((figure, system)) {
+    return accept(edit line, thread else Thread { system }, figure)
+  }
+
+  known = try thread
+  accept(edit line, known, unlabeled(line, known) else return known)
+}
+
+fn accept(edit line: Scan, thread: Thread, figure: Figure) -> Thread {
+  start = if line.sign(figure.start - 1) is some(:dash | :times) {
+    figure.start - 1
+  } else {
+    figure.start
+  }
+
+  line.mark(start, figure.start, :filler)
+  line.mark(figure.start, figure.end, :gives(:spacing))
+  amount = figure.amount.as_decimal()
+  line.explain(:spacing, match thread.system {
+    :inch => "An inch thread is counted: {amount} turns to the inch."
+    :metric => "A metric thread is measured: {amount} mm from crest to crest."
+  })
+
+  Thread { ..thread, spacing: figure.amount }
+}
+
+// Reads "20 TPI", "20 threads per inch", "1.25 pitch" or "P1.25", if it suits the diameter.
+fn labeled(line: Scan, at: Int, thread: Thread?) -> (Figure, System)? {
+  var figure = try spacing_figure(line, at)
+  end = figure.end
+  var system = thread?.system else figure.unit else System.metric
+  match (line.sign(end), line.sign(end + 1), line.sign(end + 2)) {
+    (some(:tpi), _, _) => (figure.end, system) = (end + 1, :inch)
+    (some(:threads), some(:per), some(:unit(:inch))) => (figure.end, system) = (end + 3, :inch)
+    _ if line.sign(at - 1) == :pitch => figure.start = at - 1
+    (some(:pitch), _, _) => figure.end = end + 1
+    else => return none
+  }
+
+  if suits(thread else Thread { system }, figure) and (thread?.system else system) == system {
+    (figure, system)
+  } else {
+    none
+  }
+}
+
+// With no label, the spacing has to be told from the length by where it stands and by its size.
+fn unlabeled(line: Scan, thread: Thread) -> Figure? {
+  diameter = try thread.diameter
+  after = (try line.tokens.find_last_where(token => token.role == :gives(:diameter))) + 1
+  figures =
+    line.number_starts().filter_map(at => spacing_figure(line, at)).filter(it => suits(thread, it))
+  if line.sign(after) == :dash
+      and figures.first_where(it => it.start == after + 1) is some(dashed) {
+    return dashed
+  }
+
+  in_size = figures.filter(it => {
+    (it.start == after or line.sign(it.start - 1) == :times)
+      and line.figure(it.start) == it
+      and line.sign(it.end) != :long
+  })
+
+  in_size.first_where(it => threads.is_standard(thread.system, diameter, it.amount))
+    else in_size.first_where(it => {
+      // An odd spacing is still plain in "1/4 x 32 x 1" or "M10 x 1.25", but not in "1/2 x 12".
+      line.sign(it.end) == :times
+        or (thread.system == :metric and line.sign(it.start - 1) == :times)
+    })
+}
+
+// The only spacing that's a mixed number is 4-1/2. In "1/4-20 1/2", the half is the length.
+fn spacing_figure(line: Scan, at: Int) -> Figure? {
+  if line.figure(at)?.amount == exact.read("4.5") {
+    line.figure(at)
+  } else {
+    line.simple_figure(at)
+  }
+}
+
+fn suits(thread: Thread, figure: Figure) -> Bool {
+  is_well_formed = match thread.system {
+    :inch =>
+      figure.unit is none and (figure.amount.is_whole() or figure.amount == exact.read("4.5"))
+    :metric => figure.unit != :inch and figure.form != :fraction and figure.amount.roughly() <= 6.0
+  }
+
+  diameter = thread.diameter else return is_well_formed and figure.amount.units > 0
+  is_well_formed and threads.is_believable(thread.system, diameter, figure.amount)
+}
+
+// Checks a word such as UNC against the thread, and fills in the spacing that it stands for.
+// Returns false if the two disagree, or if the series doesn't settle on one spacing at this size.
+pub fn apply_series(edit line: Scan, edit thread: Thread?, series: Series) -> Bool {
+  if thread is none and series.system is some(system) { thread = Thread { system } }
+  edit known = thread else return false
+  if (series.system else known.system) != known.system { return false }
+  diameter = known.diameter else return true
+  if series == :metric { return true }
+
+  row = threads.standard(known.system, diameter)
+  is_fine = series is :unf | :fine
+  implied = (if is_fine { row.fine } else { row.coarse })
+    else return known.spacing is not none
+      and known.spacing != (if is_fine { row.coarse } else { row.fine })
+
+  if known.spacing is none {
+    known.spacing = implied
+    line.explain(:spacing, "This is the standard {series.label} spacing for the diameter.")
+  }
+
+  known.spacing == implied
+}
