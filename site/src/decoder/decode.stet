@@ -1,0 +1,72 @@
+// Runs a description through the stages, in order.
+import ../parts/part { Part, Thread }
+import ./diameter
+import ./dictionary { Dictionary }
+import ./length
+import ./naming { Mention }
+import ./scan { Note, Scan }
+import ./spacing
+import ./tokens { Role, Token }
+
+// A stretch of the description as it was written, and what was made of it.
+pub data Piece { text: Text, role: Role }
+
+pub fn Piece.is_doubtful(self) -> Bool { @role is :leftover | :conflict }
+
+pub data Reading { part: Part, pieces: List<Piece>, notes: List<Note> }
+
+pub fn decode(description: Str, book: Dictionary) -> Reading {
+  var line = Scan(description)
+  var mentions = naming.look_up(edit line, book, :before_size)
+  var thread = diameter.read(edit line)
+  thread = spacing.read(edit line, thread)
+  var part = Part { length: length.read(edit line, thread?.system) }
+  mentions += naming.look_up(edit line, book, :after_size)
+  apply_series(edit line, edit thread, mentions)
+
+  part.thread = thread
+  part.head = naming.settle(edit line, mentions, :head)
+  part.material = naming.settle(edit line, mentions, :material)
+  part.finish = naming.settle(edit line, mentions, :finish)
+  part.grade = naming.settle(edit line, mentions, :grade)
+  part.drive = naming.settle(edit line, mentions, :drive)
+  part.feature = naming.features(mentions)
+
+  pieces = cut_into_pieces(description, line.tokens)
+  part.doubts = pieces.filter(piece => piece.is_doubtful()).map(piece => piece.text)
+  Reading { part, pieces, notes: line.notes }
+}
+
+fn apply_series(edit line: Scan, edit thread: Thread?, mentions: [Mention]) {
+  for mention in mentions {
+    :series(series) = mention.fact else continue
+    if spacing.apply_series(edit line, edit thread, series) { continue }
+    line.mark(mention.start, mention.end, :conflict)
+    line.explain(:spacing, "“{series.label}” doesn't settle on one spacing that fits this size.")
+  }
+}
+
+// Neighboring tokens with the same role make one piece, but leftovers are kept a word apart, since
+// each can be taught by itself.
+fn cut_into_pieces(description: Str, line: [Token]) -> List<Piece> {
+  var pieces = List<Piece>(), at = 0
+  for token in line {
+    if token.role == :filler or (token.kind == :dash and token.role == :leftover) { continue }
+    between = description[at..token.start]
+    is_near = token.role != :leftover or between is "" | "-" | "/" | "."
+    if is_near and pieces.last()?.role == token.role {
+      pieces[pieces.size - 1].text.add(description[at..token.end])
+    } else {
+      if not between.is_empty() { pieces.push(Piece { text: between, role: :filler }) }
+      pieces.push(Piece { text: description[token.start..token.end], role: token.role })
+    }
+
+    at = token.end
+  }
+
+  if at < description.size {
+    pieces.push(Piece { text: description[at..], role: :filler })
+  }
+
+  pieces
+}

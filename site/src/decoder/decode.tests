@@ -1,0 +1,119 @@
+import ../parts/exact
+import ../parts/matching { Verdict }
+import ../parts/wording
+import ./dictionary { Term }
+import ./trade_terms
+
+const trade = Dictionary(trade_terms.all)
+
+fn part_of(description: Str) -> Part { decode(description, trade).part }
+fn uniform(description: Str) -> Text { wording.describe(part_of(description)) }
+fn verdict(a: Str, b: Str) -> Verdict { matching.compare(part_of(a), part_of(b)) }
+
+test "shorthand and plain English give the same attributes" {
+  written = each(
+    "HHCS 1/4-20 x 1 SS",
+    "Stainless hex bolt, 1/4 inch diameter, 20 threads per inch, 1 inch long",
+    "SCREW,CAP,HEX HD,.250-20X1.00,S/S",
+    "1/4 UNC x 1\" hex head stainless steel",
+  )
+  expect uniform(written) == "1/4-20 x 1 in, hex head, stainless steel, ? finish"
+  expect verdict(written, "HHCS 1/4-20 x 1 SS") == :possible
+  expect verdict("{written}, plain", "HHCS 1/4-20 x 1 SS PLN") == :identical
+}
+
+test "the number in a grade isn't part of the size" {
+  expect uniform("HHCS GR 5 1/2-13x2 ZP") == "1/2-13 x 2 in, hex head, grade 5 steel, zinc finish"
+  expect uniform("HHCS 5/16-18x1 18-8 PLN")
+    == "5/16-18 x 1 in, hex head, 18-8 stainless steel, plain finish"
+  expect uniform("HEX M20x2.5x304 8.8 ZN")
+    == "M20-2.5 x 304 mm, hex head, class 8.8 steel, zinc finish"
+}
+
+test "a series gives the spacing, and nothing else does" {
+  expect part_of("1/4 UNF x 1").spacing() == exact.read("28")
+  expect part_of("M8 x 20 coarse").spacing() == exact.read("1.25")
+  expect part_of(each("M8 x 20", "M10 x 20 fine")).spacing() is none
+  expect part_of("M10 x 1.25 x 20 fine").doubts == []
+}
+
+test "a series that contradicts the size is a doubt" {
+  expect part_of(each("1/4-28 UNC x 1", "M6 UNC x 20")).doubts == ["UNC"]
+}
+
+test "the system is known even where the diameter isn't" {
+  expect verdict(each("hex bolt UNC", "hex bolt 20 TPI"), each("M6 hex", "metric hex"))
+    == :different
+}
+
+test "two values for one attribute leave it unknown, unless one narrows the other" {
+  expect uniform("HEX PAN M6x1x9 BRASS PLN")
+    == "M6-1 x 9 mm, ? head, brass, plain finish, [unread: HEX PAN]"
+  expect part_of("hex head flange bolt").head == "hex flange"
+  expect part_of("steel, stainless").material == "stainless steel"
+}
+
+test "details keep parts apart" {
+  bolt = "HHCS 1/4-20 x 1 STL ZP"
+  expect verdict("{bolt} GR5", "{bolt} GR8") == :different
+  expect verdict(bolt, "{bolt} {each("LH", "GR5", "XYZ", "?")}") == :possible
+  expect verdict("{bolt} LH serrated", "{bolt} SERR left-hand") == :identical
+}
+
+test "leftovers are kept as they were written" {
+  expect part_of("Acme HHCS 1/4-20x1 qq-17/b - grün").doubts == ["Acme", "qq-17/b", "grün"]
+}
+
+test "ignoring a word can't change a size" {
+  phrase = each("M", "MM", "1/2", "X", "20", "CM", "#")
+  book = Dictionary(trade_terms.all + [Term { phrase, facts: [] }])
+  written = each("M6 x 1-1/2", "1/4-20 x 25 MM", "M6 x 2 CM", "#2 x 1")
+  part = decode(written, book).part
+  expect wording.size(part) == wording.size(part_of(written))
+}
+
+const fragments: List<Text> = [
+  "M", "6", "1", "10", "20", "32", "1/4", "1/2", ".25", "1.25", "-", "-", "x", " x ", " ", " ", ",",
+  "#", "\"", "mm", "TPI", "P", "LG", "dia", "UNC", "fine", "HHCS", "pan", "SS", "GR", "5", "½", "0",
+  "99999",
+]
+
+type Pick = Int where 0 <= it < 1000
+
+test "the pieces of any jumble spell it out again" (picks: List<Pick>, tail: Text) {
+  description = picks.map(pick => fragments[pick % fragments.size]).join("") + tail
+  reading = decode(description, trade)
+  expect reading.pieces.map(piece => piece.text).join("") == description
+  expect not wording.describe(reading.part).is_empty()
+}
+
+// Each is an inch thread, the same in decimals, and the nearest metric thread.
+const lookalikes: List<(Text, Text, Text)> = [
+  ("#4-40", ".112-40", "M3x0.6"),
+  ("10-32", "0.190-32", "M5x0.8"),
+  ("1/4-20", ".250-20", "M6.35x1.27"),
+  ("5/16-18", ".3125-18", "M8x1.25"),
+  ("1-8", "1.000-8", "25.4mm-3.175"),
+  ("1-1/4-7", "1.25-7", "M33x3.5"),
+]
+
+type Sixteenths = Int where 1 <= it <= 200
+
+test "decimals match fractions, and metric lookalikes don't" (pick: Pick, length: Sixteenths) {
+  (inch, decimal, metric) = lookalikes[pick % lookalikes.size]
+  (whole, rest) = (length / 16, length % 16)
+  as_fraction = if rest == 0 {
+    "{whole}"
+  } else if whole == 0 {
+    "{rest}/16"
+  } else {
+    "{whole} {rest}/16"
+  }
+
+  as_decimal = "{whole}.{(rest * 625).zero_pad(4)}"
+  bolt = "HHCS {inch} x {as_fraction} GR5 ZP"
+  expect verdict(bolt, "Zinc grade 5 hex bolt, {decimal} x {as_decimal}") == :identical
+  expect verdict(bolt, "HHCS {metric} x {as_decimal} in GR5 ZP") == :different
+  expect verdict(bolt, "HHCS {inch} x {as_decimal}1 GR5 ZP") == :different
+  expect verdict(bolt, uniform(bolt)) == :identical
+}

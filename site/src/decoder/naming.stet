@@ -1,0 +1,70 @@
+// The stages that go by the dictionary: head, material, finish and the details.
+import ../parts/part { Attribute }
+import ./dictionary { Dictionary, Fact, Found }
+import ./scan { Scan }
+
+// A fact, and the tokens that state it.
+pub data Mention { fact: Fact, start: Int, end: Int }
+
+// The dictionary is consulted twice. Phrases such as "GR 5" go before the size is read, so that
+// their numbers aren't mistaken for it. Those such as "304" wait until after, so they can't break
+// into it.
+pub type Turn = before_size | after_size
+
+pub fn look_up(edit line: Scan, book: Dictionary, turn: Turn) -> List<Mention> {
+  var mentions = List<Mention>()
+  for start in 0..line.tokens.size {
+    found = book.find(line.tokens, start) else continue
+    if turn == :before_size and could_be_size(line, start, found) { continue }
+    line.mark(
+      start,
+      found.end,
+      if found.facts.first() is some(fact) { :gives(fact.attribute()) } else { :filler },
+    )
+    for fact in found.facts { mentions.push(Mention { fact, start, end: found.end }) }
+  }
+
+  mentions
+}
+
+fn could_be_size(line: Scan, start: Int, found: Found) -> Bool {
+  // A buyer may say that FT is "full thread". Merely ignoring it mustn't turn feet into inches.
+  if line.sign(start) == :other_unit { return found.facts.is_empty() }
+  if line.is_number(start) { return true }
+  for at in start..found.end {
+    if line.sign(at) is none and not line.is_number(at) { return false }
+  }
+
+  true
+}
+
+// Returns the attribute's value. If the line gives two that disagree, neither can be trusted.
+pub fn settle(edit line: Scan, mentions: [Mention], attribute: Attribute) -> Text? {
+  said = mentions.filter(mention => mention.fact.attribute() == attribute)
+  fullest: Text = (try said.max_by(mention => mention.fact.value().size)).fact.value()
+  if said.all(mention => narrows(fullest, mention.fact.value())) { return fullest }
+
+  for mention in said { line.mark(mention.start, mention.end, :conflict) }
+  line.explain(attribute, "The line says {values(said).join(" and ")}, which disagree.")
+  none
+}
+
+// "Hex flange" narrows "hex" and "stainless steel" narrows "steel", so a line can say both.
+fn narrows(narrow: Str, broad: Str) -> Bool {
+  narrow == broad or " {narrow} ".contains(" {broad} ")
+}
+
+// A part can have several features, in any order.
+pub fn features(mentions: [Mention]) -> Text? {
+  names = values(mentions.filter(mention => mention.fact is :feature(_)))
+  if names.is_empty() { none } else { names.join(", ") }
+}
+
+fn values(mentions: [Mention]) -> List<Text> {
+  var names = List<Text>()
+  for mention in mentions {
+    if not names.has(mention.fact.value()) { names.push(mention.fact.value()) }
+  }
+
+  names.sorted()
+}
