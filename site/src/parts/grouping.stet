@@ -1,0 +1,71 @@
+// Sorts a stock list's lines into groups of identical parts, and finds their possible matches.
+import ./matching { compare }
+import ./part { Part }
+
+// All the lines that were read as one part, by their positions in the list.
+pub data Lot { part: Part, lines: List<Size> }
+
+// Whether its lines are identical, so that their orders could be combined.
+pub fn Lot.is_group(self) -> Bool { @lines.size >= 2 and @part.is_certain() }
+
+pub fn into_lots(parts: [Part]) -> List<Lot> {
+  // No line is lost, and none is counted twice.
+  claim every at in 0..parts.size {
+    any lot in result { lot.lines.has(at) }
+  }
+
+  claim every lot in result { is_rising(lot.lines) }
+
+  // Lines are in the same lot just when they were read as the same part.
+  claim every lot in result {
+    every at in lot.lines { at < parts.size and parts[at] == lot.part }
+  }
+
+  claim every later in 0..result.size {
+    every earlier in 0..later { result[earlier].part != result[later].part }
+  }
+
+  // Nobody is told to combine orders for parts that aren't identical.
+  claim every lot in result {
+    if lot.is_group() {
+      every a in lot.lines {
+        every b in lot.lines { compare(parts[a], parts[b]) == :identical }
+      }
+    }
+  }
+
+  var lines = Map<Part, List<Size>>()
+  for at, part in parts {
+    invariant every key, found in lines {
+      is_rising(found) and every line in found { line < at and parts[line] == key }
+    }
+
+    lines.get_or_insert(part, []).push(at)
+  }
+
+  lines.map((part, found) => Lot { part, lines: found })
+}
+
+spec fn is_rising(lines: [Size]) -> Bool {
+  every i in 1..lines.size { lines[i - 1] < lines[i] }
+}
+
+// A line that gave no attribute could be anything, so listing it against every part would be no
+// help.
+pub fn could_match(a: Part, b: Part) -> Bool {
+  compare(a, b) == :possible and a.is_recognized() and b.is_recognized()
+}
+
+// Returns the positions of the other lots that could be the same part, with the closest first.
+pub fn possible_matches(lots: [Lot], part: Part) -> List<Size> {
+  claim every at in 0..lots.size {
+    result.has(at) == (lots[at].part != part and could_match(part, lots[at].part))
+  }
+
+  var found = List<Size>()
+  for at, lot in lots {
+    if could_match(part, lot.part) and lot.part != part { found.push(at) }
+  }
+
+  found.sorted_by(at => matching.to_confirm(part, lots[at].part).size + lots[at].part.doubts.size)
+}
