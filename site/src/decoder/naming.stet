@@ -41,8 +41,14 @@ fn could_be_size(line: Scan, start: Int, found: Found) -> Bool {
 // Returns the attribute's value. If the line gives two that disagree, neither can be trusted.
 pub fn settle(edit line: Scan, mentions: [Mention], attribute: Attribute) -> Text? {
   said = mentions.filter(mention => mention.fact.attribute() == attribute)
-  fullest: Text = (try said.max_by(mention => mention.fact.value().size)).fact.value()
-  if said.all(mention => narrows(fullest, mention.fact.value())) { return fullest }
+  fullest = try said.max_by(mention => mention.fact.value().size)
+  if said.all(mention => narrows(fullest.fact.value(), mention.fact.value())) {
+    line.explain(
+      attribute,
+      "The dictionary gives this for {line.spelling(fullest.start, fullest.end)}.",
+    )
+    return fullest.fact.value()
+  }
 
   for mention in said { line.mark(mention.start, mention.end, :conflict) }
   line.explain(attribute, "The line says {values(said).join(" and ")}, which disagree.")

@@ -19,6 +19,13 @@ pub fn Scan.explain(edit self, attribute: Attribute, text: Str) {
   @notes.push(Note { attribute, text })
 }
 
+pub fn Scan.spelling(self, start: Int, end: Int) -> Text {
+  @tokens[start..end]
+    .map(token => if token.gap == :nothing { token.text } else { " {token.text}" })
+    .join("")
+    .trim()
+}
+
 // This is none past either end of the line, and for a token that a stage has taken.
 pub fn Scan.leftover(self, at: Int) -> read Token? {
   token = try @tokens.get(at)

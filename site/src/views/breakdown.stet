@@ -1,0 +1,18 @@
+// Everything about one description. `children` is the field that it's typed in.
+import ../decoder/decode { Reading }
+import ../parts/wording
+import ./marked { Marked }
+import ./stages { Stages }
+
+pub view Breakdown(reading: Reading, children: view()) {
+  <div class="halves">
+    <div class="stack">
+      children()
+      <Marked pieces={reading.pieces} has_captions={true}/>
+      <Stages reading={reading}/>
+    </div>
+    <div class="stack">
+      <p class="uniform">{wording.describe(reading.part)}</p>
+    </div>
+  </div>
+}

@@ -1,0 +1,35 @@
+// What each stage made of one description, and why.
+import ../decoder/decode { Reading }
+import ../parts/part { Attribute }
+import ../parts/wording
+
+pub view Stages(reading: Reading) {
+  <ol class="stages" aria-label="Stages">
+    for attribute in Attribute.all {
+      notes = reading.notes.filter(note => note.attribute == attribute).map(note => note.text)
+      value = wording.value(reading.part, attribute)
+      if not attribute.is_required and value is none and notes.is_empty() { continue }
+      <li data-attribute={attribute} class.unknown={value is none}>
+        <span>{attribute.label}</span>
+        <strong>{value else "unknown"}</strong>
+        <small>
+          if value is none and notes.is_empty() {
+            "Not found, and never assumed."
+          } else {
+            {notes.join(" ")}
+          }
+        </small>
+      </li>
+    }
+    leftovers = reading.pieces.filter(piece => piece.role == :leftover).map(piece => piece.text)
+    <li class="last" class.has-leftovers={not leftovers.is_empty()}>
+      <span>"Leftover words"</span>
+      if leftovers.is_empty() {
+        <strong>"none"</strong>
+      } else {
+        <strong>{leftovers.join(", ")}</strong>
+        <small>"These could matter. Click one to say what it means."</small>
+      }
+    </li>
+  </ol>
+}
