@@ -24,6 +24,11 @@ pub fn Length.measured_in(self, unit: System) -> Exact? {
   exact.from_fraction(@ticks, ticks_per_unit(unit) * exact.scale)
 }
 
+// This is only for drawing.
+pub fn Length.rough_millimeters(self) -> F64 {
+  F64(@ticks) / F64(ticks_per_unit(:metric) * exact.scale)
+}
+
 pub proof fn lengths_convert_exactly(a: Exact, b: Exact, unit: System) {
   claim (Length(a, unit) == Length(b, unit)) == (a == b)
   claim (Length(a, :inch) == Length(b, :metric)) == (a.units * 127 == b.units * 5)

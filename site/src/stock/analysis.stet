@@ -61,8 +61,9 @@ fn status_of(lot: Lot, lots: [Lot]) -> Status {
 
 // The largest groups come first, and so do the possible matches that one answer could settle.
 fn Analysis.rank_lots(edit self) {
-  @groups = @groups.sorted_by(at => (-@lots[at].lines.size, -@total(@lots[at]).pieces))
-  @uncertain = @uncertain.sorted_by(at => {
+  pieces = @lots.map(lot => @total(lot).pieces)
+  @groups.sort_by(at => (-@lots[at].lines.size, -pieces[at]))
+  @uncertain.sort_by(at => {
     part = @lots[at].part
     (part.is_certain(), part.unknowns().size + part.doubts.size)
   })

@@ -1,6 +1,6 @@
 // Everything about one description. `children` is the field that it's typed in.
 import ../decoder/decode { Reading }
-import ../parts/wording
+import ./blueprint { Blueprint }
 import ./marked { Marked }
 import ./stages { Stages }
 
@@ -12,7 +12,7 @@ pub view Breakdown(reading: Reading, children: view()) {
       <Stages reading={reading}/>
     </div>
     <div class="stack">
-      <p class="uniform">{wording.describe(reading.part)}</p>
+      <Blueprint part={reading.part}/>
     </div>
   </div>
 }

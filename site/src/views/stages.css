@@ -1,6 +1,7 @@
 .stages { margin: 0; padding: 0; list-style: none; counter-reset: stage; container-type: inline-size }
 
 li {
+  counter-increment: stage;
   display: grid;
   grid-template-columns: 1.5rem 7rem 8.5rem 1fr;
   align-items: center;
@@ -11,7 +12,6 @@ li {
 }
 
 li::before {
-  counter-increment: stage;
   content: counter(stage);
   border-radius: 50%;
   color: var(--ink);
