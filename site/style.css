@@ -26,6 +26,13 @@
 [data-attribute="finish"] { --hue: 55 }
 [data-attribute="grade"], [data-attribute="drive"], [data-attribute="feature"] { --chroma: 0.2 }
 
+[data-status="identical"] { --status: #1f9d63 }
+[data-status="possible"] { --status: #eda916 }
+[data-status="unmatched"] { --status: #8fa3bd }
+[data-status="unrecognized"] { --status: #d2555a }
+
+.verdict { padding: 0.15rem 0.5rem; border-radius: 1rem; background: color-mix(in srgb, var(--status) 22%, transparent); font-size: 0.75rem; font-weight: 600; white-space: nowrap }
+
 .masthead { display: flex; flex-wrap: wrap; align-items: center; gap: 0.75rem; padding: 1rem var(--gutter); color: #fff; background: var(--blueprint) }
 .masthead > svg { width: 2.5rem; height: 2.5rem; color: var(--highlighter) }
 .masthead hgroup { flex: 1 1 16rem; gap: 0 }

@@ -1,5 +1,9 @@
 import icons { Icon }
+import widgets/tabs
 import ./views/bench { Bench }
+import ./views/screens { Screen }
+import ./views/stock_table { StockTable }
+import ./views/summary { Summary }
 
 view Page() {
   <div class="app">
@@ -10,6 +14,23 @@ view Page() {
         <p>"Find the differently worded stock lines that are the same part."</p>
       </hgroup>
     </header>
-    <main><Bench/></main>
+    <main>
+      <Summary/>
+      <tabs.Tabs
+        id="screens"
+        aria-label="Views"
+        items={Screen.all}
+        selected={screens.current}
+        on.select={screens.show(value)}
+      >
+        view label(screen) { {screen.label} }
+      </tabs.Tabs>
+      <tabs.Panel id="screens">
+        match screens.current {
+          :bench => <Bench/>
+          :stock => <StockTable/>
+        }
+      </tabs.Panel>
+    </main>
   </div>
 }

@@ -5,20 +5,28 @@ import ./threads
 
 // For example, "1/4-20 x 1 in, hex head, grade 5 steel, zinc finish".
 pub fn describe(part: Part) -> Text {
-  var pieces: List<Text> = [size(part), "{part.head else "?"} head"]
-  material = part.material else "? material"
-  pieces.push(if part.grade is some(grade) { "{grade} {material}" } else { material })
-  pieces.push("{part.finish else "?"} finish")
+  var pieces: List<Text> = [
+    size(part),
+    "{part.head else "?"} head",
+    graded_material(part),
+    "{part.finish else "?"} finish",
+  ]
   if part.drive is some(drive) { pieces.push("{drive} drive") }
   if part.feature is some(feature) { pieces.push(feature) }
   if not part.doubts.is_empty() { pieces.push("[unread: {part.doubts.join(" ")}]") }
   pieces.join(", ")
 }
 
-pub fn size(part: Part) -> Text {
+pub fn size(part: Part) -> Text { "{thread_size(part)} x {value(part, :length) else "?"}" }
+
+pub fn thread_size(part: Part) -> Text {
   diameter = value(part, :diameter) else "?"
-  spacing = part.spacing()?.as_decimal() else "?"
-  "{diameter.trim_suffix(" in")}-{spacing} x {value(part, :length) else "?"}"
+  "{diameter.trim_suffix(" in")}-{part.spacing()?.as_decimal() else "?"}"
+}
+
+pub fn graded_material(part: Part) -> Text {
+  material = part.material else "? material"
+  if part.grade is some(grade) { "{grade} {material}" } else { material }
 }
 
 pub fn value(part: Part, attribute: Attribute) -> Text? {

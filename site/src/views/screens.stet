@@ -1,0 +1,10 @@
+// Which of the page's tabs is showing.
+
+pub table Screen | label: Str {
+  bench          | "Decoder"
+  stock          | "Stock lines"
+}
+
+pub var current = Screen.bench
+
+pub fn show(screen: Screen) { @current = screen }

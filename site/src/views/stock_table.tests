@@ -1,0 +1,32 @@
+import test_tabs { css, open_tab }
+
+with test_tabs
+
+test "each line is listed with its attributes" {
+  tab = open_tab("/")
+  tab.click("Stock lines")
+  tab.type(css("input[type=search]"), "D521")
+  expect tab.texts(css("tbody td")) == [
+    "4", "HHCS 1/4-20 x 1 SS", "Dockside", "1/4-20", "1 in", "hex", "stainless steel", "unknown",
+    "Possible match",
+  ]
+}
+
+test "sizes sort by how large they are, and not as text" {
+  tab = open_tab("/")
+  tab.click("Stock lines")
+  tab.type(css("input[type=search]"), "Crane")
+  tab.click(css("th button", text: "Length"))
+  expect tab.texts(css("tbody td:nth-child(5)"))
+    == ["1/4 in", "1/2 in", "3/4 in", "1 in", "1-1/2 in"]
+  tab.click(css("th button", text: "Thread"))
+  expect tab.texts(css("tbody td:nth-child(4)"))
+    == ["#1-64", "#10-32", "1/4-20", "1/4-20", "3/8-16"]
+}
+
+test "the summary counts the sample's lines" {
+  tab = open_tab("/")
+  expect tab.texts(css(".summary strong")) == ["40 stock lines"]
+  expect tab.texts(css(".summary li"))
+    == ["Same part 25", "Possible match 7", "No match 7", "Not recognized 1"]
+}
