@@ -37,7 +37,14 @@
 .masthead > svg { width: 2.5rem; height: 2.5rem; color: var(--highlighter) }
 .masthead hgroup { flex: 1 1 16rem; gap: 0 }
 .masthead h1 { font-size: 1.25rem }
-.masthead p { margin: 0; color: #bcd2ee }
+.masthead hgroup p { margin: 0; color: #bcd2ee }
+.toolbar { --gap: 0.25rem }
+.toolbar > .ghost { color: #fff }
+.toolbar > .ghost:is(:hover, [aria-expanded="true"]) { background: #ffffff22 }
+.toolbar > .primary { margin-left: 0.5rem; color: #241c00; background: var(--highlighter) }
+.toolbar > :focus-visible { outline-color: #fff }
+
+dialog.roomy { width: 48rem; max-width: calc(100vw - 1rem) }
 
 main { display: grid; grid-template-columns: minmax(0, 1fr); gap: 1.25rem; padding: 1.25rem var(--gutter) 4rem }
 

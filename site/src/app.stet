@@ -1,9 +1,12 @@
 import icons { Icon }
 import widgets/tabs
+import widgets/toasts
+import ./state
 import ./views/bench { Bench }
 import ./views/screens { Screen }
 import ./views/stock_table { StockTable }
 import ./views/summary { Summary }
+import ./views/toolbar { Toolbar }
 
 view Page() {
   <div class="app">
@@ -13,8 +16,14 @@ view Page() {
         <h1>"Fastener Description Decoder"</h1>
         <p>"Find the differently worded stock lines that are the same part."</p>
       </hgroup>
+      <Toolbar/>
     </header>
     <main>
+      if state.is_unsaved {
+        <p class="alert danger" role="alert">
+          "This browser couldn't save your work. Export what you need before you leave the page."
+        </p>
+      }
       <Summary/>
       <tabs.Tabs
         id="screens"
@@ -32,5 +41,6 @@ view Page() {
         }
       </tabs.Panel>
     </main>
+    <toasts.ToastList/>
   </div>
 }

@@ -1,12 +1,42 @@
 // The buyer's workspace, which is kept in the browser, and what's worked out from it.
 import storage
+import extra/undo { History }
 import ./stock/analysis { analyze }
 import ./stock/sample
-import ./stock/workspace { Workspace }
+import ./stock/workspace { Change, Workspace }
 
-live saved = storage.slot("workspace", Workspace { lines: sample.lines, is_sample: true })
+// Each step holds a whole stock list, so only a few are kept.
+const undo_steps = 20
+
+var history = History<Workspace>.new(max_steps: undo_steps)
+
+// After another tab has saved, an undo here would erase its work.
+live saved = storage.slot(
+  "workspace",
+  Workspace { lines: sample.lines, is_sample: true },
+  shows_notice: false,
+  on.outside_change: @history.clear(),
+)
 
 pub live terms = @saved.value.terms
 pub live is_sample = @saved.value.is_sample
 pub live book = workspace.dictionary_with(@terms)
 pub live stock = analyze(@saved.value.lines, @book)
+pub live is_unsaved = @saved.has_failed
+pub live can_undo = @history.can_undo()
+
+pub fn apply(change: Change) {
+  before = @saved.change(it => {
+    earlier = copy it
+    it.apply(change)
+    earlier
+  })
+
+  if before != @saved.value { @history.record(before) }
+}
+
+pub fn undo_last() {
+  @saved.read_again()
+  var restored = copy @saved.value
+  if @history.undo(edit restored) { @saved.set(restored) }
+}

@@ -18,3 +18,19 @@ pub data Workspace { lines: List<Line> = [], terms: List<Term> = [], is_sample: 
 pub Workspace is Json
 
 pub fn dictionary_with(terms: [Term]) -> Dictionary { Dictionary(trade_terms.all + terms) }
+
+pub type Change = add_lines(List<Line>) | clear_lines
+
+pub fn Workspace.apply(edit self, change: Change) {
+  match change {
+    :add_lines(lines) => {
+      if @is_sample { @lines.clear() }
+      @lines.extend(lines)
+      @is_sample = false
+    }
+    :clear_lines => {
+      @lines.clear()
+      @is_sample = false
+    }
+  }
+}

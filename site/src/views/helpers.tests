@@ -1,0 +1,19 @@
+import test_tabs { BrowserTab, css, open_tab }
+
+pub fn paste(tab: BrowserTab, rows: [Str]) {
+  tab.click("Paste lines")
+  tab.paste("Descriptions", rows.join("\n"))
+  tab.click(css("dialog .primary"))
+}
+
+// Opens the page, with these rows in place of the sample.
+pub fn open_with(rows: [Str]) -> BrowserTab {
+  tab = open_tab("/")
+  paste(tab, rows)
+  tab
+}
+
+pub fn listed(tab: BrowserTab) -> List<Text> { tab.texts(css("tbody .marked")) }
+
+// How many lines are the same part, possible matches, unmatched and unrecognized.
+pub fn counts(tab: BrowserTab) -> Text { tab.texts(css(".summary b")).join(" ") }

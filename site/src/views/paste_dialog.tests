@@ -1,0 +1,80 @@
+import test_tabs { css, open_tab, role }
+import ./helpers { counts, listed, open_with, paste }
+
+with test_tabs
+
+test "the first paste replaces the sample, the next adds to it, and both are kept" {
+  tab = open_with(["HHCS 1/4-20 x 1 SS PLN", "", "gloves"])
+  paste(tab, ["hex bolt .25-20 x 1 stainless plain"])
+  expect listed(tab) == ["HHCS 1/4-20 x 1 SS PLN", "gloves", "hex bolt .25-20 x 1 stainless plain"]
+  tab.reload()
+  expect counts(tab) == "2 0 0 1"
+}
+
+test "blank text can't be added, and canceling changes nothing" {
+  tab = open_with(["M6"])
+  tab.click("Paste lines")
+  tab.type("Descriptions", " \n ")
+  expect tab.is_disabled("Add 0 lines")
+  tab.type("Descriptions", "M8")
+  tab.click("Cancel")
+  expect listed(tab) == ["M6"]
+}
+
+test "a column's use can be chosen, and outlasts an edit to the text" {
+  tab = open_tab("/")
+  tab.click("Paste lines")
+  tab.type("Descriptions", "Acme\tHHCS M6x1x20")
+  tab.type("Column 1", "Supplier")
+  tab.paste("Descriptions", " SS")
+  tab.click("Add 1 line")
+  expect tab.texts(css("tbody td"))[1..3] == ["HHCS M6x1x20 SS", "Acme"]
+}
+
+test "a file is read with its warnings, and one that isn't text is refused" {
+  tab = open_tab("/")
+  tab.add_file("stock.xlsx", "application/zip", [0xff, 0xfe])
+  tab.add_file("stock.csv", "text/csv", "Description,Qty\nM6,a box\n,4\n,5".bytes)
+  tab.click("Paste lines")
+  tab.drop_files("Descriptions", ["stock.xlsx"])
+  expect tab.has_text(role(:alert), "isn't UTF-8 text")
+  tab.drop_files("Descriptions", ["stock.csv"])
+  expect tab.texts(css("dialog .alert")) == [
+    "2 rows with no description will be left out.",
+    "1 quantity can't be read as a whole number, and will be left blank.",
+  ]
+}
+
+test "clearing can be undone, and so can pasting" {
+  tab = open_with(["M6"])
+  tab.click("Clear lines")
+  expect counts(tab) == "0 0 0 0"
+  tab.click("Undo")
+  expect listed(tab) == ["M6"]
+  tab.click("Undo")
+  expect tab.is_visible("40 stock lines") and tab.is_disabled("Undo")
+}
+
+test "two tabs add to one list, and neither can undo the other's work" {
+  first = open_with(["M6"])
+  second = open_tab("/")
+  first.click("Paste lines")
+  first.type("Descriptions", "M10")
+  paste(second, ["M8"])
+  first.click("Add 1 line")
+  expect listed(first) == ["M6", "M8", "M10"]
+  expect second.is_disabled("Undo")
+  first.click("Undo")
+  expect listed(second) == ["M6", "M8"] and first.is_disabled("Undo")
+}
+
+test "a list that's too large to save can still be used" {
+  tab = open_tab("/")
+  tab.set_storage_full(true)
+  paste(tab, ["M6"])
+  paste(tab, ["M8"])
+  expect listed(tab) == ["M6", "M8"]
+  expect tab.has_text(css("main .alert"), "couldn't save")
+  tab.click("Undo")
+  expect listed(tab) == ["M6"]
+}
