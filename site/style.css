@@ -48,6 +48,9 @@ dialog.roomy { width: 48rem; max-width: calc(100vw - 1rem) }
 
 main { display: grid; grid-template-columns: minmax(0, 1fr); gap: 1.25rem; padding: 1.25rem var(--gutter) 4rem }
 
+h3 { margin-bottom: 0.35rem; font-size: 0.875rem }
+.lead { margin: 0 0 1rem; color: var(--muted-foreground) }
+
 .halves { display: grid; grid-template-columns: minmax(0, 1.1fr) minmax(0, 1fr); align-items: start; gap: 1.5rem 2.5rem }
 .examples { --gap: 0.375rem }
 input.description { height: 2.75rem; font: 1rem var(--mono) }

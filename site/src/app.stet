@@ -3,6 +3,7 @@ import widgets/tabs
 import widgets/toasts
 import ./state
 import ./views/bench { Bench }
+import ./views/lots { Groups, PossibleMatches }
 import ./views/screens { Screen }
 import ./views/stock_table { StockTable }
 import ./views/summary { Summary }
@@ -38,6 +39,8 @@ view Page() {
         match screens.current {
           :bench => <Bench/>
           :stock => <StockTable/>
+          :groups => <Groups/>
+          :possible => <PossibleMatches/>
         }
       </tabs.Panel>
     </main>

@@ -1,5 +1,6 @@
 // Writes a part in one uniform way, however its supplier wrote it.
 import ./exact { Exact }
+import ./matching
 import ./part { Attribute, Length, Part, System, Thread }
 import ./threads
 
@@ -64,4 +65,11 @@ fn length_text(length: Length, system: System?) -> Text {
   millimeters = length.measured_in(:metric).map(amount => "{amount.as_decimal()} mm")
   (preferred, other) = if system == :metric { (millimeters, inches) } else { (inches, millimeters) }
   preferred else other else panic("a length is exact in the unit that it came in")
+}
+
+// What a buyer would have to find out before calling two parts the same, as in "finish, “GALV”".
+pub fn open_questions(a: Part, b: Part) -> Text {
+  attributes = matching.to_confirm(a, b).map(attribute => attribute.label.lower_ascii())
+  words = a.doubts + b.doubts.filter(word => not a.doubts.has(word))
+  (attributes + words.map(word => "“{word}”")).join(", ")
 }

@@ -1,7 +1,10 @@
 // Decodes a whole stock list, and works out what the page reports about it.
+import unicode
 import ../decoder/decode { Reading, decode }
 import ../decoder/dictionary { Dictionary }
 import ../parts/grouping { Lot }
+import ../parts/part { Part }
+import ../parts/wording
 import ./workspace { Line }
 
 pub table Status | label: Str {
@@ -109,4 +112,33 @@ pub fn Analysis.leftovers(self) -> List<Leftover> {
   }
 
   found.values().sorted_by(leftover => -leftover.lines)
+}
+
+// Both lists have positions in `entries`.
+pub data Matches { identical: List<Size>, possible: List<Size> }
+
+// Finds a part's matches in the list. `own` is the position of the line that it came from, if any.
+pub fn Analysis.matches(self, part: Part, own: Size? = none) -> Matches {
+  var alike: List<Size> = @lots.first_where(lot => lot.part == part)?.lines else []
+  alike.retain(at => at != own and part.is_recognized())
+  others = grouping.possible_matches(@lots, part).flat_map(at => @lots[at].lines)
+  if part.is_certain() {
+    Matches { identical: alike, possible: others }
+  } else {
+    Matches { identical: [], possible: alike + others }
+  }
+}
+
+// Keeps the lots that have every word of the search, in their uniform description or their lines.
+pub fn Analysis.search(self, among: [Size], search: Str) -> List<Size> {
+  lower = unicode.lower(search)
+  words = unicode.words(lower)
+  if words.is_empty() { return among }
+  among.filter(at => {
+    lines = @lots[at].lines
+      .map(line => @entries[line].line)
+      .map(it => "{it.description} {it.supplier} {it.code}")
+    text = unicode.lower("{wording.describe(@lots[at].part)} {lines.join(" ")}")
+    words.all(word => text.contains(word))
+  })
 }

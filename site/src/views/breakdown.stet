@@ -1,10 +1,14 @@
 // Everything about one description. `children` is the field that it's typed in.
 import ../decoder/decode { Reading }
+import ../state
 import ./blueprint { Blueprint }
+import ./line_list { LineList }
 import ./marked { Marked }
 import ./stages { Stages }
 
 pub view Breakdown(reading: Reading, children: view()) {
+  live matches = state.stock.matches(reading.part)
+
   <div class="halves">
     <div class="stack">
       children()
@@ -13,6 +17,22 @@ pub view Breakdown(reading: Reading, children: view()) {
     </div>
     <div class="stack">
       <Blueprint part={reading.part}/>
+      if not @matches.identical.is_empty() {
+        <section>
+          <h3>"The same part: {@matches.identical.size.with_noun("stock line")}"</h3>
+          <LineList positions={@matches.identical}/>
+        </section>
+      }
+      if not @matches.possible.is_empty() {
+        <section>
+          <h3>"Possible matches: {@matches.possible.size.with_noun("stock line")}"</h3>
+          <LineList positions={@matches.possible} at_first={3} compared_to={reading.part}/>
+        </section>
+      } else if not reading.part.is_recognized() {
+        <p class="muted">"No attribute was found, so there's nothing to match by."</p>
+      } else if @matches.identical.is_empty() {
+        <p class="muted">"No other stock line could be this part."</p>
+      }
     </div>
   </div>
 }

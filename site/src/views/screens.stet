@@ -3,6 +3,8 @@
 pub table Screen | label: Str {
   bench          | "Decoder"
   stock          | "Stock lines"
+  groups         | "Same parts"
+  possible       | "Possible matches"
 }
 
 pub var current = Screen.bench

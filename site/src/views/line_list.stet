@@ -1,0 +1,47 @@
+// A short list of stock lines, which grows on request.
+import ../parts/part { Part }
+import ../parts/wording
+import ../state
+import ../stock/analysis { Entry }
+import ./marked { Marked }
+
+const lines_per_request = 50
+
+// With `compared_to`, each line says what's left to confirm between it and that part.
+pub view LineList(positions: [Size], at_first: Size = 4, compared_to: Part? = none) {
+  var limit: Int = at_first
+
+  <ul>
+    for at in positions[..min(@limit, positions.size)] {
+      entry = state.stock.entries.get(at) else continue
+      <li>
+        <div>
+          <Marked pieces={entry.reading.pieces}/>
+          <small>
+            "Line {entry.number}"
+            {source(entry)}
+            if compared_to is some(part) {
+              " · "
+              <b class="questions">"Confirm {wording.open_questions(part, entry.reading.part)}"</b>
+            }
+          </small>
+        </div>
+        if entry.line.quantity is some(quantity) {
+          <span class="quantity">"{quantity.with_commas()} pcs"</span>
+        }
+      </li>
+    }
+  </ul>
+  if positions.size > @limit {
+    <button class="link more" on.click={@limit += lines_per_request}>
+      "Show more ({(positions.size - @limit).with_commas()})"
+    </button>
+  }
+}
+
+fn source(entry: Entry) -> Text {
+  [entry.line.supplier, entry.line.code]
+    .filter(it => not it.is_empty())
+    .map(it => " · {it}")
+    .join("")
+}

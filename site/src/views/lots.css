@@ -1,0 +1,13 @@
+.controls { justify-content: space-between; margin-bottom: 1rem }
+.controls input { width: 16rem }
+.cards { display: grid; grid-template-columns: repeat(auto-fill, minmax(min(30rem, 100%), 1fr)); gap: 1rem }
+.card { padding: 1rem 1rem 0.6rem }
+
+header { display: flex; align-items: start; justify-content: space-between; gap: 1rem; margin-bottom: 0.6rem }
+header .verdict { display: inline-block; white-space: normal; overflow-wrap: anywhere }
+h2 { margin-top: 0.4rem; font-size: 1rem; line-height: 1.35; overflow-wrap: anywhere; text-wrap: wrap }
+
+.total { flex: none; max-width: 8rem; margin: 0; color: var(--muted-foreground); font-size: 0.75rem; text-align: right }
+.total b { display: block; color: var(--foreground); font-size: 1.5rem; line-height: 1.1 }
+
+.candidates { margin-top: 0.5rem; padding-left: 0.9rem; border-left: 2px dashed var(--border) }
