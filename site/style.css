@@ -44,6 +44,7 @@
 .toolbar > .primary { margin-left: 0.5rem; color: #241c00; background: var(--highlighter) }
 .toolbar > :focus-visible { outline-color: #fff }
 
+dialog.broad { width: 72rem; max-width: calc(100vw - 1rem) }
 dialog.roomy { width: 48rem; max-width: calc(100vw - 1rem) }
 
 main { display: grid; grid-template-columns: minmax(0, 1fr); gap: 1.25rem; padding: 1.25rem var(--gutter) 4rem }

@@ -3,6 +3,7 @@ import widgets/tabs
 import widgets/toasts
 import ./state
 import ./views/bench { Bench }
+import ./views/line_dialog { LineDialog }
 import ./views/lots { Groups, PossibleMatches }
 import ./views/screens { Screen }
 import ./views/stock_table { StockTable }
@@ -44,6 +45,7 @@ view Page() {
         }
       </tabs.Panel>
     </main>
+    <LineDialog/>
     <toasts.ToastList/>
   </div>
 }

@@ -25,14 +25,15 @@ pub live stock = analyze(@saved.value.lines, @book)
 pub live is_unsaved = @saved.has_failed
 pub live can_undo = @history.can_undo()
 
-pub fn apply(change: Change) {
-  before = @saved.change(it => {
+// Returns false if the change was refused.
+pub fn apply(change: Change) -> ignorable Bool {
+  (before, is_done) = @saved.change(it => {
     earlier = copy it
-    it.apply(change)
-    earlier
+    (earlier, it.apply(change))
   })
 
   if before != @saved.value { @history.record(before) }
+  is_done
 }
 
 pub fn undo_last() {

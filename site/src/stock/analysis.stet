@@ -121,7 +121,8 @@ pub data Matches { identical: List<Size>, possible: List<Size> }
 pub fn Analysis.matches(self, part: Part, own: Size? = none) -> Matches {
   var alike: List<Size> = @lots.first_where(lot => lot.part == part)?.lines else []
   alike.retain(at => at != own and part.is_recognized())
-  others = grouping.possible_matches(@lots, part).flat_map(at => @lots[at].lines)
+  others =
+    grouping.possible_matches(@lots, part).flat_map(at => @lots[at].lines).filter(at => at != own)
   if part.is_certain() {
     Matches { identical: alike, possible: others }
   } else {

@@ -13,15 +13,31 @@ pub data Line {
   quantity: Quantity? = none,
 }
 
+// The supplier and the code, as they follow a line's number.
+pub fn Line.source(self) -> Text {
+  [@supplier, @code].filter(it => not it.is_empty()).map(it => " · {it}").join("")
+}
+
 // While `is_sample` is true, the lines are the page's own, and give way to the buyer's.
 pub data Workspace { lines: List<Line> = [], terms: List<Term> = [], is_sample: Bool = false }
 pub Workspace is Json
 
 pub fn dictionary_with(terms: [Term]) -> Dictionary { Dictionary(trade_terms.all + terms) }
 
-pub type Change = add_lines(List<Line>) | clear_lines
+// A change to one line names the line that the buyer saw, since another tab may have moved it.
+pub type Change =
+  | add_lines(List<Line>)
+  | clear_lines
+  | reword_line(at: Size, seen: Line, description: Text)
+  | remove_line(at: Size, seen: Line)
 
-pub fn Workspace.apply(edit self, change: Change) {
+// Returns false if the line to change is no longer there.
+pub fn Workspace.apply(edit self, change: Change) -> Bool {
+  claim result or identical(self, old self)
+
+  // Pasting never costs the buyer a line of their own.
+  claim if change is :add_lines(lines) and not old @is_sample { @lines == old @lines + lines }
+
   match change {
     :add_lines(lines) => {
       if @is_sample { @lines.clear() }
@@ -32,5 +48,10 @@ pub fn Workspace.apply(edit self, change: Change) {
       @lines.clear()
       @is_sample = false
     }
+    :reword_line(at, seen, _) | :remove_line(at, seen) if @lines.get(at) != seen => return false
+    :reword_line(at, _, description) => @lines[at].description = description
+    :remove_line(at, _) => _ = @lines.remove(at)
   }
+
+  true
 }

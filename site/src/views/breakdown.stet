@@ -6,8 +6,9 @@ import ./line_list { LineList }
 import ./marked { Marked }
 import ./stages { Stages }
 
-pub view Breakdown(reading: Reading, children: view()) {
-  live matches = state.stock.matches(reading.part)
+// `own` is the description's position in the stock list, if it's in it.
+pub view Breakdown(reading: Reading, own: Size? = none, children: view()) {
+  live matches = state.stock.matches(reading.part, own)
 
   <div class="halves">
     <div class="stack">
@@ -26,7 +27,7 @@ pub view Breakdown(reading: Reading, children: view()) {
       if not @matches.possible.is_empty() {
         <section>
           <h3>"Possible matches: {@matches.possible.size.with_noun("stock line")}"</h3>
-          <LineList positions={@matches.possible} at_first={3} compared_to={reading.part}/>
+          <LineList positions={@matches.possible} at_first={3} compared_to={copy reading.part}/>
         </section>
       } else if not reading.part.is_recognized() {
         <p class="muted">"No attribute was found, so there's nothing to match by."</p>

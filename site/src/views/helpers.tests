@@ -1,13 +1,13 @@
 import test_tabs { BrowserTab, css, open_tab }
 
-pub fn paste(tab: BrowserTab, rows: [Str]) {
+pub fn paste(tab: BrowserTab, rows: [Text]) {
   tab.click("Paste lines")
   tab.paste("Descriptions", rows.join("\n"))
   tab.click(css("dialog .primary"))
 }
 
 // Opens the page, with these rows in place of the sample.
-pub fn open_with(rows: [Str]) -> BrowserTab {
+pub fn open_with(rows: [Text]) -> BrowserTab {
   tab = open_tab("/")
   paste(tab, rows)
   tab

@@ -5,3 +5,4 @@ small { display: block; padding-left: 0.15rem; color: var(--muted-foreground); f
 .questions { color: light-dark(#855400, #f3c65c); font-weight: 600 }
 .quantity { color: var(--muted-foreground); font-variant-numeric: tabular-nums; white-space: nowrap }
 .more { margin-top: 0.25rem }
+small .link { font-size: inherit }

@@ -2,7 +2,7 @@
 import ../parts/part { Part }
 import ../parts/wording
 import ../state
-import ../stock/analysis { Entry }
+import ./line_dialog { open_line }
 import ./marked { Marked }
 
 const lines_per_request = 50
@@ -18,8 +18,10 @@ pub view LineList(positions: [Size], at_first: Size = 4, compared_to: Part? = no
         <div>
           <Marked pieces={entry.reading.pieces}/>
           <small>
-            "Line {entry.number}"
-            {source(entry)}
+            <button type="button" class="link" on.click={open_line(at)}>
+              "Line {entry.number}"
+            </button>
+            {entry.line.source()}
             if compared_to is some(part) {
               " · "
               <b class="questions">"Confirm {wording.open_questions(part, entry.reading.part)}"</b>
@@ -33,15 +35,8 @@ pub view LineList(positions: [Size], at_first: Size = 4, compared_to: Part? = no
     }
   </ul>
   if positions.size > @limit {
-    <button class="link more" on.click={@limit += lines_per_request}>
+    <button type="button" class="link more" on.click={@limit += lines_per_request}>
       "Show more ({(positions.size - @limit).with_commas()})"
     </button>
   }
-}
-
-fn source(entry: Entry) -> Text {
-  [entry.line.supplier, entry.line.code]
-    .filter(it => not it.is_empty())
-    .map(it => " · {it}")
-    .join("")
 }

@@ -72,7 +72,7 @@ view PossibleCard(lot: Lot) {
       <h3>"These could be the same as each other"</h3>
     } else {
       <h3>"Could be the same as"</h3>
-      <LineList positions={@others} at_first={3} compared_to={lot.part}/>
+      <LineList positions={@others} at_first={3} compared_to={copy lot.part}/>
     }
   </div>
 }

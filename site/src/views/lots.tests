@@ -3,7 +3,7 @@ import ./helpers { open_with }
 
 with test_tabs
 
-const stock: List<Str> = [
+const stock: List<Text> = [
   "Supplier\tDescription\tQty",
   "Acme\tSHCS M6x1x20 A2 PLN\t9,000",
   "Acme\tHHCS 1/4-20 x 1 SS PLN\t1,200",
@@ -61,7 +61,7 @@ test "a description that's being tried is looked for in the stock" {
 
 test "groups can be paged and searched" {
   rows = List.filled_by(26, at => "HHCS M6x1x{10 + at / 2} SS PLN")
-  tab = open_with(rows.map(row => row[..]))
+  tab = open_with(rows)
   tab.click("Same parts")
   expect tab.count(css(".card")) == 12
   tab.click(css("nav button", text: "2"))

@@ -1,9 +1,11 @@
 // Every stock line beside its attributes, to search, sort and filter.
 import fields
+import icons { Icon }
 import extra/data_table { DataTable, column }
 import ../parts/wording
 import ../state
 import ../stock/analysis { Entry }
+import ./line_dialog { open_line }
 import ./marked { Marked }
 
 // The sizes are here as text to show, and as millimeters to sort by.
@@ -75,6 +77,13 @@ pub view StockTable() {
     view cell(row, field) {
       entry = state.stock.entries.get(row.number - 1) else return
       match field {
+        "number" => <button
+          class="small"
+          aria-label="Line {row.number}"
+          on.click={open_line(row.number - 1)}
+        >
+          "{row.number}"<Icon name={icons.chevron_right}/>
+        </button>
         "description" => <Marked pieces={entry.reading.pieces}/>
         "thread_order" => <Value text={row.thread}/>
         "length_order" => <Value text={row.length}/>
