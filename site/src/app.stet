@@ -8,6 +8,7 @@ import ./views/lots { Groups, PossibleMatches }
 import ./views/screens { Screen }
 import ./views/stock_table { StockTable }
 import ./views/summary { Summary }
+import ./views/teach_dialog { TeachDialog }
 import ./views/toolbar { Toolbar }
 
 view Page() {
@@ -46,6 +47,7 @@ view Page() {
       </tabs.Panel>
     </main>
     <LineDialog/>
+    <TeachDialog/>
     <toasts.ToastList/>
   </div>
 }

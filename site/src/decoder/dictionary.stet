@@ -21,6 +21,8 @@ pub type Fact =
   | feature(Text)
   | series(Series)
 
+pub Fact is Json
+
 pub fn Fact.attribute(self) -> Attribute {
   match self {
     :head(_) => :head
@@ -49,6 +51,10 @@ pub fn Fact.label(self) -> Text {
 pub data Term { phrase: Text, facts: List<Fact> }
 pub Term is Json
 
+pub fn in_words(facts: [Fact]) -> Text {
+  if facts.is_empty() { "Ignored" } else { facts.map(fact => fact.label()).join(", ") }
+}
+
 // Two phrases are the same if only their case, spaces or punctuation differ, as "Gr.5" and "GR 5"
 // do.
 pub fn key_of(phrase: Str) -> Text {
@@ -71,6 +77,12 @@ pub fn Dictionary.new(terms: [Term]) -> Dictionary {
   }
 
   Dictionary { facts, beginnings }
+}
+
+pub fn Dictionary.meaning(self, phrase: Str) -> List<Fact>? { @facts.get(key_of(phrase)) }
+
+pub fn Dictionary.all_facts(self) -> List<Fact> {
+  Set.of(@facts.values().flat_map(facts => facts)).keys()
 }
 
 // `end` is the position after the phrase's last token.

@@ -30,6 +30,7 @@ pub type Change =
   | clear_lines
   | reword_line(at: Size, seen: Line, description: Text)
   | remove_line(at: Size, seen: Line)
+  | teach(Term)
 
 // Returns false if the line to change is no longer there.
 pub fn Workspace.apply(edit self, change: Change) -> Bool {
@@ -51,7 +52,16 @@ pub fn Workspace.apply(edit self, change: Change) -> Bool {
     :reword_line(at, seen, _) | :remove_line(at, seen) if @lines.get(at) != seen => return false
     :reword_line(at, _, description) => @lines[at].description = description
     :remove_line(at, _) => _ = @lines.remove(at)
+    :teach(term) => {
+      @forget(term.phrase)
+      @terms.push(term)
+    }
   }
 
   true
+}
+
+fn Workspace.forget(edit self, phrase: Str) {
+  key = dictionary.key_of(phrase)
+  @terms.retain(term => dictionary.key_of(term.phrase) != key)
 }

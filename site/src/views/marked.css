@@ -5,6 +5,9 @@
 .leftover {
   --ink: #3d2e00;
   --tint: var(--highlighter);
+  display: inline-block;
+  width: auto;
+  min-height: 0;
   font: inherit;
   line-height: 1.2;
   text-decoration: underline dashed 1px;
