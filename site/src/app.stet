@@ -3,6 +3,7 @@ import widgets/tabs
 import widgets/toasts
 import ./state
 import ./views/bench { Bench }
+import ./views/dictionary_screen { DictionaryScreen }
 import ./views/line_dialog { LineDialog }
 import ./views/lots { Groups, PossibleMatches }
 import ./views/screens { Screen }
@@ -43,6 +44,7 @@ view Page() {
           :stock => <StockTable/>
           :groups => <Groups/>
           :possible => <PossibleMatches/>
+          :dictionary => <DictionaryScreen/>
         }
       </tabs.Panel>
     </main>

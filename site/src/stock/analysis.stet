@@ -1,4 +1,5 @@
 // Decodes a whole stock list, and works out what the page reports about it.
+import fields
 import unicode
 import ../decoder/decode { Reading, decode }
 import ../decoder/dictionary { Dictionary }
@@ -93,6 +94,7 @@ pub fn Analysis.total(self, lot: Lot) -> Total {
 
 // A word that no stage understood, with how many lines have it, and the first of those.
 pub data Leftover { word: Text, lines: Int, example: Text }
+pub Leftover is fields.Fields
 
 // The commonest come first, since teaching those helps the most.
 pub fn Analysis.leftovers(self) -> List<Leftover> {

@@ -31,6 +31,7 @@ pub type Change =
   | reword_line(at: Size, seen: Line, description: Text)
   | remove_line(at: Size, seen: Line)
   | teach(Term)
+  | forget(phrase: Text)
 
 // Returns false if the line to change is no longer there.
 pub fn Workspace.apply(edit self, change: Change) -> Bool {
@@ -56,6 +57,7 @@ pub fn Workspace.apply(edit self, change: Change) -> Bool {
       @forget(term.phrase)
       @terms.push(term)
     }
+    :forget(phrase) => @forget(phrase)
   }
 
   true

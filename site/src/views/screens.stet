@@ -5,6 +5,7 @@ pub table Screen | label: Str {
   stock          | "Stock lines"
   groups         | "Same parts"
   possible       | "Possible matches"
+  dictionary     | "Dictionary"
 }
 
 pub var current = Screen.bench
