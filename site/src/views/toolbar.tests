@@ -1,0 +1,47 @@
+import csv
+import test_tabs { BrowserTab }
+import ./helpers { open_with }
+
+with test_tabs
+
+const stock: List<Text> = [
+  "Vendor\tSKU\tDescription\tQty",
+  "Acme\t007\tHHCS 1/4-20 x 1 SS PLN\t1200",
+  "Acme\tA2\tHHCS 1/4-20 x 1 SS xyz\t500",
+  "Best\tB1\tHex bolt, .25-20 x 1\", stainless, plain\t34",
+  "Best\tB2\t=SUM(A:A)\t",
+]
+
+fn exported(tab: BrowserTab, item: Str) -> List<Text> {
+  tab.click("Export")
+  tab.click(item)
+  text = tab.downloads()[0].text()
+  csv.rows(text, ',').map(row => row.join("|"))
+}
+
+test "every line is exported with its uniform description" {
+  expect exported(open_with(stock), "Uniform descriptions (CSV)") == [
+    `Line|Supplier|Stock code|Description|Quantity|Uniform description|Match|Group|To confirm|Thread system|Diameter|Thread spacing|Length|Head|Material|Finish|Grade|Drive|Feature`,
+    `1|Acme|'007|HHCS 1/4-20 x 1 SS PLN|1200|1/4-20 x 1 in, hex head, stainless steel, plain finish|Same part|1||inch|1/4 in|20 TPI|1 in|hex|stainless steel|plain|||`,
+    `2|Acme|A2|HHCS 1/4-20 x 1 SS xyz|500|1/4-20 x 1 in, hex head, stainless steel, ? finish, [unread: xyz]|Possible match||finish, “xyz”|inch|1/4 in|20 TPI|1 in|hex|stainless steel|unknown|||`,
+    `3|Best|B1|Hex bolt, .25-20 x 1", stainless, plain|34|1/4-20 x 1 in, hex head, stainless steel, plain finish|Same part|1||inch|1/4 in|20 TPI|1 in|hex|stainless steel|plain|||`,
+    `4|Best|B2|'=SUM(A:A)|||Not recognized|||unknown|unknown|unknown|unknown|unknown|unknown|unknown|||`,
+  ]
+}
+
+test "the groups are exported without any possible match" {
+  expect exported(open_with(stock), "Groups of identical parts (CSV)") == [
+    `Group|Uniform description|Line|Supplier|Stock code|Description|Quantity|Combined quantity|Lines with no quantity`,
+    `1|1/4-20 x 1 in, hex head, stainless steel, plain finish|1|Acme|'007|HHCS 1/4-20 x 1 SS PLN|1200|1234|0`,
+    `1|1/4-20 x 1 in, hex head, stainless steel, plain finish|3|Best|B1|Hex bolt, .25-20 x 1", stainless, plain|34||`,
+  ]
+}
+
+test "there's no empty file to export" {
+  tab = open_with(["M6"])
+  tab.click("Export")
+  expect tab.is_disabled("Groups of identical parts (CSV)")
+  tab.press("escape")
+  tab.click("Clear lines")
+  expect tab.is_disabled("Export")
+}
