@@ -64,6 +64,18 @@ test "leftovers are kept as they were written" {
   expect part_of("Acme HHCS 1/4-20x1 qq-17/b - grün").doubts == ["Acme", "qq-17/b", "grün"]
 }
 
+test "words that are run together, or used as labels, are read" {
+  expect wording.size(part_of(each("1/4-20UNCX1", "Dia: 1/4\", Length: 1\", TPI: 20")))
+    == "1/4-20 x 1 in"
+  expect wording.size(part_of("6MMX20MM")) == "M6-? x 20 mm"
+  expect wording.size(part_of(each("10 UNF x 1/2", "10 gauge x 1/2, 32 TPI"))) == "#10-32 x 1/2 in"
+  expect wording.size(part_of(each("1/2-13 x 13/2", "1/2-13 x 6.5 P"))) == "1/2-13 x 6-1/2 in"
+}
+
+test "a wrench size isn't taken for the length" {
+  expect part_of(each("1/4-20 7/16\" hex SS PLN", "M8x1.25 13mm head")).length is none
+}
+
 test "ignoring a word can't change a size" {
   phrase = each("M", "MM", "1/2", "X", "20", "CM", "#")
   book = Dictionary(trade_terms.all + [Term { phrase, facts: [] }])

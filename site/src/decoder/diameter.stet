@@ -24,12 +24,13 @@ pub fn read(edit line: Scan) -> Thread? {
 fn candidate_at(line: Scan, at: Int) -> Candidate? {
   match line.sign(at - 1) {
     some(:metric) => return after_m(line, at)
-    some(:gauge) => return Candidate {
-      ..try gauge(line, at, "This is a gauge number"),
-      start: at - 1,
-    }
+    some(:gauge) => return Candidate { ..try labeled_gauge(line, at), start: at - 1 }
     some(:times | :length) => return none
     else => {}
+  }
+
+  if line.leftover(at + 1)?.text is some("GA" | "GAUGE") {
+    return Candidate { ..try labeled_gauge(line, at), end: at + 2 }
   }
 
   figure = try line.figure(at)
@@ -128,13 +129,20 @@ fn spacing_after(line: Scan, figure: Figure) -> Figure? {
   if could_be_pitch { none } else { spacing }
 }
 
-// The 8 in "8 x 1-1/4" is a gauge. From 1 to 3, such a number could as well be inches.
+// "8 x 1-1/4" and "10 UNF" begin with gauges. From 1 to 3, such a number could as well be inches.
 fn gauge_by_context(line: Scan, figure: Figure) -> Candidate? {
-  if 1.0 <= figure.amount.roughly() <= 3.0 or line.sign(figure.end) != :times { return none }
+  if 1.0 <= figure.amount.roughly() <= 3.0 { return none }
+  if line.tokens.get(figure.end)?.text is some("UNC" | "UNF") {
+    return gauge(line, figure.start, "Before an inch series, this is a gauge")
+  }
+
+  if line.sign(figure.end) != :times { return none }
   length = try line.figure(figure.end + 1)
   if length.form != :fraction and length.unit != :inch { return none }
   gauge(line, figure.start, "Before a length in inches, this is a gauge")
 }
+
+fn labeled_gauge(line: Scan, at: Int) -> Candidate? { gauge(line, at, "This is a gauge number") }
 
 fn gauge(line: Scan, at: Int, why: Str) -> Candidate? {
   name = line.tokens[at].text

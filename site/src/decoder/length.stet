@@ -27,6 +27,13 @@ fn is_called_long(line: Scan, figure: Figure) -> Bool {
 
 // Once there's a thread, a number with a unit will do, or a fraction right after the thread.
 fn stands_as_length(line: Scan, figure: Figure) -> Bool {
+  // In `7/16" hex` or `3/4" thread`, it's something else that's being measured.
+  if line.tokens.get(figure.end) is some(next)
+      and next.gap != :punctuation
+      and next.text is "HEX" | "HEAD" | "DRIVE" | "THREAD" | "THD" {
+    return false
+  }
+
   last = line.tokens.find_last_where(token => token.role is :gives(:diameter | :spacing))
     else return false
   follows_thread = last == figure.start - (if line.sign(figure.start - 1) == :dash { 2 } else { 1 })

@@ -54,21 +54,21 @@ pub type Sign =
   | other_unit
 
 table sign_for(text: Str) -> Sign? {
-  "-"                                     => :dash
-  "X" or "BY"                             => :times
-  "M"                                     => :metric
-  "#" or "NO" or "NUMBER"                 => :gauge
-  "DIA" or "DIAM" or "DIAMETER"           => :diameter
-  "LENGTH" or "LEN"                       => :length
-  "LONG" or "LG" or "LNG"                 => :long
-  "PITCH" or "P"                          => :pitch
-  "TPI"                                   => :tpi
-  "THREADS"                               => :threads
-  "PER"                                   => :per
-  "IN" or "INCH" or "INCHES"              => :unit(:inch)
+  "-"                                        => :dash
+  "X" or "BY"                                => :times
+  "M"                                        => :metric
+  "#" or "NO" or "NUMBER" or "GA" or "GAUGE" => :gauge
+  "DIA" or "DIAM" or "DIAMETER"              => :diameter
+  "LENGTH" or "LEN"                          => :length
+  "LONG" or "LG" or "LNG"                    => :long
+  "PITCH" or "P"                             => :pitch
+  "TPI"                                      => :tpi
+  "THREADS"                                  => :threads
+  "PER"                                      => :per
+  "IN" or "INCH" or "INCHES"                 => :unit(:inch)
   "MM" or "MILLIMETER" or "MILLIMETERS" or "MILLIMETRE" or "MILLIMETRES" => :unit(:metric)
-  "CM" or "FT" or "FOOT" or "FEET" or "'" => :other_unit
-  else                                    => none
+  "CM" or "FT" or "FOOT" or "FEET" or "'"    => :other_unit
+  else                                       => none
 }
 
 pub fn Scan.sign(self, at: Int) -> Sign? { sign_for((try @leftover(at)).text) }
@@ -92,10 +92,16 @@ fn Scan.number(self, at: Int) -> Figure? {
   text = @tokens[at].text
   amount = try exact.read(text)
   form: Form = if text.has('/') { :fraction } else if text.has('.') { :decimal } else { :whole }
-
-  // Nobody means five and a half by "11/2". It's likely 1-1/2, but that would be a guess.
-  if form == :fraction and amount.units >= exact.scale { return none }
+  if is_run_together(text) { return none }
   Figure { start: at, end: at + 1, amount, form }
+}
+
+// "11/2" is more likely 1-1/2 than five and a half, but either would be a guess.
+fn is_run_together(number: Str) -> Bool {
+  (top, some(bottom)) = number.cut('/') else return false
+  tail = exact.read("{top.last_bytes(1)}/{bottom}") else return false
+  whole = exact.read(number) else return false
+  tail.units < exact.scale < whole.units and tail.as_fraction().ends_with("/{bottom}")
 }
 
 fn Scan.mixed_number(self, whole: Figure) -> Figure? {

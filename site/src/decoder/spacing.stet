@@ -7,8 +7,8 @@ import ./scan { Figure, Scan }
 
 // `thread` is what the diameter's stage found, and this returns it with the spacing added.
 pub fn read(edit line: Scan, thread: Thread?) -> Thread? {
-  if line.number_starts().filter_map(at => labeled(line, at, thread)).first()
-      is some((figure, system)) {
+  found = line.number_starts().filter_map(at => labeled(line, at, thread))
+  if found.first() is some((figure, system)) {
     return accept(edit line, thread else Thread { system }, figure)
   }
 
@@ -17,13 +17,10 @@ pub fn read(edit line: Scan, thread: Thread?) -> Thread? {
 }
 
 fn accept(edit line: Scan, thread: Thread, figure: Figure) -> Thread {
-  start = if line.sign(figure.start - 1) is some(:dash | :times) {
-    figure.start - 1
-  } else {
-    figure.start
+  if line.sign(figure.start - 1) is some(:dash | :times) {
+    line.mark(figure.start - 1, figure.start, :filler)
   }
 
-  line.mark(start, figure.start, :filler)
   line.mark(figure.start, figure.end, :gives(:spacing))
   amount = figure.amount.as_decimal()
   line.explain(:spacing, match thread.system {
@@ -42,8 +39,9 @@ fn labeled(line: Scan, at: Int, thread: Thread?) -> (Figure, System)? {
   match (line.sign(end), line.sign(end + 1), line.sign(end + 2)) {
     (some(:tpi), _, _) => (figure.end, system) = (end + 1, :inch)
     (some(:threads), some(:per), some(:unit(:inch))) => (figure.end, system) = (end + 3, :inch)
+    _ if line.sign(at - 1) == :tpi => (figure.start, system) = (at - 1, :inch)
     _ if line.sign(at - 1) == :pitch => figure.start = at - 1
-    (some(:pitch), _, _) => figure.end = end + 1
+    (some(:pitch), _, _) if line.tokens[end].text != "P" => figure.end = end + 1
     else => return none
   }
 
@@ -109,11 +107,13 @@ pub fn apply_series(edit line: Scan, edit thread: Thread?, series: Series) -> Bo
   if series == :metric { return true }
 
   row = threads.standard(known.system, diameter)
-  is_fine = series is :unf | :fine
-  implied = (if is_fine { row.fine } else { row.coarse })
-    else return known.spacing is not none
-      and known.spacing != (if is_fine { row.coarse } else { row.fine })
+  (usual, opposite) = if series is :unf | :fine {
+    (row.fine, row.coarse)
+  } else {
+    (row.coarse, row.fine)
+  }
 
+  implied = usual else return known.spacing is not none and known.spacing != opposite
   if known.spacing is none {
     known.spacing = implied
     line.explain(:spacing, "This is the standard {series.label} spacing for the diameter.")

@@ -45,10 +45,7 @@ fn measure_token(rest: Str, char: Char, before: [Token], gap: Gap) -> (Kind?, In
     return (:number, decimal_comma_size(rest, before) else number_size(rest))
   }
 
-  if is_letter(char) {
-    return (:word, unicode.split_prefix_where(rest, is_letter).0.size)
-  }
-
+  if is_letter(char) { return (:word, word_size(rest)) }
   if rest.starts_with("''") { return (:word, 2) }
 
   kind: Kind? = match char {
@@ -59,6 +56,13 @@ fn measure_token(rest: Str, char: Char, before: [Token], gap: Gap) -> (Kind?, In
   }
 
   (kind, rest.first_chars(1).size)
+}
+
+// In "6MMX20" and "1/4UNCX1", the X isn't part of the word.
+fn word_size(rest: Str) -> Int {
+  word = unicode.split_prefix_where(rest, is_letter).0
+  ends_in_times = word.upper_ascii() is "MMX" | "INX" | "UNCX" | "UNFX" | "NCX" | "NFX" | "TPIX"
+  if ends_in_times { word.size - 1 } else { word.size }
 }
 
 // The point in "x.75" starts a number, but the one in "GR.5" ends an abbreviation.

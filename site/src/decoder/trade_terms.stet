@@ -18,11 +18,12 @@ fn heads() -> List<Term> {
     + terms([:head("hex washer")], "HEX WASHER, HWH")
     + terms([:head("socket"), hex_socket], "SHCS, SOCKET HEAD, SOCKET HD, SOC HD, SKT HD")
     + terms([:head("socket"), hex_socket], "SOCKET CAP, SOC CAP, SKT CAP, CAP SOCKET")
-    + terms([:head("socket"), hex_socket], "HEX SOCKET HEAD, HEXAGON SOCKET HEAD")
+    + terms([:head("socket"), hex_socket], "HEX SOCKET HEAD, HEXAGON SOCKET HEAD, HEX SOCKET CAP")
     + terms([:head("button")], "BUTTON, BTN")
     + terms([:head("button"), hex_socket], "BHCS, BHSCS, BUTTON SOCKET, BUTTON HEAD SOCKET")
     + terms([:head("flat")], "FLAT, FH, FL HD, COUNTERSUNK, CSK")
     + terms([:head("flat"), hex_socket], "FHCS, FHSCS, FLAT SOCKET, FLAT HEAD SOCKET")
+    + terms([:head("flat"), hex_socket], "COUNTERSUNK SOCKET, CSK SOCKET, SOCKET FLAT")
     + terms([:head("flat"), :drive("Phillips")], "PFH, PFHMS")
     + terms([:head("pan")], "PAN, PN HD")
     + terms([:head("pan"), :drive("Phillips")], "PPH, PPHMS, PPMS")
@@ -66,6 +67,7 @@ fn finishes() -> List<Term> {
   terms([:finish("plain")], "PLAIN, PLN, BARE, UNPLATED, UNCOATED, NO FINISH")
     + terms([:finish("zinc")], "ZINC, ZN, ZP, ZPL, BZP, CLEAR ZINC, ZINC CLEAR")
     + terms([:finish("yellow zinc")], "YELLOW ZINC, ZINC YELLOW, YEL ZN, ZN YEL, YZ, YZP")
+    + terms([:finish("yellow zinc")], "ZINC PLATED YELLOW")
     + terms([:finish("black zinc")], "BLACK ZINC, BLK ZN")
     + terms([:finish("hot-dip galvanized")], "HDG, HOT DIP GALVANIZED, HOT DIPPED GALVANIZED")
     + terms([:finish("hot-dip galvanized")], "HOT DIP GALVANISED, HOT DIP GALV")
@@ -108,5 +110,5 @@ fn details() -> List<Term> {
 fn fillers() -> List<Term> {
   terms([], "BOLT, BOLTS, BLT, SCREW, SCREWS, SCR, CAP, CAPSCREW, MACHINE, MACH, MS, HEAD, HD")
     + terms([], "THREAD, THD, DRIVE, FINISH, PLATED, PLTD, COATED, GRADE, GR, TYPE, ASTM, SAE")
-    + terms([], "AND, WITH, W/")
+    + terms([], "MATERIAL, SIZE, AND, WITH, W/")
 }
