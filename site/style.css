@@ -55,6 +55,8 @@ h3 { margin-bottom: 0.35rem; font-size: 0.875rem }
 .halves { display: grid; grid-template-columns: minmax(0, 1.1fr) minmax(0, 1fr); align-items: start; gap: 1.5rem 2.5rem }
 .halves.uneven { grid-template-columns: minmax(0, 2fr) minmax(0, 3fr) }
 .examples, .field { --gap: 0.375rem }
+.term-tools { margin-bottom: 0.75rem }
+.term-tools input { flex: 1 1 10rem; width: auto }
 input.description { height: 2.75rem; font: 1rem var(--mono) }
 
 @media (width < 56rem) {

@@ -30,7 +30,7 @@ pub type Change =
   | clear_lines
   | reword_line(at: Size, seen: Line, description: Text)
   | remove_line(at: Size, seen: Line)
-  | teach(Term)
+  | teach(List<Term>)
   | forget(phrase: Text)
 
 // Returns false if the line to change is no longer there.
@@ -53,7 +53,7 @@ pub fn Workspace.apply(edit self, change: Change) -> Bool {
     :reword_line(at, seen, _) | :remove_line(at, seen) if @lines.get(at) != seen => return false
     :reword_line(at, _, description) => @lines[at].description = description
     :remove_line(at, _) => _ = @lines.remove(at)
-    :teach(term) => {
+    :teach(terms) => for term in terms {
       @forget(term.phrase)
       @terms.push(term)
     }

@@ -8,6 +8,7 @@ import ../decoder/trade_terms
 import ../state
 import ./marked { Marked }
 import ./teach_dialog { teach }
+import ./term_files { TermFiles }
 
 pub view DictionaryScreen() {
   <div class="halves uneven">
@@ -48,7 +49,8 @@ pub TermRow is fields.Fields
 
 fn term_rows(own: [Term]) -> List<TermRow> {
   replaced = Set.of(own.map(term => dictionary.key_of(term.phrase)))
-  built_in = trade_terms.all.filter(term => not replaced.has(dictionary.key_of(term.phrase)))
+  var built_in = trade_terms.all.filter(term => not replaced.has(dictionary.key_of(term.phrase)))
+  built_in.sort_by(term => (term.phrase[0].is_digit(), term.phrase[..]))
   own.reversed().map(term => term_row(term, true)) + built_in.map(term => term_row(term, false))
 }
 
@@ -65,10 +67,12 @@ view Terms() {
   ]
   live table = data_table.table(@rows, row => row.phrase, @columns)
 
-  <DataTable table={@table} label="Terms">
-    view buttons() {
-      <button on.click={teach("")}><Icon name={icons.plus}/>"Add a term"</button>
-    }
+  <div class="row term-tools">
+    <data_table.Search table={@table}/>
+    <button on.click={teach("")}><Icon name={icons.plus}/>"Add a term"</button>
+    <TermFiles/>
+  </div>
+  <data_table.Table table={@table} label="Terms">
     view cell(row, field) {
       match field {
         "phrase" => {
@@ -96,5 +100,6 @@ view Terms() {
         }
       }
     }
-  </DataTable>
+  </data_table.Table>
+  <data_table.Footer table={@table}/>
 }

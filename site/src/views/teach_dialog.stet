@@ -17,7 +17,7 @@ pub view TeachDialog() {
 
 fn save(term: Term) {
   grouped_before = state.stock.count(:identical)
-  state.apply(:teach(term))
+  state.apply(:teach([term]))
   gained = state.stock.count(:identical) - grouped_before
   effect = if gained > 0 {
     " {gained.with_noun("line")} joined a group."
