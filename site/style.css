@@ -7,6 +7,7 @@
   --mono: ui-monospace, "SF Mono", Menlo, Consolas, "Liberation Mono", monospace;
   --blueprint: #11325c;
   --highlighter: #ffe14d;
+  --caution: light-dark(#855400, #f3c65c);
   --gutter: max(1rem, (100% - 76rem) / 2);
 }
 
@@ -55,10 +56,17 @@ h3 { margin-bottom: 0.35rem; font-size: 0.875rem }
 .halves { display: grid; grid-template-columns: minmax(0, 1.1fr) minmax(0, 1fr); align-items: start; gap: 1.5rem 2.5rem }
 .halves.uneven { grid-template-columns: minmax(0, 2fr) minmax(0, 3fr) }
 .examples, .field { --gap: 0.375rem }
-.term-tools { margin-bottom: 0.75rem }
+.term-tools { margin-bottom: 1rem }
 .term-tools input { flex: 1 1 10rem; width: auto }
+.examples [aria-pressed="true"] { color: var(--primary-foreground); background: var(--primary) }
 input.description { height: 2.75rem; font: 1rem var(--mono) }
 
 @media (width < 56rem) {
   .halves, .halves.uneven { grid-template-columns: minmax(0, 1fr) }
+}
+
+@media (width < 36rem) {
+  .toolbar { --gap: 0; width: 100%; justify-content: space-between }
+  .toolbar > button > svg { display: none }
+  [role="tablist"] { flex-wrap: wrap; row-gap: 0 }
 }

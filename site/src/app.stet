@@ -28,6 +28,11 @@ view Page() {
           "This browser couldn't save your work. Export what you need before you leave the page."
         </p>
       }
+      if state.is_unreadable {
+        <p class="alert warning" role="alert">
+          "What this browser had saved couldn't be read, so the sample is showing."
+        </p>
+      }
       <Summary/>
       <tabs.Tabs
         id="screens"

@@ -1,4 +1,4 @@
-import test_tabs { css }
+import test_tabs { css, open_tab }
 import ./views/helpers { counts, open_with }
 
 with test_tabs
@@ -40,4 +40,27 @@ test "ten thousand lines can be pasted, browsed, taught and exported" {
   expect tab.downloads()[0].text().lines().size == 10_001
   tab.reload()
   expect counts(tab) == "6,000 0 4,000 0"
+}
+
+test "a damaged save is reported" {
+  tab = open_tab("/")
+  tab.store(:local, "workspace", "[oops")
+  tab.reload()
+  expect tab.has_text(css("main .alert"), "couldn't be read")
+}
+
+test "every tab fits a phone, with lines or without" {
+  set_time_limit(2m)
+  tab = open_tab("/")
+  tab.resize(390, 800)
+  if each(true, false) { tab.click("Clear lines") }
+  for name in ["Stock lines", "Same parts", "Possible matches", "Dictionary", "Decoder"] {
+    tab.click(name)
+    expect not tab.overflows_horizontally(css("html"))
+  }
+}
+
+test "the page survives random use" {
+  set_time_limit(2m)
+  open_tab("/").run_random_steps(200)
 }

@@ -23,6 +23,7 @@ pub live is_sample = @saved.value.is_sample
 pub live book = workspace.dictionary_with(@terms)
 pub live stock = analyze(@saved.value.lines, @book)
 pub live is_unsaved = @saved.has_failed
+pub live is_unreadable = @saved.is_unreadable
 pub live can_undo = @history.can_undo()
 
 // Returns false if the change was refused.

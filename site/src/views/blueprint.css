@@ -22,3 +22,10 @@ g text { fill: var(--ink); font: 600 15px var(--mono) }
 figcaption { display: grid; gap: 0.125rem; margin: 0; padding: 0.75rem 1rem; border-top: 1px solid #ffffff40 }
 small { color: #bcd2ee }
 .uniform { color: #fff; font: 600 0.875rem / 1.5 var(--mono); overflow-wrap: anywhere }
+
+.thumbnail { flex: none; width: 6.5rem; border-radius: 6px; background: var(--blueprint) }
+.thumbnail :is(polygon, rect) { stroke-width: 4 }
+
+@media (width < 36rem) {
+  .thumbnail { display: none }
+}

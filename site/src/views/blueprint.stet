@@ -8,22 +8,7 @@ pub view Blueprint(part: Part) {
 
   <figure class="blueprint">
     <svg viewBox="0 0 520 260" role="img" aria-label="Side view of the fastener">
-      <polygon
-        class="shank"
-        class.unknown={part.diameter() is none or part.spacing() is none or part.length is none}
-        points={@drawn.shank_points()}
-      />
-      <polygon class="head" class.unknown={part.head is none} points={@drawn.head_points()}/>
-      if @drawn.shape is :hex | :flanged {
-        width = (@drawn.neck - @drawn.top) * (if @drawn.shape == :hex { 1.0 } else { 0.66 })
-        <rect
-          x={@drawn.top}
-          y={axis - @drawn.radius * 0.86}
-          width={width}
-          height={@drawn.radius * 1.72}
-        />
-      }
-      if @drawn.is_shortened { <path class="break" d="M244 108 l-10 15 l10 14 l-10 15"/> }
+      <Silhouette part={part} drawn={@drawn}/>
       <line class="axis" x1={@drawn.top - 16.0} x2={@drawn.tip + 12.0} y1={axis} y2={axis}/>
       <Dimensions part={part} drawn={@drawn}/>
       <text class="system" x="508" y="248">
@@ -35,6 +20,26 @@ pub view Blueprint(part: Part) {
       <span class="uniform">{wording.describe(part)}</span>
     </figcaption>
   </figure>
+}
+
+pub view Thumbnail(part: Part) {
+  <svg class="thumbnail" viewBox="20 25 410 210" aria-hidden="true">
+    <Silhouette part={part} drawn={Outline(part)}/>
+  </svg>
+}
+
+view Silhouette(part: Part, drawn: Outline) {
+  <polygon
+    class="shank"
+    class.unknown={part.diameter() is none or part.spacing() is none or part.length is none}
+    points={drawn.shank_points()}
+  />
+  <polygon class="head" class.unknown={part.head is none} points={drawn.head_points()}/>
+  if drawn.shape is :hex | :flanged {
+    width = (drawn.neck - drawn.top) * (if drawn.shape == :hex { 1.0 } else { 0.66 })
+    <rect x={drawn.top} y={axis - drawn.radius * 0.86} width={width} height={drawn.radius * 1.72}/>
+  }
+  if drawn.is_shortened { <path class="break" d="M244 108 l-10 15 l10 14 l-10 15"/> }
 }
 
 view Dimensions(part: Part, drawn: Outline) {

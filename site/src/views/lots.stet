@@ -3,6 +3,7 @@ import extra/data_table/pagination { Pagination }
 import ../parts/grouping { Lot }
 import ../parts/wording
 import ../state
+import ./blueprint { Thumbnail }
 import ./line_list { LineList }
 
 const cards_per_page = 12
@@ -26,10 +27,13 @@ pub view PossibleMatches() {
 }
 
 view GroupCard(lot: Lot) {
+  live possible = state.stock.matches(lot.part).possible
+
   first = state.stock.entries[lot.lines[0]]
   total = state.stock.total(lot)
 
   <header>
+    <Thumbnail part={lot.part}/>
     <div>
       <span class="verdict" data-status="identical">
         "Group {first.group else 0} · {lot.lines.size.with_noun("line")}"
@@ -48,6 +52,14 @@ view GroupCard(lot: Lot) {
     }
   </header>
   <LineList positions={lot.lines}/>
+  if not @possible.is_empty() {
+    <details>
+      <summary>
+        "{@possible.size.with_noun("possible match", "possible matches")}, not counted"
+      </summary>
+      <LineList positions={@possible} compared_to={copy lot.part}/>
+    </details>
+  }
 }
 
 view PossibleCard(lot: Lot) {

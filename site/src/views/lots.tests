@@ -19,6 +19,7 @@ test "a group has just its identical lines, and their total" {
   tab.click("Same parts")
   expect tab.texts(css(".card .verdict")) == ["Group 1 · 3 lines", "Group 2 · 2 lines"]
   expect tab.texts(css(".card h2"))[0] == "1/4-20 x 1 in, hex head, stainless steel, plain finish"
+  expect tab.texts(css("summary")) == ["1 possible match, not counted"]
   expect tab.texts(css(".total b")) == ["1,234", "9,000"]
   expect tab.texts(css(".total"))[1].ends_with("1 line with no quantity")
   expect tab.texts(css(".card small"))

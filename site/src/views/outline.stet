@@ -2,8 +2,8 @@
 import ../parts/part { Part }
 
 pub const axis = 130.0
-const center = 235.0
-const longest = 370.0
+const center = 225.0
+const longest = 345.0
 const thickest = 64.0
 
 // A longer bolt is drawn with a break in it, since to scale it would be only a line.

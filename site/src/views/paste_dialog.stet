@@ -72,7 +72,7 @@ pub view PasteDialog(on.close) {
         ></textarea>
       </uploads.DropZone>
       if not @rows.is_empty() {
-        <div class="row">
+        <div class="options">
           <label class="inline">
             "Columns are split by"
             <select value={@separator} on.change={set_separator(value)}>

@@ -28,7 +28,7 @@ pub view Stages(reading: Reading) {
         <strong>"none"</strong>
       } else {
         <strong>{leftovers.join(", ")}</strong>
-        <small>"These could matter. Click one to say what it means."</small>
+        <small>"These could matter. Click a yellow word to say what it means."</small>
       }
     </li>
   </ol>
