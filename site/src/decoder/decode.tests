@@ -60,6 +60,11 @@ test "details keep parts apart" {
   expect verdict("{bolt} LH serrated", "{bolt} SERR left-hand") == :identical
 }
 
+test "a line that says less about a detail is still a possible match" {
+  expect verdict("DIN 933 M6x1x20 A2-70 PLN", "DIN 933 M6x1x20 A2 PLN") == :possible
+  expect verdict("SHCS M6x1x20 alloy steel BO", "SHCS M6x1x20 12.9 BO") == :possible
+}
+
 test "leftovers are kept as they were written" {
   expect part_of("Acme HHCS 1/4-20x1 qq-17/b - grün").doubts == ["Acme", "qq-17/b", "grün"]
 }

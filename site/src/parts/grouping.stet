@@ -34,6 +34,17 @@ pub fn into_lots(parts: [Part]) -> List<Lot> {
     }
   }
 
+  // No chance to combine is missed.
+  claim every lot in result {
+    every a in lot.lines {
+      every b in 0..parts.size {
+        if a != b and compare(parts[a], parts[b]) == :identical {
+          lot.lines.has(b) and lot.is_group()
+        }
+      }
+    }
+  }
+
   var lines = Map<Part, List<Size>>()
   for at, part in parts {
     invariant every key, found in lines {

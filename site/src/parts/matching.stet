@@ -20,6 +20,10 @@ pub fn compare(a: Part, b: Part) -> Verdict {
   if a.is_certain() and a == b { :identical } else { :possible }
 }
 
+// This is a family of grades, so it leaves the grade itself open.
+const any_alloy = "alloy"
+
+// Features aren't compared here, since a line that names one may be leaving out another.
 fn are_at_odds(a: Part, b: Part) -> Bool {
   differ(a.length, b.length)
     or differ(a.diameter(), b.diameter())
@@ -28,18 +32,24 @@ fn are_at_odds(a: Part, b: Part) -> Bool {
     or differ(a.head, b.head)
     or differ(a.material, b.material)
     or differ(a.finish, b.finish)
-    or differ(a.grade, b.grade)
+    or (differ(a.grade, b.grade) and a.grade != any_alloy and b.grade != any_alloy)
     or differ(a.drive, b.drive)
-    or differ(a.feature, b.feature)
 }
 
 fn differ<T: Equal>(a: T?, b: T?) -> Bool { a is some(x) and b is some(y) and x != y }
 
 // The attributes that a buyer has to ask about, to settle a possible match.
 pub fn to_confirm(a: Part, b: Part) -> List<Attribute> {
-  Attribute.all.filter(attribute => {
-    (in_a, in_b) = (a.has(attribute), b.has(attribute))
-    if attribute.is_required { not (in_a and in_b) } else { in_a != in_b }
+  // A possible match always comes with something to ask.
+  claim if compare(a, b) == :possible and a.doubts.is_empty() and b.doubts.is_empty() {
+    not result.is_empty()
+  }
+
+  Attribute.all.filter(attribute => match attribute {
+    :grade => a.grade != b.grade
+    :drive => a.drive != b.drive
+    :feature => a.feature != b.feature
+    else => not a.has(attribute) or not b.has(attribute)
   })
 }
 
@@ -65,7 +75,6 @@ spec fn names_clash(a: Part, b: Part) -> Bool {
   clash(a.head, b.head)
     or clash(a.material, b.material)
     or clash(a.finish, b.finish)
-    or clash(a.grade, b.grade)
+    or (clash(a.grade, b.grade) and a.grade != "alloy" and b.grade != "alloy")
     or clash(a.drive, b.drive)
-    or clash(a.feature, b.feature)
 }
