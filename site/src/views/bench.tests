@@ -8,6 +8,12 @@ test "a description is decoded as it's typed" {
   expect tab.texts(css(".stages strong"))
     == ["#10", "32 TPI", "1/2 in", "pan", "stainless steel", "unknown", "Phillips", "acme"]
   expect tab.is_visible("With 32 threads per inch, this is a gauge: #10 is 0.19 in.")
+  for (attribute, piece) in [
+    ("diameter", "10"), ("spacing", "32"), ("length", ".5"), ("head", "PPH"),
+  ] {
+    expect tab.texts(css(".captioned [data-attribute={attribute}]")) == [piece]
+  }
+
   expect tab.texts(css(".captioned .leftover")) == ["acme"]
   expect tab.texts(css(".uniform"))
     == ["#10-32 x 1/2 in, pan head, stainless steel, ? finish, Phillips drive, [unread: acme]"]

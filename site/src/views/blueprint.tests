@@ -30,11 +30,13 @@ test "an inch bolt is drawn to scale, with every turn of its thread" {
   tab = draw("HHCS 1/4-20 x 1-1/2")
   expect tab.texts(css(".blueprint g text")) == ["1/4 in", "20 TPI", "1-1/2 in"]
   expect slenderness(tab, [".shank"]) == "6.0" and turns(tab) == 30
+  expect tab.texts(css(".system"))[0].lower_ascii() == "inch thread"
 }
 
 test "so is a metric one" {
   tab = draw("SHCS M8x1.25x20")
   expect slenderness(tab, [".shank"]) == "2.5" and turns(tab) == 16
+  expect tab.texts(css(".system"))[0].lower_ascii() == "metric thread"
   expect tab.count(css(".blueprint .unknown")) == 0
 }
 

@@ -25,6 +25,8 @@ test "a group has just its identical lines, and their total" {
   expect tab.texts(css(".card small"))
     == ["Line 2 · Acme", "Line 3 · Best", "Line 4 · Cole", "Line 1 · Acme", "Line 6 · Dale"]
   expect tab.texts(css(".quantity")) == ["1,200 pcs", "30 pcs", "4 pcs", "9,000 pcs"]
+  tab.click(css("summary"))
+  expect tab.texts(css("details small")) == ["Line 5 · Cole · Confirm finish"]
 }
 
 test "a possible match says what to confirm" {

@@ -27,6 +27,7 @@ test "a column's use can be chosen, and outlasts an edit to the text" {
   tab.type("Descriptions", "Acme\tHHCS M6x1x20")
   tab.type("Column 1", "Supplier")
   tab.paste("Descriptions", " SS")
+  expect tab.texts(css("samp")) == ["Acme", "HHCS M6x1x20 SS"]
   tab.click("Add 1 line")
   expect tab.texts(css("tbody td"))[1..3] == ["HHCS M6x1x20 SS", "Acme"]
 }

@@ -1,4 +1,5 @@
 import test_tabs { css, open_tab }
+import ./helpers { open_with }
 
 with test_tabs
 
@@ -27,6 +28,22 @@ test "sizes sort by how large they are, and not as text" {
 test "the summary counts the sample's lines" {
   tab = open_tab("/")
   expect tab.texts(css(".summary strong")) == ["40 stock lines"]
+  for (status, lines) in [("identical", 25), ("possible", 7), ("unrecognized", 1)] {
+    style = tab.attribute(css(".bar [data-status={status}]"), "style") else ""
+    expect style.replace(" ", "").trim_suffix(";") == "flex-grow:{lines}"
+  }
+
   expect tab.texts(css(".summary li"))
     == ["Same part 25", "Possible match 7", "No match 7", "Not recognized 1"]
+}
+
+test "inch and metric threads sort together, and a line keeps its group's number" {
+  tab = open_with(
+    ["M8x1", "1/4-20", "M6x1", "1/4-20", "M8x1", "M8x1"].map(thread => "HHCS {thread} x 30 SS PLN")
+  )
+  tab.click(css("th button", text: "Thread"))
+  expect tab.texts(css("tbody td:nth-child(4)"))
+    == ["M6-1", "1/4-20", "1/4-20", "M8-1", "M8-1", "M8-1"]
+  expect tab.texts(css("tbody .verdict"))
+    == ["No match", "Group 2", "Group 2", "Group 1", "Group 1", "Group 1"]
 }

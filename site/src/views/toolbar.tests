@@ -37,6 +37,11 @@ test "the groups are exported without any possible match" {
   ]
 }
 
+test "an exported total says how many lines it couldn't count" {
+  tab = open_with(["Description\tQty", "HHCS M6x1x20 SS PLN\t50", "HHCS M6x1x20 SS PLN\t"])
+  expect exported(tab, "Groups of identical parts (CSV)")[1].ends_with("|50|50|1")
+}
+
 test "there's no empty file to export" {
   tab = open_with(["M6"])
   tab.click("Export")
