@@ -1,0 +1,51 @@
+// What the page shows for everyday wordings whose numbers could be read in two ways.
+import test_tabs { BrowserTab, css }
+import ./views/helpers { open_with }
+
+with test_tabs
+
+// Each line's size and status, from the stock table.
+fn sizes(tab: BrowserTab) -> List<Text> {
+  tab.click("Stock lines")
+  threads = tab.texts(css("tbody td:nth-child(4)"))
+  lengths = tab.texts(css("tbody td:nth-child(5)"))
+  statuses = tab.texts(css("tbody .verdict"))
+  List.filled_by(statuses.size, at => "{threads[at]} x {lengths[at]}: {statuses[at]}")
+}
+
+fn groups(tab: BrowserTab) -> List<Text> {
+  tab.click("Same parts")
+  tab.texts(css(".card h2"))
+}
+
+test "18/8 isn't added to a length in inches" {
+  tab = open_with([
+    "HHCS 1/4-20 x 1 18/8 SS PLN",
+    "HHCS 1/4-20 x 1 304 PLN",
+    "HHCS 1/4-20 x 3-1/4 SS PLN",
+  ])
+  expect sizes(tab)
+    == ["1/4-20 x 1 in: Group 1", "1/4-20 x 1 in: Group 1", "1/4-20 x 3-1/4 in: No match"]
+  expect groups(tab) == ["1/4-20 x 1 in, hex head, 18-8 stainless steel, plain finish"]
+}
+
+test "18/8 isn't added to a metric length" {
+  tab = open_with(["SHCS M6x1x20 18/8 PLN", "SHCS M6x1x20 A2 PLN"])
+  expect groups(tab)
+    == ["M6-1 x 20 mm, socket head, 18-8 stainless steel, plain finish, hex socket drive"]
+}
+
+test "18/8 doesn't stand in for a missing length" {
+  tab = open_with(["HHCS 1/4-20 18/8 SS PLN", "HHCS 1/4-20 x 2-1/4 18-8 PLN"])
+  expect sizes(tab) == ["1/4-20 x unknown: Possible match", "1/4-20 x 2-1/4 in: Possible match"]
+  expect groups(tab) == []
+  tab.click("Possible matches")
+  expect tab.is_visible("Line 2 · Confirm length")
+}
+
+test "18/10 after a length is left over" {
+  tab = open_with(["HHCS 1/4-20 x 1 18/10 SS PLN"])
+  tab.click("Line 1")
+  expect tab.texts(css(".uniform"))
+    == ["1/4-20 x 1 in, hex head, stainless steel, plain finish, [unread: 18/10]"]
+}
