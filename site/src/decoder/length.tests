@@ -67,3 +67,17 @@ test "a length that would be a guess is unknown" {
   expect size_of(each("1/2-13 x 11/2", "1/2-13 x 3'", "1/2-13 x 0", "1/2-13 304")) == "1/2-13 x ?"
   expect size_of("6 x 20") == "?-? x ?"
 }
+
+type Small = Int where 1 <= it <= 40
+
+test "a fraction joins a whole number just when it's less than one" (whole: Small, top: Small) {
+  bottom = each(2, 4, 8, 10, 16)
+  decimals = if top < bottom { top * 10_000 / bottom } else { 0 }
+  expect size_of("1/4-20 x {whole}{each(" ", "-")}{top}/{bottom}")
+    == size_of("1/4-20 x {whole}.{decimals.zero_pad(4)}")
+}
+
+test "a fraction above one is a length by itself" {
+  expect size_of(each("1/4-20 x 5/4", "1/4-20 5/4")) == "1/4-20 x 1-1/4 in"
+  expect size_of(each("1/4-20 x 18/10", "1/4-20 18/10 in")) == "1/4-20 x 1.8 in"
+}
