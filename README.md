@@ -27,15 +27,25 @@ Undo goes back 20 changes, until the page is reloaded or another tab saves. Ten 
 - **Equal fractions and decimals match exactly.** 5/16 is .3125 and isn't .313. #10 is .190. A number that needs more than seven decimal places, such as 1/3, is left unread.
 - **A missing attribute is unknown.** A line without its diameter, thread spacing, length, head, material or finish can only be a possible match, even with a line that has the same gap.
 
-The brief leaves these open, so they were decided here.
+Some numbers could be read in two ways.
+
+- **18/8 is the stainless grade wherever it stands,** and never a size or a piece of one. In a mixed number the fraction is less than one, so `x 1 18/10` is one inch long, with 18/10 left over. `x 5/4` and `x 13/2` are lengths.
+  - Other grades that are numbers, such as 304, 18-8, 8.8, 18/10 and 18/12, are sizes only where a sign makes them so, as in `x 304`, `length 304` or `304 mm`.
+  - Any other number that the dictionary lacks can be taken for a size until it's taught as a material or a grade, as in `6061 1/2" long`. Teach one of one or two digits with its word, as in `Alloy 20`.
+
+The brief leaves these open, and the owner has confirmed them.
 
 - **Nothing is assumed by custom.** `HHCS 1/4-20 x 1 SS`, the brief's own example, names no finish, so it's a possible match for its spelled-out twin. If your stainless is always plain, add that to `SS` and `STAINLESS` in the dictionary. Likewise `M8 x 20` has no spacing until it says `1.25` or `coarse`.
 - **A leftover or contradictory word holds a line at "possible",** since it might be what sets the part apart.
 - **Grade, drive and features count once either line gives them.** Grade 5 isn't grade 8, and is only possibly "steel". Lines whose features differ, such as a full thread and a partial one, are at most possible matches.
+- **18-8, 304 and A2 are one grade,** and 316 and A4 are another.
+
+These are open too, so they were decided here.
+
 - **Numbers are read by context, or not at all.** `1-64` is gauge #1 and `1-8` is one inch. `4 x 40` could be #4-40 or M4, and `11/2` could be 1-1/2, so both are left over.
 - **A length may be in either unit,** and converts exactly, so `1/4-20 x 25.4 mm` is `1/4-20 x 1`.
 - **A line with no attribute at all** is "Not recognized", and matches nothing.
-- **The built-in dictionary follows catalogs** in treating 18-8, 304 and A2 as one grade, 316 and A4 as another, and a hex bolt as a hex cap screw.
+- **The built-in dictionary follows catalogs** in treating a hex bolt as a hex cap screw.
 
 ## What's proved
 

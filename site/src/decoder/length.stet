@@ -29,7 +29,7 @@ fn is_called_long(line: Scan, figure: Figure) -> Bool {
 fn stands_as_length(line: Scan, figure: Figure) -> Bool {
   // In `7/16" hex` or `3/4" thread`, it's something else that's being measured.
   if line.tokens.get(figure.end) is some(next)
-      and next.gap != :punctuation
+      and next.gap is :nothing | :space
       and next.text is "HEX" | "HEAD" | "DRIVE" | "THREAD" | "THD" {
     return false
   }

@@ -7,8 +7,8 @@ import ./scan { Scan }
 pub data Mention { fact: Fact, start: Int, end: Int }
 
 // The dictionary is consulted twice. Phrases such as "GR 5" go before the size is read, so that
-// their numbers aren't mistaken for it. Those such as "304" wait until after, so they can't break
-// into it.
+// their numbers aren't mistaken for it. Those that could be a piece of it, such as the 304 in
+// "x 304", wait until after, so they can't break into it.
 pub type Turn = before_size | after_size
 
 pub fn look_up(edit line: Scan, book: Dictionary, turn: Turn) -> List<Mention> {
@@ -30,12 +30,22 @@ pub fn look_up(edit line: Scan, book: Dictionary, turn: Turn) -> List<Mention> {
 fn could_be_size(line: Scan, start: Int, found: Found) -> Bool {
   // A buyer may say that FT is "full thread". Merely ignoring it mustn't turn feet into inches.
   if line.sign(start) == :other_unit { return found.facts.is_empty() }
-  if line.is_number(start) { return true }
+  if line.is_number(start) { return not is_plainly_a_grade(line, start, found) }
   for at in start..found.end {
     if line.sign(at) is none and not line.is_number(at) { return false }
   }
 
   true
+}
+
+// "304" and "18-8" are, unless a sign says otherwise. "18 8" could be two numbers, and a term such
+// as "1" or "1/2" turns up in too many sizes.
+fn is_plainly_a_grade(line: Scan, start: Int, found: Found) -> Bool {
+  if not found.facts.any(fact => fact is :material(_) | :grade(_)) { return false }
+  written = line.spelling(start, found.end)
+  if written.size <= 2 or written.has(' ') { return false }
+  if line.simple_figure(start) is some(figure) and figure.amount.roughly() < 1.0 { return false }
+  not line.is_inside_code(start) and not line.is_measurement(start, found.end)
 }
 
 // Returns the attribute's value. If the line gives two that disagree, neither can be trusted.

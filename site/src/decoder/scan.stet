@@ -37,6 +37,8 @@ pub fn Scan.is_number(self, at: Int) -> Bool { @leftover(at)?.kind == :number }
 // Whether the token touches the one before it.
 pub fn Scan.is_joined(self, at: Int) -> Bool { @tokens.get(at)?.gap == :nothing }
 
+fn Scan.follows_comma(self, at: Int) -> Bool { @tokens.get(at)?.gap == :comma }
+
 // The words and signs that give the numbers around them a meaning.
 pub type Sign =
   | dash
@@ -92,7 +94,7 @@ fn Scan.number(self, at: Int) -> Figure? {
   text = @tokens[at].text
   amount = try exact.read(text)
   form: Form = if text.has('/') { :fraction } else if text.has('.') { :decimal } else { :whole }
-  if is_run_together(text) { return none }
+  if is_run_together(text) or @is_stainless_ratio(at) { return none }
   Figure { start: at, end: at + 1, amount, form }
 }
 
@@ -104,10 +106,16 @@ fn is_run_together(number: Str) -> Bool {
   tail.units < exact.scale < whole.units and tail.as_fraction().ends_with("/{bottom}")
 }
 
+// These stainless grades are left for the buyer to teach, but they can be fractions too.
+fn Scan.is_stainless_ratio(self, at: Int) -> Bool {
+  @tokens[at].text is "18/10" | "18/12" and not @is_measurement(at, at + 1)
+}
+
 fn Scan.mixed_number(self, whole: Figure) -> Figure? {
   part = try @number(if @sign(whole.end) == :dash { whole.end + 1 } else { whole.end })
   if whole.form != :whole or part.form != :fraction { return none }
-  if @tokens[part.start].gap == :punctuation { return none }
+  if part.amount.units >= exact.scale { return none }
+  if @tokens[part.start].gap is :punctuation | :comma { return none }
   units = try exact.Units.of(whole.amount.units + part.amount.units)
   Figure { start: whole.start, end: part.end, amount: Exact { units }, form: :fraction }
 }
@@ -126,6 +134,25 @@ pub fn Scan.is_inside_code(self, at: Int) -> Bool {
   if not @is_joined(at) { return false }
   if @sign(at - 1) == :dash { return @is_joined(at - 1) and @is_number(at - 2) }
   @leftover(at - 1) is not none and @sign(at - 1) is none
+}
+
+// Whether a sign beside these tokens makes a measurement of them, as in "x 304" or "304 mm".
+pub fn Scan.is_measurement(self, start: Int, end: Int) -> Bool {
+  is_led = match @sign(start - 1) {
+    some(:times | :metric) => true
+    some(:length) => @sign(start - 2) is not some(:unit(_))  // "1 inch length" has its number.
+    some(:dash) => @is_joined(start - 1) and @leftover(start - 2) is not none
+    else => false
+  }
+
+  is_followed = match @sign(end) {
+    some(:unit(_) | :other_unit | :long) => true
+    some(:length) => not @is_number(end + 1)
+    some(:dash) => @sign(end + 1) is some(:unit(_))
+    else => false
+  }
+
+  (is_led and not @follows_comma(start)) or (is_followed and not @follows_comma(end))
 }
 
 // The positions at which a size could begin.

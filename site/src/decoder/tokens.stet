@@ -5,8 +5,8 @@ import ../parts/part { Attribute }
 
 pub type Kind = word | number | dash
 
-// What stands between a token and the one before it.
-pub type Gap = nothing | space | punctuation
+// What stands between a token and the one before it. A semicolon counts as a comma.
+pub type Gap = nothing | space | punctuation | comma
 
 // What the later stages have made of a token.
 pub type Role = leftover | filler | conflict | gives(Attribute)
@@ -20,16 +20,20 @@ pub fn split(description: Str) -> List<Token> {
     rest = description[at..]
     (kind, size) = measure_token(rest, char, tokens, gap)
     if kind is some(found) {
+      text = spelling(rest[..size])
       tokens.push(Token {
-        kind: found,
-        text: spelling(rest[..size]),
+        // 18/8 is a stainless grade wherever it stands.
+        kind: if text == "18/8" { :word } else { found },
+        text,
         start: at,
         end: at + size,
         gap,
       })
 
       gap = :nothing
-    } else if gap != :punctuation {
+    } else if char is ',' | ';' {
+      gap = :comma
+    } else if gap is :nothing | :space {
       gap = if is_blank(char) { :space } else { :punctuation }
     }
 
@@ -91,6 +95,9 @@ fn decimal_comma_size(rest: Str, before: [Token]) -> Int? {
   if rest[0] is not '0'..='5' or rest.get(1) != ',' or not has_digit_at(rest, 2) { return none }
   size = if has_digit_at(rest, 3) { 4 } else { 3 }
   if has_digit_at(rest, size) or rest.get(size) is some('.' | '/') { return none }
+
+  // In "M6x1,18-8" the two digits begin a grade. Those of a pitch end in 0 or 5.
+  if size == 4 and rest.get(4) == '-' and rest[3] is not '0' | '5' { return none }
   if (try before.last()).text is not "M" | "X" | "P" | "-" { return none }
   if before.any(token => token.text == "M") { size } else { none }
 }

@@ -13,6 +13,8 @@ test "a comma is read by its context" {
   expect cut("M2,5x0,45x10") == "M 2.5 X 0.45 X 10"
   expect cut("M6x20,8.8") == "M 6 X 20 8.8"
   expect cut("M3x5,8.8") == "M 3 X 5 8.8"
+  expect cut("M3x5,18-8") == "M 3 X 5 18 - 8"
+  expect cut("M8x1,25-6g") == "M 8 X 1.25 - 6 G"
   expect cut("1/4-20x1,18-8") == "1/4 - 20 X 1 18 - 8"
 }
 
