@@ -134,3 +134,57 @@ test "decimals match fractions, and metric lookalikes don't" (pick: Pick, length
   expect verdict(bolt, "HHCS {inch} x {as_decimal}1 GR5 ZP") == :different
   expect verdict(bolt, uniform(bolt)) == :identical
 }
+
+// These are from ASME B1.1, and are kept apart from the decoder's own table.
+const gauge_threads: List<Text> = [
+  "0-80", "1-64", "1-72", "2-56", "2-64", "3-48", "3-56", "4-40", "4-48", "5-40", "5-44", "6-32",
+  "6-40", "8-32", "8-36", "10-24", "10-32", "12-24", "12-28",
+]
+
+// The thread goes in place of the star.
+const around_a_thread: List<Text> = [
+  "*", "* x 1/2", "*x.5", "* x 8/32", "* 1/2", "* 6/32", "*-1/2", "*-1-1/2", `*-1"`, "*-1",
+  "*-24 LG", "* x 20 mm", "* UNC x 1", "* UNF x 1", "* TPI x 1", "* pitch x 1", "dia * x 1",
+  `*, 1/2" long`, "* length 2", "6/32 LG *", `6/32" long, *`, "#2 Phillips * 1/2", "18/8 * x 1",
+  "* - 18-8 x 1", "lot 100 * x 1", "lot 100 *",
+]
+
+test "a standard gauge thread is the same part with a dash or a slash" {
+  dashed = each(gauge_threads)
+  for around in around_a_thread {
+    for sign in ["", "#", "No. ", "No."] {
+      expected = uniform("PPHMS {around.replace("*", sign + dashed)} ZP")
+      expect expected.starts_with("#{dashed} x")
+      for mark in ["", "\"", " in"] {
+        line = "PPHMS {around.replace("*", sign + dashed.replace("-", "/") + mark)} ZP"
+        expect (line, uniform(line)) == (line, expected)
+      }
+    }
+  }
+}
+
+test "a fraction that's a measurement equals its decimal, even if it looks like a gauge thread" {
+  (top, bottom) = (each(1..=14), each(16, 24, 32, 40, 48, 64, 80))
+  if top * 1_000_000 % bottom != 0 { return }
+  (fraction, decimal) = ("{top}/{bottom}", ".{(top * 1_000_000 / bottom).zero_pad(6)}")
+  for around in [
+    "#4-40 x *", "4/40 x *", `#10 *"`, `M6 hex *"`, `*" 1/4-20`, `*" #4/40`, "* in long", "x * in",
+    "length * in", "3/8 bolt, * LG",
+  ] {
+    expect (around, uniform(around.replace("*", fraction)))
+      == (around, uniform(around.replace("*", decimal)))
+  }
+
+  for thread in ["#10", "1/4-20", "1/4 20", "1/4 dia", "1/4 dia UNC"] {
+    expect uniform("{thread} {fraction}") == uniform("{thread} x {decimal}")
+  }
+
+  for around in ["x * in", "* in", "* in dia", "* in x 4"] {
+    expect wording.size(part_of(around.replace("*", "1 {fraction}")))
+      == wording.size(part_of(around.replace("*", "1{decimal}")))
+  }
+
+  expect uniform("{fraction}-40 x 1") == uniform("{decimal}-40 x 1")
+  expect (uniform("{fraction} x 1") == uniform("{decimal} x 1"))
+    == not gauge_threads.has("{top}-{bottom}")
+}
