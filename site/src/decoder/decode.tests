@@ -175,7 +175,7 @@ test "a fraction that's a measurement equals its decimal, even if it looks like 
       == (around, uniform(around.replace("*", decimal)))
   }
 
-  for thread in ["#10", "1/4-20", "1/4 20", "1/4 dia", "1/4 dia UNC"] {
+  for thread in ["#10", "1/4-20", "1/4 20 TPI", "1/4 dia", "1/4 dia UNC"] {
     expect uniform("{thread} {fraction}") == uniform("{thread} x {decimal}")
   }
 
@@ -184,7 +184,10 @@ test "a fraction that's a measurement equals its decimal, even if it looks like 
       == wording.size(part_of(around.replace("*", "1{decimal}")))
   }
 
-  expect uniform("{fraction}-40 x 1") == uniform("{decimal}-40 x 1")
+  for rest in ["-40 x 1", `"-40 x 1`, "-40 1/2", "-40-1/2"] {
+    expect uniform(fraction + rest) == uniform(decimal + rest)
+  }
+
   expect (uniform("{fraction} x 1") == uniform("{decimal} x 1"))
     == not gauge_threads.has("{top}-{bottom}")
 }

@@ -7,28 +7,41 @@ import ./scan { Figure, Scan }
 const widest_inches = 6.0
 const widest_millimeters = 150.0
 
-data Candidate { start: Int, end: Int, system: System, diameter: Exact, reason: Text }
+// Only a gauge thread that's written with a slash brings its spacing along.
+data Candidate {
+  start: Int,
+  end: Int,
+  system: System,
+  diameter: Exact,
+  spacing: Exact? = none,
+  reason: Text,
+}
 
 pub fn read(edit line: Scan) -> Thread? {
   candidates = line.number_starts().filter_map(at => candidate_at(line, at))
 
   // In "#2 Phillips #8-32", the diameter is the one that the rest of a size follows.
-  chosen = candidates.first_where(it => size_goes_on(line, it.end)) else try candidates.first()
+  chosen = candidates.first_where(it => size_goes_on(line, it.end) or is_surely_a_thread(line, it))
+    else try candidates.first()
   start = if line.sign(chosen.start - 1) == :diameter { chosen.start - 1 } else { chosen.start }
   end = if line.sign(chosen.end) == :diameter { chosen.end + 1 } else { chosen.end }
   line.mark(start, end, :gives(:diameter))
   line.explain(:diameter, chosen.reason)
-  Thread { system: chosen.system, diameter: chosen.diameter }
+  Thread { system: chosen.system, diameter: chosen.diameter, spacing: chosen.spacing }
 }
 
 fn candidate_at(line: Scan, at: Int) -> Candidate? {
   match line.sign(at - 1) {
     some(:metric) => return after_m(line, at)
-    some(:gauge) => return Candidate { ..try labeled_gauge(line, at), start: at - 1 }
+    some(:gauge) => {
+      found = slashed_gauge(line, at) else try labeled_gauge(line, at)
+      return Candidate { ..found, start: at - 1 }
+    }
     some(:times | :length) => return none
     else => {}
   }
 
+  if slashed_gauge(line, at) is some(found) { return found }
   if line.leftover(at + 1)?.text is some("GA" | "GAUGE") {
     return Candidate { ..try labeled_gauge(line, at), end: at + 2 }
   }
@@ -140,6 +153,60 @@ fn gauge_by_context(line: Scan, figure: Figure) -> Candidate? {
   length = try line.figure(figure.end + 1)
   if length.form != :fraction and length.unit != :inch { return none }
   gauge(line, figure.start, "Before a length in inches, this is a gauge")
+}
+
+// Hardware and electrical suppliers write #8-32 as 8/32, and some add an inch mark.
+fn slashed_gauge(line: Scan, at: Int) -> Candidate? {
+  written = line.tokens[at].text
+  (name, some(count)) = written.cut('/') else return none
+  (diameter, spacing) = (try threads.gauge_diameter(name), try exact.read(count))
+  if not threads.is_standard(:inch, diameter, spacing) { return none }
+
+  figure = try line.with_unit(Figure { start: at, end: at + 1, amount: diameter, form: :fraction })
+  if is_really_a_fraction(line, figure) { return none }
+  is_labeled = line.leftover(figure.end)?.text is some("TPI" | "PITCH")
+  reason = "{written} is a gauge and its standard spacing, and not a fraction: "
+    + "#{name} is {diameter.as_decimal()} in."
+  Candidate {
+    ..taken_as(figure, :inch, reason),
+    end: if is_labeled { figure.end + 1 } else { figure.end },
+    spacing,
+  }
+}
+
+// 8/32 is a quarter in "8/32 mm", "8/32 long", "1 8/32" and "8/32-20".
+fn is_really_a_fraction(line: Scan, slashed: Figure) -> Bool {
+  if slashed.unit == :metric or line.is_called_long(slashed.end) { return true }
+  if line.figure(slashed.start - 1) is some(mixed)
+      and mixed.end == slashed.end
+      and line.number_starts().has(mixed.start)
+      and (mixed.amount.roughly() <= widest_inches or line.is_introduced(mixed.start)) {
+    return true
+  }
+
+  if line.sign(slashed.end) != :dash { return false }
+  next = line.simple_figure(slashed.end + 1) else return false
+  if not next.amount.is_whole() or next.unit is not none or line.is_called_long(next.end) {
+    return false
+  }
+
+  // A number that's no spacing for the fraction or the gauge is a length, as in "8/32-1".
+  as_fraction = line.simple_figure(slashed.start)?.amount else slashed.amount
+  [as_fraction, slashed.amount].any(across => threads.is_believable(:inch, across, next.amount))
+}
+
+// A slashed gauge gives way to another diameter if it could be that one's length, as in "#10 8/32"
+// or `8/32" 1/4-20`.
+fn is_surely_a_thread(line: Scan, candidate: Candidate) -> Bool {
+  if candidate.spacing is none { return false }
+  if line.sign(candidate.start) == :gauge { return true }
+  before = candidate.start - 1
+  if line.is_number(before) or line.sign(before) is not none { return false }
+  if line.tokens.get(before)?.role == :gives(:spacing) { return false }
+  has_own_length = line.figure(candidate.end) is some(next)
+    and shown_system(next) is not none
+    and not size_goes_on(line, next.end)
+  has_own_length or line.sign(candidate.end - 1) != :unit(:inch)
 }
 
 fn labeled_gauge(line: Scan, at: Int) -> Candidate? { gauge(line, at, "This is a gauge number") }

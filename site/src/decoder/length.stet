@@ -4,25 +4,15 @@ import ./scan { Figure, Scan }
 
 pub fn read(edit line: Scan, system: System?) -> Length? {
   figures = line.number_starts().filter_map(at => line.figure(at)).filter(it => it.amount.units > 0)
-  figure = figures.first_where(it => is_introduced(line, it) or is_called_long(line, it))
+  figure = figures.first_where(it => line.is_introduced(it.start) or line.is_called_long(it.end))
     else try figures.first_where(it => stands_as_length(line, it))
   unit = try unit_of(figure, system)
 
-  if is_called_long(line, figure) { line.mark(figure.end, figure.end + 1, :gives(:length)) }
-  if is_introduced(line, figure) { line.mark(figure.start - 1, figure.start, :filler) }
+  if line.is_called_long(figure.end) { line.mark(figure.end, figure.end + 1, :gives(:length)) }
+  if line.is_introduced(figure.start) { line.mark(figure.start - 1, figure.start, :filler) }
   line.mark(figure.start, figure.end, :gives(:length))
   line.explain(:length, reason(figure, unit, system))
   Length(figure.amount, unit)
-}
-
-fn is_introduced(line: Scan, figure: Figure) -> Bool {
-  line.sign(figure.start - 1) is some(:times | :length)
-}
-
-// In "316 length 2", the word belongs to the number after it.
-fn is_called_long(line: Scan, figure: Figure) -> Bool {
-  line.sign(figure.end) == :long
-    or (line.sign(figure.end) == :length and not line.is_number(figure.end + 1))
 }
 
 // Once there's a thread, a number with a unit will do, or a fraction right after the thread.

@@ -120,7 +120,7 @@ fn Scan.mixed_number(self, whole: Figure) -> Figure? {
   Figure { start: whole.start, end: part.end, amount: Exact { units }, form: :fraction }
 }
 
-fn Scan.with_unit(self, figure: Figure) -> Figure? {
+pub fn Scan.with_unit(self, figure: Figure) -> Figure? {
   at = if @sign(figure.end) == :dash { figure.end + 1 } else { figure.end }
   match @sign(at) {
     some(:unit(unit)) => Figure { ..figure, end: at + 1, unit }
@@ -136,6 +136,14 @@ pub fn Scan.is_inside_code(self, at: Int) -> Bool {
   @leftover(at - 1) is not none and @sign(at - 1) is none
 }
 
+// Whether what begins at `start` is brought in as a length.
+pub fn Scan.is_introduced(self, start: Int) -> Bool { @sign(start - 1) is some(:times | :length) }
+
+// Whether what ends at `end` is called one. In "316 length 2", the word belongs to the 2.
+pub fn Scan.is_called_long(self, end: Int) -> Bool {
+  @sign(end) == :long or (@sign(end) == :length and not @is_number(end + 1))
+}
+
 // Whether a sign beside these tokens makes a measurement of them, as in "x 304" or "304 mm".
 pub fn Scan.is_measurement(self, start: Int, end: Int) -> Bool {
   is_led = match @sign(start - 1) {
@@ -146,10 +154,9 @@ pub fn Scan.is_measurement(self, start: Int, end: Int) -> Bool {
   }
 
   is_followed = match @sign(end) {
-    some(:unit(_) | :other_unit | :long) => true
-    some(:length) => not @is_number(end + 1)
+    some(:unit(_) | :other_unit) => true
     some(:dash) => @sign(end + 1) is some(:unit(_))
-    else => false
+    else => @is_called_long(end)
   }
 
   (is_led and not @follows_comma(start)) or (is_followed and not @follows_comma(end))
