@@ -83,3 +83,40 @@ test "the stages say why a slash was read as a gauge thread" {
     "The number after the slash is the spacing: 32 turns to the inch.",
   ]
 }
+
+test "a type number is left over, and can be ignored" {
+  tab = open_with([
+    "Hex bolt A325 Type 1 3/4-10 x 2 plain",
+    "Hex bolt A325-1 3/4-10 x 2 plain",
+    "Hex bolt A325 3/4-10 x 2 plain",
+  ])
+  expect sizes(tab) == List.filled(3, "3/4-10 x 2 in: Possible match")
+  expect tab.texts(css("tbody .leftover")) == ["1", "1"]
+  tab.click("Dictionary")
+  tab.click("Add a term")
+  tab.type("Word or phrase", "Type 1")
+  tab.click("Ignore this word")
+  expect sizes(tab)
+    == ["3/4-10 x 2 in: Group 1", "3/4-10 x 2 in: Possible match", "3/4-10 x 2 in: Group 1"]
+}
+
+test "a type number doesn't make a thicker bolt" {
+  tab = open_with([
+    "Hex bolt A325 Type 1 3/4 UNC x 4 plain",
+    "Hex bolt A325 1-3/4-5 x 4 plain",
+    "Hex bolt Grade 1 1/2-13 x 4 plain",
+  ])
+  expect sizes(tab)
+    == ["3/4-10 x 4 in: No match", "1-3/4-5 x 4 in: No match", "1/2-13 x 4 in: No match"]
+}
+
+test "a mixed number after a code, a type or a grade is still read" {
+  tab = open_with([
+    "Hex bolt A325 1 3/4-5 x 4 plain",
+    "Hex bolt A325 Type 1 1 1/4-7 x 4 plain",
+    "Hex bolt GR 5 1/2-13 x 2 1/2 ZN",
+  ])
+  expect sizes(tab)
+    == ["1-3/4-5 x 4 in: No match", "1-1/4-7 x 4 in: No match", "1/2-13 x 2-1/2 in: No match"]
+  expect tab.texts(css("tbody td:nth-child(7)"))[2] == "grade 5 steel"
+}
