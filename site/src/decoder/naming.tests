@@ -75,3 +75,52 @@ test "a size that's spelled like a grade is still a size" {
   book = Dictionary(trade_terms.all + [Term { phrase: "1", facts: [:grade("1")] }])
   expect size_of("1 1/4-7 1 1/2 LG", book) == "1-1/4-7 x 1-1/2 in"
 }
+
+test "a type number changes no size, and supplies no length" {
+  set_time_limit(2m)
+  label = each(
+    "Type ",
+    "Grade ",
+    "GR",
+    "Gr. ",
+    "Type: ",
+    "TYPE-",
+    "A325-",
+    "A490-",
+    "A325M-",
+    "DIN 933-",
+    "B-",
+  )
+  expect misread_with("{label}{each(1, 2, 3, 7, 10, 17, 316)}", trade) == []
+}
+
+test "a letter that ends a type or a grade doesn't take a number from the size" {
+  expect misread_with(each("Type A", "A307 Grade A", "Grade B8M"), trade) == []
+}
+
+test "only a number that belongs to the type or the code is kept from its fraction" {
+  written = each(
+    "marine grade, 1 3/4-5 x 1 1/2",
+    "Type 1-3/4-5 x 1 1/2",
+    "Type 1¾-5 x 1½",
+    "A325-1-3/4-5 x 1 1/2",
+    "A325 - 1 3/4-5 x 1 1/2",
+    "HHCS-1 3/4-5 x 1 1/2",
+    "1 3/4-5-1 1/2",
+    "1 3/4-5UNC-1 1/2",
+    `1 3/4-5 ZP-1 1/2"`,
+    "1 3/4-5 length 1 1/2",
+  )
+  expect size_of(written, trade) == "1-3/4-5 x 1-1/2 in"
+}
+
+test "a size isn't a code" {
+  expect size_of(
+    each("M6-1 x 20", "SHCS-M6-1 x 20", "6MM-1 x 20", "A2M6-1 x 20", "DIN 963-M 6-1 x 20"),
+    trade,
+  ) == "M6-1 x 20 mm"
+  expect size_of(
+    each("PPHMS10-32 x 1", "No10-32 x 1", "10GA-32 x 1", "A2-10-32 x 1", "Type 10-32 x 1"),
+    trade,
+  ) == "#10-32 x 1 in"
+}
