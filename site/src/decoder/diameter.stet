@@ -32,7 +32,7 @@ pub fn read(edit line: Scan) -> Thread? {
 
 fn candidate_at(line: Scan, at: Int) -> Candidate? {
   match line.sign(at - 1) {
-    some(:metric) => return after_m(line, at)
+    some(:metric) if not is_m_of_a_code(line, at - 1) => return after_m(line, at)
     some(:gauge) => {
       found = slashed_gauge(line, at) else try labeled_gauge(line, at)
       return Candidate { ..found, start: at - 1 }
@@ -49,6 +49,11 @@ fn candidate_at(line: Scan, at: Int) -> Candidate? {
   figure = try line.figure(at)
   if shown_system(figure) is some(system) { return measured(line, figure, system) }
   by_its_spacing(line, figure) else gauge_by_context(line, figure)
+}
+
+// The M in "B8M 1-8" belongs to the unknown grade.
+fn is_m_of_a_code(line: Scan, at: Int) -> Bool {
+  not line.is_joined(at + 1) and line.is_number(at - 1) and line.ends_code(at)
 }
 
 fn after_m(line: Scan, at: Int) -> Candidate? {

@@ -31,6 +31,14 @@ fn could_be_size(line: Scan, start: Int, found: Found) -> Bool {
   // A buyer may say that FT is "full thread". Merely ignoring it mustn't turn feet into inches.
   if line.sign(start) == :other_unit { return found.facts.is_empty() }
   if line.is_number(start) { return not is_plainly_a_grade(line, start, found) }
+
+  // "Grade A 2 1/2 long" isn't A2.
+  if line.follows_type_word(start)
+      and not line.is_joined(start + 1)
+      and dictionary.key_of(line.spelling(start, found.end)) is "A 2" | "A 4" {
+    return true
+  }
+
   for at in start..found.end {
     if line.sign(at) is none and not line.is_number(at) { return false }
   }

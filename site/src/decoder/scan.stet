@@ -162,11 +162,42 @@ pub fn Scan.is_measurement(self, start: Int, end: Int) -> Bool {
   (is_led and not @follows_comma(start)) or (is_followed and not @follows_comma(end))
 }
 
+// It does in "Type 1", "Gr.1" and "TYPE-1", but not in "marine grade, 1".
+pub fn Scan.follows_type_word(self, at: Int) -> Bool {
+  before = if @sign(at - 1) == :dash { at - 2 } else { at - 1 }
+  @tokens.get(before)?.text is some("TYPE" | "GRADE" | "GR") and not @follows_comma(at)
+}
+
+// Whether the token ends a code, such as A325, B8M or B, and not a word or a size.
+pub fn Scan.ends_code(self, at: Int) -> Bool {
+  token = @tokens.get(at) else return false
+  if token.kind == :word and @is_joined(at) and @tokens[at - 1].kind == :number {
+    return @ends_code(at - 1)
+  }
+
+  match token.role {
+    :leftover if token.kind == :number => @is_inside_code(at)
+    :leftover => token.text.size == 1 and @sign(at) is none
+    :gives(:diameter | :spacing | :length) => false
+    else => token.text[0].is_digit()
+  }
+}
+
+// The 1 in "Type 1 3/4" or "A325-1 3/4" is no part of the size. The one in "Type 1-3/4" is, since
+// it touches the rest.
+fn Scan.is_type_number(self, at: Int) -> Bool {
+  hangs_on_code =
+    @sign(at - 1) == :dash and @is_joined(at) and @is_joined(at - 1) and @ends_code(at - 2)
+  if not hangs_on_code and not @follows_type_word(at) { return false }
+  touches_more = @is_joined(at + 1) and (@sign(at + 1) != :dash or @is_joined(at + 2))
+  @number(at)?.form == :whole and not touches_more
+}
+
 // The positions at which a size could begin.
 pub fn Scan.number_starts(self) -> List<Int> {
   var starts = List<Int>()
   for at in 0..@tokens.size {
-    if @is_number(at) and not @is_inside_code(at) { starts.push(at) }
+    if @is_number(at) and not @is_inside_code(at) and not @is_type_number(at) { starts.push(at) }
   }
 
   starts

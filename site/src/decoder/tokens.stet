@@ -99,7 +99,15 @@ fn decimal_comma_size(rest: Str, before: [Token]) -> Int? {
   // In "M6x1,18-8" the two digits begin a grade. Those of a pitch end in 0 or 5.
   if size == 4 and rest.get(4) == '-' and rest[3] is not '0' | '5' { return none }
   if (try before.last()).text is not "M" | "X" | "P" | "-" { return none }
+  if ends_in_dashed_name(before) { return none }
   if before.any(token => token.text == "M") { size } else { none }
+}
+
+// "A325-" and "Type-" do, but "M8-" and "M3-0,5-" are sizes.
+fn ends_in_dashed_name(line: [Token]) -> Bool {
+  [.., sign, name, dash] = line else return false
+  is_size = name.kind == :number and sign.text is "M" | "X" | "P" | "-"
+  dash.kind == :dash and dash.gap == :nothing and not is_size
 }
 
 fn spelling(written: Str) -> Text {
