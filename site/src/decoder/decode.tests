@@ -191,3 +191,9 @@ test "a fraction that's a measurement equals its decimal, even if it looks like 
   expect (uniform("{fraction} x 1") == uniform("{decimal} x 1"))
     == not gauge_threads.has("{top}-{bottom}")
 }
+
+test "an inch mark before the x suits a gauge thread with a dash, as it does one with a slash" {
+  thread = each(gauge_threads)
+  expect part_of("{each("", "#")}{thread}\" x 1/2\"") == part_of("#{thread} x 1/2")
+  expect wording.size(part_of(`#10-24"`)) == "#10-? x 24 in"
+}
