@@ -35,6 +35,7 @@ Some numbers could be read in two ways.
 - **A gauge thread may have a slash.** Where the diameter stands, a gauge, a slash and that gauge's standard coarse or fine spacing are that thread, with or without `#`, `No.` or an inch mark. So `8/32` is #8-32, and the stages say why.
   - It stays a fraction as a length, in a mixed number, and where a dash and a spacing follow it, so `8/32-20` is 1/4-20. Other fractions, such as `5/32`, are always fractions.
   - The standard spacings run from #0 to #12. A diameter that really is `6/32` or `1/64` of an inch needs its spacing after a dash, or a decimal.
+  - After a dash, an inch mark is passed over only before an x. So `8-32" x 1/2"` is #8-32, but `#10-24"` is 24 inches long.
 - **A type number never joins a fraction across a space.** That's a whole number straight after Type, Grade or GR, or one that hangs by a dash on the end of a code. So `Type 1 3/4-10` and `A325-1 3/4-10` are 3/4 in across, and the 1 is left over unless the dictionary knows it.
   - The text can't always settle this. `A325 1 3/4-5`, `Type 1-3/4-5`, `Class 1 3/4-5` and `marine grade, 1 3/4-5` are all 1-3/4 in across, and `A325-1 3/4-5` never is.
   - A code has a digit in it or is a single letter, so `HHCS-1 3/4-5` is 1-3/4 too.

@@ -2,6 +2,7 @@
 // later stages see only what's left.
 import ../parts/exact { Exact }
 import ../parts/part { Attribute, System }
+import ../parts/threads
 import ./tokens { Role, Token }
 
 // Why an attribute was read as it was, in words for the buyer.
@@ -123,10 +124,22 @@ fn Scan.mixed_number(self, whole: Figure) -> Figure? {
 pub fn Scan.with_unit(self, figure: Figure) -> Figure? {
   at = if @sign(figure.end) == :dash { figure.end + 1 } else { figure.end }
   match @sign(at) {
+    some(:unit(:inch)) if @sign(at + 1) == :times and @is_gauge_spacing(figure) => Figure {
+      ..figure,
+      end: at + 1,
+    }
     some(:unit(unit)) => Figure { ..figure, end: at + 1, unit }
     some(:other_unit) => none
     else => figure
   }
+}
+
+// The 32 in `8-32" x 1/2"` is a gauge's spacing, and not a number of inches.
+fn Scan.is_gauge_spacing(self, figure: Figure) -> Bool {
+  @sign(figure.start - 1) == :dash
+    and @tokens.get(figure.start - 2) is some(gauge)
+    and threads.gauge_diameter(gauge.text) is some(diameter)
+    and threads.is_standard(:inch, diameter, figure.amount)
 }
 
 // Whether the number is the tail of something that wasn't understood, as in "AB10-32" or "18-8".

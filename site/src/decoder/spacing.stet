@@ -8,7 +8,10 @@ import ./scan { Figure, Scan }
 // `thread` is what the diameter's stage found, and this returns it with the spacing added.
 pub fn read(edit line: Scan, thread: Thread?) -> Thread? {
   if thread is some(slashed) and slashed.spacing is some(count) {
-    line.explain(:spacing, "The number after the slash is the spacing: {count.as_decimal()} turns to the inch.")
+    line.explain(
+      :spacing,
+      "The number after the slash is the spacing: {count.as_decimal()} turns to the inch.",
+    )
     return thread
   }
 
