@@ -31,7 +31,7 @@ Some numbers could be read in two ways.
 
 - **18/8 is the stainless grade wherever it stands,** and never a size or a piece of one. In a mixed number the fraction is less than one, so `x 1 18/10` is one inch long, with 18/10 left over. `x 5/4` and `x 13/2` are lengths.
   - Other grades that are numbers, such as 304, 18-8, 8.8, 18/10 and 18/12, are sizes only where a sign makes them so, as in `x 304`, `length 304` or `304 mm`.
-  - Any other number that the dictionary lacks can be taken for a size until it's taught as a material or a grade, as in `6061 1/2" long`. Teach one of one or two digits with its word, as in `Alloy 20`.
+  - Any other number that the dictionary lacks can be taken for a size until it's taught as a material or a grade, as in `6061 1/2" long`. Teach a whole number under 100 with its word, as in `Alloy 20`.
 - **A gauge thread may have a slash.** Where the diameter stands, a gauge, a slash and that gauge's standard coarse or fine spacing are that thread, with or without `#`, `No.` or an inch mark. So `8/32` is #8-32, and the stages say why.
   - It stays a fraction as a length, in a mixed number, and where a dash and a spacing follow it, so `8/32-20` is 1/4-20. Other fractions, such as `5/32`, are always fractions.
   - The standard spacings run from #0 to #12. A diameter that really is `6/32` or `1/64` of an inch needs its spacing after a dash, or a decimal.
@@ -41,15 +41,12 @@ Some numbers could be read in two ways.
   - A code has a digit in it or is a single letter, so `HHCS-1 3/4-5` is 1-3/4 too.
   - The dictionary ignores punctuation, so teaching it `A325-1` would also take the 1 from `A325 1 3/4-5`. Teach `Type 1`, or the leftover `1`.
 
-The brief leaves these open, and the owner has confirmed them.
+The brief leaves these open. The owner has confirmed that no finish or coarse thread is assumed, that a leftover word or a detail on only one line holds a pair at "possible", and which grades are the same. The rest was decided here.
 
 - **Nothing is assumed by custom.** `HHCS 1/4-20 x 1 SS`, the brief's own example, names no finish, so it's a possible match for its spelled-out twin. If your stainless is always plain, add that to `SS` and `STAINLESS` in the dictionary. Likewise `M8 x 20` has no spacing until it says `1.25` or `coarse`.
 - **A leftover or contradictory word holds a line at "possible",** since it might be what sets the part apart.
 - **Grade, drive and features count once either line gives them.** Grade 5 isn't grade 8, and is only possibly "steel". Lines whose features differ, such as a full thread and a partial one, are at most possible matches.
 - **18-8, 304 and A2 are one grade,** and 316 and A4 are another.
-
-These are open too, so they were decided here.
-
 - **Numbers are read by context, or not at all.** `1-64` is gauge #1 and `1-8` is one inch. `4 x 40` could be #4-40 or M4, and `11/2` could be 1-1/2, so both are left over.
 - **A length may be in either unit,** and converts exactly, so `1/4-20 x 25.4 mm` is `1/4-20 x 1`.
 - **A line with no attribute at all** is "Not recognized", and matches nothing.

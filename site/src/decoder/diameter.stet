@@ -184,7 +184,7 @@ fn is_really_a_fraction(line: Scan, slashed: Figure) -> Bool {
   if slashed.unit == :metric or line.is_called_long(slashed.end) { return true }
   if line.figure(slashed.start - 1) is some(mixed)
       and mixed.end == slashed.end
-      and line.number_starts().has(mixed.start)
+      and line.could_begin_size(mixed.start)
       and (mixed.amount.roughly() <= widest_inches or line.is_introduced(mixed.start)) {
     return true
   }

@@ -46,8 +46,8 @@ fn could_be_size(line: Scan, start: Int, found: Found) -> Bool {
   true
 }
 
-// "304" and "18-8" are, unless a sign says otherwise. "18 8" could be two numbers, and a term such
-// as "1" or "1/2" turns up in too many sizes.
+// "304" and "18-8" are grades unless a sign says otherwise. "18 8" could be two numbers, and a term
+// such as "1" or "1/2" turns up in too many sizes.
 fn is_plainly_a_grade(line: Scan, start: Int, found: Found) -> Bool {
   if not found.facts.any(fact => fact is :material(_) | :grade(_)) { return false }
   written = line.spelling(start, found.end)

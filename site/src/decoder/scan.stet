@@ -152,7 +152,7 @@ pub fn Scan.is_inside_code(self, at: Int) -> Bool {
 // Whether what begins at `start` is brought in as a length.
 pub fn Scan.is_introduced(self, start: Int) -> Bool { @sign(start - 1) is some(:times | :length) }
 
-// Whether what ends at `end` is called one. In "316 length 2", the word belongs to the 2.
+// Whether what ends at `end` is called a length. In "316 length 2", the word belongs to the 2.
 pub fn Scan.is_called_long(self, end: Int) -> Bool {
   @sign(end) == :long or (@sign(end) == :length and not @is_number(end + 1))
 }
@@ -175,7 +175,7 @@ pub fn Scan.is_measurement(self, start: Int, end: Int) -> Bool {
   (is_led and not @follows_comma(start)) or (is_followed and not @follows_comma(end))
 }
 
-// It does in "Type 1", "Gr.1" and "TYPE-1", but not in "marine grade, 1".
+// This is true of the 1 in "Type 1", "Gr.1" and "TYPE-1", but not in "marine grade, 1".
 pub fn Scan.follows_type_word(self, at: Int) -> Bool {
   before = if @sign(at - 1) == :dash { at - 2 } else { at - 1 }
   @tokens.get(before)?.text is some("TYPE" | "GRADE" | "GR") and not @follows_comma(at)
@@ -206,11 +206,15 @@ fn Scan.is_type_number(self, at: Int) -> Bool {
   @number(at)?.form == :whole and not touches_more
 }
 
+pub fn Scan.could_begin_size(self, at: Int) -> Bool {
+  @is_number(at) and not @is_inside_code(at) and not @is_type_number(at)
+}
+
 // The positions at which a size could begin.
 pub fn Scan.number_starts(self) -> List<Int> {
   var starts = List<Int>()
   for at in 0..@tokens.size {
-    if @is_number(at) and not @is_inside_code(at) and not @is_type_number(at) { starts.push(at) }
+    if @could_begin_size(at) { starts.push(at) }
   }
 
   starts
