@@ -1,5 +1,5 @@
 // Sorts a stock list's lines into groups of identical parts, and finds their possible matches.
-import ./matching { compare }
+import ./matching { compare, says_something }
 import ./part { Part }
 
 // All the lines that were read as one part, by their positions in the list.
@@ -45,6 +45,8 @@ pub fn into_lots(parts: [Part]) -> List<Lot> {
     }
   }
 
+  claim are_lots_of(result, parts)
+
   var lines = Map<Part, List<Size>>()
   for at, part in parts {
     invariant every key, found in lines {
@@ -57,13 +59,58 @@ pub fn into_lots(parts: [Part]) -> List<Lot> {
   lines.map((part, found) => Lot { part, lines: found })
 }
 
-spec fn is_rising(lines: [Size]) -> Bool {
+// What `into_lots` first claims, under one name, for the code that keeps its answer.
+pub spec fn are_lots_of(lots: [Lot], parts: [Part]) -> Bool {
+  (every at in 0..parts.size {
+    any lot in lots { lot.lines.has(at) }
+  })
+    and (every lot in lots { lot.lines.size > 0 and is_rising(lot.lines) })
+    and (every lot in lots {
+      every at in lot.lines { at < parts.size and parts[at] == lot.part }
+    })
+    and (every later in 0..lots.size {
+      every earlier in 0..later { lots[earlier].part != lots[later].part }
+    })
+}
+
+pub spec fn is_rising(lines: [Size]) -> Bool {
   every i in 1..lines.size { lines[i - 1] < lines[i] }
+}
+
+// For each line, the position of its lot.
+pub fn homes(lots: [Lot], line_count: Size) -> List<Size> {
+  proved require every lot in lots { lot.lines.all(line => line < line_count) }
+  claim result.size == line_count
+  claim every lot in lots { are_housed(lot.lines, result, lots) }
+
+  var found = List<Size>.filled(line_count, 0)
+  for at, lot in lots {
+    invariant found.size == line_count
+    invariant every done in lots[..at] { are_housed(done.lines, found, lots) }
+
+    for nth, line in lot.lines {
+      invariant found.size == line_count
+      invariant every done in lots[..at] { are_housed(done.lines, found, lots) }
+      invariant are_housed(lot.lines[..nth], found, lots)
+
+      found[line] = at
+    }
+  }
+
+  found
+}
+
+spec fn are_housed(lines: [Size], found: [Size], lots: [Lot]) -> Bool {
+  every line in lines {
+    line < found.size and found[line] < lots.size and lots[found[line]].lines.has(line)
+  }
 }
 
 // A line that gave no attribute could be anything, so listing it against every part would be no
 // help.
 pub fn could_match(a: Part, b: Part) -> Bool {
+  claim result == (compare(a, b) == :possible and says_something(a) and says_something(b))
+
   compare(a, b) == :possible and a.is_recognized() and b.is_recognized()
 }
 

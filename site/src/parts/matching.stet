@@ -53,7 +53,20 @@ pub fn to_confirm(a: Part, b: Part) -> List<Attribute> {
   })
 }
 
-spec fn says_everything(part: Part) -> Bool {
+// These two spell out the attributes, so that a slip in `Part.has` or in the table of attributes
+// can't change the claims along with the code.
+pub spec fn says_something(part: Part) -> Bool {
+  (part.thread is some(thread) and (thread.diameter != none or thread.spacing != none))
+    or part.length != none
+    or part.head != none
+    or part.material != none
+    or part.finish != none
+    or part.grade != none
+    or part.drive != none
+    or part.feature != none
+}
+
+pub spec fn says_everything(part: Part) -> Bool {
   thread = part.thread else return false
   thread.diameter != none
     and thread.spacing != none

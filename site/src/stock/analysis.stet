@@ -4,6 +4,7 @@ import unicode
 import ../decoder/decode { Reading, decode }
 import ../decoder/dictionary { Dictionary }
 import ../parts/grouping { Lot }
+import ../parts/matching { compare, says_everything, says_something }
 import ../parts/part { Part }
 import ../parts/wording
 import ./workspace { Line }
@@ -24,35 +25,114 @@ pub data Entry {
   group: Int? = none,
 }
 
-// `groups` and `uncertain` have positions in `lots`, in the order that they're shown.
-pub data Analysis {
-  entries: List<Entry>,
-  lots: List<Lot>,
-  groups: List<Size> = [],
-  uncertain: List<Size> = [],
+// `groups` and `uncertain` have positions in `lots`, in the order that they're shown. The page and
+// the exports can only read an Analysis, so whatever they're given keeps these claims.
+pub type Analysis {
+  pub readonly entries: List<Entry>,
+  pub readonly lots: List<Lot>,
+  pub readonly groups: List<Size>,
+  pub readonly uncertain: List<Size>,
+}
+  claim grouping.are_lots_of(@lots, parts_of(@entries))
+
+  // A line's status is what comparing it with every other line would give.
+  claim every at in 0..@entries.size { @entries[at].status == due_status(parts_of(@entries), at) }
+
+  // A line with a missing attribute or a doubtful word is never reported as "Same part".
+  claim every entry in @entries {
+    if entry.status == :identical { says_everything(entry.reading.part) }
+  }
+
+  // "Same parts" and "Possible matches" each list the lots of just the lines with that status.
+  claim lists_just(@groups, :identical, @lots, @entries)
+  claim lists_just(@uncertain, :possible, @lots, @entries)
+
+spec fn lists_just(shown: [Size], status: Status, lots: [Lot], entries: [Entry]) -> Bool {
+  shown.all_distinct(at => at) and shown.all(at => at < lots.size) and every at, lot in lots {
+    every line in lot.lines {
+      line < entries.size and shown.has(at) == (entries[line].status == status)
+    }
+  }
+}
+
+spec fn parts_of(entries: [Entry]) -> [Part] { entries.map(entry => entry.reading.part) }
+
+spec fn due_status(parts: [Part], at: Int) -> Status {
+  if has_partner(parts, at, :identical) { return :identical }
+  if not says_something(parts[at]) { return :unrecognized }
+  if has_partner(parts, at, :possible) { :possible } else { :unmatched }
+}
+
+spec fn has_partner(parts: [Part], at: Int, verdict: matching.Verdict) -> Bool {
+  any other in 0..parts.size {
+    other != at and says_something(parts[other]) and compare(parts[at], parts[other]) == verdict
+  }
 }
 
 pub fn analyze(lines: [Line], book: Dictionary) -> Analysis {
-  entries = List.filled_by(lines.size, at => Entry {
+  // Each line is there once, in its place, with the reading of its own description.
+  claim result.entries.size == lines.size
+  claim every at in 0..lines.size {
+    result.entries[at].number == at + 1 and result.entries[at].line == lines[at]
+  }
+
+  claim every at in 0..lines.size {
+    result.entries[at].reading == decode(lines[at].description, book)
+  }
+
+  judge(List.filled_by(lines.size, at => Entry {
     number: at + 1,
     line: lines[at],
     reading: decode(lines[at].description, book),
-  })
-
-  lots = grouping.into_lots(entries.map(entry => entry.reading.part))
-  var analysis = Analysis { entries, lots }
-  analysis.judge_lots()
-  analysis.rank_lots()
-  analysis
+  }))
 }
 
-fn Analysis.judge_lots(edit self) {
-  for at, lot in @lots {
-    status = status_of(lot, @lots)
-    for line in lot.lines { @entries[line].status = status }
-    if status == :identical { @groups.push(at) }
-    if status == :possible { @uncertain.push(at) }
+// Gives each entry its status and its group.
+fn judge(take entries: List<Entry>) -> Analysis {
+  claim result.entries.size == (old entries).size
+  claim every at, entry in result.entries {
+    entry == Entry { ..(old entries)[at], status: entry.status, group: entry.group }
   }
+
+  parts = entries.map(entry => entry.reading.part)
+  lots = grouping.into_lots(parts)
+  statuses = lots.map(lot => status_of(lot, lots))
+
+  // The largest groups come first, and so do the possible matches that one answer could settle.
+  pieces = lots.map(lot => total_of(entries, lot).pieces)
+  groups = positions_of(statuses, :identical).sorted_by(at => (-lots[at].lines.size, -pieces[at]))
+  uncertain = positions_of(statuses, :possible).sorted_by(at => {
+    part = lots[at].part
+    (part.is_certain(), part.unknowns().size + part.doubts.size)
+  })
+
+  (homes, numbers) = (grouping.homes(lots, entries.size), group_numbers(groups, lots.size))
+  for at in 0..homes.size {
+    invariant entries.size == homes.size
+    invariant every done in 0..at {
+      entries[done] == Entry {
+        ..(old entries)[done],
+        status: statuses[homes[done]],
+        group: numbers[homes[done]],
+      }
+    }
+
+    invariant every left in at..homes.size { entries[left] == (old entries)[left] }
+
+    entries[at].status = statuses[homes[at]]
+    entries[at].group = numbers[homes[at]]
+  }
+
+  prove identical(parts_of(entries), parts)
+  prove every at in 0..entries.size { entries[at].status == due_status(parts, at) } by {
+    lot_has_its_lines_status(lots, parts, lots[homes[at]], at)
+  }
+
+  prove every at, lot in lots {
+    every line in lot.lines { homes[line] == at }
+  }
+
+  Analysis { entries, lots, groups, uncertain }
 }
 
 fn status_of(lot: Lot, lots: [Lot]) -> Status {
@@ -63,18 +143,31 @@ fn status_of(lot: Lot, lots: [Lot]) -> Status {
   if has_match { :possible } else { :unmatched }
 }
 
-// The largest groups come first, and so do the possible matches that one answer could settle.
-fn Analysis.rank_lots(edit self) {
-  pieces = @lots.map(lot => @total(lot).pieces)
-  @groups.sort_by(at => (-@lots[at].lines.size, -pieces[at]))
-  @uncertain.sort_by(at => {
-    part = @lots[at].part
-    (part.is_certain(), part.unknowns().size + part.doubts.size)
-  })
+proof fn lot_has_its_lines_status(lots: [Lot], parts: [Part], lot: Lot, at: Size) {
+  require grouping.are_lots_of(lots, parts) and lots.has(lot) and lot.lines.has(at)
+  claim status_of(lot, lots) == due_status(parts, at)
+}
 
-  for rank, at in @groups {
-    for line in @lots[at].lines { @entries[line].group = rank + 1 }
+// For each lot, its place among the groups, counting from 1.
+fn group_numbers(groups: [Size], lot_count: Size) -> List<Int?> {
+  claim result.size == lot_count
+
+  var numbers = List<Int?>.filled(lot_count, none)
+  for rank, at in groups { numbers[at] = rank + 1 }
+
+  numbers
+}
+
+fn positions_of(statuses: [Status], wanted: Status) -> List<Size> {
+  claim result.all_distinct(at => at) and result.all(at => at < statuses.size)
+  claim every at, status in statuses { result.has(at) == (status == wanted) }
+
+  var found = List<Size>()
+  for at, status in statuses {
+    if status == wanted { found.push(at) }
   }
+
+  found
 }
 
 pub fn Analysis.count(self, status: Status) -> Int {
@@ -84,8 +177,10 @@ pub fn Analysis.count(self, status: Status) -> Int {
 // `uncounted` is how many of the lines give no quantity.
 pub data Total { pieces: Int, uncounted: Int }
 
-pub fn Analysis.total(self, lot: Lot) -> Total {
-  quantities = lot.lines.filter_map(at => @entries[at].line.quantity)
+pub fn Analysis.total(self, lot: Lot) -> Total { total_of(@entries, lot) }
+
+fn total_of(entries: [Entry], lot: Lot) -> Total {
+  quantities = lot.lines.filter_map(at => entries[at].line.quantity)
   Total {
     pieces: quantities.sum(quantity => Int(quantity)),
     uncounted: lot.lines.size - quantities.size,
