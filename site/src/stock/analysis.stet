@@ -9,6 +9,8 @@ import ../parts/part { Part }
 import ../parts/wording
 import ./workspace { Line }
 
+part proofs/analysis
+
 pub table Status | label: Str {
   identical      | "Same part"
   possible       | "Possible match"
@@ -46,6 +48,26 @@ pub type Analysis {
   // "Same parts" and "Possible matches" each list the lots of just the lines with that status.
   claim lists_just(@groups, :identical, @lots, @entries)
   claim lists_just(@uncertain, :possible, @lots, @entries)
+
+  // Two lines have the same group number just when they're identical.
+  claim every a, one in @entries {
+    every b, other in @entries {
+      a == b
+        or (one.group is not none and one.group == other.group)
+          == (compare(one.reading.part, other.reading.part) == :identical)
+    }
+  }
+
+  // Just the lines that are "Same part" have a number, and it's their group's place in the list.
+  claim every at, entry in @entries {
+    if entry.group is some(number) {
+      entry.status == :identical
+        and 1 <= number <= @groups.size
+        and @lots[@groups[number - 1]].lines.has(at)
+    } else {
+      entry.status != :identical
+    }
+  }
 
 spec fn lists_just(shown: [Size], status: Status, lots: [Lot], entries: [Entry]) -> Bool {
   shown.all_distinct(at => at) and shown.all(at => at < lots.size) and every at, lot in lots {
@@ -97,15 +119,7 @@ fn judge(take entries: List<Entry>) -> Analysis {
   parts = entries.map(entry => entry.reading.part)
   lots = grouping.into_lots(parts)
   statuses = lots.map(lot => status_of(lot, lots))
-
-  // The largest groups come first, and so do the possible matches that one answer could settle.
-  pieces = lots.map(lot => total_of(entries, lot).pieces)
-  groups = positions_of(statuses, :identical).sorted_by(at => (-lots[at].lines.size, -pieces[at]))
-  uncertain = positions_of(statuses, :possible).sorted_by(at => {
-    part = lots[at].part
-    (part.is_certain(), part.unknowns().size + part.doubts.size)
-  })
-
+  (groups, uncertain) = (rank_groups(entries, lots, statuses), rank_uncertain(lots, statuses))
   (homes, numbers) = (grouping.homes(lots, entries.size), group_numbers(groups, lots.size))
   for at in 0..homes.size {
     invariant entries.size == homes.size
@@ -132,6 +146,8 @@ fn judge(take entries: List<Entry>) -> Analysis {
     every line in lot.lines { homes[line] == at }
   }
 
+  proof lots_are_listed(groups, :identical, statuses, lots, entries)
+  proof lots_are_listed(uncertain, :possible, statuses, lots, entries)
   Analysis { entries, lots, groups, uncertain }
 }
 
@@ -143,24 +159,50 @@ fn status_of(lot: Lot, lots: [Lot]) -> Status {
   if has_match { :possible } else { :unmatched }
 }
 
-proof fn lot_has_its_lines_status(lots: [Lot], parts: [Part], lot: Lot, at: Size) {
-  require grouping.are_lots_of(lots, parts) and lots.has(lot) and lot.lines.has(at)
-  claim status_of(lot, lots) == due_status(parts, at)
+// The largest groups come first.
+fn rank_groups(entries: [Entry], lots: [Lot], statuses: [Status]) -> List<Size> {
+  claim are_positions_of(result, statuses, :identical)
+
+  pieces = lots.map(lot => total_of(entries, lot).pieces)
+  positions_of(statuses, :identical).sorted_by(at => (-lots[at].lines.size, -pieces[at]))
+}
+
+// The possible matches that one answer could settle come first.
+fn rank_uncertain(lots: [Lot], statuses: [Status]) -> List<Size> {
+  claim are_positions_of(result, statuses, :possible)
+
+  positions_of(statuses, :possible).sorted_by(at => {
+    part = lots[at].part
+    (part.is_certain(), part.unknowns().size + part.doubts.size)
+  })
 }
 
 // For each lot, its place among the groups, counting from 1.
 fn group_numbers(groups: [Size], lot_count: Size) -> List<Int?> {
-  claim result.size == lot_count
+  claim result.size == lot_count and points_into(result, groups)
 
   var numbers = List<Int?>.filled(lot_count, none)
-  for rank, at in groups { numbers[at] = rank + 1 }
+  for rank, at in groups {
+    invariant numbers.size == lot_count and points_into(numbers, groups[..rank])
+
+    numbers[at] = rank + 1
+  }
 
   numbers
 }
 
+spec fn points_into(numbers: [Int?], groups: [Size]) -> Bool {
+  every at, found in numbers {
+    if found is some(number) {
+      1 <= number <= groups.size and groups[number - 1] == at
+    } else {
+      not groups.has(at)
+    }
+  }
+}
+
 fn positions_of(statuses: [Status], wanted: Status) -> List<Size> {
-  claim result.all_distinct(at => at) and result.all(at => at < statuses.size)
-  claim every at, status in statuses { result.has(at) == (status == wanted) }
+  claim are_positions_of(result, statuses, wanted)
 
   var found = List<Size>()
   for at, status in statuses {
@@ -170,20 +212,55 @@ fn positions_of(statuses: [Status], wanted: Status) -> List<Size> {
   found
 }
 
+spec fn are_positions_of(found: [Size], statuses: [Status], wanted: Status) -> Bool {
+  found.all_distinct(at => at)
+    and found.all(at => at < statuses.size)
+    and every at, status in statuses { found.has(at) == (status == wanted) }
+}
+
 pub fn Analysis.count(self, status: Status) -> Int {
+  claim result == @entries.filter(entry => entry.status == status).size
+
   @entries.count(entry => entry.status == status)
 }
 
 // `uncounted` is how many of the lines give no quantity.
 pub data Total { pieces: Int, uncounted: Int }
 
-pub fn Analysis.total(self, lot: Lot) -> Total { total_of(@entries, lot) }
+pub fn Analysis.total(self, lot: Lot) -> Total {
+  // Every line in the list that was read as this part is counted once, and no other line is.
+  claim if @lots.has(lot) { is_total_of(result, entries_of(@entries, lot.part)) }
+
+  prove if @lots.has(lot) {
+    picks_out(lot.lines, @entries, entries_of(@entries, lot.part))
+  } by {
+    rising_lines_pick_out(lot.lines, @entries, @entries.size, lot.part)
+  }
+
+  total_of(@entries, lot)
+}
+
+pub spec fn entries_of(entries: [Entry], part: Part) -> [Entry] {
+  entries.filter(entry => entry.reading.part == part)
+}
+
+pub spec fn is_total_of(total: Total, entries: [Entry]) -> Bool {
+  total.pieces == entries.sum(entry => Int(entry.line.quantity else 0))
+    and total.uncounted == entries.count(entry => entry.line.quantity is none)
+}
+
+spec fn picks_out(lines: [Size], entries: [Entry], picked: [Entry]) -> Bool {
+  lines.all(at => at < entries.size)
+    and lines.sum(at => Int(entries[at].line.quantity else 0))
+      == picked.sum(entry => Int(entry.line.quantity else 0))
+    and lines.count(at => entries[at].line.quantity is none)
+      == picked.count(entry => entry.line.quantity is none)
+}
 
 fn total_of(entries: [Entry], lot: Lot) -> Total {
-  quantities = lot.lines.filter_map(at => entries[at].line.quantity)
   Total {
-    pieces: quantities.sum(quantity => Int(quantity)),
-    uncounted: lot.lines.size - quantities.size,
+    pieces: lot.lines.sum(at => Int(entries[at].line.quantity else 0)),
+    uncounted: lot.lines.count(at => entries[at].line.quantity is none),
   }
 }
 

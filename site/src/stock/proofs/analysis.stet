@@ -1,0 +1,36 @@
+// The lemmas behind the claims in ../analysis.stet.
+part of analysis
+
+proof fn lot_has_its_lines_status(lots: [Lot], parts: [Part], lot: Lot, at: Size) {
+  require grouping.are_lots_of(lots, parts) and lots.has(lot) and lot.lines.has(at)
+  claim status_of(lot, lots) == due_status(parts, at)
+}
+
+proof fn lots_are_listed(
+  shown: [Size],
+  status: Status,
+  statuses: [Status],
+  lots: [Lot],
+  entries: [Entry],
+) {
+  require are_positions_of(shown, statuses, status) and statuses.size == lots.size
+  require every at, lot in lots {
+    every line in lot.lines { line < entries.size and entries[line].status == statuses[at] }
+  }
+
+  claim lists_just(shown, status, lots, entries)
+}
+
+proof fn rising_lines_pick_out(lines: [Size], entries: [Entry], end: Size, part: Part) {
+  require end <= entries.size and grouping.is_rising(lines) and lines.all(at => at < end)
+  require every at in 0..end { lines.has(at) == (entries[at].reading.part == part) }
+  claim picks_out(lines, entries, entries_of(entries[..end], part))
+
+  if end > 0 {
+    prove every i in 0..lines.size - 1 { lines[i] < lines[lines.size - 1] }
+    earlier = if lines.last() == end - 1 { lines[..lines.size - 1] } else { lines }
+    rising_lines_pick_out(earlier, entries, end - 1, part)
+    prove identical(entries[..end], entries[..end - 1] + [entries[end - 1]])
+    prove if lines.last() == end - 1 { identical(lines, earlier + [lines[lines.size - 1]]) }
+  }
+}
