@@ -116,12 +116,15 @@ pub fn could_match(a: Part, b: Part) -> Bool {
 
 // Returns the positions of the other lots that could be the same part, with the closest first.
 pub fn possible_matches(lots: [Lot], part: Part) -> List<Size> {
+  claim result.all_distinct(at => at) and result.all(at => at < lots.size)
   claim every at in 0..lots.size {
     result.has(at) == (lots[at].part != part and could_match(part, lots[at].part))
   }
 
   var found = List<Size>()
   for at, lot in lots {
+    invariant found.all_distinct(it => it) and found.all(it => it < at)
+
     if could_match(part, lot.part) and lot.part != part { found.push(at) }
   }
 

@@ -293,15 +293,78 @@ pub data Matches { identical: List<Size>, possible: List<Size> }
 
 // Finds a part's matches in the list. `own` is the position of the line that it came from, if any.
 pub fn Analysis.matches(self, part: Part, own: Size? = none) -> Matches {
-  var alike: List<Size> = @lots.first_where(lot => lot.part == part)?.lines else []
-  alike.retain(at => at != own and part.is_recognized())
-  others =
-    grouping.possible_matches(@lots, part).flat_map(at => @lots[at].lines).filter(at => at != own)
+  claim lists_matches(result.identical, :identical, part, own, @entries)
+  claim lists_matches(result.possible, :possible, part, own, @entries)
+
+  // A part with a gap is never called the same as any line.
+  claim says_everything(part) or result.identical.is_empty()
+
+  // Nobody is offered a metric bolt for an inch hole, or the other way round.
+  claim every at, entry in @entries {
+    if part.thread is some(wanted)
+        and entry.reading.part.thread is some(offered)
+        and wanted.system != offered.system {
+      not result.identical.has(at) and not result.possible.has(at)
+    }
+  }
+
+  same: List<Size> = if part.is_recognized()
+      and @lots.find_where(lot => lot.part == part) is some(at) {
+    [at]
+  } else {
+    []
+  }
+
+  alike = @lines_in(same, own)
+  others = @lines_in(grouping.possible_matches(@lots, part), own)
+  prove every at, entry in @entries {
+    alike.has(at) == (at != own and says_something(part) and entry.reading.part == part)
+  }
+
+  prove every at, entry in @entries {
+    others.has(at)
+      == (at != own
+        and entry.reading.part != part
+        and grouping.could_match(part, entry.reading.part))
+  }
+
   if part.is_certain() {
     Matches { identical: alike, possible: others }
   } else {
     Matches { identical: [], possible: alike + others }
   }
+}
+
+// The lines of the lots at these positions, without `own`.
+fn Analysis.lines_in(self, positions: [Size], own: Size?) -> List<Size> {
+  proved require positions.all_distinct(at => at) and positions.all(at => at < @lots.size)
+  claim result.all_distinct(at => at) and result.all(at => at < @entries.size)
+  claim every line, entry in @entries {
+    result.has(line)
+      == (line != own and any at in positions { @lots[at].part == entry.reading.part })
+  }
+
+  proof joined_lots(@lots, parts_of(@entries), positions)
+  positions.flat_map(at => @lots[at].lines).filter(at => at != own)
+}
+
+// Every other line that gets this verdict is listed once, and nothing else is.
+spec fn lists_matches(
+  listed: [Size],
+  verdict: matching.Verdict,
+  part: Part,
+  own: Size?,
+  entries: [Entry],
+) -> Bool {
+  listed.all_distinct(at => at)
+    and listed.all(at => at < entries.size)
+    and every at, entry in entries {
+      listed.has(at)
+        == (at != own
+          and says_something(part)
+          and says_something(entry.reading.part)
+          and compare(part, entry.reading.part) == verdict)
+    }
 }
 
 // Keeps the lots that have every word of the search, in their uniform description or their lines.

@@ -21,6 +21,28 @@ test "each line gets its status and its group, and each group its total" {
   expect analysis.total(analysis.lots[analysis.groups[0]]) == Total { pieces: 120, uncounted: 1 }
 }
 
+fn analysis_of(descriptions: [Str]) -> Analysis {
+  analyze(descriptions.map(description => Line { description }), trade)
+}
+
+test "a line's matches leave out the line itself, and the closest come first" {
+  (bolt, vague) = ("HHCS M6x1x20 SS PLN", "HHCS M6x1x20 SS")
+  stock = analysis_of(["M6", bolt, vague, "Shop towels", bolt, vague, "HHCS 1/4-20"])
+  expect stock.matches(stock.entries[1].reading.part, 1)
+    == Matches { identical: [4], possible: [2, 5, 0] }
+  expect stock.matches(stock.entries[2].reading.part, 2)
+    == Matches { identical: [], possible: [5, 1, 4, 0] }
+  expect stock.matches(stock.entries[3].reading.part) == Matches { identical: [], possible: [] }
+  expect stock.uncertain.map(at => stock.lots[at].lines) == [[2, 5], [0]]
+}
+
+test "of two groups with as many lines, the one with more pieces comes first" {
+  small = Line { description: "HHCS M6x1x20 SS PLN", quantity: 5 }
+  large = Line { description: "HHCS M6x1x30 SS PLN", quantity: 6 }
+  expect analyze([small, large, small, large], trade).entries.map(entry => entry.group else 0)
+    == [2, 1, 2, 1]
+}
+
 test "a leftover word is counted once for each line that has it" {
   lines = ["M6 acme", "M6 galv GALV", "M8 Galv."].map(description => Line { description })
   expect analyze(lines, trade).leftovers().map(it => "{it.word} {it.lines}") == ["galv 2", "acme 1"]

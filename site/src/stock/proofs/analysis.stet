@@ -34,3 +34,24 @@ proof fn rising_lines_pick_out(lines: [Size], entries: [Entry], end: Size, part:
     prove if lines.last() == end - 1 { identical(lines, earlier + [lines[lines.size - 1]]) }
   }
 }
+
+proof fn joined_lots(lots: [Lot], parts: [Part], positions: [Size]) {
+  require grouping.are_lots_of(lots, parts)
+  require positions.all_distinct(at => at) and positions.all(at => at < lots.size)
+
+  spec lines = positions.flat_map(at => lots[at].lines)
+  claim lines.all(line => line < parts.size)
+  claim every line, part in parts {
+    lines.has(line) == any at in positions { lots[at].part == part }
+  }
+
+  claim lines.all_distinct(line => line)
+
+  if positions.last() is some(last) {
+    earlier = positions[..positions.size - 1]
+    joined_lots(lots, parts, earlier)
+    prove identical(positions, earlier + [last])
+    prove identical(lines, earlier.flat_map(at => lots[at].lines) + lots[last].lines)
+    prove lots[last].lines.all_distinct(line => line)
+  }
+}
