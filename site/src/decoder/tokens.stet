@@ -65,8 +65,11 @@ fn measure_token(rest: Str, char: Char, before: [Token], gap: Gap) -> (Kind?, In
 // In "6MMX20" and "1/4UNCX1", the X isn't part of the word.
 fn word_size(rest: Str) -> Int {
   word = unicode.split_prefix_where(rest, is_letter).0
-  ends_in_times = word.upper_ascii() is "MMX" | "INX" | "UNCX" | "UNFX" | "NCX" | "NFX" | "TPIX"
-  if ends_in_times { word.size - 1 } else { word.size }
+  match word.upper_ascii() {
+    "MMX" | "INX" | "INCHX" | "TPIX" => word.size - 1
+    "UNCX" | "UNFX" | "NCX" | "NFX" | "COARSEX" | "FINEX" => word.size - 1
+    else => word.size
+  }
 }
 
 // The point in "x.75" starts a number, but the one in "GR.5" ends an abbreviation.
@@ -98,15 +101,17 @@ fn decimal_comma_size(rest: Str, before: [Token]) -> Int? {
 
   // In "M6x1,18-8" the two digits begin a grade. Those of a pitch end in 0 or 5.
   if size == 4 and rest.get(4) == '-' and rest[3] is not '0' | '5' { return none }
-  if (try before.last()).text is not "M" | "X" | "P" | "-" { return none }
+  if not leads_into_size(try before.last()) { return none }
   if ends_in_dashed_name(before) { return none }
   if before.any(token => token.text == "M") { size } else { none }
 }
 
+fn leads_into_size(token: Token) -> Bool { token.text is "M" | "X" | "BY" | "P" | "-" }
+
 // "A325-" and "Type-" do, but "M8-" and "M3-0,5-" are sizes.
 fn ends_in_dashed_name(line: [Token]) -> Bool {
   [.., sign, name, dash] = line else return false
-  is_size = name.kind == :number and sign.text is "M" | "X" | "P" | "-"
+  is_size = name.kind == :number and leads_into_size(sign)
   dash.kind == :dash and dash.gap == :nothing and not is_size
 }
 
