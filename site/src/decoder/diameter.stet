@@ -47,8 +47,18 @@ fn candidate_at(line: Scan, at: Int) -> Candidate? {
   }
 
   figure = try line.figure(at)
+  if ends_mixed_number(line, figure) and not has_dashed_spacing(line, figure) { return none }
   if shown_system(figure) is some(system) { return measured(line, figure, system) }
   by_its_spacing(line, figure) else gauge_by_context(line, figure)
+}
+
+fn ends_mixed_number(line: Scan, figure: Figure) -> Bool {
+  line.could_begin_size(figure.start - 1) and line.figure(figure.start - 1)?.end == figure.end
+}
+
+// Whatever stands before "1/4-20", it's a thread. A dash with spaces may only divide two phrases.
+fn has_dashed_spacing(line: Scan, figure: Figure) -> Bool {
+  line.is_tight_dash(figure.end) and line.is_number(figure.end + 1)
 }
 
 // The M in "B8M 1-8" belongs to the unknown grade.

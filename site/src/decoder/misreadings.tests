@@ -18,3 +18,10 @@ test "an x that touches a word or a decimal comma still divides the size" {
   expect reading("1-1/2 inchx1 3/4 LG") == "1-1/2-? x 1-3/4 in"
   expect reading("M8 by 1,25 by 40") == "M8-1.25 x 40 mm"
 }
+
+test "the fraction of a mixed length isn't the diameter" {
+  expect reading(`length 1 1/2", 20 TPI`) == "?-20 x 1-1/2 in"
+  expect reading(`dia 5/16", length: 4 1/2", UNC`) == "5/16-18 x 4-1/2 in"
+  expect reading("LENGTH 1 1/4 IN - 8-32") == "#8-32 x 1-1/4 in"
+  expect reading("length 1 1/4-20") == "1/4-20 x 1 in"
+}

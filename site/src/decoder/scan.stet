@@ -38,6 +38,10 @@ pub fn Scan.is_number(self, at: Int) -> Bool { @leftover(at)?.kind == :number }
 // Whether the token touches the one before it.
 pub fn Scan.is_joined(self, at: Int) -> Bool { @tokens.get(at)?.gap == :nothing }
 
+pub fn Scan.is_tight_dash(self, at: Int) -> Bool {
+  @sign(at) == :dash and @is_joined(at) and @is_joined(at + 1)
+}
+
 fn Scan.follows_comma(self, at: Int) -> Bool { @tokens.get(at)?.gap == :comma }
 
 // The words and signs that give the numbers around them a meaning.
@@ -199,8 +203,7 @@ pub fn Scan.ends_code(self, at: Int) -> Bool {
 // The 1 in "Type 1 3/4" or "A325-1 3/4" is no part of the size. The one in "Type 1-3/4" is, since
 // it touches the rest.
 fn Scan.is_type_number(self, at: Int) -> Bool {
-  hangs_on_code =
-    @sign(at - 1) == :dash and @is_joined(at) and @is_joined(at - 1) and @ends_code(at - 2)
+  hangs_on_code = @is_tight_dash(at - 1) and @ends_code(at - 2)
   if not hangs_on_code and not @follows_type_word(at) { return false }
   touches_more = @is_joined(at + 1) and (@sign(at + 1) != :dash or @is_joined(at + 2))
   @number(at)?.form == :whole and not touches_more
