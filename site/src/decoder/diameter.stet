@@ -2,6 +2,7 @@
 import ../parts/exact { Exact }
 import ../parts/part { System, Thread }
 import ../parts/threads
+import ./labels
 import ./scan { Figure, Scan }
 
 const widest_inches = 6.0
@@ -21,17 +22,22 @@ pub fn read(edit line: Scan) -> Thread? {
   candidates = line.number_starts().filter_map(at => candidate_at(line, at))
 
   // In "#2 Phillips #8-32", the diameter is the one that the rest of a size follows.
-  chosen = candidates.first_where(it => size_goes_on(line, it.end) or is_surely_a_thread(line, it))
+  chosen = candidates.first_where(it => line.size_goes_on(it.end) or is_surely_a_thread(line, it))
     else try candidates.first()
-  start = if line.sign(chosen.start - 1) == :diameter { chosen.start - 1 } else { chosen.start }
-  end = if line.sign(chosen.end) == :diameter { chosen.end + 1 } else { chosen.end }
+  start = if labels.before(line, chosen.start) == :diameter {
+    chosen.start - 1
+  } else {
+    chosen.start
+  }
+
+  end = if labels.after(line, chosen.end) == :diameter { chosen.end + 1 } else { chosen.end }
   line.mark(start, end, :gives(:diameter))
   line.explain(:diameter, chosen.reason)
   Thread { system: chosen.system, diameter: chosen.diameter, spacing: chosen.spacing }
 }
 
 fn candidate_at(line: Scan, at: Int) -> Candidate? {
-  match line.sign(at - 1) {
+  match labels.before(line, at) {
     some(:metric) if not is_m_of_a_code(line, at - 1) => return after_m(line, at)
     some(:gauge) => {
       found = slashed_gauge(line, at) else try labeled_gauge(line, at)
@@ -42,18 +48,43 @@ fn candidate_at(line: Scan, at: Int) -> Candidate? {
   }
 
   if slashed_gauge(line, at) is some(found) { return found }
-  if line.leftover(at + 1)?.text is some("GA" | "GAUGE") {
+  if line.leftover(at + 1)?.text is some("GA" | "GAUGE") and labels.after(line, at + 1) == :gauge {
     return Candidate { ..try labeled_gauge(line, at), end: at + 2 }
   }
 
   figure = try line.figure(at)
-  if ends_mixed_number(line, figure) and not has_dashed_spacing(line, figure) { return none }
+  is_taken = ends_mixed_number(line, figure) or is_called_a_spacing(line, figure)
+  if is_taken and not has_dashed_spacing(line, figure) { return none }
+  if figure.form == :decimal
+      and diameter_before(line, figure) is some(across)
+      and across.unit != :inch
+      and threads.is_standard(:metric, across.amount, figure.amount) {
+    return none
+  }
+
   if shown_system(figure) is some(system) { return measured(line, figure, system) }
   by_its_spacing(line, figure) else gauge_by_context(line, figure)
 }
 
 fn ends_mixed_number(line: Scan, figure: Figure) -> Bool {
   line.could_begin_size(figure.start - 1) and line.figure(figure.start - 1)?.end == figure.end
+}
+
+fn is_called_a_spacing(line: Scan, figure: Figure) -> Bool {
+  if figure.form == :fraction or figure.unit == :inch { return false }
+  [(figure.start - 1, labels.Side.right), (figure.end, labels.Side.left)].any(
+    ((at, side)) => line.sign(at) is some(:pitch | :tpi) and labels.side_of(line, at) == side
+  )
+}
+
+// The number just before this one, if this could be its spacing, as in "M3 0.5" or "1/2 13".
+fn diameter_before(line: Scan, figure: Figure) -> Figure? {
+  across = try line.figure_ending_at(figure.start)
+  if line.could_begin_size(across.start) and not line.is_introduced(across.start) {
+    across
+  } else {
+    none
+  }
 }
 
 // Whatever stands before "1/4-20", it's a thread. A dash with spaces may only divide two phrases.
@@ -87,11 +118,12 @@ fn shown_system(figure: Figure) -> System? {
 // A measure by itself might be the length, so something has to mark it as the diameter.
 fn measured(line: Scan, figure: Figure, system: System) -> Candidate? {
   widest = if system == :inch { widest_inches } else { widest_millimeters }
-  is_labeled = line.sign(figure.start - 1) == :diameter or line.sign(figure.end) == :diameter
+  is_labeled =
+    labels.before(line, figure.start) == :diameter or labels.after(line, figure.end) == :diameter
   has_spacing = line.simple_figure(figure.end) is some(next)
     and threads.is_standard(system, figure.amount, next.amount)
   is_marked =
-    is_labeled or has_spacing or size_goes_on(line, figure.end) or length_comes_later(line, figure)
+    is_labeled or has_spacing or line.size_goes_on(figure.end) or length_comes_later(line, figure)
   if not is_marked or not (0.0 < figure.amount.roughly() <= widest) { return none }
 
   (fraction, decimal) = (figure.amount.as_fraction(), figure.amount.as_decimal())
@@ -167,15 +199,19 @@ fn gauge_by_context(line: Scan, figure: Figure) -> Candidate? {
   if line.sign(figure.end) != :times { return none }
   length = try line.figure(figure.end + 1)
   if length.form != :fraction and length.unit != :inch { return none }
+  if diameter_before(line, figure) is some(across)
+      and threads.is_believable(:inch, across.amount, figure.amount) {
+    return none
+  }
+
   gauge(line, figure.start, "Before a length in inches, this is a gauge")
 }
 
-// Hardware and electrical suppliers write #8-32 as 8/32, and some add an inch mark.
+// Some suppliers add an inch mark to 8/32.
 fn slashed_gauge(line: Scan, at: Int) -> Candidate? {
+  (diameter, spacing) = try line.slashed_thread(at)
   written = line.tokens[at].text
-  (name, some(count)) = written.cut('/') else return none
-  (diameter, spacing) = (try threads.gauge_diameter(name), try exact.read(count))
-  if not threads.is_standard(:inch, diameter, spacing) { return none }
+  name = written.cut('/').0
 
   figure = try line.with_unit(Figure { start: at, end: at + 1, amount: diameter, form: :fraction })
   if is_really_a_fraction(line, figure) { return none }
@@ -220,7 +256,7 @@ fn is_surely_a_thread(line: Scan, candidate: Candidate) -> Bool {
   if line.tokens.get(before)?.role == :gives(:spacing) { return false }
   has_own_length = line.figure(candidate.end) is some(next)
     and shown_system(next) is not none
-    and not size_goes_on(line, next.end)
+    and not line.size_goes_on(next.end)
   has_own_length or line.sign(candidate.end - 1) != :unit(:inch)
 }
 
@@ -235,12 +271,6 @@ fn gauge(line: Scan, at: Int, why: Str) -> Candidate? {
 
 fn taken_as(figure: Figure, system: System, reason: Str) -> Candidate {
   Candidate { start: figure.start, end: figure.end, system, diameter: figure.amount, reason }
-}
-
-// Whether another number, or a series such as UNC, is tied on at this position.
-fn size_goes_on(line: Scan, at: Int) -> Bool {
-  (line.sign(at) is some(:dash | :times) and line.is_number(at + 1))
-    or line.tokens.get(at)?.role == :gives(:spacing)
 }
 
 // This is for a line such as "3/8 hex bolt, 2 inches long".

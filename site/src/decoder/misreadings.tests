@@ -25,3 +25,32 @@ test "the fraction of a mixed length isn't the diameter" {
   expect reading("LENGTH 1 1/4 IN - 8-32") == "#8-32 x 1-1/4 in"
   expect reading("length 1 1/4-20") == "1/4-20 x 1 in"
 }
+
+test "a label between two numbers goes with the one that has no other" {
+  expect reading(each("25 mm length, 8 mm dia", "25 mm length 8 mm dia")) == "M8-? x 25 mm"
+  expect reading(`1/4" LENGTH 5/8-11`) == "5/8-11 x 1/4 in"
+  expect reading("M24 length 4mm pitch 3") == "M24-3 x 4 mm"
+  expect reading(`1 gauge; 2-1/2" LG; TPI: 64`) == "#1-64 x 2-1/2 in"
+  expect reading("0.125 INCH LENGTH 5/40") == "#5-40 x 1/8 in"
+}
+
+test "a label isn't taken from its number by a grade, or by a number that needs none" {
+  expect reading("1/4 dia 304 length 2 in UNC") == "1/4-20 x 2 in"
+  expect reading(each(`1/4" dia 1"`, `DIA,1/4",LENGTH,1"`)) == "1/4-? x 1 in"
+}
+
+test "a number that's called a spacing isn't the diameter, or a piece of it" {
+  expect reading(each("pitch 0.8, M5, 20mm long", "0.8 mm pitch, M5, 20mm long"))
+    == "M5-0.8 x 20 mm"
+  expect reading("0.5 pitch, 20 mm long") == "?-0.5 x 20 mm"
+  expect reading(each("TPI: 16 - .375 x 1", `TPI: 16 3/8" DIA 1" LENGTH`)) == "3/8-16 x 1 in"
+  expect reading(each("thread pitch: 10-32 x 1", "pitch 10/32 x 1")) == "#10-32 x 1 in [pitch]"
+}
+
+test "a spacing that follows its diameter across a space isn't the diameter" {
+  expect reading(each("M3 0.5 x 16", "3mm 0.5x16", "M3 0.5-16 mm")) == "M3-0.5 x 16 mm"
+  expect reading("1/2 in 13 x 1/2") == "1/2-13 x 1/2 in"
+  expect reading("4 0.7 x 8 mm") == "?-? x 8 mm [4] [0.7]"
+  expect reading("1.250 7 x 1/8") == "?-? x 1/8 in [1.250] [7]"
+  expect reading(each(`1" 10-32`, `1" 10 UNF`)) == "#10-32 x 1 in"
+}

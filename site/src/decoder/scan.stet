@@ -3,6 +3,7 @@
 import ../parts/exact { Exact }
 import ../parts/part { Attribute, System }
 import ../parts/threads
+import ./labels
 import ./tokens { Role, Token }
 
 // Why an attribute was read as it was, in words for the buyer.
@@ -42,7 +43,7 @@ pub fn Scan.is_tight_dash(self, at: Int) -> Bool {
   @sign(at) == :dash and @is_joined(at) and @is_joined(at + 1)
 }
 
-fn Scan.follows_comma(self, at: Int) -> Bool { @tokens.get(at)?.gap == :comma }
+pub fn Scan.follows_comma(self, at: Int) -> Bool { @tokens.get(at)?.gap == :comma }
 
 // The words and signs that give the numbers around them a meaning.
 pub type Sign =
@@ -94,6 +95,15 @@ pub fn Scan.figure(self, at: Int) -> Figure? {
   @with_unit(@mixed_number(first) else first)
 }
 
+// The longest figure, such as 1-1/2-inch, has five tokens.
+pub fn Scan.figure_ending_at(self, end: Int) -> Figure? {
+  for start in end - 5..end {
+    if @figure(start) is some(figure) and figure.end == end { return figure }
+  }
+
+  none
+}
+
 fn Scan.number(self, at: Int) -> Figure? {
   if not @is_number(at) { return none }
   text = @tokens[at].text
@@ -121,8 +131,14 @@ fn Scan.mixed_number(self, whole: Figure) -> Figure? {
   if whole.form != :whole or part.form != :fraction { return none }
   if part.amount.units >= exact.scale { return none }
   if @tokens[part.start].gap is :punctuation | :comma { return none }
+  if @is_thread_count(whole) { return none }
   units = try exact.Units.of(whole.amount.units + part.amount.units)
   Figure { start: whole.start, end: part.end, amount: Exact { units }, form: :fraction }
+}
+
+// "TPI: 16 3/8" is two numbers, but "TPI: 4 1/2" is one, and so is what follows "20 TPI".
+fn Scan.is_thread_count(self, whole: Figure) -> Bool {
+  @sign(whole.start - 1) == :tpi and not @is_number(whole.start - 2) and whole.amount.roughly() > 4.0
 }
 
 pub fn Scan.with_unit(self, figure: Figure) -> Figure? {
@@ -146,6 +162,19 @@ fn Scan.is_gauge_spacing(self, figure: Figure) -> Bool {
     and threads.is_standard(:inch, diameter, figure.amount)
 }
 
+// Hardware and electrical suppliers write #8-32 as 8/32. This gives the diameter and the spacing.
+pub fn Scan.slashed_thread(self, at: Int) -> (Exact, Exact)? {
+  (name, some(count)) = @tokens[at].text.cut('/') else return none
+  (diameter, spacing) = (try threads.gauge_diameter(name), try exact.read(count))
+  if threads.is_standard(:inch, diameter, spacing) { (diameter, spacing) } else { none }
+}
+
+// Whether another number, or a series such as UNC, is tied on at this position.
+pub fn Scan.size_goes_on(self, at: Int) -> Bool {
+  (@sign(at) is some(:dash | :times) and @is_number(at + 1))
+    or @tokens.get(at)?.role == :gives(:spacing)
+}
+
 // Whether the number is the tail of something that wasn't understood, as in "AB10-32" or "18-8".
 pub fn Scan.is_inside_code(self, at: Int) -> Bool {
   if not @is_joined(at) { return false }
@@ -154,11 +183,11 @@ pub fn Scan.is_inside_code(self, at: Int) -> Bool {
 }
 
 // Whether what begins at `start` is brought in as a length.
-pub fn Scan.is_introduced(self, start: Int) -> Bool { @sign(start - 1) is some(:times | :length) }
+pub fn Scan.is_introduced(self, start: Int) -> Bool { labels.before(self, start) is some(:times | :length) }
 
 // Whether what ends at `end` is called a length. In "316 length 2", the word belongs to the 2.
 pub fn Scan.is_called_long(self, end: Int) -> Bool {
-  @sign(end) == :long or (@sign(end) == :length and not @is_number(end + 1))
+  @sign(end) == :long or (@sign(end) == :length and labels.side_of(self, end) == :left)
 }
 
 // Whether a sign beside these tokens makes a measurement of them, as in "x 304" or "304 mm".
@@ -173,7 +202,9 @@ pub fn Scan.is_measurement(self, start: Int, end: Int) -> Bool {
   is_followed = match @sign(end) {
     some(:unit(_) | :other_unit) => true
     some(:dash) => @sign(end + 1) is some(:unit(_))
-    else => @is_called_long(end)
+    some(:long) => true
+    some(:length) => not @is_number(end + 1)
+    else => false
   }
 
   (is_led and not @follows_comma(start)) or (is_followed and not @follows_comma(end))

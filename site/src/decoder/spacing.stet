@@ -3,6 +3,7 @@ import ../parts/exact { Exact }
 import ../parts/part { System, Thread }
 import ../parts/threads
 import ./dictionary { Series }
+import ./labels
 import ./scan { Figure, Scan }
 
 // `thread` is what the diameter's stage found, and this returns it with the spacing added.
@@ -44,11 +45,11 @@ fn labeled(line: Scan, at: Int, thread: Thread?) -> (Figure, System)? {
   var figure = try spacing_figure(line, at)
   end = figure.end
   var system = thread?.system else figure.unit else System.metric
-  match (line.sign(end), line.sign(end + 1), line.sign(end + 2)) {
+  match (labels.after(line, end), line.sign(end + 1), line.sign(end + 2)) {
     (some(:tpi), _, _) => (figure.end, system) = (end + 1, :inch)
     (some(:threads), some(:per), some(:unit(:inch))) => (figure.end, system) = (end + 3, :inch)
-    _ if line.sign(at - 1) == :tpi => (figure.start, system) = (at - 1, :inch)
-    _ if line.sign(at - 1) == :pitch => figure.start = at - 1
+    _ if labels.before(line, at) == :tpi => (figure.start, system) = (at - 1, :inch)
+    _ if labels.before(line, at) == :pitch => figure.start = at - 1
     (some(:pitch), _, _) if line.tokens[end].text != "P" => figure.end = end + 1
     else => return none
   }

@@ -1,0 +1,64 @@
+// A label such as "length" or "pitch" may come before its number or after it. Where it stands
+// between two numbers, this looks for evidence of which one it belongs to.
+import ./scan { Figure, Scan, Sign }
+
+// Which side of a label its number is on.
+pub type Side = left | right | unsure
+
+// The sign before the number that begins at `start`, unless it belongs to the number before that.
+pub fn before(line: Scan, start: Int) -> Sign? {
+  if is_label(line, start - 1) and side_of(line, start - 1) == :left { none } else { line.sign(start - 1) }
+}
+
+// The sign after the number that ends at `end`, unless it belongs to the next number.
+pub fn after(line: Scan, end: Int) -> Sign? {
+  if is_label(line, end) and side_of(line, end) == :right { none } else { line.sign(end) }
+}
+
+// "#" and "P" always come before their number, and "long" always comes after.
+fn is_label(line: Scan, at: Int) -> Bool {
+  line.sign(at) is some(:diameter | :length | :tpi) or line.leftover(at)?.text is some("PITCH" | "GA" | "GAUGE")
+}
+
+pub fn side_of(line: Scan, label: Int) -> Side {
+  if not line.is_number(label + 1) { return :left }
+  left = line.figure_ending_at(label) else return :right
+  if line.follows_comma(label) != line.follows_comma(label + 1) {
+    return if line.follows_comma(label) { :right } else { :left }
+  }
+
+  // With no unit, the number may be a grade or a code, as in "316 length 2".
+  is_bare = left.unit is none and line.sign(label) is some(:diameter | :length)
+  match (has_sign_before(line, left), has_sign_after(line, label + 1)) {
+    (true, false) => :right
+    (false, true) if not is_bare => :left
+    else => :unsure
+  }
+}
+
+// In "length 4 mm pitch 3 dia 24 mm", each label's side settles that of the next.
+fn has_sign_before(line: Scan, figure: Figure) -> Bool {
+  var start = figure.start
+  while is_label(line, start - 1) {
+    if line.follows_comma(start) { return false }
+    if line.follows_comma(start - 1) { return true }
+    start = line.figure_ending_at(start - 1)?.start else return true
+  }
+
+  line.sign(start - 1) is some(:times | :metric | :gauge | :pitch) or line.is_tight_dash(start - 1) or line.slashed_thread(start) is not none
+}
+
+fn has_sign_after(line: Scan, number: Int) -> Bool {
+  var start = number
+  loop {
+    if line.slashed_thread(start) is not none { return true }
+    end = line.figure(start)?.end else return false
+    if line.follows_comma(end) { return false }
+    if not is_label(line, end) {
+      return line.sign(end) is some(:long | :threads) or line.size_goes_on(end)
+    }
+
+    if not line.is_number(end + 1) or line.follows_comma(end + 1) { return true }
+    start = end + 1
+  }
+}
