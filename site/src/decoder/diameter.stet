@@ -8,6 +8,9 @@ import ./scan { Figure, Scan }
 const widest_inches = 6.0
 const widest_millimeters = 150.0
 
+// No unified thread is coarser, so "4-0.7" isn't four inches across.
+const coarsest_tpi = 4.0
+
 // Only a gauge thread that's written with a slash brings its spacing along.
 data Candidate {
   start: Int,
@@ -55,13 +58,7 @@ fn candidate_at(line: Scan, at: Int) -> Candidate? {
   figure = try line.figure(at)
   is_taken = ends_mixed_number(line, figure) or is_called_a_spacing(line, figure)
   if is_taken and not has_dashed_spacing(line, figure) { return none }
-  if figure.form == :decimal
-      and diameter_before(line, figure) is some(across)
-      and across.unit != :inch
-      and threads.is_standard(:metric, across.amount, figure.amount) {
-    return none
-  }
-
+  if follows_its_diameter(line, figure) { return none }
   if shown_system(figure) is some(system) { return measured(line, figure, system) }
   by_its_spacing(line, figure) else gauge_by_context(line, figure)
 }
@@ -72,19 +69,48 @@ fn ends_mixed_number(line: Scan, figure: Figure) -> Bool {
 
 fn is_called_a_spacing(line: Scan, figure: Figure) -> Bool {
   if figure.form == :fraction or figure.unit == :inch { return false }
-  [(figure.start - 1, labels.Side.right), (figure.end, labels.Side.left)].any(
-    ((at, side)) => line.sign(at) is some(:pitch | :tpi) and labels.side_of(line, at) == side
-  )
+  (before, after) = (figure.start - 1, figure.end)
+  line.leftover(before)?.text == "P"
+    or (line.sign(before) is some(:pitch | :tpi) and labels.side_of(line, before) == :right)
+    or (line.leftover(after)?.text is some("PITCH" | "TPI")
+      and labels.side_of(line, after) == :left)
 }
 
-// The number just before this one, if this could be its spacing, as in "M3 0.5" or "1/2 13".
-fn diameter_before(line: Scan, figure: Figure) -> Figure? {
-  across = try line.figure_ending_at(figure.start)
-  if line.could_begin_size(across.start) and not line.is_introduced(across.start) {
-    across
-  } else {
-    none
+// Whether this is the spacing of the number before it, as in "M3 0.5 x 16" or "1/2 13 x 3/4".
+fn follows_its_diameter(line: Scan, figure: Figure) -> Bool {
+  end = if line.sign(figure.start - 1) == :dash { figure.start - 1 } else { figure.start }
+  across = line.figure_ending_at(end) else return false
+  if figure.unit is not none or figure.form == :fraction { return false }
+  if not line.could_begin_size(across.start) { return false }
+
+  // In `1" 8-32`, the inch is the length.
+  is_inch_thread = is_standard_inch_thread(line, figure)
+  match labels.before(line, across.start) {
+    some(:times | :length | :tpi | :pitch) => false
+    some(:metric) => is_usual_pitch(across, figure)
+    some(:gauge) => not is_inch_thread
+      and labeled_gauge(line, across.start) is some(gauge)
+      and threads.is_believable(:inch, gauge.diameter, figure.amount)
+    _ if across.unit == :metric => is_usual_pitch(across, figure)
+    else => not is_inch_thread
+      and (threads.is_believable(:inch, across.amount, figure.amount)
+        or is_usual_pitch(across, figure))
   }
+}
+
+// The fine pitches that aren't in the table lie between 1 mm and the coarse one.
+fn is_usual_pitch(across: Figure, pitch: Figure) -> Bool {
+  if across.unit == :inch { return false }
+  coarse = threads.standard(:metric, across.amount).coarse else return false
+  threads.is_standard(:metric, across.amount, pitch.amount)
+    or exact.scale <= pitch.amount.units <= coarse.units
+}
+
+fn is_standard_inch_thread(line: Scan, figure: Figure) -> Bool {
+  if line.tokens.get(figure.end)?.text is some("UNC" | "UNF") { return true }
+  spacing = spacing_after(line, figure) else return false
+  as_gauge = labeled_gauge(line, figure.start)?.diameter else figure.amount
+  [figure.amount, as_gauge].any(across => threads.is_standard(:inch, across, spacing.amount))
 }
 
 // Whatever stands before "1/4-20", it's a thread. A dash with spaces may only divide two phrases.
@@ -169,7 +195,7 @@ fn by_its_spacing(line: Scan, figure: Figure) -> Candidate? {
 // After an "x", the number could be a length, so there it has to be a standard spacing.
 fn fits(diameter: Exact, spacing: Exact, is_dashed: Bool) -> Bool {
   if is_dashed {
-    threads.is_believable(:inch, diameter, spacing)
+    spacing.roughly() >= coarsest_tpi and threads.is_believable(:inch, diameter, spacing)
   } else {
     threads.is_standard(:inch, diameter, spacing)
   }
@@ -199,11 +225,6 @@ fn gauge_by_context(line: Scan, figure: Figure) -> Candidate? {
   if line.sign(figure.end) != :times { return none }
   length = try line.figure(figure.end + 1)
   if length.form != :fraction and length.unit != :inch { return none }
-  if diameter_before(line, figure) is some(across)
-      and threads.is_believable(:inch, across.amount, figure.amount) {
-    return none
-  }
-
   gauge(line, figure.start, "Before a length in inches, this is a gauge")
 }
 

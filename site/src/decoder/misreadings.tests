@@ -54,3 +54,16 @@ test "a spacing that follows its diameter across a space isn't the diameter" {
   expect reading("1.250 7 x 1/8") == "?-? x 1/8 in [1.250] [7]"
   expect reading(each(`1" 10-32`, `1" 10 UNF`)) == "#10-32 x 1 in"
 }
+
+test "a spacing and a length with a dash between them aren't a thread" {
+  expect reading("#10 24 - 3.000") == "#10-24 x ? [3.000]"
+  expect reading("6mm 1-8") == "M6-1 x ? [8]"
+  expect reading("1/2in 20 - 2.500") == "1/2-20 x ? [2.500]"
+  expect reading(each(`1" 8-32`, `1" 8 UNC`)) == "#8-32 x 1 in"
+}
+
+test "a small metric screw with no M isn't inches across" {
+  expect reading("4-0.7 x 18") == "M4-0.7 x 18 mm"
+  expect reading("5-0.8 x 20") == "M5-0.8 x 20 mm"
+  expect reading("6-1 x 16mm") == "?-? x 16 mm [6-1]"
+}
