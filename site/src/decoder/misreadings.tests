@@ -67,3 +67,13 @@ test "a small metric screw with no M isn't inches across" {
   expect reading("5-0.8 x 20") == "M5-0.8 x 20 mm"
   expect reading("6-1 x 16mm") == "?-? x 16 mm [6-1]"
 }
+
+test "a comma before a length isn't a decimal point" {
+  expect reading("M5,10 mm long,0.8 pitch") == "M5-0.8 x 10 mm"
+  expect reading("M3,5 mm long") == "M3-? x 5 mm"
+  expect reading("M5,20mm") == "M5-? x 20 mm"
+  expect reading(each("M8x1,40mm long", "M8,P1,40 mm length,zinc")) == "M8-1 x 40 mm"
+  expect reading(each("M8x1,25 length 40", "M8x1,25 mm length: 40")) == "M8-1.25 x 40 mm"
+  expect reading("M2,5x0,45x4,5 mm long") == "M2.5-0.45 x 4.5 mm"
+  expect reading("M2x2,5 mm long") == "M2-? x 2.5 mm"
+}

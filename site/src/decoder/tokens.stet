@@ -103,10 +103,29 @@ fn decimal_comma_size(rest: Str, before: [Token]) -> Int? {
   if size == 4 and rest.get(4) == '-' and rest[3] is not '0' | '5' { return none }
   if not leads_into_size(try before.last()) { return none }
   if ends_in_dashed_name(before) { return none }
+
+  // No diameter has two decimal places, so "M5,20" is two numbers. So is "M8x1,40 mm long".
+  if size == 4 and before.last()?.text == "M" { return none }
+  if starts_by_saying_long(rest[size..]) and awaits_whole_thread_size(before) { return none }
   if before.any(token => token.text == "M") { size } else { none }
 }
 
 fn leads_into_size(token: Token) -> Bool { token.text is "M" | "X" | "BY" | "P" | "-" }
+
+// Whether a diameter comes next, or a pitch that could be a whole number, as they can from M6 up.
+fn awaits_whole_thread_size(line: [Token]) -> Bool {
+  if line.last()?.text is some("M" | "P") { return true }
+  [.., diameter, _] = line else return false
+  diameter.text.to_int() is some(millimeters) and millimeters >= 6
+}
+
+// "Length" doesn't count if it has a number of its own after it.
+fn starts_by_saying_long(text: Str) -> Bool {
+  upper = text.upper_ascii()
+  (word, rest) = unicode.split_prefix_where(upper.trim().trim_prefix("MM").trim(), is_letter)
+  word is "LONG" | "LG" | "LNG"
+    or (word == "LENGTH" and not has_digit_at(rest.trim_prefix(":").trim(), 0))
+}
 
 // "A325-" and "Type-" do, but "M8-" and "M3-0,5-" are sizes.
 fn ends_in_dashed_name(line: [Token]) -> Bool {
