@@ -77,3 +77,13 @@ test "a comma before a length isn't a decimal point" {
   expect reading("M2,5x0,45x4,5 mm long") == "M2.5-0.45 x 4.5 mm"
   expect reading("M2x2,5 mm long") == "M2-? x 2.5 mm"
 }
+
+test "a measurement isn't a grade or a class" {
+  expect reading("M10x1.5, A2, 70 mm long") == "M10-1.5 x 70 mm"
+  expect reading("#0 A4 80 TPI") == "#0-80 x ?"
+  expect decode(
+    each("A2 70", "A2-70 long bolt", "A2 70 length 20 mm", "A2 70 pitch 1"),
+    trade,
+  ).part.feature == "class 70"
+  expect decode(each("M16x2 304mm hex bolt", "20 x 304"), trade).part.material is none
+}

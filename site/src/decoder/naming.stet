@@ -1,6 +1,7 @@
 // The stages that go by the dictionary: head, material, finish and the details.
 import ../parts/part { Attribute }
 import ./dictionary { Dictionary, Fact, Found }
+import ./labels
 import ./scan { Scan }
 
 // A fact, and the tokens that state it.
@@ -14,8 +15,9 @@ pub type Turn = before_size | after_size
 pub fn look_up(edit line: Scan, book: Dictionary, turn: Turn) -> List<Mention> {
   var mentions = List<Mention>()
   for start in 0..line.tokens.size {
-    found = book.find(line.tokens, start) else continue
+    found = find_phrase(line, book, start) else continue
     if turn == :before_size and could_be_size(line, start, found) { continue }
+    if is_unread_measurement(line, start, found) { continue }
     line.mark(
       start,
       found.end,
@@ -25,6 +27,37 @@ pub fn look_up(edit line: Scan, book: Dictionary, turn: Turn) -> List<Mention> {
   }
 
   mentions
+}
+
+// "A2 70" is one phrase, but not in "A2 70 mm long".
+fn find_phrase(line: Scan, book: Dictionary, start: Int) -> Found? {
+  found = try book.find(line.tokens, start)
+  last = found.end - 1
+  stands_apart = last > start and not line.is_joined(last)
+  if not stands_apart or not line.is_number(last) or not has_unit(line, found.end) { return found }
+  shorter = book.find(line.tokens[..last], start) else return found
+  if shorter.facts.is_empty() { found } else { shorter }
+}
+
+// The 304 in "20 x 304" or "304 mm" is no grade, even if the size couldn't be read.
+fn is_unread_measurement(line: Scan, start: Int, found: Found) -> Bool {
+  line.is_number(start)
+    and line.is_number(found.end - 1)
+    and names_a_material(found)
+    and (line.sign(start - 1) == :times or has_unit(line, found.end))
+}
+
+fn has_unit(line: Scan, end: Int) -> Bool {
+  if line.follows_comma(end) { return false }
+  match line.sign(end) {
+    some(:unit(_) | :threads) => true
+    some(:tpi) => labels.side_of(line, end) == :left
+    else => false
+  }
+}
+
+fn names_a_material(found: Found) -> Bool {
+  found.facts.any(fact => fact is :material(_) | :grade(_))
 }
 
 fn could_be_size(line: Scan, start: Int, found: Found) -> Bool {
@@ -49,7 +82,7 @@ fn could_be_size(line: Scan, start: Int, found: Found) -> Bool {
 // "304" and "18-8" are grades unless a sign says otherwise. "18 8" could be two numbers, and a term
 // such as "1" or "1/2" turns up in too many sizes.
 fn is_plainly_a_grade(line: Scan, start: Int, found: Found) -> Bool {
-  if not found.facts.any(fact => fact is :material(_) | :grade(_)) { return false }
+  if not names_a_material(found) { return false }
   written = line.spelling(start, found.end)
   if written.size <= 2 or written.has(' ') { return false }
   if line.simple_figure(start) is some(figure) and figure.amount.roughly() < 1.0 { return false }
