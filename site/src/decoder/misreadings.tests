@@ -87,3 +87,18 @@ test "a measurement isn't a grade or a class" {
   ).part.feature == "class 70"
   expect decode(each("M16x2 304mm hex bolt", "20 x 304"), trade).part.material is none
 }
+
+test "a dash between two phrases doesn't make a spacing of the length" {
+  expect reading("1.5 in diameter - 2 1/2 in length") == "1-1/2-? x 2-1/2 in"
+  expect reading("M36 - 4mm LG") == "M36-? x 4 mm"
+  expect reading(each(`1/4 - 20 1/2"`, `1/4 - 20 1/2" long`)) == "1/4-20 x 1/2 in"
+}
+
+test "a mixed number that could be a spacing and a length isn't read" {
+  expect reading("1/4 20 1/16") == "1/4-? x ? [20 1/16]"
+  expect reading(`3/4 - 10 1/2"`) == `3/4-? x ? [10 1/2"]`
+  expect reading("1.75 in - 2½ in") == "1-3/4-? x ? [2½ in]"
+  expect reading(each("3/4 x 10 1/2", `3/4" 10 1/2" long`, `3/4" dia, 10 1/2"`))
+    == "3/4-? x 10-1/2 in"
+  expect reading("3/4-10 1/2") == "3/4-10 x 1/2 in"
+}

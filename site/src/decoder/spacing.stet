@@ -22,6 +22,13 @@ pub fn read(edit line: Scan, thread: Thread?) -> Thread? {
   }
 
   known = try thread
+  if spacing_or_length(line, known) is some(mixed) {
+    line.mark(mixed.start, mixed.end, :conflict)
+    written = line.spelling(mixed.start, mixed.end)
+    line.explain(:spacing, "{written} could be one length, or a spacing and a length. An x before the length settles it.")
+    return known
+  }
+
   accept(edit line, known, unlabeled(line, known) else return known)
 }
 
@@ -63,13 +70,12 @@ fn labeled(line: Scan, at: Int, thread: Thread?) -> (Figure, System)? {
 
 // With no label, the spacing has to be told from the length by where it stands and by its size.
 fn unlabeled(line: Scan, thread: Thread) -> Figure? {
-  diameter = try thread.diameter
-  after = (try line.tokens.find_last_where(token => token.role == :gives(:diameter))) + 1
+  after = try after_diameter(line)
   figures =
     line.number_starts().filter_map(at => spacing_figure(line, at)).filter(it => suits(thread, it))
   if line.sign(after) == :dash
       and figures.first_where(it => it.start == after + 1) is some(dashed) {
-    return dashed
+    return if is_a_phrase_about_length(line, thread, dashed) { none } else { dashed }
   }
 
   in_size = figures.filter(it => {
@@ -78,12 +84,50 @@ fn unlabeled(line: Scan, thread: Thread) -> Figure? {
       and line.sign(it.end) != :long
   })
 
-  in_size.first_where(it => threads.is_standard(thread.system, diameter, it.amount))
+  in_size.first_where(it => is_standard(thread, it))
     else in_size.first_where(it => {
       // An odd spacing is still plain in "1/4 x 32 x 1" or "M10 x 1.25", but not in "1/2 x 12".
       line.sign(it.end) == :times
         or (thread.system == :metric and line.sign(it.start - 1) == :times)
     })
+}
+
+fn after_diameter(line: Scan) -> Int? {
+  (try line.tokens.find_last_where(token => token.role == :gives(:diameter))) + 1
+}
+
+// The dash in "M36 - 4 mm long" or "1.5 dia - 2 1/2 long" only divides two phrases.
+fn is_a_phrase_about_length(line: Scan, thread: Thread, dashed: Figure) -> Bool {
+  not line.is_tight_dash(dashed.start - 1)
+    and line.is_called_long(line.figure(dashed.start)?.end else dashed.end)
+    and (dashed.unit is not none or not is_standard(thread, dashed))
+}
+
+// A bolt is seldom more than this many diameters long.
+const most_slender = 32.0
+
+// Finds a mixed number that could be read in two ways, as in "3/4 10 1/2" or "3/4 - 10 1/2".
+fn spacing_or_length(line: Scan, thread: Thread) -> Figure? {
+  after = try after_diameter(line)
+  if thread.system != :inch or line.is_tight_dash(after) or line.follows_comma(after) { return none }
+  is_dashed = line.sign(after) == :dash
+  mixed = try line.figure(if is_dashed { after + 1 } else { after })
+  count = try spacing_figure(line, mixed.start)
+  if count == mixed or not suits(thread, count) { return none }
+
+  is_settled = if not is_dashed {
+    not is_standard(thread, count) or line.is_called_long(mixed.end)
+  } else if is_standard(thread, count) {
+    mixed.amount.roughly() > most_slender * (try thread.diameter).roughly()
+  } else {
+    line.is_called_long(mixed.end)
+  }
+
+  if is_settled { none } else { mixed }
+}
+
+fn is_standard(thread: Thread, figure: Figure) -> Bool {
+  thread.diameter is some(diameter) and threads.is_standard(thread.system, diameter, figure.amount)
 }
 
 // The only spacing that's a mixed number is 4-1/2. In "1/4-20 1/2", the half is the length.
