@@ -98,12 +98,8 @@ fn follows_its_diameter(line: Scan, figure: Figure) -> Bool {
   }
 }
 
-// The fine pitches that aren't in the table lie between 1 mm and the coarse one.
 fn is_usual_pitch(across: Figure, pitch: Figure) -> Bool {
-  if across.unit == :inch { return false }
-  coarse = threads.standard(:metric, across.amount).coarse else return false
-  threads.is_standard(:metric, across.amount, pitch.amount)
-    or exact.scale <= pitch.amount.units <= coarse.units
+  across.unit != :inch and threads.is_usual(:metric, across.amount, pitch.amount)
 }
 
 fn is_standard_inch_thread(line: Scan, figure: Figure) -> Bool {

@@ -7,7 +7,11 @@ pub type Side = left | right | unsure
 
 // The sign before the number that begins at `start`, unless it belongs to the number before that.
 pub fn before(line: Scan, start: Int) -> Sign? {
-  if is_label(line, start - 1) and side_of(line, start - 1) == :left { none } else { line.sign(start - 1) }
+  if is_label(line, start - 1) and side_of(line, start - 1) == :left {
+    none
+  } else {
+    line.sign(start - 1)
+  }
 }
 
 // The sign after the number that ends at `end`, unless it belongs to the next number.
@@ -17,7 +21,8 @@ pub fn after(line: Scan, end: Int) -> Sign? {
 
 // "#" and "P" always come before their number, and "long" always comes after.
 fn is_label(line: Scan, at: Int) -> Bool {
-  line.sign(at) is some(:diameter | :length | :tpi) or line.leftover(at)?.text is some("PITCH" | "GA" | "GAUGE")
+  line.sign(at) is some(:diameter | :length | :tpi)
+    or line.leftover(at)?.text is some("PITCH" | "GA" | "GAUGE")
 }
 
 pub fn side_of(line: Scan, label: Int) -> Side {
@@ -45,7 +50,9 @@ fn has_sign_before(line: Scan, figure: Figure) -> Bool {
     start = line.figure_ending_at(start - 1)?.start else return true
   }
 
-  line.sign(start - 1) is some(:times | :metric | :gauge | :pitch) or line.is_tight_dash(start - 1) or line.slashed_thread(start) is not none
+  line.sign(start - 1) is some(:times | :metric | :gauge | :pitch)
+    or line.is_tight_dash(start - 1)
+    or line.slashed_thread(start) is not none
 }
 
 fn has_sign_after(line: Scan, number: Int) -> Bool {

@@ -100,5 +100,20 @@ test "a mixed number that could be a spacing and a length isn't read" {
   expect reading("1.75 in - 2½ in") == "1-3/4-? x ? [2½ in]"
   expect reading(each("3/4 x 10 1/2", `3/4" 10 1/2" long`, `3/4" dia, 10 1/2"`))
     == "3/4-? x 10-1/2 in"
-  expect reading("3/4-10 1/2") == "3/4-10 x 1/2 in"
+  expect reading(each("3/4-10 1/2", "3/4 in.-10 1/2")) == "3/4-10 x 1/2 in"
 }
+
+test "a one-inch fine thread isn't taken for a length" {
+  expect reading(`1" x 14 x 8`) == "1-14 x 8 in"
+  expect reading(`1" - 14 1/2" long`) == `1-? x ? [14 1/2"] [long]`
+  expect reading(`1" - 14 - 1/2" long`) == "1-14 x 1/2 in"
+  expect reading(`1" x 12`) == "1-? x 12 in"
+}
+
+test "a spacing's label doesn't reach the number before" {
+  expect reading(`316 TPI: 28 1/4" X 1-1/2`) == "1/4-28 x 1-1/2 in"
+  expect reading("M8x5,1 mm pitch") == "M8-1 x 5 mm"
+  expect reading("M10x1,5 mm pitch") == "M10-1.5 x ?"
+}
+
+expect reading("M36, 4 mm length") == "M36-? x 4 mm"

@@ -44,7 +44,8 @@ fn is_unread_measurement(line: Scan, start: Int, found: Found) -> Bool {
   line.is_number(start)
     and line.is_number(found.end - 1)
     and names_a_material(found)
-    and (line.sign(start - 1) == :times or has_unit(line, found.end))
+    and (line.sign(start - 1) == :times
+      or (has_unit(line, found.end) and line.sign(found.end) != :tpi))
 }
 
 fn has_unit(line: Scan, end: Int) -> Bool {

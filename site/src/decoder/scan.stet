@@ -39,8 +39,9 @@ pub fn Scan.is_number(self, at: Int) -> Bool { @leftover(at)?.kind == :number }
 // Whether the token touches the one before it.
 pub fn Scan.is_joined(self, at: Int) -> Bool { @tokens.get(at)?.gap == :nothing }
 
+// Whether it's a dash with no space on either side, as in "1/2-13" or "1/2 in.-13".
 pub fn Scan.is_tight_dash(self, at: Int) -> Bool {
-  @sign(at) == :dash and @is_joined(at) and @is_joined(at + 1)
+  @sign(at) == :dash and @tokens[at].gap is :nothing | :punctuation and @is_joined(at + 1)
 }
 
 pub fn Scan.follows_comma(self, at: Int) -> Bool { @tokens.get(at)?.gap == :comma }
@@ -138,7 +139,9 @@ fn Scan.mixed_number(self, whole: Figure) -> Figure? {
 
 // "TPI: 16 3/8" is two numbers, but "TPI: 4 1/2" is one, and so is what follows "20 TPI".
 fn Scan.is_thread_count(self, whole: Figure) -> Bool {
-  @sign(whole.start - 1) == :tpi and not @is_number(whole.start - 2) and whole.amount.roughly() > 4.0
+  @sign(whole.start - 1) == :tpi
+    and not @is_number(whole.start - 2)
+    and whole.amount.roughly() > 4.0
 }
 
 pub fn Scan.with_unit(self, figure: Figure) -> Figure? {
@@ -183,7 +186,9 @@ pub fn Scan.is_inside_code(self, at: Int) -> Bool {
 }
 
 // Whether what begins at `start` is brought in as a length.
-pub fn Scan.is_introduced(self, start: Int) -> Bool { labels.before(self, start) is some(:times | :length) }
+pub fn Scan.is_introduced(self, start: Int) -> Bool {
+  labels.before(self, start) is some(:times | :length)
+}
 
 // Whether what ends at `end` is called a length. In "316 length 2", the word belongs to the 2.
 pub fn Scan.is_called_long(self, end: Int) -> Bool {

@@ -25,7 +25,10 @@ pub fn read(edit line: Scan, thread: Thread?) -> Thread? {
   if spacing_or_length(line, known) is some(mixed) {
     line.mark(mixed.start, mixed.end, :conflict)
     written = line.spelling(mixed.start, mixed.end)
-    line.explain(:spacing, "{written} could be one length, or a spacing and a length. An x before the length settles it.")
+    line.explain(
+      :spacing,
+      "{written} could be one length, or a spacing and a length. An x before the length settles it.",
+    )
     return known
   }
 
@@ -70,7 +73,7 @@ fn labeled(line: Scan, at: Int, thread: Thread?) -> (Figure, System)? {
 
 // With no label, the spacing has to be told from the length by where it stands and by its size.
 fn unlabeled(line: Scan, thread: Thread) -> Figure? {
-  after = try after_diameter(line)
+  (diameter, after) = (try thread.diameter, try after_diameter(line))
   figures =
     line.number_starts().filter_map(at => spacing_figure(line, at)).filter(it => suits(thread, it))
   if line.sign(after) == :dash
@@ -81,15 +84,19 @@ fn unlabeled(line: Scan, thread: Thread) -> Figure? {
   in_size = figures.filter(it => {
     (it.start == after or line.sign(it.start - 1) == :times)
       and line.figure(it.start) == it
-      and line.sign(it.end) != :long
+      and not line.is_called_long(it.end)
   })
 
-  in_size.first_where(it => is_standard(thread, it))
-    else in_size.first_where(it => {
-      // An odd spacing is still plain in "1/4 x 32 x 1" or "M10 x 1.25", but not in "1/2 x 12".
-      line.sign(it.end) == :times
-        or (thread.system == :metric and line.sign(it.start - 1) == :times)
-    })
+  // `1" x 14 x 8` has a fine thread, but `1" x 14` is 14 inches long.
+  familiar = in_size.first_where(it => {
+    threads.is_standard(thread.system, diameter, it.amount)
+      or (is_usual(thread, it) and line.sign(it.end) == :times)
+  })
+
+  familiar else in_size.first_where(it => {
+    // An odd spacing is still plain in "1/4 x 32 x 1" or "M10 x 1.25", but not in "1/2 x 12".
+    line.sign(it.end) == :times or (thread.system == :metric and line.sign(it.start - 1) == :times)
+  })
 }
 
 fn after_diameter(line: Scan) -> Int? {
@@ -100,7 +107,7 @@ fn after_diameter(line: Scan) -> Int? {
 fn is_a_phrase_about_length(line: Scan, thread: Thread, dashed: Figure) -> Bool {
   not line.is_tight_dash(dashed.start - 1)
     and line.is_called_long(line.figure(dashed.start)?.end else dashed.end)
-    and (dashed.unit is not none or not is_standard(thread, dashed))
+    and (dashed.unit is not none or not is_usual(thread, dashed))
 }
 
 // A bolt is seldom more than this many diameters long.
@@ -109,15 +116,21 @@ const most_slender = 32.0
 // Finds a mixed number that could be read in two ways, as in "3/4 10 1/2" or "3/4 - 10 1/2".
 fn spacing_or_length(line: Scan, thread: Thread) -> Figure? {
   after = try after_diameter(line)
-  if thread.system != :inch or line.is_tight_dash(after) or line.follows_comma(after) { return none }
+  if thread.system != :inch or line.is_tight_dash(after) or line.follows_comma(after) {
+    return none
+  }
+
   is_dashed = line.sign(after) == :dash
   mixed = try line.figure(if is_dashed { after + 1 } else { after })
   count = try spacing_figure(line, mixed.start)
   if count == mixed or not suits(thread, count) { return none }
+  if line.sign(count.end) == :dash and not line.is_tight_dash(count.end) and is_dashed {
+    return none
+  }
 
   is_settled = if not is_dashed {
-    not is_standard(thread, count) or line.is_called_long(mixed.end)
-  } else if is_standard(thread, count) {
+    not is_usual(thread, count) or line.is_called_long(mixed.end)
+  } else if is_usual(thread, count) {
     mixed.amount.roughly() > most_slender * (try thread.diameter).roughly()
   } else {
     line.is_called_long(mixed.end)
@@ -126,8 +139,8 @@ fn spacing_or_length(line: Scan, thread: Thread) -> Figure? {
   if is_settled { none } else { mixed }
 }
 
-fn is_standard(thread: Thread, figure: Figure) -> Bool {
-  thread.diameter is some(diameter) and threads.is_standard(thread.system, diameter, figure.amount)
+fn is_usual(thread: Thread, figure: Figure) -> Bool {
+  thread.diameter is some(diameter) and threads.is_usual(thread.system, diameter, figure.amount)
 }
 
 // The only spacing that's a mixed number is 4-1/2. In "1/4-20 1/2", the half is the length.

@@ -106,7 +106,11 @@ fn decimal_comma_size(rest: Str, before: [Token]) -> Int? {
 
   // No diameter has two decimal places, so "M5,20" is two numbers. So is "M8x1,40 mm long".
   if size == 4 and before.last()?.text == "M" { return none }
-  if starts_by_saying_long(rest[size..]) and awaits_whole_thread_size(before) { return none }
+  label = label_at_start(rest[size..])
+  if label == :length and awaits_whole_thread_size(before) { return none }
+
+  // No pitch is 5.1, so "M8x5,1 pitch" is too.
+  if label == :spacing and size == 3 and rest[0] != '0' and rest[2] is '1'..='4' { return none }
   if before.any(token => token.text == "M") { size } else { none }
 }
 
@@ -119,12 +123,16 @@ fn awaits_whole_thread_size(line: [Token]) -> Bool {
   diameter.text.to_int() is some(millimeters) and millimeters >= 6
 }
 
-// "Length" doesn't count if it has a number of its own after it.
-fn starts_by_saying_long(text: Str) -> Bool {
+// What the text calls the number before it. "Length" doesn't count if it has a number after it.
+fn label_at_start(text: Str) -> Attribute? {
   upper = text.upper_ascii()
   (word, rest) = unicode.split_prefix_where(upper.trim().trim_prefix("MM").trim(), is_letter)
-  word is "LONG" | "LG" | "LNG"
-    or (word == "LENGTH" and not has_digit_at(rest.trim_prefix(":").trim(), 0))
+  match word {
+    "LONG" | "LG" | "LNG" => :length
+    "LENGTH" if not has_digit_at(rest.trim_prefix(":").trim(), 0) => :length
+    "PITCH" => :spacing
+    else => none
+  }
 }
 
 // "A325-" and "Type-" do, but "M8-" and "M3-0,5-" are sizes.

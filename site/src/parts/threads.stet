@@ -58,6 +58,17 @@ pub fn is_standard(system: System, diameter: Exact, spacing: Exact) -> Bool {
   row.coarse == spacing or row.fine == spacing
 }
 
+// This also has the fine threads that the tables leave out, because a size has several.
+pub fn is_usual(system: System, diameter: Exact, spacing: Exact) -> Bool {
+  if is_standard(system, diameter, spacing) { return true }
+  match system {
+    :inch =>
+      diameter.units == exact.scale and [12 * exact.scale, 14 * exact.scale].has(spacing.units)
+    :metric => standard(system, diameter).coarse is some(coarse)
+      and exact.scale <= spacing.units <= coarse.units
+  }
+}
+
 // Whether anyone would cut such a thread. Real ones have from about 2 to 32 turns along a length of
 // one diameter, which is what tells #1-64 from the 1"-8 that's written in the same way.
 pub fn is_believable(system: System, diameter: Exact, spacing: Exact) -> Bool {
