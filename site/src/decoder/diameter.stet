@@ -27,13 +27,8 @@ pub fn read(edit line: Scan) -> Thread? {
   // In "#2 Phillips #8-32", the diameter is the one that the rest of a size follows.
   chosen = candidates.first_where(it => line.size_goes_on(it.end) or is_surely_a_thread(line, it))
     else try candidates.first()
-  start = if labels.before(line, chosen.start) == :diameter {
-    chosen.start - 1
-  } else {
-    chosen.start
-  }
-
-  end = if labels.after(line, chosen.end) == :diameter { chosen.end + 1 } else { chosen.end }
+  start = if line.sign(chosen.start - 1) == :diameter { chosen.start - 1 } else { chosen.start }
+  end = if line.sign(chosen.end) == :diameter { chosen.end + 1 } else { chosen.end }
   line.mark(start, end, :gives(:diameter))
   line.explain(:diameter, chosen.reason)
   Thread { system: chosen.system, diameter: chosen.diameter, spacing: chosen.spacing }
@@ -85,6 +80,7 @@ fn follows_its_diameter(line: Scan, figure: Figure) -> Bool {
 
   // In `1" 8-32`, the inch is the length.
   is_inch_thread = is_standard_inch_thread(line, figure)
+  could_be_tpi = not line.follows_comma(figure.start) and fits(across.amount, figure.amount, true)
   match labels.before(line, across.start) {
     some(:times | :length | :tpi | :pitch) => false
     some(:metric) => is_usual_pitch(across, figure)
@@ -92,9 +88,7 @@ fn follows_its_diameter(line: Scan, figure: Figure) -> Bool {
       and labeled_gauge(line, across.start) is some(gauge)
       and threads.is_believable(:inch, gauge.diameter, figure.amount)
     _ if across.unit == :metric => is_usual_pitch(across, figure)
-    else => not is_inch_thread
-      and (threads.is_believable(:inch, across.amount, figure.amount)
-        or is_usual_pitch(across, figure))
+    else => not is_inch_thread and (is_usual_pitch(across, figure) or could_be_tpi)
   }
 }
 
@@ -260,6 +254,12 @@ fn is_really_a_fraction(line: Scan, slashed: Figure) -> Bool {
 
   // A number that's no spacing for the fraction or the gauge is a length, as in "8/32-1".
   as_fraction = line.simple_figure(slashed.start)?.amount else slashed.amount
+  if not line.is_tight_dash(slashed.end)
+      and line.figure(next.start) is some(mixed)
+      and line.is_called_long(mixed.end) {
+    return threads.is_standard(:inch, as_fraction, next.amount)  // So is "10/32 - 8 1/2 long".
+  }
+
   [as_fraction, slashed.amount].any(across => threads.is_believable(:inch, across, next.amount))
 }
 

@@ -1,5 +1,6 @@
 // A label such as "length" or "pitch" may come before its number or after it. Where it stands
 // between two numbers, this looks for evidence of which one it belongs to.
+import ../parts/threads
 import ./scan { Figure, Scan, Sign }
 
 // Which side of a label its number is on.
@@ -28,17 +29,39 @@ fn is_label(line: Scan, at: Int) -> Bool {
 pub fn side_of(line: Scan, label: Int) -> Side {
   if not line.is_number(label + 1) { return :left }
   left = line.figure_ending_at(label) else return :right
-  if line.follows_comma(label) != line.follows_comma(label + 1) {
-    return if line.follows_comma(label) { :right } else { :left }
-  }
+  if line.follows_comma(label) and not line.follows_comma(label + 1) { return :right }
 
   // With no unit, the number may be a grade or a code, as in "316 length 2".
   is_bare = left.unit is none and line.sign(label) is some(:diameter | :length)
-  match (has_sign_before(line, left), has_sign_after(line, label + 1)) {
+  is_right_taken = has_sign_after(line, label + 1)
+  if line.follows_comma(label + 1) and not line.follows_comma(label) {
+    return if is_bare and not is_right_taken { :unsure } else { :left }
+  }
+
+  if line.sign(label) is some(:pitch | :tpi) {
+    if is_the_spacing(line, left) { return :left }
+    if is_the_diameter(line, left) { return :right }
+  }
+
+  match (has_sign_before(line, left), is_right_taken) {
     (true, false) => :right
     (false, true) if not is_bare => :left
     else => :unsure
   }
+}
+
+// The 20 is the spacing in "1/4-20 TPI 6", and in `1/4 x 20 TPI 6"`.
+fn is_the_spacing(line: Scan, left: Figure) -> Bool {
+  if line.is_tight_dash(left.start - 1) { return true }
+  line.figure(left.end + 1) is some(right)
+    and (right.unit == :inch or right.form == :fraction)
+    and not has_sign_after(line, right.start)
+}
+
+// In "3mm pitch 0.5 x 6", the label is followed by a standard spacing for the number before it.
+fn is_the_diameter(line: Scan, left: Figure) -> Bool {
+  right = line.simple_figure(left.end + 1) else return false
+  right.unit is none and threads.is_standard(left.unit else :inch, left.amount, right.amount)
 }
 
 // In "length 4 mm pitch 3 dia 24 mm", each label's side settles that of the next.

@@ -90,6 +90,7 @@ test "a measurement isn't a grade or a class" {
 
 test "a dash between two phrases doesn't make a spacing of the length" {
   expect reading("1.5 in diameter - 2 1/2 in length") == "1-1/2-? x 2-1/2 in"
+  expect reading("#10/32 - 8 1/2 INCH LG") == "#10-32 x 8-1/2 in"
   expect reading("M36 - 4mm LG") == "M36-? x 4 mm"
   expect reading(each(`1/4 - 20 1/2"`, `1/4 - 20 1/2" long`)) == "1/4-20 x 1/2 in"
 }
@@ -117,3 +118,14 @@ test "a spacing's label doesn't reach the number before" {
 }
 
 expect reading("M36, 4 mm length") == "M36-? x 4 mm"
+
+// Comparing the decoder before and after these mends, on random jumbles, showed that they'd spoiled
+// these.
+test "a label or a diameter isn't lost to a number that can't use it" {
+  expect reading(each(`1/4-20 TPI 1"`, `1" Ø1/4-20`, ".250 TPI 20 x 1 LG", "1/4 20 LENGTH,1"))
+    == "1/4-20 x 1 in"
+  expect reading(each(`1/4-20 TPI 12 1/2"`, `1/4 x 20 TPI 12 1/2"`)) == "1/4-20 x 12-1/2 in"
+  expect reading(each("M3x0.5 pitch 6mm", "3mm pitch 0.5 x 6 LG")) == "M3-0.5 x 6 mm"
+  expect reading(`12 1/2" .250-32`) == "1/4-32 x 12-1/2 in"
+  expect reading(`1", 8-1.25`) == "M8-1.25 x 25.4 mm"
+}

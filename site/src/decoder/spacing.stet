@@ -16,8 +16,10 @@ pub fn read(edit line: Scan, thread: Thread?) -> Thread? {
     return thread
   }
 
+  // A label that seemed to be another number's is still used if that one is no spacing.
   found = line.number_starts().filter_map(at => labeled(line, at, thread))
-  if found.first() is some((figure, system)) {
+  if (found.first_where(it => owns_its_label(line, it.0)) else found.first())
+      is some((figure, system)) {
     return accept(edit line, thread else Thread { system }, figure)
   }
 
@@ -55,11 +57,11 @@ fn labeled(line: Scan, at: Int, thread: Thread?) -> (Figure, System)? {
   var figure = try spacing_figure(line, at)
   end = figure.end
   var system = thread?.system else figure.unit else System.metric
-  match (labels.after(line, end), line.sign(end + 1), line.sign(end + 2)) {
+  match (line.sign(end), line.sign(end + 1), line.sign(end + 2)) {
     (some(:tpi), _, _) => (figure.end, system) = (end + 1, :inch)
     (some(:threads), some(:per), some(:unit(:inch))) => (figure.end, system) = (end + 3, :inch)
-    _ if labels.before(line, at) == :tpi => (figure.start, system) = (at - 1, :inch)
-    _ if labels.before(line, at) == :pitch => figure.start = at - 1
+    _ if line.sign(at - 1) == :tpi => (figure.start, system) = (at - 1, :inch)
+    _ if line.sign(at - 1) == :pitch => figure.start = at - 1
     (some(:pitch), _, _) if line.tokens[end].text != "P" => figure.end = end + 1
     else => return none
   }
@@ -68,6 +70,15 @@ fn labeled(line: Scan, at: Int, thread: Thread?) -> (Figure, System)? {
     (figure, system)
   } else {
     none
+  }
+}
+
+// The figure takes in its label, at one end or the other.
+fn owns_its_label(line: Scan, figure: Figure) -> Bool {
+  if line.is_number(figure.start) {
+    labels.after(line, figure.end - 1) is not none
+  } else {
+    labels.before(line, figure.start + 1) is not none
   }
 }
 
