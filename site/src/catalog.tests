@@ -95,7 +95,7 @@ pub const one = 10_000
 const unc = "UNC|NC|coarse"
 const unf = "UNF|NF|fine"
 
-const threadings: List<Threading> = [
+pub const threadings: List<Threading> = [
   gauge(0, 80, unf), gauge(1, 64, unc), gauge(2, 56, unc), gauge(4, 40, unc), gauge(5, 40, unc),
   gauge(6, 32, unc), gauge(8, 32, unc), gauge(10, 24, unc), gauge(10, 32, unf), gauge(12, 24, unc),
   sixteenths(4, 20, unc), sixteenths(4, 28, unf), sixteenths(5, 18, unc), sixteenths(6, 16, unc),

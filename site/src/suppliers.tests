@@ -10,11 +10,14 @@ import ./parts/part { Attribute, System }
 //   loose     1/4 20 1, with any of a space, a dash or an x between the numbers
 pub type Style = chained | labeled | mixed | loose
 
-// A wording is ambiguous if README.md gives a rule that may take it for another size.
-pub data Wording { text: Text, is_ambiguous: Bool = false }
+// An unclear wording has too few signs to be sure of. An ambiguous one is also how somebody might
+// write a part that has one attribute fewer, or another in its place.
+pub type Clarity = clear | unclear | ambiguous
+
+pub data Wording { text: Text, clarity: Clarity }
 
 pub fn word(edit rng: Rng, fastener: Fastener, gap: Attribute?, style: Style) -> Wording {
-  var phrases = List<Text>(), is_ambiguous = false
+  var phrases = List<Text>(), clarity = Clarity.clear
   if style == :labeled or gap == :diameter {
     if gap != :diameter { phrases.push(labeled_diameter(edit rng, fastener.thread)) }
     if gap != :spacing {
@@ -25,7 +28,7 @@ pub fn word(edit rng: Rng, fastener: Fastener, gap: Attribute?, style: Style) ->
   } else if style == :loose {
     size = loose_size(edit rng, fastener, gap)
     phrases.push(size.text)
-    is_ambiguous = size.is_ambiguous
+    clarity = size.clarity
   } else if style == :chained or gap is some(:spacing | :length) {
     phrases.push(chained_size(edit rng, fastener, gap))
   } else if rng.chance(0.5) {
@@ -43,10 +46,20 @@ pub fn word(edit rng: Rng, fastener: Fastener, gap: Attribute?, style: Style) ->
 
   rng.shuffle(edit phrases)
   text = phrases.join(one_of(edit rng, " | |, |,|; | - "))
-  Wording {
-    text: catalog.pick(edit rng, [text, text.upper_ascii(), text.lower_ascii()]),
-    is_ambiguous,
+  if style is :labeled | :mixed and has_dash_before_mixed_number(text, fastener) {
+    clarity = :unclear
   }
+
+  Wording { text: catalog.pick(edit rng, [text, text.upper_ascii(), text.lower_ascii()]), clarity }
+}
+
+// `3/4 - 10 1/2" long` may be 3/4-10 x 1/2, or 10-1/2 inches long.
+fn has_dash_before_mixed_number(text: Str, fastener: Fastener) -> Bool {
+  (whole, rest) = (fastener.length / one, fastener.length % one)
+  counts = catalog.threadings
+    .filter(it => it.diameter == fastener.thread.diameter)
+    .map(it => it.spacing / one)
+  rest != 0 and counts.any(count => text.contains(" - {count}") and (whole == 0 or whole == count))
 }
 
 const times = " x | X |x|×| by |*"
@@ -84,32 +97,33 @@ fn chained_size(edit rng: Rng, fastener: Fastener, gap: Attribute?) -> Text {
 }
 
 fn loose_size(edit rng: Rng, fastener: Fastener, gap: Attribute?) -> Wording {
-  thread = fastener.thread
-  across = if rng.chance(0.2) {
-    bare_diameter(edit rng, thread)
-  } else {
-    diameter(edit rng, thread)
-  }
-
+  (thread, is_bare) = (fastener.thread, rng.chance(0.2))
   (first, second) = (one_of(edit rng, " | |-| - | x "), one_of(edit rng, " | |-| - | x |, "))
-  spacing = "{first}{decimal(thread.spacing)}"
   length = number(edit rng, fastener.length, thread.system)
     + one_of(edit rng, "|{unit(edit rng, thread.system)}")
-  is_like_a_grade = length is "304" | "410" and second != " x "
-  match gap {
-    some(:length) => Wording {
-      text: across + spacing,
-      is_ambiguous: first == " x " and thread.series.is_empty(),
-    }
-    // A dash straight after the diameter would bring in a spacing.
-    some(:spacing) => Wording {
-      text: "{across}{if second == "-" { " - " } else { second }}{length}",
-      is_ambiguous: is_like_a_grade or could_be_a_spacing(fastener),
-    }
-    else => Wording {
-      text: "{across}{spacing}{second}{length}",
-      is_ambiguous: is_like_a_grade or (first == " x " and second != " x "),
-    }
+
+  var text = if is_bare { bare_diameter(edit rng, thread) } else { diameter(edit rng, thread) }
+  if gap != :spacing { text += "{first}{decimal(thread.spacing)}" }
+
+  // A dash that touches the diameter and the next number is how a spacing is written.
+  if gap != :length {
+    text += "{if gap == :spacing and second == "-" { " - " } else { second }}{length}"
+  }
+
+  is_like_a_grade =
+    (text.ends_with("304") or text.ends_with("410")) and second != " x " or text.contains("18-8")
+  is_like_another_size = match gap {
+    some(:length) => first == " x " and thread.series.is_empty()  // 1" x 14
+    some(:spacing) => could_be_a_spacing(fastener)                // 3/4 x 10
+      // 3/4 - 4
+      or (second.has('-') and (is_bare or (thread.system == :inch and fastener.length >= 2 * one)))
+    else => (first == " x " and second != " x ")  // 5/8 x 11 3/8
+      or (is_bare and first != "-" and second.has('-'))  // 8 1-8
+  }
+
+  Wording {
+    text,
+    clarity: if is_like_a_grade or is_like_another_size { :ambiguous } else { :unclear },
   }
 }
 

@@ -1,19 +1,83 @@
-// Words known parts in many ways, and checks what's read from them.
+// Words known parts in many ways and orders, half of them with an attribute left out, and checks
+// that each is read as that part or left in doubt, and never as another.
 import random
 import ../catalog
-import ../suppliers
+import ../parts/part { Part }
+import ../parts/wording
+import ../suppliers { Clarity, Style }
 import ./decode { decode }
 import ./dictionary { Dictionary }
 import ./trade_terms
 
 const trade = Dictionary(trade_terms.all)
-const parts_per_seed = 50
+const parts_per_seed = 100
 
-test "a part whose size is chained is read exactly" (seed: u64) {
+test "a worded part is read as itself or left in doubt, and never as another" (seed: u64) {
+  set_time_limit(2m)
+  var rng = random.new(seed), misread = List<Text>()
+  for _ in 0..parts_per_seed {
+    fastener = catalog.draw(edit rng)
+    for style in Style.all {
+      gap = catalog.draw_gap(edit rng)
+      worded = suppliers.word(edit rng, fastener, gap, style)
+      found = decode(worded.text, trade).part
+      if not is_fair_reading(found, fastener.part(gap), worded.clarity) {
+        misread.push("{worded.text} is {wording.describe(found)}")
+      }
+    }
+  }
+
+  expect misread == []
+}
+
+// Only a certain part can join a group, so that has to be right however it was worded.
+fn is_fair_reading(found: Part, meant: Part, clarity: Clarity) -> Bool {
+  found == meant or match clarity {
+    :clear => false
+    :unclear => not found.is_certain() and filled_in(found, meant) == meant
+    :ambiguous => not found.is_certain()
+  }
+}
+
+// What was found, with whatever it leaves unknown taken from what was meant.
+fn filled_in(found: Part, meant: Part) -> Part {
+  Part {
+    thread: found.thread.map(thread => part.Thread {
+      system: thread.system,
+      diameter: thread.diameter else meant.diameter(),
+      spacing: thread.spacing else meant.spacing(),
+    }) else meant.thread,
+    length: found.length else meant.length,
+    head: found.head else meant.head,
+    material: found.material else meant.material,
+    finish: found.finish else meant.finish,
+    grade: found.grade else meant.grade,
+    drive: found.drive else meant.drive,
+    feature: found.feature else meant.feature,
+  }
+}
+
+// Otherwise the test above could pass by excusing everything.
+test "most drawn wordings have to be read exactly, and few are excused as ambiguous" {
+  var rng = random.new(1), clarities = List<Clarity>()
+  for _ in 0..1000 {
+    (fastener, gap) = (catalog.draw(edit rng), catalog.draw_gap(edit rng))
+    for style in Style.all {
+      clarities.push(suppliers.word(edit rng, fastener, gap, style).clarity)
+    }
+  }
+
+  expect clarities.count(it => it == :clear) * 4 >= clarities.size * 3
+  expect clarities.count(it => it == :ambiguous) * 15 <= clarities.size
+}
+
+test "an unknown word at either end is highlighted, and changes nothing else" (seed: u64) {
   var rng = random.new(seed)
   for _ in 0..parts_per_seed {
     fastener = catalog.draw(edit rng)
-    text = suppliers.word(edit rng, fastener, none, :chained).text
-    expect (text, decode(text, trade).part) == (text, fastener.part())
+    known = suppliers.word(edit rng, fastener, none, :chained).text
+    stray = catalog.one_of(edit rng, "GALV|Acme|drilled|grün")
+    text = catalog.one_of(edit rng, "{stray} {known}|{known} {stray}")
+    expect (text, decode(text, trade).part) == (text, Part { ..fastener.part(), doubts: [stray] })
   }
 }
