@@ -42,7 +42,7 @@ test "a label isn't taken from its number by a grade, or by a number that needs 
 test "a number that's called a spacing isn't the diameter, or a piece of it" {
   expect reading(each("pitch 0.8, M5, 20mm long", "0.8 mm pitch, M5, 20mm long"))
     == "M5-0.8 x 20 mm"
-  expect reading("0.5 pitch, 20 mm long") == "?-0.5 x 20 mm"
+  expect reading("0.5 pitch, 20 mm long") == "M?-0.5 x 20 mm"
   expect reading(each("TPI: 16 - .375 x 1", `TPI: 16 3/8" DIA 1" LENGTH`)) == "3/8-16 x 1 in"
   expect reading(each("thread pitch: 10-32 x 1", "pitch 10/32 x 1")) == "#10-32 x 1 in [pitch]"
 }

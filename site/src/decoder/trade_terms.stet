@@ -73,7 +73,7 @@ fn finishes() -> List<Term> {
     + terms([:finish("hot-dip galvanized")], "HOT DIP GALVANISED, HOT DIP GALV")
     + terms([:finish("black oxide")], "BLACK OXIDE, BLK OXIDE, BLK OX, BO")
     + terms([:finish("passivated")], "PASSIVATED, PASS")
-    + terms([:finish("nickel")], "NICKEL PLATED, NI PL")
+    + terms([:finish("nickel")], "NICKEL PLATED, NICKEL FINISH, NI PL")
     + terms([:finish("brass")], "BRASS PLATED, BRASS FINISH")
     + terms([:finish("chrome")], "CHROME")
     + terms([:finish("cadmium")], "CADMIUM, CAD")

@@ -21,7 +21,8 @@ pub fn describe(part: Part) -> Text {
 pub fn size(part: Part) -> Text { "{thread_size(part)} x {value(part, :length) else "?"}" }
 
 pub fn thread_size(part: Part) -> Text {
-  diameter = value(part, :diameter) else "?"
+  // Without its M, a 4 mm pitch would look like 4 threads per inch.
+  diameter = value(part, :diameter) else (if part.system() == :metric { "M?" } else { "?" })
   "{diameter.trim_suffix(" in")}-{part.spacing()?.as_decimal() else "?"}"
 }
 

@@ -8,6 +8,7 @@ fn sized(system: System, diameter: Str, spacing: Str, length: Str, unit: System)
 expect size(sized(:inch, ".25", "20", "1.5", :inch)) == "1/4-20 x 1-1/2 in"
 expect size(sized(:inch, ".19", "32", ".5", :inch)) == "#10-32 x 1/2 in"
 expect size(sized(:metric, "8", "1.250", "30", :metric)) == "M8-1.25 x 30 mm"
+expect size(sized(:metric, "", "4", "30", :metric)) == "M?-4 x 30 mm"
 
 test "a length is converted only where that's exact" {
   expect size(sized(:inch, "1/4", "20", "25.4", :metric)) == "1/4-20 x 1 in"
