@@ -218,6 +218,14 @@ spec fn are_positions_of(found: [Size], statuses: [Status], wanted: Status) -> B
     and every at, status in statuses { found.has(at) == (status == wanted) }
 }
 
+// The positions of the lines that are in groups, a group at a time.
+pub fn Analysis.grouped_lines(self) -> List<Size> {
+  claim result.all_distinct(at => at) and result.all(at => at < @entries.size)
+  claim every at, entry in @entries { result.has(at) == (entry.status == :identical) }
+
+  @lines_in(@groups, none)
+}
+
 pub fn Analysis.count(self, status: Status) -> Int {
   claim result == @entries.filter(entry => entry.status == status).size
 
@@ -229,7 +237,8 @@ pub data Total { pieces: Int, uncounted: Int }
 
 pub fn Analysis.total(self, lot: Lot) -> Total {
   // Every line in the list that was read as this part is counted once, and no other line is.
-  claim if @lots.has(lot) { is_total_of(result, entries_of(@entries, lot.part)) }
+  claim if @lots.has(lot) { result.pieces == pieces_of(@entries, lot.part) }
+  claim if @lots.has(lot) { result.uncounted == uncounted_of(@entries, lot.part) }
 
   prove if @lots.has(lot) {
     picks_out(lot.lines, @entries, entries_of(@entries, lot.part))
@@ -240,13 +249,16 @@ pub fn Analysis.total(self, lot: Lot) -> Total {
   total_of(@entries, lot)
 }
 
-pub spec fn entries_of(entries: [Entry], part: Part) -> [Entry] {
+spec fn entries_of(entries: [Entry], part: Part) -> [Entry] {
   entries.filter(entry => entry.reading.part == part)
 }
 
-pub spec fn is_total_of(total: Total, entries: [Entry]) -> Bool {
-  total.pieces == entries.sum(entry => Int(entry.line.quantity else 0))
-    and total.uncounted == entries.count(entry => entry.line.quantity is none)
+pub spec fn pieces_of(entries: [Entry], part: Part) -> Int {
+  entries_of(entries, part).sum(entry => Int(entry.line.quantity else 0))
+}
+
+pub spec fn uncounted_of(entries: [Entry], part: Part) -> Int {
+  entries_of(entries, part).count(entry => entry.line.quantity is none)
 }
 
 spec fn picks_out(lines: [Size], entries: [Entry], picked: [Entry]) -> Bool {

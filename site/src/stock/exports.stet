@@ -1,5 +1,6 @@
 // The spreadsheets that the page writes.
 import csv
+import ../parts/matching { says_something }
 import ../parts/part { Attribute }
 import ../parts/wording
 import ./analysis { Analysis, Entry }
@@ -10,13 +11,44 @@ const line_headings: List<Text> = ["Line", "Supplier", "Stock code", "Descriptio
 pub fn uniform_descriptions(stock: Analysis) -> Text {
   headings =
     line_headings + ["Uniform description", "Match", "Group", "To confirm", "Thread system"]
-  sheet(
-    headings + Attribute.all.map(attribute => Text(attribute.label)),
-    stock.entries.map(uniform_row),
-  )
+  sheet(headings + Attribute.all.map(attribute => Text(attribute.label)), uniform_rows(stock))
+}
+
+fn uniform_rows(stock: Analysis) -> List<List<Text>> {
+  // Each line has one row, in order.
+  claim result.size == stock.entries.size
+  claim every at, entry in stock.entries { is_uniform_row_of(result[at], entry) }
+
+  stock.entries.map(uniform_row)
+}
+
+spec fn is_uniform_row_of(row: [Text], entry: Entry) -> Bool {
+  row.size >= 8
+    and has_line_at(row, 0, entry)
+    and (if says_something(entry.reading.part) {
+      row[5] == wording.describe(entry.reading.part)
+    } else {
+      row[5] == ""
+    })
+    and (row[6] == "Same part") == (entry.status == :identical)
+    and shows(row[7], entry.group)
+}
+
+spec fn has_line_at(row: [Text], column: Int, entry: Entry) -> Bool {
+  row[column] == "{entry.number}"
+    and row[column + 1] == entry.line.supplier
+    and row[column + 2] == entry.line.code
+    and row[column + 3] == entry.line.description
+    and shows(row[column + 4], entry.line.quantity)
+}
+
+spec fn shows(cell: Str, number: Int?) -> Bool {
+  if number is some(known) { cell == "{known}" } else { cell == "" }
 }
 
 fn uniform_row(entry: Entry) -> List<Text> {
+  claim is_uniform_row_of(result, entry)
+
   part = entry.reading.part
   line_cells(entry)
     + [
@@ -31,25 +63,62 @@ fn uniform_row(entry: Entry) -> List<Text> {
     })
 }
 
-// The lines of each group. Only its first row has the total, so that the column can be added up.
+// The lines of each group.
 pub fn groups(stock: Analysis) -> Text {
-  var rows = List<List<Text>>()
-  for position in stock.groups {
-    lot = stock.lots[position]
-    (total, description) = (stock.total(lot), wording.describe(lot.part))
-    for nth, at in lot.lines {
-      entry = stock.entries[at]
-      totals: List<Text> = if nth == 0 { ["{total.pieces}", "{total.uncounted}"] } else { ["", ""] }
-      rows.push([number_cell(entry.group), description] + line_cells(entry) + totals)
-    }
-  }
-
   sheet(
     ["Group", "Uniform description"]
       + line_headings
       + ["Combined quantity", "Lines with no quantity"],
-    rows,
+    group_rows(stock),
   )
+}
+
+fn group_rows(stock: Analysis) -> List<List<Text>> {
+  // Each line that's in a group has one row, and no other line has any.
+  claim result.size == stock.grouped_lines().size
+  claim every nth, at in stock.grouped_lines() { is_group_row_of(result[nth], stock.entries, at) }
+
+  stock.grouped_lines().map(at => group_row(stock, at))
+}
+
+spec fn is_group_row_of(row: [Text], entries: [Entry], at: Size) -> Bool {
+  entry = entries[at]
+  row.size == 9
+    and shows(row[0], entry.group)
+    and row[1] == wording.describe(entry.reading.part)
+    and has_line_at(row, 2, entry)
+    and has_total_if_first(row[7], row[8], entries, at)
+}
+
+// Only a group's first line has its total, so that the column can be added up.
+spec fn has_total_if_first(pieces: Str, uncounted: Str, entries: [Entry], at: Size) -> Bool {
+  part = entries[at].reading.part
+  if any earlier in 0..at { entries[earlier].reading.part == part } {
+    pieces == "" and uncounted == ""
+  } else {
+    pieces == "{analysis.pieces_of(entries, part)}"
+      and uncounted == "{analysis.uncounted_of(entries, part)}"
+  }
+}
+
+fn group_row(stock: Analysis, at: Size) -> List<Text> {
+  claim is_group_row_of(result, stock.entries, at)
+
+  entry = stock.entries[at]
+  group = entry.group else panic("the line is in a group")
+  lot = stock.lots[stock.groups[group - 1]]
+  prove lot.part == entry.reading.part and stock.lots.has(lot)
+  prove every line in lot.lines { lot.lines[0] <= line }
+  prove stock.entries[lot.lines[0]].reading.part == lot.part
+
+  totals: List<Text> = if lot.lines[0] == at {
+    total = stock.total(lot)
+    ["{total.pieces}", "{total.uncounted}"]
+  } else {
+    ["", ""]
+  }
+
+  ["{group}", wording.describe(entry.reading.part)] + line_cells(entry) + totals
 }
 
 fn line_cells(entry: Entry) -> List<Text> {
