@@ -48,15 +48,35 @@ pub fn split(text: Str, separator: Separator) -> List<Row> {
     .filter(row => row.any(cell => not cell.is_empty()))
 }
 
-// Inch marks make much real CSV malformed, so this tries ever looser ways to read its quotes.
+// If the quotes don't pair up over the whole text, one bad line mustn't spoil the others.
 fn read_cells(text: Str, separator: csv.Separator) -> List<Row> {
+  lines = text.lines()
+  width = split_plainly(lines.first_where(line => not line.is_blank()) else "", separator).size
+  read_quoted(text, separator, width)
+    else lines.flat_map(line => read_quoted(line, separator, width)
+      else [split_plainly(line, separator)])
+}
+
+// Inch marks make much real CSV malformed, so this tries ever looser ways to read its quotes.
+fn read_quoted(text: Str, separator: csv.Separator, width: Int) -> List<Row>? {
   for quotes in [csv.QuoteMode.allow_stray, csv.QuoteMode.undoubled] {
-    return csv.rows(csv.repair(text, separator, csv.Leniency { quotes }), separator) catch _ {
+    rows = csv.rows(csv.repair(text, separator, csv.Leniency { quotes }), separator) catch _ {
       continue
     }
+
+    if separator != '\t' or not rows.any(row => has_run_together(row, width)) { return rows }
   }
 
-  text.lines().map(line => line.split(separator).list().map(cell => Text(cell)))
+  none
+}
+
+// Copied cells often aren't quoted, so a ditto mark can pair up with a later inch mark.
+fn has_run_together(row: Row, width: Int) -> Bool {
+  row.any(cell => cell.has('\t') and (cell.has('\n') or row.size < width))
+}
+
+fn split_plainly(line: Str, separator: csv.Separator) -> Row {
+  line.split(separator).list().map(cell => Text(cell))
 }
 
 // A spreadsheet puts quotes round a cell that has an inch mark, even if it's the only column.

@@ -27,6 +27,23 @@ test "a quote that's never closed doesn't swallow the rows after it" {
   expect descriptions("Description,Qty\n\"M6 bolt,5\nM8 bolt,6") == ["\"M6 bolt", "M8 bolt"]
 }
 
+test "a ditto mark doesn't run cells or rows together" {
+  text = "Supplier\tDescription\tQty\n\"\tM8\t6\n\"\tM10\t7\n\"\t1/4 x 1\"\t8"
+  expect batch_of(text).lines
+      .map(line => "{line.supplier}|{line.description}|{line.quantity else 0}")
+    == [`"|M8|6`, `"|M10|7`, `"|1/4 x 1"|8`]
+}
+
+test "a quoted cell may still hold a line break or a tab" {
+  expect descriptions("Description\tQty\n\"M6{each("\n", "\t")}zinc\"\t5\nM8\t6")
+    == ["M6 zinc", "M8"]
+}
+
+test "a quote that's never closed doesn't break up the quoted cells of other rows" {
+  expect descriptions("Supplier,Description\n\"Acme, Inc\",\"M6, zinc\"\nBest,\"M8")
+    == ["M6, zinc", "\"M8"]
+}
+
 test "rows with trouble are counted" {
   batch = batch_of("Description,Qty\n,5\nM6,2 boxes\nM8,zinc,9\nM10,")
   expect (batch.lines.size, batch.undescribed, batch.odd_quantities, batch.overlong) == (3, 1, 2, 1)
