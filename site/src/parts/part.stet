@@ -21,6 +21,8 @@ pub fn Length.new(amount: Exact, unit: System) -> Length {
 
 // This is none if the answer would have to be rounded.
 pub fn Length.measured_in(self, unit: System) -> Exact? {
+  claim if result is some(amount) { Length(amount, unit) == self }
+
   exact.from_fraction(@ticks, ticks_per_unit(unit) * exact.scale)
 }
 

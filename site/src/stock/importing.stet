@@ -144,9 +144,17 @@ pub data Batch {
 }
 
 pub fn read_lines(rows: [Row], layout: Layout) -> Batch {
+  // Each row that has a description becomes one line, in order, and the others are counted.
+  spec below_headings = if layout.has_headings and rows.size > 0 { rows[1..] } else { rows }
+  claim are_lines_of(result.lines, below_headings, layout)
+  claim result.lines.size + result.undescribed == below_headings.size
+
   var batch = Batch {}
-  for at, row in rows {
-    if layout.has_headings and at == 0 { continue }
+  body = rows[min(rows.size, if layout.has_headings { 1 } else { 0 })..]
+  for at, row in body {
+    invariant batch.lines.size + batch.undescribed == at
+    invariant are_lines_of(batch.lines, body[..at], layout)
+
     description = layout.cell(row, :description)
     if description.is_empty() {
       batch.undescribed += 1
@@ -166,6 +174,16 @@ pub fn read_lines(rows: [Row], layout: Layout) -> Batch {
   }
 
   batch
+}
+
+spec fn are_lines_of(lines: [Line], rows: [Row], layout: Layout) -> Bool {
+  described = rows.filter(row => layout.cell(row, :description) != "")
+  lines.size == described.size and every at, row in described {
+    lines[at].description == layout.cell(row, :description)
+      and lines[at].supplier == layout.cell(row, :supplier)
+      and lines[at].code == layout.cell(row, :code)
+      and lines[at].quantity == read_quantity(layout.cell(row, :quantity))
+  }
 }
 
 fn Layout.cell(self, row: Row, use: Use) -> Text { row.get(@uses.find(use) else return "") else "" }

@@ -39,6 +39,24 @@ pub fn Workspace.apply(edit self, change: Change) -> Bool {
 
   // Pasting never costs the buyer a line of their own.
   claim if change is :add_lines(lines) and not old @is_sample { @lines == old @lines + lines }
+  claim if change is :add_lines(lines) and old @is_sample { @lines == lines }
+  claim if change is :add_lines(_) or not old @is_sample { not @is_sample }
+
+  // An edit goes through just when the line is as the buyer saw it, and touches nothing else.
+  claim if change is :reword_line(at, seen, _) | :remove_line(at, seen) {
+    result == (old @lines.get(at) == seen)
+  } else {
+    result
+  }
+
+  claim if result and change is :reword_line(at, seen, description) {
+    @lines == (old @lines).with_item_at(at, Line { ..seen, description })
+  }
+
+  claim if result and change is :remove_line(at, _) { @lines == (old @lines).without(at) }
+
+  // A change to the dictionary keeps the lines, and a change to the lines keeps the dictionary.
+  claim if change is :teach(_) | :forget(_) { @lines == old @lines } else { @terms == old @terms }
 
   match change {
     :add_lines(lines) => {
