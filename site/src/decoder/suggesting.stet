@@ -19,7 +19,7 @@ pub fn known(search: Str, book: Dictionary) -> List<Fact> {
 // The search as a new value of each attribute that doesn't have it yet.
 pub fn novel(search: Str, book: Dictionary) -> List<Fact> {
   name = tidy(search)
-  if name.is_empty() { return [] }
+  if dictionary.looks_like_a_gap(name) { return [] }
   taken = book.all_facts().map(fact => unicode.lower(fact.label()))
   facts: List<Fact> = [
     :head(name),

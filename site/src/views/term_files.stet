@@ -32,8 +32,7 @@ action load(file: File) {
   }
 }
 
-// A blank value would pass for a known attribute.
 fn is_complete(term: Term) -> Bool {
   not dictionary.key_of(term.phrase).is_empty()
-    and term.facts.all(fact => not fact.value().is_blank())
+    and term.facts.all(fact => not dictionary.looks_like_a_gap(fact.value()))
 }

@@ -27,3 +27,14 @@ test "a damaged file is refused" {
   expect tab.is_visible("That isn't a file of terms from this page.")
   expect tab.is_disabled("Save my terms")
 }
+
+test "a file can't make a known finish of an unknown one" {
+  tab = open_with(["HHCS M6x1x20 SS TBD", "HHCS M6x1x20 SS TBD"])
+  load_terms(
+    tab,
+    `[{"phrase":"TBD","facts":[{"finish":"*"}]}]`.replace("*", each("?", "Unknown")).bytes,
+  )
+  expect counts(tab) == "0 2 0 0"
+  load_terms(tab, `[{"phrase":"TBD","facts":[{"finish":"tin"}]}]`.bytes)
+  expect counts(tab) == "2 0 0 0"
+}
