@@ -81,3 +81,19 @@ test "an unknown word at either end is highlighted, and changes nothing else" (s
     expect (text, decode(text, trade).part) == (text, Part { ..fastener.part(), doubts: [stray] })
   }
 }
+
+test "a line that describes two sizes is never certain" (seed: u64) {
+  var rng = random.new(seed), certain = List<Text>()
+  for _ in 0..parts_per_seed {
+    (first, other) = (catalog.draw(edit rng), catalog.draw(edit rng))
+    second = catalog.Fastener { ..first, thread: other.thread, length: other.length }
+    if first.part() == second.part() { continue }
+    style = catalog.pick(edit rng, [Style.chained, :labeled, :mixed])
+    text = suppliers.word(edit rng, first, none, style).text
+      + ", "
+      + suppliers.word(edit rng, second, none, style).text
+    if decode(text, trade).part.is_certain() { certain.push(text) }
+  }
+
+  expect certain == []
+}
