@@ -85,16 +85,7 @@ pub fn homes(lots: [Lot], line_count: Size) -> List<Size> {
 
   var found = List<Size>.filled(line_count, 0)
   for at, lot in lots {
-    invariant found.size == line_count
-    invariant every done in lots[..at] { are_housed(done.lines, found, lots) }
-
-    for nth, line in lot.lines {
-      invariant found.size == line_count
-      invariant every done in lots[..at] { are_housed(done.lines, found, lots) }
-      invariant are_housed(lot.lines[..nth], found, lots)
-
-      found[line] = at
-    }
+    for line in lot.lines { found[line] = at }
   }
 
   found

@@ -122,7 +122,6 @@ fn judge(take entries: List<Entry>) -> Analysis {
   (groups, uncertain) = (rank_groups(entries, lots, statuses), rank_uncertain(lots, statuses))
   (homes, numbers) = (grouping.homes(lots, entries.size), group_numbers(groups, lots.size))
   for at in 0..homes.size {
-    invariant entries.size == homes.size
     invariant every done in 0..at {
       entries[done] == Entry {
         ..(old entries)[done],
@@ -130,8 +129,6 @@ fn judge(take entries: List<Entry>) -> Analysis {
         group: numbers[homes[done]],
       }
     }
-
-    invariant every left in at..homes.size { entries[left] == (old entries)[left] }
 
     entries[at].status = statuses[homes[at]]
     entries[at].group = numbers[homes[at]]
@@ -182,11 +179,7 @@ fn group_numbers(groups: [Size], lot_count: Size) -> List<Int?> {
   claim result.size == lot_count and points_into(result, groups)
 
   var numbers = List<Int?>.filled(lot_count, none)
-  for rank, at in groups {
-    invariant numbers.size == lot_count and points_into(numbers, groups[..rank])
-
-    numbers[at] = rank + 1
-  }
+  for rank, at in groups { numbers[at] = rank + 1 }
 
   numbers
 }

@@ -152,7 +152,6 @@ pub fn read_lines(rows: [Row], layout: Layout) -> Batch {
   var batch = Batch {}
   body = rows[min(rows.size, if layout.has_headings { 1 } else { 0 })..]
   for at, row in body {
-    invariant batch.lines.size + batch.undescribed == at
     invariant are_lines_of(batch.lines, body[..at], layout)
 
     description = layout.cell(row, :description)

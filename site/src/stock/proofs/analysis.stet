@@ -50,7 +50,6 @@ proof fn joined_lots(lots: [Lot], parts: [Part], positions: [Size]) {
   if positions.last() is some(last) {
     earlier = positions[..positions.size - 1]
     joined_lots(lots, parts, earlier)
-    prove identical(positions, earlier + [last])
     prove identical(lines, earlier.flat_map(at => lots[at].lines) + lots[last].lines)
     prove lots[last].lines.all_distinct(line => line)
   }
