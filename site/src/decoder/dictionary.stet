@@ -45,7 +45,9 @@ pub fn Fact.value(self) -> Str {
 
 // These are how the page and the exports show a gap. As a value, one would pass for a known
 // attribute, and let its line join a group.
-pub fn looks_like_a_gap(value: Str) -> Bool { value.is_blank() or value.trim().lower_ascii() is "?" | "unknown" }
+pub fn looks_like_a_gap(value: Str) -> Bool {
+  value.is_blank() or value.trim().lower_ascii() is "?" | "unknown"
+}
 
 pub fn Fact.label(self) -> Text {
   "{if self is :series(_) { "Thread" } else { @attribute().label }}: {@value()}"

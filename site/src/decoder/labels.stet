@@ -65,9 +65,12 @@ fn is_the_diameter(line: Scan, left: Figure) -> Bool {
 }
 
 // In "length 4 mm pitch 3 dia 24 mm", each label's side settles that of the next.
+const labels_in_a_size = 3
+
 fn has_sign_before(line: Scan, figure: Figure) -> Bool {
   var start = figure.start
-  while is_label(line, start - 1) {
+  for _ in 0..labels_in_a_size {
+    if not is_label(line, start - 1) { break }
     if line.follows_comma(start) { return false }
     if line.follows_comma(start - 1) { return true }
     start = line.figure_ending_at(start - 1)?.start else return true
@@ -80,7 +83,7 @@ fn has_sign_before(line: Scan, figure: Figure) -> Bool {
 
 fn has_sign_after(line: Scan, number: Int) -> Bool {
   var start = number
-  loop {
+  for _ in 0..labels_in_a_size {
     if line.slashed_thread(start) is not none { return true }
     end = line.figure(start)?.end else return false
     if line.follows_comma(end) { return false }
@@ -91,4 +94,6 @@ fn has_sign_after(line: Scan, number: Int) -> Bool {
     if not line.is_number(end + 1) or line.follows_comma(end + 1) { return true }
     start = end + 1
   }
+
+  false
 }

@@ -98,6 +98,7 @@ pub fn Scan.figure(self, at: Int) -> Figure? {
 
 // The longest figure, such as 1-1/2-inch, has five tokens.
 pub fn Scan.figure_ending_at(self, end: Int) -> Figure? {
+  if @leftover(end - 1) is none { return none }
   for start in end - 5..end {
     if @figure(start) is some(figure) and figure.end == end { return figure }
   }

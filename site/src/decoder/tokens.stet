@@ -125,7 +125,7 @@ fn awaits_whole_thread_size(line: [Token]) -> Bool {
 
 // What the text calls the number before it. "Length" doesn't count if it has a number after it.
 fn label_at_start(text: Str) -> Attribute? {
-  upper = text.upper_ascii()
+  upper = text.first_bytes(40).upper_ascii()  // That has room for a padded "mm length: 1".
   (word, rest) = unicode.split_prefix_where(upper.trim().trim_prefix("MM").trim(), is_letter)
   match word {
     "LONG" | "LG" | "LNG" => :length
