@@ -40,6 +40,13 @@ Some numbers could be read in two ways.
   - The text can't always settle this. `A325 1 3/4-5`, `Type 1-3/4-5`, `Class 1 3/4-5` and `marine grade, 1 3/4-5` are all 1-3/4 in across, and `A325-1 3/4-5` never is.
   - A code has a digit in it or is a single letter, so `HHCS-1 3/4-5` is 1-3/4 too.
   - The dictionary ignores punctuation, so teaching it `A325-1` would also take the 1 from `A325 1 3/4-5`. Teach `Type 1`, or the leftover `1`.
+- **A label between two numbers goes with the one that has no other,** and doesn't reach across a comma. So `25 mm length, 8 mm dia` is an M8 that's 25 mm long, and `pitch 0.5` is no diameter.
+- **A comma is a decimal point only inside a metric size.** `M8x1,25` has a pitch of 1.25, but `M8x1,25 mm long` is M8-1 and 25 mm long.
+- **A mixed number that could be a spacing and a length is highlighted and left unread,** as in `1/4 20 1/16` or `3/4 - 10 1/2`. An x before the length settles it.
+- **Some wordings fit two sizes, and are read in one way.** These leave an attribute unknown or a number highlighted, so they join no group as they stand, but they can miss a possible match.
+  - A lone number that could be the spacing is taken for it, as in `3/4 x 10`, `3/4 - 4` and `M16 x 4`. Add `long` if it's the length. `1" x 14` is a length, and so is the mixed number in `5/8 x 11 3/8`.
+  - Among bare numbers a standard thread wins, so `8 1-8` is 1-8, with the first 8 left over.
+- **A dash that touches the diameter brings in the spacing,** so `3/8-8-1/2"` is 3/8-8 x 1/2, with nothing highlighted.
 
 The brief leaves these open. The owner has confirmed that no finish or coarse thread is assumed, that a leftover word or a detail on only one line holds a pair at "possible", and which grades are the same. The rest was decided here.
 
@@ -50,28 +57,49 @@ The brief leaves these open. The owner has confirmed that no finish or coarse th
 - **Numbers are read by context, or not at all.** `1-64` is gauge #1 and `1-8` is one inch. `4 x 40` could be #4-40 or M4, and `11/2` could be 1-1/2, so both are left over.
 - **A length may be in either unit,** and converts exactly, so `1/4-20 x 25.4 mm` is `1/4-20 x 1`.
 - **A line with no attribute at all** is "Not recognized", and matches nothing.
+- **A gap can't be taught as a value.** A term can't stand for "?" or "unknown". A metric thread with no diameter is written `M?`.
 - **The built-in dictionary follows catalogs** in treating a hex bolt as a hex cap screw.
 
 ## What's proved
 
-These hold for every input. They're about numbers and attributes once they've been read from the text.
+These hold for every input. They start from the numbers, attributes and cells that were read from the text, so none of them says that a description was read rightly.
 
-- Two fractions give the same size just when they're worth the same, and none is rounded. Decimals are read as fractions. Lengths in inches and millimeters are equal just at 25.4 to one.
+**Sizes and parts**
+
+- Two fractions give the same size just when they're worth the same, and none is rounded. Lengths in inches and millimeters are equal just at 25.4 to one, and converting one never rounds it. Turning digits into a fraction, a decimal's too, is only tested.
 - A part with an inch thread and one with a metric thread are always different.
 - Two parts are identical just when all six attributes are known, everything is equal, and neither has a doubtful word. Only something that both state can make them different.
-- The lines in a group are all identical, every two identical lines share a group, and no line is counted twice.
-- Every possible match has an attribute or a word to confirm.
-- Adding lines to the buyer's own list keeps those that were in it, and a refused edit changes nothing.
+- Every possible match has an attribute or a word to confirm. Which ones are named is only tested.
+
+**What's reported.** These stop at the values that the views are given. Drawing, searching, paging and the order of the lists are only tested.
+
+- Each line is there once, in its place, with the reading of its own description.
+- A line's status is what comparing it with every other line would give. One with a missing attribute or a doubtful word is never "Same part". The summary counts those statuses, and **Same parts** and **Possible matches** are given each part of that status once.
+- Two lines have the same group number just when they're identical, and just the "Same part" lines have one.
+- A group's total takes in each line of that part once, and no other line. So does its count of lines with no quantity.
+- A description's lists of same parts and possible matches each have every other such line once, and nothing else. Neither crosses between inch and metric threads.
+
+**Pasting, editing and exporting.** These start at rows of cells, and stop at rows of cells. Splitting the text, finding each column, reading a quantity, the uniform wording, the headings and writing the CSV are only tested.
+
+- Each pasted row that has a description becomes one line, in order, with that row's supplier, code and quantity. The other rows are counted.
+- Adding lines to the buyer's own list keeps those that were in it. An edit or a removal goes through just when the line is as the buyer saw it, and touches no other. A refused one changes nothing. A change to the dictionary keeps the lines, and the other way round.
+- The uniform export has one row for each line, in order, with its own number, supplier, code, description, quantity, uniform description and group, and says "Same part" just for those lines. Its other cells are only tested.
+- The groups' export has one row for each "Same part" line and none for any other, with the line's own cells, and each total on its group's first line alone.
 
 ## What's only tested
 
-- **Reading the text:** cutting it into words and digits, every stage, the dictionary, and pasted columns. The tests have examples, generated sizes and random jumbles. They put each built-in material and grade, and many type numbers, around a set of sizes, and try each standard gauge thread with a dash and a slash. The stages go by rules of thumb, so look over a group before you order.
-- **What's reported:** each line's status, which is compared with a slow check of every pair, and the lists of possible matches, totals, uniform wording, drawings and exports.
+- **Reading the text:** cutting it into words and digits, every stage, and the dictionary. The stages go by rules of thumb, so look over a group before you order.
+  - Whole parts are drawn from a catalog of the tests' own, and worded in many styles and orders, half of them with an attribute left out. Three in four wordings are clear, and have to be read exactly. The loose ones may leave gaps, but may give no wrong value, unless they fit two sizes. None may come out as a fully known part that it isn't. A style or a term that the catalog lacks isn't covered by this.
+  - There are also examples and random jumbles. Tests put each built-in material and grade, and many type numbers, around a set of sizes, and try every standard thread by its series, and each gauge thread with a dash and a slash.
+- **Uniform descriptions:** different sizes and different built-in names are described differently, and a drawn part's description reads back as that part. Your own terms can still spell one thing in two ways. A material "6061 aluminum" is described like grade "6061" with material "aluminum", but doesn't match it.
+- **From paste to export:** drawn lists, with awkward suppliers and codes, are pasted with each separator and read back from both files by their headings. In a CSV file a quoted cell may run over several lines, so two stray quotes can join rows there. Cells that are split by tabs are guarded against that.
 - **The page:** pasting, teaching, editing, undo, two tabs at once, full or damaged storage, a phone's width, random use, and ten thousand lines.
+
+No rule above rests on a check at run time. The page does check that a saved workspace or a file of terms is well formed as it loads one.
 
 ## The code
 
-In site/src, `parts/` has exact sizes and the rules for matching, `decoder/` has the stages, starting from decode.stet, and `stock/` has lists, import and export. None of those has vars or views. state.stet holds what's saved, and `views/` draws it.
+In site/src, `parts/` has exact sizes and the rules for matching, `decoder/` has the stages, starting from decode.stet, and `stock/` has lists, import and export. None of those has vars or views. state.stet holds what's saved, and `views/` draws it. The tests draw parts from catalog.tests and word them by suppliers.tests, so add a new style of wording there.
 
 The page uses Stet's look, data table, pagination, undo, uploads, icons, dialogs, toasts, tabs, menus and MultiSelect. It leaves out these parts, which might have fit.
 
