@@ -40,7 +40,7 @@ Some numbers could be read in two ways.
   - The text can't always settle this. `A325 1 3/4-5`, `Type 1-3/4-5`, `Class 1 3/4-5` and `marine grade, 1 3/4-5` are all 1-3/4 in across, and `A325-1 3/4-5` never is.
   - A code has a digit in it or is a single letter, so `HHCS-1 3/4-5` is 1-3/4 too.
   - The dictionary ignores punctuation, so teaching it `A325-1` would also take the 1 from `A325 1 3/4-5`. Teach `Type 1`, or the leftover `1`.
-- **A label between two numbers goes with the one that has no other,** and doesn't reach across a comma. So `25 mm length, 8 mm dia` is an M8 that's 25 mm long, and `pitch 0.5` is no diameter.
+- **A label between two numbers goes with the one that has no other,** and a comma beside it counts too. So `25 mm length, 8 mm dia` is an M8 that's 25 mm long, and `pitch 0.5` is no diameter.
 - **A comma is a decimal point only inside a metric size.** `M8x1,25` has a pitch of 1.25, but `M8x1,25 mm long` is M8-1 and 25 mm long.
 - **A mixed number that could be a spacing and a length is highlighted and left unread,** as in `1/4 20 1/16` or `3/4 - 10 1/2`. An x before the length settles it.
 - **Some wordings fit two sizes, and are read in one way.** These leave an attribute unknown or a number highlighted, so they join no group as they stand, but they can miss a possible match.
@@ -62,7 +62,7 @@ The brief leaves these open. The owner has confirmed that no finish or coarse th
 
 ## What's proved
 
-These hold for every input. They start from the numbers, attributes and cells that were read from the text, so none of them says that a description was read rightly.
+These hold for every input, though nothing proves that the code never panics. They start from the numbers, attributes and cells that were read from the text, so none of them says that a description was read rightly.
 
 **Sizes and parts**
 
