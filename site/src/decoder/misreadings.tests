@@ -129,3 +129,8 @@ test "a label or a diameter isn't lost to a number that can't use it" {
   expect reading(`12 1/2" .250-32`) == "1/4-32 x 12-1/2 in"
   expect reading(`1", 8-1.25`) == "M8-1.25 x 25.4 mm"
 }
+
+test "an alloy's number that the dictionary lacks isn't part of the size" {
+  expect reading(`1/4-20 6061 1/2" long`) == "1/4-20 x 1/2 in [6061]"
+  expect reading("4140 1/2 x 2 UNC") == "1/2-13 x 2 in [4140]"
+}
