@@ -67,6 +67,13 @@ test "a grade that the buyer teaches changes no size" {
   expect misread_with(phrase, book) == []
 }
 
+// Smaller numbers can be real spacings and lengths.
+type AlloyNumber = Int where 200 <= it <= 99_999
+
+test "a grade's number changes no size before the buyer teaches it" (number: AlloyNumber) {
+  expect misread_with("{number}", trade) == []
+}
+
 test "a size that's spelled like a grade is still a size" {
   expect size_of("M20x2.5 {each("x 304", "304 mm", "304-mm", "304 LG", "length: 304")}", trade)
     == "M20-2.5 x 304 mm"
