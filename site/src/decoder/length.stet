@@ -3,7 +3,9 @@ import ../parts/part { Length, System }
 import ./scan { Figure, Scan }
 
 pub fn read(edit line: Scan, system: System?) -> Length? {
-  figures = line.number_starts().filter_map(at => line.figure(at)).filter(it => it.amount.units > 0)
+  figures = line.number_starts()
+    .filter_map(at => line.figure(at))
+    .filter(it => it.amount.units > 0 and not line.could_be_alloy(it))
   figure = figures.first_where(it => line.is_introduced(it.start) or line.is_called_long(it.end))
     else try figures.first_where(it => stands_as_length(line, it))
   unit = try unit_of(figure, system)

@@ -133,9 +133,17 @@ fn Scan.mixed_number(self, whole: Figure) -> Figure? {
   if whole.form != :whole or part.form != :fraction { return none }
   if part.amount.units >= exact.scale { return none }
   if @tokens[part.start].gap is :punctuation | :comma { return none }
-  if @is_thread_count(whole) { return none }
+  if @is_thread_count(whole) or @could_be_alloy(whole) { return none }
   units = try exact.Units.of(whole.amount.units + part.amount.units)
   Figure { start: whole.start, end: part.end, amount: Exact { units }, form: :fraction }
+}
+
+// A large whole number, such as 6061, is no size unless a sign makes it one.
+pub fn Scan.could_be_alloy(self, figure: Figure) -> Bool {
+  figure.form == :whole
+    and figure.unit is none
+    and figure.amount.roughly() >= 100.0
+    and not @is_measurement(figure.start, figure.end)
 }
 
 // "TPI: 16 3/8" is two numbers, but "TPI: 4 1/2" is one, and so is what follows "20 TPI".
