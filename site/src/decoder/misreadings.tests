@@ -134,3 +134,11 @@ test "an alloy's number that the dictionary lacks isn't part of the size" {
   expect reading(`1/4-20 6061 1/2" long`) == "1/4-20 x 1/2 in [6061]"
   expect reading("4140 1/2 x 2 UNC") == "1/2-13 x 2 in [4140]"
 }
+
+test "a term doesn't take the whole inches from the size after it" {
+  book =
+    Dictionary(trade_terms.all + [dictionary.Term { phrase: "A325-1", facts: [:grade("A325")] }])
+  expect wording.size(decode("A325 1 1/2 UNC x 4", book).part) == "1-1/2-6 x 4 in"
+  expect reading("marine grade, 2 1/2 UNC x 4") == "2-1/2-4 x 4 in [marine]"
+  expect reading(`1/2-13 A307A 2 1/2" long`) == "1/2-13 x 2-1/2 in [A]"
+}
