@@ -101,6 +101,36 @@ test "a type number changes no size, and supplies no length" {
   expect misread_with("{label}{each(1, 2, 3, 7, 10, 17, 316)}", trade) == []
 }
 
+// Each # is the digit, with which the size begins.
+const sizes_from_a_digit: List<Text> = [
+  "# 1/2 UNC x 4", "#-1/2 x 4", "#½-4 x 9", "#-32 x 1/2", "# x 1/2", `#" dia x 4`,
+  `# 1/2" long 1/4-20`, `#" long M6`,
+]
+
+test "a term that ends in a digit doesn't take it from a size that stands apart" {
+  (name, gaps) = each(
+    ("A325", " |, | - "),
+    ("A490", " |, | - "),
+    ("B", " |, | - "),
+    ("A", " |, | - "),
+    ("Type", ", |; "),
+    ("Grade", ", |; "),
+    ("Class", ", |; "),
+  )
+  digit = each(1..=8)
+  term = Term { phrase: "{name}-{digit}", facts: each([], [:grade("special")]) }
+  book = Dictionary(trade_terms.all + [term])
+  for size in sizes_from_a_digit.map(it => it.replace("#", "{digit}")) {
+    for gap in gaps.split('|') {
+      line = "{name}{gap}{size}"
+      expect (line, size_of(line, book)) == (line, size_of(size, trade))
+    }
+  }
+
+  // As it was taught, the term still has its digit.
+  expect decode("{term.phrase} 3/4-10 x 2", book).part.doubts == []
+}
+
 test "a letter that ends a type or a grade doesn't take a number from the size" {
   expect misread_with(each("Type A", "A307 Grade A", "Grade B8M"), trade) == []
 }
