@@ -34,9 +34,20 @@ fn find_phrase(line: Scan, book: Dictionary, start: Int) -> Found? {
   found = try book.find(line.tokens, start)
   last = found.end - 1
   stands_apart = last > start and not line.is_joined(last)
+  if stands_apart and belongs_to_a_size(line, last) { return book.find(line.tokens[..last], start) }
   if not stands_apart or not line.is_number(last) or not has_unit(line, found.end) { return found }
   shorter = book.find(line.tokens[..last], start) else return found
   if shorter.facts.is_empty() { found } else { shorter }
+}
+
+// The 1 in "A325 1 3/4-5" or "Type, 1 3/4-5" does, even if A325-1 and Type 1 are terms.
+fn belongs_to_a_size(line: Scan, at: Int) -> Bool {
+  figure = line.figure(at) else return false
+  before = if line.sign(at - 1) == :dash { at - 2 } else { at - 1 }
+  line.tokens[at].text.size == 1
+    and (line.follows_comma(at) or line.ends_code(before))
+    and not line.follows_comma(at + 1)
+    and (figure.end > at + 1 or line.size_goes_on(figure.end))
 }
 
 // The 304 in "20 x 304" or "304 mm" is no grade, even if the size couldn't be read.
