@@ -222,3 +222,32 @@ test "a series gives each size its standard spacing" {
     expect (thread, part.spacing(), part.doubts.size) == (thread, exact.read(count else ""), 0)
   }
 }
+
+// This goes up to 32 diameters. The counts that the diameter is threaded with are left out, since
+// nobody could tell those from a spacing.
+test "a line with a length and no spacing gets no spacing, and no other length" {
+  inch_threads = series_threads[..6].flat_map(row => row.1.words().list().map(it => Text(it)))
+    + ["1in-12", "1in-14"]
+  across = each(inch_threads).cut_last('-').0
+  diameter = part_of("{across} x 1/8").diameter() else panic("it's a size")
+  var misread = List<Text>()
+  for whole in 1..32 * diameter.units / exact.scale {
+    if inch_threads.has("{across}-{whole}") { continue }
+    for (form, length) in [
+      (`-*-1/2"`, "*.5"),
+      ("-* 3/4", "*.75"),
+      (`-* 1/4" long`, "*.25"),
+      (" x * x 3", "*"),
+      ("x*x1-1/2", "*"),
+    ] {
+      if inch_threads.has("{across}-{length.replace("*", "{whole}")}") { continue }
+      line = across + form.replace("*", "{whole}")
+      (found, meant) = (part_of(line), part_of("x {length.replace("*", "{whole}")} in").length)
+      if found.spacing() is not none or (found.length else meant) != meant {
+        misread.push("{line} is {wording.size(found)}")
+      }
+    }
+  }
+
+  expect misread == []
+}

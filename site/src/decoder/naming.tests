@@ -74,6 +74,10 @@ test "a grade's number changes no size before the buyer teaches it" (number: All
   expect misread_with("{number}", trade) == []
 }
 
+test "a metric class that the dictionary lacks changes no size" {
+  expect misread_with(each("3.6", "4.6", "5.6", "5.8", "6.8", "9.8"), trade) == []
+}
+
 test "a size that's spelled like a grade is still a size" {
   expect size_of("M20x2.5 {each("x 304", "304 mm", "304-mm", "304 LG", "length: 304")}", trade)
     == "M20-2.5 x 304 mm"
