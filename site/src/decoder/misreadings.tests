@@ -147,5 +147,5 @@ test "a length or a class isn't made into a spacing that the diameter seldom has
   expect reading(`3/8-8-1/2"`) == `3/8-? x ? [8-1/2"]`
   expect reading(`1/2-6 1/2" long`) == `1/2-? x ? [6 1/2"] [long]`
   expect reading("3/4 x 12 x 3") == "3/4-? x ? [x 12 x 3]"
-  expect reading("M24 5.8 x 80") == "M24-? x 80 mm [5.8]"
+  expect reading("M24 5.8 x 80") == "M24-? x 80 mm"
 }

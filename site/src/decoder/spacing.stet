@@ -25,16 +25,24 @@ pub fn read(edit line: Scan, thread: Thread?) -> Thread? {
 
   known = try thread
   if spacing_or_length(line, known) is some(mixed) {
-    line.mark(mixed.start, mixed.end, :conflict)
-    written = line.spelling(mixed.start, mixed.end)
-    line.explain(
-      :spacing,
-      "{written} could be one length, or a spacing and a length. An x before the length settles it.",
-    )
+    why = "could be one length, or a spacing and a length. An x before the length settles it."
+    leave_in_doubt(edit line, mixed.start, mixed.end, why)
     return known
   }
 
-  accept(edit line, known, unlabeled(line, known) else return known)
+  figure = unlabeled(line, known) else return known
+  if third_measure(line, known, figure) is some(third) {
+    why = "could begin with the spacing or with the length. A dash before a spacing settles it."
+    leave_in_doubt(edit line, figure.start - 1, third.end, why)
+    return known
+  }
+
+  accept(edit line, known, figure)
+}
+
+fn leave_in_doubt(edit line: Scan, start: Int, end: Int, why: Str) {
+  line.mark(start, end, :conflict)
+  line.explain(:spacing, "{line.spelling(start, end)} {why}")
 }
 
 fn accept(edit line: Scan, thread: Thread, figure: Figure) -> Thread {
@@ -124,12 +132,25 @@ fn is_a_phrase_about_length(line: Scan, thread: Thread, dashed: Figure) -> Bool 
 // A bolt is seldom more than this many diameters long.
 const most_slender = 32.0
 
+fn is_too_slender(thread: Thread, length: Figure) -> Bool {
+  thread.diameter is some(diameter) and length.amount.roughly() > most_slender * diameter.roughly()
+}
+
+// Finds the 3 in "3/4 x 12 x 3". Twelve is an odd spacing there, and may well be the length of an
+// anchor bolt with a 3-inch hook.
+fn third_measure(line: Scan, thread: Thread, second: Figure) -> Figure? {
+  if thread.system != :inch or is_usual(thread, second) or is_too_slender(thread, second) {
+    return none
+  }
+
+  if line.sign(second.start - 1) != :times or line.sign(second.end) != :times { return none }
+  line.figure(second.end + 1)
+}
+
 // Finds a mixed number that could be read in two ways, as in "3/4 10 1/2" or "3/4 - 10 1/2".
 fn spacing_or_length(line: Scan, thread: Thread) -> Figure? {
   after = try after_diameter(line)
-  if thread.system != :inch or line.is_tight_dash(after) or line.follows_comma(after) {
-    return none
-  }
+  if thread.system != :inch or line.follows_comma(after) { return none }
 
   is_dashed = line.sign(after) == :dash
   mixed = try line.figure(if is_dashed { after + 1 } else { after })
@@ -141,8 +162,10 @@ fn spacing_or_length(line: Scan, thread: Thread) -> Figure? {
 
   is_settled = if not is_dashed {
     not is_usual(thread, count) or line.is_called_long(mixed.end)
+  } else if line.is_tight_dash(after) {
+    is_usual(thread, count) or is_too_slender(thread, mixed)
   } else if is_usual(thread, count) {
-    mixed.amount.roughly() > most_slender * (try thread.diameter).roughly()
+    is_too_slender(thread, mixed)
   } else {
     line.is_called_long(mixed.end)
   }

@@ -8,6 +8,9 @@ const hex_socket = Fact.drive("hex socket")
 const steel = Fact.material("steel")
 const stainless = Fact.material("stainless steel")
 
+// All of ISO 898-1's classes are listed, since one that's missing could pass for a pitch.
+const carbon_classes: List<Text> = ["3.6", "4.6", "4.8", "5.6", "5.8", "6.8", "8.8", "9.8"]
+
 fn terms(facts: List<Fact>, phrases: Str) -> List<Term> {
   phrases.split_text(", ").map(phrase => Term { phrase, facts })
 }
@@ -44,8 +47,9 @@ fn materials() -> List<Term> {
     + terms([steel, :grade("grade 8 alloy")], "GRADE 8, GR 8")
     + terms([steel, :grade("A307")], "A307")
     + terms([steel, :grade("A325")], "A325")
-    + terms([steel, :grade("class 4.8")], "4.8, CLASS 4.8, CL 4.8")
-    + terms([steel, :grade("class 8.8")], "8.8, CLASS 8.8, CL 8.8")
+    + carbon_classes.flat_map(
+      it => terms([steel, :grade("class {it}")], "{it}, CLASS {it}, CL {it}")
+    )
     + terms([steel, :grade("class 10.9 alloy")], "10.9, CLASS 10.9, CL 10.9")
     + terms([steel, :grade("class 12.9 alloy")], "12.9, CLASS 12.9, CL 12.9")
     + terms([stainless], "STAINLESS STEEL, STAINLESS, SS, S/S, SST, STNLS, CRES, INOX")
