@@ -149,3 +149,8 @@ test "a length or a class isn't made into a spacing that the diameter seldom has
   expect reading("3/4 x 12 x 3") == "3/4-? x ? [x 12 x 3]"
   expect reading("M24 5.8 x 80") == "M24-? x 80 mm"
 }
+
+test "a slash between two metric measures doesn't divide them" {
+  expect reading("M16/2 x 30 coarse") == "?-? x ? [M16/2] [x] [30] [coarse]"
+  expect reading("M12x1.75x100/40") == "M12-1.75 x ? [x100/40]"
+}
