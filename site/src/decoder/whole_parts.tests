@@ -97,3 +97,29 @@ test "a line that describes two sizes is never certain" (seed: u64) {
 
   expect certain == []
 }
+
+test "a slash in a metric size gives no measure that the line doesn't have" (seed: u64) {
+  var rng = random.new(seed), misread = List<Text>()
+  for _ in 0..parts_per_seed {
+    fastener = catalog.draw(edit rng)
+    if fastener.thread.system != :metric { continue }
+    meant = fastener.part()
+    across = wording.value(meant, :diameter) else panic("it's a whole part")
+    pitch = meant.spacing()?.as_decimal() else panic("it's a whole part")
+    length = fastener.length / catalog.one
+    threaded = rng.between(2, length)
+    for text in [
+      "{across}/{pitch} x {length}",
+      "{across}x{pitch}x{length}/{threaded}",
+      "{across}-{pitch} x {length}/{threaded} mm",
+      "{across}x{pitch}, {length}/{threaded} long",
+    ] {
+      found = decode(text, trade).part
+      if filled_in(found, meant) != meant or found.doubts.is_empty() {
+        misread.push("{text} is {wording.describe(found)}")
+      }
+    }
+  }
+
+  expect misread == []
+}
