@@ -115,6 +115,7 @@ fn is_m_of_a_code(line: Scan, at: Int) -> Bool {
 
 fn after_m(line: Scan, at: Int) -> Candidate? {
   figure = try line.simple_figure(at)
+  if figure.form == :fraction { return none }  // "M16/2" isn't M8.
   if figure.unit == :inch or not (1.0 <= figure.amount.roughly() <= widest_millimeters) {
     return none
   }

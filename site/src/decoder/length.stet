@@ -8,6 +8,7 @@ pub fn read(edit line: Scan, system: System?) -> Length? {
     .filter(it => it.amount.units > 0 and not line.could_be_alloy(it))
   figure = figures.first_where(it => line.is_introduced(it.start) or line.is_called_long(it.end))
     else try figures.first_where(it => stands_as_length(line, it))
+  if system == :metric and could_be_two_lengths(line, figure) { return none }
   unit = try unit_of(figure, system)
 
   if line.is_called_long(figure.end) { line.mark(figure.end, figure.end + 1, :gives(:length)) }
@@ -30,6 +31,13 @@ fn stands_as_length(line: Scan, figure: Figure) -> Bool {
     else return false
   follows_thread = last == figure.start - (if line.sign(figure.start - 1) == :dash { 2 } else { 1 })
   figure.unit is not none or (figure.form == :fraction and follows_thread)
+}
+
+// "M12 x 100/40" is 100 mm long with 40 mm of thread, and not two and a half inches.
+fn could_be_two_lengths(line: Scan, figure: Figure) -> Bool {
+  line.tokens[figure.start].text.has('/')
+    and figure.amount.roughly() >= 1.0
+    and figure.unit != :inch
 }
 
 fn unit_of(figure: Figure, system: System?) -> System? {

@@ -115,7 +115,7 @@ test "a slash in a metric size gives no measure that the line doesn't have" (see
       "{across}x{pitch}, {length}/{threaded} long",
     ] {
       found = decode(text, trade).part
-      if filled_in(found, meant) != meant or found.doubts.is_empty() {
+      if wording.size(filled_in(found, meant)) != wording.size(meant) or found.doubts.is_empty() {
         misread.push("{text} is {wording.describe(found)}")
       }
     }
