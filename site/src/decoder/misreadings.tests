@@ -154,3 +154,10 @@ test "a slash between two metric measures doesn't divide them" {
   expect reading("M16/2 x 30 coarse") == "?-? x ? [M16/2] [x] [30] [coarse]"
   expect reading("M12x1.75x100/40") == "M12-1.75 x ? [x100/40]"
 }
+
+test "a point between a word and a measure doesn't change the measure" {
+  expect reading("3/8 DIA.2 IN. LG. UNC") == "3/8-16 x ? [.2] [IN] [LG]"
+  expect reading("DIA.250, 20 TPI, LEN.750") == "1/4-20 x ? [LEN.750]"
+  expect reading("DIA.8mm x 30 coarse") == "M8-1.25 x 30 mm"
+  expect reading("1/4-20 by.75") == "1/4-20 x 3/4 in"
+}
