@@ -2,6 +2,7 @@
 // that each is read as that part or left in doubt, and never as another.
 import random
 import ../catalog
+import ../parts/exact
 import ../parts/part { Part }
 import ../parts/wording
 import ../suppliers { Clarity, Style }
@@ -122,4 +123,38 @@ test "a slash in a metric size gives no measure that the line doesn't have" (see
   }
 
   expect misread == []
+}
+
+// "DIA.5" may be short for "DIA. 5" or for "DIA .5".
+test "a measure that touches the word before it is read rightly or left in doubt" (seed: u64) {
+  var rng = random.new(seed), misread = List<Text>()
+  for _ in 0..parts_per_seed {
+    meant = catalog.draw(edit rng).part()
+    is_inch = meant.system() == :inch
+    unit = if is_inch { catalog.one_of(edit rng, `"| IN`) } else { "MM" }
+    length = meant.length?.measured_in(meant.system() else :inch) else panic("it's a whole part")
+    across = touching(edit rng, meant.diameter() else panic("it's a whole part"), is_inch)
+    along = touching(edit rng, length, is_inch)
+    thread = wording.thread_size(meant)
+    for text in [
+      "{catalog.one_of(edit rng, "DIA|DIAM|DIAMETER")}{across}{unit} x {length.as_decimal()}{unit}",
+      "DIA{across} x {length.as_decimal()} LG",
+      "{thread} {catalog.one_of(edit rng, "LEN|LENGTH")}{along}{catalog.pick(edit rng, ["", unit])}",
+      "{thread} {catalog.one_of(edit rng, "SCR|THD|HD")}{along}{catalog.pick(edit rng, [" LG", unit])}",
+    ] {
+      found = decode(text, trade).part
+      if filled_in(found, meant) != meant { misread.push("{text} is {wording.size(found)}") }
+    }
+  }
+
+  expect misread == []
+}
+
+// Writes the amount so that it begins with a point, which is either its own or the word's.
+fn touching(edit rng: random.Rng, amount: exact.Exact, is_inch: Bool) -> Text {
+  if is_inch and rng.chance(0.3) and amount.as_fraction().has('/') {
+    return ".{amount.as_fraction()}"
+  }
+
+  ".{amount.as_decimal().trim_prefix("0.")}"
 }
