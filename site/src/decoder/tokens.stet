@@ -14,11 +14,14 @@ pub type Role = leftover | filler | conflict | gives(Attribute)
 // `start` and `end` are its bytes in the description, and `text` is its plain, upper-case spelling.
 pub data Token { kind: Kind, text: Text, start: Size, end: Size, gap: Gap, role: Role = :leftover }
 
+// This many bytes have room for a padded "mm length: 1".
+const lookahead = 40
+
 pub fn split(description: Str) -> List<Token> {
   var tokens = List<Token>(), gap = Gap.punctuation, at = 0
   while first_char(description[at..]) is some(char) {
     rest = description[at..]
-    (kind, size) = measure_token(rest, char, tokens, gap)
+    (kind, size) = measure_token(description[..at], rest, char, tokens)
     if kind is some(found) {
       text = spelling(rest[..size])
       tokens.push(Token {
@@ -44,9 +47,17 @@ pub fn split(description: Str) -> List<Token> {
 }
 
 // Returns the kind and the size of what `rest` starts with. A separator has no kind.
-fn measure_token(rest: Str, char: Char, before: [Token], gap: Gap) -> (Kind?, Int) {
-  if char.is_digit() or is_leading_point(rest, before, gap) {
+fn measure_token(done: Str, rest: Str, char: Char, before: [Token]) -> (Kind?, Int) {
+  if char.is_digit() {
     return (:number, decimal_comma_size(rest, before) else number_size(rest))
+  }
+
+  if char == '.' and has_digit_at(rest, 1) {
+    return match read_point(done, rest, before) {
+      :decimal => (:number, number_size(rest))
+      :full_stop => (none, 1)
+      :unsure => (:word, number_size(rest))  // As a word, it's left over.
+    }
   }
 
   if is_letter(char) { return (:word, word_size(rest)) }
@@ -72,11 +83,36 @@ fn word_size(rest: Str) -> Int {
   }
 }
 
-// The point in "x.75" starts a number, but the one in "GR.5" ends an abbreviation.
-fn is_leading_point(rest: Str, before: [Token], gap: Gap) -> Bool {
-  if not rest.starts_with(".") or not has_digit_at(rest, 1) { return false }
-  last = before.last() else return true
-  gap != :nothing or last.kind != :word or last.text is "X" | "P" | "DIA"
+// The point in "x.75" starts a number, the one in "GR.5" ends an abbreviation, and the one in
+// "DIA.5" could do either.
+type Point = decimal | full_stop | unsure
+
+fn read_point(done: Str, rest: Str, before: [Token]) -> Point {
+  last = before.last() else return :decimal
+  if last.end != done.size or last.kind != :word or last.text is "X" | "BY" | "P" {
+    return :decimal
+  }
+
+  if done.ends_with("Ø") or done.ends_with("ø") or done.ends_with("⌀") { return :decimal }
+  if last.text is "GR" | "GRADE" | "CL" | "NO" { return :full_stop }
+
+  (digits, tail) = unicode.split_prefix_where(rest[1..], char => char.is_digit())
+  after = tail.first_bytes(lookahead).upper_ascii()
+  unit = unicode.split_prefix_where(after.trim(), is_letter).0
+  if unit is "MM" | "MMX" or number_size(rest) > 1 + digits.size { return :full_stop }
+
+  // Nothing is 250 inches or millimeters across.
+  if last.text is "DIA" | "DIAM" | "DIAMETER" and digits.size >= 3 { return :decimal }
+  if begins_with_fraction(after.trim_prefix("-").trim()) { return :full_stop }
+  is_a_measure = last.text is "DIA" | "DIAM" | "DIAMETER" | "LEN" | "LENGTH"
+    or unit is "IN" | "INCH" | "INCHES" | "LG" | "LNG" | "LONG"
+    or spelling(after.trim().first_chars(1)) == "IN"
+  if is_a_measure { :unsure } else { :full_stop }
+}
+
+fn begins_with_fraction(text: Str) -> Bool {
+  first_char(text) is some('¼'..='¾' | '⅐'..='⅞')
+    or (has_digit_at(text, 0) and text[..number_size(text)].has('/'))
 }
 
 fn number_size(rest: Str) -> Int {
@@ -125,7 +161,7 @@ fn awaits_whole_thread_size(line: [Token]) -> Bool {
 
 // What the text calls the number before it. "Length" doesn't count if it has a number after it.
 fn label_at_start(text: Str) -> Attribute? {
-  upper = text.first_bytes(40).upper_ascii()  // That has room for a padded "mm length: 1".
+  upper = text.first_bytes(lookahead).upper_ascii()
   (word, rest) = unicode.split_prefix_where(upper.trim().trim_prefix("MM").trim(), is_letter)
   match word {
     "LONG" | "LG" | "LNG" => :length

@@ -137,7 +137,7 @@ test "a measure that touches the word before it is read rightly or left in doubt
     along = touching(edit rng, length, is_inch)
     thread = wording.thread_size(meant)
     for text in [
-      "{catalog.one_of(edit rng, "DIA|DIAM|DIAMETER")}{across}{unit} x {length.as_decimal()}{unit}",
+      "{catalog.one_of(edit rng, "DIA|DIAM|DIAMETER")}{across}{unit} x {length.as_decimal()}{unit} LG",
       "DIA{across} x {length.as_decimal()} LG",
       "{thread} {catalog.one_of(edit rng, "LEN|LENGTH")}{along}{catalog.pick(edit rng, ["", unit])}",
       "{thread} {catalog.one_of(edit rng, "SCR|THD|HD")}{along}{catalog.pick(edit rng, [" LG", unit])}",
