@@ -161,3 +161,10 @@ test "a point between a word and a measure doesn't change the measure" {
   expect reading("DIA.8mm x 30 coarse") == "M8-1.25 x 30 mm"
   expect reading("1/4-20 by.75") == "1/4-20 x 3/4 in"
 }
+
+test "a measure of the thread or the head isn't the bolt's" {
+  expect reading(`1/4-20, thread length: 3/4"`) == `1/4-20 x ? [length] [3/4"]`
+  expect reading(`1/2-13, thread length 1", length 4"`) == `1/2-13 x 4 in [length] [1"]`
+  expect reading("M6x1 drive size 5mm") == "M6-1 x ? [5mm]"
+  expect reading("SHCS, head dia 10mm, 20 mm long") == "?-? x 20 mm [dia] [10mm]"
+}
