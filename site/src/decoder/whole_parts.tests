@@ -158,3 +158,26 @@ fn touching(edit rng: random.Rng, amount: exact.Exact, is_inch: Bool) -> Text {
 
   ".{amount.as_decimal().trim_prefix("0.")}"
 }
+
+test "a measure of something else is highlighted, and neither fills a gap nor changes a size" (
+  seed: u64,
+) {
+  var rng = random.new(seed), misread = List<Text>()
+  for _ in 0..parts_per_seed {
+    (fastener, gap) = (catalog.draw(edit rng), catalog.draw_gap(edit rng))
+    style = catalog.pick(edit rng, [Style.chained, :labeled, :mixed])
+    known = suppliers.word(edit rng, fastener, gap, style)
+    if known.clarity != :clear { continue }
+    other = catalog.one_of(
+      edit rng,
+      "thread length _|THD LEN: _|_ thread length|_ THD LG|head dia _|head diameter: _|head size _|head _|drive _|drive size _",
+    ).replace("_", catalog.one_of(edit rng, `3/4"|1 1/2 in|.4375"|5mm|13 mm`))
+    text = catalog.pick(edit rng, ["{other}, {known.text}", "{known.text}, {other}"])
+    found = decode(text, trade).part
+    if (Part { ..found, doubts: [] }) != fastener.part(gap) or found.doubts.is_empty() {
+      misread.push("{text} is {wording.describe(found)}")
+    }
+  }
+
+  expect misread == []
+}
