@@ -43,6 +43,7 @@ Some numbers could be read in two ways.
 - **A label between two numbers goes with the one that has no other,** and a comma beside it counts too. So `25 mm length, 8 mm dia` is an M8 that's 25 mm long, and `pitch 0.5` is no diameter.
 - **A comma is a decimal point only inside a metric size.** `M8x1,25` has a pitch of 1.25, but `M8x1,25 mm long` is M8-1 and 25 mm long.
 - **A point between a word and a measure is left unread where it could belong to either,** as in `DIA.5` or `LEN.75`. Add a space to settle it. `DIA.8mm`, `DIA.3/8`, `DIA.250` and `x.75` can each be only one thing.
+- **A measure of something else is left over,** as in `thread length 1"`, `drive size 5mm` or, at the start of a phrase, `head dia 10mm`. Elsewhere such a measure can still fill a gap unnoticed: `M6x1, 5mm allen` and `1/4-20 (6mm)` get lengths, and `#2 Phillips` is a #2 screw if the line has no other diameter.
 - **A slash in a metric size doesn't divide,** so `M16/2` and the length in `M12 x 100/40` are left over. A fraction below one, or a mixed number, is inches unless it says otherwise, so `M6 x 1-1/2` is 38.1 mm long.
 - **A mixed number that could be a spacing and a length is highlighted and left unread,** as in `1/4 20 1/16` or `3/4 - 10 1/2`. An x before the length settles it.
 - **Some wordings fit two sizes, and are read in one way.** These leave an attribute unknown or a number highlighted, so they join no group as they stand, but they can miss a possible match.

@@ -1,5 +1,6 @@
 // Runs a description through the stages, in order.
 import ../parts/part { Part, Thread }
+import ./asides
 import ./diameter
 import ./dictionary { Dictionary }
 import ./length
@@ -18,9 +19,15 @@ pub data Reading { part: Part, pieces: List<Piece>, notes: List<Note> }
 pub fn decode(description: Str, book: Dictionary) -> Reading {
   var line = Scan(description)
   var mentions = naming.look_up(edit line, book, :before_size)
+
+  // Other measures are out of reach while the size is read, and are then left over.
+  set_aside = asides.find(line)
+  for at in set_aside { line.mark(at, at + 1, :conflict) }
   var thread = diameter.read(edit line)
   thread = spacing.read(edit line, thread)
   var part = Part { length: length.read(edit line, thread?.system) }
+  for at in set_aside { line.mark(at, at + 1, :leftover) }
+
   mentions += naming.look_up(edit line, book, :after_size)
   apply_series(edit line, edit thread, mentions)
 
