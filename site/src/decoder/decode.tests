@@ -251,3 +251,11 @@ test "a line with a length and no spacing gets no spacing, and no other length" 
 
   expect misread == []
 }
+
+test "a term doesn't reach across a comma for the next phrase's label" {
+  expect uniform("1/4-20 x 1, head: hex, drive: slotted, material: brass, finish: plain")
+    == "1/4-20 x 1 in, hex head, brass, plain finish, slotted drive"
+  expect uniform("HHCS 1/4-20 x 1, brass, plated") == "1/4-20 x 1 in, hex head, brass, ? finish"
+  expect uniform("SCREW,CAP,SOCKET,HEAD M6x1x20,NICKEL,PLATED")
+    == "M6-1 x 20 mm, socket head, ? material, nickel finish, hex socket drive"
+}
