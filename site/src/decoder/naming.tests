@@ -1,3 +1,4 @@
+import ../parts/part { Part }
 import ../parts/wording
 import ./decode { decode }
 import ./dictionary { Term }
@@ -133,6 +134,21 @@ test "a term that ends in a digit doesn't take it from a size that stands apart"
 
   // As it was taught, the term still has its digit.
   expect decode("{term.phrase} 3/4-10 x 2", book).part.doubts == []
+}
+
+test "a name means the same when the next phrase begins with a label" {
+  (label, value) =
+    each(("head", "pan"), ("drive", "slotted"), ("finish", "plain"), ("material", "brass"))
+  labeled = "{label}{each(": ", " ")}{value}"
+  var misread = List<Text>()
+  for term in trade_terms.all {
+    line = "{term.phrase}, {labeled}"
+    (found, unlabeled) =
+      (decode(line, trade).part, decode("{term.phrase}, bolt, {value}", trade).part)
+    if (Part { ..found, doubts: [] }) != (Part { ..unlabeled, doubts: [] }) { misread.push(line) }
+  }
+
+  expect misread == []
 }
 
 test "a letter that ends a type or a grade doesn't take a number from the size" {
