@@ -29,15 +29,30 @@ pub fn look_up(edit line: Scan, book: Dictionary, turn: Turn) -> List<Mention> {
   mentions
 }
 
-// "A2 70" is one phrase, but not in "A2 70 mm long".
+// "A2 70" is one phrase, but not in "A2 70 mm long". Nor is "brass, plated".
 fn find_phrase(line: Scan, book: Dictionary, start: Int) -> Found? {
   found = try book.find(line.tokens, start)
   last = found.end - 1
   stands_apart = last > start and not line.is_joined(last)
-  if stands_apart and belongs_to_a_size(line, last) { return book.find(line.tokens[..last], start) }
-  if not stands_apart or not line.is_number(last) or not has_unit(line, found.end) { return found }
-  shorter = book.find(line.tokens[..last], start) else return found
-  if shorter.facts.is_empty() { found } else { shorter }
+  if not stands_apart { return found }
+  shorter = book.find(line.tokens[..last], start)
+  if belongs_to_a_size(line, last) or labels_what_follows(line, last) { return shorter }
+
+  // These give way only to a term that says something by itself.
+  is_loose = (line.is_number(last) and has_unit(line, found.end))
+    or (line.follows_comma(last) and line.tokens[last].text == "PLATED")
+  if is_loose and shorter?.facts.is_empty() == false { shorter } else { found }
+}
+
+// The "finish" in "brass, finish: plain" does, but the "head" in "SOCKET,HEAD M6" doesn't.
+fn labels_what_follows(line: Scan, at: Int) -> Bool {
+  next = line.tokens.get(at + 1) else return false
+  if not line.follows_comma(at) or next.gap == :comma { return false }
+  match line.tokens[at].text {
+    "FINISH" | "DRIVE" => true
+    "HEAD" => next.kind == :word and line.sign(at + 1) is none
+    else => false
+  }
 }
 
 // The 1 in "A325 1 3/4-5" or "Type, 1 3/4-5" does, even if A325-1 and Type 1 are terms.
