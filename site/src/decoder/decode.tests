@@ -259,3 +259,12 @@ test "a term doesn't reach across a comma for the next phrase's label" {
   expect uniform("SCREW,CAP,SOCKET,HEAD M6x1x20,NICKEL,PLATED")
     == "M6-1 x 20 mm, socket head, ? material, nickel finish, hex socket drive"
 }
+
+test "a line that contradicts itself isn't settled quietly" {
+  bolt = "HHCS M10x1.5x30"
+  expect verdict("{bolt} carbon steel, stainless PLN", "{bolt} SS PLN") == :possible
+  expect verdict("{bolt} 8.8 SS PLN", "{bolt} A2 PLN") == :possible
+  expect part_of("{bolt} STL clear zinc, yellow zinc").doubts == ["clear zinc, yellow zinc"]
+  expect part_of("DIN 931 M10x1.5x30 fully threaded").doubts == ["DIN 931", "fully threaded"]
+  expect part_of("M10x2x30 fine").doubts == ["fine"]
+}
