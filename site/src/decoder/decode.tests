@@ -268,3 +268,61 @@ test "a line that contradicts itself isn't settled quietly" {
   expect part_of("DIN 931 M10x1.5x30 fully threaded").doubts == ["DIN 931", "fully threaded"]
   expect part_of("M10x2x30 fine").doubts == ["fine"]
 }
+
+// Each row has the rest of a part, and then things that can't both be so, in several spellings.
+const rivals: List<List<Text>> = [
+  [
+    "PLN",
+    "carbon steel|alloy steel|GR2|GR 5|grade 8|A307|A325|4.6|8.8|class 12.9",
+    "SS|stainless steel|CRES|304|316L|A2-70",
+    "brass",
+    "nylon",
+  ],
+  ["STL", "clear zinc|zinc clear", "YZ|yellow zinc", "BLK ZN", "plain", "HDG", "black oxide"],
+  ["STL ZP", "F/T|fully threaded|DIN 933|tap bolt", "partial thread|DIN 931|ISO 4014"],
+  ["PLN", "A4-70", "A4-80"],
+]
+
+test "a line that says two things that can't both be so is highlighted" {
+  row = each(rivals)
+  var quiet = List<Text>()
+  for spellings in row[1..] {
+    for one in spellings.split('|') {
+      alone = "HHCS M8x1.25x30 {row[0]}, {one}"
+      expect (alone, part_of(alone).is_certain()) == (alone, true)
+      for other in row[1..].filter(it => it != spellings).join("|").split('|') {
+        if part_of("{alone}, {other}").doubts.is_empty() { quiet.push("{alone}, {other}") }
+      }
+    }
+  }
+
+  expect quiet == []
+}
+
+test "a thread that's no finer than the coarse one isn't called fine without a doubt" {
+  thread = each(
+    series_threads
+      .filter(row => row.0 is "UNC" | "coarse")
+      .map(row => row.1)
+      .join(" ")
+      .words()
+      .list()
+      .map(it => Text(it))
+  )
+  (across, count) = thread.cut_last('-')
+  coarse = count?.to_float() else panic("it's a spacing")
+  series = each("fine", "UNF")
+  for step in 0..3 {
+    spacing = if across.starts_with("M") { coarse + 0.25 * F64(step) } else { coarse - F64(step) }
+    line = "{across}-{spacing.to_fixed(2)} x 30 {series}"
+    expect (line, part_of(line).doubts.is_empty()) == (line, false)
+  }
+}
+
+test "a name of the buyer's own may narrow any broader one" {
+  book = Dictionary(
+    trade_terms.all + [Term { phrase: "Type 3", facts: [:material("weathering steel")] }]
+  )
+  part = decode("A325 Type 3 carbon steel", book).part
+  expect (part.material, part.doubts.size) == ("weathering steel", 0)
+}
