@@ -54,7 +54,7 @@ Some numbers could be read in two ways.
 The brief leaves these open. The owner has confirmed that no finish or coarse thread is assumed, that a leftover word or a detail on only one line holds a pair at "possible", and which grades are the same. The rest was decided here.
 
 - **Nothing is assumed by custom.** `HHCS 1/4-20 x 1 SS`, the brief's own example, names no finish, so it's a possible match for its spelled-out twin. If your stainless is always plain, add that to `SS` and `STAINLESS` in the dictionary. Likewise `M8 x 20` has no spacing until it says `1.25` or `coarse`.
-- **A leftover or contradictory word holds a line at "possible",** since it might be what sets the part apart.
+- **A leftover or contradictory word holds a line at "possible",** since it might be what sets the part apart. "Steel, stainless" is no contradiction, but "carbon steel, stainless" and `8.8 SS` are.
 - **Grade, drive and features count once either line gives them.** Grade 5 isn't grade 8, and is only possibly "steel". Lines whose features differ, such as a full thread and a partial one, are at most possible matches.
 - **18-8, 304 and A2 are one grade,** and 316 and A4 are another.
 - **Numbers are read by context, or not at all.** `1-64` is gauge #1 and `1-8` is one inch. `4 x 40` could be #4-40 or M4, and `11/2` could be 1-1/2, so both are left over.

@@ -37,7 +37,7 @@ pub fn decode(description: Str, book: Dictionary) -> Reading {
   part.finish = naming.settle(edit line, mentions, :finish)
   part.grade = naming.settle(edit line, mentions, :grade)
   part.drive = naming.settle(edit line, mentions, :drive)
-  part.feature = naming.features(mentions)
+  part.feature = naming.features(edit line, mentions)
 
   pieces = cut_into_pieces(description, line.tokens)
   part.doubts = pieces.filter(piece => piece.is_doubtful()).map(piece => piece.text)

@@ -3,6 +3,7 @@ import ../parts/part { Attribute }
 import ./dictionary { Dictionary, Fact, Found }
 import ./labels
 import ./scan { Scan }
+import ./trade_terms
 
 // A fact, and the tokens that state it.
 pub data Mention { fact: Fact, start: Int, end: Int }
@@ -118,9 +119,9 @@ fn is_plainly_a_grade(line: Scan, start: Int, found: Found) -> Bool {
 
 // Returns the attribute's value. If the line gives two that disagree, neither can be trusted.
 pub fn settle(edit line: Scan, mentions: [Mention], attribute: Attribute) -> Text? {
-  said = mentions.filter(mention => mention.fact.attribute() == attribute)
+  said = still_trusted(line, mentions, attribute)
   fullest = try said.max_by(mention => mention.fact.value().size)
-  if said.all(mention => narrows(fullest.fact.value(), mention.fact.value())) {
+  if said.all(mention => gives_way(mention, fullest.fact, mentions)) {
     line.explain(
       attribute,
       "The dictionary gives this for {line.spelling(fullest.start, fullest.end)}.",
@@ -128,19 +129,44 @@ pub fn settle(edit line: Scan, mentions: [Mention], attribute: Attribute) -> Tex
     return fullest.fact.value()
   }
 
-  for mention in said { line.mark(mention.start, mention.end, :conflict) }
-  line.explain(attribute, "The line says {values(said).join(" and ")}, which disagree.")
+  dispute(edit line, said, attribute)
   none
 }
 
+// If a term's material is in dispute, its grade can't be trusted either.
+fn still_trusted(line: Scan, mentions: [Mention], attribute: Attribute) -> List<Mention> {
+  mentions.filter(
+    it => it.fact.attribute() == attribute and line.tokens[it.start].role != :conflict
+  )
+}
+
+fn dispute(edit line: Scan, said: [Mention], attribute: Attribute) {
+  for mention in said { line.mark(mention.start, mention.end, :conflict) }
+  line.explain(attribute, "The line says {values(said).join(" and ")}, which disagree.")
+}
+
 // "Hex flange" narrows "hex" and "stainless steel" narrows "steel", so a line can say both.
-fn narrows(narrow: Str, broad: Str) -> Bool {
-  narrow == broad or " {narrow} ".contains(" {broad} ")
+fn gives_way(broad: Mention, narrow: Fact, mentions: [Mention]) -> Bool {
+  if broad.fact == narrow { return true }
+  if not " {narrow.value()} ".contains(" {broad.fact.value()} ") { return false }
+
+  // But "carbon steel" and "8.8" aren't stainless, and "clear zinc" isn't yellow. There's no
+  // telling what rules out a name of the buyer's own.
+  is_precise = broad.end - broad.start > 1
+    or mentions.any(other => other.start == broad.start and other.fact is :grade(_))
+  not (is_precise
+    and narrow is :material(_) | :finish(_)
+    and trade_terms.all.any(term => term.facts.has(narrow)))
 }
 
 // A part can have several features, in any order.
-pub fn features(mentions: [Mention]) -> Text? {
-  names = values(mentions.filter(mention => mention.fact is :feature(_)))
+pub fn features(edit line: Scan, mentions: [Mention]) -> Text? {
+  for rivals in trade_terms.rival_features {
+    said = still_trusted(line, mentions, :feature).filter(it => rivals.has(it.fact))
+    if values(said).size > 1 { dispute(edit line, said, :feature) }
+  }
+
+  names = values(still_trusted(line, mentions, :feature))
   if names.is_empty() { none } else { names.join(", ") }
 }
 

@@ -207,13 +207,16 @@ pub fn apply_series(edit line: Scan, edit thread: Thread?, series: Series) -> Bo
   if series == :metric { return true }
 
   row = threads.standard(known.system, diameter)
-  (usual, opposite) = if series is :unf | :fine {
-    (row.fine, row.coarse)
-  } else {
-    (row.coarse, row.fine)
+  is_fine = series is :unf | :fine
+  (usual, opposite) = if is_fine { (row.fine, row.coarse) } else { (row.coarse, row.fine) }
+  implied = usual else {
+    // With no one standard, a spacing only has to be on the right side of the other series.
+    given = known.spacing else return false
+    other = opposite else return true
+    is_finer = (given.units > other.units) == (known.system == :inch)
+    return given != other and is_finer == is_fine
   }
 
-  implied = usual else return known.spacing is not none and known.spacing != opposite
   if known.spacing is none {
     known.spacing = implied
     line.explain(:spacing, "This is the standard {series.label} spacing for the diameter.")

@@ -4,6 +4,12 @@ import ./dictionary { Fact, Term }
 
 pub const all: List<Term> = heads() + materials() + finishes() + details() + fillers()
 
+// No part has two features from one of these lists.
+pub const rival_features: List<List<Fact>> = [
+  [:feature("fully threaded"), :feature("partially threaded")],
+  [:feature("class 70"), :feature("class 80")],
+]
+
 const hex_socket = Fact.drive("hex socket")
 const steel = Fact.material("steel")
 const stainless = Fact.material("stainless steel")
