@@ -38,3 +38,17 @@ test "a file can't make a known finish of an unknown one" {
   load_terms(tab, `[{"phrase":"TBD","facts":[{"finish":"tin"}]}]`.bytes)
   expect counts(tab) == "2 0 0 0"
 }
+
+test "a gap that an older page saved as a value joins no group, and doesn't spoil a backup" {
+  tab = open_tab("/")
+  line = `{"description":"HHCS M6x1x20 SS TBD"}`
+  terms = `{"phrase":"TBD","facts":[{"finish":"unknown"}]},{"phrase":"acme","facts":[]}`
+  tab.store(:local, "workspace", `{"lines":[` + "{line},{line}" + `],"terms":[` + terms + "]}")
+  tab.reload()
+  expect counts(tab) == "0 2 0 0"
+  tab.click("Dictionary")
+  expect tab.is_visible("Teach TBD")
+  tab.click("Save my terms")
+  load_terms(tab, tab.downloads()[0].body)
+  expect tab.is_visible("Loaded 1 term.")
+}
