@@ -69,6 +69,10 @@ pub fn key_of(phrase: Str) -> Text {
 
 // `beginnings` has the first words of each longer phrase, so that a search knows when to stop.
 pub type Dictionary { facts: Map<Text, List<Fact>>, beginnings: Set<Text> }
+  // Wherever its terms came from, it can't pass a gap off as a known attribute.
+  claim every _, meaning in @facts {
+    every fact in meaning { fact.value() is not "" | "?" | "unknown" }
+  }
 
 // A later term takes the place of an earlier one that has the same phrase.
 pub fn Dictionary.new(terms: [Term]) -> Dictionary {
