@@ -60,7 +60,7 @@ The brief leaves these open. The owner has confirmed that no finish or coarse th
 - **Numbers are read by context, or not at all.** `1-64` is gauge #1 and `1-8` is one inch. `4 x 40` could be #4-40 or M4, and `11/2` could be 1-1/2, so both are left over.
 - **A length may be in either unit,** and converts exactly, so `1/4-20 x 25.4 mm` is `1/4-20 x 1`.
 - **A line with no attribute at all** is "Not recognized", and matches nothing.
-- **A gap can't be taught as a value.** A term can't stand for "?" or "unknown". A metric thread with no diameter is written `M?`.
+- **A gap can't be taught as a value.** A term can't stand for "?" or "unknown", and one that's already saved that way leaves its word highlighted. A metric thread with no diameter is written `M?`.
 - **The built-in dictionary follows catalogs** in treating a hex bolt as a hex cap screw.
 
 ## What's proved
@@ -72,6 +72,7 @@ These hold for every input, though nothing proves that the code never panics. Th
 - Two fractions give the same size just when they're worth the same, and none is rounded. Lengths in inches and millimeters are equal just at 25.4 to one, and converting one never rounds it. Turning digits into a fraction, a decimal's too, is only tested.
 - A part with an inch thread and one with a metric thread are always different.
 - Two parts are identical just when all six attributes are known, everything is equal, and neither has a doubtful word. Only something that both state can make them different.
+- No term in use gives a value that's empty, "?" or "unknown". Other spellings of those, such as "Unknown", are only tested.
 - Every possible match has an attribute or a word to confirm. Which ones are named is only tested.
 
 **What's reported.** These stop at the values that the views are given. Drawing, searching, paging and the order of the lists are only tested.

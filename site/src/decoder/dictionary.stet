@@ -57,6 +57,8 @@ pub fn Fact.label(self) -> Text {
 pub data Term { phrase: Text, facts: List<Fact> }
 pub Term is Json
 
+pub fn Term.has_gap(self) -> Bool { @facts.any(fact => looks_like_a_gap(fact.value())) }
+
 pub fn in_words(facts: [Fact]) -> Text {
   if facts.is_empty() { "Ignored" } else { facts.map(fact => fact.label()).join(", ") }
 }
@@ -83,7 +85,8 @@ pub fn Dictionary.new(terms: [Term]) -> Dictionary {
       if byte == ' ' { _ = beginnings.add(key[..at]) }
     }
 
-    facts[key] = term.facts
+    // Its phrase is then left over, for the buyer to teach again.
+    if term.has_gap() { _ = facts.swap_remove(key) } else { facts[key] = term.facts }
   }
 
   Dictionary { facts, beginnings }

@@ -11,7 +11,9 @@ pub view TermFiles() {
   <button
     class="ghost"
     disabled={state.terms.is_empty()}
-    on.click={Files.download(File([json.encode(state.terms)], "fastener-terms.json"))}
+    on.click={Files.download(
+      File([json.encode(state.terms.filter(is_complete))], "fastener-terms.json")
+    )}
   >
     <Icon name={icons.download}/>"Save my terms"
   </button>
@@ -33,6 +35,5 @@ action load(file: File) {
 }
 
 fn is_complete(term: Term) -> Bool {
-  not dictionary.key_of(term.phrase).is_empty()
-    and term.facts.all(fact => not dictionary.looks_like_a_gap(fact.value()))
+  not dictionary.key_of(term.phrase).is_empty() and not term.has_gap()
 }
