@@ -79,3 +79,14 @@ test "a list that's too large to save can still be used" {
   tab.click("Undo")
   expect listed(tab) == ["M6"]
 }
+
+test "an undo in a tab that couldn't save doesn't erase another tab's work" {
+  first = open_with(["M6"])
+  second = open_tab("/")
+  first.set_storage_full(true)
+  paste(first, ["M8"])
+  first.set_storage_full(false)
+  paste(second, ["M10"])
+  first.click("Undo")
+  expect listed(first) == ["M6"] and listed(second) == ["M6", "M10"]
+}
