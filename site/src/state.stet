@@ -40,5 +40,7 @@ pub fn apply(change: Change) -> ignorable Bool {
 pub fn undo_last() {
   @saved.read_again()
   var restored = copy @saved.value
-  if @history.undo(edit restored) { @saved.set(restored) }
+
+  // `set` would overwrite another tab's work, which this one stops hearing of after a failed save.
+  if @history.undo(edit restored) { @saved.change(it => it = copy restored) }
 }

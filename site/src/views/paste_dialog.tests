@@ -88,5 +88,5 @@ test "an undo in a tab that couldn't save doesn't erase another tab's work" {
   first.set_storage_full(false)
   paste(second, ["M10"])
   first.click("Undo")
-  expect listed(first) == ["M6"] and listed(second) == ["M6", "M10"]
+  expect listed(first) == ["M6", "M10"] and listed(second) == ["M6", "M10"]
 }
