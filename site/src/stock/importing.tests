@@ -34,6 +34,13 @@ test "a ditto mark doesn't run cells or rows together" {
     == [`"|M8|6`, `"|M10|7`, `"|1/4 x 1"|8`]
 }
 
+test "a ditto mark doesn't run a CSV file's cells or rows together" {
+  text = "Supplier,Description,Qty\n\",M8,6\n\",M10,7\n\",1/4 x 1\",8"
+  expect batch_of(text).lines
+      .map(line => "{line.supplier}|{line.description}|{line.quantity else 0}")
+    == [`"|M8|6`, `"|M10|7`, `"|1/4 x 1"|8`]
+}
+
 test "a quoted cell may still hold a line break or a tab" {
   expect descriptions("Description\tQty\n\"M6{each("\n", "\t")}zinc\"\t5\nM8\t6")
     == ["M6 zinc", "M8"]

@@ -90,3 +90,12 @@ test "an undo in a tab that couldn't save doesn't erase another tab's work" {
   first.click("Undo")
   expect listed(first) == ["M6", "M10"] and listed(second) == ["M6", "M10"]
 }
+
+test "rows that stray quotes may have joined are pointed out" {
+  tab = open_tab("/")
+  tab.click("Paste lines")
+  tab.paste("Descriptions", "Description,Qty\n\"M6 bolt,5\nM8 bolt,9\n1/4 x 1\",6")
+  expect tab.texts(css("dialog .alert")) == [
+    "Quotes join lines or cells in 1 row, first at “M6 bolt,5”. If a quote there is a stray, remove it.",
+  ]
+}
