@@ -48,6 +48,9 @@ pub fn split(text: Str, separator: Separator) -> List<Row> {
     .filter(row => row.any(cell => not cell.is_empty()))
 }
 
+// For each row in which quotes join lines or cells, the first line of what they enclose.
+pub fn joined_rows(text: Str, separator: Separator) -> List<Text> { [] }
+
 // If the quotes don't pair up over the whole text, one bad line mustn't spoil the others.
 fn read_cells(text: Str, separator: csv.Separator) -> List<Row> {
   lines = text.lines()

@@ -68,3 +68,36 @@ test "no row is lost without being counted" (text: Text, separator: Separator) {
   expect batch.lines.size + batch.undescribed + (if layout.has_headings { 1 } else { 0 })
     == rows.size
 }
+
+// Each cell is picked from `cells`, and none is quoted or has a separator in it.
+type Pick = Int where 0 <= it < 8
+
+const cells: List<Text> = [
+  "Acme",
+  "M6",
+  "M8 zinc",
+  "7",
+  `"`,
+  `1/4 x 1"`,
+  `"M6 bolt`,
+  `1/2" x 2" hex`,
+]
+
+test "rows with stray quotes keep their cells, or the buyer is warned" (
+  picks: List<(Pick, Pick, Pick)>,
+) {
+  separator = each(Separator.tab, :comma, :semicolon, :bar)
+  rows: List<Row> =
+    [["Supplier", "Description", "Code"]] + picks.map(((a, b, c)) => [a, b, c].map(it => cells[it]))
+  text = rows.map(row => row.join("{Char(separator.byte else panic("it has one"))}")).join("\n")
+  expect split(text, separator) == rows or not joined_rows(text, separator).is_empty()
+}
+
+test "a well-formed file with a line for each row gets no warning" (picks: List<(Pick, Pick)>) {
+  var writer = csv.Writer.for_programs(',')
+  rows: List<Row> =
+    [["Supplier, town", "Description"]] + picks.map(((a, b)) => [",{cells[a]}", "{cells[b]}, zinc"])
+  for row in rows { writer.write_row(row) }
+  text = writer.take_text()
+  expect (split(text, :comma), joined_rows(text, :comma).size) == (rows, 0)
+}
