@@ -96,7 +96,7 @@ These hold for every input, though nothing proves that the code never panics. Th
   - Whole parts are drawn from a catalog of the tests' own, and worded in many styles and orders, half of them with an attribute left out. Three in four wordings are clear, and have to be read exactly. The loose ones may leave gaps, but may give no wrong value, unless they fit two sizes. None may come out as a fully known part that it isn't. A style or a term that the catalog lacks isn't covered by this.
   - There are also examples and random jumbles. Tests put each built-in material and grade, and many type numbers, around a set of sizes, and try every standard thread by its series, and each gauge thread with a dash and a slash.
 - **Uniform descriptions:** different sizes and different built-in names are described differently, and a drawn part's description reads back as that part. Your own terms can still spell one thing in two ways. A material "6061 aluminum" is described like grade "6061" with material "aluminum", but doesn't match it.
-- **From paste to export:** drawn lists, with awkward suppliers and codes, are pasted with each separator and read back from both files by their headings. In a CSV file a quoted cell may run over several lines, so two stray quotes can join rows there. Cells that are split by tabs are guarded against that.
+- **From paste to export:** drawn lists, with awkward suppliers and codes, are pasted with each separator and read back from both files by their headings. Two stray quotes can look just like a quoted cell, so the dialog warns wherever quotes join lines, or leave a row short. Drawn rows of ditto marks and inch marks have to keep their cells or bring that warning.
 - **The page:** pasting, teaching, editing, undo, two tabs at once, full or damaged storage, a phone's width, random use, and ten thousand lines.
 
 No rule above rests on a check at run time. The page does check that a saved workspace or a file of terms is well formed as it loads one.

@@ -36,7 +36,7 @@ pub fn guess_separator(text: Str) -> Separator {
 }
 
 pub fn split(text: Str, separator: Separator) -> List<Row> {
-  plain = text.replace("\r\n", "\n").replace("\r", "\n")
+  plain = with_plain_line_ends(text)
   rows = if separator.byte is some(byte) {
     read_cells(plain, byte)
   } else {
@@ -48,16 +48,36 @@ pub fn split(text: Str, separator: Separator) -> List<Row> {
     .filter(row => row.any(cell => not cell.is_empty()))
 }
 
-// For each row in which quotes join lines or cells, the first line of what they enclose.
-pub fn joined_rows(text: Str, separator: Separator) -> List<Text> { [] }
+// For each row in which quotes join lines or cells, the first line of what they enclose. Two stray
+// quotes look just like a cell that's rightly quoted, so only the buyer can tell.
+pub fn joined_rows(text: Str, separator: Separator) -> List<Text> {
+  byte = separator.byte else return []
+  plain = with_plain_line_ends(text)
+  width = width_of(plain, byte)
+  read_cells(plain, byte).filter_map(row => {
+    joined = try row.first_where(cell => is_joined(cell, row, byte, width))
+    Text(joined.trim().cut('\n').0)
+  })
+}
+
+fn is_joined(cell: Str, row: Row, separator: csv.Separator, width: Int) -> Bool {
+  cell.has('\n') or (cell.bytes.has(separator) and row.size < width)
+}
+
+fn with_plain_line_ends(text: Str) -> Text { text.replace("\r\n", "\n").replace("\r", "\n") }
+
+// How many cells the first row has.
+fn width_of(text: Str, separator: csv.Separator) -> Int {
+  first = text.lines().first_where(line => not line.is_blank()) else return 0
+  (read_quoted(first, separator, 0)?.first() else split_plainly(first, separator)).size
+}
 
 // If the quotes don't pair up over the whole text, one bad line mustn't spoil the others.
 fn read_cells(text: Str, separator: csv.Separator) -> List<Row> {
-  lines = text.lines()
-  width = split_plainly(lines.first_where(line => not line.is_blank()) else "", separator).size
+  width = width_of(text, separator)
   read_quoted(text, separator, width)
-    else lines.flat_map(line => read_quoted(line, separator, width)
-      else [split_plainly(line, separator)])
+    else text.lines()
+      .flat_map(line => read_quoted(line, separator, width) else [split_plainly(line, separator)])
 }
 
 // Inch marks make much real CSV malformed, so this tries ever looser ways to read its quotes.
@@ -67,15 +87,19 @@ fn read_quoted(text: Str, separator: csv.Separator, width: Int) -> List<Row>? {
       continue
     }
 
-    if separator != '\t' or not rows.any(row => has_run_together(row, width)) { return rows }
+    if not rows.any(row => has_run_together(row, separator, width)) { return rows }
   }
 
   none
 }
 
-// Copied cells often aren't quoted, so a ditto mark can pair up with a later inch mark.
-fn has_run_together(row: Row, width: Int) -> Bool {
-  row.any(cell => cell.has('\t') and (cell.has('\n') or row.size < width))
+// A ditto mark can pair up with a later inch mark, and what they enclose then begins with the
+// separator. Copied cells often aren't quoted, and seldom hold a tab, so there any tab is a sign.
+fn has_run_together(row: Row, separator: csv.Separator, width: Int) -> Bool {
+  row.any(cell => {
+    is_odd = if separator == '\t' { cell.has('\t') } else { cell.get(0) == separator }
+    is_odd and is_joined(cell, row, separator, width)
+  })
 }
 
 fn split_plainly(line: Str, separator: csv.Separator) -> Row {

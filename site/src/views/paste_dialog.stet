@@ -15,6 +15,7 @@ pub view PasteDialog(on.close) {
   var layout = importing.guess_layout([])
   var problem: Text? = none
   live rows = importing.split(@text, @separator)
+  live joined = importing.joined_rows(@text, @separator)
   live batch = importing.read_lines(@rows, @layout)
 
   // A small edit leaves the guesses as they were, and then the buyer's own choices stand.
@@ -84,7 +85,7 @@ pub view PasteDialog(on.close) {
           </label>
         </div>
         <Columns rows={@rows} layout={edit @layout}/>
-        <Warnings batch={@batch}/>
+        <Warnings batch={@batch} joined={@joined}/>
       }
       if @problem is some(message) { <p class="alert danger" role="alert">{message}</p> }
       <footer>
@@ -121,7 +122,12 @@ view Columns(rows: [Row], edit layout: Layout) {
   </div>
 }
 
-view Warnings(batch: Batch) {
+view Warnings(batch: Batch, joined: [Text]) {
+  if joined.first() is some(first) {
+    <p class="alert warning">
+      "Quotes join lines or cells in {joined.size.with_noun("row")}, first at “{first.first_chars(60)}”. If a quote there is a stray, remove it."
+    </p>
+  }
   if batch.undescribed > 0 {
     <p class="alert warning">
       "{batch.undescribed.with_noun("row")} with no description will be left out."
