@@ -47,3 +47,17 @@ test "removing one line from two tabs doesn't take its neighbor too" {
   expect listed(first) == stock[1..]
   expect first.is_visible("Another tab has changed that line, so it was left alone.")
 }
+
+test "an edit that's refused is still there to copy" {
+  first = open_with(stock)
+  second = open_tab("/")
+  first.click("Line 3")
+  first.type("Description", "HHCS M6x1x20 A2 PLN")
+  second.click("Stock lines")
+  second.click("Line {each(1, 3)}")
+  second.click("Remove line")
+  first.click("Save line")
+  expect first.count(css("dialog")) == 1
+  expect first.value("Description") == "HHCS M6x1x20 A2 PLN"
+  expect first.has_text(css("dialog .alert"), "Another tab has moved or changed this line")
+}

@@ -99,3 +99,13 @@ test "rows that stray quotes may have joined are pointed out" {
     "Quotes join lines or cells in 1 row, first at “M6 bolt,5”. If a quote there is a stray, remove it.",
   ]
 }
+
+test "several files aren't taken for one" {
+  tab = open_tab("/")
+  for name in ["a.csv", "b.csv"] { tab.add_file(name, "text/csv", "M6".bytes) }
+  tab.click("Paste lines")
+  tab.drop_files("Descriptions", ["a.csv", "b.csv"])
+  expect tab.texts(css("dialog .alert"))
+    == ["Only one file can be read at a time. Add its lines, and then open the next."]
+  expect tab.is_disabled("Add 0 lines")
+}
