@@ -3,7 +3,7 @@ import widgets/dialog
 import widgets/toasts
 import ../decoder/decode { decode }
 import ../state
-import ../stock/workspace { Change, Line }
+import ../stock/workspace { Line }
 import ./breakdown { Breakdown }
 
 // The line's position, and the line as it was when it was opened.
@@ -15,8 +15,8 @@ pub view LineDialog() {
   if @opened is some((at, line)) { <Editor key={at} at={at} line={line}/> }
 }
 
-fn finish(change: Change) {
-  if not state.apply(change) {
+fn remove(at: Size, line: Line) {
+  if not state.apply(:remove_line(at, line)) {
     toasts.show("Another tab has changed that line, so it was left alone.", kind: :warning)
   }
 
@@ -25,10 +25,19 @@ fn finish(change: Change) {
 
 view Editor(at: Size, line: Line) {
   var draft = line.description
+  var is_refused = false
   live reading = decode(@draft, state.book)
 
+  fn save() {
+    if state.apply(:reword_line(at, line, @draft.trim())) {
+      @opened = none
+    } else {
+      @is_refused = true
+    }
+  }
+
   <dialog.AlertDialog class="broad" aria-label="Line {at + 1}" on.close={@opened = none}>
-    <form on.submit={finish(:reword_line(at, line, @draft.trim()))}>
+    <form on.submit={save()}>
       <h2>"Line {at + 1}{line.source()}"</h2>
       <Breakdown reading={@reading} own={at}>
         <label>
@@ -42,10 +51,13 @@ view Editor(at: Size, line: Line) {
           />
         </label>
       </Breakdown>
+      if @is_refused {
+        <p class="alert warning" role="alert">
+          "Another tab has moved or changed this line, so it wasn't saved. Copy your wording, and open the line again."
+        </p>
+      }
       <footer>
-        <button type="button" class="danger" on.click={finish(:remove_line(at, line))}>
-          "Remove line"
-        </button>
+        <button type="button" class="danger" on.click={remove(at, line)}>"Remove line"</button>
         <button type="button" class="end" on.click={@opened = none}>
           if @draft == line.description { "Close" } else { "Cancel" }
         </button>

@@ -37,6 +37,11 @@ pub view PasteDialog(on.close) {
     restart if running
 
     file = files.first() else return
+    if files.size > 1 {
+      @problem = "Only one file can be read at a time. Add its lines, and then open the next."
+      return
+    }
+
     if await Files.read_text(file) is some(contents) {
       set_text(contents)
     } else {
