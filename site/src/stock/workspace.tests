@@ -12,3 +12,23 @@ test "a list that was pasted without its line breaks is read promptly" {
   part = decode(`hex bolt 1/4" 3/8 zinc; `.repeat(10_000), dictionary_with([])).part
   expect (part.head, part.doubts.size) == ("hex", 20_000)
 }
+
+test "no wording is slow to read, however often it's repeated on a line" {
+  wording = each(
+    "HHCS 1/4-20 x 1,5 ",
+    "M8x1,25 ",
+    `1/2" long 3/8 `,
+    "steel stainless zinc YZ ",
+    "A2 70 mm ",
+    "8/32 ",
+    "25 mm length 8 mm dia ",
+    `thread length 1", `,
+    "DIA.5 ",
+    "A325-1 ",
+    "1-",
+    "- ",
+    "A1",
+    ".5",
+  )
+  expect not decode(wording.repeat(30_000), dictionary_with([])).pieces.is_empty()
+}
