@@ -86,7 +86,7 @@ These hold for every input, though nothing proves that the code never panics. Th
 **Pasting, editing and exporting.** These start at rows of cells, and stop at rows of cells. Splitting the text, finding each column, reading a quantity, the uniform wording, the headings and writing the CSV are only tested.
 
 - Each pasted row that has a description becomes one line, in order, with that row's supplier, code and quantity. The other rows are counted.
-- Adding lines to the buyer's own list keeps those that were in it. An edit or a removal goes through just when the line is as the buyer saw it, and touches no other. A refused one changes nothing. A change to the dictionary keeps the lines, and the other way round.
+- Adding lines to the buyer's own list keeps those that were in it. An edit or a removal goes through just when the line is as the buyer saw it, and touches no other. A refused one changes nothing. A change to the dictionary keeps the lines, and the other way round. After teaching, every phrase that had a term or was just taught has one. That the newest wins is only tested.
 - The uniform export has one row for each line, in order, with its own number, supplier, code, description, quantity, uniform description and group, and says "Same part" just for those lines. Its other cells are only tested.
 - The groups' export has one row for each "Same part" line and none for any other, with the line's own cells, and each total on its group's first line alone.
 

@@ -22,7 +22,10 @@ data Candidate {
 }
 
 pub fn read(edit line: Scan) -> Thread? {
-  candidates = line.number_starts().filter_map(at => candidate_at(line, at))
+  starts = line.number_starts()
+  last_length =
+    starts.last_where(at => line.figure(at) is some(figure) and line.sign(figure.end) == :long)
+  candidates = starts.filter_map(at => candidate_at(line, at, last_length))
 
   // In "#2 Phillips #8-32", the diameter is the one that the rest of a size follows.
   chosen = candidates.first_where(it => line.size_goes_on(it.end) or is_surely_a_thread(line, it))
@@ -34,7 +37,8 @@ pub fn read(edit line: Scan) -> Thread? {
   Thread { system: chosen.system, diameter: chosen.diameter, spacing: chosen.spacing }
 }
 
-fn candidate_at(line: Scan, at: Int) -> Candidate? {
+// `last_length` is where the last number that's called long begins.
+fn candidate_at(line: Scan, at: Int, last_length: Int?) -> Candidate? {
   match labels.before(line, at) {
     some(:metric) if not is_m_of_a_code(line, at - 1) => return after_m(line, at)
     some(:gauge) => {
@@ -54,7 +58,7 @@ fn candidate_at(line: Scan, at: Int) -> Candidate? {
   is_taken = ends_mixed_number(line, figure) or is_called_a_spacing(line, figure)
   if is_taken and not has_dashed_spacing(line, figure) { return none }
   if follows_its_diameter(line, figure) { return none }
-  if shown_system(figure) is some(system) { return measured(line, figure, system) }
+  if shown_system(figure) is some(system) { return measured(line, figure, system, last_length) }
   by_its_spacing(line, figure) else gauge_by_context(line, figure)
 }
 
@@ -133,14 +137,16 @@ fn shown_system(figure: Figure) -> System? {
 }
 
 // A measure by itself might be the length, so something has to mark it as the diameter.
-fn measured(line: Scan, figure: Figure, system: System) -> Candidate? {
+fn measured(line: Scan, figure: Figure, system: System, last_length: Int?) -> Candidate? {
   widest = if system == :inch { widest_inches } else { widest_millimeters }
   is_labeled =
     labels.before(line, figure.start) == :diameter or labels.after(line, figure.end) == :diameter
   has_spacing = line.simple_figure(figure.end) is some(next)
     and threads.is_standard(system, figure.amount, next.amount)
-  is_marked =
-    is_labeled or has_spacing or line.size_goes_on(figure.end) or length_comes_later(line, figure)
+  is_marked = is_labeled
+    or has_spacing
+    or line.size_goes_on(figure.end)
+    or length_comes_later(line, figure, last_length)
   if not is_marked or not (0.0 < figure.amount.roughly() <= widest) { return none }
 
   (fraction, decimal) = (figure.amount.as_fraction(), figure.amount.as_decimal())
@@ -292,9 +298,7 @@ fn taken_as(figure: Figure, system: System, reason: Str) -> Candidate {
 }
 
 // This is for a line such as "3/8 hex bolt, 2 inches long".
-fn length_comes_later(line: Scan, figure: Figure) -> Bool {
+fn length_comes_later(line: Scan, figure: Figure, last_length: Int?) -> Bool {
   if line.sign(figure.end) is some(:long | :length) { return false }
-  line.number_starts().any(
-    at => at >= figure.end and line.figure(at) is some(other) and line.sign(other.end) == :long
-  )
+  last_length is some(at) and at >= figure.end
 }

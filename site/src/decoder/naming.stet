@@ -5,8 +5,8 @@ import ./labels
 import ./scan { Scan }
 import ./trade_terms
 
-// A fact, and the tokens that state it.
-pub data Mention { fact: Fact, start: Int, end: Int }
+// A fact, and the tokens that state it. A precise term has several words, or gives a grade.
+pub data Mention { fact: Fact, start: Int, end: Int, is_precise: Bool }
 
 // The dictionary is consulted twice. Phrases such as "GR 5" go before the size is read, so that
 // their numbers aren't mistaken for it. Those that could be a piece of it, such as the 304 in
@@ -24,7 +24,10 @@ pub fn look_up(edit line: Scan, book: Dictionary, turn: Turn) -> List<Mention> {
       found.end,
       if found.facts.first() is some(fact) { :gives(fact.attribute()) } else { :filler },
     )
-    for fact in found.facts { mentions.push(Mention { fact, start, end: found.end }) }
+    is_precise = found.end - start > 1 or found.facts.any(fact => fact is :grade(_))
+    for fact in found.facts {
+      mentions.push(Mention { fact, start, end: found.end, is_precise })
+    }
   }
 
   mentions
@@ -121,7 +124,7 @@ fn is_plainly_a_grade(line: Scan, start: Int, found: Found) -> Bool {
 pub fn settle(edit line: Scan, mentions: [Mention], attribute: Attribute) -> Text? {
   said = still_trusted(line, mentions, attribute)
   fullest = try said.max_by(mention => mention.fact.value().size)
-  if said.all(mention => gives_way(mention, fullest.fact, mentions)) {
+  if said.all(mention => gives_way(mention, fullest.fact)) {
     line.explain(
       attribute,
       "The dictionary gives this for {line.spelling(fullest.start, fullest.end)}.",
@@ -146,15 +149,13 @@ fn dispute(edit line: Scan, said: [Mention], attribute: Attribute) {
 }
 
 // "Hex flange" narrows "hex" and "stainless steel" narrows "steel", so a line can say both.
-fn gives_way(broad: Mention, narrow: Fact, mentions: [Mention]) -> Bool {
+fn gives_way(broad: Mention, narrow: Fact) -> Bool {
   if broad.fact == narrow { return true }
   if not " {narrow.value()} ".contains(" {broad.fact.value()} ") { return false }
 
   // But "carbon steel" and "8.8" aren't stainless, and "clear zinc" isn't yellow. There's no
   // telling what rules out a name of the buyer's own.
-  is_precise = broad.end - broad.start > 1
-    or mentions.any(other => other.start == broad.start and other.fact is :grade(_))
-  not (is_precise
+  not (broad.is_precise
     and narrow is :material(_) | :finish(_)
     and trade_terms.all.any(term => term.facts.has(narrow)))
 }

@@ -17,6 +17,9 @@ pub data Token { kind: Kind, text: Text, start: Size, end: Size, gap: Gap, role:
 // This many bytes have room for a padded "mm length: 1".
 const lookahead = 40
 
+// No part of a metric size comes this many tokens after its M.
+const lookback = 60
+
 pub fn split(description: Str) -> List<Token> {
   var tokens = List<Token>(), gap = Gap.punctuation, at = 0
   while first_char(description[at..]) is some(char) {
@@ -147,7 +150,8 @@ fn decimal_comma_size(rest: Str, before: [Token]) -> Int? {
 
   // No pitch is 5.1, so "M8x5,1 pitch" is too.
   if label == :spacing and size == 3 and rest[0] != '0' and rest[2] is '1'..='4' { return none }
-  if before.any(token => token.text == "M") { size } else { none }
+  recent = before[max(0, before.size - lookback)..]
+  if recent.any(token => token.text == "M") { size } else { none }
 }
 
 fn leads_into_size(token: Token) -> Bool { token.text is "M" | "X" | "BY" | "P" | "-" }

@@ -58,6 +58,9 @@ pub fn Workspace.apply(edit self, change: Change) -> Bool {
   // A change to the dictionary keeps the lines, and a change to the lines keeps the dictionary.
   claim if change is :teach(_) | :forget(_) { @lines == old @lines } else { @terms == old @terms }
 
+  // Teaching loses none of the buyer's terms, except to another for the same phrase.
+  claim if change is :teach(terms) { covers(@terms, old @terms + terms) }
+
   match change {
     :add_lines(lines) => {
       if @is_sample { @lines.clear() }
@@ -71,10 +74,7 @@ pub fn Workspace.apply(edit self, change: Change) -> Bool {
     :reword_line(at, seen, _) | :remove_line(at, seen) if @lines.get(at) != seen => return false
     :reword_line(at, _, description) => @lines[at].description = description
     :remove_line(at, _) => _ = @lines.remove(at)
-    :teach(terms) => for term in terms {
-      @forget(term.phrase)
-      @terms.push(term)
-    }
+    :teach(terms) => @terms = latest_of(@terms + terms)
     :forget(phrase) => @forget(phrase)
   }
 
@@ -84,4 +84,34 @@ pub fn Workspace.apply(edit self, change: Change) -> Bool {
 fn Workspace.forget(edit self, phrase: Str) {
   key = dictionary.key_of(phrase)
   @terms.retain(term => dictionary.key_of(term.phrase) != key)
+}
+
+// Keeps the last term for each phrase, in order.
+fn latest_of(terms: [Term]) -> List<Term> {
+  claim covers(result, terms)
+
+  var last = Map<Text, Size>()
+  keys = terms.map(term => dictionary.key_of(term.phrase))
+  for at, key in keys {
+    invariant every done in 0..at { last.has(keys[done]) }
+    invariant every known, place in last { place < at and keys[place] == known }
+
+    last[key] = at
+  }
+
+  places = last.values().sorted()
+  kept = places.map(at => terms[at])
+  prove every key in keys {
+    any place in places { keys[place] == key }
+  }
+
+  kept
+}
+
+spec fn covers(kept: [Term], given: [Term]) -> Bool {
+  every term in given {
+    any other in kept {
+      dictionary.key_of(other.phrase) == dictionary.key_of(term.phrase)
+    }
+  }
 }

@@ -14,6 +14,7 @@ test "a list that was pasted without its line breaks is read promptly" {
 }
 
 test "no wording is slow to read, however often it's repeated on a line" {
+  set_time_limit(2m)
   wording = each(
     "HHCS 1/4-20 x 1,5 ",
     "M8x1,25 ",
@@ -31,4 +32,12 @@ test "no wording is slow to read, however often it's repeated on a line" {
     ".5",
   )
   expect not decode(wording.repeat(30_000), dictionary_with([])).pieces.is_empty()
+}
+
+test "the newest term for a phrase takes the place of the others" {
+  (old_gr, acme) = (Term { phrase: "GR-9", facts: [] }, Term { phrase: "acme", facts: [] })
+  new_gr = Term { phrase: "gr 9", facts: [:grade("9")] }
+  var saved = Workspace { terms: [old_gr, acme] }
+  _ = saved.apply(:teach([Term { phrase: "Gr.9", facts: [] }, new_gr]))
+  expect saved.terms == [acme, new_gr]
 }
