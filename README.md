@@ -39,7 +39,7 @@ Some numbers could be read in two ways.
 - **A type number never joins a fraction across a space.** That's a whole number straight after Type, Grade or GR, or one that hangs by a dash on the end of a code. So `Type 1 3/4-10` and `A325-1 3/4-10` are 3/4 in across, and the 1 is left over unless the dictionary knows it.
   - The text can't always settle this. `A325 1 3/4-5`, `Type 1-3/4-5`, `Class 1 3/4-5` and `marine grade, 1 3/4-5` are all 1-3/4 in across, and `A325-1 3/4-5` never is.
   - A code has a digit in it or is a single letter, so `HHCS-1 3/4-5` is 1-3/4 too.
-  - A term leaves its last digit to a size that stands apart from a code, or after a comma. So `A325 1 3/4-5` is still 1-3/4 once `A325-1` is taught. But teaching `Type 1` does take the 1 from `Type 1-3/4-5`, just as `GR5-1/2-13` is a half-inch bolt.
+  - A term leaves its last digit to a size that stands apart from a code, or after a comma. So `A325 1 3/4-5` is still 1-3/4 once `A325-1` is taught, though `A 2 1/4-20` is A2 and a standard thread. But teaching `Type 1` does take the 1 from `Type 1-3/4-5`, just as `GR5-1/2-13` is a half-inch bolt.
 - **A label between two numbers goes with the one that has no other,** and a comma beside it counts too. So `25 mm length, 8 mm dia` is an M8 that's 25 mm long, and `pitch 0.5` is no diameter.
 - **A comma is a decimal point only inside a metric size.** `M8x1,25` has a pitch of 1.25, but `M8x1,25 mm long` is M8-1 and 25 mm long.
 - **A point between a word and a measure is left unread where it could belong to either,** as in `DIA.5` or `LEN.75`. Add a space to settle it. `DIA.8mm`, `DIA.3/8`, `DIA.250` and `x.75` can each be only one thing.

@@ -168,3 +168,7 @@ test "a measure of the thread or the head isn't the bolt's" {
   expect reading("M6x1 drive size 5mm") == "M6-1 x ? [5mm]"
   expect reading("SHCS, head dia 10mm, 20 mm long") == "?-? x 20 mm [dia] [10mm]"
 }
+
+test "a term keeps its last digit if the size is whole without it" {
+  expect reading(each("A 2 1/4-20 x 1", "A 4 - 1/4 UNC x 1")) == "1/4-20 x 1 in"
+}

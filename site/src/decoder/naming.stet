@@ -1,5 +1,6 @@
 // The stages that go by the dictionary: head, material, finish and the details.
 import ../parts/part { Attribute }
+import ../parts/threads
 import ./dictionary { Dictionary, Fact, Found }
 import ./labels
 import ./scan { Scan }
@@ -63,10 +64,21 @@ fn labels_what_follows(line: Scan, at: Int) -> Bool {
 fn belongs_to_a_size(line: Scan, at: Int) -> Bool {
   figure = line.figure(at) else return false
   before = if line.sign(at - 1) == :dash { at - 2 } else { at - 1 }
+  is_cut_off = line.follows_comma(at + 1)
+    or (line.sign(at + 1) == :dash and not line.is_tight_dash(at + 1))
+    or begins_standard_thread(line, at + 1)
   line.tokens[at].text.size == 1
     and (line.follows_comma(at) or line.ends_code(before))
-    and not line.follows_comma(at + 1)
+    and not is_cut_off
     and (figure.end > at + 1 or line.size_goes_on(figure.end))
+}
+
+// The size in "A 2 1/4-20" is whole without the 2.
+fn begins_standard_thread(line: Scan, at: Int) -> Bool {
+  across = line.simple_figure(at) else return false
+  line.sign(across.end) == :dash
+    and line.simple_figure(across.end + 1) is some(spacing)
+    and threads.is_standard(:inch, across.amount, spacing.amount)
 }
 
 // The 304 in "20 x 304" or "304 mm" is no grade, even if the size couldn't be read.
