@@ -9,6 +9,19 @@ A web page that turns cryptic bolt and screw descriptions into comparable attrib
 
 It's written in Stet, whose pages are experimental. It has only been tried in Chromium.
 
+## Open questions
+
+The brief doesn't settle these. Each says what the page does today, and then the alternative.
+
+1. **Should a number that fits two readings be left unread?** `3/4 x 10` is 3/4-10 with no length, so it isn't offered to 3/4-16 x 10. Leaving both unknown would find that match, but would also highlight an everyday `1/2 x 13`. Likewise `1-1/2 UNC x 6` gets no length, and `3/4-10-1/2"` is a fully known half-inch-long bolt.
+2. **Is a bare fraction on a metric thread inches?** It is, so `M6x1x12 1/2` is 317.5 mm long, and doesn't match `M6x1x12.5`. It could be millimeters, or be highlighted.
+3. **Can the length come before the diameter?** The first measure is the diameter, so `1" x 1/4" UNC` is a fully known 1-8 x 1/4, and `30mm x 8mm dia` is an M30 with "dia" highlighted. A bolt that's shorter than it's wide could be held in doubt.
+4. **Should a misread value be able to rule a match out?** A doubtful line is still compared by what was read, so `M6x1x12,5` is 12 mm long with the 5 highlighted, and isn't offered to 12.5 mm bolts. A number beside a leftover one could count as unknown.
+5. **Are these names safe?** "Flange" alone is a hex flange head, even in `Torx flange screw`, and `zinc aluminum coated` is an aluminum bolt with a zinc finish. Both could be left for the buyer to teach.
+6. **Should two spellings of a buyer's own value match?** A material "6061 aluminum" is described like grade "6061" with material "aluminum", but they're different parts. The dialog could warn as the second is taught.
+7. **Should the page be surer before it takes a first row for headings?** Any cell with the word "desc" or "description" and no digit does it, so `HEX BOLT SEE DESC` is left out unless the buyer clears the checkbox. A stricter guess would take some real headings for lines.
+8. **Should unfinished work be kept?** The first paste replaces sample lines even if they were edited, which Undo reverses, and Escape discards what's typed in a dialog. The page could ask first.
+
 ## Using it
 
 The page opens on a sample list, which your first paste replaces.
@@ -19,7 +32,7 @@ The page opens on a sample list, which your first paste replaces.
 4. **Same parts** has the orders that could be combined. **Possible matches** says what to confirm about the others.
 5. **Export** writes the uniform descriptions, or the groups, as CSV.
 
-Undo goes back 20 changes, until the page is reloaded or another tab saves. Ten thousand lines took about a second to decode and match, and that's done again after each change. The page says so if the browser has no room to save.
+Undo goes back 20 changes, until the page is reloaded or another tab saves. Ten thousand lines took about a second to decode and match, and that's done again after each change. The page says so if the browser has no room to save. If another tab saves after that, this one can't save until its unsaved changes are undone, so export them first.
 
 ## The rules
 
@@ -61,6 +74,7 @@ The brief leaves these open. The owner has confirmed that no finish or coarse th
 - **A length may be in either unit,** and converts exactly, so `1/4-20 x 25.4 mm` is `1/4-20 x 1`.
 - **A line with no attribute at all** is "Not recognized", and matches nothing.
 - **A gap can't be taught as a value.** A term can't stand for "?" or "unknown", and one that's already saved that way leaves its word highlighted. A metric thread with no diameter is written `M?`.
+- **A term doesn't reach across a comma for a label,** so `material: brass, finish: plain` has no brass finish.
 - **The built-in dictionary follows catalogs** in treating a hex bolt as a hex cap screw.
 
 ## What's proved
@@ -94,10 +108,10 @@ These hold for every input, though nothing proves that the code never panics. Th
 
 - **Reading the text:** cutting it into words and digits, every stage, and the dictionary. The stages go by rules of thumb, so look over a group before you order.
   - Whole parts are drawn from a catalog of the tests' own, and worded in many styles and orders, half of them with an attribute left out. Three in four wordings are clear, and have to be read exactly. The loose ones may leave gaps, but may give no wrong value, unless they fit two sizes. None may come out as a fully known part that it isn't. A style or a term that the catalog lacks isn't covered by this.
-  - There are also examples and random jumbles. Tests put each built-in material and grade, and many type numbers, around a set of sizes, and try every standard thread by its series, and each gauge thread with a dash and a slash.
-- **Uniform descriptions:** different sizes and different built-in names are described differently, and a drawn part's description reads back as that part. Your own terms can still spell one thing in two ways. A material "6061 aluminum" is described like grade "6061" with material "aluminum", but doesn't match it.
+  - There are also examples and random jumbles. Tests put each built-in material and grade, and many type numbers, around a set of sizes, and try every standard thread by its series, and each gauge thread with a dash and a slash. Others draw unknown alloy numbers, odd spacings, slashes in metric sizes, points after words, measures of other things, and names that contradict each other.
+- **Uniform descriptions:** different sizes and different built-in names are described differently, and a drawn part's description reads back as that part. Your own terms can still spell one thing in two ways.
 - **From paste to export:** drawn lists, with awkward suppliers and codes, are pasted with each separator and read back from both files by their headings. Two stray quotes can look just like a quoted cell, so the dialog warns wherever quotes join lines, or leave a row short. Drawn rows of ditto marks and inch marks have to keep their cells or bring that warning.
-- **The page:** pasting, teaching, editing, undo, two tabs at once, full or damaged storage, a phone's width, random use, and ten thousand lines.
+- **The page:** pasting, teaching, editing, undo, two tabs at once, full or damaged storage, a phone's width, random use, ten thousand lines, a very long line, and a large file of terms.
 
 No rule above rests on a check at run time. The page does check that a saved workspace or a file of terms is well formed as it loads one.
 
