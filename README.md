@@ -44,7 +44,7 @@ Some numbers could be read in two ways.
 
 - **18/8 is the stainless grade wherever it stands,** and never a size or a piece of one. In a mixed number the fraction is less than one, so `x 1 18/10` is one inch long, with 18/10 left over. `x 5/4` and `x 13/2` are lengths.
   - Other grades that are numbers, such as 304, 18-8, 8.8, 18/10 and 18/12, are sizes only where a sign makes them so, as in `x 304`, `length 304` or `304 mm`.
-  - So is any whole number from 100 up that could be a length, so `6061 1/2" long` is half an inch long, with 6061 left over. A smaller number that the dictionary lacks can be taken for a size until it's taught with its word, as in `Alloy 20`.
+  - A whole number from 100 up needs such a sign to be a length, so `6061 1/2" long` is half an inch long, with 6061 left over. A smaller number that the dictionary lacks can be taken for a size until it's taught with its word, as in `Alloy 20`.
 - **A gauge thread may have a slash.** Where the diameter stands, a gauge, a slash and that gauge's standard coarse or fine spacing are that thread, with or without `#`, `No.` or an inch mark. So `8/32` is #8-32, and the stages say why.
   - It stays a fraction as a length, in a mixed number, and where a dash and a spacing follow it, so `8/32-20` is 1/4-20. Other fractions, such as `5/32`, are always fractions.
   - The standard spacings run from #0 to #12. A diameter that really is `6/32` or `1/64` of an inch needs its spacing after a dash, or a decimal.

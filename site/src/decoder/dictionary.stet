@@ -85,7 +85,7 @@ pub fn Dictionary.new(terms: [Term]) -> Dictionary {
       if byte == ' ' { _ = beginnings.add(key[..at]) }
     }
 
-    // Its phrase is then left over, for the buyer to teach again.
+    // A term with a gap leaves its phrase unknown, for the buyer to teach again.
     if term.has_gap() { _ = facts.swap_remove(key) } else { facts[key] = term.facts }
   }
 

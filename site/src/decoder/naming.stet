@@ -46,7 +46,7 @@ fn find_phrase(line: Scan, book: Dictionary, start: Int) -> Found? {
   // These give way only to a term that says something by itself.
   is_loose = (line.is_number(last) and has_unit(line, found.end))
     or (line.follows_comma(last) and line.tokens[last].text == "PLATED")
-  if is_loose and shorter?.facts.is_empty() == false { shorter } else { found }
+  if is_loose and shorter is some(term) and not term.facts.is_empty() { shorter } else { found }
 }
 
 // The "finish" in "brass, finish: plain" does, but the "head" in "SOCKET,HEAD M6" doesn't.

@@ -104,7 +104,7 @@ fn read_point(done: Str, rest: Str, before: [Token]) -> Point {
   unit = unicode.split_prefix_where(after.trim(), is_letter).0
   if unit is "MM" | "MMX" or number_size(rest) > 1 + digits.size { return :full_stop }
 
-  // Nothing is 250 inches or millimeters across.
+  // A diameter with three digits is in thousandths of an inch.
   if last.text is "DIA" | "DIAM" | "DIAMETER" and digits.size >= 3 { return :decimal }
   if begins_with_fraction(after.trim_prefix("-").trim()) { return :full_stop }
   is_a_measure = last.text is "DIA" | "DIAM" | "DIAMETER" | "LEN" | "LENGTH"
