@@ -172,3 +172,25 @@ test "a measure of the thread or the head isn't the bolt's" {
 test "a term keeps its last digit if the size is whole without it" {
   expect reading(each("A 2 1/4-20 x 1", "A 4 - 1/4 UNC x 1")) == "1/4-20 x 1 in"
 }
+
+test "two measures that would make a bolt shorter than it's wide aren't read" {
+  expect reading(`HHCS 1" x 1/4-20 GR5 ZP`) == `?-? x ? [1" x 1/4] [20]`
+  expect reading("30mm x 8mm dia HHCS 8.8 ZP") == "M?-? x ? [30mm x 8mm] [dia]"
+  expect reading("1/4 x 3/16 UNC") == "?-? x ? [1/4 x 3/16]"
+  expect reading("10 x 1/8") == "?-? x ? [10 x 1/8]"
+  expect reading(`1" x 1/4", 20 TPI`) == `?-20 x ? [1" x 1/4"]`
+  expect reading(`8" x 1/2" UNC`) == `?-? x ? [8" x 1/2"]`
+  expect reading("30mm x 6mm") == "M?-? x ? [30mm x 6mm]"
+}
+
+test "a bolt is read as written if it isn't that short, or if the order is settled" {
+  expect reading("HHCS M6 x 5 coarse 8.8 ZP") == "M6-1 x 5 mm"
+  expect reading(each("#10 x 1/8", "No. 10 x 1/8", "10 gauge x 1/8")) == "#10-? x 1/8 in"
+  expect reading(`10/32" x 1/8"`) == "#10-32 x 1/8 in"
+  expect reading(each(`dia 1 1/2" x 1/4"`, `1 1/2" x 1/4" length`)) == "1-1/2-? x 1/4 in"
+  expect reading(each("1/4 x .25", "1/4 x 6.35mm")) == "1/4-? x 1/4 in"
+  expect reading(each("30mm x 6mm pitch", "30mm x 6", "M30 x 6mm")) == "M30-6 x ?"
+  expect reading("8mm x 0.75mm") == "M8-0.75 x ?"
+  expect reading("16mm x 2mm") == "M16-2 x ?"
+  expect reading("2 x 1/4") == "?-? x 1/4 in [2]"
+}

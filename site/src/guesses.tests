@@ -1,0 +1,47 @@
+// What the page shows for lines whose size or name could be another part's.
+import test_tabs { BrowserTab, css }
+import ./views/helpers { open_with }
+
+with test_tabs
+
+// The line's uniform description, and then the lines that it's the same as or is offered to.
+fn details(tab: BrowserTab, line: Int) -> List<Text> {
+  tab.click("Stock lines")
+  tab.click("Line {line}")
+  shown = tab.texts(css("dialog .uniform")) + tab.texts(css("dialog section small"))
+  tab.press("escape")
+  shown
+}
+
+fn highlighted(tab: BrowserTab) -> List<Text> {
+  tab.click("Stock lines")
+  tab.texts(css("tbody .conflict, tbody .leftover"))
+}
+
+fn groups(tab: BrowserTab) -> List<Text> {
+  tab.click("Same parts")
+  tab.texts(css(".card h2"))
+}
+
+test "a bolt whose length may come first is only a possible match, either way round" {
+  tab = open_with([
+    `HHCS 1" x 1/4" UNC GR5 ZP`,
+    "HHCS 1-8 x 1/4 GR5 ZP",
+    "HHCS 1/4-20 x 1 GR5 ZP",
+    "HHCS M6x1x25.4 GR5 ZP",
+  ])
+  expect groups(tab) == []
+  expect highlighted(tab) == [`1" x 1/4"`]
+  expect details(tab, 1) == [
+    `?-? x ?, hex head, grade 5 steel, zinc finish, [unread: 1" x 1/4"]`,
+    `Line 2 · Confirm diameter, thread spacing, length, “1" x 1/4"”`,
+    `Line 3 · Confirm diameter, thread spacing, length, “1" x 1/4"”`,
+  ]
+}
+
+test "a short bolt joins its group if the line settles the order" {
+  sizes = ["1/4-20 x 3/16", "1/4 UNC x 3/16", "1/4 dia x 3/16 UNC", "1/4 x 3/16 long UNC"]
+  tab = open_with(sizes.map(size => "HHCS {size} GR5 ZP"))
+  expect groups(tab) == ["1/4-20 x 3/16 in, hex head, grade 5 steel, zinc finish"]
+  expect tab.texts(css(".card .verdict")) == ["Group 1 · 4 lines"]
+}
