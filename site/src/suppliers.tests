@@ -62,7 +62,7 @@ fn has_dash_before_mixed_number(text: Str, fastener: Fastener) -> Bool {
   rest != 0 and counts.any(count => text.contains(" - {count}") and (whole == 0 or whole == count))
 }
 
-const times = " x | X |x|×| by |*"
+pub const times = " x | X |x|×| by |*"
 
 fn chained_size(edit rng: Rng, fastener: Fastener, gap: Attribute?) -> Text {
   (thread, x) = (fastener.thread, one_of(edit rng, times))
@@ -190,7 +190,7 @@ fn bare_diameter(edit rng: Rng, thread: Threading) -> Text {
   thread.gauge else number(edit rng, thread.diameter, thread.system)
 }
 
-fn measure(edit rng: Rng, amount: Int, system: System) -> Text {
+pub fn measure(edit rng: Rng, amount: Int, system: System) -> Text {
   number(edit rng, amount, system) + unit(edit rng, system)
 }
 

@@ -3,6 +3,7 @@
 import random
 import ../catalog
 import ../parts/exact
+import ../parts/matching
 import ../parts/part { Part }
 import ../parts/wording
 import ../suppliers { Clarity, Style }
@@ -180,4 +181,50 @@ test "a measure of something else is highlighted, and neither fills a gap nor ch
   }
 
   expect misread == []
+}
+
+test "a bolt with its length first joins no group, and is offered to its own part" (seed: u64) {
+  var rng = random.new(seed), misread = List<Text>()
+  for _ in 0..parts_per_seed {
+    (fastener, other) = (catalog.draw(edit rng), catalog.draw(edit rng))
+    (thread, meant) = (fastener.thread, fastener.part())
+    if fastener.length <= thread.diameter { continue }
+
+    // "16mm x 2mm" is also how an M16 and its pitch are written.
+    is_like_a_pitch =
+      16 * catalog.one <= fastener.length <= 20 * catalog.one and thread.diameter < 3 * catalog.one
+    if is_like_a_pitch { continue }
+
+    is_converted = thread.system == :inch and rng.chance(0.2)
+    along = if is_converted {
+      "{meant.length?.measured_in(:metric)?.as_decimal() else panic("it's exact")}mm"
+    } else {
+      suppliers.measure(edit rng, fastener.length, thread.system)
+    }
+
+    text = along
+      + catalog.one_of(edit rng, suppliers.times)
+      + suppliers.measure(edit rng, thread.diameter, thread.system)
+      + catalog.one_of(edit rng, "| dia| {catalog.one_of(edit rng, thread.series)}")
+      + ", {names_of(edit rng, fastener)}"
+    found = decode(text, trade).part
+    crosses_systems = other.thread.system != thread.system
+      and matching.compare(found, Part { thread: other.part().thread }) != :different
+    if not is_held_open(found, meant) or (crosses_systems and not is_converted) {
+      misread.push("{text} is {wording.describe(found)}")
+    }
+  }
+
+  expect misread == []
+}
+
+// Something is highlighted, and nothing that was read keeps the line from the part that it is.
+fn is_held_open(found: Part, meant: Part) -> Bool {
+  not found.doubts.is_empty() and matching.compare(found, meant) == :possible
+}
+
+fn names_of(edit rng: random.Rng, fastener: catalog.Fastener) -> Text {
+  [fastener.head, fastener.material, fastener.finish]
+    .map(name => catalog.one_of(edit rng, name.spellings))
+    .join(", ")
 }
