@@ -40,8 +40,13 @@ Undo goes back 20 changes, until the page is reloaded or another tab saves. Ten 
 - **Equal fractions and decimals match exactly.** 5/16 is .3125 and isn't .313. #10 is .190. A number that needs more than seven decimal places, such as 1/3, is left unread.
 - **A missing attribute is unknown.** A line without its diameter, thread spacing, length, head, material or finish can only be a possible match, even with a line that has the same gap.
 
-Some numbers could be read in two ways.
+Some numbers could be read in two ways. "Unread" means that the text is highlighted and the attribute is unknown, so the line joins no group, and that attribute rules out no match.
 
+- **The length may come first, so a bolt that's shorter than it's wide is unread.** In `1" x 1/4" UNC`, `30mm x 8mm dia` or `8" x 1/2"`, neither measure is read, and nor is a spacing that has no label. That goes for a true `1/4 x 3/16 UNC` too, and for a bare gauge, as in `10 x 1/8`.
+  - The line settles the order by M or # on the diameter, a spacing or series straight after the first measure, or a label that agrees. So `M6 x 5`, `1/4-20 x 3/16`, `1/4 UNC x 3/16`, `1/4 dia x 3/16` and `1/4 x 3/16 long` are all read.
+  - The thread is still inch or metric if both measures are. In `30mm x 1/4"` it could be either.
+  - `30mm x 6mm` is unread, since M6 is a standard size and 6 mm is no usual pitch for an M30. But `16mm x 2mm` and `30mm x 6` are a diameter and a pitch.
+  - A length that comes first isn't noticed if it's the smaller measure, or if nothing shows that it's in inches or millimeters. `1/4" x 1/2"` is a quarter-inch bolt, and `2 x 1/4` is 1/4 in long, with the 2 left over.
 - **18/8 is the stainless grade wherever it stands,** and never a size or a piece of one. In a mixed number the fraction is less than one, so `x 1 18/10` is one inch long, with 18/10 left over. `x 5/4` and `x 13/2` are lengths.
   - Other grades that are numbers, such as 304, 18-8, 8.8, 18/10 and 18/12, are sizes only where a sign makes them so, as in `x 304`, `length 304` or `304 mm`.
   - A whole number from 100 up needs such a sign to be a length, so `6061 1/2" long` is half an inch long, with 6061 left over. A smaller number that the dictionary lacks can be taken for a size until it's taught with its word, as in `Alloy 20`.

@@ -86,8 +86,10 @@ fn chained_size(edit rng: Rng, fastener: Fastener, gap: Attribute?) -> Text {
   start = if gap == :spacing { across } else { catalog.pick(edit rng, threads) }
   if gap == :length { return start }
 
-  // A careful supplier doesn't let a length pass for a spacing.
-  ending = if could_be_a_spacing(fastener) {
+  // A careful supplier doesn't let a length pass for a spacing, or for the diameter.
+  is_named = ["M", "#", "No."].any(sign => across.starts_with(sign))
+  could_be_reversed = gap == :spacing and not is_named and fastener.length < thread.diameter
+  ending = if could_be_a_spacing(fastener) or could_be_reversed {
     " LG"
   } else {
     one_of(edit rng, "|| LG|{unit(edit rng, thread.system)}")

@@ -5,6 +5,7 @@ import ./diameter
 import ./dictionary { Dictionary }
 import ./length
 import ./naming { Mention }
+import ./order
 import ./scan { Note, Scan }
 import ./spacing
 import ./tokens { Role, Token }
@@ -23,15 +24,12 @@ pub fn decode(description: Str, book: Dictionary) -> Reading {
   // Other measures are out of reach while the size is read, and are then left over.
   set_aside = asides.find(line)
   for at in set_aside { line.mark(at, at + 1, :conflict) }
-  var thread = diameter.read(edit line)
-  thread = spacing.read(edit line, thread)
-  var part = Part { length: length.read(edit line, thread?.system) }
+  var part = read_size(edit line)
   for at in set_aside { line.mark(at, at + 1, :leftover) }
 
   mentions += naming.look_up(edit line, book, :after_size)
-  apply_series(edit line, edit thread, mentions)
+  apply_series(edit line, edit part.thread, mentions)
 
-  part.thread = thread
   part.head = naming.settle(edit line, mentions, :head)
   part.material = naming.settle(edit line, mentions, :material)
   part.finish = naming.settle(edit line, mentions, :finish)
@@ -42,6 +40,23 @@ pub fn decode(description: Str, book: Dictionary) -> Reading {
   pieces = cut_into_pieces(description, line.tokens)
   part.doubts = pieces.filter(piece => piece.is_doubtful()).map(piece => piece.text)
   Reading { part, pieces, notes: line.notes }
+}
+
+fn read_size(edit line: Scan) -> Part {
+  written = copy line
+  across = diameter.read(edit line)
+  thread = spacing.read(edit line, across)
+  size = Part { thread, length: length.read(edit line, thread?.system) }
+  pair = order.unsettled_pair(written, line, size) else return size
+
+  // Nothing that rested on that diameter can be kept, but a spacing with a label doesn't need one.
+  line = written
+  line.mark(pair.start, pair.end, :conflict)
+  why = "The bolt would be shorter than it's wide, so the length may come first. "
+    + "Add “dia” to the first measure if it's the diameter, or else swap them."
+  line.explain(:diameter, why)
+  line.explain(:length, "It can't be told from the diameter.")
+  Part { thread: spacing.read(edit line, pair.system.map(system => Thread { system })) }
 }
 
 fn apply_series(edit line: Scan, edit thread: Thread?, mentions: [Mention]) {

@@ -229,7 +229,7 @@ test "a line with a length and no spacing gets no spacing, and no other length" 
   inch_threads = series_threads[..6].flat_map(row => row.1.words().list().map(it => Text(it)))
     + ["1in-12", "1in-14"]
   across = each(inch_threads).cut_last('-').0
-  diameter = part_of("{across} x 1/8").diameter() else panic("it's a size")
+  diameter = part_of("{across} x 1/8 LG").diameter() else panic("it's a size")
   var misread = List<Text>()
   for whole in 1..32 * diameter.units / exact.scale {
     if inch_threads.has("{across}-{whole}") { continue }

@@ -131,14 +131,18 @@ fn after_m(line: Scan, at: Int) -> Candidate? {
 }
 
 // A unit shows the system. So does a fraction, or a decimal that's too small to be metric.
-fn shown_system(figure: Figure) -> System? {
+pub fn shown_system(figure: Figure) -> System? {
   if figure.unit is some(unit) { return unit }
   if figure.form == :fraction or 0.0 < figure.amount.roughly() < 1.0 { :inch } else { none }
 }
 
+pub fn is_too_wide(figure: Figure) -> Bool {
+  system = shown_system(figure) else return false
+  figure.amount.roughly() > (if system == :inch { widest_inches } else { widest_millimeters })
+}
+
 // A measure by itself might be the length, so something has to mark it as the diameter.
 fn measured(line: Scan, figure: Figure, system: System, last_length: Int?) -> Candidate? {
-  widest = if system == :inch { widest_inches } else { widest_millimeters }
   is_labeled =
     labels.before(line, figure.start) == :diameter or labels.after(line, figure.end) == :diameter
   has_spacing = line.simple_figure(figure.end) is some(next)
@@ -147,7 +151,7 @@ fn measured(line: Scan, figure: Figure, system: System, last_length: Int?) -> Ca
     or has_spacing
     or line.size_goes_on(figure.end)
     or length_comes_later(line, figure, last_length)
-  if not is_marked or not (0.0 < figure.amount.roughly() <= widest) { return none }
+  if not is_marked or figure.amount.units == 0 or is_too_wide(figure) { return none }
 
   (fraction, decimal) = (figure.amount.as_fraction(), figure.amount.as_decimal())
   reason = if system == :metric {

@@ -40,7 +40,7 @@ fn could_be_two_lengths(line: Scan, figure: Figure) -> Bool {
     and figure.unit != :inch
 }
 
-fn unit_of(figure: Figure, system: System?) -> System? {
+pub fn unit_of(figure: Figure, system: System?) -> System? {
   if figure.unit is some(unit) { unit } else if figure.form == :fraction { :inch } else { system }
 }
 
