@@ -45,3 +45,20 @@ test "a short bolt joins its group if the line settles the order" {
   expect groups(tab) == ["1/4-20 x 3/16 in, hex head, grade 5 steel, zinc finish"]
   expect tab.texts(css(".card .verdict")) == ["Group 1 · 4 lines"]
 }
+
+test "a long bolt with dashes doesn't join a group of short ones" {
+  tab = open_with([
+    `HEX BOLT 3/4-10-1/2" A307 HDG`,
+    "HEX BOLT 3/4-10 x 1/2 A307 HDG",
+    "HEX BOLT 3/4-10 x 10-1/2 A307 HDG",
+    `HHCS 1/4-20-1/2" GR5 ZP`,
+    "HHCS 1/4-20 x 1/2 GR5 ZP",
+  ])
+  expect groups(tab) == ["1/4-20 x 1/2 in, hex head, grade 5 steel, zinc finish"]
+  expect highlighted(tab) == [`10-1/2"`]
+  expect details(tab, 1) == [
+    `3/4-? x ?, hex head, A307 steel, hot-dip galvanized finish, [unread: 10-1/2"]`,
+    `Line 2 · Confirm thread spacing, length, “10-1/2"”`,
+    `Line 3 · Confirm thread spacing, length, “10-1/2"”`,
+  ]
+}
