@@ -223,11 +223,13 @@ test "a series gives each size its standard spacing" {
   }
 }
 
+const inch_threads: List<Text> = series_threads[..6].flat_map(
+  row => row.1.words().list().map(it => Text(it))
+) + ["1in-12", "1in-14"]
+
 // This goes up to 32 diameters. The counts that the diameter is threaded with are left out, since
 // nobody could tell those from a spacing.
 test "a line with a length and no spacing gets no spacing, and no other length" {
-  inch_threads = series_threads[..6].flat_map(row => row.1.words().list().map(it => Text(it)))
-    + ["1in-12", "1in-14"]
   across = each(inch_threads).cut_last('-').0
   diameter = part_of("{across} x 1/8 LG").diameter() else panic("it's a size")
   var misread = List<Text>()
@@ -247,6 +249,29 @@ test "a line with a length and no spacing gets no spacing, and no other length" 
         misread.push("{line} is {wording.size(found)}")
       }
     }
+  }
+
+  expect misread == []
+}
+
+test "a fraction after a dash is the length just when the bolt is as long as it's wide" {
+  thread = each(inch_threads.filter(it => not it.ends_with("-4.5")))
+  (across, count) = thread.cut_last('-')
+  diameter = part_of(thread).diameter() else panic("it's a size")
+  var misread = List<Text>()
+  for top in 1..32 {
+    line = "HHCS {thread}-{top}/32\" GR5 ZP"
+    short = part_of("HHCS {thread} x {top}/32\" GR5 ZP")
+    long = part_of("HHCS {across} x {count else ""}-{top}/32\" GR5 ZP")
+    found = part_of(line)
+    is_right = if top * exact.scale >= 32 * diameter.units {
+      found == short
+    } else {
+      not found.doubts.is_empty()
+        and [short, long].all(it => matching.compare(found, it) == :possible)
+    }
+
+    if not is_right { misread.push("{line} is {wording.size(found)}") }
   }
 
   expect misread == []
