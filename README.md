@@ -67,7 +67,8 @@ Some numbers could be read in two ways. "Unread" means that the text is highligh
 - **Some wordings fit two sizes, and are read in one way.** These leave an attribute unknown or a number highlighted, so they join no group as they stand, but they can miss a possible match.
   - A lone number that could be the spacing is taken for it, as in `3/4 x 10`, `3/4 - 4` and `M16 x 4`. Add `long` if it's the length. `1" x 14` is a length, and so is the mixed number in `5/8 x 11 3/8`.
   - Among bare numbers a standard thread wins, so `8 1-8` is 1-8, with the first 8 left over.
-- **An odd spacing that could be the length is highlighted and left unread,** as in `3/8-8-1/2"` or `3/4 x 12 x 3`. Write it as `3/8-8 x 1/2`. A usual spacing is taken as one, so `3/4-10-1/2"` is 3/4-10 x 1/2, with nothing highlighted.
+- **An odd spacing that could be the length is highlighted and left unread,** as in `3/8-8-1/2"` or `3/4 x 12 x 3`. Write it as `3/8-8 x 1/2`.
+- **So is any spacing that's joined to a fraction, if the bolt would be shorter than it's wide.** `3/4-10-1/2"` and `3/4-10½"` have no spacing and no length, but `1/4-20-1/2"` is 1/4-20 x 1/2. A space divides a usual spacing from the length, so `3/4-10 1/2"` is 3/4-10 x 1/2, with nothing highlighted.
 
 The brief leaves these open. The owner has confirmed that no finish or coarse thread is assumed, that a leftover word or a detail on only one line holds a pair at "possible", and which grades are the same. The rest was decided here.
 

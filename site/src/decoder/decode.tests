@@ -260,6 +260,7 @@ test "a fraction after a dash is the length just when the bolt is as long as it'
   diameter = part_of(thread).diameter() else panic("it's a size")
   var misread = List<Text>()
   for top in 1..32 {
+    if count == "4" and top == 16 { continue }  // 4-1/2 can be a spacing, so it's never split.
     line = "HHCS {thread}-{top}/32\" GR5 ZP"
     short = part_of("HHCS {thread} x {top}/32\" GR5 ZP")
     long = part_of("HHCS {across} x {count else ""}-{top}/32\" GR5 ZP")

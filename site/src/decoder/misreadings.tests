@@ -150,6 +150,11 @@ test "a length or a class isn't made into a spacing that the diameter seldom has
   expect reading("M24 5.8 x 80") == "M24-? x 80 mm"
 }
 
+test "a usual spacing isn't split from a fraction that would make a very short bolt" {
+  expect reading(`3/4-10½"`) == `3/4-? x ? [10½"]`
+  expect reading(`1/2-13-1/2"`) == "1/2-13 x 1/2 in"
+}
+
 test "a slash between two metric measures doesn't divide them" {
   expect reading("M16/2 x 30 coarse") == "?-? x ? [M16/2] [x] [30] [coarse]"
   expect reading("M12x1.75x100/40") == "M12-1.75 x ? [x100/40]"

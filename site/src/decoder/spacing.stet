@@ -136,6 +136,12 @@ fn is_too_slender(thread: Thread, length: Figure) -> Bool {
   thread.diameter is some(diameter) and length.amount.roughly() > most_slender * diameter.roughly()
 }
 
+// Whether the bolt would be shorter than it's wide, if just the 1/2 in "3/4-10-1/2" were its
+// length.
+fn is_too_short(thread: Thread, mixed: Figure, count: Figure) -> Bool {
+  thread.diameter is some(diameter) and mixed.amount.units - count.amount.units < diameter.units
+}
+
 // Finds the 3 in "3/4 x 12 x 3". Twelve is an odd spacing there, and may well be the length of an
 // anchor bolt with a 3-inch hook.
 fn third_measure(line: Scan, thread: Thread, second: Figure) -> Figure? {
@@ -163,7 +169,8 @@ fn spacing_or_length(line: Scan, thread: Thread) -> Figure? {
   is_settled = if not is_dashed {
     not is_usual(thread, count) or line.is_called_long(mixed.end)
   } else if line.is_tight_dash(after) {
-    is_usual(thread, count) or is_too_slender(thread, mixed)
+    (is_usual(thread, count) or is_too_slender(thread, mixed))
+      and not (line.is_joined(count.end) and is_too_short(thread, mixed, count))
   } else if is_usual(thread, count) {
     is_too_slender(thread, mixed)
   } else {
