@@ -62,3 +62,14 @@ test "a long bolt with dashes doesn't join a group of short ones" {
     `Line 3 · Confirm thread spacing, length, “10-1/2"”`,
   ]
 }
+
+test "a lone number on a thick bolt is offered as a length and as a spacing" {
+  sizes = ["3/4 X 16", "3/4-10 X 16", "3/4-16 X 10", "M20x2.5x400"]
+  tab = open_with(sizes.map(size => "HEX BOLT {size} A307 HDG"))
+  expect highlighted(tab) == ["16"]
+  expect details(tab, 1) == [
+    "3/4-? x ?, hex head, A307 steel, hot-dip galvanized finish, [unread: 16]",
+    "Line 2 · Confirm thread spacing, length, “16”",
+    "Line 3 · Confirm thread spacing, length, “16”",
+  ]
+}

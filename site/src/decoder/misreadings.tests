@@ -199,3 +199,19 @@ test "a bolt is read as written if it isn't that short, or if the order is settl
   expect reading("16mm x 2mm") == "M16-2 x ?"
   expect reading("2 x 1/4") == "?-? x 1/4 in [2]"
 }
+
+test "a lone number that could be the length of a thick bolt isn't its spacing" {
+  expect reading("1/2 x 13") == "1/2-? x ? [13]"
+  expect reading(`2" by 4-1/2`) == "2-? x ? [4-1/2]"
+}
+
+test "a number after the x is read as before if anything settles it" {
+  expect reading(each("1/2 X 13 X 2", `1/2 X 13, 2" LG`)) == "1/2-13 x 2 in"
+  expect reading(each("1/2 X 13 TPI", "1/2 x 13 threads per inch", "1/2-13")) == "1/2-13 x ?"
+  expect reading("pitch: 1/2 x 13") == "1/2-13 x ? [pitch]"
+  expect reading("1/2 x 13 x 3 FT") == "1/2-13 x ? [x] [3] [FT]"
+  expect reading("3/4 X 10 UNC") == "3/4-10 x ?"
+  expect reading("3/4 X 12") == "3/4-? x 12 in"
+  expect reading("3/8 X 16") == "3/8-16 x ?"
+  expect reading("M8x1.25") == "M8-1.25 x ?"
+}
