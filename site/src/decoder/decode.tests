@@ -278,6 +278,30 @@ test "a fraction after a dash is the length just when the bolt is as long as it'
   expect misread == []
 }
 
+test "from half an inch up, a diameter and a length are offered to that bolt in any thread" {
+  thread = each(inch_threads)
+  (across, count) = thread.cut_last('-')
+  whole = part_of(thread)
+  diameter = whole.diameter() else panic("it's a size")
+  if 2 * diameter.units < exact.scale {
+    expect part_of("{across} x {count else ""}") == whole
+    return
+  }
+
+  var missed = List<Text>()
+  for halves in 6..=72 {
+    length = if halves % 2 == 0 { "{halves / 2}" } else { "{halves / 2}-1/2" }
+    for x in [" X ", "x", " by "] {
+      line = "HEX BOLT {across}{x}{length} A307 HDG"
+      if verdict(line, "HEX BOLT {thread} x {length} in A307 HDG") != :possible {
+        missed.push(line)
+      }
+    }
+  }
+
+  expect missed == []
+}
+
 test "a term doesn't reach across a comma for the next phrase's label" {
   expect uniform("1/4-20 x 1, head: hex, drive: slotted, material: brass, finish: plain")
     == "1/4-20 x 1 in, hex head, brass, plain finish, slotted drive"
