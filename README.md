@@ -64,8 +64,9 @@ Some numbers could be read in two ways. "Unread" means that the text is highligh
 - **A measure of something else is left over,** as in `thread length 1"`, `drive size 5mm` or, at the start of a phrase, `head dia 10mm`. Elsewhere such a measure can still fill a gap unnoticed: `M6x1, 5mm allen` and `1/4-20 (6mm)` get lengths, and `#2 Phillips` is a #2 screw if the line has no other diameter.
 - **A slash in a metric size doesn't divide,** so `M16/2` and the length in `M12 x 100/40` are left over. A fraction below one, or a mixed number, is inches unless it says otherwise, so `M6 x 1-1/2` is 38.1 mm long.
 - **A mixed number that could be a spacing and a length is highlighted and left unread,** as in `1/4 20 1/16` or `3/4 - 10 1/2`. An x before the length settles it.
+- **From half an inch up, a lone number after the x is unread if it could be the spacing.** `3/4 x 16` is offered to both 3/4-10 x 16 and 3/4-16 x 10, and an everyday `1/2 x 13` is highlighted too. A length, a series or a spacing label anywhere on the line makes it the spacing, as in `1/2 x 13 x 2`, `3/4 x 10 UNC` and `1/2 x 13 TPI`. `3/4 x 12` is a length, since 12 is no standard spacing there.
 - **Some wordings fit two sizes, and are read in one way.** These leave an attribute unknown or a number highlighted, so they join no group as they stand, but they can miss a possible match.
-  - A lone number that could be the spacing is taken for it, as in `3/4 x 10`, `3/4 - 4` and `M16 x 4`. Add `long` if it's the length. `1" x 14` is a length, and so is the mixed number in `5/8 x 11 3/8`.
+  - Any other lone number that could be the spacing is taken for it, as in `3/8 x 16`, `3/4 - 4` and `M16 x 4`. Add `long` if it's the length. `1" x 14` is a length, and so is the mixed number in `5/8 x 11 3/8`.
   - Among bare numbers a standard thread wins, so `8 1-8` is 1-8, with the first 8 left over.
 - **An odd spacing that could be the length is highlighted and left unread,** as in `3/8-8-1/2"` or `3/4 x 12 x 3`. Write it as `3/8-8 x 1/2`.
 - **So is any spacing that's joined to a fraction, if the bolt would be shorter than it's wide.** `3/4-10-1/2"` and `3/4-10½"` have no spacing and no length, but `1/4-20-1/2"` is 1/4-20 x 1/2. A space divides a usual spacing from the length, so `3/4-10 1/2"` is 3/4-10 x 1/2, with nothing highlighted.

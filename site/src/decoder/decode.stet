@@ -28,6 +28,10 @@ pub fn decode(description: Str, book: Dictionary) -> Reading {
   for at in set_aside { line.mark(at, at + 1, :leftover) }
 
   mentions += naming.look_up(edit line, book, :after_size)
+  if part.length is none and not mentions.any(mention => mention.fact is :series(_)) {
+    spacing.doubt_lone_number(edit line, edit part.thread)
+  }
+
   apply_series(edit line, edit part.thread, mentions)
 
   part.head = naming.settle(edit line, mentions, :head)

@@ -35,7 +35,7 @@ pub fn unsettled_pair(written: Scan, marked: Scan, size: Part) -> Pair? {
 }
 
 fn figure_read_as(written: Scan, marked: Scan, attribute: Attribute) -> Figure? {
-  written.figure(try marked.tokens.find_where(token => token.role == :gives(attribute)))
+  written.figure((try marked.span(attribute)).0)
 }
 
 // Finds the 6mm in "30mm x 6mm". It was read as a pitch, but an M30 seldom has that one, and M6 is

@@ -21,6 +21,20 @@ pub fn Scan.explain(edit self, attribute: Attribute, text: Str) {
   @notes.push(Note { attribute, text })
 }
 
+// The first position that was read as the attribute, and the one after the last.
+pub fn Scan.span(self, attribute: Attribute) -> (Int, Int)? {
+  first = try @tokens.find_where(token => token.role == :gives(attribute))
+  last = try @tokens.find_last_where(token => token.role == :gives(attribute))
+  (first, last + 1)
+}
+
+// Highlights what a stage took for the attribute, and replaces that stage's reasoning.
+pub fn Scan.take_back(edit self, attribute: Attribute, start: Int, end: Int, why: Str) {
+  @mark(start, end, :conflict)
+  @notes.retain(note => note.attribute != attribute)
+  @explain(attribute, why)
+}
+
 pub fn Scan.spelling(self, start: Int, end: Int) -> Text {
   @tokens[start..end]
     .map(token => if token.gap == :nothing { token.text } else { " {token.text}" })
@@ -62,7 +76,7 @@ pub type Sign =
   | unit(System)
   | other_unit
 
-table sign_for(text: Str) -> Sign? {
+pub table sign_for(text: Str) -> Sign? {
   "-"                                        => :dash
   "X" or "BY"                                => :times
   "M"                                        => :metric

@@ -204,6 +204,27 @@ fn suits(thread: Thread, figure: Figure) -> Bool {
   is_well_formed and threads.is_believable(thread.system, diameter, figure.amount)
 }
 
+// This is for a line with no length and no series. From half an inch up, bolts are as many inches
+// long as they have turns to the inch, so the 16 in "3/4 x 16" could be either.
+pub fn doubt_lone_number(edit line: Scan, edit thread: Thread?) {
+  edit known = thread else return
+  diameter = known.diameter else return
+  if known.system != :inch or 2 * diameter.units < exact.scale { return }
+
+  (start, end) = line.span(:spacing) else return
+  follows_x = scan.sign_for(line.tokens.get(start - 1)?.text else "") == :times
+  is_labeled = line.tokens[start..end].any(token => token.kind == :word)
+    or line.tokens.any(token => token.text is "TPI" | "PITCH")
+
+  // "1/2 x 13 x 3 ft" gives a length, though it couldn't be read.
+  has_third = line.sign(end) == :times and line.is_number(end + 1)
+  if not follows_x or is_labeled or has_third { return }
+
+  why = "could be the spacing or the length. Add “TPI” or “long” to settle it."
+  line.take_back(:spacing, start, end, "{line.spelling(start, end)} {why}")
+  known.spacing = none
+}
+
 // Checks a word such as UNC against the thread, and fills in the spacing that it stands for.
 // Returns false if the two disagree, or if the series doesn't settle on one spacing at this size.
 pub fn apply_series(edit line: Scan, edit thread: Thread?, series: Series) -> Bool {
