@@ -73,3 +73,23 @@ test "a lone number on a thick bolt is offered as a length and as a spacing" {
     "Line 3 · Confirm thread spacing, length, “16”",
   ]
 }
+
+test "a zinc aluminum coating is a finish of its own" {
+  tab = open_with([
+    "Hex bolt 3/8-16 x 1 GR8 Zinc-Aluminum-Coated",
+    "HHCS 3/8-16 x 1 GR8 zinc flake",
+    "HHCS 3/8-16 x 1 GR8 ZP",
+  ])
+  expect groups(tab) == ["3/8-16 x 1 in, hex head, grade 8 alloy steel, zinc flake finish"]
+  expect details(tab, 3) == ["3/8-16 x 1 in, hex head, grade 8 alloy steel, zinc finish"]
+}
+
+test "a coated bolt isn't an aluminum one" {
+  tab = open_with([
+    "Hex bolt 3/8-16 x 1 zinc aluminum coated",
+    "Hex bolt 3/8-16 x 1 aluminum zinc plated",
+  ])
+  expect groups(tab) == []
+  expect details(tab, 1) == ["3/8-16 x 1 in, hex head, ? material, zinc flake finish"]
+  expect details(tab, 2) == ["3/8-16 x 1 in, hex head, aluminum, zinc finish"]
+}
