@@ -50,6 +50,7 @@ const finishes: List<Name> = [
   name("zinc", "zinc|ZP|ZN|zinc plated|clear zinc"),
   name("yellow zinc", "YZ|yellow zinc|zinc yellow|yellow zinc plated"),
   name("black zinc", "black zinc|BLK ZN"),
+  name("zinc flake", "zinc flake|zinc aluminum coated|zinc/aluminium coating|ZN-ALUM FLAKE"),
   name("hot-dip galvanized", "HDG|hot-dip galvanized"),
   name("black oxide", "BO|black oxide|BLK OX"),
   name("passivated", "passivated|PASS"),

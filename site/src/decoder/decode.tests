@@ -329,6 +329,7 @@ const rivals: List<List<Text>> = [
     "nylon",
   ],
   ["STL", "clear zinc|zinc clear", "YZ|yellow zinc", "BLK ZN", "plain", "HDG", "black oxide"],
+  ["STL", "ZP|zinc|clear zinc", "zinc flake|zinc aluminum coated"],
   ["STL ZP", "F/T|fully threaded|DIN 933|tap bolt", "partial thread|DIN 931|ISO 4014"],
   ["PLN", "A4-70", "A4-80"],
 ]

@@ -181,3 +181,23 @@ test "a size isn't a code" {
     trade,
   ) == "#10-32 x 1 in"
 }
+
+test "the metals in a coating's name are never the material, whatever stands before them" {
+  set_time_limit(2m)
+  coating = "zinc{each(" ", "-", "/")}aluminum{each(" ", " - ", " / ")}"
+    + each("coated", "coating", "flake", "finish")
+  var misread = List<Text>()
+  for before in trade_terms.all.map(term => term.phrase) + ["black", "yellow", "clear", "BLK"] {
+    (found, alone) = (decode("{before} {coating}", trade).part, decode(before, trade).part)
+    finish: Text? = if alone.finish is none | some("zinc flake") { "zinc flake" } else { none }
+    if (found.material, found.finish) != (alone.material, finish) { misread.push(before) }
+  }
+
+  expect misread == []
+}
+
+test "names that a comma divides aren't a coating" {
+  written = each("zinc, aluminum coated", "ZINC,ALUMINUM,COATED", "zinc aluminum; finish")
+  part = decode(written, trade).part
+  expect (part.material, part.finish) == ("aluminum", "zinc")
+}
