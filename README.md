@@ -71,6 +71,12 @@ Some numbers could be read in two ways. "Unread" means that the text is highligh
 - **An odd spacing that could be the length is highlighted and left unread,** as in `3/8-8-1/2"` or `3/4 x 12 x 3`. Write it as `3/8-8 x 1/2`.
 - **So is any spacing that's joined to a fraction, if the bolt would be shorter than it's wide.** `3/4-10-1/2"` and `3/4-10½"` have no spacing and no length, but `1/4-20-1/2"` is 1/4-20 x 1/2. A space divides a usual spacing from the length, so `3/4-10 1/2"` is 3/4-10 x 1/2, with nothing highlighted.
 
+Some names could be read in two ways.
+
+- **"Zinc aluminum" before coated, coating, flake or finish is the finish "zinc flake",** and so is "zinc flake" itself. It gives no material, and it differs from zinc, so a line that says both is highlighted.
+  - ZN, ALUM and "aluminium" do as well, with spaces, dashes or a slash between the words. A comma divides them, so `zinc, aluminum, coated` is an aluminum bolt with a zinc finish. So is `zinc aluminum` with none of the four words after it.
+  - A color before it is left over, as in `black zinc flake`.
+
 The brief leaves these open. The owner has confirmed that no finish or coarse thread is assumed, that a leftover word or a detail on only one line holds a pair at "possible", and which grades are the same. The rest was decided here.
 
 - **Nothing is assumed by custom.** `HHCS 1/4-20 x 1 SS`, the brief's own example, names no finish, so it's a possible match for its spelled-out twin. If your stainless is always plain, add that to `SS` and `STAINLESS` in the dictionary. Likewise `M8 x 20` has no spacing until it says `1.25` or `coarse`.

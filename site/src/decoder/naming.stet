@@ -38,15 +38,30 @@ pub fn look_up(edit line: Scan, book: Dictionary, turn: Turn) -> List<Mention> {
 fn find_phrase(line: Scan, book: Dictionary, start: Int) -> Found? {
   found = try book.find(line.tokens, start)
   last = found.end - 1
-  stands_apart = last > start and not line.is_joined(last)
-  if not stands_apart { return found }
+  if last == start { return found }
   shorter = book.find(line.tokens[..last], start)
+
+  // "Zinc, aluminum, coated" is a list, and the zinc in "black zinc flake" is the coating's.
+  if is_divided_coating(line, start, found) or begins_coating(line, book, last) { return shorter }
+  if line.is_joined(last) { return found }
   if belongs_to_a_size(line, last) or labels_what_follows(line, last) { return shorter }
 
   // These give way only to a term that says something by itself.
   is_loose = (line.is_number(last) and has_unit(line, found.end))
     or (line.follows_comma(last) and line.tokens[last].text == "PLATED")
   if is_loose and shorter is some(term) and not term.facts.is_empty() { shorter } else { found }
+}
+
+fn is_divided_coating(line: Scan, start: Int, found: Found) -> Bool {
+  found.facts.has(trade_terms.zinc_flake)
+    and line.tokens[start + 1..found.end].any(token => token.gap == :comma)
+}
+
+fn begins_coating(line: Scan, book: Dictionary, at: Int) -> Bool {
+  found = book.find(line.tokens, at) else return false
+  found.end > at + 1
+    and found.facts.has(trade_terms.zinc_flake)
+    and not is_divided_coating(line, at, found)
 }
 
 // The "finish" in "brass, finish: plain" does, but the "head" in "SOCKET,HEAD M6" doesn't.
@@ -164,6 +179,7 @@ fn dispute(edit line: Scan, said: [Mention], attribute: Attribute) {
 fn gives_way(broad: Mention, narrow: Fact) -> Bool {
   if broad.fact == narrow { return true }
   if not " {narrow.value()} ".contains(" {broad.fact.value()} ") { return false }
+  if narrow == trade_terms.zinc_flake { return false }  // It's no kind of zinc plating.
 
   // But "carbon steel" and "8.8" aren't stainless, and "clear zinc" isn't yellow. There's no
   // telling what rules out a name of the buyer's own.

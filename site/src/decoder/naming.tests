@@ -201,3 +201,8 @@ test "names that a comma divides aren't a coating" {
   part = decode(written, trade).part
   expect (part.material, part.finish) == ("aluminum", "zinc")
 }
+
+test "a buyer's own word for the coating doesn't break up a longer term" {
+  book = Dictionary(trade_terms.all + [Term { phrase: "flake", facts: [:finish("zinc flake")] }])
+  expect decode("zinc aluminum flake", book).part == Part { finish: "zinc flake" }
+}

@@ -10,6 +10,7 @@ pub const rival_features: List<List<Fact>> = [
   [:feature("class 70"), :feature("class 80")],
 ]
 
+pub const zinc_flake = Fact.finish("zinc flake")
 const hex_socket = Fact.drive("hex socket")
 const steel = Fact.material("steel")
 const stainless = Fact.material("stainless steel")
@@ -79,6 +80,7 @@ fn finishes() -> List<Term> {
     + terms([:finish("yellow zinc")], "YELLOW ZINC, ZINC YELLOW, YEL ZN, ZN YEL, YZ, YZP")
     + terms([:finish("yellow zinc")], "ZINC PLATED YELLOW")
     + terms([:finish("black zinc")], "BLACK ZINC, BLK ZN")
+    + zinc_flakes()
     + terms([:finish("hot-dip galvanized")], "HDG, HOT DIP GALVANIZED, HOT DIPPED GALVANIZED")
     + terms([:finish("hot-dip galvanized")], "HOT DIP GALVANISED, HOT DIP GALV")
     + terms([:finish("black oxide")], "BLACK OXIDE, BLK OXIDE, BLK OX, BO")
@@ -88,6 +90,18 @@ fn finishes() -> List<Term> {
     + terms([:finish("chrome")], "CHROME")
     + terms([:finish("cadmium")], "CADMIUM, CAD")
     + terms([:finish("phosphate")], "PHOSPHATE, PHOS")
+}
+
+fn zinc_flakes() -> List<Term> {
+  var phrases = List<Text>()
+  for zinc in ["ZINC", "ZN"] {
+    phrases.push("{zinc} FLAKE")
+    for aluminum in ["ALUMINUM", "ALUMINIUM", "ALUM"] {
+      phrases += ["COATED", "COATING", "FLAKE", "FINISH"].map(it => "{zinc} {aluminum} {it}")
+    }
+  }
+
+  phrases.map(phrase => Term { phrase, facts: [zinc_flake] })
 }
 
 fn details() -> List<Term> {
