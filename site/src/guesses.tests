@@ -93,3 +93,20 @@ test "a coated bolt isn't an aluminum one" {
   expect details(tab, 1) == ["3/8-16 x 1 in, hex head, ? material, zinc flake finish"]
   expect details(tab, 2) == ["3/8-16 x 1 in, hex head, aluminum, zinc finish"]
 }
+
+test "a flange beside a Torx drive isn't a hex flange" {
+  tab = open_with([
+    "Torx flange screw M6x1x20 10.9 ZP",
+    "Hex flange screw torx M6x1x20 10.9 ZP",
+    "Flange bolt M6x1x20 steel ZP",
+    "Hex flange bolt M6x1x20 steel ZP",
+  ])
+  expect groups(tab) == ["M6-1 x 20 mm, hex flange head, steel, zinc finish"]
+  expect highlighted(tab) == ["flange"]
+  expect details(tab, 1)[..2] == [
+    "M6-1 x 20 mm, ? head, class 10.9 alloy steel, zinc finish, Torx drive, [unread: flange]",
+    "Line 2 · Confirm head, “flange”",
+  ]
+  expect details(tab, 2)[0]
+    == "M6-1 x 20 mm, hex flange head, class 10.9 alloy steel, zinc finish, Torx drive"
+}
