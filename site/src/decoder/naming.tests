@@ -206,3 +206,32 @@ test "a buyer's own word for the coating doesn't break up a longer term" {
   book = Dictionary(trade_terms.all + [Term { phrase: "flake", facts: [:finish("zinc flake")] }])
   expect decode("zinc aluminum flake", book).part == Part { finish: "zinc flake" }
 }
+
+test "a line that names a drive has a hex head only if it says so" {
+  own = Term { phrase: "TW", facts: [:drive("tri-wing")] }
+  book = Dictionary(trade_terms.all + [own])
+  drives = (trade_terms.all + [own]).filter(term => term.facts is [:drive(_)])
+  heads = trade_terms.all.filter(term => term.facts.any(fact => fact is :head(_)))
+  var misread = List<Text>()
+  for head in heads.map(term => term.phrase) {
+    // These are the words and standards that do say so.
+    says_hex = head[0] == 'H' or ["DIN", "ISO", "TAP"].any(it => head.starts_with(it))
+    alone = decode(head, book).part.head
+    meant = if alone?.starts_with("hex") == true and not says_hex { none } else { alone }
+    for drive in drives.map(term => term.phrase) {
+      for line in ["{head} screw, {drive}", "{drive} M6 {head}"] {
+        part = decode(line, book).part
+        if part.head != meant or (meant is none and part.doubts.is_empty()) { misread.push(line) }
+      }
+    }
+  }
+
+  expect misread == []
+}
+
+test "a flange is a hex flange beside a hex head, or a drive that's just hex" {
+  book = Dictionary(trade_terms.all + [Term { phrase: "EXT", facts: [:drive("hex")] }])
+  written = each("* bolt", "* bolt EXT", "hex * torx", "Phillips * screw, HH", "HFB * slotted")
+  part = decode(written.replace("*", each("flange", "flanged", "FLG")), book).part
+  expect (part.head, part.doubts.size) == ("hex flange", 0)
+}
