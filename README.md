@@ -76,6 +76,8 @@ Some names could be read in two ways.
 - **"Zinc aluminum" before coated, coating, flake or finish is the finish "zinc flake",** and so is "zinc flake" itself. It gives no material, and it differs from zinc, so a line that says both is highlighted.
   - ZN, ALUM and "aluminium" do as well, with spaces, dashes or a slash between the words. A comma divides them, so `zinc, aluminum, coated` is an aluminum bolt with a zinc finish. So is `zinc aluminum` with none of the four words after it.
   - A color before it is left over, as in `black zinc flake`.
+- **Flange, flanged or FLG with no other head is a hex flange only if the line names no drive but hex.** Beside Torx, Phillips, a hex socket or any other drive, it's unread. `Hex flange screw torx` and `HFB torx` say hex themselves.
+  - The dictionary takes "hex drive" for a hex socket, so that leaves a flange unread too. A drive that the dictionary lacks is only a leftover word, and a term of your own for a hex flange is taken at its word.
 
 The brief leaves these open. The owner has confirmed that no finish or coarse thread is assumed, that a leftover word or a detail on only one line holds a pair at "possible", and which grades are the same. The rest was decided here.
 

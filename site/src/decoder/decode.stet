@@ -34,6 +34,7 @@ pub fn decode(description: Str, book: Dictionary) -> Reading {
 
   apply_series(edit line, edit part.thread, mentions)
 
+  naming.doubt_lone_flange(edit line, mentions)
   part.head = naming.settle(edit line, mentions, :head)
   part.material = naming.settle(edit line, mentions, :material)
   part.finish = naming.settle(edit line, mentions, :finish)

@@ -147,6 +147,20 @@ fn is_plainly_a_grade(line: Scan, start: Int, found: Found) -> Bool {
   not line.is_inside_code(start) and not line.is_measurement(start, found.end)
 }
 
+// Round heads have flanges too, so the word alone makes no hex flange of a Torx screw.
+pub fn doubt_lone_flange(edit line: Scan, mentions: [Mention]) {
+  heads = still_trusted(line, mentions, :head)
+  is_only_a_flange = heads.all(it => {
+    it.fact == trade_terms.hex_flange
+      and trade_terms.flange_words.has(line.spelling(it.start, it.end))
+  })
+
+  if heads.is_empty() or not is_only_a_flange { return }
+  if not mentions.any(it => it.fact is :drive(name) and name != "hex") { return }
+  for head in heads { line.mark(head.start, head.end, :conflict) }
+  line.explain(:head, "With this drive, a flange may not be a hex flange. Add “hex” if it is one.")
+}
+
 // Returns the attribute's value. If the line gives two that disagree, neither can be trusted.
 pub fn settle(edit line: Scan, mentions: [Mention], attribute: Attribute) -> Text? {
   said = still_trusted(line, mentions, attribute)

@@ -11,6 +11,11 @@ pub const rival_features: List<List<Fact>> = [
 ]
 
 pub const zinc_flake = Fact.finish("zinc flake")
+pub const hex_flange = Fact.head("hex flange")
+
+// Unlike HFB, these don't say that the head is a hex.
+pub const flange_words: List<Text> = ["FLANGE", "FLANGED", "FLG"]
+
 const hex_socket = Fact.drive("hex socket")
 const steel = Fact.material("steel")
 const stainless = Fact.material("stainless steel")
@@ -24,7 +29,7 @@ fn terms(facts: List<Fact>, phrases: Str) -> List<Term> {
 
 fn heads() -> List<Term> {
   terms([:head("hex")], "HEX, HX, HEXAGON, HEXAGONAL, HH, HHCS, HCS, HHB, HXHD")
-    + terms([:head("hex flange")], "FLANGE, FLANGED, FLG, HFB")
+    + terms([hex_flange], "{flange_words.join(", ")}, HFB")
     + terms([:head("hex washer")], "HEX WASHER, HWH")
     + terms([:head("socket"), hex_socket], "SHCS, SOCKET HEAD, SOCKET HD, SOC HD, SKT HD")
     + terms([:head("socket"), hex_socket], "SOCKET CAP, SOC CAP, SKT CAP, CAP SOCKET")
