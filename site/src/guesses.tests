@@ -110,3 +110,14 @@ test "a flange beside a Torx drive isn't a hex flange" {
   expect details(tab, 2)[0]
     == "M6-1 x 20 mm, hex flange head, class 10.9 alloy steel, zinc finish, Torx drive"
 }
+
+test "the size of an allen key doesn't put a screw in a group" {
+  tab = open_with(["SHCS M6x1, 5mm allen 12.9 black oxide", "SHCS M6x1x5 12.9 black oxide"])
+  expect groups(tab) == []
+  expect highlighted(tab) == ["5mm"]
+  expect tab.is_visible("Teach 5mm")
+  expect details(tab, 1) == [
+    "M6-1 x ?, socket head, class 12.9 alloy steel, black oxide finish, hex socket drive, [unread: 5mm]",
+    "Line 2 · Confirm length, “5mm”",
+  ]
+}

@@ -215,3 +215,17 @@ test "a number after the x is read as before if anything settles it" {
   expect reading("3/8 X 16") == "3/8-16 x ?"
   expect reading("M8x1.25") == "M8-1.25 x ?"
 }
+
+test "a measure before a tool, or alone in brackets, isn't the length" {
+  expect reading("HHCS 1/4-20 (6mm) GR5 ZP") == "1/4-20 x ? [6mm]"
+  expect reading("1/4-20 7/16 wrench") == "1/4-20 x ? [7/16] [wrench]"
+  expect reading("M6x1, 5mm allen, 20mm") == "M6-1 x 20 mm [5mm]"
+}
+
+test "a length is still read beside a tool or in brackets, if it's marked as one" {
+  expect reading("SHCS M6x1 x 20mm allen 12.9 black oxide") == "M6-1 x 20 mm"
+  expect reading(each("M6x1 length 20mm torx", "M6x1 20mm, torx", "M6x1 20mm socket head"))
+    == "M6-1 x 20 mm"
+  expect reading(each(`HHCS 1/4-20 (1" long) GR5 ZP`, `1/4-20 x (1")`, `1/4-20 (1", zinc)`))
+    == "1/4-20 x 1 in"
+}
