@@ -4,7 +4,7 @@ import random
 import ../catalog
 import ../parts/exact
 import ../parts/matching
-import ../parts/part { Part }
+import ../parts/part { Attribute, Part }
 import ../parts/wording
 import ../suppliers { Clarity, Style }
 import ./decode { decode }
@@ -227,4 +227,28 @@ fn names_of(edit rng: random.Rng, fastener: catalog.Fastener) -> Text {
   [fastener.head, fastener.material, fastener.finish]
     .map(name => catalog.one_of(edit rng, name.spellings))
     .join(", ")
+}
+
+test "a tool's size, or a measure in brackets, is left over and is never the length" (seed: u64) {
+  var rng = random.new(seed), misread = List<Text>()
+  drives = trade_terms.all.filter(term => term.facts is [:drive(_)]).map(term => term.phrase)
+  for _ in 0..parts_per_seed {
+    fastener = catalog.draw(edit rng)
+    gap: Attribute? = if rng.chance(0.7) { :length } else { none }
+    known = suppliers.word(edit rng, fastener, gap, :chained).text
+    size = catalog.one_of(edit rng, `3/16"|1 1/2"|1-1/8 in|7/16 in.|.4375 inch|½"|5mm|13 mm`)
+    aside = if rng.chance(0.5) {
+      "{size} {catalog.pick(edit rng, drives + ["wrench"])}"
+    } else {
+      catalog.one_of(edit rng, "(_)|( _ )|[_]").replace("_", size)
+    }
+
+    text = "{known}, {aside}"
+    found = decode(text, trade).part
+    if wording.size(found) != wording.size(fastener.part(gap)) or found.doubts.is_empty() {
+      misread.push("{text} is {wording.describe(found)}")
+    }
+  }
+
+  expect misread == []
 }
