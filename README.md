@@ -61,7 +61,9 @@ Some numbers could be read in two ways. "Unread" means that the text is highligh
 - **A label between two numbers goes with the one that has no other,** and a comma beside it counts too. So `25 mm length, 8 mm dia` is an M8 that's 25 mm long, and `pitch 0.5` is no diameter.
 - **A comma is a decimal point only inside a metric size.** `M8x1,25` has a pitch of 1.25, but `M8x1,25 mm long` is M8-1 and 25 mm long.
 - **A point between a word and a measure is left unread where it could belong to either,** as in `DIA.5` or `LEN.75`. Add a space to settle it. `DIA.8mm`, `DIA.3/8`, `DIA.250` and `x.75` can each be only one thing.
-- **A measure of something else is left over,** as in `thread length 1"`, `drive size 5mm` or, at the start of a phrase, `head dia 10mm`. Elsewhere such a measure can still fill a gap unnoticed: `M6x1, 5mm allen` and `1/4-20 (6mm)` get lengths, and `#2 Phillips` is a #2 screw if the line has no other diameter.
+- **A measure of something else is left over,** as in `thread length 1"`, `drive size 5mm` or, at the start of a phrase, `head dia 10mm`.
+  - A measure with no x or length label is never the length straight before a drive's name or "wrench", or alone in round or square brackets. So `M6x1, 5mm allen`, `1/4-20 1" Phillips` and `1/4-20 (6mm)` have no length, but `M6x1 x 20mm allen` and `1/4-20 (1" long)` do. "Socket head" names a head, so `M6x1 20mm socket head` is 20 mm long.
+  - Elsewhere such a measure can still fill a gap unnoticed: `M6x1, allen 5mm` gets a length, and `#2 Phillips` is a #2 screw if the line has no other diameter.
 - **A slash in a metric size doesn't divide,** so `M16/2` and the length in `M12 x 100/40` are left over. A fraction below one, or a mixed number, is inches unless it says otherwise, so `M6 x 1-1/2` is 38.1 mm long.
 - **A mixed number that could be a spacing and a length is highlighted and left unread,** as in `1/4 20 1/16` or `3/4 - 10 1/2`. An x before the length settles it.
 - **From half an inch up, a lone number after the x is unread if it could be the spacing.** `3/4 x 16` is offered to both 3/4-10 x 16 and 3/4-16 x 10, and an everyday `1/2 x 13` is highlighted too. A length, a series or a spacing label anywhere on the line makes it the spacing, as in `1/2 x 13 x 2`, `3/4 x 10 UNC` and `1/2 x 13 TPI`. `3/4 x 12` is a length, since 12 is no standard spacing there.

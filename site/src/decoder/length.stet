@@ -27,10 +27,25 @@ fn stands_as_length(line: Scan, figure: Figure) -> Bool {
     return false
   }
 
+  if is_a_tool_size(line, figure) or is_alone_in_brackets(line, figure) { return false }
   last = line.tokens.find_last_where(token => token.role is :gives(:diameter | :spacing))
     else return false
   follows_thread = last == figure.start - (if line.sign(figure.start - 1) == :dash { 2 } else { 1 })
   figure.unit is not none or (figure.form == :fraction and follows_thread)
+}
+
+// As in "5mm allen" or "7/16 in. wrench".
+fn is_a_tool_size(line: Scan, figure: Figure) -> Bool {
+  next = line.tokens.get(figure.end) else return false
+  (next.role == :gives(:drive) or next.text == "WRENCH")
+    and (next.gap is :nothing | :space or line.gap_before(figure.end).trim() == ".")
+}
+
+fn is_alone_in_brackets(line: Scan, figure: Figure) -> Bool {
+  // In `(1 1/2")`, the fraction is no more the length than the whole is.
+  start = line.figure_ending_at(figure.end)?.start else figure.start
+  (before, after) = (line.gap_before(start), line.gap_before(figure.end))
+  (before.has('(') or before.has('[')) and (after.has(')') or after.has(']'))
 }
 
 // "M12 x 100/40" is 100 mm long with 40 mm of thread, and not two and a half inches.

@@ -9,9 +9,11 @@ import ./tokens { Role, Token }
 // Why an attribute was read as it was, in words for the buyer.
 pub data Note { attribute: Attribute, text: Text }
 
-pub data Scan { tokens: List<Token>, notes: List<Note> = [] }
+pub data Scan { description: Str, tokens: List<Token>, notes: List<Note> = [] }
 
-pub fn Scan.new(description: Str) -> Scan { Scan { tokens: tokens.split(description) } }
+pub fn Scan.new(description: Str) -> Scan {
+  Scan { description, tokens: tokens.split(description) }
+}
 
 pub fn Scan.mark(edit self, start: Int, end: Int, role: Role) {
   for at in start..end { @tokens[at].role = role }
@@ -59,6 +61,11 @@ pub fn Scan.is_tight_dash(self, at: Int) -> Bool {
 }
 
 pub fn Scan.follows_comma(self, at: Int) -> Bool { @tokens.get(at)?.gap == :comma }
+
+// The spaces and punctuation before the token, or after the last one.
+pub fn Scan.gap_before(self, at: Int) -> Str {
+  @description[(@tokens.get(at - 1)?.end else 0)..(@tokens.get(at)?.start else @description.size)]
+}
 
 // The words and signs that give the numbers around them a meaning.
 pub type Sign =
