@@ -121,3 +121,13 @@ test "the size of an allen key doesn't put a screw in a group" {
     "Line 2 · Confirm length, “5mm”",
   ]
 }
+
+test "a length with a comma in it is offered to both bolts that it could be" {
+  tab = open_with(["12,5", "12.5", "12"].map(length => "HHCS M6x1x{length} 8.8 ZP"))
+  expect highlighted(tab) == ["12,5"]
+  expect details(tab, 1) == [
+    "M6-1 x ?, hex head, class 8.8 steel, zinc finish, [unread: 12,5]",
+    "Line 2 · Confirm length, “12,5”",
+    "Line 3 · Confirm length, “12,5”",
+  ]
+}

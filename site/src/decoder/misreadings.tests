@@ -229,3 +229,15 @@ test "a length is still read beside a tool or in brackets, if it's marked as one
   expect reading(each(`HHCS 1/4-20 (1" long) GR5 ZP`, `1/4-20 x (1")`, `1/4-20 (1", zinc)`))
     == "1/4-20 x 1 in"
 }
+
+test "neither half of a number with a comma in it is the length" {
+  expect reading("M6x1x12,5mm") == "M6-1 x ? [12,5mm]"
+  expect reading("M6x1 12,5 mm long") == "M6-1 x ? [12,5 mm long]"
+  expect reading("1/2 x 13 x 1,25") == "1/2-13 x ? [1,25]"
+}
+
+test "a length is still read if a space, a unit or a known word is beside the comma" {
+  expect reading("HHCS M6x1x12,8.8,ZP") == "M6-1 x 12 mm"
+  expect reading(each("M6x1x12, 5", "M6x1x12 ,5", "M6x1x12;5", "M6x1x12mm,5")) == "M6-1 x 12 mm [5]"
+  expect reading(`1/4-20 Type 1,2" long`) == "1/4-20 x 2 in [1]"
+}
