@@ -252,3 +252,25 @@ test "a tool's size, or a measure in brackets, is left over and is never the len
 
   expect misread == []
 }
+
+test "a length with a decimal comma is read whole, or else held open" (seed: u64) {
+  var rng = random.new(seed), misread = List<Text>()
+  for _ in 0..parts_per_seed {
+    (whole, decimals) = (rng.between(1, 150), catalog.one_of(edit rng, "5|0|25|75|50|375"))
+    drawn = catalog.draw(edit rng)
+    length = "{whole}{decimals.pad_end(4, '0')}".to_int() else panic("it's digits")
+    fastener = catalog.Fastener { ..drawn, length, feature: none }
+    meant = fastener.part()
+    unit = if meant.system() == :inch { `"` } else { " mm" }
+    form = catalog.one_of(edit rng, "x_| x _{unit}| length _| _{unit}| _ LG|, _{unit} long")
+    text = wording.thread_size(meant)
+      + form.replace("_", "{whole},{decimals}")
+      + ", {names_of(edit rng, fastener)}"
+    found = decode(text, trade).part
+    if found != meant and not is_held_open(found, meant) {
+      misread.push("{text} is {wording.describe(found)}")
+    }
+  }
+
+  expect misread == []
+}
