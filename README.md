@@ -60,6 +60,8 @@ Some numbers could be read in two ways. "Unread" means that the text is highligh
   - A term leaves its last digit to a size that stands apart from a code, or after a comma. So `A325 1 3/4-5` is still 1-3/4 once `A325-1` is taught, though `A 2 1/4-20` is A2 and a standard thread. But teaching `Type 1` does take the 1 from `Type 1-3/4-5`, just as `GR5-1/2-13` is a half-inch bolt.
 - **A label between two numbers goes with the one that has no other,** and a comma beside it counts too. So `25 mm length, 8 mm dia` is an M8 that's 25 mm long, and `pitch 0.5` is no diameter.
 - **A comma is a decimal point only inside a metric size.** `M8x1,25` has a pitch of 1.25, but `M8x1,25 mm long` is M8-1 and 25 mm long.
+- **A length that runs into leftover digits through a comma, with no space, is unread along with them.** So `M6x1x12,5` is offered to both 12 and 12.5 mm bolts, and so is `M6x1 12,5 mm long`. That also costs `x 1,6061` its length, until 6061 is taught.
+  - The length is kept beside a word that the dictionary has, even an ignored one, as in `M6x1x12,8.8`. It's also kept if its unit comes before the comma, as in `x 12mm,5`, or if it couldn't be the decimals of the number before it, as in `6061,1" long` on an inch thread.
 - **A point between a word and a measure is left unread where it could belong to either,** as in `DIA.5` or `LEN.75`. Add a space to settle it. `DIA.8mm`, `DIA.3/8`, `DIA.250` and `x.75` can each be only one thing.
 - **A measure of something else is left over,** as in `thread length 1"`, `drive size 5mm` or, at the start of a phrase, `head dia 10mm`.
   - A measure with no x or length label is never the length straight before a drive's name or "wrench", or alone in round or square brackets. So `M6x1, 5mm allen`, `1/4-20 1" Phillips` and `1/4-20 (6mm)` have no length, but `M6x1 x 20mm allen` and `1/4-20 (1" long)` do. "Socket head" names a head, so `M6x1 20mm socket head` is 20 mm long.

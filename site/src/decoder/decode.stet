@@ -32,6 +32,7 @@ pub fn decode(description: Str, book: Dictionary) -> Reading {
     spacing.doubt_lone_number(edit line, edit part.thread)
   }
 
+  length.doubt_half(edit line, edit part)
   apply_series(edit line, edit part.thread, mentions)
 
   naming.doubt_lone_flange(edit line, mentions)

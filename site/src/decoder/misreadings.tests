@@ -233,6 +233,8 @@ test "a length is still read beside a tool or in brackets, if it's marked as one
 test "neither half of a number with a comma in it is the length" {
   expect reading("M6x1x12,5mm") == "M6-1 x ? [12,5mm]"
   expect reading("M6x1 12,5 mm long") == "M6-1 x ? [12,5 mm long]"
+  expect reading("M6x1 120,5mm") == "M6-1 x ? [120,5mm]"
+  expect reading(`7/8-9 120,75"`) == `7/8-9 x ? [120,75"]`
   expect reading("1/2 x 13 x 1,25") == "1/2-13 x ? [1,25]"
 }
 

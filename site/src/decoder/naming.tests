@@ -33,15 +33,19 @@ const sizes: List<(Text, Text, Text)> = [
 ]
 
 // Puts the name before, after and in the middle of each size, and returns the lines whose size
-// then comes out wrong.
+// then comes out wrong. A length has to be unknown where it runs into a leftover number by a comma.
 fn misread_with(name: Str, book: Dictionary) -> List<Text> {
   var misread = List<Text>()
+  is_leftover_number = name[0].is_digit() and book.meaning(name) is none
   for (thread, length, size) in sizes {
     for order in [[name, thread, length], [thread, name, length], [thread, length, name]] {
       for separator in [" ", ", ", ",", " - "] {
         line = order.filter(it => not it.is_empty()).join(separator)
         found = size_of(line, book)
-        if found != size { misread.push("{line} is {found}") }
+        runs_on = is_leftover_number and any digit in 0..10 { line.ends_with("{digit},{name}") }
+        if found != (if runs_on { "{size.cut_text(" x ").0} x ?" } else { size }) {
+          misread.push("{line} is {found}")
+        }
       }
     }
   }

@@ -26,6 +26,11 @@ test "no wording is slow to read, however often it's repeated on a line" {
     `thread length 1", `,
     "DIA.5 ",
     "A325-1 ",
+    `1" x 1/4" `,
+    "3/4 x 16 ",
+    "Torx flange black zinc aluminum coated ",
+    "M6 (6mm) 5mm allen ",
+    "x12,5,",
     "1-",
     "- ",
     "A1",
