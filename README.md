@@ -9,19 +9,6 @@ A web page that turns cryptic bolt and screw descriptions into comparable attrib
 
 It's written in Stet, whose pages are experimental. It has only been tried in Chromium.
 
-## Open questions
-
-The brief doesn't settle these. Each says what the page does today, and then the alternative.
-
-1. **Should a number that fits two readings be left unread?** `3/4 x 10` is 3/4-10 with no length, so it isn't offered to 3/4-16 x 10. Leaving both unknown would find that match, but would also highlight an everyday `1/2 x 13`. Likewise `1-1/2 UNC x 6` gets no length, and `3/4-10-1/2"` is a fully known half-inch-long bolt.
-2. **Is a bare fraction on a metric thread inches?** It is, so `M6x1x12 1/2` is 317.5 mm long, and doesn't match `M6x1x12.5`. It could be millimeters, or be highlighted.
-3. **Can the length come before the diameter?** The first measure is the diameter, so `1" x 1/4" UNC` is a fully known 1-8 x 1/4, and `30mm x 8mm dia` is an M30 with "dia" highlighted. A bolt that's shorter than it's wide could be held in doubt.
-4. **Should a misread value be able to rule a match out?** A doubtful line is still compared by what was read, so `M6x1x12,5` is 12 mm long with the 5 highlighted, and isn't offered to 12.5 mm bolts. A number beside a leftover one could count as unknown.
-5. **Are these names safe?** "Flange" alone is a hex flange head, even in `Torx flange screw`, and `zinc aluminum coated` is an aluminum bolt with a zinc finish. Both could be left for the buyer to teach.
-6. **Should two spellings of a buyer's own value match?** A material "6061 aluminum" is described like grade "6061" with material "aluminum", but they're different parts. The dialog could warn as the second is taught.
-7. **Should the page be surer before it takes a first row for headings?** Any cell with the word "desc" or "description" and no digit does it, so `HEX BOLT SEE DESC` is left out unless the buyer clears the checkbox. A stricter guess would take some real headings for lines.
-8. **Should unfinished work be kept?** The first paste replaces sample lines even if they were edited, which Undo reverses, and Escape discards what's typed in a dialog. The page could ask first.
-
 ## Using it
 
 The page opens on a sample list, which your first paste replaces.
@@ -31,6 +18,8 @@ The page opens on a sample list, which your first paste replaces.
 3. **Click a yellow word** to say what it means, or to ignore it. **Dictionary** ranks those words, and lets you change any term, and save or load your own.
 4. **Same parts** has the orders that could be combined. **Possible matches** says what to confirm about the others.
 5. **Export** writes the uniform descriptions, or the groups, as CSV.
+
+A first row is taken for headings if a cell has the word "desc" or "description" and no digit, so clear the checkbox to keep a line such as `HEX BOLT SEE DESC`. The first paste replaces sample lines even if they were edited, which Undo reverses. Escape discards what's typed in a dialog.
 
 Undo goes back 20 changes, until the page is reloaded or another tab saves. Ten thousand lines took about a second to decode and match, and that's done again after each change. The page says so if the browser has no room to save. If another tab saves after that, this one can't save until its unsaved changes are undone, so export them first.
 
@@ -66,11 +55,12 @@ Some numbers could be read in two ways. "Unread" means that the text is highligh
 - **A measure of something else is left over,** as in `thread length 1"`, `drive size 5mm` or, at the start of a phrase, `head dia 10mm`.
   - A measure with no x or length label is never the length straight before a drive's name or "wrench", or alone in round or square brackets. So `M6x1, 5mm allen`, `1/4-20 1" Phillips` and `1/4-20 (6mm)` have no length, but `M6x1 x 20mm allen` and `1/4-20 (1" long)` do. "Socket head" names a head, so `M6x1 20mm socket head` is 20 mm long.
   - Elsewhere such a measure can still fill a gap unnoticed: `M6x1, allen 5mm` gets a length, and `#2 Phillips` is a #2 screw if the line has no other diameter.
-- **A slash in a metric size doesn't divide,** so `M16/2` and the length in `M12 x 100/40` are left over. A fraction below one, or a mixed number, is inches unless it says otherwise, so `M6 x 1-1/2` is 38.1 mm long.
+- **A slash in a metric size doesn't divide,** so `M16/2` and the length in `M12 x 100/40` are left over. A fraction below one, or a mixed number, is inches unless it says otherwise, so `M6 x 1-1/2` is 38.1 mm long, and `M6x1x12 1/2` doesn't match `M6x1x12.5`.
 - **A mixed number that could be a spacing and a length is highlighted and left unread,** as in `1/4 20 1/16` or `3/4 - 10 1/2`. An x before the length settles it.
 - **From half an inch up, a lone number after the x is unread if it could be the spacing.** `3/4 x 16` is offered to both 3/4-10 x 16 and 3/4-16 x 10, and an everyday `1/2 x 13` is highlighted too. A length, a series or a spacing label anywhere on the line makes it the spacing, as in `1/2 x 13 x 2`, `3/4 x 10 UNC` and `1/2 x 13 TPI`. `3/4 x 12` is a length, since 12 is no standard spacing there.
 - **Some wordings fit two sizes, and are read in one way.** These leave an attribute unknown or a number highlighted, so they join no group as they stand, but they can miss a possible match.
   - Any other lone number that could be the spacing is taken for it, as in `3/8 x 16`, `3/4 - 4` and `M16 x 4`. Add `long` if it's the length. `1" x 14` is a length, and so is the mixed number in `5/8 x 11 3/8`.
+  - `1-1/2 UNC x 6` has 6 turns to the inch, and no length.
   - Among bare numbers a standard thread wins, so `8 1-8` is 1-8, with the first 8 left over.
 - **An odd spacing that could be the length is highlighted and left unread,** as in `3/8-8-1/2"` or `3/4 x 12 x 3`. Write it as `3/8-8 x 1/2`.
 - **So is any spacing that's joined to a fraction, if the bolt would be shorter than it's wide.** `3/4-10-1/2"` and `3/4-10½"` have no spacing and no length, but `1/4-20-1/2"` is 1/4-20 x 1/2. A space divides a usual spacing from the length, so `3/4-10 1/2"` is 3/4-10 x 1/2, with nothing highlighted.
@@ -83,7 +73,7 @@ Some names could be read in two ways.
 - **Flange, flanged or FLG with no other head is a hex flange only if the line names no drive but hex.** Beside Torx, Phillips, a hex socket or any other drive, it's unread. `Hex flange screw torx` and `HFB torx` say hex themselves.
   - The dictionary takes "hex drive" for a hex socket, so that leaves a flange unread too. A drive that the dictionary lacks is only a leftover word, and a term of your own for a hex flange is taken at its word.
 
-The brief leaves these open. The owner has confirmed that no finish or coarse thread is assumed, that a leftover word or a detail on only one line holds a pair at "possible", and which grades are the same. The rest was decided here.
+The brief leaves these open. The owner has confirmed that no finish or coarse thread is assumed, that a leftover word or a detail on only one line holds a pair at "possible", which grades are the same, that a gap can't be taught, and that two spellings of a buyer's own value differ. The rest was decided here.
 
 - **Nothing is assumed by custom.** `HHCS 1/4-20 x 1 SS`, the brief's own example, names no finish, so it's a possible match for its spelled-out twin. If your stainless is always plain, add that to `SS` and `STAINLESS` in the dictionary. Likewise `M8 x 20` has no spacing until it says `1.25` or `coarse`.
 - **A leftover or contradictory word holds a line at "possible",** since it might be what sets the part apart. "Steel, stainless" is no contradiction, but "carbon steel, stainless" and `8.8 SS` are.
@@ -94,6 +84,7 @@ The brief leaves these open. The owner has confirmed that no finish or coarse th
 - **A line with no attribute at all** is "Not recognized", and matches nothing.
 - **A gap can't be taught as a value.** A term can't stand for "?" or "unknown", and one that's already saved that way leaves its word highlighted. A metric thread with no diameter is written `M?`.
 - **A term doesn't reach across a comma for a label,** so `material: brass, finish: plain` has no brass finish.
+- **Two spellings of a buyer's own value differ.** A material "6061 aluminum" is described like grade "6061" with material "aluminum", but they're different parts.
 - **The built-in dictionary follows catalogs** in treating a hex bolt as a hex cap screw.
 
 ## What's proved
@@ -128,6 +119,7 @@ These hold for every input, though nothing proves that the code never panics. Th
 - **Reading the text:** cutting it into words and digits, every stage, and the dictionary. The stages go by rules of thumb, so look over a group before you order.
   - Whole parts are drawn from a catalog of the tests' own, and worded in many styles and orders, half of them with an attribute left out. Three in four wordings are clear, and have to be read exactly. The loose ones may leave gaps, but may give no wrong value, unless they fit two sizes. None may come out as a fully known part that it isn't. A style or a term that the catalog lacks isn't covered by this.
   - There are also examples and random jumbles. Tests put each built-in material and grade, and many type numbers, around a set of sizes, and try every standard thread by its series, and each gauge thread with a dash and a slash. Others draw unknown alloy numbers, odd spacings, slashes in metric sizes, points after words, measures of other things, and names that contradict each other.
+  - Drawn parts are also written with the length first, with a decimal comma in the length, and with a tool's size. Every standard inch thread is tried with a fraction after a dash, and from half an inch up with a lone number after the x. Every built-in term is put before a coating, and every head beside every drive. That an unread attribute comes out unknown and highlighted is only tested. What follows from that, no group and no match ruled out, is proved above.
 - **Uniform descriptions:** different sizes and different built-in names are described differently, and a drawn part's description reads back as that part. Your own terms can still spell one thing in two ways.
 - **From paste to export:** drawn lists, with awkward suppliers and codes, are pasted with each separator and read back from both files by their headings. Two stray quotes can look just like a quoted cell, so the dialog warns wherever quotes join lines, or leave a row short. Drawn rows of ditto marks and inch marks have to keep their cells or bring that warning.
 - **The page:** pasting, teaching, editing, undo, two tabs at once, full or damaged storage, a phone's width, random use, ten thousand lines, a very long line, and a large file of terms.

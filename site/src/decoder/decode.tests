@@ -92,7 +92,8 @@ test "ignoring a word can't change a size" {
 const fragments: List<Text> = [
   "M", "6", "1", "10", "20", "32", "1/4", "1/2", ".25", "1.25", "-", "-", "x", " x ", " ", " ", ",",
   "#", "\"", "mm", "TPI", "P", "LG", "dia", "UNC", "fine", "HHCS", "pan", "SS", "GR", "5", "½", "0",
-  "99999", "18/8", "18/10", "304", "8/32", "10/24", "Type", "A325", "A",
+  "99999", "18/8", "18/10", "304", "8/32", "10/24", "Type", "A325", "A", "(", ")", "allen",
+  "flange", "zinc", "aluminum", "flake", "3/4", "16",
 ]
 
 type Pick = Int where 0 <= it < 1000
