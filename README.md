@@ -1,6 +1,6 @@
 # Fastener Description Decoder
 
-A web page that turns cryptic bolt and screw descriptions into comparable attributes, and shows a buyer which differently worded stock lines are the same part. It has no server, and keeps your lines and terms in your browser.
+A web page that turns cryptic bolt and screw descriptions into comparable attributes, and shows a buyer which differently worded stock lines are the same part. It has no server, and keeps your lines, terms and house rules in your browser.
 
     stet run --watch                  # serves the page, and needs Node 22.15 or later
     stet prove --thorough
@@ -16,8 +16,9 @@ The page opens on a sample list, which your first paste replaces.
 1. **Paste lines** takes a description on each line, a spreadsheet's columns, or a CSV file. Suppliers, stock codes and quantities are optional.
 2. **Stock lines** colors each description by what was read from it. Click a line's number to see every stage's reasoning and a drawing, or to correct it. **Decoder** does the same for anything that you type.
 3. **Click a yellow word** to say what it means, or to ignore it. **Dictionary** ranks those words, and lets you change any term, and save or load your own.
-4. **Same parts** has the orders that could be combined. **Possible matches** says what to confirm about the others.
-5. **Export** writes the uniform descriptions, or the groups, as CSV.
+4. **House rules** says what to assume where a supplier leaves something out, such as "Eisen's metric lines are coarse".
+5. **Same parts** has the orders that could be combined. **Possible matches** says what to confirm about the others.
+6. **Export** writes the uniform descriptions, or the groups, as CSV.
 
 A first row is taken for headings if a cell has the word "desc" or "description" and no digit, so clear the checkbox to keep a line such as `HEX BOLT SEE DESC`. The first paste replaces sample lines even if they were edited, which Undo reverses. Escape discards what's typed in a dialog.
 
@@ -27,7 +28,7 @@ Undo goes back 20 changes, until the page is reloaded or another tab saves. Ten 
 
 - **Inch and metric threads never match,** however close their sizes.
 - **Equal fractions and decimals match exactly.** 5/16 is .3125 and isn't .313. #10 is .190. A number that needs more than seven decimal places, such as 1/3, is left unread.
-- **A missing attribute is unknown.** A line without its diameter, thread spacing, length, head, material or finish can only be a possible match, even with a line that has the same gap.
+- **A missing attribute is unknown.** A line without its diameter, thread spacing, length, head, material or finish can only be a possible match, even with a line that has the same gap. What a house rule fills is no longer missing.
 
 Some numbers could be read in two ways. "Unread" means that the text is highlighted and the attribute is unknown, so the line joins no group, and that attribute rules out no match.
 
@@ -73,9 +74,9 @@ Some names could be read in two ways.
 - **Flange, flanged or FLG with no other head is a hex flange only if the line names no drive but hex.** Beside Torx, Phillips, a hex socket or any other drive, it's unread. `Hex flange screw torx` and `HFB torx` say hex themselves.
   - The dictionary takes "hex drive" for a hex socket, so that leaves a flange unread too. A drive that the dictionary lacks is only a leftover word, and a term of your own for a hex flange is taken at its word.
 
-The brief leaves these open. The owner has confirmed that no finish or coarse thread is assumed, that a leftover word or a detail on only one line holds a pair at "possible", which grades are the same, that a gap can't be taught, and that two spellings of a buyer's own value differ. The rest was decided here.
+The brief leaves these open. The owner has confirmed that no finish or coarse thread is assumed without a house rule, that a leftover word or a detail on only one line holds a pair at "possible", which grades are the same, that a gap can't be taught, and that two spellings of a buyer's own value differ. The rest was decided here.
 
-- **Nothing is assumed by custom.** `HHCS 1/4-20 x 1 SS`, the brief's own example, names no finish, so it's a possible match for its spelled-out twin. If your stainless is always plain, add that to `SS` and `STAINLESS` in the dictionary. Likewise `M8 x 20` has no spacing until it says `1.25` or `coarse`.
+- **Nothing is assumed by custom.** `HHCS 1/4-20 x 1 SS`, the brief's own example, names no finish, so it's a possible match for its spelled-out twin. If your stainless is always plain, add that house rule. Likewise `M8 x 20` has no spacing until it says `1.25` or `coarse`, or a house rule does.
 - **A leftover or contradictory word holds a line at "possible",** since it might be what sets the part apart. "Steel, stainless" is no contradiction, but "carbon steel, stainless" and `8.8 SS` are.
 - **Grade, drive and features count once either line gives them.** Grade 5 isn't grade 8, and is only possibly "steel". Lines whose features differ, such as a full thread and a partial one, are at most possible matches.
 - **18-8, 304 and A2 are one grade,** and 316 and A4 are another.
@@ -86,6 +87,35 @@ The brief leaves these open. The owner has confirmed that no finish or coarse th
 - **A term doesn't reach across a comma for a label,** so `material: brass, finish: plain` has no brass finish.
 - **Two spellings of a buyer's own value differ.** A material "6061 aluminum" is described like grade "6061" with material "aluminum", but they're different parts.
 - **The built-in dictionary follows catalogs** in treating a hex bolt as a hex cap screw.
+
+## House rules
+
+A house rule is your own word on what suppliers leave out. The page starts with none, and offers three for all suppliers, each one click away: stainless steel is plain, metric is coarse, and zinc is steel. These always hold:
+
+- **A rule never changes anything that a line says.**
+- **Every assumed value is marked wherever its line is listed or exported.**
+- **A line that still lacks its diameter, spacing, length, head, material or finish joins no group.**
+
+A rule has three parts.
+
+- **One supplier, or all.** Capitals in a name don't matter, and nor do spaces around it. A line with no supplier, and the Decoder, get only the rules for all.
+- **Any of four conditions, or none:** thread system, head, material and finish. All those given must hold. A value has to be the very one, so "steel" doesn't take in stainless steel, nor "zinc" yellow zinc.
+- **One thing to assume:** coarse or fine spacing, a head, a drive, a finish, or a material with or without a grade. The values are the dictionary's, your own included, and a rule keeps its values if you later forget their terms. A diameter, length or thread system is never assumed.
+
+**Filling a gap**
+
+1. A rule fills only an attribute that the line leaves out. A line with anything highlighted, or that's not recognized, gets nothing.
+2. Conditions look at what the line itself says, never at an assumed value.
+3. For each attribute, the supplier's rules whose conditions hold beat the rules for all. If the winners disagree, it isn't filled, and the line's stages name them. The order of the rules never matters.
+4. A grade comes only from rules that assume the line's material, whether that's stated or assumed. A rule with no grade has no say in the grade, so it neither beats nor contradicts one that has.
+5. A spacing is what the word "coarse" or "fine" gives that diameter. Where that's nothing, as for a fine M10, and on lag, wood, self-tapping and self-drilling screws, it stays unknown, with nothing highlighted.
+6. Where a line says plated, PLTD or coated, a finish that would be assumed plain stays unknown.
+
+A rule that's beaten doesn't step in where the winners fill nothing. An assumed value counts as if the line had said it, so it can complete a group, or rule out a match. Inch and metric threads still never match.
+
+**Showing it.** Wherever a line is listed, it says in words what was assumed, and its stages name the rule. A group with such lines says how many pieces of its total rest on rules. Each rule shows how many lines it fills, and winners that agree each count the line. Uniform descriptions carry no mark. Both exports end with a column, "Assumed", which lists the line's assumed attributes in this order: "thread spacing, head, material, finish, grade, drive". It's empty if there are none.
+
+**Keeping it.** A change to the rules applies at once to every line, and can be undone. Rules are saved as terms are, and they outlast Clear lines. A change to a rule that another tab has changed or removed is refused. The file of terms carries the rules too, and loading it adds them. The same rule is never listed twice. Files and saved lists from before there were rules still load.
 
 ## What's proved
 
