@@ -1,5 +1,6 @@
 // Runs a description through the stages, in order.
-import ../parts/part { Part, Thread }
+import ../parts/part { Attribute, Part, Thread }
+import ../rules/filling { Ruling }
 import ./asides
 import ./diameter
 import ./dictionary { Dictionary }
@@ -9,13 +10,29 @@ import ./order
 import ./scan { Note, Scan }
 import ./spacing
 import ./tokens { Role, Token }
+import ./trade_terms
 
 // A stretch of the description as it was written, and what was made of it.
 pub data Piece { text: Text, role: Role }
 
 pub fn Piece.is_doubtful(self) -> Bool { @role is :leftover | :conflict }
 
-pub data Reading { part: Part, pieces: List<Piece>, notes: List<Note> }
+// `decode` gives just what the line says. House rules may then fill gaps in `part`, and add rulings.
+pub data Reading {
+  part: Part,
+  pieces: List<Piece>,
+  notes: List<Note>,
+  says_plated: Bool,
+  rulings: List<Ruling> = [],
+}
+
+pub fn Reading.is_assumed(self, attribute: Attribute) -> Bool {
+  @rulings.any(ruling => ruling.attribute == attribute and ruling.outcome == :filled)
+}
+
+pub fn Reading.assumed(self) -> List<Attribute> {
+  Attribute.all.filter(attribute => @is_assumed(attribute))
+}
 
 pub fn decode(description: Str, book: Dictionary) -> Reading {
   var line = Scan(description)
@@ -45,7 +62,8 @@ pub fn decode(description: Str, book: Dictionary) -> Reading {
 
   pieces = cut_into_pieces(description, line.tokens)
   part.doubts = pieces.filter(piece => piece.is_doubtful()).map(piece => piece.text)
-  Reading { part, pieces, notes: line.notes }
+  says_plated = line.tokens.any(token => trade_terms.plating_words.has(token.text))
+  Reading { part, pieces, notes: line.notes, says_plated }
 }
 
 fn read_size(edit line: Scan) -> Part {

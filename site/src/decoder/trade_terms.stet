@@ -10,6 +10,15 @@ pub const rival_features: List<List<Fact>> = [
   [:feature("class 70"), :feature("class 80")],
 ]
 
+// Screws with these features cut their own thread, which is no standard coarse or fine one.
+pub const own_thread_features: List<Text> = [
+  "lag screw", "wood screw", "self-tapping", "self-drilling",
+]
+
+// These name no finish, but they do say that there is one.
+pub const plating_words: List<Text> = ["PLATED", "PLTD", "COATED"]
+
+pub const plain = Fact.finish("plain")
 pub const zinc_flake = Fact.finish("zinc flake")
 pub const hex_flange = Fact.head("hex flange")
 
@@ -80,7 +89,7 @@ fn materials() -> List<Term> {
 }
 
 fn finishes() -> List<Term> {
-  terms([:finish("plain")], "PLAIN, PLN, BARE, UNPLATED, UNCOATED, NO FINISH")
+  terms([plain], "PLAIN, PLN, BARE, UNPLATED, UNCOATED, NO FINISH")
     + terms([:finish("zinc")], "ZINC, ZN, ZP, ZPL, BZP, CLEAR ZINC, ZINC CLEAR")
     + terms([:finish("yellow zinc")], "YELLOW ZINC, ZINC YELLOW, YEL ZN, ZN YEL, YZ, YZP")
     + terms([:finish("yellow zinc")], "ZINC PLATED YELLOW")

@@ -1,7 +1,9 @@
 // What a description says about a fastener. Whatever it doesn't say is none.
+import json { Json }
 import ./exact { Exact }
 
 pub type System = inch | metric
+pub System is Json
 
 // An inch thread has its diameter in inches and its spacing in threads per inch. A metric thread
 // has both in millimeters.
