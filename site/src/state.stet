@@ -1,6 +1,7 @@
 // The buyer's workspace, which is kept in the browser, and what's worked out from it.
 import storage
 import extra/undo { History }
+import ./rules/filling { Rulebook }
 import ./stock/analysis { analyze }
 import ./stock/sample
 import ./stock/workspace { Change, Workspace }
@@ -19,9 +20,11 @@ live saved = storage.slot(
 )
 
 pub live terms = @saved.value.terms
+pub live rules = @saved.value.rules
 pub live is_sample = @saved.value.is_sample
 pub live book = workspace.dictionary_with(@terms)
-pub live stock = analyze(@saved.value.lines, @book)
+pub live rulebook = Rulebook(@rules)
+pub live stock = analyze(@saved.value.lines, @book, @rulebook)
 pub live is_unsaved = @saved.has_failed
 pub live is_unreadable = @saved.is_unreadable
 pub live can_undo = @history.can_undo()

@@ -1,7 +1,7 @@
 // The last stage fills what a line leaves out, by the buyer's house rules.
 import unicode
-import ../decoder/decode { Reading }
-import ../decoder/dictionary { Fact }
+import ../decoder/decode { Reading, decode }
+import ../decoder/dictionary { Dictionary, Fact }
 import ../decoder/trade_terms
 import ../parts/part { Attribute, Part, Thread }
 import ../parts/threads
@@ -18,8 +18,13 @@ pub data Rulebook { rules: List<Rule> }
 
 pub fn Rulebook.new(rules: [Rule]) -> Rulebook { Rulebook { rules: rules.map(rule => rule.key()) } }
 
+// Decodes a description and fills its gaps. With a blank supplier, only the rules for all apply.
+pub fn Rulebook.read(self, description: Str, supplier: Str, book: Dictionary) -> Reading {
+  @fill(decode(description, book), supplier)
+}
+
 // `reading` is what the line says by itself.
-pub fn Rulebook.fill(self, take reading: Reading, supplier: Str) -> Reading {
+fn Rulebook.fill(self, take reading: Reading, supplier: Str) -> Reading {
   if not reading.part.doubts.is_empty() or not reading.part.is_recognized() { return reading }
 
   // This is settled before anything is filled, so no condition sees an assumed value.

@@ -8,7 +8,7 @@ const metric_is_coarse = Rule { system: :metric, assumes: :coarse }
 const zinc_is_steel = Rule { finish: "zinc", assumes: :material("steel", none) }
 
 fn filled(description: Str, rules: [Rule], supplier: Str = "") -> Reading {
-  Rulebook(rules).fill(decode.decode(description, trade), supplier)
+  Rulebook(rules).read(description, supplier, trade)
 }
 
 // The assumed values, as in "1 mm, plain".
@@ -27,7 +27,7 @@ test "the usual rules fill just what a clean line leaves out" {
     "HHCS 1/4-20 x 1 SS coated", "HHCS 1/4-20 x 1 SS BLK", "HHCS 1/4-20 x 1 YZ", "metric",
     "HHCS M6x20 SS ZP BO",
   ] {
-    expect filled(description, rules).part == decode.decode(description, trade).part
+    expect filled(description, rules).part == decode(description, trade).part
     expect assumed(description, rules) == ""
   }
 }
@@ -98,8 +98,8 @@ test "a spacing is what the word gives, for every diameter" {
     + ["hex bolt", "metric hex bolt"]
   for size in sizes {
     reading = filled(size, [rule])
-    expect reading.part.spacing() == decode.decode("{size} {word}", trade).part.spacing()
-    expect reading.pieces == decode.decode(size, trade).pieces
+    expect reading.part.spacing() == decode("{size} {word}", trade).part.spacing()
+    expect reading.pieces == decode(size, trade).pieces
   }
 
   expect sizes.count(size => assumed(size, [rule]) != "") > 30

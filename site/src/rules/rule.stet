@@ -30,6 +30,16 @@ pub Rule is Json
 // Two rules are the same if their keys are equal, however the supplier's name was capitalized.
 pub fn Rule.key(self) -> Rule { Rule { ..self, supplier: unicode.name_key(@supplier) } }
 
+// Keeps the first of each rule, in order.
+pub fn without_repeats(rules: [Rule]) -> List<Rule> {
+  var kept = List<Rule>(), keys = Set<Rule>()
+  for rule in rules {
+    if keys.add(rule.key()) { kept.push(rule) }
+  }
+
+  kept
+}
+
 pub fn Rule.conditions_hold(self, said: Part) -> Bool {
   (@system is none or @system == said.system())
     and (@head is none or @head == said.head)

@@ -1,12 +1,13 @@
 // Decodes a whole stock list, and works out what the page reports about it.
 import fields
 import unicode
-import ../decoder/decode { Reading, decode }
+import ../decoder/decode { Reading }
 import ../decoder/dictionary { Dictionary }
 import ../parts/grouping { Lot }
 import ../parts/matching { compare, says_everything, says_something }
 import ../parts/part { Part }
 import ../parts/wording
+import ../rules/filling { Rulebook }
 import ./workspace { Line }
 
 part proofs/analysis
@@ -91,21 +92,21 @@ spec fn has_partner(parts: [Part], at: Int, verdict: matching.Verdict) -> Bool {
   }
 }
 
-pub fn analyze(lines: [Line], book: Dictionary) -> Analysis {
-  // Each line is there once, in its place, with the reading of its own description.
+pub fn analyze(lines: [Line], book: Dictionary, rulebook: Rulebook = Rulebook([])) -> Analysis {
+  // Each line is there once, in its place, with the reading of its own description and supplier.
   claim result.entries.size == lines.size
   claim every at in 0..lines.size {
     result.entries[at].number == at + 1 and result.entries[at].line == lines[at]
   }
 
   claim every at in 0..lines.size {
-    result.entries[at].reading == decode(lines[at].description, book)
+    result.entries[at].reading == rulebook.read(lines[at].description, lines[at].supplier, book)
   }
 
   judge(List.filled_by(lines.size, at => Entry {
     number: at + 1,
     line: lines[at],
-    reading: decode(lines[at].description, book),
+    reading: rulebook.read(lines[at].description, lines[at].supplier, book),
   }))
 }
 

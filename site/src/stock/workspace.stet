@@ -2,6 +2,7 @@
 import json { Json }
 import ../decoder/dictionary { Dictionary, Term }
 import ../decoder/trade_terms
+import ../rules/rule { Rule }
 
 // The limit keeps a group's total from overflowing.
 pub type Quantity = Int where 0 <= it <= 1_000_000_000_000
@@ -19,12 +20,19 @@ pub fn Line.source(self) -> Text {
 }
 
 // While `is_sample` is true, the lines are the page's own, and give way to the buyer's.
-pub data Workspace { lines: List<Line> = [], terms: List<Term> = [], is_sample: Bool = false }
+pub data Workspace {
+  lines: List<Line> = [],
+  terms: List<Term> = [],
+  rules: List<Rule> = [],
+  is_sample: Bool = false,
+}
+
 pub Workspace is Json
 
 pub fn dictionary_with(terms: [Term]) -> Dictionary { Dictionary(trade_terms.all + terms) }
 
-// A change to one line names the line that the buyer saw, since another tab may have moved it.
+// A change to a line or a rule names the one that the buyer saw, since another tab may have moved
+// it.
 pub type Change =
   | add_lines(List<Line>)
   | clear_lines
@@ -32,8 +40,11 @@ pub type Change =
   | remove_line(at: Size, seen: Line)
   | teach(List<Term>)
   | forget(phrase: Text)
+  | add_rule(Rule)
+  | change_rule(seen: Rule, changed: Rule)
+  | remove_rule(Rule)
 
-// Returns false if the line to change is no longer there.
+// Returns false if the line or the rule to change is no longer there.
 pub fn Workspace.apply(edit self, change: Change) -> Bool {
   claim result or identical(self, old self)
 
@@ -45,6 +56,8 @@ pub fn Workspace.apply(edit self, change: Change) -> Bool {
   // An edit goes through just when the line is as the buyer saw it, and touches nothing else.
   claim if change is :reword_line(at, seen, _) | :remove_line(at, seen) {
     result == (old @lines.get(at) == seen)
+  } else if change is :change_rule(seen, _) {
+    result == (old @rules).has(seen)
   } else {
     result
   }
@@ -55,8 +68,12 @@ pub fn Workspace.apply(edit self, change: Change) -> Bool {
 
   claim if result and change is :remove_line(at, _) { @lines == (old @lines).without(at) }
 
-  // A change to the dictionary keeps the lines, and a change to the lines keeps the dictionary.
-  claim if change is :teach(_) | :forget(_) { @lines == old @lines } else { @terms == old @terms }
+  // A change to the lines, the dictionary or the rules keeps the other two.
+  spec is_to_terms = change is :teach(_) | :forget(_)
+  spec is_to_rules = change is :add_rule(_) | :change_rule(_, _) | :remove_rule(_)
+  claim if is_to_terms or is_to_rules { @lines == old @lines }
+  claim is_to_terms or @terms == old @terms
+  claim is_to_rules or @rules == old @rules
 
   // Teaching loses none of the buyer's terms, except to another for the same phrase.
   claim if change is :teach(terms) { covers(@terms, old @terms + terms) }
@@ -76,6 +93,13 @@ pub fn Workspace.apply(edit self, change: Change) -> Bool {
     :remove_line(at, _) => _ = @lines.remove(at)
     :teach(terms) => @terms = latest_of(@terms + terms)
     :forget(phrase) => @forget(phrase)
+    :add_rule(added) => @rules = rule.without_repeats(@rules + [added])
+    :change_rule(seen, changed) => {
+      at = @rules.find(seen) else return false
+      @rules[at] = changed
+      @rules = rule.without_repeats(@rules)
+    }
+    :remove_rule(removed) => @rules.retain(it => it.key() != removed.key())
   }
 
   true

@@ -46,3 +46,27 @@ test "the newest term for a phrase takes the place of the others" {
   _ = saved.apply(:teach([Term { phrase: "Gr.9", facts: [] }, new_gr]))
   expect saved.terms == [acme, new_gr]
 }
+
+const eisen_is_fine = Rule { supplier: "Eisen", assumes: :fine }
+const all_are_coarse = Rule { assumes: :coarse }
+
+test "a rule is kept once, however its supplier is capitalized" {
+  var saved = Workspace {}
+  for added in [eisen_is_fine, all_are_coarse, Rule { ..eisen_is_fine, supplier: "EISEN" }] {
+    _ = saved.apply(:add_rule(added))
+  }
+
+  expect saved.rules == [eisen_is_fine, all_are_coarse]
+  expect saved.apply(:change_rule(all_are_coarse, Rule { ..eisen_is_fine, supplier: "eisen" }))
+  expect saved.rules == [eisen_is_fine]
+}
+
+test "a changed rule keeps its place, and one that has gone can't be changed" {
+  var saved = Workspace { rules: [eisen_is_fine, all_are_coarse] }
+  changed = Rule { ..eisen_is_fine, supplier: "EISEN" }
+  expect saved.apply(:change_rule(eisen_is_fine, changed))
+  expect saved.rules == [changed, all_are_coarse]
+  _ = saved.apply(:remove_rule(changed))
+  expect not saved.apply(:change_rule(changed, eisen_is_fine))
+  expect saved.rules == [all_are_coarse]
+}

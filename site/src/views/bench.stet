@@ -1,5 +1,4 @@
 // A place to try one description, which doesn't go in the stock list.
-import ../decoder/decode { decode }
 import ../state
 import ./breakdown { Breakdown }
 
@@ -14,7 +13,7 @@ table Example | label: Str        | description: Str {
 var description: Text = Example.shorthand.description
 
 pub view Bench() {
-  live reading = decode(@description, state.book)
+  live reading = state.rulebook.read(@description, "", state.book)
 
   <Breakdown reading={@reading}>
     <label>

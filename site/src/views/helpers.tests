@@ -1,4 +1,7 @@
+import json
 import test_tabs { BrowserTab, css, open_tab }
+import ../rules/rule { Rule }
+import ../stock/workspace { Workspace }
 
 pub fn paste(tab: BrowserTab, rows: [Text]) {
   tab.click("Paste lines")
@@ -9,6 +12,14 @@ pub fn paste(tab: BrowserTab, rows: [Text]) {
 // Opens the page, with these rows in place of the sample.
 pub fn open_with(rows: [Text]) -> BrowserTab {
   tab = open_tab("/")
+  paste(tab, rows)
+  tab
+}
+
+// The same, for a buyer who has saved these rules.
+pub fn open_with_rules(rules: List<Rule>, rows: [Text]) -> BrowserTab {
+  tab = open_tab("/")
+  tab.store(:local, "workspace", json.encode(Workspace { rules }))
   paste(tab, rows)
   tab
 }

@@ -1,7 +1,6 @@
 // One stock line in full, where its description can be completed or corrected.
 import widgets/dialog
 import widgets/toasts
-import ../decoder/decode { decode }
 import ../state
 import ../stock/workspace { Line }
 import ./breakdown { Breakdown }
@@ -26,7 +25,7 @@ fn remove(at: Size, line: Line) {
 view Editor(at: Size, line: Line) {
   var draft = line.description
   var is_refused = false
-  live reading = decode(@draft, state.book)
+  live reading = state.rulebook.read(@draft, line.supplier, state.book)
 
   fn save() {
     if state.apply(:reword_line(at, line, @draft.trim())) {
