@@ -34,6 +34,8 @@
 
 .verdict { padding: 0.15rem 0.5rem; border-radius: 1rem; background: color-mix(in srgb, var(--status) 22%, transparent); font-size: 0.75rem; font-weight: 600; white-space: nowrap }
 
+.assumed { display: block; color: var(--primary); font-size: 0.75rem; font-style: italic; white-space: normal; overflow-wrap: anywhere }
+
 .masthead { display: flex; flex-wrap: wrap; align-items: center; gap: 0.75rem; padding: 1rem var(--gutter); color: #fff; background: var(--blueprint) }
 .masthead > svg { width: 2.5rem; height: 2.5rem; color: var(--highlighter) }
 .masthead hgroup { flex: 1 1 16rem; gap: 0 }

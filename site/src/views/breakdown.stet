@@ -1,6 +1,7 @@
 // Everything about one description. `children` is the field that it's typed in.
 import ../decoder/decode { Reading }
 import ../state
+import ./assumed { Assumed }
 import ./blueprint { Blueprint }
 import ./line_list { LineList }
 import ./marked { Marked }
@@ -14,6 +15,7 @@ pub view Breakdown(reading: Reading, own: Size? = none, children: view()) {
     <div class="stack">
       children()
       <Marked pieces={reading.pieces} has_captions={true}/>
+      <Assumed reading={reading}/>
       <Stages reading={reading}/>
     </div>
     <div class="stack">

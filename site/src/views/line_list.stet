@@ -2,6 +2,7 @@
 import ../parts/part { Part }
 import ../parts/wording
 import ../state
+import ./assumed { Assumed }
 import ./line_dialog { open_line }
 import ./marked { Marked }
 
@@ -17,6 +18,7 @@ pub view LineList(positions: [Size], at_first: Size = 4, compared_to: Part? = no
       <li>
         <div>
           <Marked pieces={entry.reading.pieces}/>
+          <Assumed reading={entry.reading}/>
           <small>
             <button type="button" class="link" on.click={open_line(at)}>
               "Line {entry.number}"

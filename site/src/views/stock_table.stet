@@ -5,6 +5,7 @@ import extra/data_table { DataTable, column }
 import ../parts/wording
 import ../state
 import ../stock/analysis { Entry }
+import ./assumed { Assumed }
 import ./line_dialog { open_line }
 import ./marked { Marked }
 
@@ -69,6 +70,10 @@ pub view StockTable() {
   ]
   live table = data_table.table(@rows, row => "{row.number}", @columns)
 
+  // What was assumed goes under the description, or elsewhere if that column has been hidden.
+  live marked_field = (@table.visible_columns.first_where(it => it.field != "number")
+    else @table.visible_columns.first())?.field
+
   <DataTable
     table={@table}
     label="Stock lines"
@@ -92,6 +97,7 @@ pub view StockTable() {
         </span>
         else => <Value text={@table.cell_text(row, field)}/>
       }
+      if field == @marked_field { <Assumed reading={entry.reading}/> }
     }
   </DataTable>
 }
