@@ -30,6 +30,8 @@ pub fn Reading.is_assumed(self, attribute: Attribute) -> Bool {
   @rulings.any(ruling => ruling.attribute == attribute and ruling.outcome == :filled)
 }
 
+pub fn Reading.rests_on_rules(self) -> Bool { @rulings.any(ruling => ruling.outcome == :filled) }
+
 pub fn Reading.assumed(self) -> List<Attribute> {
   Attribute.all.filter(attribute => @is_assumed(attribute))
 }

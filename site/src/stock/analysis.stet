@@ -243,6 +243,12 @@ pub fn Analysis.total(self, lot: Lot) -> Total {
   total_of(@entries, lot)
 }
 
+// The share of a lot's total that comes from lines with an assumed value. It's none if it has none.
+pub fn Analysis.total_on_rules(self, lot: Lot) -> Total? {
+  lines = lot.lines.filter(at => @entries[at].reading.rests_on_rules())
+  if lines.is_empty() { none } else { total_of(@entries, Lot { ..lot, lines }) }
+}
+
 spec fn entries_of(entries: [Entry], part: Part) -> [Entry] {
   entries.filter(entry => entry.reading.part == part)
 }

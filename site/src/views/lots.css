@@ -11,6 +11,8 @@ h2 { margin-top: 0.4rem; font-size: 1rem; line-height: 1.35; overflow-wrap: anyw
 .total { flex: none; max-width: 8rem; margin: 0; color: var(--muted-foreground); font-size: 0.75rem; text-align: right }
 .total b { display: block; color: var(--foreground); font-size: 1.5rem; line-height: 1.1 }
 
+.on-rules { margin: 0 0 0.5rem; color: var(--primary); font-size: 0.8125rem; font-weight: 600 }
+
 .candidates { margin-top: 0.5rem; padding-left: 0.9rem; border-left: 2px dashed var(--border) }
 
 details { padding: 0; border: 0; border-top: 1px dashed var(--border) }

@@ -51,6 +51,12 @@ view GroupCard(lot: Lot) {
       </p>
     }
   </header>
+  if state.stock.total_on_rules(lot) is some(share) {
+    <p class="on-rules">
+      "Resting on house rules: {share.pieces.with_commas()} pcs"
+      if share.uncounted > 0 { ", and {share.uncounted.with_noun("line")} with no quantity" }
+    </p>
+  }
   <LineList positions={lot.lines}/>
   if not @possible.is_empty() {
     <details>
@@ -70,7 +76,11 @@ view PossibleCard(lot: Lot) {
     <div>
       <span class="verdict" data-status="possible">
         if lot.part.is_certain() {
-          "Fully read"
+          if state.stock.total_on_rules(lot) is none {
+            "Fully read"
+          } else {
+            "Complete by house rules"
+          }
         } else {
           "Unknown: {wording.open_questions(lot.part, lot.part)}"
         }

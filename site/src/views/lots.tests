@@ -1,5 +1,6 @@
 import test_tabs { css }
-import ./helpers { open_with }
+import ../rules/rule { Rule }
+import ./helpers { open_with, open_with_rules }
 
 with test_tabs
 
@@ -27,6 +28,33 @@ test "a group has just its identical lines, and their total" {
   expect tab.texts(css(".quantity")) == ["1,200 pcs", "30 pcs", "4 pcs", "9,000 pcs"]
   tab.click(css("summary"))
   expect tab.texts(css("details small")) == ["Line 5 · Cole · Confirm finish"]
+}
+
+test "a group says how much of its total rests on rules" {
+  tab = open_with_rules(
+    [Rule { assumes: :finish("plain") }, Rule { supplier: "Dale", assumes: :coarse }],
+    stock + [
+      "Cole\tHHCS M6.35x1.27x25.4 SS PLN\t1",
+      "Dale\tSHCS M6x20 A2\t1,100",
+      "Dale\tSHCS M6x20 A2\t",
+    ],
+  )
+  tab.click("Same parts")
+  expect tab.texts(css(".total b")) == ["10,100", "1,734", "8"]
+  expect tab.texts(css(".on-rules")) == [
+    "Resting on house rules: 1,100 pcs, and 1 line with no quantity",
+    "Resting on house rules: 500 pcs",
+  ]
+}
+
+test "a line that a rule completes isn't called fully read" {
+  tab = open_with_rules(
+    [Rule { assumes: :finish("plain") }],
+    ["HHCS M6x1x20 SS", "HHCS M6x1x30 SS PLN", "HHCS M6x1 SS"],
+  )
+  tab.click("Possible matches")
+  expect tab.texts(css(".card .verdict"))
+    == ["Unknown: length", "Complete by house rules", "Fully read"]
 }
 
 test "a possible match says what to confirm" {
