@@ -11,7 +11,8 @@ const line_headings: List<Text> = ["Line", "Supplier", "Stock code", "Descriptio
 pub fn uniform_descriptions(stock: Analysis) -> Text {
   headings =
     line_headings + ["Uniform description", "Match", "Group", "To confirm", "Thread system"]
-  sheet(headings + Attribute.all.map(attribute => Text(attribute.label)), uniform_rows(stock))
+  attributes = Attribute.all.map(attribute => Text(attribute.label))
+  sheet(headings + attributes + ["Assumed"], uniform_rows(stock))
 }
 
 fn uniform_rows(stock: Analysis) -> List<List<Text>> {
@@ -61,6 +62,7 @@ fn uniform_row(entry: Entry) -> List<Text> {
     + Attribute.all.map(attribute => {
       wording.value(part, attribute) else (if attribute.is_required { "unknown" } else { "" })
     })
+    + [assumed_cell(entry)]
 }
 
 // The lines of each group.
@@ -68,7 +70,7 @@ pub fn groups(stock: Analysis) -> Text {
   sheet(
     ["Group", "Uniform description"]
       + line_headings
-      + ["Combined quantity", "Lines with no quantity"],
+      + ["Combined quantity", "Lines with no quantity", "Assumed"],
     group_rows(stock),
   )
 }
@@ -83,7 +85,7 @@ fn group_rows(stock: Analysis) -> List<List<Text>> {
 
 spec fn is_group_row_of(row: [Text], entries: [Entry], at: Size) -> Bool {
   entry = entries[at]
-  row.size == 9
+  row.size == 10
     and shows(row[0], entry.group)
     and row[1] == wording.describe(entry.reading.part)
     and has_line_at(row, 2, entry)
@@ -118,12 +120,19 @@ fn group_row(stock: Analysis, at: Size) -> List<Text> {
     ["", ""]
   }
 
-  ["{group}", wording.describe(entry.reading.part)] + line_cells(entry) + totals
+  ["{group}", wording.describe(entry.reading.part)]
+    + line_cells(entry)
+    + totals
+    + [assumed_cell(entry)]
 }
 
 fn line_cells(entry: Entry) -> List<Text> {
   line = entry.line
   ["{entry.number}", line.supplier, line.code, line.description, number_cell(line.quantity)]
+}
+
+fn assumed_cell(entry: Entry) -> Text {
+  entry.reading.assumed().map(attribute => attribute.label.lower_ascii()).join(", ")
 }
 
 fn number_cell(number: Int?) -> Text { "{number else return ""}" }
