@@ -6,6 +6,7 @@ import ./views/bench { Bench }
 import ./views/dictionary_screen { DictionaryScreen }
 import ./views/line_dialog { LineDialog }
 import ./views/lots { Groups, PossibleMatches }
+import ./views/rules_screen { RulesScreen }
 import ./views/screens { Screen }
 import ./views/stock_table { StockTable }
 import ./views/summary { Summary }
@@ -50,6 +51,7 @@ view Page() {
           :groups => <Groups/>
           :possible => <PossibleMatches/>
           :dictionary => <DictionaryScreen/>
+          :rules => <RulesScreen/>
         }
       </tabs.Panel>
     </main>

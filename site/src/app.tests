@@ -54,7 +54,7 @@ test "every tab fits a phone, with lines or without" {
   tab = open_tab("/")
   tab.resize(390, 800)
   if each(true, false) { tab.click("Clear lines") }
-  for name in ["Stock lines", "Same parts", "Possible matches", "Dictionary", "Decoder"] {
+  for name in ["Stock lines", "Same parts", "Possible matches", "Dictionary", "House rules", "Decoder"] {
     tab.click(name)
     expect not tab.overflows_horizontally(css("html"))
   }

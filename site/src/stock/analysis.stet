@@ -226,6 +226,13 @@ pub fn Analysis.count(self, status: Status) -> Int {
   @entries.count(entry => entry.status == status)
 }
 
+// How many lines have a value from the rule at this position. Rules that agree each count the line.
+pub fn Analysis.lines_filled_by(self, rule: Size) -> Int {
+  @entries.count(entry => {
+    entry.reading.rulings.any(ruling => ruling.outcome == :filled and ruling.winners.has(rule))
+  })
+}
+
 // `uncounted` is how many of the lines give no quantity.
 pub data Total { pieces: Int, uncounted: Int }
 

@@ -6,6 +6,7 @@ pub table Screen | label: Str {
   groups         | "Same parts"
   possible       | "Possible matches"
   dictionary     | "Dictionary"
+  rules          | "House rules"
 }
 
 pub var current = Screen.bench
