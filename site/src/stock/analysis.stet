@@ -283,6 +283,17 @@ fn total_of(entries: [Entry], lot: Lot) -> Total {
   }
 }
 
+// Each supplier once, as it's first written, in alphabetical order.
+pub fn Analysis.suppliers(self) -> List<Text> {
+  var found = Map<Text, Text>()
+  for entry in @entries {
+    key = unicode.name_key(entry.line.supplier)
+    if key != "" and not found.has(key) { found[key] = entry.line.supplier }
+  }
+
+  found.values().sorted_by(name => unicode.name_key(name))
+}
+
 // A word that no stage understood, with how many lines have it, and the first of those.
 pub data Leftover { word: Text, lines: Int, example: Text }
 pub Leftover is fields.Fields

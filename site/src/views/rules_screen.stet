@@ -6,6 +6,7 @@ import ../rules/describing
 import ../rules/rule { Rule }
 import ../state
 import ../stock/analysis { Analysis }
+import ./rule_dialog { RuleDialog }
 
 table Offer | label: Str                 | rule: Rule {
   plain     | "Stainless steel is plain" | Rule { material: "stainless steel", assumes: :finish("plain") }
@@ -13,14 +14,26 @@ table Offer | label: Str                 | rule: Rule {
   steel     | "Zinc is steel"            | Rule { finish: "zinc", assumes: :material("steel", none) }
 }
 
+type Form = closed | adding | changing(Rule)
+
 pub view RulesScreen() {
+  var form = Form.closed
+
   <section class="rules" tabindex="-1">
     <p class="lead">
       "Say what to assume where a supplier leaves something out. A rule never changes what a line says, and a line with anything highlighted gets nothing. A supplier's own rules beat those for all."
     </p>
+    <div class="row term-tools">
+      <button on.click={@form = :adding}><Icon name={icons.plus}/>"Add a rule"</button>
+    </div>
     <Offers/>
-    <Rules/>
+    <Rules on.change={@form = :changing(value)}/>
   </section>
+  match @form {
+    :closed => {}
+    :adding => <RuleDialog seen={none} on.close={@form = :closed}/>
+    :changing(seen) => <RuleDialog seen={copy seen} on.close={@form = :closed}/>
+  }
 }
 
 view Offers() {
@@ -54,7 +67,7 @@ fn rule_rows(rules: [Rule], stock: Analysis) -> List<RuleRow> {
     .reversed()
 }
 
-view Rules() {
+view Rules(on.change: Rule) {
   live rows = rule_rows(state.rules, state.stock)
   live columns = [
     column("supplier", "Supplier", cell_class: "wrap"),
@@ -81,6 +94,13 @@ view Rules() {
             on.click={state.apply(:remove_rule(shown))}
           >
             <Icon name={icons.trash}/>
+          </button>
+          <button
+            class="ghost icon small"
+            aria-label="Change {describing.name(shown)}"
+            on.click={on.change(shown)}
+          >
+            <Icon name={icons.pencil}/>
           </button>
         }
       }
