@@ -43,6 +43,7 @@ pub type Change =
   | add_rule(Rule)
   | change_rule(seen: Rule, changed: Rule)
   | remove_rule(Rule)
+  | load(terms: List<Term>, rules: List<Rule>)
 
 // Returns false if the line or the rule to change is no longer there.
 pub fn Workspace.apply(edit self, change: Change) -> Bool {
@@ -69,14 +70,14 @@ pub fn Workspace.apply(edit self, change: Change) -> Bool {
   claim if result and change is :remove_line(at, _) { @lines == (old @lines).without(at) }
 
   // A change to the lines, the dictionary or the rules keeps the other two.
-  spec is_to_terms = change is :teach(_) | :forget(_)
-  spec is_to_rules = change is :add_rule(_) | :change_rule(_, _) | :remove_rule(_)
+  spec is_to_terms = change is :teach(_) | :forget(_) | :load(_, _)
+  spec is_to_rules = change is :add_rule(_) | :change_rule(_, _) | :remove_rule(_) | :load(_, _)
   claim if is_to_terms or is_to_rules { @lines == old @lines }
   claim is_to_terms or @terms == old @terms
   claim is_to_rules or @rules == old @rules
 
   // Teaching loses none of the buyer's terms, except to another for the same phrase.
-  claim if change is :teach(terms) { covers(@terms, old @terms + terms) }
+  claim if change is :teach(terms) | :load(terms, _) { covers(@terms, old @terms + terms) }
 
   match change {
     :add_lines(lines) => {
@@ -100,6 +101,10 @@ pub fn Workspace.apply(edit self, change: Change) -> Bool {
       @rules = rule.without_repeats(@rules)
     }
     :remove_rule(removed) => @rules.retain(it => it.key() != removed.key())
+    :load(terms, rules) => {
+      @terms = latest_of(@terms + terms)
+      @rules = rule.without_repeats(@rules + rules)
+    }
   }
 
   true

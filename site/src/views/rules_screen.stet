@@ -7,6 +7,7 @@ import ../rules/rule { Rule }
 import ../state
 import ../stock/analysis { Analysis }
 import ./rule_dialog { RuleDialog }
+import ./term_files { TermFiles }
 
 table Offer | label: Str                 | rule: Rule {
   plain     | "Stainless steel is plain" | Rule { material: "stainless steel", assumes: :finish("plain") }
@@ -25,6 +26,8 @@ pub view RulesScreen() {
     </p>
     <div class="row term-tools">
       <button on.click={@form = :adding}><Icon name={icons.plus}/>"Add a rule"</button>
+      <TermFiles/>
+      <small class="muted">"The file of terms carries your rules too."</small>
     </div>
     <Offers/>
     <Rules on.change={@form = :changing(value)}/>

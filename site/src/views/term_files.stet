@@ -1,19 +1,20 @@
-// Moves the buyer's own terms to and from a file, as a backup or for a colleague.
+// Moves the buyer's own terms and rules to and from a file, as a backup or for a colleague.
 import browser
 import icons { Icon }
-import json
+import json { Json }
 import uploads
 import widgets/toasts
 import ../decoder/dictionary { Term }
+import ../rules/rule { Rule }
 import ../state
+
+data Backup is Json { terms: List<Term>, rules: List<Rule> }
 
 pub view TermFiles() {
   <button
     class="ghost"
-    disabled={state.terms.is_empty()}
-    on.click={Files.download(
-      File([json.encode(state.terms.filter(is_complete))], "fastener-terms.json")
-    )}
+    disabled={state.terms.is_empty() and state.rules.is_empty()}
+    on.click={save()}
   >
     <Icon name={icons.download}/>"Save my terms"
   </button>
@@ -22,13 +23,27 @@ pub view TermFiles() {
   </uploads.FileButton>
 }
 
+fn save() {
+  backup = Backup { terms: state.terms.filter(is_complete), rules: state.rules }
+  Files.download(File([json.encode(backup)], "fastener-terms.json"))
+}
+
+fn read_backup(text: Str) -> Backup? {
+  // A file from before there were rules is just a list of terms.
+  if json.try_decode<List<Term>>(text) is some(terms) { return Backup { terms, rules: [] } }
+
+  // Skipping a misspelled condition would apply its rule to lines that it wasn't meant for.
+  json.decode_strict<Backup>(text) catch _ { return none }
+}
+
 action load(file: File) {
   queue if running
 
   text = await Files.read_text(file) else ""
-  if json.try_decode<List<Term>>(text) is some(terms) and terms.all(is_complete) {
-    state.apply(:teach(terms))
-    toasts.show("Loaded {terms.size.with_noun("term")}.", kind: :success)
+  if read_backup(text) is some(backup) and backup.terms.all(is_complete) {
+    state.apply(:load(backup.terms, backup.rules))
+    rules = if backup.rules.is_empty() { "" } else { " and {backup.rules.size.with_noun("rule")}" }
+    toasts.show("Loaded {backup.terms.size.with_noun("term")}{rules}.", kind: :success)
   } else {
     toasts.show("That isn't a file of terms from this page.", kind: :error)
   }
