@@ -90,7 +90,8 @@ view Rules(on.change: Rule) {
       shown = state.rules.get(row.at) else return
       match field {
         "supplier" | "conditions" | "assumption" | "lines" => "{@table.cell_text(row, field)}"
-        else => {
+        // In a phone's cards, the table would draw two bare buttons on top of each other.
+        else => <div class="rule-actions">
           <button
             class="ghost icon small"
             aria-label="Remove {describing.name(shown)}"
@@ -105,7 +106,7 @@ view Rules(on.change: Rule) {
           >
             <Icon name={icons.pencil}/>
           </button>
-        }
+        </div>
       }
     }
   </data_table.Table>

@@ -104,3 +104,22 @@ test "two tabs share their rules, and an undo in one doesn't erase the other's" 
   here.click(remove_metric)
   expect listed_rules(there) == ["All suppliers | stainless steel | plain finish | 2"]
 }
+
+test "the screen and its dialog work on a phone, even with a long name" {
+  set_time_limit(2m)
+  supplier = "Schraubenundverbindungselementegroßhandelsgesellschaft"
+  tab = open_with_rules([Rule { supplier, assumes: :coarse }], ["M6"])
+  tab.resize(390, 800)
+  tab.click("House rules")
+  expect not tab.overflows_horizontally(css("html"))
+  remove = tab.bounding_box("Remove {supplier}: assume coarse spacing")
+  change = tab.bounding_box("Change {supplier}: assume coarse spacing")
+  expect remove.x + remove.width <= change.x and change.x + change.width <= 390.0
+
+  tab.click("Change {supplier}: assume coarse spacing")
+  tab.type("Assume", "A material")
+  tab.type("Which material", "stainless steel")
+  expect not tab.overflows_horizontally(css("dialog"))
+  tab.click("Save rule")
+  expect listed_rules(tab) == ["{supplier} | any line | stainless steel | 0"]
+}
