@@ -1,5 +1,8 @@
+import csv
 import test_tabs { css, open_tab }
-import ./views/helpers { counts, open_with }
+import ./parts/part { System }
+import ./rules/rule { Rule }
+import ./views/helpers { counts, listed_rules, open_with, open_with_rules }
 
 with test_tabs
 
@@ -42,6 +45,43 @@ test "ten thousand lines can be pasted, browsed, taught and exported" {
   expect counts(tab) == "6,000 0 4,000 0"
 }
 
+// Every one of these fifty is tried on every line, and most of them hold for some.
+fn many_rules() -> List<Rule> {
+  var rules = List<Rule>()
+  for supplier in ["", "Acme", "Best", "Cole", "Dale"] {
+    for system in [none, some(System.inch), some(System.metric)] {
+      rules.push(Rule { supplier, system, assumes: :coarse })
+      rules.push(Rule { supplier, system, assumes: :finish("plain") })
+      rules.push(Rule { supplier, system, assumes: :material("stainless steel", "18-8") })
+    }
+
+    rules.push(Rule { supplier, head: "hex", assumes: :drive("slotted") })
+  }
+
+  rules
+}
+
+test "ten thousand lines can be browsed and exported under fifty rules, which can be changed" {
+  set_time_limit(5m)
+  tab = open_with_rules(many_rules(), large_stock() + ["Dale\tPAN PHIL M6 x 41 BRASS\t5"])
+  expect counts(tab) == "4,002 2,000 3,999 0"
+  tab.click("House rules")
+  expect listed_rules(tab)[7..9]
+    == ["Dale | any line | 18-8 stainless steel | 0", "Dale | any line | plain finish | 2,001"]
+  tab.click("Add a rule")
+  tab.type("Supplier", "Dale")
+  tab.type("Which finish", "nickel")
+  tab.click("Save rule")
+  expect counts(tab) == "4,000 2,002 3,999 0"
+  tab.click("Undo")
+  tab.click("Same parts")
+  expect tab.texts(css(".on-rules"))[0] == "Resting on house rules: 340 pcs"
+  tab.click("Export")
+  tab.click("Uniform descriptions (CSV)")
+  file = tab.downloads()[0].text()
+  expect csv.rows(file, ',').count(row => row.last() == "drive") == 4000
+}
+
 test "a damaged save is reported" {
   tab = open_tab("/")
   tab.store(:local, "workspace", "[oops")
@@ -54,7 +94,9 @@ test "every tab fits a phone, with lines or without" {
   tab = open_tab("/")
   tab.resize(390, 800)
   if each(true, false) { tab.click("Clear lines") }
-  for name in ["Stock lines", "Same parts", "Possible matches", "Dictionary", "House rules", "Decoder"] {
+  for name in [
+    "Stock lines", "Same parts", "Possible matches", "Dictionary", "House rules", "Decoder",
+  ] {
     tab.click(name)
     expect not tab.overflows_horizontally(css("html"))
   }

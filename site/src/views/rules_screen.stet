@@ -89,7 +89,8 @@ view Rules(on.change: Rule) {
     view cell(row, field) {
       shown = state.rules.get(row.at) else return
       match field {
-        "supplier" | "conditions" | "assumption" | "lines" => "{@table.cell_text(row, field)}"
+        "supplier" | "conditions" | "assumption" => "{@table.cell_text(row, field)}"
+        "lines" => "{row.lines.with_commas()}"
         // In a phone's cards, the table would draw two bare buttons on top of each other.
         else => <div class="rule-actions">
           <button
