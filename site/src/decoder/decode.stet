@@ -17,7 +17,8 @@ pub data Piece { text: Text, role: Role }
 
 pub fn Piece.is_doubtful(self) -> Bool { @role is :leftover | :conflict }
 
-// `decode` gives just what the line says. House rules may then fill gaps in `part`, and add rulings.
+// `decode` gives just what the line says. House rules may then fill gaps in `part`, and add
+// rulings.
 pub data Reading {
   part: Part,
   pieces: List<Piece>,
@@ -30,13 +31,21 @@ pub fn Reading.is_assumed(self, attribute: Attribute) -> Bool {
   @rulings.any(ruling => ruling.attribute == attribute and ruling.outcome == :filled)
 }
 
-pub fn Reading.rests_on_rules(self) -> Bool { @rulings.any(ruling => ruling.outcome == :filled) }
+pub fn Reading.rests_on_rules(self) -> Bool {
+  claim result == any attribute: Attribute { @is_assumed(attribute) }
+
+  @rulings.any(ruling => ruling.outcome == :filled)
+}
 
 pub fn Reading.assumed(self) -> List<Attribute> {
+  claim every attribute: Attribute { result.has(attribute) == @is_assumed(attribute) }
+
   Attribute.all.filter(attribute => @is_assumed(attribute))
 }
 
 pub fn decode(description: Str, book: Dictionary) -> Reading {
+  claim result.rulings.is_empty()
+
   var line = Scan(description)
   var mentions = naming.look_up(edit line, book, :before_size)
 

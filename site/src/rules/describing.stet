@@ -55,7 +55,8 @@ pub fn explain(ruling: Ruling, rules: [Rule]) -> Text {
     :filled => "Assumed by {cited}."
     :disputed => "Not assumed, since {cited} disagree."
     :no_standard_spacing => "Not assumed by {cited}, since that gives no one spacing for this size."
-    :no_machine_thread => "Not assumed by {cited}, since this kind of screw has a thread of its own."
+    :no_machine_thread =>
+      "Not assumed by {cited}, since this kind of screw has a thread of its own."
     :plated => "Not assumed by {cited}, since the line says that it's plated or coated."
   }
 }

@@ -32,12 +32,23 @@ pub fn Rule.key(self) -> Rule { Rule { ..self, supplier: unicode.name_key(@suppl
 
 // Keeps the first of each rule, in order.
 pub fn without_repeats(rules: [Rule]) -> List<Rule> {
+  claim are_distinct(result) and has_all(result, rules)
+  claim every rule in result { rules.has(rule) }
+
   var kept = List<Rule>(), keys = Set<Rule>()
   for rule in rules {
     if keys.add(rule.key()) { kept.push(rule) }
   }
 
   kept
+}
+
+pub spec fn are_distinct(rules: [Rule]) -> Bool { rules.all_distinct(rule => rule.key()) }
+
+pub spec fn has_all(kept: [Rule], given: [Rule]) -> Bool {
+  every rule in given {
+    any other in kept { other.key() == rule.key() }
+  }
 }
 
 pub fn Rule.conditions_hold(self, said: Part) -> Bool {

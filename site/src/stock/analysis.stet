@@ -252,8 +252,31 @@ pub fn Analysis.total(self, lot: Lot) -> Total {
 
 // The share of a lot's total that comes from lines with an assumed value. It's none if it has none.
 pub fn Analysis.total_on_rules(self, lot: Lot) -> Total? {
+  spec same = entries_of(@entries, lot.part)
+  claim if @lots.has(lot) {
+    (result is not none) == same.any(entry => entry.reading.rests_on_rules())
+  }
+
+  claim if @lots.has(lot) and result is some(share) {
+    share.pieces == same.sum(entry => pieces_on_rules(entry))
+      and share.uncounted == same.count(is_uncounted_on_rules)
+  }
+
+  prove if @lots.has(lot) { picks_out(lot.lines, @entries, same) } by {
+    rising_lines_pick_out(lot.lines, @entries, @entries.size, lot.part)
+  }
+
   lines = lot.lines.filter(at => @entries[at].reading.rests_on_rules())
+  proof resting_lines_add_up(lot.lines, @entries)
   if lines.is_empty() { none } else { total_of(@entries, Lot { ..lot, lines }) }
+}
+
+spec fn pieces_on_rules(entry: Entry) -> Int {
+  if entry.reading.rests_on_rules() { Int(entry.line.quantity else 0) } else { 0 }
+}
+
+spec fn is_uncounted_on_rules(entry: Entry) -> Bool {
+  entry.reading.rests_on_rules() and entry.line.quantity is none
 }
 
 spec fn entries_of(entries: [Entry], part: Part) -> [Entry] {
@@ -274,6 +297,8 @@ spec fn picks_out(lines: [Size], entries: [Entry], picked: [Entry]) -> Bool {
       == picked.sum(entry => Int(entry.line.quantity else 0))
     and lines.count(at => entries[at].line.quantity is none)
       == picked.count(entry => entry.line.quantity is none)
+    and lines.sum(at => pieces_on_rules(entries[at])) == picked.sum(entry => pieces_on_rules(entry))
+    and lines.count(at => is_uncounted_on_rules(entries[at])) == picked.count(is_uncounted_on_rules)
 }
 
 fn total_of(entries: [Entry], lot: Lot) -> Total {

@@ -33,6 +33,7 @@ spec fn is_uniform_row_of(row: [Text], entry: Entry) -> Bool {
     })
     and (row[6] == "Same part") == (entry.status == :identical)
     and shows(row[7], entry.group)
+    and ends_with_assumed(row, entry)
 }
 
 spec fn has_line_at(row: [Text], column: Int, entry: Entry) -> Bool {
@@ -41,6 +42,10 @@ spec fn has_line_at(row: [Text], column: Int, entry: Entry) -> Bool {
     and row[column + 2] == entry.line.code
     and row[column + 3] == entry.line.description
     and shows(row[column + 4], entry.line.quantity)
+}
+
+spec fn ends_with_assumed(row: [Text], entry: Entry) -> Bool {
+  row[row.size - 1] == entry.reading.assumed().map(it => it.label.lower_ascii()).join(", ")
 }
 
 spec fn shows(cell: Str, number: Int?) -> Bool {
@@ -90,6 +95,7 @@ spec fn is_group_row_of(row: [Text], entries: [Entry], at: Size) -> Bool {
     and row[1] == wording.describe(entry.reading.part)
     and has_line_at(row, 2, entry)
     and has_total_if_first(row[7], row[8], entries, at)
+    and ends_with_assumed(row, entry)
 }
 
 // Only a group's first line has its total, so that the column can be added up.

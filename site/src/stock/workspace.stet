@@ -79,6 +79,18 @@ pub fn Workspace.apply(edit self, change: Change) -> Bool {
   // Teaching loses none of the buyer's terms, except to another for the same phrase.
   claim if change is :teach(terms) | :load(terms, _) { covers(@terms, old @terms + terms) }
 
+  // The same rule is never listed twice, and none is lost except the one that's changed or removed.
+  claim if rule.are_distinct(old @rules) { rule.are_distinct(@rules) }
+  claim if change is :add_rule(added) { rule.has_all(@rules, old @rules + [added]) }
+  claim if change is :load(_, loaded) { rule.has_all(@rules, old @rules + loaded) }
+  claim if result and change is :change_rule(seen, changed) {
+    rule.has_all(@rules, (old @rules).filter(it => it != seen) + [changed])
+  }
+
+  claim if change is :remove_rule(removed) {
+    @rules == (old @rules).filter(it => it.key() != removed.key())
+  }
+
   match change {
     :add_lines(lines) => {
       if @is_sample { @lines.clear() }

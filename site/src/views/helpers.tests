@@ -26,12 +26,16 @@ pub fn open_with_rules(rules: List<Rule>, rows: [Text]) -> BrowserTab {
 
 pub fn add_offered_rules(tab: BrowserTab) {
   tab.click("House rules")
-  for offer in ["Stainless steel is plain", "Metric is coarse", "Zinc is steel"] { tab.click(offer) }
+  for offer in ["Stainless steel is plain", "Metric is coarse", "Zinc is steel"] {
+    tab.click(offer)
+  }
 }
 
 // The rows on the House rules screen, as in "Eisen | metric thread | fine spacing | 2".
 pub fn listed_rules(tab: BrowserTab) -> List<Text> {
-  tab.texts(css(".rules tbody td:nth-child(-n+4):not(:only-child)")).chunks(4).map(row => row.join(" | "))
+  tab.texts(css(".rules tbody td:nth-child(-n+4):not(:only-child)"))
+    .chunks(4)
+    .map(row => row.join(" | "))
 }
 
 pub fn listed(tab: BrowserTab) -> List<Text> { tab.texts(css("tbody .marked")) }

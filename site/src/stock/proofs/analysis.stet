@@ -35,6 +35,22 @@ proof fn rising_lines_pick_out(lines: [Size], entries: [Entry], end: Size, part:
   }
 }
 
+proof fn resting_lines_add_up(lines: [Size], entries: [Entry]) {
+  spec resting = lines.filter(at => entries[at].reading.rests_on_rules())
+  claim if lines.all(at => at < entries.size) {
+    resting.sum(at => Int(entries[at].line.quantity else 0))
+        == lines.sum(at => pieces_on_rules(entries[at]))
+      and resting.count(at => entries[at].line.quantity is none)
+        == lines.count(at => is_uncounted_on_rules(entries[at]))
+  }
+
+  if lines.last() is some(last) {
+    earlier = lines[..lines.size - 1]
+    resting_lines_add_up(earlier, entries)
+    prove identical(lines, earlier + [last])
+  }
+}
+
 proof fn joined_lots(lots: [Lot], parts: [Part], positions: [Size]) {
   require grouping.are_lots_of(lots, parts)
   require positions.all_distinct(at => at) and positions.all(at => at < lots.size)
