@@ -47,7 +47,6 @@ proof fn resting_lines_add_up(lines: [Size], entries: [Entry]) {
   if lines.last() is some(last) {
     earlier = lines[..lines.size - 1]
     resting_lines_add_up(earlier, entries)
-    prove identical(lines, earlier + [last])
   }
 }
 
