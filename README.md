@@ -22,7 +22,7 @@ The page opens on a sample list, which your first paste replaces.
 
 A first row is taken for headings if a cell has the word "desc" or "description" and no digit, so clear the checkbox to keep a line such as `HEX BOLT SEE DESC`. The first paste replaces sample lines even if they were edited, which Undo reverses. Escape discards what's typed in a dialog.
 
-Undo goes back 20 changes, until the page is reloaded or another tab saves. Ten thousand lines took about a second to decode and match, and that's done again after each change. The page says so if the browser has no room to save. If another tab saves after that, this one can't save until its unsaved changes are undone, so export them first.
+Undo goes back 20 changes, until the page is reloaded or another tab saves. Ten thousand lines took one to two seconds to decode and match, with fifty house rules or none, and that's done again after each change. The page says so if the browser has no room to save. If another tab saves after that, this one can't save until its unsaved changes are undone, so export them first.
 
 ## The rules
 
@@ -115,7 +115,7 @@ A rule that's beaten doesn't step in where the winners fill nothing. An assumed 
 
 **Showing it.** Wherever a line is listed, it says in words what was assumed, and its stages name the rule. A group with such lines says how many pieces of its total rest on rules. Each rule shows how many lines it fills, and winners that agree each count the line. Uniform descriptions carry no mark. Both exports end with a column, "Assumed", which lists the line's assumed attributes in this order: "thread spacing, head, material, finish, grade, drive". It's empty if there are none.
 
-**Keeping it.** A change to the rules applies at once to every line, and can be undone. Rules are saved as terms are, and they outlast Clear lines. A change to a rule that another tab has changed or removed is refused. The file of terms carries the rules too, and loading it adds them. The same rule is never listed twice. Files and saved lists from before there were rules still load.
+**Keeping it.** A change to the rules applies at once to every line, and can be undone. Rules are saved as terms are, and they outlast Clear lines. A change to a rule that another tab has changed or removed is refused. The file of terms carries the rules too, and loading it adds them, unless one is damaged, when none of the file is loaded. The same rule is never listed twice. Files and saved lists from before there were rules still load.
 
 ## What's proved
 
@@ -129,20 +129,29 @@ These hold for every input, though nothing proves that the code never panics. Th
 - No term in use gives a value that's empty, "?" or "unknown". Other spellings of those, such as "Unknown", are only tested.
 - Every possible match has an attribute or a word to confirm. Which ones are named is only tested.
 
+**House rules.** These start from what was read from a line, and from rules whose suppliers' names are already in one case. Only tested are ignoring capitals, noticing "plated", PLTD or "coated", telling a screw that cuts its own thread, the table of spacings, the rules that the stages name, how many lines a rule fills, the form and the file.
+
+- A rule never changes anything that a line says, or what's highlighted, and never gives a diameter, length or thread system. With no rules, or on a line that's doubtful or not recognized, nothing is added.
+- Each gap gets just what "Filling a gap" gives it, and that's the same for any order of the rules. A line that was noticed to be plated is never assumed plain.
+- An attribute is marked as assumed just when the line has it and didn't say it. That the page draws those marks is only tested.
+- Everything above and below about parts, statuses and groups holds of the filled lines too, so one that still has a gap joins no group.
+
 **What's reported.** These stop at the values that the views are given. Drawing, searching, paging and the order of the lists are only tested.
 
-- Each line is there once, in its place, with the reading of its own description.
+- Each line is there once, in its place, with the reading of its own description, under its own supplier's rules.
 - A line's status is what comparing it with every other line would give. One with a missing attribute or a doubtful word is never "Same part". The summary counts those statuses, and **Same parts** and **Possible matches** are given each part of that status once.
 - Two lines have the same group number just when they're identical, and just the "Same part" lines have one.
-- A group's total takes in each line of that part once, and no other line. So does its count of lines with no quantity.
+- A group's total takes in each line of that part once, and no other line. So does its count of lines with no quantity. The share that rests on rules takes in just those of its lines that have an assumed value.
 - A description's lists of same parts and possible matches each have every other such line once, and nothing else. Neither crosses between inch and metric threads.
 
 **Pasting, editing and exporting.** These start at rows of cells, and stop at rows of cells. Splitting the text, finding each column, reading a quantity, the uniform wording, the headings and writing the CSV are only tested.
 
 - Each pasted row that has a description becomes one line, in order, with that row's supplier, code and quantity. The other rows are counted.
-- Adding lines to the buyer's own list keeps those that were in it. An edit or a removal goes through just when the line is as the buyer saw it, and touches no other. A refused one changes nothing. A change to the dictionary keeps the lines, and the other way round. After teaching, every phrase that had a term or was just taught has one. That the newest wins is only tested.
+- Adding lines to the buyer's own list keeps those that were in it. An edit or a removal goes through just when the line is as the buyer saw it, and touches no other. A refused one changes nothing. A change to the lines, the dictionary or the rules keeps the other two, and loading a file keeps the lines. After teaching, every phrase that had a term or was just taught has one. That the newest wins is only tested.
+- No change lists a rule twice. Adding, changing, removing or loading rules loses none but the one that's changed or removed, and a change goes through just when the rule is as the buyer saw it.
 - The uniform export has one row for each line, in order, with its own number, supplier, code, description, quantity, uniform description and group, and says "Same part" just for those lines. Its other cells are only tested.
 - The groups' export has one row for each "Same part" line and none for any other, with the line's own cells, and each total on its group's first line alone.
+- Each row of both exports ends with its line's assumed attributes. Their names and their order are only tested.
 
 ## What's only tested
 
@@ -150,18 +159,20 @@ These hold for every input, though nothing proves that the code never panics. Th
   - Whole parts are drawn from a catalog of the tests' own, and worded in many styles and orders, half of them with an attribute left out. Three in four wordings are clear, and have to be read exactly. The loose ones may leave gaps, but may give no wrong value, unless they fit two sizes. None may come out as a fully known part that it isn't. A style or a term that the catalog lacks isn't covered by this.
   - There are also examples and random jumbles. Tests put each built-in material and grade, and many type numbers, around a set of sizes, and try every standard thread by its series, and each gauge thread with a dash and a slash. Others draw unknown alloy numbers, odd spacings, slashes in metric sizes, points after words, measures of other things, and names that contradict each other.
   - Drawn parts are also written with the length first, with a decimal comma in the length, and with a tool's size. Every standard inch thread is tried with a fraction after a dash, and from half an inch up with a lone number after the x. Every built-in term is put before a coating, and every head beside every drive. That an unread attribute comes out unknown and highlighted is only tested. What follows from that, no group and no match ruled out, is proved above.
+- **House rules:** the ticket's eight cases, and drawn lines under drawn, shuffled rules, against a slow model that writes what it assumes into the description. An assumed spacing is compared with the words "coarse" and "fine" at about 160 sizes.
 - **Uniform descriptions:** different sizes and different built-in names are described differently, and a drawn part's description reads back as that part. Your own terms can still spell one thing in two ways.
 - **From paste to export:** drawn lists, with awkward suppliers and codes, are pasted with each separator and read back from both files by their headings. Two stray quotes can look just like a quoted cell, so the dialog warns wherever quotes join lines, or leave a row short. Drawn rows of ditto marks and inch marks have to keep their cells or bring that warning.
-- **The page:** pasting, teaching, editing, undo, two tabs at once, full or damaged storage, a phone's width, random use, ten thousand lines, a very long line, and a large file of terms.
+- **The page:** pasting, teaching, editing, house rules, undo, two tabs at once, full or damaged storage, a phone's width, random use, ten thousand lines with no rules and with fifty, a very long line, and a large file of terms.
 
 No rule above rests on a check at run time. The page does check that a saved workspace or a file of terms is well formed as it loads one.
 
 ## The code
 
-In site/src, `parts/` has exact sizes and the rules for matching, `decoder/` has the stages, starting from decode.stet, and `stock/` has lists, import and export. None of those has vars or views. state.stet holds what's saved, and `views/` draws it. The tests draw parts from catalog.tests and word them by suppliers.tests, so add a new style of wording there.
+In site/src, `parts/` has exact sizes and the rules for matching, `decoder/` has the stages, starting from decode.stet, `rules/` has the house rules, which filling.stet applies, and `stock/` has lists, import and export. None of those has vars or views. state.stet holds what's saved, and `views/` draws it. The tests draw parts from catalog.tests and word them by suppliers.tests, so add a new style of wording there.
 
-The page uses Stet's look, data table, pagination, undo, uploads, icons, dialogs, toasts, tabs, menus and MultiSelect. It leaves out these parts, which might have fit.
+The page uses Stet's look, data table, pagination, undo, uploads, icons, dialogs, toasts, tabs, menus, Combobox and MultiSelect. It leaves out these parts, which might have fit.
 
 - **The data table, for groups and the paste preview.** A group is a card with a drawing and its own list of possible matches, and the preview is a row of column pickers.
 - **code_view's field, for pasting.** A pasted list has no syntax to color, and leftover words have to be buttons.
+- **SearchableSelect, for a rule's values.** Each list has a dozen or two, which a plain select shows well on a phone.
 - **Panes, tooltips and shortcuts.** The layout stacks on a phone and has nothing to resize, the stages name each color, and there are few commands.
