@@ -17,7 +17,7 @@ The page opens on a sample list, which your first paste replaces.
 2. **Stock lines** colors each description by what was read from it. Click a line's number to see every stage's reasoning and a drawing, or to correct it. **Decoder** does the same for anything that you type.
 3. **Click a yellow word** to say what it means, or to ignore it. **Dictionary** ranks those words, and lets you change any term, and save or load your own.
 4. **House rules** says what to assume where a supplier leaves something out, such as "Eisen's metric lines are coarse".
-5. **Same parts** has the orders that could be combined. **Possible matches** says what to confirm about the others.
+5. **Same parts** has the orders that could be combined. **Possible matches** says what to confirm about the others. Once a supplier has confirmed one, open the line and click **Fill in from this line** beside that match.
 6. **Export** writes the uniform descriptions, or the groups, as CSV.
 
 A first row is taken for headings if a cell has the word "desc" or "description" and no digit, so clear the checkbox to keep a line such as `HEX BOLT SEE DESC`. The first paste replaces sample lines even if they were edited, which Undo reverses. Escape discards what's typed in a dialog.
@@ -116,6 +116,31 @@ A rule that's beaten doesn't step in where the winners fill nothing. An assumed 
 **Showing it.** Wherever a line is listed, it says in words what was assumed, and its stages name the rule. A group with such lines says how many pieces of its total rest on rules. Each rule shows how many lines it fills, and winners that agree each count the line. Uniform descriptions carry no mark. Both exports end with a column, "Assumed", which lists the line's assumed attributes in this order: "thread spacing, head, material, finish, grade, drive". It's empty if there are none.
 
 **Keeping it.** A change to the rules applies at once to every line, and can be undone. Rules are saved as terms are, and they outlast Clear lines. A change to a rule that another tab has changed or removed is refused. The file of terms carries the rules too, and loading it adds them, unless one is damaged, when none of the file is loaded. The same rule is never listed twice. Files and saved lists from before there were rules still load.
+
+## Filling in a line from its possible match
+
+In a stock line's dialog, a possible match has a button, **Fill in from this line**. The Decoder and the cards have none. These always hold:
+
+- **Filling in never changes or removes anything that the line already says.**
+- **It changes no other line,** even one with the same wording.
+
+A click adds words to the end of the Description field, for each diameter, spacing, length, head, material, finish, grade and drive that the line lacks and the match has. The match's features are added only if the line has none. What's in the field stays at the front exactly as it is, and the new words are read as those values, with nothing highlighted. They're the uniform description's where those will do, and otherwise a term from the dictionary, so your own values count too.
+
+The click only types for you. The stages and the matches follow the field, nothing is kept until Save line, and Undo reverses the save. The page can't know that the supplier confirmed the match.
+
+**Its limits**
+
+- There's no button while the field or the match has anything highlighted, or if there's nothing to add.
+- A value is left out if no words are found that are read as it, or if they'd bring along a value that the match doesn't give, or change one of the line's. The rest is still added, so the two may stay possible matches.
+- The grade "alloy" is a grade, so it isn't narrowed to the match's grade 8.
+- A line that says plated, PLTD or coated isn't given a plain finish.
+- A series such as UNF gives its own spacing once the diameter is added. If the match has another spacing, both the diameter and the spacing are left out.
+
+**With house rules.** The ticket doesn't mention them, so this was decided here.
+
+- **What a rule assumed for the match is never copied.** Written into the line, it would pass for something that a supplier said, and lose its mark. The line's own rules may assume it too.
+- What a rule assumes for the open line isn't lacking, so it stays assumed and marked, unless the words for another value say it too, as `18-8` says stainless steel.
+- The rules then apply to the new wording, as to any other. If that would change or drop an assumed value, everything that the match itself says is written out, even where a rule had filled it.
 
 ## What's proved
 
