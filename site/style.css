@@ -60,6 +60,7 @@ h3 { margin-bottom: 0.35rem; font-size: 0.875rem }
 .examples, .field { --gap: 0.375rem }
 .term-tools { margin-bottom: 1rem }
 .term-tools input { flex: 1 1 10rem; width: auto }
+.row-actions { display: inline-flex; gap: 0.25rem }
 .examples [aria-pressed="true"] { color: var(--primary-foreground); background: var(--primary) }
 input.description { height: 2.75rem; font: 1rem var(--mono) }
 

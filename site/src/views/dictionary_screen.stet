@@ -74,13 +74,14 @@ view Terms() {
   </div>
   <data_table.Table table={@table} label="Terms">
     view cell(row, field) {
+      // In a phone's cards, the table would run a cell's bare pieces together.
       match field {
-        "phrase" => {
-          {row.phrase}
+        "phrase" => <div>
+          <span class="phrase">{row.phrase}</span>
           if row.is_own { " " <span class="badge primary">"Yours"</span> }
-        }
+        </div>
         "meaning" => "{row.meaning}"
-        else => {
+        else => <div class="row-actions">
           if row.is_own {
             <button
               class="ghost icon small"
@@ -97,7 +98,7 @@ view Terms() {
           >
             <Icon name={icons.pencil}/>
           </button>
-        }
+        </div>
       }
     }
   </data_table.Table>

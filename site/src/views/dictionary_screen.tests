@@ -28,3 +28,21 @@ test "a built-in term can be changed, and comes back when the change is forgotte
   expect counts(tab) == "0 2 0 0"
   expect tab.count("Change SS") == 1
 }
+
+test "a buyer's own term stands apart from its tag, and its two buttons from each other" {
+  set_time_limit(2m)
+  tab = open_with(["HHCS 1/4-20 x 1 brass SN"])
+  tab.click("Teach SN")
+  tab.type("Stands for", "tin")
+  tab.click(role(:option, "Finish: tin (new)"))
+  tab.click("Save term")
+  width = each(390, 1280)
+  tab.resize(width, 800)
+  tab.click("Dictionary")
+  expect not tab.overflows_horizontally(css("html"))
+
+  (forget, change) = (tab.bounding_box("Forget SN"), tab.bounding_box("Change SN"))
+  expect forget.x + forget.width < change.x and change.x + change.width <= F64(width)
+  (term, tag) = (tab.bounding_box(css(".phrase", text: "SN")), tab.bounding_box(css(".badge")))
+  expect term.x + term.width + 3.0 <= tag.x
+}

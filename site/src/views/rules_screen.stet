@@ -92,7 +92,7 @@ view Rules(on.change: Rule) {
         "supplier" | "conditions" | "assumption" => "{@table.cell_text(row, field)}"
         "lines" => "{row.lines.with_commas()}"
         // In a phone's cards, the table would draw two bare buttons on top of each other.
-        else => <div class="rule-actions">
+        else => <div class="row-actions">
           <button
             class="ghost icon small"
             aria-label="Remove {describing.name(shown)}"
