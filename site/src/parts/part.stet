@@ -68,6 +68,11 @@ pub fn Part.system(self) -> System? { @thread?.system }
 pub fn Part.diameter(self) -> Exact? { (try @thread).diameter }
 pub fn Part.spacing(self) -> Exact? { (try @thread).spacing }
 
+pub fn Part.features(self) -> List<Text> {
+  names = @feature else return []
+  names.split_text(", ").map(name => "{name}")
+}
+
 pub fn Part.has(self, attribute: Attribute) -> Bool {
   match attribute {
     :diameter => @diameter() is not none
