@@ -70,7 +70,12 @@ pub fn key_of(phrase: Str) -> Text {
 }
 
 // `beginnings` has the first words of each longer phrase, so that a search knows when to stop.
-pub type Dictionary { facts: Map<Text, List<Fact>>, beginnings: Set<Text> }
+// `spellings` has each phrase as it was written, since its key has lost the dash in "18-8".
+pub type Dictionary {
+  facts: Map<Text, List<Fact>>,
+  beginnings: Set<Text>,
+  spellings: Map<Text, Text>,
+}
   // Wherever its terms came from, it can't pass a gap off as a known attribute.
   claim every _, meaning in @facts {
     every fact in meaning { fact.value() is not "" | "?" | "unknown" }
@@ -78,24 +83,37 @@ pub type Dictionary { facts: Map<Text, List<Fact>>, beginnings: Set<Text> }
 
 // A later term takes the place of an earlier one that has the same phrase.
 pub fn Dictionary.new(terms: [Term]) -> Dictionary {
-  var facts = Map<Text, List<Fact>>(), beginnings = Set<Text>()
+  var facts = Map<Text, List<Fact>>(), beginnings = Set<Text>(), spellings = Map<Text, Text>()
   for term in terms {
     key = key_of(term.phrase)
     for at, byte in key.bytes {
       if byte == ' ' { _ = beginnings.add(key[..at]) }
     }
 
+    spellings[key] = term.phrase
+
     // A term with a gap leaves its phrase unknown, for the buyer to teach again.
     if term.has_gap() { _ = facts.swap_remove(key) } else { facts[key] = term.facts }
   }
 
-  Dictionary { facts, beginnings }
+  Dictionary { facts, beginnings, spellings }
 }
 
 pub fn Dictionary.meaning(self, phrase: Str) -> List<Fact>? { @facts.get(key_of(phrase)) }
 
 pub fn Dictionary.all_facts(self) -> List<Fact> {
   Set.of(@facts.values().flat_map(facts => facts)).keys()
+}
+
+// The phrases that stand for such a fact. Those that say the least besides come first.
+pub fn Dictionary.phrases_for(self, is_wanted: fn(Fact) -> Bool) -> List<Text> {
+  var found = List<Term>()
+  for key, facts in @facts {
+    if not facts.any(fact => is_wanted(fact)) { continue }
+    found.push(Term { phrase: @spellings.get(key) else panic("a key has a spelling"), facts })
+  }
+
+  found.sorted_by(term => term.facts.size).map(term => term.phrase)
 }
 
 // `end` is the position after the phrase's last token.

@@ -30,7 +30,7 @@ data Draft { text: Text, part: Part }
 fn Draft.extended(self, said: Reading, offered: Part, book: Dictionary) -> Draft? {
   for attribute in order {
     if said.part.has(attribute) or not is_due(attribute, @part, offered) { continue }
-    for phrase in phrasing.phrases(offered, attribute) {
+    for phrase in phrasing.phrases(@part, offered, attribute, book) {
       text = @text + phrasing.separator(@text) + phrase
       part = decode(text, book).part
       if gains(@part, part, attribute) and is_faithful(said, part, offered) {

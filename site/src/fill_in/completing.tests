@@ -1,8 +1,9 @@
+import ../decoder/dictionary { Term }
 import ../stock/workspace { dictionary_with }
 
 // The words that are added, without the description before them.
-fn added(description: Str, other: Str) -> Text? {
-  text = try fill_in(description, other, dictionary_with([]))
+fn added(description: Str, other: Str, terms: List<Term> = []) -> Text? {
+  text = try fill_in(description, other, dictionary_with(terms))
   text.strip_prefix(description) else panic("the description stays at the front")
 }
 
@@ -67,4 +68,44 @@ test "a series in the line settles the spacing, or keeps a thread out" {
 test "a spacing that no bolt of that diameter has is left out" {
   expect added("hex #4", "hex 4 TPI ZP") == ", zinc finish"
   expect added("hex 4 TPI", "hex #4") is none
+}
+
+test "a value that's no term itself is written as a term that stands for it" {
+  terms: List<Term> = [
+    Term { phrase: "Sn-2", facts: [:finish("tin")] },
+    Term { phrase: "XH", facts: [:feature("drilled, wired")] },
+  ]
+  expect added("hex brass", "hex brass SN 2 XH", terms: terms) == ", Sn-2, XH"
+  expect added("hex 316", "hex A4-80") == ", A4-80"
+}
+
+test "words that the buyer has given another meaning aren't used" {
+  terms: List<Term> = [
+    Term { phrase: "zinc", facts: [:material("zinc alloy")] },
+    Term { phrase: "ZN", facts: [] },
+  ]
+  expect added("hex", "hex BZP", terms: terms) == ", ZP"
+}
+
+test "a value is left out if its only term says more than may be added" {
+  both = Term { phrase: "SNP", facts: [:finish("tin"), :feature("nylon patch")] }
+  alone = Term { phrase: "SN", facts: [:finish("tin")] }
+  expect added("hex", "hex SNP", terms: [both]) == ", SNP"
+  expect added("hex LH", "hex SNP", terms: [both]) is none
+  expect added("hex LH", "hex M6 SNP", terms: [both]) == ", M6"
+  expect added("hex LH", "hex SNP", terms: [both, alone]) == ", SN"
+  expect added("hex", "hex SN", terms: [both, alone]) == ", SN"
+}
+
+test "the new words don't run into the last of the old" {
+  terms: List<Term> = [
+    Term { phrase: "SN", facts: [:finish("tin")] },
+    Term { phrase: "brass SN", facts: [:material("naval brass")] },
+  ]
+  expect added("hex brass", "SN hex brass", terms: terms) == ", with SN"
+  expect added("M6 cap", "M6 allen") == ", hex socket drive"
+}
+
+test "a lone flange keeps its head when it's given a drive" {
+  expect added("flange bolt M6", "HFB torx M6") == ", hex flange head, Torx drive"
 }
