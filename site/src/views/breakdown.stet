@@ -1,14 +1,21 @@
 // Everything about one description. `children` is the field that it's typed in.
 import ../decoder/decode { Reading }
 import ../state
+import ../stock/workspace { Line }
 import ./assumed { Assumed }
 import ./blueprint { Blueprint }
-import ./line_list { LineList }
+import ./line_list { LineList, NoActions }
 import ./marked { Marked }
 import ./stages { Stages }
 
 // `own` is the description's position in the stock list, if it's in it.
-pub view Breakdown(reading: Reading, own: Size? = none, children: view()) {
+// `match_actions` is drawn under each possible match.
+pub view Breakdown(
+  reading: Reading,
+  own: Size? = none,
+  match_actions: view(Line) = NoActions,
+  children: view(),
+) {
   live matches = state.stock.matches(reading.part, own)
 
   <div class="halves">
@@ -29,7 +36,7 @@ pub view Breakdown(reading: Reading, own: Size? = none, children: view()) {
       if not @matches.possible.is_empty() {
         <section>
           <h3>"Possible matches: {@matches.possible.size.with_noun("stock line")}"</h3>
-          <LineList positions={@matches.possible} at_first={3} compared_to={copy reading.part}/>
+          <LineList positions={@matches.possible} at_first={3} compared_to={copy reading.part} actions={match_actions}/>
         </section>
       } else if not reading.part.is_recognized() {
         <p class="muted">"No attribute was found, so there's nothing to match by."</p>

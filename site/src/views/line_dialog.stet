@@ -1,6 +1,7 @@
 // One stock line in full, where its description can be completed or corrected.
 import widgets/dialog
 import widgets/toasts
+import ../fill_in/completing
 import ../state
 import ../stock/workspace { Line }
 import ./breakdown { Breakdown }
@@ -39,9 +40,11 @@ view Editor(at: Size, line: Line) {
     <form on.submit={save()}>
       <h2>"Line {at + 1}{line.source()}"</h2>
       <Breakdown reading={@reading} own={at}>
+        view match_actions(other) { <FillIn draft={edit @draft} other={other}/> }
         <label>
           "Description"
           <input
+            id="line-description"
             class="description"
             autofocus
             autocomplete="off"
@@ -66,4 +69,21 @@ view Editor(at: Size, line: Line) {
       </footer>
     </form>
   </dialog.AlertDialog>
+}
+
+view FillIn(edit draft: Text, other: Line) {
+  live filled = completing.fill_in(@draft, other.description, state.book)
+
+  fn type_words() {
+    @draft = @filled else return
+
+    // The button is about to go, and on a phone the field is out of sight.
+    Window.focus("line-description")
+  }
+
+  if @filled is not none {
+    <button type="button" class="small fill-in" on.click={type_words()}>
+      "Fill in from this line"
+    </button>
+  }
 }

@@ -2,6 +2,7 @@
 import ../parts/part { Part }
 import ../parts/wording
 import ../state
+import ../stock/workspace { Line }
 import ./assumed { Assumed }
 import ./line_dialog { open_line }
 import ./marked { Marked }
@@ -9,7 +10,13 @@ import ./marked { Marked }
 const lines_per_request = 50
 
 // With `compared_to`, each line says what's left to confirm between it and that part.
-pub view LineList(positions: [Size], at_first: Size = 4, compared_to: Part? = none) {
+// `actions` is drawn under each line.
+pub view LineList(
+  positions: [Size],
+  at_first: Size = 4,
+  compared_to: Part? = none,
+  actions: view(Line) = NoActions,
+) {
   var limit: Int = at_first
 
   <ul>
@@ -29,6 +36,7 @@ pub view LineList(positions: [Size], at_first: Size = 4, compared_to: Part? = no
               <b class="questions">"Confirm {wording.open_questions(part, entry.reading.part)}"</b>
             }
           </small>
+          actions(entry.line)
         </div>
         if entry.line.quantity is some(quantity) {
           <span class="quantity">"{quantity.with_commas()} pcs"</span>
@@ -42,3 +50,5 @@ pub view LineList(positions: [Size], at_first: Size = 4, compared_to: Part? = no
     </button>
   }
 }
+
+pub view NoActions(_line: Line) {}

@@ -1,0 +1,1 @@
+.fill-in { margin-top: 0.35rem }
