@@ -1,6 +1,7 @@
 // Filling in a line from its possible match, as the buyer does it.
 import test_tabs { BrowserTab, css, role }
-import ./views/helpers { counts, listed, open_with }
+import ./rules/rule { Rule }
+import ./views/helpers { counts, listed, open_with, open_with_rules }
 
 with test_tabs
 
@@ -180,4 +181,58 @@ test "a line can be filled in on a phone" {
   tab.click("Save line")
   expect counts(tab) == "2 0 1 0"
   expect not tab.overflows_horizontally(css("html"))
+}
+
+// Opens Acme's line, whose one match is Best's.
+fn open_pair(rules: List<Rule>, line: Str, other: Str) -> BrowserTab {
+  tab = open_with_rules(rules, ["Supplier\tDescription", "Acme\t{line}", "Best\t{other}"])
+  tab.click("Line 1")
+  tab
+}
+
+test "what was assumed for the match is never copied" {
+  rules: List<Rule> = [Rule { supplier: "Best", assumes: :finish("plain") }]
+  tab = open_pair(rules, "HHCS 1/4-20 x 1 SS", "HHCS 1/4-20 x 1 304")
+  tab.click(label)
+  expect tab.value("Description") == "HHCS 1/4-20 x 1 SS, 18-8 stainless steel"
+  expect offers(tab) == "Line 2"
+  tab.click("Save line")
+  expect counts(tab) == "0 2 0 0"
+}
+
+test "a rule for both lines applies to the new words, and is marked on both" {
+  rules: List<Rule> = [Rule { material: "stainless steel", assumes: :finish("plain") }]
+  tab = open_pair(rules, "HHCS 1/4-20 x 1", "HHCS 1/4-20 x 1 304")
+  tab.click(label)
+  tab.click("Save line")
+  expect statuses(tab) == ["Group 1", "Group 1"]
+  expect tab.texts(css("tbody .assumed")) == List.filled(2, "Assumed: finish plain")
+}
+
+test "what's assumed for the open line isn't lacking, and stays marked" {
+  rules: List<Rule> = [Rule { supplier: "Acme", assumes: :finish("plain") }]
+  tab = open_pair(rules, "HHCS 1/4-20 x 1 SS", "HHCS 1/4-20 304 PLN")
+  tab.click(label)
+  expect tab.value("Description") == "HHCS 1/4-20 x 1 SS, 18-8 stainless steel"
+  expect tab.texts(css("dialog .assumed")) == ["Assumed: finish plain"]
+  expect offers(tab) == "Line 2"
+}
+
+test "an assumed value is written out if the new words would change it or drop it" {
+  rules: List<Rule> = [
+    Rule { assumes: :finish("passivated") },
+    Rule { supplier: each("", "Acme"), material: "stainless steel", assumes: :finish("plain") },
+  ]
+  tab = open_pair(rules, "HHCS 1/4-20 x 1", "HHCS 1/4-20 x 1 SS PASS")
+  tab.click(label)
+  expect tab.value("Description") == "HHCS 1/4-20 x 1, stainless steel, passivated finish"
+  tab.click("Save line")
+  expect statuses(tab) == ["Group 1", "Group 1"]
+}
+
+test "the match's own value is written where the new words would have another assumed" {
+  rules: List<Rule> = [Rule { material: "stainless steel", assumes: :finish("plain") }]
+  tab = open_pair(rules, "HHCS 1/4-20 x 1", "HHCS 1/4-20 x 1 SS PASS")
+  tab.click(label)
+  expect tab.value("Description") == "HHCS 1/4-20 x 1, stainless steel, passivated finish"
 }

@@ -5,6 +5,8 @@ import ../decoder/dictionary { Dictionary }
 import ../decoder/trade_terms
 import ../parts/matching { compare }
 import ../parts/part { Attribute, Part }
+import ../parts/wording
+import ../rules/filling { Rulebook }
 import ./phrasing
 
 // The words for a grade give the material too, so they go first.
@@ -13,13 +15,34 @@ const order: List<Attribute> = [
 ]
 
 // Returns the whole new description, or none if there's nothing to add. `other` is the match's.
-pub fn fill_in(description: Str, other: Str, book: Dictionary) -> Text? {
-  (said, offered) = (decode(description, book), decode(other, book).part)
+// Only its words count, since a value that was assumed for it would lose its mark here.
+pub fn fill_in(
+  description: Str,
+  supplier: Str,
+  other: Str,
+  book: Dictionary,
+  rulebook: Rulebook,
+) -> Text? {
+  offered = decode(other, book).part
+  before = rulebook.read(description, supplier, book)
+  text = try add_words(description, offered, order.filter(it => not before.part.has(it)), book)
+
+  // The new words may bring in other rules, so that what was assumed has to be said after all.
+  after = rulebook.read(text, supplier, book).part
+  if before.assumed().all(it => wording.value(after, it) == wording.value(before.part, it)) {
+    text
+  } else {
+    add_words(description, offered, order, book)
+  }
+}
+
+fn add_words(description: Str, offered: Part, wanted: [Attribute], book: Dictionary) -> Text? {
+  said = decode(description, book)
   if not said.part.doubts.is_empty() or not offered.doubts.is_empty() { return none }
   if compare(said.part, offered) == :different { return none }
 
   var draft = Draft { text: description, part: said.part }
-  while draft.extended(said, offered, book) is some(longer) { draft = longer }
+  while draft.extended(said, offered, wanted, book) is some(longer) { draft = longer }
   if draft.part == said.part { none } else { draft.text }
 }
 
@@ -27,8 +50,14 @@ pub fn fill_in(description: Str, other: Str, book: Dictionary) -> Text? {
 data Draft { text: Text, part: Part }
 
 // Adds one phrase. `said` is the reading of the line as the buyer left it.
-fn Draft.extended(self, said: Reading, offered: Part, book: Dictionary) -> Draft? {
-  for attribute in order {
+fn Draft.extended(
+  self,
+  said: Reading,
+  offered: Part,
+  wanted: [Attribute],
+  book: Dictionary,
+) -> Draft? {
+  for attribute in wanted {
     if said.part.has(attribute) or not is_due(attribute, @part, offered) { continue }
     for phrase in phrasing.phrases(@part, offered, attribute, book) {
       text = @text + phrasing.separator(@text) + phrase

@@ -3,7 +3,7 @@ import ../stock/workspace { dictionary_with }
 
 // The words that are added, without the description before them.
 fn added(description: Str, other: Str, terms: List<Term> = []) -> Text? {
-  text = try fill_in(description, other, dictionary_with(terms))
+  text = try fill_in(description, "", other, dictionary_with(terms), Rulebook([]))
   text.strip_prefix(description) else panic("the description stays at the front")
 }
 

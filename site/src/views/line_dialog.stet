@@ -40,7 +40,7 @@ view Editor(at: Size, line: Line) {
     <form on.submit={save()}>
       <h2>"Line {at + 1}{line.source()}"</h2>
       <Breakdown reading={@reading} own={at}>
-        view match_actions(other) { <FillIn draft={edit @draft} other={other}/> }
+        view match_actions(other) { <FillIn draft={edit @draft} supplier={line.supplier} other={other}/> }
         <label>
           "Description"
           <input
@@ -71,8 +71,8 @@ view Editor(at: Size, line: Line) {
   </dialog.AlertDialog>
 }
 
-view FillIn(edit draft: Text, other: Line) {
-  live filled = completing.fill_in(@draft, other.description, state.book)
+view FillIn(edit draft: Text, supplier: Str, other: Line) {
+  live filled = completing.fill_in(@draft, supplier, other.description, state.book, state.rulebook)
 
   fn type_words() {
     @draft = @filled else return
