@@ -132,6 +132,7 @@ The click only types for you. The stages and the matches follow the field, nothi
 
 - There's no button while the field or the match has anything highlighted, or if there's nothing to add.
 - A value is left out if no words are found that are read as it, or if they'd bring along a value that the match doesn't give, or change one of the line's. The rest is still added, so the two may stay possible matches.
+- A spacing is left out where the length is a bare fraction after the diameter, as in `#10 1/2`, since that would no longer be read. Type an x before it first. A diameter or a spacing is also left out if no bolt has the two together.
 - The grade "alloy" is a grade, so it isn't narrowed to the match's grade 8.
 - A line that says plated, PLTD or coated isn't given a plain finish.
 - A series such as UNF gives its own spacing once the diameter is added. If the match has another spacing, both the diameter and the spacing are left out.

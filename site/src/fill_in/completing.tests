@@ -70,6 +70,14 @@ test "a spacing that no bolt of that diameter has is left out" {
   expect added("hex 4 TPI", "hex #4") is none
 }
 
+// A bare fraction is only a length straight after the whole thread.
+test "a spacing is left out where it would cost the line its length" {
+  line = "hex {each("#1 - 1 1/2", "#1 3/8", "No. 1, 3/8")}"
+  expect added(line, "hex #1-64") is none
+  expect added(line, "hex #1-64 ZP") == ", zinc finish"
+  expect added("{line} long", "hex #1-64") == ", 64 TPI"
+}
+
 test "a value that's no term itself is written as a term that stands for it" {
   terms: List<Term> = [
     Term { phrase: "Sn-2", facts: [:finish("tin")] },
