@@ -9,6 +9,8 @@ import ../parts/wording
 import ../rules/filling { Rulebook }
 import ./phrasing
 
+part proofs/completing
+
 // The words for a grade give the material too, so they go first.
 const order: List<Attribute> = [
   :diameter, :spacing, :length, :head, :grade, :material, :finish, :drive, :feature,
@@ -23,6 +25,27 @@ pub fn fill_in(
   book: Dictionary,
   rulebook: Rulebook,
 ) -> Text? {
+  spec said = decode(description, book)
+  spec theirs = decode(other, book).part
+  spec now = decode(result else description, book).part
+
+  // What was typed stays at the front, and is read as it was before.
+  claim if result is some(text) { text.starts_with(description) }
+  claim keeps_everything(said.part, now)
+
+  // Something is gained, from the match's own words and not its house rules.
+  claim if result is not none { now != said.part }
+  claim invents_nothing(said.part, now, theirs)
+
+  // Nothing is highlighted, before or after.
+  claim if result is not none {
+    said.part.doubts.size == 0 and theirs.doubts.size == 0 and now.doubts.size == 0
+  }
+
+  // The line is never worded as a different part from its match, or as both plated and plain.
+  claim if result is not none { compare(now, theirs) != :different }
+  claim if said.says_plated and said.part.finish == none { now.finish != "plain" }
+
   offered = decode(other, book).part
   before = rulebook.read(description, supplier, book)
   text = try add_words(description, offered, order.filter(it => not before.part.has(it)), book)
@@ -37,12 +60,20 @@ pub fn fill_in(
 }
 
 fn add_words(description: Str, offered: Part, wanted: [Attribute], book: Dictionary) -> Text? {
+  claim if result is some(text) { text.starts_with(description) }
+
   said = decode(description, book)
   if not said.part.doubts.is_empty() or not offered.doubts.is_empty() { return none }
   if compare(said.part, offered) == :different { return none }
 
   var draft = Draft { text: description, part: said.part }
-  while draft.extended(said, offered, wanted, book) is some(longer) { draft = longer }
+  while draft.extended(said, offered, wanted, book) is some(longer) {
+    invariant draft.text.starts_with(description) and draft.part == decode(draft.text, book).part
+    invariant is_faithful(said, draft.part, offered)
+
+    draft = longer
+  }
+
   if draft.part == said.part { none } else { draft.text }
 }
 
@@ -57,6 +88,12 @@ fn Draft.extended(
   wanted: [Attribute],
   book: Dictionary,
 ) -> Draft? {
+  claim if result is some(longer) {
+    longer.text.starts_with(@text)
+      and longer.part == decode(longer.text, book).part
+      and is_faithful(said, longer.part, offered)
+  }
+
   for attribute in wanted {
     if said.part.has(attribute) or not is_due(attribute, @part, offered) { continue }
     for phrase in phrasing.phrases(@part, offered, attribute, book) {

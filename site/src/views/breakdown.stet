@@ -36,7 +36,12 @@ pub view Breakdown(
       if not @matches.possible.is_empty() {
         <section>
           <h3>"Possible matches: {@matches.possible.size.with_noun("stock line")}"</h3>
-          <LineList positions={@matches.possible} at_first={3} compared_to={copy reading.part} actions={match_actions}/>
+          <LineList
+            positions={@matches.possible}
+            at_first={3}
+            compared_to={copy reading.part}
+            actions={match_actions}
+          />
         </section>
       } else if not reading.part.is_recognized() {
         <p class="muted">"No attribute was found, so there's nothing to match by."</p>

@@ -40,7 +40,9 @@ view Editor(at: Size, line: Line) {
     <form on.submit={save()}>
       <h2>"Line {at + 1}{line.source()}"</h2>
       <Breakdown reading={@reading} own={at}>
-        view match_actions(other) { <FillIn draft={edit @draft} supplier={line.supplier} other={other}/> }
+        view match_actions(other) {
+          <FillIn draft={edit @draft} supplier={line.supplier} other={other}/>
+        }
         <label>
           "Description"
           <input
