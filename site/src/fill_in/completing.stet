@@ -99,6 +99,12 @@ fn Draft.extended(
     for phrase in phrasing.phrases(@part, offered, attribute, book) {
       text = @text + phrasing.separator(@text) + phrase
       part = decode(text, book).part
+
+      // Only the line's own series may give a spacing that the match doesn't, and not a new term's.
+      if attribute != :diameter and not fits(@part.spacing(), part.spacing(), offered.spacing()) {
+        continue
+      }
+
       if gains(@part, part, attribute) and is_faithful(said, part, offered) {
         return Draft { text, part }
       }

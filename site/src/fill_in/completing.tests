@@ -105,6 +105,15 @@ test "a value is left out if its only term says more than may be added" {
   expect added("hex", "hex SN", terms: [both, alone]) == ", SN"
 }
 
+test "a term isn't used if it would bring a spacing that the match doesn't give" {
+  terms: List<Term> = [
+    Term { phrase: "12F", facts: [:head("twelve point"), :series(:fine)] },
+    Term { phrase: "12S", facts: [:head("twelve point"), :material("steel")] },
+  ]
+  expect added("ZP", "12S M8", terms: terms) == ", M8, 12S"
+  expect added("ZP", "12F M8", terms: terms) == ", M8, 1 mm pitch, 12F"
+}
+
 test "the new words don't run into the last of the old" {
   terms: List<Term> = [
     Term { phrase: "SN", facts: [:finish("tin")] },
