@@ -106,3 +106,18 @@ test "the page survives random use" {
   set_time_limit(2m)
   open_tab("/").run_random_steps(200)
 }
+
+test "a line can be filled in from among thousands of possible matches" {
+  set_time_limit(5m)
+  tab = open_with(large_stock())
+  tab.click("Line 3")
+  tab.type("Description", "GR5 ZP")
+  tab.click(css("dialog .more"))
+  tab.press_in("Description", ",")
+
+  expect tab.count("Fill in from this line") == 53
+  tab.click(css("dialog li:first-child .fill-in"))
+  expect tab.value("Description") == "GR5 ZP, #8, 32 TPI, 41 in long, hex head"
+  tab.click("Save line")
+  expect counts(tab) == "4,001 1,999 4,000 0"
+}
