@@ -126,7 +126,7 @@ In a stock line's dialog, a possible match has a button, **Fill in from this lin
 
 A click adds words to the end of the Description field, for each diameter, spacing, length, head, material, finish, grade and drive that the line lacks and the match has. The match's features are added only if the line has none. What's in the field stays at the front exactly as it is, and the new words are read as those values, with nothing highlighted. They're the uniform description's where those will do, and otherwise a term from the dictionary, so your own values count too.
 
-The click only types for you. The stages and the matches follow the field, nothing is kept until Save line, and Undo reverses the save. The page can't know that the supplier confirmed the match.
+The click only types for you. The stages and the matches follow the field, nothing is kept until Save line, and Undo reverses the save. The page can't know that the supplier confirmed the match. Each match that's shown adds about a millisecond to a keystroke.
 
 **Its limits**
 
@@ -162,6 +162,14 @@ These hold for every input, though nothing proves that the code never panics. Th
 - An attribute is marked as assumed just when the line has it and didn't say it. That the page draws those marks is only tested.
 - Everything above and below about parts, statuses and groups holds of the filled lines too, so one that still has a gap joins no group.
 
+**Filling in.** These compare what's read from the field before and after, without house rules. They hold because the rules are checked on every call: the line is decoded again with each phrase, and a phrase that fails isn't used. That words are found for every gap is only tested, and so are the button, what happens to the open line's assumed values, and splitting a list of features.
+
+- What was in the field stays at the front, and every value that was read from it is still read.
+- Something is gained, and each new value is one that the match's own words give, so never one that was assumed for it. The exception is a spacing that comes with a new diameter, where the match gives none. That it's from the line's own series is only tested.
+- Nothing is added if either line has a doubtful word, and the new wording has none.
+- What the new wording says never rules out what the match says. A line that was noticed to be plated is never made plain.
+- Saving it is an edit like any other, so it touches no other line, as below.
+
 **What's reported.** These stop at the values that the views are given. Drawing, searching, paging and the order of the lists are only tested.
 
 - Each line is there once, in its place, with the reading of its own description, under its own supplier's rules.
@@ -186,15 +194,16 @@ These hold for every input, though nothing proves that the code never panics. Th
   - There are also examples and random jumbles. Tests put each built-in material and grade, and many type numbers, around a set of sizes, and try every standard thread by its series, and each gauge thread with a dash and a slash. Others draw unknown alloy numbers, odd spacings, slashes in metric sizes, points after words, measures of other things, and names that contradict each other.
   - Drawn parts are also written with the length first, with a decimal comma in the length, and with a tool's size. Every standard inch thread is tried with a fraction after a dash, and from half an inch up with a lone number after the x. Every built-in term is put before a coating, and every head beside every drive. That an unread attribute comes out unknown and highlighted is only tested. What follows from that, no group and no match ruled out, is proved above.
 - **House rules:** the ticket's eight cases, and drawn lines under drawn, shuffled rules, against a slow model that writes what it assumes into the description. An assumed spacing is compared with the words "coarse" and "fine" at about 160 sizes.
+- **Filling in:** the ticket's seven cases, and lines under house rules. A plain model says what each line should gain, for drawn wordings of drawn parts, for every built-in meaning after every built-in term but the series and the plating words, and for some terms of a buyer's own.
 - **Uniform descriptions:** different sizes and different built-in names are described differently, and a drawn part's description reads back as that part. Your own terms can still spell one thing in two ways.
 - **From paste to export:** drawn lists, with awkward suppliers and codes, are pasted with each separator and read back from both files by their headings. Two stray quotes can look just like a quoted cell, so the dialog warns wherever quotes join lines, or leave a row short. Drawn rows of ditto marks and inch marks have to keep their cells or bring that warning.
-- **The page:** pasting, teaching, editing, house rules, undo, two tabs at once, full or damaged storage, a phone's width, random use, ten thousand lines with no rules and with fifty, a very long line, and a large file of terms.
+- **The page:** pasting, teaching, editing, filling in, house rules, undo, two tabs at once, full or damaged storage, a phone's width, random use, ten thousand lines with no rules and with fifty, a very long line, and a large file of terms.
 
-No rule above rests on a check at run time. The page does check that a saved workspace or a file of terms is well formed as it loads one.
+Only the rules for filling in rest on a check at run time. The page also checks that a saved workspace or a file of terms is well formed as it loads one.
 
 ## The code
 
-In site/src, `parts/` has exact sizes and the rules for matching, `decoder/` has the stages, starting from decode.stet, `rules/` has the house rules, which filling.stet applies, and `stock/` has lists, import and export. None of those has vars or views. state.stet holds what's saved, and `views/` draws it. The tests draw parts from catalog.tests and word them by suppliers.tests, so add a new style of wording there.
+In site/src, `parts/` has exact sizes and the rules for matching, `decoder/` has the stages, starting from decode.stet, `rules/` has the house rules, which filling.stet applies, `fill_in/` finds the words that fill in a line from its match, and `stock/` has lists, import and export. None of those has vars or views. state.stet holds what's saved, and `views/` draws it. The tests draw parts from catalog.tests and word them by suppliers.tests, so add a new style of wording there.
 
 The page uses Stet's look, data table, pagination, undo, uploads, icons, dialogs, toasts, tabs, menus, Combobox and MultiSelect. It leaves out these parts, which might have fit.
 
