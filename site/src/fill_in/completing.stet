@@ -60,7 +60,16 @@ pub fn fill_in(
 }
 
 fn add_words(description: Str, offered: Part, wanted: [Attribute], book: Dictionary) -> Text? {
-  claim if result is some(text) { text.starts_with(description) }
+  spec before = decode(description, book)
+  claim if result is some(text) {
+    now = decode(text, book).part
+    text.starts_with(description)
+      and now != before.part
+      and is_faithful(before, now, offered)
+      and before.part.doubts.is_empty()
+      and offered.doubts.is_empty()
+      and compare(before.part, offered) != :different
+  }
 
   said = decode(description, book)
   if not said.part.doubts.is_empty() or not offered.doubts.is_empty() { return none }
