@@ -145,32 +145,35 @@ The click only types for you. The stages and the matches follow the field, nothi
 
 ## What's proved
 
-These hold for every input, though nothing proves that the code never panics. They start from the numbers, attributes and cells that were read from the text, so none of them says that a description was read rightly.
+These hold for every input, but they start from what was read from the text. **Nothing proves that a description was read rightly,** and a misread line can join the wrong group or miss its match. Also unproved are what the page draws, saving in the browser, Undo, and that the code never panics.
+
+A doubtful word is one that's highlighted. The six attributes are diameter, thread spacing, length, head, material and finish.
 
 **Sizes and parts**
 
 - Two fractions give the same size just when they're worth the same, and none is rounded. Lengths in inches and millimeters are equal just at 25.4 to one, and converting one never rounds it. Turning digits into a fraction, a decimal's too, is only tested.
 - A part with an inch thread and one with a metric thread are always different.
-- Two parts are identical just when all six attributes are known, everything is equal, and neither has a doubtful word. Only something that both state can make them different.
+- Two parts are identical just when all six attributes are known, everything is equal, and neither has a doubtful word. They're different only if both have a value for something, whether stated or assumed, and the two disagree.
 - No term in use gives a value that's empty, "?" or "unknown". Other spellings of those, such as "Unknown", are only tested.
 - Every possible match has an attribute or a word to confirm. Which ones are named is only tested.
 
-**House rules.** These start from what was read from a line, and from rules whose suppliers' names are already in one case. Only tested are ignoring capitals, noticing "plated", PLTD or "coated", telling a screw that cuts its own thread, the table of spacings, the rules that the stages name, how many lines a rule fills, the form and the file.
+**House rules.** These rely on four things that are only tested: ignoring capitals in a supplier's name, noticing "plated", PLTD or "coated", telling a screw that cuts its own thread, and the table of spacings. Also only tested are the rules that the stages name, how many lines a rule fills, the form and the file.
 
 - A rule never changes anything that a line says, or what's highlighted, and never gives a diameter, length or thread system. With no rules, or on a line that's doubtful or not recognized, nothing is added.
 - Each gap gets just what "Filling a gap" gives it, and that's the same for any order of the rules. A line that was noticed to be plated is never assumed plain.
-- An attribute is marked as assumed just when the line has it and didn't say it. That the page draws those marks is only tested.
-- Everything above and below about parts, statuses and groups holds of the filled lines too, so one that still has a gap joins no group.
+- An attribute is marked as assumed just when the line has it and didn't say it.
+- A line that still lacks one of the six attributes joins no group. The rest of this section holds for lines with assumed values too.
 
-**Filling in.** These compare what's read from the field before and after, without house rules. They hold because the rules are checked on every call: the line is decoded again with each phrase, and a phrase that fails isn't used. That words are found for every gap is only tested, and so are the button, what happens to the open line's assumed values, and splitting a list of features.
+**Filling in.** These compare what the field itself says before and after, leaving out assumed values. They're checked on every call: the line is decoded again with each new phrase, and a phrase that breaks one isn't used. That words are found for every gap is only tested, and so are the button, what happens to the open line's assumed values, and splitting a list of features.
 
 - What was in the field stays at the front, and every value that was read from it is still read.
-- Something is gained, and each new value is one that the match's own words give, so never one that was assumed for it. The exception is a spacing that comes with a new diameter, where the match gives none. That it's from the line's own series is only tested.
+- If words are added, the line gains a value. Each new value is one that the match itself says, and never one that was assumed for it. The exception is a spacing that comes with a new diameter, where the match gives none. That such a spacing comes from the line's own word, such as UNF, is only tested.
 - Nothing is added if either line has a doubtful word, and the new wording has none.
-- What the new wording says never rules out what the match says. A line that was noticed to be plated is never made plain.
+- The new wording never rules out the match by itself. House rules still can, by what they then assume.
+- A line that was noticed to be plated is never made plain.
 - Saving it is an edit like any other, so it touches no other line, as below.
 
-**What's reported.** These stop at the values that the views are given. Drawing, searching, paging and the order of the lists are only tested.
+**What's reported.** Searching, paging and the order of the lists are only tested.
 
 - Each line is there once, in its place, with the reading of its own description, under its own supplier's rules.
 - A line's status is what comparing it with every other line would give. One with a missing attribute or a doubtful word is never "Same part". The summary counts those statuses, and **Same parts** and **Possible matches** are given each part of that status once.
@@ -180,9 +183,11 @@ These hold for every input, though nothing proves that the code never panics. Th
 
 **Pasting, editing and exporting.** These start at rows of cells, and stop at rows of cells. Splitting the text, finding each column, reading a quantity, the uniform wording, the headings and writing the CSV are only tested.
 
-- Each pasted row that has a description becomes one line, in order, with that row's supplier, code and quantity. The other rows are counted.
-- Adding lines to the buyer's own list keeps those that were in it. An edit or a removal goes through just when the line is as the buyer saw it, and touches no other. A refused one changes nothing. A change to the lines, the dictionary or the rules keeps the other two, and loading a file keeps the lines. After teaching, every phrase that had a term or was just taught has one. That the newest wins is only tested.
-- No change lists a rule twice. Adding, changing, removing or loading rules loses none but the one that's changed or removed, and a change goes through just when the rule is as the buyer saw it.
+- Below any headings, each row that has a description becomes one line, in order, with that row's supplier, code and quantity. The other rows are counted.
+- Adding lines to the buyer's own list keeps those that were in it. An edit or a removal goes through just when the line is as the buyer saw it, and touches no other. A refused one changes nothing.
+- A change to the lines, the dictionary or the rules keeps the other two, and loading a file keeps the lines.
+- Teaching or loading terms drops no phrase. That each phrase then has its newest meaning is only tested, and so is forgetting a term.
+- No change lists a rule twice. Adding, changing, removing or loading rules loses none but the one that's changed or removed, and an edit to a rule goes through just when the rule is as the buyer saw it.
 - The uniform export has one row for each line, in order, with its own number, supplier, code, description, quantity, uniform description and group, and says "Same part" just for those lines. Its other cells are only tested.
 - The groups' export has one row for each "Same part" line and none for any other, with the line's own cells, and each total on its group's first line alone.
 - Each row of both exports ends with its line's assumed attributes. Their names and their order are only tested.
