@@ -42,3 +42,55 @@ These follow from README.md, or could be wanted, but could hurt a buyer. I saw e
 - **The exports don't paste back as they were.** From the groups' file, the page picks the uniform description's column, so assumed values come back as stated and unmarked. From either file, code `007` comes back as `'007`.
 - **A quoted cell of two lines, in a list of one column, becomes two stock lines,** with no warning but the highlighted quotes.
 - **Lists with few duplicates slow down quickly.** With every line a different part, each change took 2 to 3 seconds for 10,000 lines, and 15 to 19 seconds for 20,000.
+
+## 2027-01-08, second review, at 91ff13c
+
+I looked where the first review didn't, all on the built page in Chromium. I tried about 200 more wordings, with tolerance classes, feet, Whitworth sizes and decimal commas, some after teaching their leftover words. I also tried about 25 kinds of spreadsheet, 10,000 rows of 62 columns, the file of terms, full storage, a dialog left open while another tab clears the list, double clicks, and 1,500 random clicks and edits. Nothing panicked, and I saw no proved rule fail. One bug is in pasting, and five are misreadings. I didn't try the first review's bugs again, and the code hasn't changed since.
+
+### Bugs, worst first
+
+Each was seen by pasting its lines with no terms or house rules.
+
+1. **A ditto mark in one row loses another row's quantity, with no warning.**
+   - Input, with commas or with tabs:
+     ```
+     Supplier,Description,Notes,Qty
+     Acme,HHCS 1/4-20 x 1 SS PLN,"rush
+     order",100
+     ",HHCS 1/4-20 x 1 SS PLN,,50
+     ```
+   - Right: two lines, in a group of 150 pieces, as there are with `Acme` for the ditto mark. Failing that, README.md says that the dialog warns wherever quotes "leave a row short".
+   - Seen: no warning, and three lines. Line 1 has lost its 100, and the group has "50 pcs, and 1 line with no quantity". Line 2 is made up, with the description `100` and the supplier `order"`.
+2. **A decimal comma after "pitch" gives a wrong pitch and invents a length.**
+   - Input: `Hex bolt M8, pitch 1,25 mm, 8.8 zinc`, `HHCS M8x1x25 8.8 ZP` and `HHCS M8x1.25x30 8.8 ZP`.
+   - Right: line 1 is M8-1.25 with no length, as it is with `1.25`, so it's a possible match for line 3 alone. README.md takes a comma inside a metric size for a decimal point, and `P1,25` is read so.
+   - Seen: it's a fully known **M8-1 x 25 mm** with nothing highlighted, and is grouped with line 2. Line 3 is "No match".
+   - Likewise, `HHCS M10 x 40 pitch 1,25 8.8 ZP` is M10-1, and `Pan head screw 3,5 mm x 16 mm steel zinc` is an **M5**. Each has digits highlighted, but is "No match" for its twin.
+3. **A W is passed over wherever it stands, so different parts are grouped.**
+   - Input: `HEX BOLT W3/8-16 x 1 STL ZP` and `HHCS 3/8-16 x 1 STL ZP`. Also `HHCS M8x1.25x20 8.8 ZP W/W` and `HHCS M8x1.25x20 8.8 ZP`.
+   - Right: the W is a leftover word, which holds each pair at "possible", as `BSW` and `W/WASHER` do. W3/8 is a Whitworth thread, and W/W is "with washer". The dictionary lists only `W/`.
+   - Seen: each pair is a group, with nothing highlighted. `HEX BOLT W1/2 x 2" COARSE STL ZP` is grouped with 1/2-13, though W1/2 has 12 turns to the inch.
+4. **The L that labels a length turns 316 into 316L.**
+   - Input: `HEX BOLT M8x1.25 SS316 L=30mm PLN`, `HHCS M8x1.25x30 316 PLN` and `HHCS M8x1.25x30 316L PLN`.
+   - Right: line 1 is 316 and 30 mm long. It's at least a possible match for line 2, with the L left over as it is in `SS304 L=30mm`.
+   - Seen: it's **316L** with nothing highlighted, and is grouped with line 3. Line 2 is "No match". A comma doesn't help, as in `SS 316, L 30 mm`.
+5. **A thread class before a length turns steel into stainless, and cuts the length.**
+   - Input: `HHCS 1/2-13 UNC-2A 2-1/2" LG STL ZP` and `HHCS 1/2-13 x 2-1/2 STL ZP`.
+   - Right: steel, 2-1/2 in long, with 2A left over, so they're possible matches. That's how `UNC-2A 3-1/2" LG` is read.
+   - Seen: line 1 is **18-8 stainless** and **1/2 in** long, with only a 2 highlighted, and both are "No match". `UNC-2A 4" LG` is 316 stainless, with no length. Teaching the page to ignore 2A mends neither.
+6. **A length in feet and inches, or in meters, gets a wrong value.**
+   - Input: `HHCS 1/2-13 x 1'-6" A307 HDG` and `HHCS 1/2-13 x 18 A307 HDG`. Also `HHCS M12x1.75 x 1 m 8.8 ZP` and `HHCS M12x1.75x1000 8.8 ZP`.
+   - Right: 18 in and 1,000 mm, or else unread and so possible matches, as `x 1'` and `x 10cm` are.
+   - Seen: **6 in** and **1 mm**. The feet and the m are highlighted, but all four lines are "No match". `1 ft 6 in` is 6 in too.
+
+### For the owner to decide
+
+These follow from README.md, or could be wanted, but could hurt a buyer. I saw each one.
+
+- **Mending a row that the paste dialog warns of can undo the buyer's choice of columns.** Under `Pack Qty,Order Qty,Description`, I chose Order Qty, and then removed the comma that gave one row too many cells. The choice went back to Pack Qty, and the total was 150 in place of 7,000. The preview shows the change, but has no headings.
+- **Other columns can change what a line means, and are left out with no warning.** With `LEFT HAND` under "Description 2", a line is grouped with right-hand bolts. With a column of units, 5 boxes count as 5 pieces.
+- **Pasting a list twice doubles its totals,** with no warning.
+- **A comma in one heading makes a semicolon file split at commas,** as in `Description;Price, EUR;Qty`. The buyer can choose semicolons, but the warning is only about quantities.
+- **A word about something else can describe the bolt, and join a group.** `STEEL ZINC W/ SS CAP` is stainless, and `BOLT HEX + WASHER` has a hex washer head. `serrated: no, 10-32 x 1` is serrated, with nothing highlighted.
+- **A finish that's half understood rules out its twin.** `YEL ZINC` is zinc with YEL left over, and is "No match" for `YELLOW ZINC`.
+- **An impossible size is taken with nothing highlighted.** `M20 x 80 x 4.6` has its class for a pitch, and `#8 x 25` is 25 inches long.
