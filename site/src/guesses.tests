@@ -131,3 +131,41 @@ test "a length with a comma in it is offered to both bolts that it could be" {
     "Line 3 · Confirm length, “12,5”",
   ]
 }
+
+test "a hex drive gives no head, so it's offered to hex bolts and to socket screws" {
+  words = each(
+    "Cap screw, drive: hex,",
+    "Cap screw, drive type: hex,",
+    "Head: socket, Drive: hex,",
+    "SCR CAP HEX SKT",
+    "SCR CAP HEX SOC",
+  )
+  tab = open_with([
+    "HHCS 1/4-20 x 1 SS PLN",
+    "SHCS 1/4-20 x 1 SS PLN",
+    "{words} 1/4-20 x 1, stainless, plain",
+  ])
+  expect groups(tab) == []
+  expect highlighted(tab) == []
+  expect details(tab, 3) == [
+    "1/4-20 x 1 in, ? head, stainless steel, plain finish, hex socket drive",
+    "Line 1 · Confirm head, drive",
+    "Line 2 · Confirm head",
+  ]
+}
+
+test "a hex drive is a socket in a button head, and adds nothing to a hex head" {
+  tab = open_with([
+    "Head: button, Drive: hex, 1/4-20 x 1, stainless, plain",
+    "BHCS 1/4-20 x 1 SS PLN",
+    "Head: hex, Drive: hex, 1/4-20 x 1, stainless, plain",
+    "HHCS 1/4-20 x 1 SS PLN",
+    "Slotted drive hex washer head 1/4-20 x 1, stainless, plain",
+  ])
+  expect groups(tab) == [
+    "1/4-20 x 1 in, button head, stainless steel, plain finish, hex socket drive",
+    "1/4-20 x 1 in, hex head, stainless steel, plain finish",
+  ]
+  expect details(tab, 5)
+    == ["1/4-20 x 1 in, hex washer head, stainless steel, plain finish, slotted drive"]
+}
