@@ -239,3 +239,42 @@ test "a flange is a hex flange beside a hex head, or a drive that's just hex" {
   part = decode(written.replace("*", each("flange", "flanged", "FLG")), book).part
   expect (part.head, part.doubts.size) == ("hex flange", 0)
 }
+
+test "a labeled drive never gives, changes or takes away a head" {
+  set_time_limit(2m)
+  hex_words: List<Text> = ["hex", "HX", "hexagon", "Hexagonal"]
+  drives = trade_terms.all.filter(term => term.facts is [:drive(_)]).map(term => term.phrase)
+  heads = trade_terms.all.filter(term => term.facts.any(fact => fact is :head(_)))
+  form = each("HEAD screw, drive: *", "Drive Type : *; bolt, HEAD", "drive:* M6 HEAD")
+  var misread = List<Text>()
+  for head in heads.map(term => term.phrase) + ["cap screw"] {
+    alone = decode(head, trade).part
+    for drive in hex_words + drives {
+      // A hex head is turned by its own flats. Beside any other drive, a flange is in doubt.
+      is_own_drive = hex_words.has(drive) and alone.head?.starts_with("hex") == true
+      named = if hex_words.has(drive) { "hex drive" } else { drive }
+      meant = if is_own_drive { copy alone } else { decode("{head} screw, {named}", trade).part }
+      line = form.replace("HEAD", head).replace("*", drive)
+      found = decode(line, trade).part
+      if (found.head, found.drive, found.doubts.size)
+          != (meant.head, meant.drive, meant.doubts.size) {
+        misread.push(line)
+      }
+    }
+  }
+
+  expect misread == []
+}
+
+test "a hex socket is read alike however SOCKET is shortened, whatever stands beside it" {
+  (short, form) = (each("SKT", "SOC"), each("HEX * _", "_ HEX *", "HEX,*,_"))
+  var misread = List<Text>()
+  for term in trade_terms.all {
+    line = form.replace("_", term.phrase)
+    found = decode(line.replace("*", short), trade).part
+    meant = decode(line.replace("*", "SOCKET"), trade).part
+    if (Part { ..found, doubts: [] }) != (Part { ..meant, doubts: [] }) { misread.push(line) }
+  }
+
+  expect misread == []
+}
