@@ -73,6 +73,9 @@ Some names could be read in two ways.
   - A color before it is left over, as in `black zinc flake`.
 - **Flange, flanged or FLG with no other head is a hex flange only if the line names no drive but hex.** Beside Torx, Phillips, a hex socket or any other drive, it's unread. `Hex flange screw torx` and `HFB torx` say hex themselves.
   - The dictionary takes "hex drive" for a hex socket, so that leaves a flange unread too. A drive that the dictionary lacks is only a leftover word, and a term of your own for a hex flange is taken at its word.
+- **A lone HEX, HX, hexagon or hexagonal after `drive:` or `drive type:` is read as "hex drive" is,** so it gives a hex socket and no head. Where other words give a hex, hex flange or hex washer head, it adds nothing, so `flange bolt, drive: hex` is a hex flange with no drive.
+  - The label needs its colon, so `slotted drive hex bolt` has a hex head. So has `drive: hex head`, where the word isn't alone.
+  - `HEX SKT` and `HEX SOC` are read as `HEX SOCKET` is.
 
 The brief leaves these open. The owner has confirmed that no finish or coarse thread is assumed without a house rule, that a leftover word or a detail on only one line holds a pair at "possible", which grades are the same, that a gap can't be taught, and that two spellings of a buyer's own value differ. The rest was decided here.
 

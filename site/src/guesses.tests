@@ -149,8 +149,8 @@ test "a hex drive gives no head, so it's offered to hex bolts and to socket scre
   expect highlighted(tab) == []
   expect details(tab, 3) == [
     "1/4-20 x 1 in, ? head, stainless steel, plain finish, hex socket drive",
-    "Line 1 · Confirm head, drive",
     "Line 2 · Confirm head",
+    "Line 1 · Confirm head, drive",
   ]
 }
 

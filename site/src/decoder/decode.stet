@@ -4,6 +4,7 @@ import ../rules/filling { Ruling }
 import ./asides
 import ./diameter
 import ./dictionary { Dictionary }
+import ./hex_drives
 import ./length
 import ./naming { Mention }
 import ./order
@@ -47,6 +48,7 @@ pub fn decode(description: Str, book: Dictionary) -> Reading {
   claim result.rulings.is_empty()
 
   var line = Scan(description)
+  hex_words = hex_drives.set_aside(edit line, book)
   var mentions = naming.look_up(edit line, book, :before_size)
 
   // Other measures are out of reach while the size is read, and are then left over.
@@ -65,6 +67,7 @@ pub fn decode(description: Str, book: Dictionary) -> Reading {
 
   naming.doubt_lone_flange(edit line, mentions)
   part.head = naming.settle(edit line, mentions, :head)
+  mentions += hex_drives.read(edit line, book, hex_words, part.head)
   part.material = naming.settle(edit line, mentions, :material)
   part.finish = naming.settle(edit line, mentions, :finish)
   part.grade = naming.settle(edit line, mentions, :grade)

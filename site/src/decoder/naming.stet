@@ -20,18 +20,20 @@ pub fn look_up(edit line: Scan, book: Dictionary, turn: Turn) -> List<Mention> {
     found = find_phrase(line, book, start) else continue
     if turn == :before_size and could_be_size(line, start, found) { continue }
     if is_unread_measurement(line, start, found) { continue }
-    line.mark(
-      start,
-      found.end,
-      if found.facts.first() is some(fact) { :gives(fact.attribute()) } else { :filler },
-    )
-    is_precise = found.end - start > 1 or found.facts.any(fact => fact is :grade(_))
-    for fact in found.facts {
-      mentions.push(Mention { fact, start, end: found.end, is_precise })
-    }
+    mentions += take_term(edit line, start, found)
   }
 
   mentions
+}
+
+pub fn take_term(edit line: Scan, start: Int, found: Found) -> List<Mention> {
+  line.mark(
+    start,
+    found.end,
+    if found.facts.first() is some(fact) { :gives(fact.attribute()) } else { :filler },
+  )
+  is_precise = found.end - start > 1 or found.facts.any(fact => fact is :grade(_))
+  found.facts.map(fact => Mention { fact, start, end: found.end, is_precise })
 }
 
 // "A2 70" is one phrase, but not in "A2 70 mm long". Nor is "brass, plated".

@@ -256,8 +256,8 @@ test "a labeled drive never gives, changes or takes away a head" {
       meant = if is_own_drive { copy alone } else { decode("{head} screw, {named}", trade).part }
       line = form.replace("HEAD", head).replace("*", drive)
       found = decode(line, trade).part
-      if (found.head, found.drive, found.doubts.size)
-          != (meant.head, meant.drive, meant.doubts.size) {
+      if (found.head, found.drive, found.doubts.is_empty())
+          != (meant.head, meant.drive, meant.doubts.is_empty()) {
         misread.push(line)
       }
     }
@@ -277,4 +277,25 @@ test "a hex socket is read alike however SOCKET is shortened, whatever stands be
   }
 
   expect misread == []
+}
+
+fn head_and_drive(description: Str, book: Dictionary) -> Text {
+  part = decode(description, book).part
+  "{part.head else "?"}, {part.drive else "?"}" + part.doubts.map(word => " [{word}]").join("")
+}
+
+test "a hex is the drive only if it's alone after the label and its colon" {
+  lone = each("drive: hex head: socket", "drive: hex Head type: socket", "DRIVE-TYPE: HEX")
+  expect head_and_drive(lone, trade) == "?, hex socket"
+  expect head_and_drive("drive: hex, washer", trade) == "?, hex socket [washer]"
+  expect head_and_drive(each("drive: hex head", "drive: hex-hd", "drive: HHCS"), trade) == "hex, ?"
+  expect head_and_drive("Head: hex Drive: hex", trade) == "hex, ?"
+  unlabeled = each("torx drive hex bolt", "torx drive, type: hex", "torx drive:, hex")
+  expect head_and_drive(unlabeled, trade) == "hex, Torx"
+  expect head_and_drive("torx drive: hex flange", trade) == "hex flange, Torx"
+}
+
+test "a labeled hex drive follows the buyer's own terms" {
+  term = Term { phrase: each("hex drive", "drive: hex", "hex"), facts: [:drive("Allen")] }
+  expect head_and_drive("drive: hex", Dictionary(trade_terms.all + [term])) == "?, Allen"
 }

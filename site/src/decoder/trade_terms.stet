@@ -22,6 +22,9 @@ pub const plain = Fact.finish("plain")
 pub const zinc_flake = Fact.finish("zinc flake")
 pub const hex_flange = Fact.head("hex flange")
 
+// Unlike HHCS, these can name a drive as well as a head.
+pub const hex_words: List<Text> = ["HEX", "HX", "HEXAGON", "HEXAGONAL"]
+
 // Unlike HFB, these don't say that the head is a hex.
 pub const flange_words: List<Text> = ["FLANGE", "FLANGED", "FLG"]
 
@@ -37,12 +40,13 @@ fn terms(facts: List<Fact>, phrases: Str) -> List<Term> {
 }
 
 fn heads() -> List<Term> {
-  terms([:head("hex")], "HEX, HX, HEXAGON, HEXAGONAL, HH, HHCS, HCS, HHB, HXHD")
+  terms([:head("hex")], "{hex_words.join(", ")}, HH, HHCS, HCS, HHB, HXHD")
     + terms([hex_flange], "{flange_words.join(", ")}, HFB")
     + terms([:head("hex washer")], "HEX WASHER, HWH")
     + terms([:head("socket"), hex_socket], "SHCS, SOCKET HEAD, SOCKET HD, SOC HD, SKT HD")
     + terms([:head("socket"), hex_socket], "SOCKET CAP, SOC CAP, SKT CAP, CAP SOCKET")
     + terms([:head("socket"), hex_socket], "HEX SOCKET HEAD, HEXAGON SOCKET HEAD, HEX SOCKET CAP")
+    + terms([:head("socket"), hex_socket], "HEX SOC HEAD, HEX SKT HEAD, HEX SOC CAP, HEX SKT CAP")
     + terms([:head("button")], "BUTTON, BTN")
     + terms([:head("button"), hex_socket], "BHCS, BHSCS, BUTTON SOCKET, BUTTON HEAD SOCKET")
     + terms([:head("flat")], "FLAT, FH, FL HD, COUNTERSUNK, CSK")
@@ -125,6 +129,7 @@ fn details() -> List<Term> {
     + terms([:series(:fine)], "FINE")
     + terms([:series(:metric)], "METRIC")
     + terms([hex_socket], "SOCKET, SOC, SKT, ALLEN, HEX SOCKET, HEXAGON SOCKET, HEX DRIVE")
+    + terms([hex_socket], "HEX SOC, HEX SKT")
     + terms([:drive("Phillips")], "PHILLIPS, PHIL, PHL")
     + terms([:drive("slotted")], "SLOTTED, SLOT, SLTD")
     + terms([:drive("Torx")], "TORX, SIX LOBE")
