@@ -76,6 +76,7 @@ Some names could be read in two ways.
 - **A lone HEX, HX, hexagon or hexagonal after `drive:` or `drive type:` is read as "hex drive" is,** so it gives a hex socket and no head. Where other words give a hex, hex flange or hex washer head, it adds nothing, so `flange bolt, drive: hex` is a hex flange with no drive.
   - The label needs its colon, so `slotted drive hex bolt` has a hex head. So has `drive: hex head`, where the word isn't alone.
   - `HEX SKT` and `HEX SOC` are read as `HEX SOCKET` is.
+- **A W is passed over only with a slash straight after it.** Any other is a leftover word, as in Whitworth `W3/8-16` or at the end of `W/W`, and the size beside it is still read. `W` and `W/` are separate terms, so teaching one doesn't change the other. Inside a longer phrase the slash makes no difference.
 
 The brief leaves these open. The owner has confirmed that no finish or coarse thread is assumed without a house rule, that a leftover word or a detail on only one line holds a pair at "possible", which grades are the same, that a gap can't be taught, and that two spellings of a buyer's own value differ. The rest was decided here.
 

@@ -1,5 +1,5 @@
 // What the page shows for lines whose size or name could be another part's.
-import test_tabs { BrowserTab, css }
+import test_tabs { BrowserTab, css, role }
 import ./views/helpers { open_with }
 
 with test_tabs
@@ -185,7 +185,7 @@ test "a bolt with a washer isn't grouped with the bare one, and teaching W leave
 
   tab.click("Teach W")
   tab.type("Stands for", "Whitworth")
-  tab.click("Feature: whitworth (new)")
+  tab.click(role(:option, "Feature: whitworth (new)"))
   tab.click("Save term")
   expect tab.texts(css("tbody .verdict")) == ["Possible match", "Group 1", "Group 1", "Group 1"]
   expect groups(tab) == ["M8-1.25 x 20 mm, hex head, class 8.8 steel, zinc finish"]

@@ -2,10 +2,12 @@
 // its head. The stages that read the size are kept from seeing them.
 import ./scan { Figure, Scan }
 
-// Returns the positions of those measures' tokens, and of their labels.
+// Returns the positions of those measures' tokens, of their labels, and of any leftover W.
 pub fn find(line: Scan) -> List<Int> {
   var positions = List<Int>()
   for at, token in line.tokens {
+    // A Whitworth size is still a size, so its W mustn't make a code of "W3/8".
+    if line.leftover(at)?.text == "W" { positions.push(at) }
     if token.role != :filler or line.follows_comma(at + 1) { continue }
     found = match token.text {
       "THREAD" | "THD" => thread_length(line, at)

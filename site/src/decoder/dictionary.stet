@@ -64,10 +64,13 @@ pub fn in_words(facts: [Fact]) -> Text {
 }
 
 // Two phrases are the same if only their case, spaces or punctuation differ, as "Gr.5" and "GR 5"
-// do.
+// do. The exception is "W/" by itself, which isn't "W".
 pub fn key_of(phrase: Str) -> Text {
-  tokens.split(phrase).filter(token => token.kind != :dash).map(token => token.text).join(" ")
+  words = tokens.split(phrase).filter(token => token.kind != :dash)
+  if words is [only] { only.text } else { words.map(word => Text(in_a_phrase(word))).join(" ") }
 }
+
+fn in_a_phrase(word: Token) -> Str { word.text.trim_suffix("/") }
 
 // `beginnings` has the first words of each longer phrase, so that a search knows when to stop.
 // `spellings` has each phrase as it was written, since its key has lost the dash in "18-8".
@@ -126,8 +129,11 @@ pub fn Dictionary.find(self, line: [Token], start: Int) -> Found? {
   for at in start..line.size {
     if line[at].role != :leftover { break }
     if line[at].kind == :dash { continue }
-    key.add(line[at].text)
-    if @facts.get(key) is some(facts) { longest = Found { end: at + 1, facts } }
+    key.add(in_a_phrase(line[at]))
+    if @facts.get(if at == start { line[at].text } else { key }) is some(facts) {
+      longest = Found { end: at + 1, facts }
+    }
+
     if not @beginnings.has(key) { break }
     key.add(" ")
   }

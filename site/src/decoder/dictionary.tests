@@ -26,3 +26,10 @@ test "a later term replaces an earlier one" {
 test "no built-in phrase is given twice" {
   expect Set.of(trade_terms.all.map(term => key_of(term.phrase))).size == trade_terms.all.size
 }
+
+test "the slash in W/ counts only when that's the whole phrase" {
+  expect (meaning(trade, "w/"), meaning(trade, "w")) == ([], none)
+  nut = Term { phrase: each("W/NUT", "w nut"), facts: [:feature("with nut")] }
+  book = Dictionary(trade_terms.all + [nut])
+  expect meaning(book, each("W/NUT", "W/ NUT", "W NUT")) == nut.facts
+}

@@ -26,7 +26,10 @@ pub fn split(description: Str) -> List<Token> {
     rest = description[at..]
     (kind, size) = measure_token(description[..at], rest, char, tokens)
     if kind is some(found) {
-      text = spelling(rest[..size])
+      var text = spelling(rest[..size])
+
+      // "W/" is short for "with", but a W alone can mean Whitworth or a washer.
+      if text == "W" and rest.get(size) == '/' { text.add("/") }
       tokens.push(Token {
         // 18/8 is a stainless grade wherever it stands.
         kind: if text == "18/8" { :word } else { found },
