@@ -191,3 +191,24 @@ test "a bolt with a washer isn't grouped with the bare one, and teaching W leave
   expect groups(tab) == ["M8-1.25 x 20 mm, hex head, class 8.8 steel, zinc finish"]
   expect details(tab, 1)[0] == "M8-1.25 x 20 mm, hex head, class 8.8 steel, zinc finish, whitworth"
 }
+
+test "a decimal comma after pitch doesn't make a length" {
+  tab = open_with([
+    "Hex bolt M8, pitch 1,25 mm, 8.8 zinc",
+    "HHCS M8x1x25 8.8 ZP",
+    "HHCS M8x1.25x30 8.8 ZP",
+    "HHCS M10 x 40 pitch 1,25 8.8 ZP",
+    "HHCS M10x1.25x40 8.8 ZP",
+  ])
+  expect groups(tab) == ["M10-1.25 x 40 mm, hex head, class 8.8 steel, zinc finish"]
+  expect highlighted(tab) == []
+  expect details(tab, 1)
+    == ["M8-1.25 x ?, hex head, class 8.8 steel, zinc finish", "Line 3 · Confirm length"]
+}
+
+test "a comma after pitch still divides it from what can only be a length" {
+  sizes = ["M6, pitch 1,20 mm", "M8, pitch 1,25 mm long"]
+  tab = open_with(sizes.map(size => "Hex bolt {size}, 8.8 zinc"))
+  expect details(tab, 1) == ["M6-1 x 20 mm, hex head, class 8.8 steel, zinc finish"]
+  expect details(tab, 2) == ["M8-1 x 25 mm, hex head, class 8.8 steel, zinc finish"]
+}
