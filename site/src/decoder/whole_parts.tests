@@ -303,3 +303,47 @@ test "a W is a word like any other, but with a slash it changes nothing" (seed: 
 
   expect misread == []
 }
+
+test "a labeled pitch is the same with a decimal comma, wherever it stands" (seed: u64) {
+  var rng = random.new(seed), misread = List<Text>()
+  for _ in 0..parts_per_seed {
+    fastener = catalog.Fastener { ..catalog.draw(edit rng), feature: none }
+    if fastener.thread.system != :metric { continue }
+    gap: Attribute? = if rng.chance(0.5) { :length } else { none }
+    (whole, hundredths) =
+      (fastener.thread.spacing / catalog.one, fastener.thread.spacing / 100 % 100)
+    decimals =
+      catalog.pick(edit rng, [hundredths.zero_pad(2), hundredths.zero_pad(2).trim_suffix("0")])
+    label = catalog.one_of(edit rng, "pitch _|pitch _ mm|Pitch: _mm|thread pitch=_")
+    across = fastener.part().diameter()?.as_decimal() else panic("it's a whole part")
+    var phrases: List<Text> = [
+      label.replace("_", "{whole},{decimals}"),
+      catalog.one_of(edit rng, "M_|_ mm dia").replace("_", across),
+      names_of(edit rng, fastener),
+    ]
+    if gap is none {
+      along = "{fastener.length / catalog.one} mm"
+      phrases.push(catalog.one_of(edit rng, "_ long|length _").replace("_", along))
+    }
+
+    rng.shuffle(edit phrases)
+    text = phrases.join(catalog.one_of(edit rng, ", |; | "))
+    found = decode(text, trade).part
+    if found != fastener.part(gap) { misread.push("{text} is {wording.describe(found)}") }
+  }
+
+  expect misread == []
+}
+
+test "a whole pitch and a length stay apart, unless together they're a pitch that's sold" {
+  (across, pitch, sold) =
+    each((6, 1, ""), (8, 1, "25"), (12, 1, "5 25 50 75"), (20, 2, "5 50"), (36, 3, "5 50"))
+  label = each("long", "LG", "length")
+  for length in 4..=120 {
+    apart = "M{across}-{pitch} x {length} mm"
+    line = "M{across}, pitch {pitch},{length} mm"
+    expect wording.size(decode("{line} {label}", trade).part) == apart
+    if " {sold} ".contains(" {length} ") { continue }
+    expect (line, wording.size(decode(line, trade).part)) == (line, apart)
+  }
+}
