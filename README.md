@@ -50,6 +50,8 @@ Some numbers could be read in two ways. "Unread" means that the text is highligh
   - A term leaves its last digit to a size that stands apart from a code, or after a comma. So `A325 1 3/4-5` is still 1-3/4 once `A325-1` is taught, though `A 2 1/4-20` is A2 and a standard thread. But teaching `Type 1` does take the 1 from `Type 1-3/4-5`, just as `GR5-1/2-13` is a half-inch bolt.
 - **A label between two numbers goes with the one that has no other,** and a comma beside it counts too. So `25 mm length, 8 mm dia` is an M8 that's 25 mm long, and `pitch 0.5` is no diameter.
 - **A comma is a decimal point only inside a metric size.** `M8x1,25` has a pitch of 1.25, but `M8x1,25 mm long` is M8-1 and 25 mm long.
+  - After "pitch" on a metric thread, it's a point if that gives a usual pitch for the diameter, unless a length label claims the digits after it. So `M8, pitch 1,25 mm` is M8-1.25, but `M8, pitch 1,25 mm long` and `M8, pitch 1,20 mm` are M8-1, and 25 and 20 mm long.
+  - A usual pitch there is the size's coarse or fine one, or another size's that lies between 1 mm and the coarse one. The sizes run from M1.6 to M36.
 - **A length that runs into leftover digits through a comma, with no space, is unread along with them.** So `M6x1x12,5` is offered to both 12 and 12.5 mm bolts, and so is `M6x1 12,5 mm long`. That also costs `x 1,6061` its length, until 6061 is taught.
   - The length is kept beside a word that the dictionary has, even an ignored one, as in `M6x1x12,8.8`. It's also kept if its unit comes before the comma, as in `x 12mm,5`, or if it couldn't be the decimals of the number before it, as in `6061,1" long` on an inch thread.
 - **A point between a word and a measure is left unread where it could belong to either,** as in `DIA.5` or `LEN.75`. Add a space to settle it. `DIA.8mm`, `DIA.3/8`, `DIA.250` and `x.75` can each be only one thing.

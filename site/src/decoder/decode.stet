@@ -48,6 +48,28 @@ pub fn decode(description: Str, book: Dictionary) -> Reading {
   claim result.rulings.is_empty()
 
   var line = Scan(description)
+  join_decimal_pitches(edit line, book)
+  read(line, book)
+}
+
+// The comma in "pitch 1,25" is judged by the diameter, and the 25 could be taken for that. So the
+// line is first read as if every such comma were a point.
+fn join_decimal_pitches(edit line: Scan, book: Dictionary) {
+  pitches = spacing.pitches_with_commas(line)
+  if pitches.is_empty() { return }
+  var joined = copy line
+  joined.join_decimals(pitches)
+  thread = read(joined, book).part.thread else return
+
+  // With its grade taken out, "1,25 mm length 8.8" shows which number the label belongs to.
+  var named = copy line
+  _ = naming.look_up(edit named, book, :before_size)
+  line.join_decimals(pitches.filter(at => spacing.is_decimal_pitch(named, at, thread)))
+}
+
+fn read(take line: Scan, book: Dictionary) -> Reading {
+  claim result.rulings.is_empty()
+
   hex_words = hex_drives.set_aside(edit line, book)
   var mentions = naming.look_up(edit line, book, :before_size)
 
@@ -74,7 +96,7 @@ pub fn decode(description: Str, book: Dictionary) -> Reading {
   part.drive = naming.settle(edit line, mentions, :drive)
   part.feature = naming.features(edit line, mentions)
 
-  pieces = cut_into_pieces(description, line.tokens)
+  pieces = cut_into_pieces(line.description, line.tokens)
   part.doubts = pieces.filter(piece => piece.is_doubtful()).map(piece => piece.text)
   says_plated = line.tokens.any(token => trade_terms.plating_words.has(token.text))
   Reading { part, pieces, notes: line.notes, says_plated }

@@ -243,3 +243,11 @@ test "a length is still read if a space, a unit or a known word is beside the co
   expect reading(each("M6x1x12, 5", "M6x1x12 ,5", "M6x1x12;5", "M6x1x12mm,5")) == "M6-1 x 12 mm [5]"
   expect reading(`1/4-20 Type 1,2" long`) == "1/4-20 x 2 in [1]"
 }
+
+test "the decimals of a pitch aren't a diameter, and a grade takes no label from a length" {
+  expect reading(each("M8, pitch 1,25 mm x 30", "pitch 1,25 mm, M8, 30 mm long"))
+    == "M8-1.25 x 30 mm"
+  expect reading("M8, pitch 1,25 mm length 8.8 zinc") == "M8-1 x 25 mm"
+  expect reading("M8, pitch 1,18-8") == "M8-1 x ?"
+  expect reading(`1/4 dia, pitch 20,1"`) == "1/4-20 x 1 in"
+}

@@ -69,6 +69,11 @@ pub fn is_usual(system: System, diameter: Exact, spacing: Exact) -> Bool {
   }
 }
 
+// Whether any metric size has this pitch. None has 1.2, though that lies between an M8's two.
+pub fn is_listed_pitch(pitch: Exact) -> Bool {
+  metric_standards.any(row => row.coarse == pitch or row.fine == pitch)
+}
+
 // Whether anyone would cut such a thread. Real ones have from about 2 to 32 turns along a length of
 // one diameter, which is what tells #1-64 from the 1"-8 that's written in the same way.
 pub fn is_believable(system: System, diameter: Exact, spacing: Exact) -> Bool {
