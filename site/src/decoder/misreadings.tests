@@ -251,3 +251,10 @@ test "the decimals of a pitch aren't a diameter, and a grade takes no label from
   expect reading("M8, pitch 1,18-8") == "M8-1 x ?"
   expect reading(`1/4 dia, pitch 20,1"`) == "1/4-20 x 1 in"
 }
+
+test "a labeled pitch between a metric diameter and an x isn't the diameter" {
+  (across, pitch) = each(("2.5", "0.45"), ("5", "0.8"), ("8", "1.25"), ("10", "1.25"), ("16", "2"))
+  written = pitch.replace(".", each(".", ",")) + each("", " mm")
+  line = "{each("M*", "* mm").replace("*", across)} pitch {written} x 30"
+  expect reading(line) == "M{across}-{pitch} x 30 mm"
+}
