@@ -58,10 +58,14 @@ fn is_the_spacing(line: Scan, left: Figure) -> Bool {
     and not has_sign_after(line, right.start)
 }
 
-// In "3mm pitch 0.5 x 6", the label is followed by a standard spacing for the number before it.
+// In "3mm pitch 0.5 x 6", the label is followed by a usual spacing for the number before it.
 fn is_the_diameter(line: Scan, left: Figure) -> Bool {
   right = line.simple_figure(left.end + 1) else return false
-  right.unit is none and threads.is_standard(left.unit else :inch, left.amount, right.amount)
+  if line.sign(left.start - 1) == :metric {
+    right.unit != :inch and threads.is_usual(:metric, left.amount, right.amount)
+  } else {
+    right.unit is none and threads.is_standard(left.unit else :inch, left.amount, right.amount)
+  }
 }
 
 // In "length 4 mm pitch 3 dia 24 mm", each label's side settles that of the next.

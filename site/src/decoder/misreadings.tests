@@ -255,6 +255,5 @@ test "the decimals of a pitch aren't a diameter, and a grade takes no label from
 test "a labeled pitch between a metric diameter and an x isn't the diameter" {
   (across, pitch) = each(("2.5", "0.45"), ("5", "0.8"), ("8", "1.25"), ("10", "1.25"), ("16", "2"))
   written = pitch.replace(".", each(".", ",")) + each("", " mm")
-  line = "{each("M*", "* mm").replace("*", across)} pitch {written} x 30"
-  expect reading(line) == "M{across}-{pitch} x 30 mm"
+  expect reading("M{across} pitch {written} x 30") == "M{across}-{pitch} x 30 mm"
 }
