@@ -212,3 +212,15 @@ test "a comma after pitch still divides it from what can only be a length" {
   expect details(tab, 1) == ["M6-1 x 20 mm, hex head, class 8.8 steel, zinc finish"]
   expect details(tab, 2) == ["M8-1 x 25 mm, hex head, class 8.8 steel, zinc finish"]
 }
+
+test "a diameter with a comma in it is offered to the screw that it could be" {
+  sizes = ["3,5 mm x 16 mm", "3.5 mm x 16 mm", "M3,5 x 16 mm"]
+  tab = open_with(sizes.map(size => "Pan head screw {size} steel zinc"))
+  expect highlighted(tab) == ["3,5"]
+  expect details(tab, 1) == [
+    "M?-? x 16 mm, pan head, steel, zinc finish, [unread: 3,5]",
+    "Line 2 · Confirm diameter, thread spacing, “3,5”",
+    "Line 3 · Confirm diameter, thread spacing, “3,5”",
+  ]
+  expect details(tab, 3)[0] == "M3.5-? x 16 mm, pan head, steel, zinc finish"
+}
