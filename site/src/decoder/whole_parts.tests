@@ -347,3 +347,37 @@ test "a whole pitch and a length stay apart, unless together they're a pitch tha
     expect (line, wording.size(decode(line, trade).part)) == (line, apart)
   }
 }
+
+test "a diameter with a decimal comma is read whole, or else held open" (seed: u64) {
+  var rng = random.new(seed), misread = List<Text>()
+  for _ in 0..parts_per_seed {
+    fastener = catalog.Fastener { ..catalog.draw(edit rng), feature: none }
+    is_inch = fastener.thread.system == :inch
+    (across, spacing) = catalog.pick(edit rng, if is_inch { odd_inches } else { odd_millimeters })
+    (unit, length) = (if is_inch { `"` } else { " mm" }, "{rng.between(2, 40)}")
+    forms = "D_ x L_|D_ x L_ coarse|D_ x S x L|D_-S x L|D_ x S|ØD_, L_ long|L_ long, D_ dia"
+    form = catalog.one_of(edit rng, if is_inch { forms } else { "{forms}|MD x S x L|MD x L_" })
+
+    // "16 mm x 2 mm" is also how a diameter and a pitch are written.
+    if not is_inch and length.size == 1 and form.contains("x L_") and not form.has('S') { continue }
+    names = names_of(edit rng, fastener)
+    size = form.replace("_", unit).replace("S", spacing).replace("L", length)
+    text = "{size.replace("D", across.replace(".", ","))}, {names}"
+    meant = decode("{across}{unit} dia, pitch {spacing}, {length}{unit} long, {names}", trade).part
+    expect meant.is_certain()
+    found = decode(text, trade).part
+    if found.diameter() != meant.diameter() and not is_held_open(found, meant) {
+      misread.push("{text} is {wording.describe(found)}")
+    }
+  }
+
+  expect misread == []
+}
+
+// Each is a diameter that isn't whole, and a spacing for it.
+const odd_inches: List<(Text, Text)> = [("0.25", "20"), ("0.5", "13"), ("1.25", "7"), ("1.5", "6")]
+
+const odd_millimeters: List<(Text, Text)> = [
+  ("1.6", "0.35"), ("2.5", "0.45"), ("3.5", "0.6"), ("4.2", "0.7"), ("6.3", "1"), ("6.35", "1.27"),
+  ("12.7", "1.75"),
+]
