@@ -54,6 +54,8 @@ Some numbers could be read in two ways. "Unread" means that the text is highligh
   - A usual pitch there is the size's coarse or fine one, or another size's that lies between 1 mm and the coarse one. The sizes run from M1.6 to M36.
 - **A length that runs into leftover digits through a comma, with no space, is unread along with them.** So `M6x1x12,5` is offered to both 12 and 12.5 mm bolts, and so is `M6x1 12,5 mm long`. That also costs `x 1,6061` its length, until 6061 is taught.
   - The length is kept beside a word that the dictionary has, even an ignored one, as in `M6x1x12,8.8`. It's also kept if its unit comes before the comma, as in `x 12mm,5`, or if it couldn't be the decimals of the number before it, as in `6061,1" long` on an inch thread.
+- **So is a diameter.** `3,5 mm x 16 mm` has none, and nor has `M6,3 x 25` or `M8,30`. But `M3,5 x 16` is an M3.5, and `M8,30mm` and `M8,8.8` are M8s, since those digits aren't left over.
+  - A unit, M or # still makes the thread inch or metric. Its spacing and its length are kept only if a decimal point would give the same ones, so `0,5" x 13 x 2` has neither.
 - **A point between a word and a measure is left unread where it could belong to either,** as in `DIA.5` or `LEN.75`. Add a space to settle it. `DIA.8mm`, `DIA.3/8`, `DIA.250` and `x.75` can each be only one thing.
 - **A measure of something else is left over,** as in `thread length 1"`, `drive size 5mm` or, at the start of a phrase, `head dia 10mm`.
   - A measure with no x or length label is never the length straight before a drive's name or "wrench", or alone in round or square brackets. So `M6x1, 5mm allen`, `1/4-20 1" Phillips` and `1/4-20 (6mm)` have no length, but `M6x1 x 20mm allen` and `1/4-20 (1" long)` do. "Socket head" names a head, so `M6x1 20mm socket head` is 20 mm long.

@@ -76,7 +76,8 @@ fn read(take line: Scan, book: Dictionary) -> Reading {
   // Other measures are out of reach while the size is read, and are then left over.
   set_aside = asides.find(line)
   for at in set_aside { line.mark(at, at + 1, :conflict) }
-  var part = read_size(edit line)
+  written = copy line
+  var part = read_size(edit line, written)
   for at in set_aside { line.mark(at, at + 1, :leftover) }
 
   mentions += naming.look_up(edit line, book, :after_size)
@@ -84,7 +85,10 @@ fn read(take line: Scan, book: Dictionary) -> Reading {
     spacing.doubt_lone_number(edit line, edit part.thread)
   }
 
+  // The same leftover digits may put both of these in doubt.
+  doubt = diameter.find_doubt(line, part.system())
   length.doubt_half(edit line, edit part)
+  if doubt is some(found) { leave_diameter_unread(edit line, edit part, found, written) }
   apply_series(edit line, edit part.thread, mentions)
 
   naming.doubt_lone_flange(edit line, mentions)
@@ -102,21 +106,57 @@ fn read(take line: Scan, book: Dictionary) -> Reading {
   Reading { part, pieces, notes: line.notes, says_plated }
 }
 
-fn read_size(edit line: Scan) -> Part {
-  written = copy line
+// `written` is a copy of the line as it comes in.
+fn read_size(edit line: Scan, written: Scan) -> Part {
   across = diameter.read(edit line)
   thread = spacing.read(edit line, across)
   size = Part { thread, length: length.read(edit line, thread?.system) }
   pair = order.unsettled_pair(written, line, size) else return size
 
   // Nothing that rested on that diameter can be kept, but a spacing with a label doesn't need one.
-  line = written
+  line.tokens = written.tokens
+  line.notes = written.notes
   line.mark(pair.start, pair.end, :conflict)
   why = "The bolt would be shorter than it's wide, so the length may come first. "
     + "Add “dia” to the first measure if it's the diameter, or else swap them."
   line.explain(:diameter, why)
   line.explain(:length, "It can't be told from the diameter.")
   Part { thread: spacing.read(edit line, pair.system.map(system => Thread { system })) }
+}
+
+// The diameter was what told the spacing from the length, so each of those is kept only if it's
+// the same when the digits are read in the other way.
+fn leave_diameter_unread(edit line: Scan, edit part: Part, doubt: diameter.Doubt, written: Scan) {
+  edit thread = part.thread else panic("a diameter was read")
+  is_bare = line.tokens.count(token => token.role == :gives(:diameter)) == 1
+  line.recast(:diameter, :filler)
+  line.take_back(:diameter, doubt.start, doubt.end, doubt.why)
+  thread.diameter = none
+
+  if written.as_decimal(doubt.start) is none { return }
+  var other_way = copy written
+  other_way.join_decimals([doubt.start])
+  other = read_size(edit other_way, copy other_way)
+  if other.thread is none {
+    // In `4,8 x 1"`, only the guess that 8 is a gauge made an inch thread.
+    if is_bare and thread.spacing is none { part.thread = none }
+    return
+  }
+
+  if thread.spacing is not none and thread.spacing != other.spacing() {
+    doubt_with_diameter(edit line, :spacing)
+    thread.spacing = none
+  }
+
+  if part.length is not none and part.length != other.length {
+    doubt_with_diameter(edit line, :length)
+    part.length = none
+  }
+}
+
+fn doubt_with_diameter(edit line: Scan, attribute: Attribute) {
+  line.recast(attribute, :conflict)
+  line.explain_instead(attribute, "It depends on how the diameter is read.")
 }
 
 fn apply_series(edit line: Scan, edit thread: Thread?, mentions: [Mention]) {

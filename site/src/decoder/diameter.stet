@@ -2,6 +2,7 @@
 import ../parts/exact { Exact }
 import ../parts/part { System, Thread }
 import ../parts/threads
+import ./commas
 import ./labels
 import ./scan { Figure, Scan }
 
@@ -305,4 +306,20 @@ fn taken_as(figure: Figure, system: System, reason: Str) -> Candidate {
 fn length_comes_later(line: Scan, figure: Figure, last_length: Int?) -> Bool {
   if line.sign(figure.end) is some(:long | :length) { return false }
   last_length is some(at) and at >= figure.end
+}
+
+// The numbers to highlight in place of a diameter that turns out to be a guess.
+pub data Doubt { start: Int, end: Int, why: Text }
+
+// The 5 in "3,5 mm x 16 mm" may be half of 3.5, and so may the 6 in "M6,3 x 25".
+pub fn find_doubt(line: Scan, system: System?) -> Doubt? {
+  (first, after) = try line.span(:diameter)
+  if line.slashed_thread(after - 1) is not none { return none }  // It ends with its spacing.
+  (start, end) = try commas.overrun(line, first, after, system)
+  tokens = line.tokens[start..end]
+  Doubt {
+    start: start + try tokens.find_where(token => token.kind == :number),
+    end: start + 1 + try tokens.find_last_where(token => token.kind == :number),
+    why: commas.why,
+  }
 }

@@ -1,5 +1,6 @@
 // Finds the length, among the numbers that the thread didn't take.
 import ../parts/part { Length, Part, System }
+import ./commas
 import ./scan { Figure, Scan }
 
 pub fn read(edit line: Scan, system: System?) -> Length? {
@@ -18,35 +19,12 @@ pub fn read(edit line: Scan, system: System?) -> Length? {
   Length(figure.amount, unit)
 }
 
-// The 12 in "x 12,5" may be half of 12.5, and so may the 5 in "12,5 mm long". This waits for the
-// dictionary, since the comma in "x 12,8.8" only divides the length from a class.
+// The 12 in "x 12,5" may be half of 12.5, and so may the 5 in "12,5 mm long".
 pub fn doubt_half(edit line: Scan, edit part: Part) {
   (first, after) = line.span(:length) else return
-  runs_on = line.tokens[after - 1].kind == :number
-    and line.is_number(after)
-    and line.gap_before(after) == ","
-  runs_back = could_be_decimals(line, first, after, part.system())
-  if not runs_on and not runs_back { return }
-
-  start = if runs_back { first - 1 } else { first }
-  end = if runs_on { line.simple_figure(after)?.end else (after + 1) } else { after }
-  why = "The comma could be a decimal point, or divide two numbers. A point or a space settles it."
-  line.take_back(:length, start, end, why)
+  (start, end) = commas.overrun(line, first, after, part.system()) else return
+  line.take_back(:length, start, end, commas.why)
   part.length = none
-}
-
-// No bolt or rod is this long, so `6061,1" long` is an alloy and a length.
-const too_many_inches = 200.0
-
-// Whether these tokens could be the decimals of a leftover number before them.
-fn could_be_decimals(line: Scan, start: Int, end: Int, system: System?) -> Bool {
-  if line.gap_before(start) != "," or not line.could_begin_size(start - 1) { return false }
-  whole = line.simple_figure(start - 1) else return false
-  if whole.form != :whole or (system == :inch and whole.amount.roughly() >= too_many_inches) {
-    return false
-  }
-
-  line.tokens[start..end].all(token => not token.text.has('/') and not token.text.has('.'))
 }
 
 // Once there's a thread, a number with a unit will do, or a fraction right after the thread.

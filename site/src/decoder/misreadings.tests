@@ -257,3 +257,20 @@ test "a labeled pitch between a metric diameter and an x isn't the diameter" {
   written = pitch.replace(".", each(".", ",")) + each("", " mm")
   expect reading("M{across} pitch {written} x 30") == "M{across}-{pitch} x 30 mm"
 }
+
+test "neither half of a number with a comma in it is the diameter" {
+  expect reading("M6,3 x 25") == "M?-? x 25 mm [6,3]"
+  expect reading("3,5 mm x 0.6 x 16") == "M?-0.6 x 16 mm [3,5]"
+  expect reading("3,5 mm x 16 mm coarse") == "M?-? x 16 mm [3,5]"
+  expect reading(`0,5" x 13 x 2`) == `?-? x ? [0,5" x 13] [x] [2]`
+  expect reading("6,35 mm x 4") == "M?-? x ? [6,35 mm x 4]"
+  expect decode(`4,8 x 1"`, trade).part.thread is none
+  expect reading("M8,30,20mm") == "M?-? x ? [8,30,20mm]"
+}
+
+test "a diameter is still read if a space, a sign or a known word is beside the comma" {
+  expect reading(each("M8,30mm", "M8,8.8,x 30", "304,8 mm x 30")) == "M8-? x 30 mm"
+  expect reading(each("3, 5 mm x 16", "3;5 mm x 16", "3,M5 x 16", "5 mm dia,3 x 16"))
+    == "M5-? x 16 mm [3]"
+  expect reading(each("10-32,3 x 1", "10/32,3 x 1")) == "#10-32 x 1 in [3]"
+}

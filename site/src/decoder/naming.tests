@@ -33,7 +33,8 @@ const sizes: List<(Text, Text, Text)> = [
 ]
 
 // Puts the name before, after and in the middle of each size, and returns the lines whose size
-// then comes out wrong. A length has to be unknown where it runs into a leftover number by a comma.
+// then comes out wrong. A length or a diameter has to be unknown where it runs into a leftover
+// number by a comma.
 fn misread_with(name: Str, book: Dictionary) -> List<Text> {
   var misread = List<Text>()
   is_leftover_number = name[0].is_digit() and book.meaning(name) is none
@@ -43,9 +44,14 @@ fn misread_with(name: Str, book: Dictionary) -> List<Text> {
         line = order.filter(it => not it.is_empty()).join(separator)
         found = size_of(line, book)
         runs_on = is_leftover_number and any digit in 0..10 { line.ends_with("{digit},{name}") }
-        if found != (if runs_on { "{size.cut_text(" x ").0} x ?" } else { size }) {
-          misread.push("{line} is {found}")
+        var meant = if runs_on { "{size.cut_text(" x ").0} x ?" } else { Text(size) }
+        if is_leftover_number
+            and thread is "5/16" | "M24" | "#10"
+            and line.contains("{thread},{name}") {
+          meant = size.replace(thread, if thread == "M24" { "M?" } else { "?" })
         }
+
+        if found != meant { misread.push("{line} is {found}") }
       }
     }
   }

@@ -33,8 +33,19 @@ pub fn Scan.span(self, attribute: Attribute) -> (Int, Int)? {
 // Highlights what a stage took for the attribute, and replaces that stage's reasoning.
 pub fn Scan.take_back(edit self, attribute: Attribute, start: Int, end: Int, why: Str) {
   @mark(start, end, :conflict)
+  @explain_instead(attribute, why)
+}
+
+pub fn Scan.explain_instead(edit self, attribute: Attribute, why: Str) {
   @notes.retain(note => note.attribute != attribute)
   @explain(attribute, why)
+}
+
+// Gives another role to every token that was read as the attribute.
+pub fn Scan.recast(edit self, attribute: Attribute, role: Role) {
+  for edit token in @tokens {
+    if token.role == :gives(attribute) { token.role = role }
+  }
 }
 
 pub fn Scan.spelling(self, start: Int, end: Int) -> Text {
