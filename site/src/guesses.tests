@@ -224,3 +224,23 @@ test "a diameter with a comma in it is offered to the screw that it could be" {
   ]
   expect details(tab, 3)[0] == "M3.5-? x 16 mm, pan head, steel, zinc finish"
 }
+
+test "a coarse lag screw is offered to the lag screw that it is" {
+  tab = open_with(["HEX LAG SCREW 3/8 x 4 COARSE THREAD STL ZP", "HEX LAG SCREW 3/8-7 x 4 STL ZP"])
+  expect highlighted(tab) == ["COARSE"]
+  expect details(tab, 1) == [
+    "3/8-? x 4 in, hex head, steel, zinc finish, lag screw, [unread: COARSE]",
+    "Line 2 · Confirm thread spacing, “COARSE”",
+  ]
+}
+
+test "coarse and fine give a machine thread only to a machine screw" {
+  tab = open_with([
+    "#8 x 1-1/4 FLAT PHIL WOOD SCREW COARSE THREAD STL ZP",
+    "HWH #10 x 1 SELF DRILLING FINE THREAD STL ZP",
+    "HWH #10 x 1 SELF TAPPING UNF STL ZP",
+    "HHCS 3/8 x 4 COARSE THREAD STL ZP",
+  ])
+  expect highlighted(tab) == ["COARSE", "FINE"]
+  expect tab.texts(css("tbody td:nth-child(4)")) == ["#8-?", "#10-?", "#10-32", "3/8-16"]
+}
