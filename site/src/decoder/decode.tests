@@ -378,3 +378,32 @@ test "a name of the buyer's own may narrow any broader one" {
   part = decode("A325 Type 3 carbon steel", book).part
   expect (part.material, part.doubts.size) == ("weathering steel", 0)
 }
+
+test "a screw that cuts its own thread has only a spacing that its line states, or calls unified" {
+  screw = each("lag screw", "wood screw", "self-tapping", "SMS", "sheet metal", "self drilling")
+  var misread = List<Text>()
+  for (series, sizes) in series_threads {
+    word = if series is "UNC" | "coarse" { "coarse" } else { "fine" }
+    for thread in sizes.words() {
+      (across, count) = thread.cut_last('-')
+      unstated = part_of("{screw} {across} x 40 long")
+      for line in [
+        "{screw} {across} x 40 long {word}",
+        "{word} thread {across} x 40 long, {screw}",
+      ] {
+        if part_of(line) != (Part { ..unstated, doubts: [word] }) { misread.push(line) }
+      }
+
+      stated = part_of("{screw} {thread} x 40 long")
+      expect stated.spacing() == exact.read(count else "")
+      var lines: List<Text> = ["{screw} {thread} x 40 long {word}"]
+      if series != word {
+        lines += ["{word} {series}", "{series} {word}"].map(it => "{screw} {across} x 40 long {it}")
+      }
+
+      misread += lines.filter(line => part_of(line) != stated)
+    }
+  }
+
+  expect misread == []
+}
