@@ -67,6 +67,8 @@ Some numbers could be read in two ways. "Unread" means that the text is highligh
   - Any other lone number that could be the spacing is taken for it, as in `3/8 x 16`, `3/4 - 4` and `M16 x 4`. Add `long` if it's the length. `1" x 14` is a length, and so is the mixed number in `5/8 x 11 3/8`.
   - `1-1/2 UNC x 6` has 6 turns to the inch, and no length.
   - Among bare numbers a standard thread wins, so `8 1-8` is 1-8, with the first 8 left over.
+- **On a lag, wood, self-tapping or self-drilling screw, "coarse" and "fine" are unread,** since such a screw cuts a thread of its own. They give no spacing, and don't settle a lone number, so `lag 3/4 x 10 coarse` has neither a spacing nor a length.
+  - If the line states its spacing, or says UNC or UNF, they're checked against that as on a machine screw. So `lag 3/8-7 x 4 coarse` is 3/8-7, with "coarse" highlighted.
 - **An odd spacing that could be the length is highlighted and left unread,** as in `3/8-8-1/2"` or `3/4 x 12 x 3`. Write it as `3/8-8 x 1/2`.
 - **So is any spacing that's joined to a fraction, if the bolt would be shorter than it's wide.** `3/4-10-1/2"` and `3/4-10½"` have no spacing and no length, but `1/4-20-1/2"` is 1/4-20 x 1/2. A space divides a usual spacing from the length, so `3/4-10 1/2"` is 3/4-10 x 1/2, with nothing highlighted.
 

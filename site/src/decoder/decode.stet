@@ -6,9 +6,10 @@ import ./diameter
 import ./dictionary { Dictionary }
 import ./hex_drives
 import ./length
-import ./naming { Mention }
+import ./naming
 import ./order
 import ./scan { Note, Scan }
+import ./series
 import ./spacing
 import ./tokens { Role, Token }
 import ./trade_terms
@@ -81,7 +82,8 @@ fn read(take line: Scan, book: Dictionary) -> Reading {
   for at in set_aside { line.mark(at, at + 1, :leftover) }
 
   mentions += naming.look_up(edit line, book, :after_size)
-  if part.length is none and not mentions.any(mention => mention.fact is :series(_)) {
+  (definite, vague) = series.find(edit line, mentions)
+  if part.length is none and definite.is_empty() {
     spacing.doubt_lone_number(edit line, edit part.thread)
   }
 
@@ -89,7 +91,8 @@ fn read(take line: Scan, book: Dictionary) -> Reading {
   doubt = diameter.find_doubt(line, part.system())
   length.doubt_half(edit line, edit part)
   if doubt is some(found) { leave_diameter_unread(edit line, edit part, found, written) }
-  apply_series(edit line, edit part.thread, mentions)
+  series.apply(edit line, edit part.thread, definite)
+  series.check_vague(edit line, edit part.thread, vague)
 
   naming.doubt_lone_flange(edit line, mentions)
   part.head = naming.settle(edit line, mentions, :head)
@@ -157,15 +160,6 @@ fn leave_diameter_unread(edit line: Scan, edit part: Part, doubt: diameter.Doubt
 fn doubt_with_diameter(edit line: Scan, attribute: Attribute) {
   line.recast(attribute, :conflict)
   line.explain_instead(attribute, "It depends on how the diameter is read.")
-}
-
-fn apply_series(edit line: Scan, edit thread: Thread?, mentions: [Mention]) {
-  for mention in mentions {
-    :series(series) = mention.fact else continue
-    if spacing.apply_series(edit line, edit thread, series) { continue }
-    line.mark(mention.start, mention.end, :conflict)
-    line.explain(:spacing, "“{series.label}” doesn't settle on one spacing that fits this size.")
-  }
 }
 
 // Neighboring tokens with the same role make one piece, but leftovers are kept a word apart, since

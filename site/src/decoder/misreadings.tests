@@ -274,3 +274,10 @@ test "a diameter is still read if a space, a sign or a known word is beside the 
     == "M5-? x 16 mm [3]"
   expect reading(each("10-32,3 x 1", "10/32,3 x 1")) == "#10-32 x 1 in [3]"
 }
+
+test "coarse doesn't make a lag screw's length its spacing" {
+  expect reading("lag 3/4 x 10 coarse") == "3/4-? x ? [10 coarse]"
+  expect reading("lag 3/4 x 10 UNC") == "3/4-10 x ?"
+  expect reading("lag 3/8-7 x 4 coarse") == "3/8-7 x 4 in [coarse]"
+  expect reading("metric wood screw, coarse") == "M?-? x ? [coarse]"
+}

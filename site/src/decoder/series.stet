@@ -1,0 +1,42 @@
+// The words that stand for a spacing, such as UNC and "coarse".
+import ../parts/part { Thread }
+import ./naming { Mention }
+import ./scan { Scan }
+import ./spacing
+import ./trade_terms
+
+// Returns the words that can give a spacing, and then the vague ones, which it highlights. A screw
+// that cuts its own thread has a coarse and a fine of its own, unless the line says UNC or UNF.
+pub fn find(edit line: Scan, mentions: [Mention]) -> (List<Mention>, List<Mention>) {
+  all = mentions.filter(it => it.fact is :series(_))
+  has_own_thread =
+    mentions.any(it => it.fact is :feature(name) and trade_terms.own_thread_features.has(name))
+  if not has_own_thread or all.any(it => it.fact is :series(:unc | :unf)) { return (all, []) }
+  vague = all.filter(it => it.fact is :series(:coarse | :fine))
+  for mention in vague { line.mark(mention.start, mention.end, :conflict) }
+  (all.filter(it => it.fact is :series(:metric)), vague)
+}
+
+// Vague words stay highlighted, unless the line states a spacing to check them against.
+pub fn check_vague(edit line: Scan, edit thread: Thread?, vague: [Mention]) {
+  if vague.is_empty() { return }
+  if thread?.spacing is none {
+    line.explain(
+      :spacing,
+      "This screw cuts its own thread, so “coarse” or “fine” gives no spacing.",
+    )
+    return
+  }
+
+  for mention in vague { line.mark(mention.start, mention.end, :gives(:spacing)) }
+  apply(edit line, edit thread, vague)
+}
+
+pub fn apply(edit line: Scan, edit thread: Thread?, mentions: [Mention]) {
+  for mention in mentions {
+    :series(series) = mention.fact else continue
+    if spacing.apply_series(edit line, edit thread, series) { continue }
+    line.mark(mention.start, mention.end, :conflict)
+    line.explain(:spacing, "“{series.label}” doesn't settle on one spacing that fits this size.")
+  }
+}
