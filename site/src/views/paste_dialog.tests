@@ -109,3 +109,18 @@ test "several files aren't taken for one" {
     == ["Only one file can be read at a time. Add its lines, and then open the next."]
   expect tab.is_disabled("Add 0 lines")
 }
+
+test "a ditto mark doesn't cost another row its quantity" {
+  text = """
+    Supplier,Description,Notes,Qty
+    Acme,HHCS 1/4-20 x 1 SS PLN,"rush
+    order",100
+    ",HHCS 1/4-20 x 1 SS PLN,,50
+    """
+  tab = open_with([text.replace(",", each(",", "\t"))])
+  expect listed(tab) == ["HHCS 1/4-20 x 1 SS PLN", "HHCS 1/4-20 x 1 SS PLN"]
+  expect tab.texts(css("tbody td:nth-child(3)")) == ["Acme", `"`]
+  tab.click("Same parts")
+  expect tab.texts(css(".quantity")) == ["100 pcs", "50 pcs"]
+  expect tab.texts(css(".total")) == ["150 pcs combined"]
+}
