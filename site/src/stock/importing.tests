@@ -101,3 +101,74 @@ test "a well-formed file with a line for each row gets no warning" (picks: List<
   text = writer.take_text()
   expect (split(text, :comma), joined_rows(text, :comma).size) == (rows, 0)
 }
+
+// A spreadsheet quotes each of these, and doubles the quotes inside. A star is the separator.
+const quoted_cells: List<Text> = [
+  "rush\norder",
+  "M6* zinc",
+  `1/4 x 1"`,
+  "one\n\nor two\nmore",
+  "a*b\nc*d*e",
+  "\nlate",
+  "*x\ny",
+  "7",
+]
+
+// Each cell is either quoted or written as it is.
+type Cell = quoted(Pick) | bare(Pick)
+
+fn byte_of(separator: Separator) -> Text { "{Char(separator.byte else panic("it has one"))}" }
+
+fn held(cell: Cell, separator: Separator) -> Text {
+  match cell {
+    :quoted(pick) => quoted_cells[pick].replace("*", byte_of(separator))
+    :bare(pick) => cells[pick]
+  }
+}
+
+// The text of a sheet, and the rows that it stands for.
+fn sheet(rows: [List<Cell>], separator: Separator) -> (Text, List<Row>) {
+  lines = rows.map(row => {
+    row
+      .map(cell => {
+        text = held(cell, separator)
+        if cell is :quoted(_) { "\"{text.replace("\"", "\"\"")}\"" } else { text }
+      })
+      .join(byte_of(separator))
+  })
+
+  (lines.join("\n"), rows.map(row => row.map(it => held(it, separator).words().list().join(" "))))
+}
+
+fn is_warned_of(text: Str, separator: Separator) -> Bool {
+  not joined_rows(text, separator).is_empty()
+}
+
+const plain_row: List<Cell> = [:bare(0), :bare(1), :bare(3)]
+
+test "stray quotes among quoted cells cost no row its cells, or the buyer is warned" (
+  drawn: List<(Cell, Cell, Cell)>,
+  plain_at: Size,
+) {
+  separator = each(Separator.tab, :comma, :semicolon, :bar)
+
+  // It takes one sound row to show how wide the sheet is, but that needn't be the first.
+  var rows: List<List<Cell>> = drawn.map(((a, b, c)) => [a, b, c])
+  rows.insert(plain_at % (rows.size + 1), plain_row)
+  (text, meant) = sheet(rows, separator)
+  expect split(text, separator) == meant or is_warned_of(text, separator)
+}
+
+test "a ditto mark changes no other cell" (drawn: List<(Bool, Pick, Pick)>) {
+  separator = each(Separator.tab, :comma, :semicolon, :bar)
+
+  // A cell that begins with the separator, or holds a tab, is itself taken for a ditto mark.
+  sound = if separator == :tab { [0, 2, 3, 5, 7, 7] } else { [0, 1, 2, 3, 4, 5] }
+  var rows: List<List<Cell>> = [plain_row]
+  for (is_ditto, a, b) in drawn {
+    rows.push([:bare(if is_ditto { 4 } else { 0 }), :quoted(sound[a % 6]), :quoted(sound[b % 6])])
+  }
+
+  (text, meant) = sheet(rows, separator)
+  expect split(text, separator) == meant
+}
