@@ -22,6 +22,12 @@ The page opens on a sample list, which your first paste replaces.
 
 A first row is taken for headings if a cell has the word "desc" or "description" and no digit, so clear the checkbox to keep a line such as `HEX BOLT SEE DESC`. The first paste replaces sample lines even if they were edited, which Undo reverses. Escape discards what's typed in a dialog.
 
+**Each pasted row keeps its own cells, or the dialog warns before any line is added.** A ditto mark is kept as a cell, and a quoted cell may hold line breaks and separators beside it. Two stray quotes can look just like a quoted cell, so the dialog warns wherever quotes join lines or leave a row short, and wherever strays leave it unsure where a row or a cell ends. That has these limits:
+
+- The rows are judged by how many cells the others have. If stray quotes join the same cells in every row, or in the only one, there's no warning.
+- A quoted cell that begins with the separator looks like a ditto mark and an inch mark. If it falls apart into whole rows, it's read so, with no warning.
+- In a list of one column, each line is a description, so a quoted cell of two lines becomes two, with only its quotes highlighted.
+
 Undo goes back 20 changes, until the page is reloaded or another tab saves. Ten thousand lines took one to two seconds to decode and match, with fifty house rules or none, and that's done again after each change. The page says so if the browser has no room to save. If another tab saves after that, this one can't save until its unsaved changes are undone, so export them first.
 
 ## The rules
@@ -211,7 +217,7 @@ A doubtful word is one that's highlighted. The six attributes are diameter, thre
 - **House rules:** the ticket's eight cases, and drawn lines under drawn, shuffled rules, against a slow model that writes what it assumes into the description. An assumed spacing is compared with the words "coarse" and "fine" at about 160 sizes.
 - **Filling in:** the ticket's seven cases, and lines under house rules. A plain model says what each line should gain, for drawn wordings of drawn parts, for every built-in meaning after every built-in term but the series and the plating words, and for some terms of a buyer's own.
 - **Uniform descriptions:** different sizes and different built-in names are described differently, and a drawn part's description reads back as that part. Your own terms can still spell one thing in two ways.
-- **From paste to export:** drawn lists, with awkward suppliers and codes, are pasted with each separator and read back from both files by their headings. Two stray quotes can look just like a quoted cell, so the dialog warns wherever quotes join lines, or leave a row short. Drawn rows of ditto marks and inch marks have to keep their cells or bring that warning.
+- **From paste to export:** drawn lists, with awkward suppliers and codes, are pasted with each separator and read back from both files by their headings. Drawn rows of ditto marks, inch marks and quoted cells have to keep their cells or bring a warning, and a ditto mark in the first column may change no other cell.
 - **The page:** pasting, teaching, editing, filling in, house rules, undo, two tabs at once, full or damaged storage, a phone's width, random use, ten thousand lines with no rules and with fifty, a very long line, and a large file of terms.
 
 Only the rules for filling in rest on a check at run time. The page also checks that a saved workspace or a file of terms is well formed as it loads one.

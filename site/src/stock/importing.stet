@@ -38,7 +38,7 @@ pub fn guess_separator(text: Str) -> Separator {
 pub fn split(text: Str, separator: Separator) -> List<Row> {
   plain = with_plain_line_ends(text)
   rows = if separator.byte is some(byte) {
-    read_cells(plain, byte)
+    read_cells(plain, byte).rows
   } else {
     plain.lines().map(only_cell)
   }
@@ -48,17 +48,42 @@ pub fn split(text: Str, separator: Separator) -> List<Row> {
     .filter(row => row.any(cell => not cell.is_empty()))
 }
 
-// For each row in which quotes join lines or cells, the first line of what they enclose. Two stray
-// quotes look just like a cell that's rightly quoted, so only the buyer can tell.
-pub fn joined_rows(text: Str, separator: Separator) -> List<Text> {
-  byte = separator.byte else return []
-  plain = with_plain_line_ends(text)
-  width = width_of(plain, byte)
-  read_cells(plain, byte).filter_map(row => {
-    joined = try row.first_where(cell => is_joined(cell, row, byte, width))
-    Text(joined.trim().cut('\n').0)
-  })
+// Where the quotes may have been misread, each place by its first line. `joined` has the rows in
+// which they join lines or cells, and `doubtful` those in which they were taken for strays.
+pub data QuoteWarnings { joined: List<Text> = [], doubtful: List<Text> = [] }
+
+// Two stray quotes look just like a cell that's rightly quoted, so only the buyer can tell.
+pub fn check_quotes(text: Str, separator: Separator) -> QuoteWarnings {
+  byte = separator.byte else return QuoteWarnings {}
+  Cells { rows, doubtful } = read_cells(with_plain_line_ends(text), byte)
+  var warnings = QuoteWarnings { doubtful }
+
+  // The first row sets the width, but quotes may have left it short too.
+  first = rows.find_where(row => row.any(cell => not cell.is_blank())) else 0
+  widest = rows.map(row => row.size).max() else 0
+  for at, row in rows {
+    width = if at <= first { widest } else { rows[first].size }
+
+    // A stray may have paired with a cell's opening quote, and left the rest of it as a row.
+    is_next_odd = rows.get(at + 1) is some(next) and next.size != width
+    joined = row.first_where(cell => {
+      is_joined(cell, row, byte, width) or (is_next_odd and cell.bytes.last() == byte)
+    })
+
+    if joined is some(cell) { warnings.joined.push(first_line(cell.trim())) }
+  }
+
+  if warnings == (QuoteWarnings {})
+      and rows.get(first) is some(row)
+      and row.size < widest
+      and row.any(cell => cell.starts_with("\"")) {
+    warnings.doubtful.push(row.join("{Char(byte)}"))
+  }
+
+  warnings
 }
+
+fn first_line(text: Str) -> Str { text.cut('\n').0 }
 
 fn is_joined(cell: Str, row: Row, separator: csv.Separator, width: Int) -> Bool {
   cell.has('\n') or (cell.bytes.has(separator) and row.size < width)
@@ -69,15 +94,79 @@ fn with_plain_line_ends(text: Str) -> Text { text.replace("\r\n", "\n").replace(
 // How many cells the first row has.
 fn width_of(text: Str, separator: csv.Separator) -> Int {
   first = text.lines().first_where(line => not line.is_blank()) else return 0
-  (read_quoted(first, separator, 0)?.first() else split_plainly(first, separator)).size
+  if read_quoted(first, separator, 0)?.first() is some(row) { return row.size }
+
+  // Its quotes enclose a cell if that makes it as wide as the next row. Otherwise they're strays.
+  rest = text[text.find_bytes(first) else panic("it's one of the lines")..]
+  (row, size) = read_row(rest, separator)
+  next = read_row(rest[size..].trim_prefix("\n"), separator).0
+  if row.size == next.size { row.size } else { split_plainly(first, separator).size }
 }
 
-// If the quotes don't pair up over the whole text, one bad line mustn't spoil the others.
-fn read_cells(text: Str, separator: csv.Separator) -> List<Row> {
+data Cells { rows: List<Row> = [], doubtful: List<Text> = [] }
+
+// If the quotes don't pair up over the whole text, one bad row mustn't spoil the others.
+fn read_cells(text: Str, separator: csv.Separator) -> Cells {
   width = width_of(text, separator)
-  read_quoted(text, separator, width)
-    else text.lines()
-      .flat_map(line => read_quoted(line, separator, width) else [split_plainly(line, separator)])
+  if read_quoted(text, separator, width) is some(rows) { return Cells { rows } }
+
+  var found = Cells {}, start = 0
+  while start < text.size {
+    (row, size) = read_row(text[start..], separator)
+    written = text[start..start + size]
+    start += size + 1
+
+    // Lines that quotes enclose are one row, if that fills it and they aren't whole rows already.
+    apart = written.lines().flat_map(line => read_line(line, separator, width))
+    if written.has('\n') and row.size == width and apart.any(it => it.size != width) {
+      found.rows.push(row)
+      continue
+    }
+
+    if written.has('\n') or (row.size != width and written.has('"')) {
+      found.doubtful.push(first_line(written))
+    }
+
+    found.rows += apart
+  }
+
+  found
+}
+
+fn read_line(line: Str, separator: csv.Separator, width: Int) -> List<Row> {
+  if read_quoted(line, separator, width) is some(rows) { return rows }
+  row = read_row(line, separator).0
+  [if row.size == width { row } else { split_plainly(line, separator) }]
+}
+
+// Returns the row that the text begins with, and its size in bytes. Any quote that doesn't open a
+// sound cell is a stray, and stays in the text.
+fn read_row(text: Str, separator: csv.Separator) -> (Row, Int) {
+  var row = Row(), at = 0
+  loop {
+    rest = text[at..]
+    if quoted_cell(rest, separator) is some(inner) {
+      row.push(inner.replace("\"\"", "\""))
+      at += inner.size + 2
+    } else {
+      size = rest.bytes.find_where(byte => byte == separator or byte == '\n') else rest.size
+      row.push(rest[..size])
+      at += size
+    }
+
+    if text.get(at) != separator { return (row, at) }
+    at += 1
+  }
+}
+
+// What's between the quotes, if the text begins with a cell that's rightly quoted.
+fn quoted_cell(text: Str, separator: csv.Separator) -> Str? {
+  rest = try text.strip_prefix("\"")
+  if rest.get(0) == separator { return none }  // It's a ditto mark.
+  var end = try rest.find('"')
+  while rest.get(end + 1) == '"' { end += 2 + try rest[end + 2..].find('"') }
+  next = rest.get(end + 1) else '\n'
+  if next == separator or next == '\n' { rest[..end] } else { none }
 }
 
 // Inch marks make much real CSV malformed, so this tries ever looser ways to read its quotes.

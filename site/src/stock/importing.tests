@@ -90,7 +90,7 @@ test "rows with stray quotes keep their cells, or the buyer is warned" (
   rows: List<Row> =
     [["Supplier", "Description", "Code"]] + picks.map(((a, b, c)) => [a, b, c].map(it => cells[it]))
   text = rows.map(row => row.join("{Char(separator.byte else panic("it has one"))}")).join("\n")
-  expect split(text, separator) == rows or not joined_rows(text, separator).is_empty()
+  expect split(text, separator) == rows or is_warned_of(text, separator)
 }
 
 test "a well-formed file with a line for each row gets no warning" (picks: List<(Pick, Pick)>) {
@@ -99,7 +99,7 @@ test "a well-formed file with a line for each row gets no warning" (picks: List<
     [["Supplier, town", "Description"]] + picks.map(((a, b)) => [",{cells[a]}", "{cells[b]}, zinc"])
   for row in rows { writer.write_row(row) }
   text = writer.take_text()
-  expect (split(text, :comma), joined_rows(text, :comma).size) == (rows, 0)
+  expect (split(text, :comma), is_warned_of(text, :comma)) == (rows, false)
 }
 
 // A spreadsheet quotes each of these, and doubles the quotes inside. A star is the separator.
@@ -141,7 +141,7 @@ fn sheet(rows: [List<Cell>], separator: Separator) -> (Text, List<Row>) {
 }
 
 fn is_warned_of(text: Str, separator: Separator) -> Bool {
-  not joined_rows(text, separator).is_empty()
+  check_quotes(text, separator) != QuoteWarnings {}
 }
 
 const plain_row: List<Cell> = [:bare(0), :bare(1), :bare(3)]
@@ -162,8 +162,8 @@ test "stray quotes among quoted cells cost no row its cells, or the buyer is war
 test "a ditto mark changes no other cell" (drawn: List<(Bool, Pick, Pick)>) {
   separator = each(Separator.tab, :comma, :semicolon, :bar)
 
-  // A cell that begins with the separator, or holds a tab, is itself taken for a ditto mark.
-  sound = if separator == :tab { [0, 2, 3, 5, 7, 7] } else { [0, 1, 2, 3, 4, 5] }
+  // The quote before a cell that begins with the separator is itself taken for a ditto mark.
+  sound = [0, 1, 2, 3, 4, 5]
   var rows: List<List<Cell>> = [plain_row]
   for (is_ditto, a, b) in drawn {
     rows.push([:bare(if is_ditto { 4 } else { 0 }), :quoted(sound[a % 6]), :quoted(sound[b % 6])])
@@ -171,4 +171,16 @@ test "a ditto mark changes no other cell" (drawn: List<(Bool, Pick, Pick)>) {
 
   (text, meant) = sheet(rows, separator)
   expect split(text, separator) == meant
+}
+
+test "a ditto mark doesn't break up a heading of two lines" {
+  text = "\"Order\nQty\",Description,Supplier\n5,M6,Acme\n6,M8,\""
+  expect split(text, :comma)
+    == [["Order Qty", "Description", "Supplier"], ["5", "M6", "Acme"], ["6", "M8", `"`]]
+}
+
+test "ditto marks and inch marks in whole rows bring no warning" {
+  text = "Supplier,Description,Qty\n\",M8,6\n\",\"M10 zinc\",7\n\",1/4 x 1\",8"
+  separator = each(Separator.tab, :comma)
+  expect not is_warned_of(text.replace(",", byte_of(separator)), separator)
 }

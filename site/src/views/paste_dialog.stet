@@ -4,7 +4,7 @@ import uploads
 import widgets/dialog
 import widgets/toasts
 import ../state
-import ../stock/importing { Batch, Layout, Row, Separator, Use }
+import ../stock/importing { Batch, Layout, QuoteWarnings, Row, Separator, Use }
 import ./screens
 
 const preview_rows = 3
@@ -15,7 +15,7 @@ pub view PasteDialog(on.close) {
   var layout = importing.guess_layout([])
   var problem: Text? = none
   live rows = importing.split(@text, @separator)
-  live joined = importing.joined_rows(@text, @separator)
+  live quotes = importing.check_quotes(@text, @separator)
   live batch = importing.read_lines(@rows, @layout)
 
   // A small edit leaves the guesses as they were, and then the buyer's own choices stand.
@@ -90,7 +90,7 @@ pub view PasteDialog(on.close) {
           </label>
         </div>
         <Columns rows={@rows} layout={edit @layout}/>
-        <Warnings batch={@batch} joined={@joined}/>
+        <Warnings batch={@batch} quotes={@quotes}/>
       }
       if @problem is some(message) { <p class="alert danger" role="alert">{message}</p> }
       <footer>
@@ -127,10 +127,15 @@ view Columns(rows: [Row], edit layout: Layout) {
   </div>
 }
 
-view Warnings(batch: Batch, joined: [Text]) {
-  if joined.first() is some(first) {
+view Warnings(batch: Batch, quotes: QuoteWarnings) {
+  if quotes.joined.first() is some(first) {
     <p class="alert warning">
-      "Quotes join lines or cells in {joined.size.with_noun("row")}, first at “{first.first_chars(60)}”. If a quote there is a stray, remove it."
+      "Quotes join lines or cells in {quotes.joined.size.with_noun("row")}, first at “{first.first_chars(60)}”. If a quote there is a stray, remove it."
+    </p>
+  }
+  if quotes.doubtful.first() is some(first) {
+    <p class="alert warning">
+      "Stray quotes leave the rows in doubt in {quotes.doubtful.size.with_noun("place")}, first at “{first.first_chars(60)}”. Check the cells there, and remove any stray."
     </p>
   }
   if batch.undescribed > 0 {

@@ -124,3 +124,14 @@ test "a ditto mark doesn't cost another row its quantity" {
   expect tab.texts(css(".quantity")) == ["100 pcs", "50 pcs"]
   expect tab.texts(css(".total")) == ["150 pcs combined"]
 }
+
+test "whole rows that could also be one quoted cell are kept apart, and pointed out" {
+  tab = open_tab("/")
+  tab.click("Paste lines")
+  tab.paste("Descriptions", "Supplier,Description\nAcme,\"M6 bolt\nBest,1/4 x 1\"\n\",M8")
+  expect tab.texts(css("dialog .alert")) == [
+    "Stray quotes leave the rows in doubt in 1 place, first at “Acme,\"M6 bolt”. Check the cells there, and remove any stray.",
+  ]
+  tab.click("Add 3 lines")
+  expect listed(tab) == [`"M6 bolt`, `1/4 x 1"`, "M8"]
+}
