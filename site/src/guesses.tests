@@ -244,3 +244,31 @@ test "coarse and fine give a machine thread only to a machine screw" {
   expect highlighted(tab) == ["COARSE", "FINE"]
   expect tab.texts(css("tbody td:nth-child(4)")) == ["#8-?", "#10-?", "#10-32", "3/8-16"]
 }
+
+test "box and case counts aren't added to the length" {
+  lengths = ["2 100/1000", "2", "2.1", "2 1/10", "2 5/8"]
+  tab = open_with(lengths.map(length => "HHCS 1/4-20 x {length} GR5 ZP"))
+  expect highlighted(tab) == ["2 100/1000"]
+  expect details(tab, 1)[..3] == [
+    "1/4-20 x ?, hex head, grade 5 steel, zinc finish, [unread: 2 100/1000]",
+    "Line 2 · Confirm length, “2 100/1000”",
+    "Line 3 · Confirm length, “2 100/1000”",
+  ]
+  expect groups(tab) == ["1/4-20 x 2.1 in, hex head, grade 5 steel, zinc finish"]
+  expect tab.texts(css(".card .verdict")) == ["Group 1 · 2 lines"]
+  expect details(tab, 5)[0] == "1/4-20 x 2-5/8 in, hex head, grade 5 steel, zinc finish"
+}
+
+test "a count before the thread isn't added to the diameter" {
+  tab = open_with([
+    "Pack of 4 3/8-16 x 1 HHCS GR5 ZP",
+    "HHCS SAE 5 3/8-16 X 1 ZP",
+    "HHCS 3/8-16 x 1 GR5 ZP",
+    "HHCS 1 1/4-7 x 3 GR5 ZP",
+    "HHCS 1-1/4-7 x 3 GR5 ZP",
+  ])
+  expect tab.texts(css("tbody td:nth-child(4)")) == ["?-?", "?-?", "3/8-16", "1-1/4-7", "1-1/4-7"]
+  expect highlighted(tab) == ["Pack", "of", "4 3/8", "16", "5 3/8", "16"]
+  expect details(tab, 3)[1..].map(it => it.first_chars(6)) == ["Line 1", "Line 2"]
+  expect groups(tab) == ["1-1/4-7 x 3 in, hex head, grade 5 steel, zinc finish"]
+}
