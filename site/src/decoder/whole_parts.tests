@@ -381,3 +381,53 @@ const odd_millimeters: List<(Text, Text)> = [
   ("1.6", "0.35"), ("2.5", "0.45"), ("3.5", "0.6"), ("4.2", "0.7"), ("6.3", "1"), ("6.35", "1.27"),
   ("12.7", "1.75"),
 ]
+
+test "counts after a size join no group, and rule out no match" (seed: u64) {
+  var rng = random.new(seed), misread = List<Text>()
+  for _ in 0..parts_per_seed {
+    fastener = catalog.Fastener { ..catalog.draw(edit rng), feature: none }
+    (meant, gap) = (fastener.part(), catalog.one_of(edit rng, " | - "))
+    counts = "{5 * rng.between(1, 100)}/{catalog.one_of(edit rng, "50|100|250|500|600|1000|2500")}"
+
+    // Where there's no length, the counts follow the thread's last whole number.
+    thread = wording.thread_size(meant)
+    size = if thread.has('.') or rng.chance(0.7) {
+      wording.size(meant).cut_last(' ').0
+    } else {
+      thread
+    }
+
+    text = "{size}{gap}{counts} {names_of(edit rng, fastener)}"
+    found = decode(text, trade).part
+    if not is_held_open(found, meant) { misread.push("{text} is {wording.size(found)}") }
+  }
+
+  expect misread == []
+}
+
+test "a count before a thread joins no group and rules out no match, unless they make a thread" {
+  var misread = List<Text>()
+  for thread in catalog.threadings {
+    if thread.system != :inch or thread.gauge is not none or thread.diameter >= catalog.one {
+      continue
+    }
+
+    diameter = exact.Exact { units: thread.diameter * (exact.scale / catalog.one) }
+    written = "{diameter.as_fraction()}-{thread.spacing / catalog.one}"
+    for count in 1..=12 {
+      // Real threads have up to 32 turns along a length of one diameter, as 1-1/4-20 has.
+      across = count * catalog.one + thread.diameter
+      if across * thread.spacing <= 32 * catalog.one * catalog.one { continue }
+      for ending in [" x 1", " x 4", " x 4 UNC", " x 4 UNF", `, 6" long`, ""] {
+        meant = decode("HHCS {written}{ending}", trade).part
+        for gap in [" ", " - "] {
+          text = "HHCS pack of {count}{gap}{written}{ending}"
+          found = decode(text, trade).part
+          if not is_held_open(found, meant) { misread.push("{text} is {wording.size(found)}") }
+        }
+      }
+    }
+  }
+
+  expect misread == []
+}
