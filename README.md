@@ -54,6 +54,9 @@ Some numbers could be read in two ways. "Unread" means that the text is highligh
   - The text can't always settle this. `A325 1 3/4-5`, `Type 1-3/4-5`, `Class 1 3/4-5` and `marine grade, 1 3/4-5` are all 1-3/4 in across, and `A325-1 3/4-5` never is.
   - A code has a digit in it or is a single letter, so `HHCS-1 3/4-5` is 1-3/4 too.
   - A term leaves its last digit to a size that stands apart from a code, or after a comma. So `A325 1 3/4-5` is still 1-3/4 once `A325-1` is taught, though `A 2 1/4-20` is A2 and a standard thread. But teaching `Type 1` does take the 1 from `Type 1-3/4-5`, just as `GR5-1/2-13` is a half-inch bolt.
+- **Across a space, a whole number and a fraction whose two numbers are both multiples of five are unread,** since the fraction may be box and case counts. So `x 2 100/1000` and `x 2 50/600` have no length, but `x 2 1/10`, `x 2 5/8` and `x 2-100/1000` do.
+  - A whole number that's something else keeps its meaning, so `1/4-20 100/1000` is 1/4-20 with no length. The gauge thread `5/40` is still one where the diameter stands.
+- **A diameter that's a mixed number with a space is unread if the number after its dash is left over,** as in `Pack of 4 3/8-16` or `SAE 5 3/8-16`. The thread is still inch, and the length is kept if it's the same without the whole number. `1 1/4-7` is read, and so is `Pack of 2 3/4-10`, as 2-3/4, since ten turns could suit that.
 - **A label between two numbers goes with the one that has no other,** and a comma beside it counts too. So `25 mm length, 8 mm dia` is an M8 that's 25 mm long, and `pitch 0.5` is no diameter.
 - **A comma is a decimal point only inside a metric size.** `M8x1,25` has a pitch of 1.25, but `M8x1,25 mm long` is M8-1 and 25 mm long.
   - After "pitch" on a metric thread, it's a point if that gives a usual pitch for the diameter, unless a length label claims the digits after it. So `M8, pitch 1,25 mm` is M8-1.25, but `M8, pitch 1,25 mm long` and `M8, pitch 1,20 mm` are M8-1, and 25 and 20 mm long.

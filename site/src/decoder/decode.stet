@@ -87,9 +87,10 @@ fn read(take line: Scan, book: Dictionary) -> Reading {
     spacing.doubt_lone_number(edit line, edit part.thread)
   }
 
-  // The same leftover digits may put both of these in doubt.
+  // The same leftover digits may put both the diameter and the length in doubt.
   doubt = diameter.find_doubt(line, part.system())
   length.doubt_half(edit line, edit part)
+  length.doubt_counts(edit line, edit part)
   if doubt is some(found) { leave_diameter_unread(edit line, edit part, found, written) }
   series.apply(edit line, edit part.thread, definite)
   series.check_vague(edit line, edit part.thread, vague)
@@ -133,12 +134,16 @@ fn leave_diameter_unread(edit line: Scan, edit part: Part, doubt: diameter.Doubt
   edit thread = part.thread else panic("a diameter was read")
   is_bare = line.tokens.count(token => token.role == :gives(:diameter)) == 1
   line.recast(:diameter, :filler)
-  line.take_back(:diameter, doubt.start, doubt.end, doubt.why)
+  line.take_back(:diameter, doubt.start, doubt.end, doubt.cause.why)
   thread.diameter = none
 
-  if written.as_decimal(doubt.start) is none { return }
   var other_way = copy written
-  other_way.join_decimals([doubt.start])
+  match doubt.cause {
+    :comma if written.as_decimal(doubt.start) is none => return
+    :comma => other_way.join_decimals([doubt.start])
+    :count => other_way.mark(doubt.start, doubt.start + 1, :conflict)
+  }
+
   other = read_size(edit other_way, copy other_way)
   if other.thread is none {
     // In `4,8 x 1"`, only the guess that 8 is a gauge made an inch thread.

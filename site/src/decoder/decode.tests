@@ -168,21 +168,36 @@ test "a fraction that's a measurement equals its decimal, even if it looks like 
   (top, bottom) = (each(1..=14), each(16, 24, 32, 40, 48, 64, 80))
   if top * 1_000_000 % bottom != 0 { return }
   (fraction, decimal) = ("{top}/{bottom}", ".{(top * 1_000_000 / bottom).zero_pad(6)}")
+
+  // Across a space from a whole number, such a fraction is unread.
+  could_be_counts = top % 5 == 0 and bottom % 5 == 0
   for around in [
     "#4-40 x *", "4/40 x *", `#10 *"`, `M6 hex *"`, `*" 1/4-20`, `*" #4/40`, "* in long", "x * in",
     "length * in", "3/8 bolt, * LG",
   ] {
-    expect (around, uniform(around.replace("*", fraction)))
-      == (around, uniform(around.replace("*", decimal)))
+    line = around.replace("*", fraction)
+    if could_be_counts and around == `#10 *"` {
+      expect uniform(line) == uniform("#10") + ", [unread: {fraction}\"]"
+    } else {
+      expect (around, uniform(line)) == (around, uniform(around.replace("*", decimal)))
+    }
   }
 
   for thread in ["#10", "1/4-20", "1/4 20 TPI", "1/4 dia", "1/4 dia UNC"] {
-    expect uniform("{thread} {fraction}") == uniform("{thread} x {decimal}")
+    expect uniform("{thread} {fraction}")
+      == if could_be_counts and thread is "#10" | "1/4-20" {
+        uniform(thread) + ", [unread: {fraction}]"
+      } else {
+        uniform("{thread} x {decimal}")
+      }
   }
 
   for around in ["x * in", "* in", "* in dia", "* in x 4"] {
+    size = wording.size(part_of(around.replace("*", "1{decimal}")))
+    unread = if around == "* in x 4" { "?-? x 4 in" } else { "?-? x ?" }
+    expect wording.size(part_of(around.replace("*", "1-{fraction}"))) == size
     expect wording.size(part_of(around.replace("*", "1 {fraction}")))
-      == wording.size(part_of(around.replace("*", "1{decimal}")))
+      == if could_be_counts { unread } else { size }
   }
 
   for rest in ["-40 x 1", `"-40 x 1`, "-40 1/2", "-40-1/2"] {

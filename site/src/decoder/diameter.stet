@@ -3,6 +3,7 @@ import ../parts/exact { Exact }
 import ../parts/part { System, Thread }
 import ../parts/threads
 import ./commas
+import ./counts
 import ./labels
 import ./scan { Figure, Scan }
 
@@ -309,17 +310,41 @@ fn length_comes_later(line: Scan, figure: Figure, last_length: Int?) -> Bool {
 }
 
 // The numbers to highlight in place of a diameter that turns out to be a guess.
-pub data Doubt { start: Int, end: Int, why: Text }
+pub data Doubt { start: Int, end: Int, cause: Cause }
 
-// The 5 in "3,5 mm x 16 mm" may be half of 3.5, and so may the 6 in "M6,3 x 25".
+pub table Cause | why: Str {
+  comma         | commas.why
+  count         | "One of these numbers could be a count. A dash with no spaces joins a mixed number."
+}
+
+// This waits for the dictionary, since it goes by what's left over.
 pub fn find_doubt(line: Scan, system: System?) -> Doubt? {
   (first, after) = try line.span(:diameter)
+  half_of_a_number(line, first, after, system) else joined_to_a_count(line, first, after)
+}
+
+// The 5 in "3,5 mm x 16 mm" may be half of 3.5, and so may the 6 in "M6,3 x 25".
+fn half_of_a_number(line: Scan, first: Int, after: Int, system: System?) -> Doubt? {
   if line.slashed_thread(after - 1) is not none { return none }  // It ends with its spacing.
   (start, end) = try commas.overrun(line, first, after, system)
   tokens = line.tokens[start..end]
   Doubt {
     start: start + try tokens.find_where(token => token.kind == :number),
     end: start + 1 + try tokens.find_last_where(token => token.kind == :number),
-    why: commas.why,
+    cause: :comma,
+  }
+}
+
+// The 16 in "Pack of 4 3/8-16" is no spacing for 4-3/8, which suggests that the 4 is a count.
+fn joined_to_a_count(line: Scan, first: Int, after: Int) -> Doubt? {
+  fraction = first + try line.tokens[first..after].find_where(token => token.text.has('/'))
+  whole = try counts.whole_before(line, fraction)
+  has_odd_spacing = scan.sign_for(line.tokens[after - 1].text) != :diameter
+    and line.sign(after) == :dash
+    and line.is_number(after + 1)
+  if whole >= first and (has_odd_spacing or counts.are_box_and_case(line, fraction)) {
+    Doubt { start: whole, end: fraction + 1, cause: :count }
+  } else {
+    none
   }
 }

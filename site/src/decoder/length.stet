@@ -1,6 +1,7 @@
 // Finds the length, among the numbers that the thread didn't take.
 import ../parts/part { Length, Part, System }
 import ./commas
+import ./counts
 import ./scan { Figure, Scan }
 
 pub fn read(edit line: Scan, system: System?) -> Length? {
@@ -24,6 +25,21 @@ pub fn doubt_half(edit line: Scan, edit part: Part) {
   (first, after) = line.span(:length) else return
   (start, end) = commas.overrun(line, first, after, part.system()) else return
   line.take_back(:length, start, end, commas.why)
+  part.length = none
+}
+
+// The 100/1000 in "x 2 100/1000" may be box and case counts, or a tenth of an inch.
+pub fn doubt_counts(edit line: Scan, edit part: Part) {
+  if part.length is none { return }
+  (first, after) = line.span(:length) else return
+
+  // Counts that make no mixed number, such as 50/600, are still left over after the length.
+  next = if line.sign(after) == :dash { after + 1 } else { after }
+  end = if line.is_number(next) and counts.are_box_and_case(line, next) { next + 1 } else { after }
+  if not any at in first..end { counts.are_box_and_case(line, at) } { return }
+
+  why = "The fraction could be box and case counts. If it's a measure, write it as a decimal."
+  line.take_back(:length, first, end, why)
   part.length = none
 }
 

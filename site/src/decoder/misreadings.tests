@@ -281,3 +281,21 @@ test "coarse doesn't make a lag screw's length its spacing" {
   expect reading("lag 3/8-7 x 4 coarse") == "3/8-7 x 4 in [coarse]"
   expect reading("metric wood screw, coarse") == "M?-? x ? [coarse]"
 }
+
+test "counts are no piece of a size" {
+  expect reading("1/4-20 x 2 50/600") == "1/4-20 x ? [2 50/600]"
+  expect reading("1/4-20 100/1000") == "1/4-20 x ? [100/1000]"
+  expect reading("2-4 50/100") == "2-? x ? [4 50/100]"
+  expect reading("2 100/1000 x 4") == "?-? x 4 in [2 100/1000]"
+  expect reading("pack 4 3/8-16 x 1") == "?-? x 1 in [pack] [4 3/8] [16]"
+  expect reading("2 1/2-13 x 4 UNC") == "?-? x ? [2 1/2] [13] [4 UNC]"
+}
+
+test "a size is still read if nothing beside it could join it as a count" {
+  expect reading("1/4-20 x 2-100/1000") == "1/4-20 x 2.1 in"
+  for size in [`x 2" `, "x 2, ", "x 2 GR 5 ", "x 2.0 "] {
+    expect reading("1/4-20 {size}100/1000") == "1/4-20 x 2 in [100/1000]"
+  }
+
+  expect reading(each("4-3/8-16 x 6", "4⅜-16 x 6", "4 3/8 dia - 16 x 6")) == "4-3/8-? x 6 in [16]"
+}

@@ -2,6 +2,7 @@
 import ../parts/exact { Exact }
 import ../parts/part { System, Thread }
 import ../parts/threads
+import ./counts
 import ./dictionary { Series }
 import ./labels
 import ./scan { Figure, Scan }
@@ -208,8 +209,10 @@ fn is_usual(thread: Thread, figure: Figure) -> Bool {
 
 // The only spacing that's a mixed number is 4-1/2. In "1/4-20 1/2", the half is the length.
 fn spacing_figure(line: Scan, at: Int) -> Figure? {
-  if line.figure(at)?.amount == exact.read("4.5") {
-    line.figure(at)
+  if line.figure(at) is some(mixed)
+      and mixed.amount == exact.read("4.5")
+      and not counts.are_box_and_case(line, mixed.end - 1) {
+    mixed
   } else {
     line.simple_figure(at)
   }
