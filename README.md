@@ -18,7 +18,7 @@ The page opens on a sample list, which your first paste replaces.
 3. **Click a yellow word** to say what it means, or to ignore it. **Dictionary** ranks those words, and lets you change any term, and save or load your own.
 4. **House rules** says what to assume where a supplier leaves something out, such as "Eisen's metric lines are coarse".
 5. **Same parts** has the orders that could be combined. **Possible matches** says what to confirm about the others. Once a supplier has confirmed one, open the line and click **Fill in from this line** beside that match.
-6. **Export** writes the uniform descriptions, or the groups, as CSV.
+6. **Export** writes the uniform descriptions, or the groups, as CSV. A cell that a spreadsheet would change or run gets a ' in front, so code 007 is written `'007`, and grade 18-8 `'18-8`.
 
 A first row is taken for headings if a cell has the word "desc" or "description" and no digit, so clear the checkbox to keep a line such as `HEX BOLT SEE DESC`. The first paste replaces sample lines even if they were edited, which Undo reverses. Escape discards what's typed in a dialog.
 
@@ -152,15 +152,49 @@ The click only types for you. The stages and the matches follow the field, nothi
 - There's no button while the field or the match has anything highlighted, or if there's nothing to add.
 - A value is left out if no words are found that are read as it, or if they'd bring along a value that the match doesn't give, or change one of the line's. The rest is still added, so the two may stay possible matches.
 - A spacing is left out where the length is a bare fraction after the diameter, as in `#10 1/2`, since that would no longer be read. Type an x before it first. A diameter or a spacing is also left out if no bolt has the two together.
+- A hex head is left out beside `drive: hex`, since the line would then lose its hex socket drive. Type the head yourself.
 - The grade "alloy" is a grade, so it isn't narrowed to the match's grade 8.
 - A line that says plated, PLTD or coated isn't given a plain finish.
 - A series such as UNF gives its own spacing once the diameter is added. If the match has another spacing, both the diameter and the spacing are left out.
 
-**With house rules.** The ticket doesn't mention them, so this was decided here.
+**With house rules.**
 
 - **What a rule assumed for the match is never copied.** Written into the line, it would pass for something that a supplier said, and lose its mark. The line's own rules may assume it too.
 - What a rule assumes for the open line isn't lacking, so it stays assumed and marked, unless the words for another value say it too, as `18-8` says stainless steel.
 - The rules then apply to the new wording, as to any other. If that would change or drop an assumed value, everything that the match itself says is written out, even where a rule had filled it.
+
+## Known limits
+
+Most of these come from the two reviews, and REVIEWS.md has their full inputs. The owner has chosen to leave those as they are.
+
+**Misreadings that can join the wrong group,** with nothing highlighted:
+
+- "In" after a metric length means inches, as in `M8 x 20 in stainless steel`.
+- `finish: brass` and `BRASS PLTD` are solid brass, and `SS316 L=30mm` is 316L.
+- Another measure can join the length across a dash, as in `x 1 - 3/16 ALLEN` or `x 3 - 1/2" THREAD`. Counts can be the length of a line that has none, unless a whole number comes just before them, as in `M8x1.25 100/1000`.
+- A word about something else can describe the bolt, as in `W/ SS CAP`, `HEX + WASHER` or `serrated: no`. A hex drive is still a hex head in wordings other than those above, such as `drive hex`, `HX SKT` or `HEXAGON SOC`.
+- An impossible size is taken as written. `M20 x 80 x 4.6` has its class for a pitch, and `#8 x 25` is 25 in long.
+
+**Misreadings that can rule out the true match:**
+
+- `1/2" x 10-32` is 1/2 in across and 10 in long.
+- `1'-6"` is 6 in long, and `x 1 m` is 1 mm.
+- `UNC-2A 2-1/2" LG` is 18-8 stainless, and 1/2 in long.
+- `M6X1,20MM` has a pitch of 1.2, `A325 1 3/4-10` is 1-3/4 in across, and the 4.8 in `4.8 x 19mm` is a class of steel.
+- `YEL ZINC` is zinc with YEL left over, so it's no match for yellow zinc.
+
+**Pasting and exporting**
+
+- Pasting a list twice doubles its totals, and columns that are left out, such as a unit or a second description, bring no warning.
+- Mending a row in the dialog can undo your choice of columns. A comma in a heading can make a semicolon file split at commas, until you choose semicolons.
+- The exports don't paste back as they were. A code keeps its ', and from the groups' file assumed values come back as stated.
+
+**Elsewhere**
+
+- If you ignore another word for "plated", such as PLT, a rule or filling in can make that line plain.
+- Filling in can end a match, by bringing the line under another house rule.
+- A match's "Line" link drops what was typed or filled in, without asking.
+- Lists with few duplicates are slower. With every line a different part, a change took 2 to 3 seconds for 10,000 lines, and 15 to 19 for 20,000.
 
 ## What's proved
 
@@ -217,6 +251,7 @@ A doubtful word is one that's highlighted. The six attributes are diameter, thre
   - Whole parts are drawn from a catalog of the tests' own, and worded in many styles and orders, half of them with an attribute left out. Three in four wordings are clear, and have to be read exactly. The loose ones may leave gaps, but may give no wrong value, unless they fit two sizes. None may come out as a fully known part that it isn't. A style or a term that the catalog lacks isn't covered by this.
   - There are also examples and random jumbles. Tests put each built-in material and grade, and many type numbers, around a set of sizes, and try every standard thread by its series, and each gauge thread with a dash and a slash. Others draw unknown alloy numbers, odd spacings, slashes in metric sizes, points after words, measures of other things, and names that contradict each other.
   - Drawn parts are also written with the length first, with a decimal comma in the length, and with a tool's size. Every standard inch thread is tried with a fraction after a dash, and from half an inch up with a lone number after the x. Every built-in term is put before a coating, and every head beside every drive. That an unread attribute comes out unknown and highlighted is only tested. What follows from that, no group and no match ruled out, is proved above.
+  - They're written with a decimal comma in the diameter or a labeled pitch too, and with counts or a W beside them. Every head is put beside every labeled drive, and "coarse" or "fine" on a screw that cuts its own thread at every standard size.
 - **House rules:** the ticket's eight cases, and drawn lines under drawn, shuffled rules, against a slow model that writes what it assumes into the description. An assumed spacing is compared with the words "coarse" and "fine" at about 160 sizes.
 - **Filling in:** the ticket's seven cases, and lines under house rules. A plain model says what each line should gain, for drawn wordings of drawn parts, for every built-in meaning after every built-in term but the series and the plating words, and for some terms of a buyer's own.
 - **Uniform descriptions:** different sizes and different built-in names are described differently, and a drawn part's description reads back as that part. Your own terms can still spell one thing in two ways.

@@ -93,3 +93,8 @@ test "there's no empty file to export" {
   tab.click("Clear lines")
   expect tab.is_disabled("Export")
 }
+
+test "a grade that a spreadsheet would take for a date is exported with a mark" {
+  tab = open_with(["HHCS M6x1x20 A2 PLN"])
+  expect exported(tab, "Uniform descriptions (CSV)")[1].ends_with("|plain|'18-8|||")
+}
