@@ -93,7 +93,8 @@ const fragments: List<Text> = [
   "M", "6", "1", "10", "20", "32", "1/4", "1/2", ".25", "1.25", "-", "-", "x", " x ", " ", " ", ",",
   "#", "\"", "mm", "TPI", "P", "LG", "dia", "UNC", "fine", "HHCS", "pan", "SS", "GR", "5", "½", "0",
   "99999", "18/8", "18/10", "304", "8/32", "10/24", "Type", "A325", "A", "(", ")", "allen",
-  "flange", "zinc", "aluminum", "flake", "3/4", "16",
+  "flange", "zinc", "aluminum", "flake", "3/4", "16", "pitch ", "1,25", "W", "/", "drive:", "hex",
+  "100/1000", "lag",
 ]
 
 type Pick = Int where 0 <= it < 1000

@@ -184,3 +184,9 @@ test "ditto marks and inch marks in whole rows bring no warning" {
   separator = each(Separator.tab, :comma)
   expect not is_warned_of(text.replace(",", byte_of(separator)), separator)
 }
+
+// Work that grew with the square of the rows would run far past the time limit.
+test "ten thousand rows with stray quotes are read promptly" {
+  rows = each("\",M6,5\nAcme,\"M8\nzinc\",6\n", "1\",7,\"M6\n\"M8,7,1\"\n")
+  expect split("Supplier,Description,Qty\n{rows.repeat(5000)}", :comma).size == 10_001
+}

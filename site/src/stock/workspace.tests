@@ -31,6 +31,8 @@ test "no wording is slow to read, however often it's repeated on a line" {
     "Torx flange black zinc aluminum coated ",
     "M6 (6mm) 5mm allen ",
     "x12,5,",
+    "M8 pitch 1,25 W drive: hex ",
+    "lag coarse 3,5 mm x 2 100/1000 ",
     "1-",
     "- ",
     "A1",
