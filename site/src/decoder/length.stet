@@ -8,8 +8,9 @@ pub fn read(edit line: Scan, system: System?) -> Length? {
   figures = line.number_starts()
     .filter_map(at => line.figure(at))
     .filter(it => it.amount.units > 0 and not line.could_be_alloy(it))
+  thread_end = line.tokens.find_last_where(token => token.role is :gives(:diameter | :spacing))
   figure = figures.first_where(it => line.is_introduced(it.start) or line.is_called_long(it.end))
-    else try figures.first_where(it => stands_as_length(line, it))
+    else try figures.first_where(it => stands_as_length(line, it, thread_end))
   if system == :metric and could_be_two_lengths(line, figure) { return none }
   unit = try unit_of(figure, system)
 
@@ -44,7 +45,8 @@ pub fn doubt_counts(edit line: Scan, edit part: Part) {
 }
 
 // Once there's a thread, a number with a unit will do, or a fraction right after the thread.
-fn stands_as_length(line: Scan, figure: Figure) -> Bool {
+// `thread_end` is the position of the thread's last token.
+fn stands_as_length(line: Scan, figure: Figure, thread_end: Int?) -> Bool {
   // In `7/16" hex` or `3/4" thread`, it's something else that's being measured.
   if line.tokens.get(figure.end) is some(next)
       and next.gap is :nothing | :space
@@ -53,8 +55,7 @@ fn stands_as_length(line: Scan, figure: Figure) -> Bool {
   }
 
   if is_a_tool_size(line, figure) or is_alone_in_brackets(line, figure) { return false }
-  last = line.tokens.find_last_where(token => token.role is :gives(:diameter | :spacing))
-    else return false
+  last = thread_end else return false
   follows_thread = last == figure.start - (if line.sign(figure.start - 1) == :dash { 2 } else { 1 })
   figure.unit is not none or (figure.form == :fraction and follows_thread)
 }
