@@ -38,7 +38,10 @@ fn word_after(line: Scan, at: Int) -> Int {
 // It isn't alone in "hex socket", "hex flange" or "hex head", but it is in "hex head: pan".
 fn is_lone_hex(line: Scan, book: Dictionary, at: Int) -> Bool {
   word = line.tokens[at].text
-  if not trade_terms.hex_words.has(word) or book.meaning(word) != [Fact.head("hex")] { return false }
+  if not trade_terms.hex_words.has(word) or book.meaning(word) != [Fact.head("hex")] {
+    return false
+  }
+
   next = word_after(line, at)
   following = line.tokens.get(next) else return true
   if following.gap == :comma or value_after(line, next) is not none { return true }
