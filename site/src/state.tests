@@ -24,3 +24,17 @@ test "whatever one tab does before and after, a line that another has saved stay
   there.click("Stock lines")
   expect listed(there).has("M10")
 }
+
+test "Undo goes back twenty changes, and no further" {
+  set_time_limit(2m)
+  tab = open_with(["M6 x 1"])
+  for _ in 0..20 { paste(tab, ["M8"]) }
+  expect tab.is_visible("21 stock lines")
+  for _ in 0..20 {
+    expect not tab.is_disabled("Undo")
+    tab.click("Undo")
+  }
+
+  expect tab.is_disabled("Undo")
+  expect listed(tab) == ["M6 x 1"]
+}

@@ -26,3 +26,9 @@ test "an empty field leaves everything unknown, and an example fills it" {
   tab.click("Metric")
   expect tab.texts(css(".stages strong"))[..3] == ["M8", "1.25 mm", "30 mm"]
 }
+
+test "a description with no attribute has nothing to match by" {
+  tab = open_tab("/")
+  tab.type("Try a description", "duct tape")
+  expect tab.is_visible("No attribute was found, so there's nothing to match by.")
+}

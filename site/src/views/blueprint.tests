@@ -49,3 +49,8 @@ test "what's unknown is dashed, and has no made-up figure" {
   expect tab.texts(css(".blueprint g text")) == ["M8", "?", "20 mm"]
   expect tab.count(css(".blueprint .unknown")) == 2 and turns(tab) == 0
 }
+
+test "a bolt that's too long for the drawing has a break in it" {
+  expect draw("HHCS 1/4-20 x 4 SS").count(css(".blueprint .break")) == 0
+  expect draw("HHCS 1/4-20 x 4-1/4 SS").count(css(".blueprint .break")) == 1
+}

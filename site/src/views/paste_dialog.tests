@@ -135,3 +135,44 @@ test "whole rows that could also be one quoted cell are kept apart, and pointed 
   tab.click("Add 3 lines")
   expect listed(tab) == [`"M6 bolt`, `1/4 x 1"`, "M8"]
 }
+
+test "choosing semicolons mends a file that was split at a heading's comma" {
+  tab = open_tab("/")
+  tab.click("Paste lines")
+  text = """
+    Description;Price, EUR;Qty
+    HHCS M8x1.25x30 8.8 ZP;0,12;200
+    Hex bolt M8x1.25x30 8.8 zinc;0,15;50
+    """
+  tab.paste("Descriptions", text)
+  expect tab.texts(css("dialog .alert"))
+    == ["2 quantities can't be read as a whole number, and will be left blank."]
+  tab.type("Columns are split by", "Semicolons")
+  expect tab.texts(css("dialog .alert")) == []
+  tab.click("Add 2 lines")
+  tab.click("Same parts")
+  expect tab.count(css(".card")) == 1
+  expect tab.texts(css(".total")) == ["250 pcs combined"]
+}
+
+test "a first line that's taken for headings can be kept" {
+  tab = open_tab("/")
+  tab.click("Paste lines")
+  tab.paste("Descriptions", "HEX BOLT SEE DESC\nHHCS M8x1.25x30 8.8 ZP")
+  expect tab.texts(css("dialog .primary")) == ["Add 1 line"]
+  tab.click("The first row has headings")
+  tab.click("Add 2 lines")
+  expect listed(tab) == ["HEX BOLT SEE DESC", "HHCS M8x1.25x30 8.8 ZP"]
+}
+
+test "each kind of trouble in the rows has its own warning" {
+  tab = open_tab("/")
+  tab.click("Paste lines")
+  tab.paste("Descriptions", "Description,Qty\nHHCS M8x1.25x30,8.8 ZP,5\n,7\nHHCS M6x1x20 8.8 ZP,9")
+  expect tab.texts(css("dialog .primary")) == ["Add 2 lines"]
+  expect tab.texts(css("dialog .alert")) == [
+    "1 row with no description will be left out.",
+    "1 quantity can't be read as a whole number, and will be left blank.",
+    "There are more cells than headings in 1 row, so a description may be cut short.",
+  ]
+}

@@ -65,3 +65,15 @@ test "a meaning that's typed but not picked isn't dropped by a save" {
   tab.click("Save term")
   expect tab.texts(css("tbody td"))[6..8] == ["brass", "plain"]
 }
+
+test "ignoring a built-in term replaces its meaning, and can break up a group" {
+  tab = open_with(["HHCS M8x1.25x30 8.8 ZP", "Hex bolt M8x1.25x30 8.8 zinc"])
+  expect counts(tab) == "2 0 0 0"
+  tab.click("Dictionary")
+  tab.click("Add a term")
+  tab.type("Word or phrase", "ZP")
+  expect tab.texts(css("dialog .alert")) == ["This replaces its present meaning. Finish: zinc."]
+  tab.click("Ignore this word")
+  expect tab.is_visible("Saved “ZP”. 2 lines left a group.")
+  expect counts(tab) == "0 2 0 0"
+}
