@@ -1,6 +1,7 @@
 // Finds measures of something other than the whole bolt, such as its thread length or the width of
 // its head. The stages that read the size are kept from seeing them.
 import ./scan { Figure, Scan }
+import ./words
 
 // Returns the positions of those measures' tokens, of their labels, and of any leftover W.
 pub fn find(line: Scan) -> List<Int> {
@@ -9,10 +10,12 @@ pub fn find(line: Scan) -> List<Int> {
     // A Whitworth size is still a size, so its W mustn't make a code of "W3/8".
     if line.leftover(at)?.text == "W" { positions.push(at) }
     if token.role != :filler or line.follows_comma(at + 1) { continue }
-    found = match token.text {
-      "THREAD" | "THD" => thread_length(line, at)
-      "HEAD" | "HD" | "DRIVE" => width(line, at)
-      else => none
+    found = if words.thread.has(token.text) {
+      thread_length(line, at)
+    } else if words.head.has(token.text) or token.text == "DRIVE" {
+      width(line, at)
+    } else {
+      none
     }
 
     (start, end) = found else continue

@@ -12,7 +12,7 @@ import ./scan { Note, Scan }
 import ./series
 import ./spacing
 import ./tokens { Role, Token }
-import ./trade_terms
+import ./words
 
 // A stretch of the description as it was written, and what was made of it.
 pub data Piece { text: Text, role: Role }
@@ -106,7 +106,7 @@ fn read(take line: Scan, book: Dictionary) -> Reading {
 
   pieces = cut_into_pieces(line.description, line.tokens)
   part.doubts = pieces.filter(piece => piece.is_doubtful()).map(piece => piece.text)
-  says_plated = line.tokens.any(token => trade_terms.plating_words.has(token.text))
+  says_plated = line.tokens.any(token => words.plating.has(token.text))
   Reading { part, pieces, notes: line.notes, says_plated }
 }
 

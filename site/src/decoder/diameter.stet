@@ -6,6 +6,7 @@ import ./commas
 import ./counts
 import ./labels
 import ./scan { Figure, Scan }
+import ./words
 
 const widest_inches = 6.0
 const widest_millimeters = 150.0
@@ -52,7 +53,7 @@ fn candidate_at(line: Scan, at: Int, last_length: Int?) -> Candidate? {
   }
 
   if slashed_gauge(line, at) is some(found) { return found }
-  if line.leftover(at + 1)?.text is some("GA" | "GAUGE") and labels.after(line, at + 1) == :gauge {
+  if words.can_follow_a_gauge(line.leftover_text(at + 1)) and labels.after(line, at + 1) == :gauge {
     return Candidate { ..try labeled_gauge(line, at), end: at + 2 }
   }
 
@@ -71,10 +72,9 @@ fn ends_mixed_number(line: Scan, figure: Figure) -> Bool {
 fn is_called_a_spacing(line: Scan, figure: Figure) -> Bool {
   if figure.form == :fraction or figure.unit == :inch { return false }
   (before, after) = (figure.start - 1, figure.end)
-  line.leftover(before)?.text == "P"
+  words.is_pitch_prefix(line.leftover_text(before))
     or (line.sign(before) is some(:pitch | :tpi) and labels.side_of(line, before) == :right)
-    or (line.leftover(after)?.text is some("PITCH" | "TPI")
-      and labels.side_of(line, after) == :left)
+    or (words.is_spacing_label(line.leftover_text(after)) and labels.side_of(line, after) == :left)
 }
 
 // Whether this is the spacing of the number before it, as in "M3 0.5 x 16" or "1/2 13 x 3/4".
@@ -103,7 +103,7 @@ fn is_usual_pitch(across: Figure, pitch: Figure) -> Bool {
 }
 
 fn is_standard_inch_thread(line: Scan, figure: Figure) -> Bool {
-  if line.tokens.get(figure.end)?.text is some("UNC" | "UNF") { return true }
+  if words.shows_an_inch_thread(line.text(figure.end)) { return true }
   spacing = spacing_after(line, figure) else return false
   as_gauge = labeled_gauge(line, figure.start)?.diameter else figure.amount
   [figure.amount, as_gauge].any(across => threads.is_standard(:inch, across, spacing.amount))
@@ -221,7 +221,7 @@ fn spacing_after(line: Scan, figure: Figure) -> Figure? {
 // "8 x 1-1/4" and "10 UNF" begin with gauges. From 1 to 3, such a number could as well be inches.
 fn gauge_by_context(line: Scan, figure: Figure) -> Candidate? {
   if 1.0 <= figure.amount.roughly() <= 3.0 { return none }
-  if line.tokens.get(figure.end)?.text is some("UNC" | "UNF") {
+  if words.shows_an_inch_thread(line.text(figure.end)) {
     return gauge(line, figure.start, "Before an inch series, this is a gauge")
   }
 
@@ -239,7 +239,7 @@ fn slashed_gauge(line: Scan, at: Int) -> Candidate? {
 
   figure = try line.with_unit(Figure { start: at, end: at + 1, amount: diameter, form: :fraction })
   if is_really_a_fraction(line, figure) { return none }
-  is_labeled = line.leftover(figure.end)?.text is some("TPI" | "PITCH")
+  is_labeled = words.is_spacing_label(line.leftover_text(figure.end))
   reason = "{written} is a gauge and its standard spacing, and not a fraction: "
     + "#{name} is {diameter.as_decimal()} in."
   Candidate {
@@ -339,7 +339,7 @@ fn half_of_a_number(line: Scan, first: Int, after: Int, system: System?) -> Doub
 fn joined_to_a_count(line: Scan, first: Int, after: Int) -> Doubt? {
   fraction = first + try line.tokens[first..after].find_where(token => token.text.has('/'))
   whole = try counts.whole_before(line, fraction)
-  has_odd_spacing = scan.sign_for(line.tokens[after - 1].text) != :diameter
+  has_odd_spacing = words.sign_for(line.text(after - 1)) != :diameter
     and line.sign(after) == :dash
     and line.is_number(after + 1)
   if whole >= first and (has_odd_spacing or counts.are_box_and_case(line, fraction)) {

@@ -3,7 +3,7 @@
 import ./dictionary { Dictionary, Fact, Found }
 import ./naming { Mention }
 import ./scan { Scan }
-import ./trade_terms
+import ./words
 
 // Passes over each such word and its label, and returns the words' positions.
 pub fn set_aside(edit line: Scan, book: Dictionary) -> List<Int> {
@@ -38,16 +38,14 @@ fn word_after(line: Scan, at: Int) -> Int {
 // It isn't alone in "hex socket", "hex flange" or "hex head", but it is in "hex head: pan".
 fn is_lone_hex(line: Scan, book: Dictionary, at: Int) -> Bool {
   word = line.tokens[at].text
-  if not trade_terms.hex_words.has(word) or book.meaning(word) != [Fact.head("hex")] {
-    return false
-  }
+  if not words.hex.has(word) or book.meaning(word) != [Fact.head("hex")] { return false }
 
   next = word_after(line, at)
   following = line.tokens.get(next) else return true
   if following.gap == :comma or value_after(line, next) is not none { return true }
   book.find(line.tokens, at)?.end == at + 1
-    and following.text is not "HEAD" | "HD"
-    and not trade_terms.flange_words.has(following.text)
+    and not words.head.has(following.text)
+    and not words.flange.has(following.text)
 }
 
 // A hex head is turned by its own flats, so there the words add nothing. Elsewhere they're read as

@@ -1,7 +1,8 @@
 // A label such as "length" or "pitch" may come before its number or after it. Where it stands
 // between two numbers, this looks for evidence of which one it belongs to.
 import ../parts/threads
-import ./scan { Figure, Scan, Sign }
+import ./scan { Figure, Scan }
+import ./words { Sign }
 
 // Which side of a label its number is on.
 pub type Side = left | right | unsure
@@ -23,7 +24,8 @@ pub fn after(line: Scan, end: Int) -> Sign? {
 // "#" and "P" always come before their number, and "long" always comes after.
 fn is_label(line: Scan, at: Int) -> Bool {
   line.sign(at) is some(:diameter | :length | :tpi)
-    or line.leftover(at)?.text is some("PITCH" | "GA" | "GAUGE")
+    or words.is_pitch_in_full(line.leftover_text(at))
+    or words.can_follow_a_gauge(line.leftover_text(at))
 }
 
 pub fn side_of(line: Scan, label: Int) -> Side {

@@ -3,6 +3,7 @@ import ../parts/part { Length, Part, System }
 import ./commas
 import ./counts
 import ./scan { Figure, Scan }
+import ./words
 
 pub fn read(edit line: Scan, system: System?) -> Length? {
   figures = line.number_starts()
@@ -50,7 +51,7 @@ fn stands_as_length(line: Scan, figure: Figure, thread_end: Int?) -> Bool {
   // In `7/16" hex` or `3/4" thread`, it's something else that's being measured.
   if line.tokens.get(figure.end) is some(next)
       and next.gap is :nothing | :space
-      and next.text is "HEX" | "HEAD" | "DRIVE" | "THREAD" | "THD" {
+      and words.owns_the_measure_before(next.text) {
     return false
   }
 

@@ -5,6 +5,7 @@ import ./dictionary { Dictionary, Fact, Found }
 import ./labels
 import ./scan { Scan }
 import ./trade_terms
+import ./words
 
 // A fact, and the tokens that state it. A precise term has several words, or gives a grade.
 pub data Mention { fact: Fact, start: Int, end: Int, is_precise: Bool }
@@ -50,7 +51,7 @@ fn find_phrase(line: Scan, book: Dictionary, start: Int) -> Found? {
 
   // These give way only to a term that says something by itself.
   is_loose = (line.is_number(last) and has_unit(line, found.end))
-    or (line.follows_comma(last) and line.tokens[last].text == "PLATED")
+    or (line.follows_comma(last) and words.is_plated_in_full(line.text(last)))
   if is_loose and shorter is some(term) and not term.facts.is_empty() { shorter } else { found }
 }
 
@@ -70,11 +71,8 @@ fn begins_coating(line: Scan, book: Dictionary, at: Int) -> Bool {
 fn labels_what_follows(line: Scan, at: Int) -> Bool {
   next = line.tokens.get(at + 1) else return false
   if not line.follows_comma(at) or next.gap == :comma { return false }
-  match line.tokens[at].text {
-    "FINISH" | "DRIVE" => true
-    "HEAD" => next.kind == :word and line.sign(at + 1) is none
-    else => false
-  }
+  if not words.labels_a_name(line.text(at)) { return false }
+  not words.head.has(line.text(at)) or (next.kind == :word and line.sign(at + 1) is none)
 }
 
 // The 1 in "A325 1 3/4-5" or "Type, 1 3/4-5" does, even if A325-1 and Type 1 are terms.
@@ -153,8 +151,7 @@ fn is_plainly_a_grade(line: Scan, start: Int, found: Found) -> Bool {
 pub fn doubt_lone_flange(edit line: Scan, mentions: [Mention]) {
   heads = still_trusted(line, mentions, :head)
   is_only_a_flange = heads.all(it => {
-    it.fact == trade_terms.hex_flange
-      and trade_terms.flange_words.has(line.spelling(it.start, it.end))
+    it.fact == trade_terms.hex_flange and words.flange.has(line.spelling(it.start, it.end))
   })
 
   if heads.is_empty() or not is_only_a_flange { return }

@@ -5,6 +5,7 @@ import ../parts/part { Attribute, System }
 import ../parts/threads
 import ./labels
 import ./tokens { Role, Token }
+import ./words { Sign }
 
 // Why an attribute was read as it was, in words for the buyer.
 pub data Note { attribute: Attribute, text: Text }
@@ -61,6 +62,12 @@ pub fn Scan.leftover(self, at: Int) -> read Token? {
   if token.role == :leftover { token } else { none }
 }
 
+// The token's spelling, whether or not it's been taken. It's empty past either end of the line.
+pub fn Scan.text(self, at: Int) -> Str { (@tokens.get(at) else return "").text }
+
+// The same, but it's also empty for a token that a stage has taken.
+pub fn Scan.leftover_text(self, at: Int) -> Str { (@leftover(at) else return "").text }
+
 pub fn Scan.is_number(self, at: Int) -> Bool { @leftover(at)?.kind == :number }
 
 // Whether the token touches the one before it.
@@ -98,41 +105,7 @@ pub fn Scan.join_decimals(edit self, positions: [Int]) {
   @tokens = joined + @tokens[from..]
 }
 
-// The words and signs that give the numbers around them a meaning.
-pub type Sign =
-  | dash
-  | times
-  | metric
-  | gauge
-  | diameter
-  | length
-  | long
-  | pitch
-  | tpi
-  | threads
-  | per
-  | unit(System)
-  | other_unit
-
-pub table sign_for(text: Str) -> Sign? {
-  "-"                                        => :dash
-  "X" or "BY"                                => :times
-  "M"                                        => :metric
-  "#" or "NO" or "NUMBER" or "GA" or "GAUGE" => :gauge
-  "DIA" or "DIAM" or "DIAMETER"              => :diameter
-  "LENGTH" or "LEN"                          => :length
-  "LONG" or "LG" or "LNG"                    => :long
-  "PITCH" or "P"                             => :pitch
-  "TPI"                                      => :tpi
-  "THREADS"                                  => :threads
-  "PER"                                      => :per
-  "IN" or "INCH" or "INCHES"                 => :unit(:inch)
-  "MM" or "MILLIMETER" or "MILLIMETERS" or "MILLIMETRE" or "MILLIMETRES" => :unit(:metric)
-  "CM" or "FT" or "FOOT" or "FEET" or "'"    => :other_unit
-  else                                       => none
-}
-
-pub fn Scan.sign(self, at: Int) -> Sign? { sign_for((try @leftover(at)).text) }
+pub fn Scan.sign(self, at: Int) -> Sign? { words.sign_for((try @leftover(at)).text) }
 
 pub type Form = whole | decimal | fraction
 
@@ -279,7 +252,7 @@ pub fn Scan.is_measurement(self, start: Int, end: Int) -> Bool {
 // This is true of the 1 in "Type 1", "Gr.1" and "TYPE-1", but not in "marine grade, 1".
 pub fn Scan.follows_type_word(self, at: Int) -> Bool {
   before = if @sign(at - 1) == :dash { at - 2 } else { at - 1 }
-  @tokens.get(before)?.text is some("TYPE" | "GRADE" | "GR") and not @follows_comma(at)
+  words.names_a_type(@text(before)) and not @follows_comma(at)
 }
 
 // Whether the token ends a code, such as A325, B8M or B, and not a word or a size.

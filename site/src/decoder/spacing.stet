@@ -6,6 +6,7 @@ import ./counts
 import ./dictionary { Series }
 import ./labels
 import ./scan { Figure, Scan }
+import ./words
 
 // `thread` is what the diameter's stage found, and this returns it with the spacing added.
 pub fn read(edit line: Scan, thread: Thread?) -> Thread? {
@@ -71,7 +72,7 @@ fn labeled(line: Scan, at: Int, thread: Thread?) -> (Figure, System)? {
     (some(:threads), some(:per), some(:unit(:inch))) => (figure.end, system) = (end + 3, :inch)
     _ if line.sign(at - 1) == :tpi => (figure.start, system) = (at - 1, :inch)
     _ if line.sign(at - 1) == :pitch => figure.start = at - 1
-    (some(:pitch), _, _) if line.tokens[end].text != "P" => figure.end = end + 1
+    (some(:pitch), _, _) if words.is_pitch_in_full(line.text(end)) => figure.end = end + 1
     else => return none
   }
 
@@ -86,7 +87,7 @@ fn labeled(line: Scan, at: Int, thread: Thread?) -> (Figure, System)? {
 pub fn pitches_with_commas(line: Scan) -> List<Int> {
   var positions = List<Int>()
   for at in 1..line.tokens.size {
-    if line.tokens[at - 1].text == "PITCH" and line.as_decimal(at) is not none {
+    if words.is_pitch_in_full(line.text(at - 1)) and line.as_decimal(at) is not none {
       positions.push(at)
     }
   }
@@ -237,9 +238,9 @@ pub fn doubt_lone_number(edit line: Scan, edit thread: Thread?) {
   if known.system != :inch or 2 * diameter.units < exact.scale { return }
 
   (start, end) = line.span(:spacing) else return
-  follows_x = scan.sign_for(line.tokens.get(start - 1)?.text else "") == :times
+  follows_x = words.sign_for(line.text(start - 1)) == :times
   is_labeled = line.tokens[start..end].any(token => token.kind == :word)
-    or line.tokens.any(token => token.text is "TPI" | "PITCH")
+    or line.tokens.any(token => words.is_spacing_label(token.text))
 
   // "1/2 x 13 x 3 ft" gives a length, though it couldn't be read.
   has_third = line.sign(end) == :times and line.is_number(end + 1)

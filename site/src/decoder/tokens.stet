@@ -2,6 +2,7 @@
 // "M6X20SS" is five tokens.
 import unicode
 import ../parts/part { Attribute }
+import ./words
 
 pub type Kind = word | number | dash
 
@@ -82,11 +83,9 @@ fn measure_token(done: Str, rest: Str, char: Char, before: [Token]) -> (Kind?, I
 // In "6MMX20" and "1/4UNCX1", the X isn't part of the word.
 fn word_size(rest: Str) -> Int {
   word = unicode.split_prefix_where(rest, is_letter).0
-  match word.upper_ascii() {
-    "MMX" | "INX" | "INCHX" | "TPIX" => word.size - 1
-    "UNCX" | "UNFX" | "NCX" | "NFX" | "COARSEX" | "FINEX" => word.size - 1
-    else => word.size
-  }
+  if word.bytes.last() is not some('X' | 'x') { return word.size }
+  before_x = word[..word.size - 1]
+  if words.can_touch_an_x(before_x.upper_ascii()) { before_x.size } else { word.size }
 }
 
 // The point in "x.75" starts a number, the one in "GR.5" ends an abbreviation, and the one in
@@ -95,24 +94,27 @@ type Point = decimal | full_stop | unsure
 
 fn read_point(done: Str, rest: Str, before: [Token]) -> Point {
   last = before.last() else return :decimal
-  if last.end != done.size or last.kind != :word or last.text is "X" | "BY" | "P" {
-    return :decimal
-  }
+  if last.end != done.size or last.kind != :word { return :decimal }
+  label = words.sign_for(last.text)
+  if label == :times or words.is_pitch_prefix(last.text) { return :decimal }
 
-  if done.ends_with("Ø") or done.ends_with("ø") or done.ends_with("⌀") { return :decimal }
-  if last.text is "GR" | "GRADE" | "CL" | "NO" { return :full_stop }
+  // The symbol in "Ø.5" is no abbreviation, as DIA is.
+  if words.diameter_symbols.any(symbol => done.ends_with(symbol)) { return :decimal }
+  if words.owns_its_point(last.text) { return :full_stop }
 
   (digits, tail) = unicode.split_prefix_where(rest[1..], char => char.is_digit())
   after = tail.first_bytes(lookahead).upper_ascii()
   unit = unicode.split_prefix_where(after.trim(), is_letter).0
-  if unit is "MM" | "MMX" or number_size(rest) > 1 + digits.size { return :full_stop }
+  if unit.trim_suffix("X") == words.millimeters or number_size(rest) > 1 + digits.size {
+    return :full_stop
+  }
 
   // A diameter with three digits is in thousandths of an inch.
-  if last.text is "DIA" | "DIAM" | "DIAMETER" and digits.size >= 3 { return :decimal }
+  if label == :diameter and digits.size >= 3 { return :decimal }
   if begins_with_fraction(after.trim_prefix("-").trim()) { return :full_stop }
-  is_a_measure = last.text is "DIA" | "DIAM" | "DIAMETER" | "LEN" | "LENGTH"
-    or unit is "IN" | "INCH" | "INCHES" | "LG" | "LNG" | "LONG"
-    or spelling(after.trim().first_chars(1)) == "IN"
+  is_a_measure = label is some(:diameter | :length)
+    or words.sign_for(unit) is some(:unit(:inch) | :long)
+    or words.sign_for(spelling(after.trim().first_chars(1))) == :unit(:inch)
   if is_a_measure { :unsure } else { :full_stop }
 }
 
@@ -147,21 +149,25 @@ fn decimal_comma_size(rest: Str, before: [Token]) -> Int? {
   if ends_in_dashed_name(before) { return none }
 
   // No diameter has two decimal places, so "M5,20" is two numbers. So is "M8x1,40 mm long".
-  if size == 4 and before.last()?.text == "M" { return none }
+  if size == 4 and is_m(try before.last()) { return none }
   label = label_at_start(rest[size..])
   if label == :length and awaits_whole_thread_size(before) { return none }
 
   // No pitch is 5.1, so "M8x5,1 pitch" is too.
   if label == :spacing and size == 3 and rest[0] != '0' and rest[2] is '1'..='4' { return none }
   recent = before[max(0, before.size - lookback)..]
-  if recent.any(token => token.text == "M") { size } else { none }
+  if recent.any(is_m) { size } else { none }
 }
 
-fn leads_into_size(token: Token) -> Bool { token.text is "M" | "X" | "BY" | "P" | "-" }
+fn is_m(token: Token) -> Bool { words.sign_for(token.text) == :metric }
+
+fn leads_into_size(token: Token) -> Bool {
+  words.sign_for(token.text) is some(:metric | :times | :dash) or words.is_pitch_prefix(token.text)
+}
 
 // Whether a diameter comes next, or a pitch that could be a whole number, as they can from M6 up.
 fn awaits_whole_thread_size(line: [Token]) -> Bool {
-  if line.last()?.text is some("M" | "P") { return true }
+  if line.last() is some(last) and (is_m(last) or words.is_pitch_prefix(last.text)) { return true }
   [.., diameter, _] = line else return false
   diameter.text.to_int() is some(millimeters) and millimeters >= 6
 }
@@ -169,13 +175,14 @@ fn awaits_whole_thread_size(line: [Token]) -> Bool {
 // What the text calls the number before it. "Length" doesn't count if it has a number after it.
 fn label_at_start(text: Str) -> Attribute? {
   upper = text.first_bytes(lookahead).upper_ascii()
-  (word, rest) = unicode.split_prefix_where(upper.trim().trim_prefix("MM").trim(), is_letter)
-  match word {
-    "LONG" | "LG" | "LNG" => :length
-    "LENGTH" if not has_digit_at(rest.trim_prefix(":").trim(), 0) => :length
-    "PITCH" => :spacing
-    else => none
+  after_unit = upper.trim().trim_prefix(words.millimeters).trim()
+  (word, rest) = unicode.split_prefix_where(after_unit, is_letter)
+  has_own_number = has_digit_at(rest.trim_prefix(":").trim(), 0)
+  if words.sign_for(word) == :long or (words.is_length_in_full(word) and not has_own_number) {
+    return :length
   }
+
+  if words.is_pitch_in_full(word) { :spacing } else { none }
 }
 
 // "A325-" and "Type-" do, but "M8-" and "M3-0,5-" are sizes.
@@ -186,15 +193,9 @@ fn ends_in_dashed_name(line: [Token]) -> Bool {
 }
 
 fn spelling(written: Str) -> Text {
-  match written {
-    "×" | "*" => "X"
-    "\"" | "''" | "”" | "“" | "\u{2033}" => "IN"
-    "Ø" | "ø" | "⌀" => "DIA"
-    else => {
-      if written.bytes.all(byte => byte < 128) { return written.upper_ascii().replace(",", ".") }
-      unicode.upper(unicode.nfkc(written)).replace("\u{2044}", "/")
-    }
-  }
+  if words.for_symbol(written) is some(word) { return word }
+  if written.bytes.all(byte => byte < 128) { return written.upper_ascii().replace(",", ".") }
+  unicode.upper(unicode.nfkc(written)).replace("\u{2044}", "/")
 }
 
 fn first_char(text: Str) -> Char? {

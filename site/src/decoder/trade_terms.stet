@@ -1,6 +1,7 @@
 // The terms that the dictionary starts with. It leaves out those that suppliers use in several
 // ways, such as GALV (hot-dip or electroplated) and BLK (oxide or bare), for each buyer to decide.
 import ./dictionary { Fact, Term }
+import ./words
 
 pub const all: List<Term> = heads() + materials() + finishes() + details() + fillers()
 
@@ -15,18 +16,9 @@ pub const own_thread_features: List<Text> = [
   "lag screw", "wood screw", "self-tapping", "self-drilling",
 ]
 
-// These name no finish, but they do say that there is one.
-pub const plating_words: List<Text> = ["PLATED", "PLTD", "COATED"]
-
 pub const plain = Fact.finish("plain")
 pub const zinc_flake = Fact.finish("zinc flake")
 pub const hex_flange = Fact.head("hex flange")
-
-// Unlike HHCS, these can name a drive as well as a head.
-pub const hex_words: List<Text> = ["HEX", "HX", "HEXAGON", "HEXAGONAL"]
-
-// Unlike HFB, these don't say that the head is a hex.
-pub const flange_words: List<Text> = ["FLANGE", "FLANGED", "FLG"]
 
 const hex_socket = Fact.drive("hex socket")
 const steel = Fact.material("steel")
@@ -39,9 +31,11 @@ fn terms(facts: List<Fact>, phrases: Str) -> List<Term> {
   phrases.split_text(", ").map(phrase => Term { phrase, facts })
 }
 
+fn listed(spellings: [Text]) -> Text { spellings.join(", ") }
+
 fn heads() -> List<Term> {
-  terms([:head("hex")], "{hex_words.join(", ")}, HH, HHCS, HCS, HHB, HXHD")
-    + terms([hex_flange], "{flange_words.join(", ")}, HFB")
+  terms([:head("hex")], "{listed(words.hex)}, HH, HHCS, HCS, HHB, HXHD")
+    + terms([hex_flange], "{listed(words.flange)}, HFB")
     + terms([:head("hex washer")], "HEX WASHER, HWH")
     + terms([:head("socket"), hex_socket], "SHCS, SOCKET HEAD, SOCKET HD, SOC HD, SKT HD")
     + terms([:head("socket"), hex_socket], "SOCKET CAP, SOC CAP, SKT CAP, CAP SOCKET")
@@ -123,8 +117,8 @@ fn zinc_flakes() -> List<Term> {
 }
 
 fn details() -> List<Term> {
-  terms([:series(:unc)], "UNC, NC")
-    + terms([:series(:unf)], "UNF, NF")
+  terms([:series(:unc)], listed(words.unc))
+    + terms([:series(:unf)], listed(words.unf))
     + terms([:series(:coarse)], "COARSE")
     + terms([:series(:fine)], "FINE")
     + terms([:series(:metric)], "METRIC")
@@ -151,7 +145,8 @@ fn details() -> List<Term> {
 }
 
 fn fillers() -> List<Term> {
-  terms([], "BOLT, BOLTS, BLT, SCREW, SCREWS, SCR, CAP, CAPSCREW, MACHINE, MACH, MS, HEAD, HD")
-    + terms([], "THREAD, THD, DRIVE, FINISH, PLATED, PLTD, COATED, GRADE, GR, TYPE, ASTM, SAE")
+  terms([], "BOLT, BOLTS, BLT, SCREW, SCREWS, SCR, CAP, CAPSCREW, MACHINE, MACH, MS")
+    + terms([], "{listed(words.head)}, {listed(words.thread)}, DRIVE, FINISH")
+    + terms([], "{listed(words.plating)}, GRADE, GR, TYPE, ASTM, SAE")
     + terms([], "MATERIAL, SIZE, AND, WITH, W/")
 }

@@ -4,6 +4,7 @@ import ../catalog
 import ../decoder/decode { decode }
 import ../decoder/dictionary { Dictionary, Term }
 import ../decoder/trade_terms
+import ../decoder/words
 import ../parts/matching { compare }
 import ../parts/part { Part, Thread }
 import ../parts/threads
@@ -86,7 +87,7 @@ test "every built-in meaning can be added after every built-in term" {
 
   // A series needs a size, and what a plated line may be given is tested by itself.
   endings = trade_terms.all.filter(term => {
-    not trade_terms.plating_words.has(term.phrase) and not term.facts.any(it => it is :series(_))
+    not words.plating.has(term.phrase) and not term.facts.any(it => it is :series(_))
   })
 
   meanings = Map.of(endings, term => (term.facts, term.phrase)).values()
