@@ -1,6 +1,8 @@
 // Finds measures of something other than the whole bolt, such as its thread length or the width of
 // its head. The stages that read the size are kept from seeing them.
-import ./scan { Figure, Scan }
+import ./figures { Figure }
+import ./labels
+import ./scan { Scan }
 import ./words
 
 // Returns the positions of those measures' tokens, of their labels, and of any leftover W.
@@ -42,7 +44,7 @@ fn thread_length(line: Scan, word: Int) -> (Int, Int)? {
     return (label, after.end)
   }
 
-  before = try line.figure_ending_at(word)
+  before = try figures.ending_at(line, word)
   is_in_a_size = line.sign(before.start - 1) is some(:times | :dash | :metric | :gauge)
   if is_in_a_size or line.follows_comma(word) { none } else { (before.start, label + 1) }
 }
@@ -58,9 +60,9 @@ fn width(line: Scan, word: Int) -> (Int, Int)? {
 
 // A figure that's no piece of a size, and has no label after it.
 fn lone_figure(line: Scan, at: Int) -> Figure? {
-  figure = try line.figure(at)
+  figure = try figures.read(line, at)
   if line.follows_comma(at) { return none }
   if line.follows_comma(figure.end) { return figure }
   has_label = line.sign(figure.end) is some(:long | :diameter | :tpi | :pitch)
-  if has_label or line.size_goes_on(figure.end) { none } else { figure }
+  if has_label or labels.size_goes_on(line, figure.end) { none } else { figure }
 }

@@ -2,6 +2,8 @@
 // then be half of a number. It has to wait for the dictionary, since the comma in "x 12,8.8" only
 // divides a length from a class.
 import ../parts/part { System }
+import ./codes
+import ./figures
 import ./scan { Scan }
 
 pub const why =
@@ -17,7 +19,7 @@ pub fn overrun(line: Scan, first: Int, after: Int, system: System?) -> (Int, Int
   if not runs_on and not runs_back { return none }
 
   start = if runs_back { first - 1 } else { first }
-  end = if runs_on { line.simple_figure(after)?.end else (after + 1) } else { after }
+  end = if runs_on { figures.simple(line, after)?.end else (after + 1) } else { after }
   (start, end)
 }
 
@@ -27,8 +29,8 @@ const too_many_inches = 200.0
 // Whether these tokens could be the decimals of a leftover number before them.
 fn could_be_decimals(line: Scan, start: Int, end: Int, system: System?) -> Bool {
   if line.tokens[start].kind != :number { return false }
-  if line.gap_before(start) != "," or not line.could_begin_size(start - 1) { return false }
-  whole = line.simple_figure(start - 1) else return false
+  if line.gap_before(start) != "," or not codes.could_begin_size(line, start - 1) { return false }
+  whole = figures.simple(line, start - 1) else return false
   if whole.form != :whole or (system == :inch and whole.amount.roughly() >= too_many_inches) {
     return false
   }

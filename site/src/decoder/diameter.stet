@@ -2,10 +2,12 @@
 import ../parts/exact { Exact }
 import ../parts/part { System, Thread }
 import ../parts/threads
+import ./codes
 import ./commas
 import ./counts
+import ./figures { Figure }
 import ./labels
-import ./scan { Figure, Scan }
+import ./scan { Scan }
 import ./words
 
 const widest_inches = 6.0
@@ -25,14 +27,16 @@ data Candidate {
 }
 
 pub fn read(edit line: Scan) -> Thread? {
-  starts = line.number_starts()
-  last_length =
-    starts.last_where(at => line.figure(at) is some(figure) and line.sign(figure.end) == :long)
+  starts = codes.size_starts(line)
+  last_length = starts.last_where(
+    at => figures.read(line, at) is some(figure) and line.sign(figure.end) == :long
+  )
   candidates = starts.filter_map(at => candidate_at(line, at, last_length))
 
   // In "#2 Phillips #8-32", the diameter is the one that the rest of a size follows.
-  chosen = candidates.first_where(it => line.size_goes_on(it.end) or is_surely_a_thread(line, it))
-    else try candidates.first()
+  chosen = candidates.first_where(
+    it => labels.size_goes_on(line, it.end) or is_surely_a_thread(line, it)
+  ) else try candidates.first()
   start = if line.sign(chosen.start - 1) == :diameter { chosen.start - 1 } else { chosen.start }
   end = if line.sign(chosen.end) == :diameter { chosen.end + 1 } else { chosen.end }
   line.mark(start, end, :gives(:diameter))
@@ -57,7 +61,7 @@ fn candidate_at(line: Scan, at: Int, last_length: Int?) -> Candidate? {
     return Candidate { ..try labeled_gauge(line, at), end: at + 2 }
   }
 
-  figure = try line.figure(at)
+  figure = try figures.read(line, at)
   is_taken = ends_mixed_number(line, figure) or is_called_a_spacing(line, figure)
   if is_taken and not has_dashed_spacing(line, figure) { return none }
   if follows_its_diameter(line, figure) { return none }
@@ -66,7 +70,8 @@ fn candidate_at(line: Scan, at: Int, last_length: Int?) -> Candidate? {
 }
 
 fn ends_mixed_number(line: Scan, figure: Figure) -> Bool {
-  line.could_begin_size(figure.start - 1) and line.figure(figure.start - 1)?.end == figure.end
+  codes.could_begin_size(line, figure.start - 1)
+    and figures.read(line, figure.start - 1)?.end == figure.end
 }
 
 fn is_called_a_spacing(line: Scan, figure: Figure) -> Bool {
@@ -80,9 +85,9 @@ fn is_called_a_spacing(line: Scan, figure: Figure) -> Bool {
 // Whether this is the spacing of the number before it, as in "M3 0.5 x 16" or "1/2 13 x 3/4".
 fn follows_its_diameter(line: Scan, figure: Figure) -> Bool {
   end = if line.sign(figure.start - 1) == :dash { figure.start - 1 } else { figure.start }
-  across = line.figure_ending_at(end) else return false
+  across = figures.ending_at(line, end) else return false
   if figure.unit is not none or figure.form == :fraction { return false }
-  if not line.could_begin_size(across.start) { return false }
+  if not codes.could_begin_size(line, across.start) { return false }
 
   // In `1" 8-32`, the inch is the length.
   is_inch_thread = is_standard_inch_thread(line, figure)
@@ -116,11 +121,11 @@ fn has_dashed_spacing(line: Scan, figure: Figure) -> Bool {
 
 // The M in "B8M 1-8" belongs to the unknown grade.
 fn is_m_of_a_code(line: Scan, at: Int) -> Bool {
-  not line.is_joined(at + 1) and line.is_number(at - 1) and line.ends_code(at)
+  not line.is_joined(at + 1) and line.is_number(at - 1) and codes.ends_code(line, at)
 }
 
 fn after_m(line: Scan, at: Int) -> Candidate? {
-  figure = try line.simple_figure(at)
+  figure = try figures.simple(line, at)
   if figure.form == :fraction { return none }  // "M16/2" isn't M8.
   if figure.unit == :inch or not (1.0 <= figure.amount.roughly() <= widest_millimeters) {
     return none
@@ -147,11 +152,11 @@ pub fn is_too_wide(figure: Figure) -> Bool {
 fn measured(line: Scan, figure: Figure, system: System, last_length: Int?) -> Candidate? {
   is_labeled =
     labels.before(line, figure.start) == :diameter or labels.after(line, figure.end) == :diameter
-  has_spacing = line.simple_figure(figure.end) is some(next)
+  has_spacing = figures.simple(line, figure.end) is some(next)
     and threads.is_standard(system, figure.amount, next.amount)
   is_marked = is_labeled
     or has_spacing
-    or line.size_goes_on(figure.end)
+    or labels.size_goes_on(line, figure.end)
     or length_comes_later(line, figure, last_length)
   if not is_marked or figure.amount.units == 0 or is_too_wide(figure) { return none }
 
@@ -207,11 +212,11 @@ fn fits(diameter: Exact, spacing: Exact, is_dashed: Bool) -> Bool {
 // Finds the 32 in "6-32" or "6 x 32 x 1/2". It finds nothing in "4 x 40" or "4 x 40 x 0.7", either
 // of which could be an M4 that's 40 mm long.
 fn spacing_after(line: Scan, figure: Figure) -> Figure? {
-  spacing = try line.simple_figure(figure.end + 1)
+  spacing = try figures.simple(line, figure.end + 1)
   if spacing.unit is not none { return none }
   if line.sign(figure.end) == :dash { return spacing }
   if line.sign(figure.end) != :times or line.sign(spacing.end) != :times { return none }
-  third = try line.figure(spacing.end + 1)
+  third = try figures.read(line, spacing.end + 1)
   could_be_pitch = third.form != :fraction
     and third.unit != :inch
     and threads.is_standard(:metric, figure.amount, third.amount)
@@ -226,18 +231,24 @@ fn gauge_by_context(line: Scan, figure: Figure) -> Candidate? {
   }
 
   if line.sign(figure.end) != :times { return none }
-  length = try line.figure(figure.end + 1)
+  length = try figures.read(line, figure.end + 1)
   if length.form != :fraction and length.unit != :inch { return none }
   gauge(line, figure.start, "Before a length in inches, this is a gauge")
 }
 
 // Some suppliers add an inch mark to 8/32.
 fn slashed_gauge(line: Scan, at: Int) -> Candidate? {
-  (diameter, spacing) = try line.slashed_thread(at)
+  (diameter, spacing) = try figures.slashed_thread(line, at)
   written = line.tokens[at].text
   name = written.cut('/').0
 
-  figure = try line.with_unit(Figure { start: at, end: at + 1, amount: diameter, form: :fraction })
+  figure = try figures.with_unit(line, Figure {
+    start: at,
+    end: at + 1,
+    amount: diameter,
+    form: :fraction,
+  })
+
   if is_really_a_fraction(line, figure) { return none }
   is_labeled = words.is_spacing_label(line.leftover_text(figure.end))
   reason = "{written} is a gauge and its standard spacing, and not a fraction: "
@@ -251,25 +262,25 @@ fn slashed_gauge(line: Scan, at: Int) -> Candidate? {
 
 // 8/32 is a quarter in "8/32 mm", "8/32 long", "1 8/32" and "8/32-20".
 fn is_really_a_fraction(line: Scan, slashed: Figure) -> Bool {
-  if slashed.unit == :metric or line.is_called_long(slashed.end) { return true }
-  if line.figure(slashed.start - 1) is some(mixed)
+  if slashed.unit == :metric or labels.is_called_long(line, slashed.end) { return true }
+  if figures.read(line, slashed.start - 1) is some(mixed)
       and mixed.end == slashed.end
-      and line.could_begin_size(mixed.start)
-      and (mixed.amount.roughly() <= widest_inches or line.is_introduced(mixed.start)) {
+      and codes.could_begin_size(line, mixed.start)
+      and (mixed.amount.roughly() <= widest_inches or labels.is_introduced(line, mixed.start)) {
     return true
   }
 
   if line.sign(slashed.end) != :dash { return false }
-  next = line.simple_figure(slashed.end + 1) else return false
-  if not next.amount.is_whole() or next.unit is not none or line.is_called_long(next.end) {
+  next = figures.simple(line, slashed.end + 1) else return false
+  if not next.amount.is_whole() or next.unit is not none or labels.is_called_long(line, next.end) {
     return false
   }
 
   // A number that's no spacing for the fraction or the gauge is a length, as in "8/32-1".
-  as_fraction = line.simple_figure(slashed.start)?.amount else slashed.amount
+  as_fraction = figures.simple(line, slashed.start)?.amount else slashed.amount
   if not line.is_tight_dash(slashed.end)
-      and line.figure(next.start) is some(mixed)
-      and line.is_called_long(mixed.end) {
+      and figures.read(line, next.start) is some(mixed)
+      and labels.is_called_long(line, mixed.end) {
     return threads.is_standard(:inch, as_fraction, next.amount)  // So is "10/32 - 8 1/2 long".
   }
 
@@ -284,9 +295,9 @@ fn is_surely_a_thread(line: Scan, candidate: Candidate) -> Bool {
   before = candidate.start - 1
   if line.is_number(before) or line.sign(before) is not none { return false }
   if line.tokens.get(before)?.role == :gives(:spacing) { return false }
-  has_own_length = line.figure(candidate.end) is some(next)
+  has_own_length = figures.read(line, candidate.end) is some(next)
     and shown_system(next) is not none
-    and not line.size_goes_on(next.end)
+    and not labels.size_goes_on(line, next.end)
   has_own_length or line.sign(candidate.end - 1) != :unit(:inch)
 }
 
@@ -325,7 +336,8 @@ pub fn find_doubt(line: Scan, system: System?) -> Doubt? {
 
 // The 5 in "3,5 mm x 16 mm" may be half of 3.5, and so may the 6 in "M6,3 x 25".
 fn half_of_a_number(line: Scan, first: Int, after: Int, system: System?) -> Doubt? {
-  if line.slashed_thread(after - 1) is not none { return none }  // It ends with its spacing.
+  // It ends with its spacing.
+  if figures.slashed_thread(line, after - 1) is not none { return none }
   (start, end) = try commas.overrun(line, first, after, system)
   tokens = line.tokens[start..end]
   Doubt {

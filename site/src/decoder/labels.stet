@@ -1,7 +1,8 @@
-// A label such as "length" or "pitch" may come before its number or after it. Where it stands
-// between two numbers, this looks for evidence of which one it belongs to.
+// What the signs beside a number say about it. A label such as "length" or "pitch" may come before
+// its number or after it, so between two numbers this looks for evidence of which one it's for.
 import ../parts/threads
-import ./scan { Figure, Scan }
+import ./figures { Figure }
+import ./scan { Scan }
 import ./words { Sign }
 
 // Which side of a label its number is on.
@@ -30,7 +31,7 @@ fn is_label(line: Scan, at: Int) -> Bool {
 
 pub fn side_of(line: Scan, label: Int) -> Side {
   if not line.is_number(label + 1) { return :left }
-  left = line.figure_ending_at(label) else return :right
+  left = figures.ending_at(line, label) else return :right
   if line.follows_comma(label) and not line.follows_comma(label + 1) { return :right }
 
   // With no unit, the number may be a grade or a code, as in "316 length 2".
@@ -55,14 +56,14 @@ pub fn side_of(line: Scan, label: Int) -> Side {
 // The 20 is the spacing in "1/4-20 TPI 6", and in `1/4 x 20 TPI 6"`.
 fn is_the_spacing(line: Scan, left: Figure) -> Bool {
   if line.is_tight_dash(left.start - 1) { return true }
-  line.figure(left.end + 1) is some(right)
+  figures.read(line, left.end + 1) is some(right)
     and (right.unit == :inch or right.form == :fraction)
     and not has_sign_after(line, right.start)
 }
 
 // In "3mm pitch 0.5 x 6", the label is followed by a usual spacing for the number before it.
 fn is_the_diameter(line: Scan, left: Figure) -> Bool {
-  right = line.simple_figure(left.end + 1) else return false
+  right = figures.simple(line, left.end + 1) else return false
   if line.sign(left.start - 1) == :metric {
     right.unit != :inch and threads.is_usual(:metric, left.amount, right.amount)
   } else {
@@ -79,22 +80,22 @@ fn has_sign_before(line: Scan, figure: Figure) -> Bool {
     if not is_label(line, start - 1) { break }
     if line.follows_comma(start) { return false }
     if line.follows_comma(start - 1) { return true }
-    start = line.figure_ending_at(start - 1)?.start else return true
+    start = figures.ending_at(line, start - 1)?.start else return true
   }
 
   line.sign(start - 1) is some(:times | :metric | :gauge | :pitch)
     or line.is_tight_dash(start - 1)
-    or line.slashed_thread(start) is not none
+    or figures.slashed_thread(line, start) is not none
 }
 
 fn has_sign_after(line: Scan, number: Int) -> Bool {
   var start = number
   for _ in 0..labels_in_a_size {
-    if line.slashed_thread(start) is not none { return true }
-    end = line.figure(start)?.end else return false
+    if figures.slashed_thread(line, start) is not none { return true }
+    end = figures.read(line, start)?.end else return false
     if line.follows_comma(end) { return false }
     if not is_label(line, end) {
-      return line.sign(end) is some(:long | :threads) or line.size_goes_on(end)
+      return line.sign(end) is some(:long | :threads) or size_goes_on(line, end)
     }
 
     if not line.is_number(end + 1) or line.follows_comma(end + 1) { return true }
@@ -102,4 +103,40 @@ fn has_sign_after(line: Scan, number: Int) -> Bool {
   }
 
   false
+}
+
+// Whether what begins at `start` is brought in as a length.
+pub fn is_introduced(line: Scan, start: Int) -> Bool {
+  before(line, start) is some(:times | :length)
+}
+
+// Whether what ends at `end` is called a length. In "316 length 2", the word belongs to the 2.
+pub fn is_called_long(line: Scan, end: Int) -> Bool {
+  line.sign(end) == :long or (line.sign(end) == :length and side_of(line, end) == :left)
+}
+
+// Whether a sign beside these tokens makes a measurement of them, as in "x 304" or "304 mm".
+pub fn is_measurement(line: Scan, start: Int, end: Int) -> Bool {
+  is_led = match line.sign(start - 1) {
+    some(:times | :metric) => true
+    some(:length) => line.sign(start - 2) is not some(:unit(_))  // "1 inch length" has its number.
+    some(:dash) => line.is_joined(start - 1) and line.leftover(start - 2) is not none
+    else => false
+  }
+
+  is_followed = match line.sign(end) {
+    some(:unit(_) | :other_unit) => true
+    some(:dash) => line.sign(end + 1) is some(:unit(_))
+    some(:long) => true
+    some(:length) => not line.is_number(end + 1)
+    else => false
+  }
+
+  (is_led and not line.follows_comma(start)) or (is_followed and not line.follows_comma(end))
+}
+
+// Whether another number, or a series such as UNC, is tied on at this position.
+pub fn size_goes_on(line: Scan, at: Int) -> Bool {
+  (line.sign(at) is some(:dash | :times) and line.is_number(at + 1))
+    or line.tokens.get(at)?.role == :gives(:spacing)
 }

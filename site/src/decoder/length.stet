@@ -1,22 +1,29 @@
 // Finds the length, among the numbers that the thread didn't take.
 import ../parts/part { Length, Part, System }
+import ./codes
 import ./commas
 import ./counts
-import ./scan { Figure, Scan }
+import ./figures { Figure }
+import ./labels
+import ./scan { Scan }
 import ./words
 
 pub fn read(edit line: Scan, system: System?) -> Length? {
-  figures = line.number_starts()
-    .filter_map(at => line.figure(at))
-    .filter(it => it.amount.units > 0 and not line.could_be_alloy(it))
+  candidates = codes.size_starts(line)
+    .filter_map(at => figures.read(line, at))
+    .filter(it => it.amount.units > 0 and not codes.could_be_alloy(line, it))
   thread_end = line.tokens.find_last_where(token => token.role is :gives(:diameter | :spacing))
-  figure = figures.first_where(it => line.is_introduced(it.start) or line.is_called_long(it.end))
-    else try figures.first_where(it => stands_as_length(line, it, thread_end))
+  figure = candidates.first_where(
+    it => labels.is_introduced(line, it.start) or labels.is_called_long(line, it.end)
+  ) else try candidates.first_where(it => stands_as_length(line, it, thread_end))
   if system == :metric and could_be_two_lengths(line, figure) { return none }
   unit = try unit_of(figure, system)
 
-  if line.is_called_long(figure.end) { line.mark(figure.end, figure.end + 1, :gives(:length)) }
-  if line.is_introduced(figure.start) { line.mark(figure.start - 1, figure.start, :filler) }
+  if labels.is_called_long(line, figure.end) {
+    line.mark(figure.end, figure.end + 1, :gives(:length))
+  }
+
+  if labels.is_introduced(line, figure.start) { line.mark(figure.start - 1, figure.start, :filler) }
   line.mark(figure.start, figure.end, :gives(:length))
   line.explain(:length, reason(figure, unit, system))
   Length(figure.amount, unit)
@@ -70,7 +77,7 @@ fn is_a_tool_size(line: Scan, figure: Figure) -> Bool {
 
 fn is_alone_in_brackets(line: Scan, figure: Figure) -> Bool {
   // In `(1 1/2")`, the fraction is no more the length than the whole is.
-  start = line.figure_ending_at(figure.end)?.start else figure.start
+  start = figures.ending_at(line, figure.end)?.start else figure.start
   (before, after) = (line.gap_before(start), line.gap_before(figure.end))
   (before.has('(') or before.has('[')) and (after.has(')') or after.has(']'))
 }

@@ -1,7 +1,9 @@
 // The stages that go by the dictionary: head, material, finish and the details.
 import ../parts/part { Attribute }
 import ../parts/threads
+import ./codes
 import ./dictionary { Dictionary, Fact, Found }
+import ./figures
 import ./labels
 import ./scan { Scan }
 import ./trade_terms
@@ -77,22 +79,22 @@ fn labels_what_follows(line: Scan, at: Int) -> Bool {
 
 // The 1 in "A325 1 3/4-5" or "Type, 1 3/4-5" does, even if A325-1 and Type 1 are terms.
 fn belongs_to_a_size(line: Scan, at: Int) -> Bool {
-  figure = line.figure(at) else return false
+  figure = figures.read(line, at) else return false
   before = if line.sign(at - 1) == :dash { at - 2 } else { at - 1 }
   is_cut_off = line.follows_comma(at + 1)
     or (line.sign(at + 1) == :dash and not line.is_tight_dash(at + 1))
     or begins_standard_thread(line, at + 1)
   line.tokens[at].text.size == 1
-    and (line.follows_comma(at) or line.ends_code(before))
+    and (line.follows_comma(at) or codes.ends_code(line, before))
     and not is_cut_off
-    and (figure.end > at + 1 or line.size_goes_on(figure.end))
+    and (figure.end > at + 1 or labels.size_goes_on(line, figure.end))
 }
 
 // The size in "A 2 1/4-20" is whole without the 2.
 fn begins_standard_thread(line: Scan, at: Int) -> Bool {
-  across = line.simple_figure(at) else return false
+  across = figures.simple(line, at) else return false
   line.sign(across.end) == :dash
-    and line.simple_figure(across.end + 1) is some(spacing)
+    and figures.simple(line, across.end + 1) is some(spacing)
     and threads.is_standard(:inch, across.amount, spacing.amount)
 }
 
@@ -124,7 +126,7 @@ fn could_be_size(line: Scan, start: Int, found: Found) -> Bool {
   if line.is_number(start) { return not is_plainly_a_grade(line, start, found) }
 
   // "Grade A 2 1/2 long" isn't A2.
-  if line.follows_type_word(start)
+  if codes.follows_type_word(line, start)
       and not line.is_joined(start + 1)
       and dictionary.key_of(line.spelling(start, found.end)) is "A 2" | "A 4" {
     return true
@@ -143,8 +145,8 @@ fn is_plainly_a_grade(line: Scan, start: Int, found: Found) -> Bool {
   if not names_a_material(found) { return false }
   written = line.spelling(start, found.end)
   if written.size <= 2 or written.has(' ') { return false }
-  if line.simple_figure(start) is some(figure) and figure.amount.roughly() < 1.0 { return false }
-  not line.is_inside_code(start) and not line.is_measurement(start, found.end)
+  if figures.simple(line, start) is some(figure) and figure.amount.roughly() < 1.0 { return false }
+  not codes.is_inside_code(line, start) and not labels.is_measurement(line, start, found.end)
 }
 
 // Round heads have flanges too, so the word alone makes no hex flange of a Torx screw.

@@ -2,10 +2,12 @@
 // there. This finds the sizes that look the wrong way round, such as `1" x 1/4"`.
 import ../parts/part { Attribute, Length, Part, System }
 import ../parts/threads
+import ./codes
 import ./diameter
+import ./figures { Figure }
 import ./labels
 import ./length
-import ./scan { Figure, Scan }
+import ./scan { Scan }
 
 // Two measures and the x between them. If their units differ, the thread could have either system.
 pub data Pair { start: Int, end: Int, system: System? }
@@ -15,7 +17,7 @@ pub data Pair { start: Int, end: Int, system: System? }
 pub fn unsettled_pair(written: Scan, marked: Scan, size: Part) -> Pair? {
   second = try (figure_read_as(written, marked, :length) else odd_pitch(written, marked, size))
   times = second.start - 1
-  if written.sign(times) != :times or written.is_called_long(second.end) { return none }
+  if written.sign(times) != :times or labels.is_called_long(written, second.end) { return none }
 
   // An M, a # or a label is part of what was read as the diameter, so with one of those, the
   // diameter is more than the figure before the x.
@@ -25,7 +27,7 @@ pub fn unsettled_pair(written: Scan, marked: Scan, size: Part) -> Pair? {
     too_wide(written, times)
   }
 
-  if first.end != times or written.slashed_thread(first.start) is not none { return none }
+  if first.end != times or figures.slashed_thread(written, first.start) is not none { return none }
 
   system = try (diameter.shown_system(first) else size.system())
   unit = try length.unit_of(second, system)
@@ -35,7 +37,7 @@ pub fn unsettled_pair(written: Scan, marked: Scan, size: Part) -> Pair? {
 }
 
 fn figure_read_as(written: Scan, marked: Scan, attribute: Attribute) -> Figure? {
-  written.figure((try marked.span(attribute)).0)
+  figures.read(written, (try marked.span(attribute)).0)
 }
 
 // Finds the 6mm in "30mm x 6mm". It was read as a pitch, but an M30 seldom has that one, and M6 is
@@ -44,7 +46,7 @@ fn odd_pitch(written: Scan, marked: Scan, size: Part) -> Figure? {
   at = try marked.tokens.find_where(
     token => token.role == :gives(:spacing) and token.kind == :number
   )
-  pitch = try written.figure(at)
+  pitch = try figures.read(written, at)
   if pitch.unit != :metric or written.sign(pitch.end) == :pitch { return none }
   if threads.is_usual(:metric, try size.diameter(), pitch.amount) { return none }
   if threads.standard(:metric, pitch.amount).coarse is none { none } else { pitch }
@@ -52,8 +54,11 @@ fn odd_pitch(written: Scan, marked: Scan, size: Part) -> Figure? {
 
 // Finds the 8" in `8" x 1/2"`, which wasn't read since no bolt is that wide.
 fn too_wide(written: Scan, times: Int) -> Figure? {
-  figure = try written.figure_ending_at(times)
-  if not diameter.is_too_wide(figure) or not written.could_begin_size(figure.start) { return none }
+  figure = try figures.ending_at(written, times)
+  if not diameter.is_too_wide(figure) or not codes.could_begin_size(written, figure.start) {
+    return none
+  }
+
   if labels.before(written, figure.start) is some(:metric | :gauge | :diameter) {
     none
   } else {

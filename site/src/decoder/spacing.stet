@@ -2,10 +2,12 @@
 import ../parts/exact { Exact }
 import ../parts/part { System, Thread }
 import ../parts/threads
+import ./codes
 import ./counts
 import ./dictionary { Series }
+import ./figures { Figure }
 import ./labels
-import ./scan { Figure, Scan }
+import ./scan { Scan }
 import ./words
 
 // `thread` is what the diameter's stage found, and this returns it with the spacing added.
@@ -19,7 +21,7 @@ pub fn read(edit line: Scan, thread: Thread?) -> Thread? {
   }
 
   // A label that seemed to be another number's is still used if that one is no spacing.
-  found = line.number_starts().filter_map(at => labeled(line, at, thread))
+  found = codes.size_starts(line).filter_map(at => labeled(line, at, thread))
   if (found.first_where(it => owns_its_label(line, it.0)) else found.first())
       is some((figure, system)) {
     return accept(edit line, thread else Thread { system }, figure)
@@ -97,7 +99,10 @@ pub fn pitches_with_commas(line: Scan) -> List<Int> {
 
 // Otherwise the comma divides a pitch from a length, as in "M6, pitch 1,20 mm".
 pub fn is_decimal_pitch(line: Scan, at: Int, thread: Thread) -> Bool {
-  if line.figure(at + 1) is some(decimals) and line.is_called_long(decimals.end) { return false }
+  if figures.read(line, at + 1) is some(decimals) and labels.is_called_long(line, decimals.end) {
+    return false
+  }
+
   pitch = exact.read(line.as_decimal(at) else return false) else return false
   thread.system == :metric
     and thread.diameter is some(diameter)
@@ -117,17 +122,18 @@ fn owns_its_label(line: Scan, figure: Figure) -> Bool {
 // With no label, the spacing has to be told from the length by where it stands and by its size.
 fn unlabeled(line: Scan, thread: Thread) -> Figure? {
   (diameter, after) = (try thread.diameter, try after_diameter(line))
-  figures =
-    line.number_starts().filter_map(at => spacing_figure(line, at)).filter(it => suits(thread, it))
+  candidates = codes.size_starts(line)
+    .filter_map(at => spacing_figure(line, at))
+    .filter(it => suits(thread, it))
   if line.sign(after) == :dash
-      and figures.first_where(it => it.start == after + 1) is some(dashed) {
+      and candidates.first_where(it => it.start == after + 1) is some(dashed) {
     return if is_a_phrase_about_length(line, thread, dashed) { none } else { dashed }
   }
 
-  in_size = figures.filter(it => {
+  in_size = candidates.filter(it => {
     (it.start == after or line.sign(it.start - 1) == :times)
-      and line.figure(it.start) == it
-      and not line.is_called_long(it.end)
+      and figures.read(line, it.start) == it
+      and not labels.is_called_long(line, it.end)
   })
 
   // `1" x 14 x 8` has a fine thread, but `1" x 14` is 14 inches long.
@@ -149,7 +155,7 @@ fn after_diameter(line: Scan) -> Int? {
 // The dash in "M36 - 4 mm long" or "1.5 dia - 2 1/2 long" only divides two phrases.
 fn is_a_phrase_about_length(line: Scan, thread: Thread, dashed: Figure) -> Bool {
   not line.is_tight_dash(dashed.start - 1)
-    and line.is_called_long(line.figure(dashed.start)?.end else dashed.end)
+    and labels.is_called_long(line, figures.read(line, dashed.start)?.end else dashed.end)
     and (dashed.unit is not none or not is_usual(thread, dashed))
 }
 
@@ -174,7 +180,7 @@ fn third_measure(line: Scan, thread: Thread, second: Figure) -> Figure? {
   }
 
   if line.sign(second.start - 1) != :times or line.sign(second.end) != :times { return none }
-  line.figure(second.end + 1)
+  figures.read(line, second.end + 1)
 }
 
 // Finds a mixed number that could be read in two ways, as in "3/4 10 1/2" or "3/4 - 10 1/2".
@@ -183,7 +189,7 @@ fn spacing_or_length(line: Scan, thread: Thread) -> Figure? {
   if thread.system != :inch or line.follows_comma(after) { return none }
 
   is_dashed = line.sign(after) == :dash
-  mixed = try line.figure(if is_dashed { after + 1 } else { after })
+  mixed = try figures.read(line, if is_dashed { after + 1 } else { after })
   count = try spacing_figure(line, mixed.start)
   if count == mixed or not suits(thread, count) { return none }
   if line.sign(count.end) == :dash and not line.is_tight_dash(count.end) and is_dashed {
@@ -191,14 +197,14 @@ fn spacing_or_length(line: Scan, thread: Thread) -> Figure? {
   }
 
   is_settled = if not is_dashed {
-    not is_usual(thread, count) or line.is_called_long(mixed.end)
+    not is_usual(thread, count) or labels.is_called_long(line, mixed.end)
   } else if line.is_tight_dash(after) {
     (is_usual(thread, count) or is_too_slender(thread, mixed))
       and not (line.is_joined(count.end) and is_too_short(thread, mixed, count))
   } else if is_usual(thread, count) {
     is_too_slender(thread, mixed)
   } else {
-    line.is_called_long(mixed.end)
+    labels.is_called_long(line, mixed.end)
   }
 
   if is_settled { none } else { mixed }
@@ -210,12 +216,12 @@ fn is_usual(thread: Thread, figure: Figure) -> Bool {
 
 // The only spacing that's a mixed number is 4-1/2. In "1/4-20 1/2", the half is the length.
 fn spacing_figure(line: Scan, at: Int) -> Figure? {
-  if line.figure(at) is some(mixed)
+  if figures.read(line, at) is some(mixed)
       and mixed.amount == exact.read("4.5")
       and not counts.are_box_and_case(line, mixed.end - 1) {
     mixed
   } else {
-    line.simple_figure(at)
+    figures.simple(line, at)
   }
 }
 
