@@ -8,6 +8,7 @@ import ./hex_drives
 import ./length
 import ./naming
 import ./order
+import ./phrases
 import ./scan { Note, Scan }
 import ./series
 import ./spacing
@@ -64,7 +65,7 @@ fn join_decimal_pitches(edit line: Scan, book: Dictionary) {
 
   // With its grade taken out, "1,25 mm length 8.8" shows which number the label belongs to.
   var named = copy line
-  _ = naming.look_up(edit named, book, :before_size)
+  _ = phrases.look_up(edit named, book, :before_size)
   line.join_decimals(pitches.filter(at => spacing.is_decimal_pitch(named, at, thread)))
 }
 
@@ -72,7 +73,7 @@ fn read(take line: Scan, book: Dictionary) -> Reading {
   claim result.rulings.is_empty()
 
   hex_words = hex_drives.set_aside(edit line, book)
-  var mentions = naming.look_up(edit line, book, :before_size)
+  var mentions = phrases.look_up(edit line, book, :before_size)
 
   // Other measures are out of reach while the size is read, and are then left over.
   set_aside = asides.find(line)
@@ -81,7 +82,7 @@ fn read(take line: Scan, book: Dictionary) -> Reading {
   var part = read_size(edit line, written)
   for at in set_aside { line.mark(at, at + 1, :leftover) }
 
-  mentions += naming.look_up(edit line, book, :after_size)
+  mentions += phrases.look_up(edit line, book, :after_size)
   (definite, vague) = series.find(edit line, mentions)
   if part.length is none and definite.is_empty() {
     spacing.doubt_lone_number(edit line, edit part.thread)

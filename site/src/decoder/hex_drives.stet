@@ -1,7 +1,7 @@
 // The "hex" in "drive: hex" names no head. What it does say depends on the head that other words
 // give, so it's kept from the dictionary until that's settled.
 import ./dictionary { Dictionary, Fact, Found }
-import ./naming { Mention }
+import ./phrases { Mention }
 import ./scan { Scan }
 import ./words
 
@@ -55,7 +55,7 @@ pub fn read(edit line: Scan, book: Dictionary, positions: [Int], head: Text?) ->
   if head is some("hex" | "hex flange" | "hex washer") { return mentions }
   for at in positions {
     if book.meaning("hex drive") is some(facts) {
-      mentions += naming.take_term(edit line, at, Found { end: at + 1, facts })
+      mentions += phrases.take_term(edit line, at, Found { end: at + 1, facts })
     } else {
       line.mark(at, at + 1, :leftover)
     }

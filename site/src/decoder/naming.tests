@@ -1,7 +1,7 @@
 import ../parts/part { Part }
 import ../parts/wording
 import ./decode { decode }
-import ./dictionary { Term }
+import ./dictionary { Dictionary, Term }
 import ./trade_terms
 
 const trade = Dictionary(trade_terms.all)

@@ -1,6 +1,6 @@
 // The words that stand for a spacing, such as UNC and "coarse".
 import ../parts/part { Thread }
-import ./naming { Mention }
+import ./phrases { Mention }
 import ./scan { Scan }
 import ./spacing
 import ./trade_terms

@@ -2,12 +2,12 @@
 // led to the "zinc" that other lines already have, and doesn't make a second finish by accident.
 import unicode
 import ./dictionary { Dictionary, Fact }
-import ./naming
+import ./phrases
 import ./scan { Scan }
 
 pub fn known(search: Str, book: Dictionary) -> List<Fact> {
   var line = Scan(search)
-  var found = Set.of(naming.look_up(edit line, book, :after_size).map(mention => mention.fact))
+  var found = Set.of(phrases.look_up(edit line, book, :after_size).map(mention => mention.fact))
   wanted = tidy(search)
   for fact in book.all_facts().sorted_by(fact => Int(fact.attribute())) {
     if unicode.lower(fact.label()).contains(wanted) { _ = found.add(fact) }

@@ -16,6 +16,9 @@ pub const own_thread_features: List<Text> = [
   "lag screw", "wood screw", "self-tapping", "self-drilling",
 ]
 
+// A2 and A4, as `dictionary.key_of` spells them.
+pub const letter_and_digit_grades: List<Text> = ["A 2", "A 4"]
+
 pub const plain = Fact.finish("plain")
 pub const zinc_flake = Fact.finish("zinc flake")
 pub const hex_flange = Fact.head("hex flange")
