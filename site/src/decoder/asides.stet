@@ -5,12 +5,10 @@ import ./labels
 import ./scan { Scan }
 import ./words
 
-// Returns the positions of those measures' tokens, of their labels, and of any leftover W.
+// Returns the positions of those measures' tokens, and of their labels.
 pub fn find(line: Scan) -> List<Int> {
   var positions = List<Int>()
   for at, token in line.tokens {
-    // A Whitworth size is still a size, so its W mustn't make a code of "W3/8".
-    if line.leftover(at)?.text == "W" { positions.push(at) }
     if token.role != :filler or line.follows_comma(at + 1) { continue }
     found = if words.thread.has(token.text) {
       thread_length(line, at)

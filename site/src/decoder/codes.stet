@@ -26,6 +26,12 @@ pub fn is_inside_code(line: Scan, at: Int) -> Bool {
   line.leftover(at - 1) is not none and line.sign(at - 1) is none
 }
 
+// Finds each leftover W. A Whitworth size is still a size, so its W is hidden while that's read, or
+// it would make a code of "W3/8".
+pub fn whitworth_letters(line: Scan) -> List<Int> {
+  line.positions(token => token.role == :leftover and token.text == "W")
+}
+
 // The 1 in "Type 1 3/4" or "A325-1 3/4" is no part of the size. The one in "Type 1-3/4" is, since
 // it touches the rest.
 fn is_type_number(line: Scan, at: Int) -> Bool {

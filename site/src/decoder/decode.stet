@@ -2,6 +2,7 @@
 import ../parts/part { Attribute, Part, Thread }
 import ../rules/filling { Ruling }
 import ./asides
+import ./codes
 import ./diameter
 import ./dictionary { Dictionary }
 import ./hex_drives
@@ -72,15 +73,15 @@ fn join_decimal_pitches(edit line: Scan, book: Dictionary) {
 fn read(take line: Scan, book: Dictionary) -> Reading {
   claim result.rulings.is_empty()
 
-  hex_words = hex_drives.set_aside(edit line, book)
+  hex_words = hex_drives.hide(edit line, book)
   var mentions = phrases.look_up(edit line, book, :before_size)
 
   // Other measures are out of reach while the size is read, and are then left over.
-  set_aside = asides.find(line)
-  for at in set_aside { line.mark(at, at + 1, :conflict) }
+  distractions = asides.find(line) + codes.whitworth_letters(line)
+  line.hide(distractions)
   written = copy line
   var part = read_size(edit line, written)
-  for at in set_aside { line.mark(at, at + 1, :leftover) }
+  line.unhide(distractions)
 
   mentions += phrases.look_up(edit line, book, :after_size)
   (definite, vague) = series.find(edit line, mentions)
@@ -142,7 +143,7 @@ fn leave_diameter_unread(edit line: Scan, edit part: Part, doubt: diameter.Doubt
   match doubt.cause {
     :comma if written.as_decimal(doubt.start) is none => return
     :comma => other_way.join_decimals([doubt.start])
-    :count => other_way.mark(doubt.start, doubt.start + 1, :conflict)
+    :count => other_way.hide([doubt.start])
   }
 
   other = read_size(edit other_way, copy other_way)

@@ -103,6 +103,7 @@ test "the pieces of any jumble spell it out again" (picks: List<Pick>, tail: Tex
   description = picks.map(pick => fragments[pick % fragments.size]).join("") + tail
   reading = decode(description, trade)
   expect reading.pieces.map(piece => piece.text).join("") == description
+  expect reading.pieces.all(piece => piece.role != :hidden)
   expect not wording.describe(reading.part).is_empty()
 }
 

@@ -5,8 +5,8 @@ import ./phrases { Mention }
 import ./scan { Scan }
 import ./words
 
-// Passes over each such word and its label, and returns the words' positions.
-pub fn set_aside(edit line: Scan, book: Dictionary) -> List<Int> {
+// Hides each such word, passes over its label, and returns the words' positions.
+pub fn hide(edit line: Scan, book: Dictionary) -> List<Int> {
   var positions = List<Int>()
   for label in 0..line.tokens.size {
     if line.tokens[label].text != "DRIVE" { continue }
@@ -15,10 +15,11 @@ pub fn set_aside(edit line: Scan, book: Dictionary) -> List<Int> {
 
     // The buyer may have a term for the label and the word together.
     if book.find(line.tokens, label) is some(term) and term.end > at { continue }
-    line.mark(label, at + 1, :filler)
+    line.mark(label, at, :filler)
     positions.push(at)
   }
 
+  line.hide(positions)
   positions
 }
 
@@ -52,12 +53,12 @@ fn is_lone_hex(line: Scan, book: Dictionary, at: Int) -> Bool {
 // "hex drive" is.
 pub fn read(edit line: Scan, book: Dictionary, positions: [Int], head: Text?) -> List<Mention> {
   var mentions = List<Mention>()
-  if head is some("hex" | "hex flange" | "hex washer") { return mentions }
+  line.unhide(positions)
   for at in positions {
-    if book.meaning("hex drive") is some(facts) {
+    if head is some("hex" | "hex flange" | "hex washer") {
+      line.mark(at, at + 1, :filler)
+    } else if book.meaning("hex drive") is some(facts) {
       mentions += phrases.take_term(edit line, at, Found { end: at + 1, facts })
-    } else {
-      line.mark(at, at + 1, :leftover)
     }
   }
 

@@ -11,6 +11,10 @@ import ./words
 // A fact, and the tokens that state it. A precise term has several words, or gives a grade.
 pub data Mention { fact: Fact, start: Int, end: Int, is_precise: Bool }
 
+pub fn positions(mentions: [Mention]) -> List<Int> {
+  mentions.flat_map(mention => scan.between(mention.start, mention.end))
+}
+
 // The dictionary is consulted twice. Phrases such as "GR 5" go before the size is read, so that
 // their numbers aren't mistaken for it. Those that could be a piece of it, such as the 304 in
 // "x 304", wait until after, so they can't break into it.

@@ -17,8 +17,32 @@ pub fn Scan.mark(edit self, start: Int, end: Int, role: Role) {
   for at in start..end { @tokens[at].role = role }
 }
 
+// Keeps these tokens from the stages that run until they're unhidden.
+pub fn Scan.hide(edit self, positions: [Int]) {
+  for at in positions { @tokens[at].role = :hidden }
+}
+
+// They're then left over, for a later stage to take.
+pub fn Scan.unhide(edit self, positions: [Int]) {
+  for at in positions { @tokens[at].role = :leftover }
+}
+
 pub fn Scan.explain(edit self, attribute: Attribute, text: Str) {
   @notes.push(Note { attribute, text })
+}
+
+// The positions from `start` up to `end`.
+pub fn between(start: Int, end: Int) -> List<Int> {
+  List.filled_by(end - start, offset => start + offset)
+}
+
+pub fn Scan.positions(self, is_wanted: fn(Token) -> Bool) -> List<Int> {
+  var found = List<Int>()
+  for at, token in @tokens {
+    if is_wanted(token) { found.push(at) }
+  }
+
+  found
 }
 
 // The first position that was read as the attribute, and the one after the last.

@@ -5,7 +5,7 @@ import ./scan { Scan }
 import ./spacing
 import ./trade_terms
 
-// Returns the words that can give a spacing, and then the vague ones, which it highlights. A screw
+// Returns the words that can give a spacing, and then the vague ones, which it hides. A screw
 // that cuts its own thread has a coarse and a fine of its own, unless the line says UNC or UNF.
 pub fn find(edit line: Scan, mentions: [Mention]) -> (List<Mention>, List<Mention>) {
   all = mentions.filter(it => it.fact is :series(_))
@@ -13,14 +13,16 @@ pub fn find(edit line: Scan, mentions: [Mention]) -> (List<Mention>, List<Mentio
     mentions.any(it => it.fact is :feature(name) and trade_terms.own_thread_features.has(name))
   if not has_own_thread or all.any(it => it.fact is :series(:unc | :unf)) { return (all, []) }
   vague = all.filter(it => it.fact is :series(:coarse | :fine))
-  for mention in vague { line.mark(mention.start, mention.end, :conflict) }
+  line.hide(phrases.positions(vague))
   (all.filter(it => it.fact is :series(:metric)), vague)
 }
 
-// Vague words stay highlighted, unless the line states a spacing to check them against.
+// Vague words are highlighted, unless the line states a spacing to check them against.
 pub fn check_vague(edit line: Scan, edit thread: Thread?, vague: [Mention]) {
   if vague.is_empty() { return }
+  line.unhide(phrases.positions(vague))
   if thread?.spacing is none {
+    for mention in vague { line.mark(mention.start, mention.end, :conflict) }
     line.explain(
       :spacing,
       "This screw cuts its own thread, so “coarse” or “fine” gives no spacing.",

@@ -9,8 +9,8 @@ pub type Kind = word | number | dash
 // What stands between a token and the one before it. A semicolon counts as a comma.
 pub type Gap = nothing | space | punctuation | comma
 
-// What the later stages have made of a token.
-pub type Role = leftover | filler | conflict | gives(Attribute)
+// What the later stages have made of a token. It's hidden only for a while, and never in a reading.
+pub type Role = leftover | filler | conflict | gives(Attribute) | hidden
 
 // `start` and `end` are its bytes in the description, and `text` is its plain, upper-case spelling.
 pub data Token { kind: Kind, text: Text, start: Size, end: Size, gap: Gap, role: Role = :leftover }

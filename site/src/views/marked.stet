@@ -6,7 +6,7 @@ pub view Marked(pieces: [Piece], has_captions: Bool = false) {
   <span class="marked" class.captioned={has_captions}>
     for at, piece in pieces key at {
       match piece.role {
-        :filler => <span class="filler">{piece.text}</span>
+        :filler | :hidden => <span class="filler">{piece.text}</span>
         :gives(attribute) => <span class="piece" data-attribute={attribute} title={attribute.label}>
           {piece.text}
         </span>
