@@ -10,7 +10,7 @@ import ./length
 import ./naming
 import ./order
 import ./phrases
-import ./scan { Note, Scan }
+import ./scan { Doubt, Note, Scan }
 import ./series
 import ./spacing
 import ./tokens { Role, Token }
@@ -80,93 +80,109 @@ fn read(take line: Scan, book: Dictionary) -> Reading {
   distractions = asides.find(line) + codes.whitworth_letters(line)
   line.hide(distractions)
   written = copy line
-  var part = read_size(edit line, written)
+  read_size(edit line, written)
   line.unhide(distractions)
 
   mentions += phrases.look_up(edit line, book, :after_size)
   (definite, vague) = series.find(edit line, mentions)
-  if part.length is none and definite.is_empty() {
-    spacing.doubt_lone_number(edit line, edit part.thread)
-  }
+  if definite.is_empty() { withdraw(edit line, spacing.doubt_lone_number(line)) }
 
   // The same leftover digits may put both the diameter and the length in doubt.
-  doubt = diameter.find_doubt(line, part.system())
-  length.doubt_half(edit line, edit part)
-  length.doubt_counts(edit line, edit part)
-  if doubt is some(found) { leave_diameter_unread(edit line, edit part, found, written) }
-  series.apply(edit line, edit part.thread, definite)
-  series.check_vague(edit line, edit part.thread, vague)
+  (half, count) = (diameter.doubt_half(line), diameter.doubt_count(line))
+  withdraw(edit line, length.doubt_half(line))
+  withdraw(edit line, length.doubt_counts(line))
+  if half is some(doubt) {
+    withdraw_diameter(edit line, doubt, with_point(written, doubt.positions[0]))
+  } else if count is some(doubt) {
+    withdraw_diameter(edit line, doubt, without_count(written, doubt.positions[0]))
+  }
+
+  series.apply(edit line, definite)
+  series.check_vague(edit line, vague)
 
   naming.doubt_lone_flange(edit line, mentions)
-  part.head = naming.settle(edit line, mentions, :head)
-  mentions += hex_drives.read(edit line, book, hex_words, part.head)
-  part.material = naming.settle(edit line, mentions, :material)
-  part.finish = naming.settle(edit line, mentions, :finish)
-  part.grade = naming.settle(edit line, mentions, :grade)
-  part.drive = naming.settle(edit line, mentions, :drive)
-  part.feature = naming.features(edit line, mentions)
+  line.part.head = naming.settle(edit line, mentions, :head)
+  mentions += hex_drives.read(edit line, book, hex_words)
+  line.part.material = naming.settle(edit line, mentions, :material)
+  line.part.finish = naming.settle(edit line, mentions, :finish)
+  line.part.grade = naming.settle(edit line, mentions, :grade)
+  line.part.drive = naming.settle(edit line, mentions, :drive)
+  line.part.feature = naming.features(edit line, mentions)
 
   pieces = cut_into_pieces(line.description, line.tokens)
-  part.doubts = pieces.filter(piece => piece.is_doubtful()).map(piece => piece.text)
+  line.part.doubts = pieces.filter(piece => piece.is_doubtful()).map(piece => piece.text)
   says_plated = line.tokens.any(token => words.plating.has(token.text))
-  Reading { part, pieces, notes: line.notes, says_plated }
+  Reading { part: line.part, pieces, notes: line.notes, says_plated }
 }
 
 // `written` is a copy of the line as it comes in.
-fn read_size(edit line: Scan, written: Scan) -> Part {
+fn read_size(edit line: Scan, written: Scan) {
   across = diameter.read(edit line)
-  thread = spacing.read(edit line, across)
-  size = Part { thread, length: length.read(edit line, thread?.system) }
-  pair = order.unsettled_pair(written, line, size) else return size
+  line.part.thread = spacing.read(edit line, across)
+  line.part.length = length.read(edit line, line.part.system())
+  pair = order.unsettled_pair(written, line, line.part) else return
 
   // Nothing that rested on that diameter can be kept, but a spacing with a label doesn't need one.
-  line.tokens = written.tokens
-  line.notes = written.notes
-  line.mark(pair.start, pair.end, :conflict)
+  (line.tokens, line.part, line.notes) = (written.tokens, written.part, written.notes)
+  both = scan.between(pair.start, pair.end)
   why = "The bolt would be shorter than it's wide, so the length may come first. "
     + "Add “dia” to the first measure if it's the diameter, or else swap them."
-  line.explain(:diameter, why)
-  line.explain(:length, "It can't be told from the diameter.")
-  Part { thread: spacing.read(edit line, pair.system.map(system => Thread { system })) }
+  line.leave_unread(Doubt(:diameter, both, why))
+  line.leave_unread(Doubt(:length, both, "It can't be told from the diameter."))
+  line.part.thread = spacing.read(edit line, pair.system.map(system => Thread { system }))
+}
+
+// If there's a doubt, the measure that was read goes, and so does the reason that was given for it.
+fn withdraw(edit line: Scan, found: Doubt?) {
+  doubt = found else return
+  if doubt.attribute == :length {
+    line.part.length = none
+  } else {
+    edit thread = line.part.thread else panic("the thread was read")
+    if doubt.attribute == :diameter { thread.diameter = none } else { thread.spacing = none }
+  }
+
+  line.notes.retain(note => note.attribute != doubt.attribute)
+  line.leave_unread(doubt)
 }
 
 // The diameter was what told the spacing from the length, so each of those is kept only if it's
-// the same when the digits are read in the other way.
-fn leave_diameter_unread(edit line: Scan, edit part: Part, doubt: diameter.Doubt, written: Scan) {
-  edit thread = part.thread else panic("a diameter was read")
-  is_bare = line.tokens.count(token => token.role == :gives(:diameter)) == 1
-  line.recast(:diameter, :filler)
-  line.take_back(:diameter, doubt.start, doubt.end, doubt.cause.why)
-  thread.diameter = none
+// the same in `other_way`, which is the line with those digits taken in their other sense.
+fn withdraw_diameter(edit line: Scan, doubt: Doubt, other_way: Scan?) {
+  was_read = line.read_as(:diameter)
+  for at in was_read { line.mark(at, at + 1, :filler) }  // An M or a unit isn't in doubt.
+  withdraw(edit line, doubt)
 
-  var other_way = copy written
-  match doubt.cause {
-    :comma if written.as_decimal(doubt.start) is none => return
-    :comma => other_way.join_decimals([doubt.start])
-    :count => other_way.hide([doubt.start])
-  }
-
-  other = read_size(edit other_way, copy other_way)
-  if other.thread is none {
+  written = other_way else return
+  var other = copy written
+  read_size(edit other, written)
+  if other.part.thread is none {
     // In `4,8 x 1"`, only the guess that 8 is a gauge made an inch thread.
-    if is_bare and thread.spacing is none { part.thread = none }
+    if was_read.size == 1 and not line.part.has(:spacing) { line.part.thread = none }
     return
   }
 
-  if thread.spacing is not none and thread.spacing != other.spacing() {
-    doubt_with_diameter(edit line, :spacing)
-    thread.spacing = none
+  why = "It depends on how the diameter is read."
+  if line.part.has(:spacing) and line.part.spacing() != other.part.spacing() {
+    withdraw(edit line, Doubt(:spacing, line.read_as(:spacing), why))
   }
 
-  if part.length is not none and part.length != other.length {
-    doubt_with_diameter(edit line, :length)
-    part.length = none
+  if line.part.has(:length) and line.part.length != other.part.length {
+    withdraw(edit line, Doubt(:length, line.read_as(:length), why))
   }
 }
 
-fn doubt_with_diameter(edit line: Scan, attribute: Attribute) {
-  line.recast(attribute, :conflict)
-  line.explain_instead(attribute, "It depends on how the diameter is read.")
+fn with_point(line: Scan, at: Int) -> Scan? {
+  if line.as_decimal(at) is none { return none }
+  var joined = copy line
+  joined.join_decimals([at])
+  joined
+}
+
+fn without_count(line: Scan, at: Int) -> Scan {
+  var rest = copy line
+  rest.hide([at])
+  rest
 }
 
 // Neighboring tokens with the same role make one piece, but leftovers are kept a word apart, since

@@ -7,7 +7,7 @@ import ./commas
 import ./counts
 import ./figures { Figure }
 import ./labels
-import ./scan { Scan }
+import ./scan { Doubt, Scan }
 import ./words
 
 const widest_inches = 6.0
@@ -320,43 +320,29 @@ fn length_comes_later(line: Scan, figure: Figure, last_length: Int?) -> Bool {
   last_length is some(at) and at >= figure.end
 }
 
-// The numbers to highlight in place of a diameter that turns out to be a guess.
-pub data Doubt { start: Int, end: Int, cause: Cause }
-
-pub table Cause | why: Str {
-  comma         | commas.why
-  count         | "One of these numbers could be a count. A dash with no spaces joins a mixed number."
-}
-
-// This waits for the dictionary, since it goes by what's left over.
-pub fn find_doubt(line: Scan, system: System?) -> Doubt? {
-  (first, after) = try line.span(:diameter)
-  half_of_a_number(line, first, after, system) else joined_to_a_count(line, first, after)
-}
-
 // The 5 in "3,5 mm x 16 mm" may be half of 3.5, and so may the 6 in "M6,3 x 25".
-fn half_of_a_number(line: Scan, first: Int, after: Int, system: System?) -> Doubt? {
+pub fn doubt_half(line: Scan) -> Doubt? {
+  (first, after) = try line.span(:diameter)
+
   // It ends with its spacing.
   if figures.slashed_thread(line, after - 1) is not none { return none }
-  (start, end) = try commas.overrun(line, first, after, system)
-  tokens = line.tokens[start..end]
-  Doubt {
-    start: start + try tokens.find_where(token => token.kind == :number),
-    end: start + 1 + try tokens.find_last_where(token => token.kind == :number),
-    cause: :comma,
-  }
+  (start, end) = try commas.overrun(line, first, after, line.part.system())
+  numbers = scan.between(start, end).filter(at => line.tokens[at].kind == :number)
+  Doubt(:diameter, scan.between(try numbers.first(), 1 + try numbers.last()), commas.why)
 }
 
 // The 16 in "Pack of 4 3/8-16" is no spacing for 4-3/8, which suggests that the 4 is a count.
-fn joined_to_a_count(line: Scan, first: Int, after: Int) -> Doubt? {
+pub fn doubt_count(line: Scan) -> Doubt? {
+  (first, after) = try line.span(:diameter)
   fraction = first + try line.tokens[first..after].find_where(token => token.text.has('/'))
   whole = try counts.whole_before(line, fraction)
   has_odd_spacing = words.sign_for(line.text(after - 1)) != :diameter
     and line.sign(after) == :dash
     and line.is_number(after + 1)
-  if whole >= first and (has_odd_spacing or counts.are_box_and_case(line, fraction)) {
-    Doubt { start: whole, end: fraction + 1, cause: :count }
-  } else {
-    none
+  if whole < first or not (has_odd_spacing or counts.are_box_and_case(line, fraction)) {
+    return none
   }
+
+  why = "One of these numbers could be a count. A dash with no spaces joins a mixed number."
+  Doubt(:diameter, scan.between(whole, fraction + 1), why)
 }

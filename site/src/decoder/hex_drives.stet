@@ -51,11 +51,11 @@ fn is_lone_hex(line: Scan, book: Dictionary, at: Int) -> Bool {
 
 // A hex head is turned by its own flats, so there the words add nothing. Elsewhere they're read as
 // "hex drive" is.
-pub fn read(edit line: Scan, book: Dictionary, positions: [Int], head: Text?) -> List<Mention> {
+pub fn read(edit line: Scan, book: Dictionary, positions: [Int]) -> List<Mention> {
   var mentions = List<Mention>()
   line.unhide(positions)
   for at in positions {
-    if head is some("hex" | "hex flange" | "hex washer") {
+    if line.part.head is some("hex" | "hex flange" | "hex washer") {
       line.mark(at, at + 1, :filler)
     } else if book.meaning("hex drive") is some(facts) {
       mentions += phrases.take_term(edit line, at, Found { end: at + 1, facts })

@@ -1,11 +1,11 @@
 // Finds the length, among the numbers that the thread didn't take.
-import ../parts/part { Length, Part, System }
+import ../parts/part { Length, System }
 import ./codes
 import ./commas
 import ./counts
 import ./figures { Figure }
 import ./labels
-import ./scan { Scan }
+import ./scan { Doubt, Scan }
 import ./words
 
 pub fn read(edit line: Scan, system: System?) -> Length? {
@@ -30,26 +30,23 @@ pub fn read(edit line: Scan, system: System?) -> Length? {
 }
 
 // The 12 in "x 12,5" may be half of 12.5, and so may the 5 in "12,5 mm long".
-pub fn doubt_half(edit line: Scan, edit part: Part) {
-  (first, after) = line.span(:length) else return
-  (start, end) = commas.overrun(line, first, after, part.system()) else return
-  line.take_back(:length, start, end, commas.why)
-  part.length = none
+pub fn doubt_half(line: Scan) -> Doubt? {
+  (first, after) = try line.span(:length)
+  (start, end) = try commas.overrun(line, first, after, line.part.system())
+  Doubt(:length, scan.between(start, end), commas.why)
 }
 
 // The 100/1000 in "x 2 100/1000" may be box and case counts, or a tenth of an inch.
-pub fn doubt_counts(edit line: Scan, edit part: Part) {
-  if part.length is none { return }
-  (first, after) = line.span(:length) else return
+pub fn doubt_counts(line: Scan) -> Doubt? {
+  (first, after) = try line.span(:length)
 
   // Counts that make no mixed number, such as 50/600, are still left over after the length.
   next = if line.sign(after) == :dash { after + 1 } else { after }
   end = if line.is_number(next) and counts.are_box_and_case(line, next) { next + 1 } else { after }
-  if not any at in first..end { counts.are_box_and_case(line, at) } { return }
+  if not any at in first..end { counts.are_box_and_case(line, at) } { return none }
 
   why = "The fraction could be box and case counts. If it's a measure, write it as a decimal."
-  line.take_back(:length, first, end, why)
-  part.length = none
+  Doubt(:length, scan.between(first, end), why)
 }
 
 // Once there's a thread, a number with a unit will do, or a fraction right after the thread.

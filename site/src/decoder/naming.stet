@@ -2,7 +2,7 @@
 import ../parts/part { Attribute }
 import ./dictionary { Fact }
 import ./phrases { Mention }
-import ./scan { Scan }
+import ./scan { Doubt, Scan }
 import ./trade_terms
 import ./words
 
@@ -15,8 +15,8 @@ pub fn doubt_lone_flange(edit line: Scan, mentions: [Mention]) {
 
   if heads.is_empty() or not is_only_a_flange { return }
   if not mentions.any(it => it.fact is :drive(name) and name != "hex") { return }
-  for head in heads { line.mark(head.start, head.end, :conflict) }
-  line.explain(:head, "With this drive, a flange may not be a hex flange. Add “hex” if it is one.")
+  why = "With this drive, a flange may not be a hex flange. Add “hex” if it is one."
+  line.leave_unread(Doubt(:head, phrases.positions(heads), why))
 }
 
 // Returns the attribute's value. If the line gives two that disagree, neither can be trusted.
@@ -31,7 +31,7 @@ pub fn settle(edit line: Scan, mentions: [Mention], attribute: Attribute) -> Tex
     return fullest.fact.value()
   }
 
-  dispute(edit line, said, attribute)
+  line.leave_unread(dispute(said, attribute))
   none
 }
 
@@ -42,9 +42,9 @@ fn still_trusted(line: Scan, mentions: [Mention], attribute: Attribute) -> List<
   )
 }
 
-fn dispute(edit line: Scan, said: [Mention], attribute: Attribute) {
-  for mention in said { line.mark(mention.start, mention.end, :conflict) }
-  line.explain(attribute, "The line says {values(said).join(" and ")}, which disagree.")
+fn dispute(said: [Mention], attribute: Attribute) -> Doubt {
+  why = "The line says {values(said).join(" and ")}, which disagree."
+  Doubt(attribute, phrases.positions(said), why)
 }
 
 // "Hex flange" narrows "hex" and "stainless steel" narrows "steel", so a line can say both.
@@ -64,7 +64,7 @@ fn gives_way(broad: Mention, narrow: Fact) -> Bool {
 pub fn features(edit line: Scan, mentions: [Mention]) -> Text? {
   for rivals in trade_terms.rival_features {
     said = still_trusted(line, mentions, :feature).filter(it => rivals.has(it.fact))
-    if values(said).size > 1 { dispute(edit line, said, :feature) }
+    if values(said).size > 1 { line.leave_unread(dispute(said, :feature)) }
   }
 
   names = values(still_trusted(line, mentions, :feature))

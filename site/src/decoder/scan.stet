@@ -1,20 +1,40 @@
 // A description on its way through the stages. Each stage takes the tokens that it understands, and
 // later stages see only what's left.
-import ../parts/part { Attribute }
+import ../parts/part { Attribute, Part }
 import ./tokens { Role, Token }
 import ./words { Sign }
 
 // Why an attribute was read as it was, in words for the buyer.
 pub data Note { attribute: Attribute, text: Text }
 
-pub data Scan { description: Str, tokens: List<Token>, notes: List<Note> = [] }
+// `part` is what has been read so far.
+pub data Scan {
+  description: Str,
+  tokens: List<Token>,
+  part: Part = Part {},
+  notes: List<Note> = [],
+}
 
 pub fn Scan.new(description: Str) -> Scan {
   Scan { description, tokens: tokens.split(description) }
 }
 
+// Takes these tokens, as an attribute's or as filler.
 pub fn Scan.mark(edit self, start: Int, end: Int, role: Role) {
   for at in start..end { @tokens[at].role = role }
+}
+
+// What a line doesn't settle: the tokens to highlight, and what the attribute's stage says of them.
+pub data Doubt { attribute: Attribute, positions: List<Int>, why: Text }
+
+pub fn Doubt.new(attribute: Attribute, positions: List<Int>, why: Str) -> Doubt {
+  Doubt { attribute, positions, why }
+}
+
+// Every highlight but a leftover word's comes from here, so each has its reason.
+pub fn Scan.leave_unread(edit self, doubt: Doubt) {
+  for at in doubt.positions { @tokens[at].role = :conflict }
+  @explain(doubt.attribute, doubt.why)
 }
 
 // Keeps these tokens from the stages that run until they're unhidden.
@@ -45,29 +65,15 @@ pub fn Scan.positions(self, is_wanted: fn(Token) -> Bool) -> List<Int> {
   found
 }
 
+pub fn Scan.read_as(self, attribute: Attribute) -> List<Int> {
+  @positions(token => token.role == :gives(attribute))
+}
+
 // The first position that was read as the attribute, and the one after the last.
 pub fn Scan.span(self, attribute: Attribute) -> (Int, Int)? {
   first = try @tokens.find_where(token => token.role == :gives(attribute))
   last = try @tokens.find_last_where(token => token.role == :gives(attribute))
   (first, last + 1)
-}
-
-// Highlights what a stage took for the attribute, and replaces that stage's reasoning.
-pub fn Scan.take_back(edit self, attribute: Attribute, start: Int, end: Int, why: Str) {
-  @mark(start, end, :conflict)
-  @explain_instead(attribute, why)
-}
-
-pub fn Scan.explain_instead(edit self, attribute: Attribute, why: Str) {
-  @notes.retain(note => note.attribute != attribute)
-  @explain(attribute, why)
-}
-
-// Gives another role to every token that was read as the attribute.
-pub fn Scan.recast(edit self, attribute: Attribute, role: Role) {
-  for edit token in @tokens {
-    if token.role == :gives(attribute) { token.role = role }
-  }
 }
 
 pub fn Scan.spelling(self, start: Int, end: Int) -> Text {

@@ -1,7 +1,6 @@
 // The words that stand for a spacing, such as UNC and "coarse".
-import ../parts/part { Thread }
 import ./phrases { Mention }
-import ./scan { Scan }
+import ./scan { Doubt, Scan }
 import ./spacing
 import ./trade_terms
 
@@ -18,27 +17,24 @@ pub fn find(edit line: Scan, mentions: [Mention]) -> (List<Mention>, List<Mentio
 }
 
 // Vague words are highlighted, unless the line states a spacing to check them against.
-pub fn check_vague(edit line: Scan, edit thread: Thread?, vague: [Mention]) {
+pub fn check_vague(edit line: Scan, vague: [Mention]) {
   if vague.is_empty() { return }
   line.unhide(phrases.positions(vague))
-  if thread?.spacing is none {
-    for mention in vague { line.mark(mention.start, mention.end, :conflict) }
-    line.explain(
-      :spacing,
-      "This screw cuts its own thread, so “coarse” or “fine” gives no spacing.",
-    )
+  if not line.part.has(:spacing) {
+    why = "This screw cuts its own thread, so “coarse” or “fine” gives no spacing."
+    line.leave_unread(Doubt(:spacing, phrases.positions(vague), why))
     return
   }
 
   for mention in vague { line.mark(mention.start, mention.end, :gives(:spacing)) }
-  apply(edit line, edit thread, vague)
+  apply(edit line, vague)
 }
 
-pub fn apply(edit line: Scan, edit thread: Thread?, mentions: [Mention]) {
+pub fn apply(edit line: Scan, mentions: [Mention]) {
   for mention in mentions {
     :series(series) = mention.fact else continue
-    if spacing.apply_series(edit line, edit thread, series) { continue }
-    line.mark(mention.start, mention.end, :conflict)
-    line.explain(:spacing, "“{series.label}” doesn't settle on one spacing that fits this size.")
+    if spacing.apply_series(edit line, series) { continue }
+    why = "“{series.label}” doesn't settle on one spacing that fits this size."
+    line.leave_unread(Doubt(:spacing, scan.between(mention.start, mention.end), why))
   }
 }

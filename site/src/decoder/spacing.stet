@@ -7,7 +7,7 @@ import ./counts
 import ./dictionary { Series }
 import ./figures { Figure }
 import ./labels
-import ./scan { Scan }
+import ./scan { Doubt, Scan }
 import ./words
 
 // `thread` is what the diameter's stage found, and this returns it with the spacing added.
@@ -30,23 +30,23 @@ pub fn read(edit line: Scan, thread: Thread?) -> Thread? {
   known = try thread
   if spacing_or_length(line, known) is some(mixed) {
     why = "could be one length, or a spacing and a length. An x before the length settles it."
-    leave_in_doubt(edit line, mixed.start, mixed.end, why)
+    line.leave_unread(doubt_about(line, mixed.start, mixed.end, why))
     return known
   }
 
   figure = unlabeled(line, known) else return known
   if third_measure(line, known, figure) is some(third) {
     why = "could begin with the spacing or with the length. A dash before a spacing settles it."
-    leave_in_doubt(edit line, figure.start - 1, third.end, why)
+    line.leave_unread(doubt_about(line, figure.start - 1, third.end, why))
     return known
   }
 
   accept(edit line, known, figure)
 }
 
-fn leave_in_doubt(edit line: Scan, start: Int, end: Int, why: Str) {
-  line.mark(start, end, :conflict)
-  line.explain(:spacing, "{line.spelling(start, end)} {why}")
+// Its reason begins with the tokens themselves.
+fn doubt_about(line: Scan, start: Int, end: Int, why: Str) -> Doubt {
+  Doubt(:spacing, scan.between(start, end), "{line.spelling(start, end)} {why}")
 }
 
 fn accept(edit line: Scan, thread: Thread, figure: Figure) -> Thread {
@@ -238,30 +238,32 @@ fn suits(thread: Thread, figure: Figure) -> Bool {
 
 // This is for a line with no length and no series. From half an inch up, bolts are as many inches
 // long as they have turns to the inch, so the 16 in "3/4 x 16" could be either.
-pub fn doubt_lone_number(edit line: Scan, edit thread: Thread?) {
-  edit known = thread else return
-  diameter = known.diameter else return
-  if known.system != :inch or 2 * diameter.units < exact.scale { return }
+pub fn doubt_lone_number(line: Scan) -> Doubt? {
+  diameter = try line.part.diameter()
+  if line.part.has(:length) { return none }
+  if line.part.system() != :inch or 2 * diameter.units < exact.scale { return none }
 
-  (start, end) = line.span(:spacing) else return
+  (start, end) = try line.span(:spacing)
   follows_x = words.sign_for(line.text(start - 1)) == :times
   is_labeled = line.tokens[start..end].any(token => token.kind == :word)
     or line.tokens.any(token => words.is_spacing_label(token.text))
 
   // "1/2 x 13 x 3 ft" gives a length, though it couldn't be read.
   has_third = line.sign(end) == :times and line.is_number(end + 1)
-  if not follows_x or is_labeled or has_third { return }
+  if not follows_x or is_labeled or has_third { return none }
 
   why = "could be the spacing or the length. Add “TPI” or “long” to settle it."
-  line.take_back(:spacing, start, end, "{line.spelling(start, end)} {why}")
-  known.spacing = none
+  doubt_about(line, start, end, why)
 }
 
 // Checks a word such as UNC against the thread, and fills in the spacing that it stands for.
 // Returns false if the two disagree, or if the series doesn't settle on one spacing at this size.
-pub fn apply_series(edit line: Scan, edit thread: Thread?, series: Series) -> Bool {
-  if thread is none and series.system is some(system) { thread = Thread { system } }
-  edit known = thread else return false
+pub fn apply_series(edit line: Scan, series: Series) -> Bool {
+  if line.part.thread is none and series.system is some(system) {
+    line.part.thread = Thread { system }
+  }
+
+  known = copy line.part.thread else return false
   if (series.system else known.system) != known.system { return false }
   diameter = known.diameter else return true
   if series == :metric { return true }
@@ -278,9 +280,9 @@ pub fn apply_series(edit line: Scan, edit thread: Thread?, series: Series) -> Bo
   }
 
   if known.spacing is none {
-    known.spacing = implied
+    line.part.thread = Thread { ..known, spacing: implied }
     line.explain(:spacing, "This is the standard {series.label} spacing for the diameter.")
   }
 
-  known.spacing == implied
+  line.part.spacing() == implied
 }
