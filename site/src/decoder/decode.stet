@@ -84,8 +84,8 @@ fn read(take line: Scan, book: Dictionary) -> Reading {
   line.unhide(distractions)
 
   mentions += phrases.look_up(edit line, book, :after_size)
-  (definite, vague) = series.find(edit line, mentions)
-  if definite.is_empty() { withdraw(edit line, spacing.doubt_lone_number(line)) }
+  series_words = series.find(edit line, mentions)
+  if series_words.definite.is_empty() { withdraw(edit line, spacing.doubt_lone_number(line)) }
 
   // The same leftover digits may put both the diameter and the length in doubt.
   (half, count) = (diameter.doubt_half(line), diameter.doubt_count(line))
@@ -97,8 +97,7 @@ fn read(take line: Scan, book: Dictionary) -> Reading {
     withdraw_diameter(edit line, doubt, without_count(written, doubt.positions[0]))
   }
 
-  series.apply(edit line, definite)
-  series.check_vague(edit line, vague)
+  series.apply(edit line, series_words)
 
   naming.doubt_lone_flange(edit line, mentions)
   line.part.head = naming.settle(edit line, mentions, :head)
@@ -133,7 +132,7 @@ fn read_size(edit line: Scan, written: Scan) {
 }
 
 // If there's a doubt, the measure that was read goes, and so does the reason that was given for it.
-fn withdraw(edit line: Scan, found: Doubt?) {
+fn withdraw(edit line: Scan, take found: Doubt?) {
   doubt = found else return
   if doubt.attribute == :length {
     line.part.length = none

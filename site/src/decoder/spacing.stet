@@ -4,7 +4,6 @@ import ../parts/part { System, Thread }
 import ../parts/threads
 import ./codes
 import ./counts
-import ./dictionary { Series }
 import ./figures { Figure }
 import ./labels
 import ./scan { Doubt, Scan }
@@ -254,35 +253,4 @@ pub fn doubt_lone_number(line: Scan) -> Doubt? {
 
   why = "could be the spacing or the length. Add “TPI” or “long” to settle it."
   doubt_about(line, start, end, why)
-}
-
-// Checks a word such as UNC against the thread, and fills in the spacing that it stands for.
-// Returns false if the two disagree, or if the series doesn't settle on one spacing at this size.
-pub fn apply_series(edit line: Scan, series: Series) -> Bool {
-  if line.part.thread is none and series.system is some(system) {
-    line.part.thread = Thread { system }
-  }
-
-  known = copy line.part.thread else return false
-  if (series.system else known.system) != known.system { return false }
-  diameter = known.diameter else return true
-  if series == :metric { return true }
-
-  row = threads.standard(known.system, diameter)
-  is_fine = series is :unf | :fine
-  (usual, opposite) = if is_fine { (row.fine, row.coarse) } else { (row.coarse, row.fine) }
-  implied = usual else {
-    // With no one standard, a spacing only has to be on the right side of the other series.
-    given = known.spacing else return false
-    other = opposite else return true
-    is_finer = (given.units > other.units) == (known.system == :inch)
-    return given != other and is_finer == is_fine
-  }
-
-  if known.spacing is none {
-    line.part.thread = Thread { ..known, spacing: implied }
-    line.explain(:spacing, "This is the standard {series.label} spacing for the diameter.")
-  }
-
-  line.part.spacing() == implied
 }
