@@ -3,6 +3,7 @@ import ../parts/part { Attribute, Part, Thread }
 import ../rules/filling { Ruling }
 import ./asides
 import ./codes
+import ./commas
 import ./diameter
 import ./dictionary { Dictionary }
 import ./hex_drives
@@ -51,23 +52,8 @@ pub fn decode(description: Str, book: Dictionary) -> Reading {
   claim result.rulings.is_empty()
 
   var line = Scan(description)
-  join_decimal_pitches(edit line, book)
+  commas.join_pitches(edit line, book, trial => read(trial, book).part.thread)
   read(line, book)
-}
-
-// The comma in "pitch 1,25" is judged by the diameter, and the 25 could be taken for that. So the
-// line is first read as if every such comma were a point.
-fn join_decimal_pitches(edit line: Scan, book: Dictionary) {
-  pitches = spacing.pitches_with_commas(line)
-  if pitches.is_empty() { return }
-  var joined = copy line
-  joined.join_decimals(pitches)
-  thread = read(joined, book).part.thread else return
-
-  // With its grade taken out, "1,25 mm length 8.8" shows which number the label belongs to.
-  var named = copy line
-  _ = phrases.look_up(edit named, book, :before_size)
-  line.join_decimals(pitches.filter(at => spacing.is_decimal_pitch(named, at, thread)))
 }
 
 fn read(take line: Scan, book: Dictionary) -> Reading {
@@ -88,11 +74,11 @@ fn read(take line: Scan, book: Dictionary) -> Reading {
   if series_words.definite.is_empty() { withdraw(edit line, spacing.doubt_lone_number(line)) }
 
   // The same leftover digits may put both the diameter and the length in doubt.
-  (half, count) = (diameter.doubt_half(line), diameter.doubt_count(line))
-  withdraw(edit line, length.doubt_half(line))
+  (half, count) = (commas.doubt_diameter(line), diameter.doubt_count(line))
+  withdraw(edit line, commas.doubt_length(line))
   withdraw(edit line, length.doubt_counts(line))
   if half is some(doubt) {
-    withdraw_diameter(edit line, doubt, with_point(written, doubt.positions[0]))
+    withdraw_diameter(edit line, doubt, commas.other_way(written, doubt))
   } else if count is some(doubt) {
     withdraw_diameter(edit line, doubt, without_count(written, doubt.positions[0]))
   }
@@ -169,13 +155,6 @@ fn withdraw_diameter(edit line: Scan, doubt: Doubt, other_way: Scan?) {
   if line.part.has(:length) and line.part.length != other.part.length {
     withdraw(edit line, Doubt(:length, line.read_as(:length), why))
   }
-}
-
-fn with_point(line: Scan, at: Int) -> Scan? {
-  if line.as_decimal(at) is none { return none }
-  var joined = copy line
-  joined.join_decimals([at])
-  joined
 }
 
 fn without_count(line: Scan, at: Int) -> Scan {

@@ -3,7 +3,6 @@ import ../parts/exact { Exact }
 import ../parts/part { System, Thread }
 import ../parts/threads
 import ./codes
-import ./commas
 import ./counts
 import ./figures { Figure }
 import ./labels
@@ -318,17 +317,6 @@ fn taken_as(figure: Figure, system: System, reason: Str) -> Candidate {
 fn length_comes_later(line: Scan, figure: Figure, last_length: Int?) -> Bool {
   if line.sign(figure.end) is some(:long | :length) { return false }
   last_length is some(at) and at >= figure.end
-}
-
-// The 5 in "3,5 mm x 16 mm" may be half of 3.5, and so may the 6 in "M6,3 x 25".
-pub fn doubt_half(line: Scan) -> Doubt? {
-  (first, after) = try line.span(:diameter)
-
-  // It ends with its spacing.
-  if figures.slashed_thread(line, after - 1) is not none { return none }
-  (start, end) = try commas.overrun(line, first, after, line.part.system())
-  numbers = scan.between(start, end).filter(at => line.tokens[at].kind == :number)
-  Doubt(:diameter, scan.between(try numbers.first(), 1 + try numbers.last()), commas.why)
 }
 
 // The 16 in "Pack of 4 3/8-16" is no spacing for 4-3/8, which suggests that the 4 is a count.

@@ -1,7 +1,6 @@
 // Finds the length, among the numbers that the thread didn't take.
 import ../parts/part { Length, System }
 import ./codes
-import ./commas
 import ./counts
 import ./figures { Figure }
 import ./labels
@@ -27,13 +26,6 @@ pub fn read(edit line: Scan, system: System?) -> Length? {
   line.mark(figure.start, figure.end, :gives(:length))
   line.explain(:length, reason(figure, unit, system))
   Length(figure.amount, unit)
-}
-
-// The 12 in "x 12,5" may be half of 12.5, and so may the 5 in "12,5 mm long".
-pub fn doubt_half(line: Scan) -> Doubt? {
-  (first, after) = try line.span(:length)
-  (start, end) = try commas.overrun(line, first, after, line.part.system())
-  Doubt(:length, scan.between(start, end), commas.why)
 }
 
 // The 100/1000 in "x 2 100/1000" may be box and case counts, or a tenth of an inch.

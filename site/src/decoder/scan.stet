@@ -112,24 +112,4 @@ pub fn Scan.gap_before(self, at: Int) -> Str {
   @description[(@tokens.get(at - 1)?.end else 0)..(@tokens.get(at)?.start else @description.size)]
 }
 
-// What the number at this position and the next would be, if the comma between them were a point.
-pub fn Scan.as_decimal(self, at: Int) -> Text? {
-  if @gap_before(at + 1) != "," { return none }
-  (whole, decimals) = ((try @tokens.get(at)).text, (try @tokens.get(at + 1)).text)
-  if "{whole}{decimals}".bytes.all(byte => byte.is_digit()) { "{whole}.{decimals}" } else { none }
-}
-
-// Makes one token of the number at each of these positions and its decimals.
-pub fn Scan.join_decimals(edit self, positions: [Int]) {
-  var joined = List<Token>(), from = 0
-  for at in positions {
-    text = @as_decimal(at) else panic("a comma and digits follow")
-    joined.extend(@tokens[from..at])
-    joined.push(Token { ..@tokens[at], text, end: @tokens[at + 1].end })
-    from = at + 2
-  }
-
-  @tokens = joined + @tokens[from..]
-}
-
 pub fn Scan.sign(self, at: Int) -> Sign? { words.sign_for((try @leftover(at)).text) }

@@ -84,31 +84,6 @@ fn labeled(line: Scan, at: Int, thread: Thread?) -> (Figure, System)? {
   }
 }
 
-// Finds each 1 in "pitch 1,25".
-pub fn pitches_with_commas(line: Scan) -> List<Int> {
-  var positions = List<Int>()
-  for at in 1..line.tokens.size {
-    if words.is_pitch_in_full(line.text(at - 1)) and line.as_decimal(at) is not none {
-      positions.push(at)
-    }
-  }
-
-  positions
-}
-
-// Otherwise the comma divides a pitch from a length, as in "M6, pitch 1,20 mm".
-pub fn is_decimal_pitch(line: Scan, at: Int, thread: Thread) -> Bool {
-  if figures.read(line, at + 1) is some(decimals) and labels.is_called_long(line, decimals.end) {
-    return false
-  }
-
-  pitch = exact.read(line.as_decimal(at) else return false) else return false
-  thread.system == :metric
-    and thread.diameter is some(diameter)
-    and threads.is_usual(:metric, diameter, pitch)
-    and threads.is_listed_pitch(pitch)
-}
-
 // The figure takes in its label, at one end or the other.
 fn owns_its_label(line: Scan, figure: Figure) -> Bool {
   if line.is_number(figure.start) {

@@ -2,6 +2,7 @@
 // "M6X20SS" is five tokens.
 import unicode
 import ../parts/part { Attribute }
+import ./commas
 import ./words
 
 pub type Kind = word | number | dash
@@ -16,10 +17,7 @@ pub type Role = leftover | filler | conflict | gives(Attribute) | hidden
 pub data Token { kind: Kind, text: Text, start: Size, end: Size, gap: Gap, role: Role = :leftover }
 
 // This many bytes have room for a padded "mm length: 1".
-const lookahead = 40
-
-// No part of a metric size comes this many tokens after its M.
-const lookback = 60
+pub const lookahead = 40
 
 pub fn split(description: Str) -> List<Token> {
   var tokens = List<Token>(), gap = Gap.punctuation, at = 0
@@ -56,7 +54,7 @@ pub fn split(description: Str) -> List<Token> {
 // Returns the kind and the size of what `rest` starts with. A separator has no kind.
 fn measure_token(done: Str, rest: Str, char: Char, before: [Token]) -> (Kind?, Int) {
   if char.is_digit() {
-    return (:number, decimal_comma_size(rest, before) else number_size(rest))
+    return (:number, commas.decimal_size(rest, before) else number_size(rest))
   }
 
   if char == '.' and has_digit_at(rest, 1) {
@@ -136,62 +134,7 @@ fn number_size(rest: Str) -> Int {
   }
 }
 
-// The comma in "M8x1,25" is a decimal point, but those in "M6x20,8.8" and "1/4-20x1,18-8" aren't.
-// So it counts only in a small number, within a metric size.
-fn decimal_comma_size(rest: Str, before: [Token]) -> Int? {
-  if rest[0] is not '0'..='5' or rest.get(1) != ',' or not has_digit_at(rest, 2) { return none }
-  size = if has_digit_at(rest, 3) { 4 } else { 3 }
-  if has_digit_at(rest, size) or rest.get(size) is some('.' | '/') { return none }
-
-  // In "M6x1,18-8" the two digits begin a grade. Those of a pitch end in 0 or 5.
-  if size == 4 and rest.get(4) == '-' and rest[3] is not '0' | '5' { return none }
-  if not leads_into_size(try before.last()) { return none }
-  if ends_in_dashed_name(before) { return none }
-
-  // No diameter has two decimal places, so "M5,20" is two numbers. So is "M8x1,40 mm long".
-  if size == 4 and is_m(try before.last()) { return none }
-  label = label_at_start(rest[size..])
-  if label == :length and awaits_whole_thread_size(before) { return none }
-
-  // No pitch is 5.1, so "M8x5,1 pitch" is too.
-  if label == :spacing and size == 3 and rest[0] != '0' and rest[2] is '1'..='4' { return none }
-  recent = before[max(0, before.size - lookback)..]
-  if recent.any(is_m) { size } else { none }
-}
-
-fn is_m(token: Token) -> Bool { words.sign_for(token.text) == :metric }
-
-fn leads_into_size(token: Token) -> Bool {
-  words.sign_for(token.text) is some(:metric | :times | :dash) or words.is_pitch_prefix(token.text)
-}
-
-// Whether a diameter comes next, or a pitch that could be a whole number, as they can from M6 up.
-fn awaits_whole_thread_size(line: [Token]) -> Bool {
-  if line.last() is some(last) and (is_m(last) or words.is_pitch_prefix(last.text)) { return true }
-  [.., diameter, _] = line else return false
-  diameter.text.to_int() is some(millimeters) and millimeters >= 6
-}
-
-// What the text calls the number before it. "Length" doesn't count if it has a number after it.
-fn label_at_start(text: Str) -> Attribute? {
-  upper = text.first_bytes(lookahead).upper_ascii()
-  after_unit = upper.trim().trim_prefix(words.millimeters).trim()
-  (word, rest) = unicode.split_prefix_where(after_unit, is_letter)
-  has_own_number = has_digit_at(rest.trim_prefix(":").trim(), 0)
-  if words.sign_for(word) == :long or (words.is_length_in_full(word) and not has_own_number) {
-    return :length
-  }
-
-  if words.is_pitch_in_full(word) { :spacing } else { none }
-}
-
-// "A325-" and "Type-" do, but "M8-" and "M3-0,5-" are sizes.
-fn ends_in_dashed_name(line: [Token]) -> Bool {
-  [.., sign, name, dash] = line else return false
-  is_size = name.kind == :number and leads_into_size(sign)
-  dash.kind == :dash and dash.gap == :nothing and not is_size
-}
-
+// A number has a comma in it only if that was taken for a decimal point.
 fn spelling(written: Str) -> Text {
   if words.for_symbol(written) is some(word) { return word }
   if written.bytes.all(byte => byte < 128) { return written.upper_ascii().replace(",", ".") }
@@ -203,9 +146,9 @@ fn first_char(text: Str) -> Char? {
   rest.next_char()
 }
 
-fn has_digit_at(text: Str, at: Int) -> Bool { text.get(at) is some('0'..='9') }
+pub fn has_digit_at(text: Str, at: Int) -> Bool { text.get(at) is some('0'..='9') }
 
-fn is_letter(char: Char) -> Bool { unicode.is_letter(char) }
+pub fn is_letter(char: Char) -> Bool { unicode.is_letter(char) }
 
 fn is_blank(char: Char) -> Bool {
   char.is_space()
