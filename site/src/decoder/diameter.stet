@@ -3,10 +3,9 @@ import ../parts/exact { Exact }
 import ../parts/part { System, Thread }
 import ../parts/threads
 import ./codes
-import ./counts
 import ./figures { Figure }
 import ./labels
-import ./scan { Doubt, Scan }
+import ./scan { Scan }
 import ./words
 
 const widest_inches = 6.0
@@ -317,20 +316,4 @@ fn taken_as(figure: Figure, system: System, reason: Str) -> Candidate {
 fn length_comes_later(line: Scan, figure: Figure, last_length: Int?) -> Bool {
   if line.sign(figure.end) is some(:long | :length) { return false }
   last_length is some(at) and at >= figure.end
-}
-
-// The 16 in "Pack of 4 3/8-16" is no spacing for 4-3/8, which suggests that the 4 is a count.
-pub fn doubt_count(line: Scan) -> Doubt? {
-  (first, after) = try line.span(:diameter)
-  fraction = first + try line.tokens[first..after].find_where(token => token.text.has('/'))
-  whole = try counts.whole_before(line, fraction)
-  has_odd_spacing = words.sign_for(line.text(after - 1)) != :diameter
-    and line.sign(after) == :dash
-    and line.is_number(after + 1)
-  if whole < first or not (has_odd_spacing or counts.are_box_and_case(line, fraction)) {
-    return none
-  }
-
-  why = "One of these numbers could be a count. A dash with no spaces joins a mixed number."
-  Doubt(:diameter, scan.between(whole, fraction + 1), why)
 }

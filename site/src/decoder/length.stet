@@ -1,10 +1,9 @@
 // Finds the length, among the numbers that the thread didn't take.
 import ../parts/part { Length, System }
 import ./codes
-import ./counts
 import ./figures { Figure }
 import ./labels
-import ./scan { Doubt, Scan }
+import ./scan { Scan }
 import ./words
 
 pub fn read(edit line: Scan, system: System?) -> Length? {
@@ -26,19 +25,6 @@ pub fn read(edit line: Scan, system: System?) -> Length? {
   line.mark(figure.start, figure.end, :gives(:length))
   line.explain(:length, reason(figure, unit, system))
   Length(figure.amount, unit)
-}
-
-// The 100/1000 in "x 2 100/1000" may be box and case counts, or a tenth of an inch.
-pub fn doubt_counts(line: Scan) -> Doubt? {
-  (first, after) = try line.span(:length)
-
-  // Counts that make no mixed number, such as 50/600, are still left over after the length.
-  next = if line.sign(after) == :dash { after + 1 } else { after }
-  end = if line.is_number(next) and counts.are_box_and_case(line, next) { next + 1 } else { after }
-  if not any at in first..end { counts.are_box_and_case(line, at) } { return none }
-
-  why = "The fraction could be box and case counts. If it's a measure, write it as a decimal."
-  Doubt(:length, scan.between(first, end), why)
 }
 
 // Once there's a thread, a number with a unit will do, or a fraction right after the thread.

@@ -6,21 +6,35 @@ import ./scan { Doubt, Scan }
 import ./trade_terms
 import ./words
 
+pub fn settle_head(edit line: Scan, mentions: [Mention]) {
+  if doubt_lone_flange(line, mentions) is some(doubt) { line.leave_unread(doubt) }
+  line.part.head = settle(edit line, mentions, :head)
+}
+
+// A term that's in dispute gives nothing more, so the material goes before its grade and features.
+pub fn settle_rest(edit line: Scan, mentions: [Mention]) {
+  line.part.material = settle(edit line, mentions, :material)
+  line.part.finish = settle(edit line, mentions, :finish)
+  line.part.grade = settle(edit line, mentions, :grade)
+  line.part.drive = settle(edit line, mentions, :drive)
+  line.part.feature = features(edit line, mentions)
+}
+
 // Round heads have flanges too, so the word alone makes no hex flange of a Torx screw.
-pub fn doubt_lone_flange(edit line: Scan, mentions: [Mention]) {
+fn doubt_lone_flange(line: Scan, mentions: [Mention]) -> Doubt? {
   heads = still_trusted(line, mentions, :head)
   is_only_a_flange = heads.all(it => {
     it.fact == trade_terms.hex_flange and words.flange.has(line.spelling(it.start, it.end))
   })
 
-  if heads.is_empty() or not is_only_a_flange { return }
-  if not mentions.any(it => it.fact is :drive(name) and name != "hex") { return }
+  if heads.is_empty() or not is_only_a_flange { return none }
+  if not mentions.any(it => it.fact is :drive(name) and name != "hex") { return none }
   why = "With this drive, a flange may not be a hex flange. Add “hex” if it is one."
-  line.leave_unread(Doubt(:head, phrases.positions(heads), why))
+  Doubt(:head, phrases.positions(heads), why)
 }
 
 // Returns the attribute's value. If the line gives two that disagree, neither can be trusted.
-pub fn settle(edit line: Scan, mentions: [Mention], attribute: Attribute) -> Text? {
+fn settle(edit line: Scan, mentions: [Mention], attribute: Attribute) -> Text? {
   said = still_trusted(line, mentions, attribute)
   fullest = try said.max_by(mention => mention.fact.value().size)
   if said.all(mention => gives_way(mention, fullest.fact)) {
@@ -61,7 +75,7 @@ fn gives_way(broad: Mention, narrow: Fact) -> Bool {
 }
 
 // A part can have several features, in any order.
-pub fn features(edit line: Scan, mentions: [Mention]) -> Text? {
+fn features(edit line: Scan, mentions: [Mention]) -> Text? {
   for rivals in trade_terms.rival_features {
     said = still_trusted(line, mentions, :feature).filter(it => rivals.has(it.fact))
     if values(said).size > 1 { line.leave_unread(dispute(said, :feature)) }

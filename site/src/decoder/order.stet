@@ -1,21 +1,28 @@
 // The stages take the measure before an x for the diameter, but some suppliers put the length
 // there. This finds the sizes that look the wrong way round, such as `1" x 1/4"`.
-import ../parts/part { Attribute, Length, Part, System }
+import ../parts/part { Attribute, Length, System }
 import ../parts/threads
 import ./codes
 import ./diameter
 import ./figures { Figure }
 import ./labels
 import ./length
-import ./scan { Scan }
+import ./scan { Doubt, Scan }
 
 // Two measures and the x between them. If their units differ, the thread could have either system.
 pub data Pair { start: Int, end: Int, system: System? }
 
-// `written` is the line before its size was read, and `marked` is the line after. `size` is what
-// was read.
-pub fn unsettled_pair(written: Scan, marked: Scan, size: Part) -> Pair? {
-  second = try (figure_read_as(written, marked, :length) else odd_pitch(written, marked, size))
+pub fn Pair.doubts(self) -> List<Doubt> {
+  both = scan.between(@start, @end)
+  why = "The bolt would be shorter than it's wide, so the length may come first. "
+    + "Add “dia” to the first measure if it's the diameter, or else swap them."
+  [Doubt(:diameter, both, why), Doubt(:length, both, "It can't be told from the diameter.")]
+}
+
+// `written` is the line before its size was read, and `marked` is the line after.
+pub fn unsettled_pair(written: Scan, marked: Scan) -> Pair? {
+  size = marked.part
+  second = try (figure_read_as(written, marked, :length) else odd_pitch(written, marked))
   times = second.start - 1
   if written.sign(times) != :times or labels.is_called_long(written, second.end) { return none }
 
@@ -42,13 +49,13 @@ fn figure_read_as(written: Scan, marked: Scan, attribute: Attribute) -> Figure? 
 
 // Finds the 6mm in "30mm x 6mm". It was read as a pitch, but an M30 seldom has that one, and M6 is
 // a standard size.
-fn odd_pitch(written: Scan, marked: Scan, size: Part) -> Figure? {
+fn odd_pitch(written: Scan, marked: Scan) -> Figure? {
   at = try marked.tokens.find_where(
     token => token.role == :gives(:spacing) and token.kind == :number
   )
   pitch = try figures.read(written, at)
   if pitch.unit != :metric or written.sign(pitch.end) == :pitch { return none }
-  if threads.is_usual(:metric, try size.diameter(), pitch.amount) { return none }
+  if threads.is_usual(:metric, try marked.part.diameter(), pitch.amount) { return none }
   if threads.standard(:metric, pitch.amount).coarse is none { none } else { pitch }
 }
 
