@@ -3,6 +3,7 @@ import random { Rng }
 import ../catalog { one_of }
 import ../parts/part { Part }
 import ../suppliers
+import ./cutting
 import ./importing
 import ./workspace { Workspace }
 
@@ -55,7 +56,7 @@ fn written_out(edit rng: Rng, stock: [Stocked]) -> Text {
 }
 
 fn pasted(text: Str) -> Analysis {
-  rows = importing.split(text, importing.guess_separator(text))
+  rows = cutting.cut(text, importing.guess_separator(text)).rows
   var saved = Workspace {}
   _ = saved.apply(:add_lines(importing.read_lines(rows, importing.guess_layout(rows)).lines))
   analysis.analyze(saved.lines, trade)

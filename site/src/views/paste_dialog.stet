@@ -4,7 +4,9 @@ import uploads
 import widgets/dialog
 import widgets/toasts
 import ../state
-import ../stock/importing { Batch, Layout, QuoteWarnings, Row, Separator, Use }
+import ../stock/cutting { QuoteWarnings, Separator }
+import ../stock/importing { Batch, Layout, Use }
+import ../stock/quoting { Row }
 import ./screens
 
 const preview_rows = 3
@@ -14,23 +16,23 @@ pub view PasteDialog(on.close) {
   var separator = Separator.nothing
   var layout = importing.guess_layout([])
   var problem: Text? = none
-  live rows = importing.split(@text, @separator)
-  live quotes = importing.check_quotes(@text, @separator)
-  live batch = importing.read_lines(@rows, @layout)
+  live sheet = cutting.cut(@text, @separator)
+  live batch = importing.read_lines(@sheet.rows, @layout)
 
   // A small edit leaves the guesses as they were, and then the buyer's own choices stand.
   fn set_text(next: Str) {
-    (old_separator, old_layout) = (importing.guess_separator(@text), importing.guess_layout(@rows))
+    (old_separator, old_layout) =
+      (importing.guess_separator(@text), importing.guess_layout(@sheet.rows))
     (@text, @problem) = (next, none)
     new_separator = importing.guess_separator(next)
     if new_separator != old_separator { @separator = new_separator }
-    new_layout = importing.guess_layout(@rows)
+    new_layout = importing.guess_layout(@sheet.rows)
     if new_layout != old_layout { @layout = new_layout }
   }
 
   fn set_separator(next: Separator) {
     @separator = next
-    @layout = importing.guess_layout(@rows)
+    @layout = importing.guess_layout(@sheet.rows)
   }
 
   action open(files: List<File>) {
@@ -77,7 +79,7 @@ pub view PasteDialog(on.close) {
           on.paste={event.stop_propagation()}
         ></textarea>
       </uploads.DropZone>
-      if not @rows.is_empty() {
+      if not @sheet.rows.is_empty() {
         <div class="options">
           <label class="inline">
             "Columns are split by"
@@ -89,8 +91,8 @@ pub view PasteDialog(on.close) {
             <input type="checkbox" checked={edit @layout.has_headings}/>"The first row has headings"
           </label>
         </div>
-        <Columns rows={@rows} layout={edit @layout}/>
-        <Warnings batch={@batch} quotes={@quotes}/>
+        <Columns rows={@sheet.rows} layout={edit @layout}/>
+        <Warnings batch={@batch} quotes={@sheet.warnings}/>
       }
       if @problem is some(message) { <p class="alert danger" role="alert">{message}</p> }
       <footer>
