@@ -1,7 +1,7 @@
 // The buyer's workspace, which is kept in the browser, and what's worked out from it.
 import storage
 import extra/undo { History }
-import ./rules/filling { Rulebook }
+import ./rules/assuming { Rulebook }
 import ./stock/analysis { analyze }
 import ./stock/sample
 import ./stock/workspace { Change, Workspace }

@@ -1,6 +1,6 @@
 // Runs a description through the stages, in order.
 import ../parts/part { Attribute, Part }
-import ../rules/filling { Ruling }
+import ../rules/assuming { Ruling }
 import ./commas
 import ./dictionary { Dictionary }
 import ./guesses
@@ -29,13 +29,13 @@ pub data Reading {
 }
 
 pub fn Reading.is_assumed(self, attribute: Attribute) -> Bool {
-  @rulings.any(ruling => ruling.attribute == attribute and ruling.outcome == :filled)
+  @rulings.any(ruling => ruling.attribute == attribute and ruling.outcome == :assumed)
 }
 
 pub fn Reading.rests_on_rules(self) -> Bool {
   claim result == any attribute: Attribute { @is_assumed(attribute) }
 
-  @rulings.any(ruling => ruling.outcome == :filled)
+  @rulings.any(ruling => ruling.outcome == :assumed)
 }
 
 pub fn Reading.assumed(self) -> List<Attribute> {

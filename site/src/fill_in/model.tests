@@ -1,4 +1,5 @@
-// Compares filled-in lines with a plain model of the ticket, which works on parts and not on words.
+// Compares filled-in lines with a plain model of "Filling in a line from its possible match" in
+// README.md. The model works on parts, and not on words.
 import random { Rng }
 import ../catalog
 import ../decoder/decode { decode }
@@ -8,9 +9,9 @@ import ../decoder/words
 import ../parts/matching { compare }
 import ../parts/part { Part, Thread }
 import ../parts/threads
-import ../rules/filling { Rulebook }
+import ../rules/assuming { Rulebook }
 import ../suppliers { Style }
-import ./completing { fill_in }
+import ./fill_in { fill_in }
 
 const trade = Dictionary(trade_terms.all)
 

@@ -1,7 +1,7 @@
 // Puts house rules, and what they made of a line, into words.
 import ../decoder/decode { Reading }
 import ../parts/wording
-import ./filling { Ruling }
+import ./assuming { Ruling }
 import ./rule { Assumption, Rule }
 
 // For example, "Eisen: if metric thread, assume fine spacing".
@@ -52,7 +52,7 @@ pub fn explain(ruling: Ruling, rules: [Rule]) -> Text {
   names = ruling.winners.map(at => "“{name(rules[at])}”").sorted()
   cited = "the house {if names.size == 1 { "rule" } else { "rules" }} {names.join(" and ")}"
   match ruling.outcome {
-    :filled => "Assumed by {cited}."
+    :assumed => "Assumed by {cited}."
     :disputed => "Not assumed, since {cited} disagree."
     :no_standard_spacing => "Not assumed by {cited}, since that gives no one spacing for this size."
     :no_machine_thread =>

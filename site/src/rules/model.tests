@@ -1,11 +1,11 @@
-// A slow model of the house rules, from the ticket's words. It writes what it assumes into the
-// description, since an assumed value counts as if the line had said it.
+// A slow model of "House rules" in README.md. It writes what it assumes into the description, since
+// an assumed value counts as if the line had said it.
 import random { Rng }
 import ../catalog { one_of }
 import ../decoder/decode { decode }
 import ../parts/part { Attribute, System }
 import ../stock/workspace
-import ./filling { Rulebook }
+import ./assuming { Rulebook }
 import ./rule { Assumption, Name, Rule }
 
 const trade = workspace.dictionary_with([])

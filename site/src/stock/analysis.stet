@@ -7,7 +7,7 @@ import ../parts/grouping { Lot }
 import ../parts/matching { compare, says_everything, says_something }
 import ../parts/part { Part }
 import ../parts/wording
-import ../rules/filling { Rulebook }
+import ../rules/assuming { Rulebook }
 import ./workspace { Line }
 
 part proofs/analysis
@@ -229,7 +229,7 @@ pub fn Analysis.count(self, status: Status) -> Int {
 // How many lines have a value from the rule at this position. Rules that agree each count the line.
 pub fn Analysis.lines_filled_by(self, rule: Size) -> Int {
   @entries.count(entry => {
-    entry.reading.rulings.any(ruling => ruling.outcome == :filled and ruling.winners.has(rule))
+    entry.reading.rulings.any(ruling => ruling.outcome == :assumed and ruling.winners.has(rule))
   })
 }
 

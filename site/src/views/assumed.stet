@@ -1,4 +1,4 @@
-// Says what house rules filled in a line, if anything.
+// Says what house rules assumed for a line, if anything.
 import ../decoder/decode { Reading }
 import ../rules/describing
 

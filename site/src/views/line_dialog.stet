@@ -1,7 +1,7 @@
 // One stock line in full, where its description can be completed or corrected.
 import widgets/dialog
 import widgets/toasts
-import ../fill_in/completing
+import ../fill_in/fill_in
 import ../state
 import ../stock/workspace { Line }
 import ./breakdown { Breakdown }
@@ -74,7 +74,7 @@ view Editor(at: Size, line: Line) {
 }
 
 view FillIn(edit draft: Text, supplier: Str, other: Line) {
-  live filled = completing.fill_in(@draft, supplier, other.description, state.book, state.rulebook)
+  live filled = fill_in.fill_in(@draft, supplier, other.description, state.book, state.rulebook)
 
   fn type_words() {
     @draft = @filled else return

@@ -1,5 +1,6 @@
-// What the claims in ../filling.stet mean, from the ticket's words, and the lemmas behind them.
-part of filling
+// What the claims in ../assuming.stet mean, and the lemmas behind them. They follow "House rules"
+// in README.md, and are kept apart from the code so that one slip can't change both.
+part of assuming
 
 spec fn stays<T: Equal>(said: T?, now: T?) -> Bool { said == none or now == said }
 
@@ -74,7 +75,7 @@ spec fn due_thread(said: Part, fact: Fact?) -> Thread? {
   Thread { ..thread, spacing: if series == :fine { row.fine } else { row.coarse } }
 }
 
-spec fn with_gap_filled(part: Part, attribute: Attribute, fact: Fact?, says_plated: Bool) -> Part {
+spec fn with_assumed(part: Part, attribute: Attribute, fact: Fact?, says_plated: Bool) -> Part {
   if part.has(attribute) { return part }
   name = name_in(fact)
   match attribute {

@@ -1,4 +1,4 @@
-// The last stage fills what a line leaves out, by the buyer's house rules.
+// The last stage assumes what a line leaves out, by the buyer's house rules.
 import unicode
 import ../decoder/decode { Reading, decode }
 import ../decoder/dictionary { Dictionary, Fact }
@@ -8,10 +8,10 @@ import ../parts/part { Attribute, Part, Thread }
 import ../parts/threads
 import ./rule { Rule }
 
-part proofs/filling
+part proofs/assuming
 
-// Whether a gap was filled, or else why not.
-pub type Outcome = filled | disputed | no_standard_spacing | no_machine_thread | plated
+// Whether a value was assumed, or else why not.
+pub type Outcome = assumed | disputed | no_standard_spacing | no_machine_thread | plated
 
 // What came of the rules that won for one attribute. `winners` has their positions in the list.
 pub data Ruling { attribute: Attribute, winners: List<Size>, outcome: Outcome }
@@ -21,7 +21,7 @@ pub data Rulebook { rules: List<Rule> }
 
 pub fn Rulebook.new(rules: [Rule]) -> Rulebook { Rulebook { rules: rules.map(rule => rule.key()) } }
 
-// Decodes a description and fills its gaps. With a blank supplier, only the rules for all apply.
+// Decodes a description and applies the rules. With a blank supplier, only the rules for all apply.
 pub fn Rulebook.read(self, description: Str, supplier: Str, book: Dictionary) -> Reading {
   spec said = decode(description, book)
 
@@ -49,19 +49,19 @@ pub fn Rulebook.read(self, description: Str, supplier: Str, book: Dictionary) ->
 
   // Conditions are tried on this copy, so that none sees an assumed value.
   (stated, key) = (copy reading.part, unicode.name_key(supplier))
-  @fill_gap(edit reading, :spacing, stated, key)
-  @fill_gap(edit reading, :head, stated, key)
-  @fill_gap(edit reading, :material, stated, key)
-  @fill_gap(edit reading, :finish, stated, key)
-  @fill_gap(edit reading, :grade, stated, key)  // This depends on the material.
-  @fill_gap(edit reading, :drive, stated, key)
+  @apply_to(edit reading, :spacing, stated, key)
+  @apply_to(edit reading, :head, stated, key)
+  @apply_to(edit reading, :material, stated, key)
+  @apply_to(edit reading, :finish, stated, key)
+  @apply_to(edit reading, :grade, stated, key)  // This depends on the material.
+  @apply_to(edit reading, :drive, stated, key)
   reading
 }
 
-fn Rulebook.fill_gap(self, edit reading: Reading, attribute: Attribute, said: Part, supplier: Str) {
+fn Rulebook.apply_to(self, edit reading: Reading, attribute: Attribute, said: Part, supplier: Str) {
   spec asked = Question { said, supplier, attribute, material: old reading.part.material }
   claim reading.part
-    == with_gap_filled(old reading.part, attribute, agreed(@rules, asked), old reading.says_plated)
+    == with_assumed(old reading.part, attribute, agreed(@rules, asked), old reading.says_plated)
   claim reading == Reading { ..old reading, part: reading.part, rulings: reading.rulings }
   claim if @rules.is_empty() { reading == old reading }
   claim every it: Attribute {
@@ -127,8 +127,8 @@ fn Rulebook.common_fact(self, winners: [Size], attribute: Attribute, material: T
 
 fn assume(edit part: Part, fact: Fact, says_plated: Bool) -> Outcome {
   proved require not part.has(fact.attribute()) and fact is not :feature(_)
-  claim part == with_gap_filled(old part, fact.attribute(), fact, says_plated)
-  claim (result == :filled) == part.has(fact.attribute())
+  claim part == with_assumed(old part, fact.attribute(), fact, says_plated)
+  claim (result == :assumed) == part.has(fact.attribute())
 
   match fact {
     :series(series) => {
@@ -149,7 +149,7 @@ fn assume(edit part: Part, fact: Fact, says_plated: Bool) -> Outcome {
     :feature(_) => panic("no rule assumes a feature")
   }
 
-  :filled
+  :assumed
 }
 
 fn has_no_machine_thread(part: Part) -> Bool {

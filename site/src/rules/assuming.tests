@@ -7,13 +7,13 @@ const stainless_is_plain = Rule { material: "stainless steel", assumes: :finish(
 const metric_is_coarse = Rule { system: :metric, assumes: :coarse }
 const zinc_is_steel = Rule { finish: "zinc", assumes: :material("steel", none) }
 
-fn filled(description: Str, rules: [Rule], supplier: Str = "") -> Reading {
+fn under_rules(description: Str, rules: [Rule], supplier: Str = "") -> Reading {
   Rulebook(rules).read(description, supplier, trade)
 }
 
 // The assumed values, as in "1 mm, plain".
 fn assumed(description: Str, rules: [Rule], supplier: Str = "") -> Text {
-  reading = filled(description, rules, supplier)
+  reading = under_rules(description, rules, supplier)
   reading.assumed().filter_map(attribute => wording.value(reading.part, attribute)).join(", ")
 }
 
@@ -27,7 +27,7 @@ test "the usual rules fill just what a clean line leaves out" {
     "HHCS 1/4-20 x 1 SS coated", "HHCS 1/4-20 x 1 SS BLK", "HHCS 1/4-20 x 1 YZ", "metric",
     "HHCS M6x20 SS ZP BO",
   ] {
-    expect filled(description, rules).part == decode(description, trade).part
+    expect under_rules(description, rules).part == decode(description, trade).part
     expect assumed(description, rules) == ""
   }
 }
@@ -37,8 +37,8 @@ test "a supplier's rule beats one for all, even where it then fills nothing" {
   expect assumed("HHCS M8x20 8.8 ZP", rules, each("Eisen", "EISEN", " eisen ")) == "1 mm"
   expect assumed("HHCS M8x20 8.8 ZP", rules, each("Allied", "Eisenwerk", "")) == "1.25 mm"
   expect assumed("HHCS M10x20 8.8 ZP", rules, "Allied") == "1.5 mm"
-  unfilled = filled("HHCS M10x20 8.8 ZP", rules, "Eisen")
-  expect unfilled.part.spacing() is none and not unfilled.pieces.any(piece => piece.is_doubtful())
+  bare = under_rules("HHCS M10x20 8.8 ZP", rules, "Eisen")
+  expect bare.part.spacing() is none and not bare.pieces.any(piece => piece.is_doubtful())
 }
 
 test "capitals don't matter outside ASCII either" {
@@ -51,7 +51,7 @@ test "winners that disagree fill nothing, and are both named" {
   var rules: List<Rule> = [stainless_is_plain, Rule { head: "hex", assumes: :finish("passivated") }]
   if each(false, true) { rules.reverse() }
   (hex, socket) = ("HHCS 1/4-20 x 1 SS", "SHCS 1/4-20 x 1 SS")
-  expect filled(hex, rules).rulings
+  expect under_rules(hex, rules).rulings
     == [Ruling { attribute: :finish, winners: [0, 1], outcome: :disputed }]
 
   rules.push(Rule { ..stainless_is_plain, supplier: "Allied", assumes: :finish("passivated") })
@@ -74,7 +74,7 @@ test "a grade comes only from rules for the line's material" {
   expect assumed("HHCS 1/4-20 x 1 SS PLN", rules, "Dockside") == "18-8"
   expect assumed("HHCS 1/4-20 x 1 PLN", rules, "Dockside") == "stainless steel, 18-8"
   expect assumed("HHCS 1/4-20 x 1 {each("316", "brass", "steel")} PLN", rules, "Dockside") == ""
-  expect not filled("bolt", rules, "Dockside").part.is_recognized()
+  expect not under_rules("bolt", rules, "Dockside").part.is_recognized()
   expect assumed("HHCS 1/4-20 x 1 SS PLN", rules, "Allied") == ""
 }
 
@@ -97,7 +97,7 @@ test "a spacing is what the word gives, for every diameter" {
     + List.filled_by(90, at => "M{F64(at + 2) / 2.0}")
     + ["hex bolt", "metric hex bolt"]
   for size in sizes {
-    reading = filled(size, [rule])
+    reading = under_rules(size, [rule])
     expect reading.part.spacing() == decode("{size} {word}", trade).part.spacing()
     expect reading.pieces == decode(size, trade).pieces
   }

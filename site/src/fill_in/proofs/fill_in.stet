@@ -1,5 +1,6 @@
-// What the claims in ../completing.stet mean, from the ticket's words.
-part of completing
+// What the claims in ../fill_in.stet mean. They follow "Filling in a line from its possible match"
+// in README.md, and are kept apart from the code so that one slip can't change both.
+part of fill_in
 
 spec fn stays<T: Equal>(said: T?, now: T?) -> Bool { said == none or now == said }
 

@@ -6,10 +6,10 @@ import ../decoder/trade_terms
 import ../parts/matching { compare }
 import ../parts/part { Attribute, Part }
 import ../parts/wording
-import ../rules/filling { Rulebook }
+import ../rules/assuming { Rulebook }
 import ./phrasing
 
-part proofs/completing
+part proofs/fill_in
 
 // The words for a grade give the material too, so they go first.
 const order: List<Attribute> = [
