@@ -9,21 +9,7 @@ pub data Lot { part: Part, lines: List<Size> }
 pub fn Lot.is_group(self) -> Bool { @lines.size >= 2 and @part.is_certain() }
 
 pub fn into_lots(parts: [Part]) -> List<Lot> {
-  // No line is lost, and none is counted twice.
-  claim every at in 0..parts.size {
-    any lot in result { lot.lines.has(at) }
-  }
-
-  claim every lot in result { is_rising(lot.lines) }
-
-  // Lines are in the same lot just when they were read as the same part.
-  claim every lot in result {
-    every at in lot.lines { at < parts.size and parts[at] == lot.part }
-  }
-
-  claim every later in 0..result.size {
-    every earlier in 0..later { result[earlier].part != result[later].part }
-  }
+  claim are_lots_of(result, parts)
 
   // Nobody is told to combine orders for parts that aren't identical.
   claim every lot in result {
@@ -45,8 +31,6 @@ pub fn into_lots(parts: [Part]) -> List<Lot> {
     }
   }
 
-  claim are_lots_of(result, parts)
-
   var lines = Map<Part, List<Size>>()
   for at, part in parts {
     invariant every key, found in lines {
@@ -59,7 +43,8 @@ pub fn into_lots(parts: [Part]) -> List<Lot> {
   lines.map((part, found) => Lot { part, lines: found })
 }
 
-// What `into_lots` first claims, under one name, for the code that keeps its answer.
+// No line is lost, and none is counted twice. Lines are in the same lot just when they were read as
+// the same part.
 pub spec fn are_lots_of(lots: [Lot], parts: [Part]) -> Bool {
   (every at in 0..parts.size {
     any lot in lots { lot.lines.has(at) }
