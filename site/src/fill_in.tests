@@ -1,7 +1,7 @@
 // Filling in a line from its possible match, as the buyer does it.
 import test_tabs { BrowserTab, css, role }
 import ./rules/rule { Rule }
-import ./views/helpers { counts, listed, open_with, open_with_rules }
+import ./views/helpers { counts, groups, listed, open_with, open_with_rules, statuses }
 
 with test_tabs
 
@@ -19,13 +19,6 @@ fn offers(tab: BrowserTab) -> Text {
 // `place` counts from 1, among the possible matches.
 fn click_fill(tab: BrowserTab, place: Int = 1) {
   tab.click(css("dialog li:nth-child({place}) button", text: label))
-}
-
-fn statuses(tab: BrowserTab) -> List<Text> { tab.texts(css("tbody .verdict")) }
-
-fn groups(tab: BrowserTab) -> List<Text> {
-  tab.click("Same parts")
-  tab.texts(css(".card h2"))
 }
 
 const stainless: List<Text> = [

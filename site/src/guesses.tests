@@ -1,27 +1,8 @@
 // What the page shows for lines whose size or name could be another part's.
-import test_tabs { BrowserTab, css, role }
-import ./views/helpers { open_with }
+import test_tabs { css, role }
+import ./views/helpers { cells_under, details, groups, highlighted, open_with, statuses }
 
 with test_tabs
-
-// The line's uniform description, and then the lines that it's the same as or is offered to.
-fn details(tab: BrowserTab, line: Int) -> List<Text> {
-  tab.click("Stock lines")
-  tab.click("Line {line}")
-  shown = tab.texts(css("dialog .uniform")) + tab.texts(css("dialog section small"))
-  tab.press("escape")
-  shown
-}
-
-fn highlighted(tab: BrowserTab) -> List<Text> {
-  tab.click("Stock lines")
-  tab.texts(css("tbody .conflict, tbody .leftover"))
-}
-
-fn groups(tab: BrowserTab) -> List<Text> {
-  tab.click("Same parts")
-  tab.texts(css(".card h2"))
-}
 
 test "a bolt whose length may come first is only a possible match, either way round" {
   tab = open_with([
@@ -181,13 +162,13 @@ test "a Whitworth bolt isn't grouped with a unified one" {
 test "a bolt with a washer isn't grouped with the bare one, and teaching W leaves W/ alone" {
   tab = open_with(["ZP W/W", "ZP", "W/ZINC", "W/ ZINC"].map(it => "HHCS M8x1.25x20 8.8 {it}"))
   expect highlighted(tab) == ["W"]
-  expect tab.texts(css("tbody .verdict")) == ["Possible match", "Group 1", "Group 1", "Group 1"]
+  expect statuses(tab) == ["Possible match", "Group 1", "Group 1", "Group 1"]
 
   tab.click("Teach W")
   tab.type("Stands for", "Whitworth")
   tab.click(role(:option, "Feature: whitworth (new)"))
   tab.click("Save term")
-  expect tab.texts(css("tbody .verdict")) == ["Possible match", "Group 1", "Group 1", "Group 1"]
+  expect statuses(tab) == ["Possible match", "Group 1", "Group 1", "Group 1"]
   expect groups(tab) == ["M8-1.25 x 20 mm, hex head, class 8.8 steel, zinc finish"]
   expect details(tab, 1)[0] == "M8-1.25 x 20 mm, hex head, class 8.8 steel, zinc finish, whitworth"
 }
@@ -242,7 +223,7 @@ test "coarse and fine give a machine thread only to a machine screw" {
     "HHCS 3/8 x 4 COARSE THREAD STL ZP",
   ])
   expect highlighted(tab) == ["COARSE", "FINE"]
-  expect tab.texts(css("tbody td:nth-child(4)")) == ["#8-?", "#10-?", "#10-32", "3/8-16"]
+  expect cells_under(tab, "Thread") == ["#8-?", "#10-?", "#10-32", "3/8-16"]
 }
 
 test "box and case counts aren't added to the length" {
@@ -267,7 +248,7 @@ test "a count before the thread isn't added to the diameter" {
     "HHCS 1 1/4-7 x 3 GR5 ZP",
     "HHCS 1-1/4-7 x 3 GR5 ZP",
   ])
-  expect tab.texts(css("tbody td:nth-child(4)")) == ["?-?", "?-?", "3/8-16", "1-1/4-7", "1-1/4-7"]
+  expect cells_under(tab, "Thread") == ["?-?", "?-?", "3/8-16", "1-1/4-7", "1-1/4-7"]
   expect highlighted(tab) == ["Pack", "of", "4 3/8", "16", "5 3/8", "16"]
   expect details(tab, 3)[1..].map(it => it.first_chars(6)) == ["Line 1", "Line 2"]
   expect groups(tab) == ["1-1/4-7 x 3 in, hex head, grade 5 steel, zinc finish"]

@@ -1,7 +1,7 @@
 // Saved house rules, as the rest of the page uses them.
 import test_tabs { css, open_tab }
 import ./rules/rule { Rule }
-import ./views/helpers { counts, listed, open_with_rules }
+import ./views/helpers { cells_under, counts, listed, open_with_rules, statuses }
 
 with test_tabs
 
@@ -15,9 +15,8 @@ test "a line gets its own supplier's rules, and the Decoder gets those for all" 
       + ["Eisen", "EISEN", "Allied", ""].map(supplier => "{supplier}\tHHCS M8x20 8.8 ZP")
       + ["Eisen", "Allied"].map(supplier => "{supplier}\tHHCS M10x20 8.8 ZP"),
   )
-  expect tab.texts(css("tbody td:nth-child(4)"))
-    == ["M8-1", "M8-1", "M8-1.25", "M8-1.25", "M10-?", "M10-1.5"]
-  expect tab.texts(css("tbody .verdict"))
+  expect cells_under(tab, "Thread") == ["M8-1", "M8-1", "M8-1.25", "M8-1.25", "M10-?", "M10-1.5"]
+  expect statuses(tab)
     == ["Group 1", "Group 1", "Group 2", "Group 2", "Possible match", "Possible match"]
   expect tab.count(css("tbody .leftover, tbody .conflict")) == 0
   tab.click("Line 2")
@@ -36,8 +35,7 @@ test "an assumed value rules out a match, and a gap that's left joins no group" 
     ],
     ["steel ZP", "ZP", "ZP", "brass ZP"].map(rest => "HHCS 3/8 x 1 {rest}"),
   )
-  expect tab.texts(css("tbody .verdict"))
-    == ["Possible match", "Possible match", "Possible match", "No match"]
+  expect statuses(tab) == ["Possible match", "Possible match", "Possible match", "No match"]
 }
 
 test "a line gets its rules once its last highlighted word is ignored" {

@@ -1,22 +1,8 @@
 // What the page shows for everyday wordings whose numbers could be read in two ways.
-import test_tabs { BrowserTab, css }
-import ./views/helpers { open_with }
+import test_tabs { css }
+import ./views/helpers { cells_under, groups, open_with, sizes }
 
 with test_tabs
-
-// Each line's size and status, from the stock table.
-fn sizes(tab: BrowserTab) -> List<Text> {
-  tab.click("Stock lines")
-  threads = tab.texts(css("tbody td:nth-child(4)"))
-  lengths = tab.texts(css("tbody td:nth-child(5)"))
-  statuses = tab.texts(css("tbody .verdict"))
-  List.filled_by(statuses.size, at => "{threads[at]} x {lengths[at]}: {statuses[at]}")
-}
-
-fn groups(tab: BrowserTab) -> List<Text> {
-  tab.click("Same parts")
-  tab.texts(css(".card h2"))
-}
 
 test "18/8 isn't added to a length in inches" {
   tab = open_with([
@@ -118,5 +104,5 @@ test "a mixed number after a code, a type or a grade is still read" {
   ])
   expect sizes(tab)
     == ["1-3/4-5 x 4 in: No match", "1-1/4-7 x 4 in: No match", "1/2-13 x 2-1/2 in: No match"]
-  expect tab.texts(css("tbody td:nth-child(7)"))[2] == "grade 5 steel"
+  expect cells_under(tab, "Material")[2] == "grade 5 steel"
 }

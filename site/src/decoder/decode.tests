@@ -2,11 +2,9 @@ import ../parts/exact
 import ../parts/matching { Verdict }
 import ../parts/wording
 import ./dictionary { Term }
+import ./helpers { part_of, trade }
 import ./trade_terms
 
-const trade = Dictionary(trade_terms.all)
-
-fn part_of(description: Str) -> Part { decode(description, trade).part }
 fn uniform(description: Str) -> Text { wording.describe(part_of(description)) }
 fn verdict(a: Str, b: Str) -> Verdict { matching.compare(part_of(a), part_of(b)) }
 

@@ -1,6 +1,5 @@
+import ./helpers { trade }
 import ./trade_terms
-
-const trade = Dictionary(trade_terms.all)
 
 fn meaning(book: Dictionary, text: Str) -> List<Fact>? { book.find(tokens.split(text), 0)?.facts }
 

@@ -1,12 +1,11 @@
 // What the tests of reading share.
 import ../parts/part { Part }
 import ../parts/wording
+import ../stock/workspace
 import ./decode { decode }
-import ./dictionary { Dictionary }
-import ./trade_terms
 
 // The dictionary that a buyer starts with.
-pub const trade = Dictionary(trade_terms.all)
+pub const trade = workspace.dictionary_with([])
 
 pub fn part_of(description: Str) -> Part { decode(description, trade).part }
 

@@ -2,15 +2,8 @@
 import ../parts/wording
 import ./decode { decode }
 import ./dictionary { Dictionary }
+import ./helpers { reading, trade }
 import ./trade_terms
-
-const trade = Dictionary(trade_terms.all)
-
-// The size, and then any words that are highlighted.
-fn reading(description: Str) -> Text {
-  part = decode(description, trade).part
-  wording.size(part) + part.doubts.map(word => " [{word}]").join("")
-}
 
 test "an x that touches a word or a decimal comma still divides the size" {
   expect reading("#12 coarsex.750in") == "#12-24 x 3/4 in"

@@ -2,9 +2,8 @@ import ../parts/part { Part }
 import ../parts/wording
 import ./decode { decode }
 import ./dictionary { Dictionary, Term }
+import ./helpers { trade }
 import ./trade_terms
-
-const trade = Dictionary(trade_terms.all)
 
 fn size_of(description: Str, book: Dictionary) -> Text {
   wording.size(decode(description, book).part)

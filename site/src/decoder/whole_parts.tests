@@ -9,9 +9,9 @@ import ../parts/wording
 import ../suppliers { Clarity, Style }
 import ./decode { decode }
 import ./dictionary { Dictionary, Term }
+import ./helpers { trade }
 import ./trade_terms
 
-const trade = Dictionary(trade_terms.all)
 const parts_per_seed = 100
 
 test "a worded part is read as itself or left in doubt, and never as another" (seed: u64) {

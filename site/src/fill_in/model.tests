@@ -4,6 +4,7 @@ import random { Rng }
 import ../catalog
 import ../decoder/decode { decode }
 import ../decoder/dictionary { Dictionary, Term }
+import ../decoder/helpers { trade }
 import ../decoder/trade_terms
 import ../decoder/words
 import ../parts/matching { compare }
@@ -12,8 +13,6 @@ import ../parts/threads
 import ../rules/assuming { Rulebook }
 import ../suppliers { Style }
 import ./fill_in { fill_in }
-
-const trade = Dictionary(trade_terms.all)
 
 fn merged(line: Part, other: Part) -> Part {
   has_size = other.diameter() is not none or other.spacing() is not none

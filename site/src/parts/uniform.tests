@@ -1,15 +1,11 @@
 // A buyer orders from the uniform description, so it has to tell different parts apart.
-import random { Rng }
+import random
 import ../catalog
 import ../decoder/decode { decode }
-import ../decoder/dictionary { Dictionary }
-import ../decoder/trade_terms
+import ../decoder/helpers { trade }
 import ./exact { Exact }
-import ./matching
 import ./part { Attribute, Length, Part, System, Thread }
 import ./wording { describe }
-
-const trade = Dictionary(trade_terms.all)
 
 // Returns the descriptions that two unequal parts share.
 fn shared_descriptions(parts: [Part]) -> List<Text> {

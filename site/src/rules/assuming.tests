@@ -1,7 +1,5 @@
+import ../decoder/helpers { trade }
 import ../parts/wording
-import ../stock/workspace
-
-const trade = workspace.dictionary_with([])
 
 const stainless_is_plain = Rule { material: "stainless steel", assumes: :finish("plain") }
 const metric_is_coarse = Rule { system: :metric, assumes: :coarse }

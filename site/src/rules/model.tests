@@ -3,12 +3,10 @@
 import random { Rng }
 import ../catalog { one_of }
 import ../decoder/decode { decode }
-import ../parts/part { Attribute, System }
-import ../stock/workspace
+import ../decoder/helpers { trade }
+import ../parts/part { System }
 import ./assuming { Rulebook }
 import ./rule { Assumption, Name, Rule }
-
-const trade = workspace.dictionary_with([])
 
 // A line or a rule, as the words that it has under each heading. A blank is left out.
 type Words = Map<Text, Text>

@@ -1,6 +1,5 @@
+import ../decoder/helpers { trade }
 import ../parts/matching
-
-const trade = workspace.dictionary_with([])
 
 test "each line gets its status and its group, and each group its total" {
   analysis = analyze(

@@ -1,13 +1,12 @@
 // Pastes drawn stock lists, and reads both exports back by their headings.
 import random { Rng }
 import ../catalog { one_of }
+import ../decoder/helpers { trade }
 import ../parts/part { Part }
 import ../suppliers
 import ./cutting
 import ./importing
 import ./workspace { Workspace }
-
-const trade = workspace.dictionary_with([])
 
 // A row of the buyer's spreadsheet, by heading, and the part that it's for.
 data Stocked { cells: Row, part: Part, is_whole: Bool }

@@ -42,3 +42,40 @@ pub fn listed(tab: BrowserTab) -> List<Text> { tab.texts(css("tbody .marked")) }
 
 // How many lines are the same part, possible matches, unmatched and unrecognized.
 pub fn counts(tab: BrowserTab) -> Text { tab.texts(css(".summary b")).join(" ") }
+
+// One column of the stock table.
+pub fn cells_under(tab: BrowserTab, heading: Str) -> List<Text> {
+  at = tab.texts(css("thead th")).find(heading) else panic("the table has no “{heading}”")
+  tab.texts(css("tbody td:nth-child({at + 1})"))
+}
+
+pub fn statuses(tab: BrowserTab) -> List<Text> { tab.texts(css("tbody .verdict")) }
+
+// Each line's size and status, from the stock table.
+pub fn sizes(tab: BrowserTab) -> List<Text> {
+  tab.click("Stock lines")
+  threads = cells_under(tab, "Thread")
+  lengths = cells_under(tab, "Length")
+  verdicts = statuses(tab)
+  List.filled_by(verdicts.size, at => "{threads[at]} x {lengths[at]}: {verdicts[at]}")
+}
+
+// Each group's uniform description.
+pub fn groups(tab: BrowserTab) -> List<Text> {
+  tab.click("Same parts")
+  tab.texts(css(".card h2"))
+}
+
+pub fn highlighted(tab: BrowserTab) -> List<Text> {
+  tab.click("Stock lines")
+  tab.texts(css("tbody .conflict, tbody .leftover"))
+}
+
+// The line's uniform description, and then the lines that it's the same as or is offered to.
+pub fn details(tab: BrowserTab, line: Int) -> List<Text> {
+  tab.click("Stock lines")
+  tab.click("Line {line}")
+  shown = tab.texts(css("dialog .uniform")) + tab.texts(css("dialog section small"))
+  tab.press("escape")
+  shown
+}

@@ -1,5 +1,5 @@
 import test_tabs { css, open_tab, role }
-import ./helpers { counts, listed, open_with, paste }
+import ./helpers { cells_under, counts, listed, open_with, paste }
 
 with test_tabs
 
@@ -29,7 +29,8 @@ test "a column's use can be chosen, and outlasts an edit to the text" {
   tab.paste("Descriptions", " SS")
   expect tab.texts(css("samp")) == ["Acme", "HHCS M6x1x20 SS"]
   tab.click("Add 1 line")
-  expect tab.texts(css("tbody td"))[1..3] == ["HHCS M6x1x20 SS", "Acme"]
+  expect cells_under(tab, "As written") + cells_under(tab, "Supplier")
+    == ["HHCS M6x1x20 SS", "Acme"]
 }
 
 test "a file is read with its warnings, and one that isn't text is refused" {
@@ -119,7 +120,7 @@ test "a ditto mark doesn't cost another row its quantity" {
     """
   tab = open_with([text.replace(",", each(",", "\t"))])
   expect listed(tab) == ["HHCS 1/4-20 x 1 SS PLN", "HHCS 1/4-20 x 1 SS PLN"]
-  expect tab.texts(css("tbody td:nth-child(3)")) == ["Acme", `"`]
+  expect cells_under(tab, "Supplier") == ["Acme", `"`]
   tab.click("Same parts")
   expect tab.texts(css(".quantity")) == ["100 pcs", "50 pcs"]
   expect tab.texts(css(".total")) == ["150 pcs combined"]

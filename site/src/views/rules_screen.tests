@@ -1,6 +1,8 @@
 import csv
 import test_tabs { BrowserTab, css, open_tab }
-import ./helpers { add_offered_rules, counts, listed_rules, open_with, open_with_rules }
+import ./helpers {
+  add_offered_rules, cells_under, counts, listed_rules, open_with, open_with_rules, statuses,
+}
 
 with test_tabs
 
@@ -43,8 +45,8 @@ test "the offered rules make a group of everyday wordings" {
     == ["M6-1 x 20 mm, socket head, 18-8 stainless steel, plain finish, hex socket drive"]
   expect tab.texts(css(".total b, .on-rules")) == ["350", "Resting on house rules: 100 pcs"]
   tab.click("Stock lines")
-  expect tab.texts(css("tbody td:nth-child(4)")) == ["M6-1", "M6-1", "M6-0.75"]
-  expect tab.texts(css("tbody .verdict")) == ["Group 1", "Group 1", "No match"]
+  expect cells_under(tab, "Thread") == ["M6-1", "M6-1", "M6-0.75"]
+  expect statuses(tab) == ["Group 1", "Group 1", "No match"]
   expect assumed_column(tab) == ["thread spacing, finish", "", "finish"]
 }
 
@@ -60,7 +62,7 @@ test "removing a rule can be undone, and rules follow an edit and outlast the li
   tab.click("Line 1")
   tab.type("Description", "DIN 912 M6x0.75x20 A2")
   tab.click("Save line")
-  expect tab.texts(css("tbody .verdict")) == ["Group 1", "No match", "Group 1"]
+  expect statuses(tab) == ["Group 1", "No match", "Group 1"]
   tab.click("Same parts")
   expect tab.texts(css(".total b, .on-rules")) == ["140", "Resting on house rules: 140 pcs"]
 

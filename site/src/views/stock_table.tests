@@ -1,5 +1,5 @@
 import test_tabs { css, open_tab }
-import ./helpers { open_with }
+import ./helpers { cells_under, open_with, statuses }
 
 with test_tabs
 
@@ -18,11 +18,9 @@ test "sizes sort by how large they are, and not as text" {
   tab.click("Stock lines")
   tab.type(css("input[type=search]"), "Crane")
   tab.click(css("th button", text: "Length"))
-  expect tab.texts(css("tbody td:nth-child(5)"))
-    == ["1/4 in", "1/2 in", "3/4 in", "1 in", "1-1/2 in"]
+  expect cells_under(tab, "Length") == ["1/4 in", "1/2 in", "3/4 in", "1 in", "1-1/2 in"]
   tab.click(css("th button", text: "Thread"))
-  expect tab.texts(css("tbody td:nth-child(4)"))
-    == ["#1-64", "#10-32", "1/4-20", "1/4-20", "3/8-16"]
+  expect cells_under(tab, "Thread") == ["#1-64", "#10-32", "1/4-20", "1/4-20", "3/8-16"]
 }
 
 test "the summary counts the sample's lines" {
@@ -42,8 +40,6 @@ test "inch and metric threads sort together, and a line keeps its group's number
     ["M8x1", "1/4-20", "M6x1", "1/4-20", "M8x1", "M8x1"].map(thread => "HHCS {thread} x 30 SS PLN")
   )
   tab.click(css("th button", text: "Thread"))
-  expect tab.texts(css("tbody td:nth-child(4)"))
-    == ["M6-1", "1/4-20", "1/4-20", "M8-1", "M8-1", "M8-1"]
-  expect tab.texts(css("tbody .verdict"))
-    == ["No match", "Group 2", "Group 2", "Group 1", "Group 1", "Group 1"]
+  expect cells_under(tab, "Thread") == ["M6-1", "1/4-20", "1/4-20", "M8-1", "M8-1", "M8-1"]
+  expect statuses(tab) == ["No match", "Group 2", "Group 2", "Group 1", "Group 1", "Group 1"]
 }

@@ -1,5 +1,5 @@
 import test_tabs { BrowserTab, css, role }
-import ./helpers { counts, open_with }
+import ./helpers { cells_under, counts, open_with }
 
 with test_tabs
 
@@ -63,7 +63,7 @@ test "a meaning that's typed but not picked isn't dropped by a save" {
   expect tab.is_disabled("Save term")
   tab.click(role(:option, "Finish: plain"))
   tab.click("Save term")
-  expect tab.texts(css("tbody td"))[6..8] == ["brass", "plain"]
+  expect cells_under(tab, "Material") + cells_under(tab, "Finish") == ["brass", "plain"]
 }
 
 test "ignoring a built-in term replaces its meaning, and can break up a group" {
