@@ -1,12 +1,9 @@
 import ../parts/exact
-import ../parts/matching { Verdict }
+import ../parts/matching
 import ../parts/wording
 import ./dictionary { Term }
-import ./helpers { part_of, trade }
+import ./helpers { inch_threads, part_of, series_threads, trade, uniform, verdict }
 import ./trade_terms
-
-fn uniform(description: Str) -> Text { wording.describe(part_of(description)) }
-fn verdict(a: Str, b: Str) -> Verdict { matching.compare(part_of(a), part_of(b)) }
 
 test "shorthand and plain English give the same attributes" {
   written = each(
@@ -214,22 +211,6 @@ test "an inch mark before the x suits a gauge thread with a dash, as it does one
   expect wording.size(part_of(`#10-24"`)) == "#10-? x 24 in"
 }
 
-// A slip in the decoder's tables would put a line in the wrong group with nothing highlighted, so
-// each row is written out again here.
-const series_threads: List<(Text, Text)> = [
-  ("UNC", "#1-64 #2-56 #3-48 #4-40 #5-40 #6-32 #8-32 #10-24 #12-24"),
-  ("UNC", "1/4-20 5/16-18 3/8-16 7/16-14 1/2-13 9/16-12 5/8-11 3/4-10 7/8-9 1in-8"),
-  ("UNC", "1-1/8-7 1-1/4-7 1-3/8-6 1-1/2-6 1-3/4-5 2in-4.5 2-1/4-4.5 2-1/2-4 2-3/4-4 3in-4"),
-  ("UNF", "#0-80 #1-72 #2-64 #3-56 #4-48 #5-44 #6-40 #8-36 #10-32 #12-28"),
-  ("UNF", "1/4-28 5/16-24 3/8-24 7/16-20 1/2-20 9/16-18 5/8-18 3/4-16 7/8-14"),
-  ("UNF", "1-1/8-12 1-1/4-12 1-3/8-12 1-1/2-12"),
-  ("coarse", "M1.6-0.35 M2-0.4 M2.5-0.45 M3-0.5 M3.5-0.6 M4-0.7 M5-0.8 M6-1 M7-1 M8-1.25"),
-  ("coarse", "M10-1.5 M12-1.75 M14-2 M16-2 M18-2.5 M20-2.5 M22-2.5 M24-3 M27-3"),
-  ("coarse", "M30-3.5 M33-3.5 M36-4"),
-  ("fine", "M3-0.35 M4-0.5 M5-0.5 M6-0.75 M7-0.75 M8-1 M14-1.5 M16-1.5"),
-  ("fine", "M24-2 M27-2 M30-2 M33-2 M36-3"),
-]
-
 test "a series gives each size its standard spacing" {
   (series, sizes) = each(series_threads)
   for thread in sizes.words() {
@@ -238,10 +219,6 @@ test "a series gives each size its standard spacing" {
     expect (thread, part.spacing(), part.doubts.size) == (thread, exact.read(count else ""), 0)
   }
 }
-
-const inch_threads: List<Text> = series_threads[..6].flat_map(
-  row => row.1.words().list().map(it => Text(it))
-) + ["1in-12", "1in-14"]
 
 // This goes up to 32 diameters. The counts that the diameter is threaded with are left out, since
 // nobody could tell those from a spacing.

@@ -1,62 +1,7 @@
 import ../parts/part { Part }
-import ../parts/wording
 import ./decode { decode }
 import ./dictionary { Dictionary, Term }
-import ./helpers { trade }
-import ./trade_terms
-
-fn size_of(description: Str, book: Dictionary) -> Text {
-  wording.size(decode(description, book).part)
-}
-
-// Each is a thread and a length as a supplier writes them, and the size that they give.
-const sizes: List<(Text, Text, Text)> = [
-  ("1/4-20", "x 1", "1/4-20 x 1 in"),
-  ("3/4 UNC", "x 2 1/2", "3/4-10 x 2-1/2 in"),
-  ("1 1/4-7", "x 4", "1-1/4-7 x 4 in"),
-  ("1-8", "x 18", "1-8 x 18 in"),
-  ("4-40", "x .5", "#4-40 x 1/2 in"),
-  ("1/2-13", `3/4" long`, "1/2-13 x 3/4 in"),
-  ("1/2-13", "2 1/2 LG", "1/2-13 x 2-1/2 in"),
-  ("¼-20", `½"`, "1/4-20 x 1/2 in"),
-  (`1/4" dia, 20 TPI`, `1" long`, "1/4-20 x 1 in"),
-  ("3/8-16", "1 inch length", "3/8-16 x 1 in"),
-  ("5/16", `2" long`, "5/16-? x 2 in"),
-  ("M20 pitch 2.5", "length 304", "M20-2.5 x 304 mm"),
-  ("M24", "x 316", "M24-? x 316 mm"),
-  ("M3x0.5x5", "", "M3-0.5 x 5 mm"),
-  ("10-32 1/2", "", "#10-32 x 1/2 in"),
-  ("1/4-20", "", "1/4-20 x ?"),
-  ("#10", "", "#10-? x ?"),
-  ("M6x1", "", "M6-1 x ?"),
-]
-
-// Puts the name before, after and in the middle of each size, and returns the lines whose size
-// then comes out wrong. A length or a diameter has to be unknown where it runs into a leftover
-// number by a comma.
-fn misread_with(name: Str, book: Dictionary) -> List<Text> {
-  var misread = List<Text>()
-  is_leftover_number = name[0].is_digit() and book.meaning(name) is none
-  for (thread, length, size) in sizes {
-    for order in [[name, thread, length], [thread, name, length], [thread, length, name]] {
-      for separator in [" ", ", ", ",", " - "] {
-        line = order.filter(it => not it.is_empty()).join(separator)
-        found = size_of(line, book)
-        runs_on = is_leftover_number and any digit in 0..10 { line.ends_with("{digit},{name}") }
-        var meant = if runs_on { "{size.cut_text(" x ").0} x ?" } else { Text(size) }
-        if is_leftover_number
-            and thread is "5/16" | "M24" | "#10"
-            and line.contains("{thread},{name}") {
-          meant = size.replace(thread, if thread == "M24" { "M?" } else { "?" })
-        }
-
-        if found != meant { misread.push("{line} is {found}") }
-      }
-    }
-  }
-
-  misread
-}
+import ./helpers { misread_with, size_with, trade }
 
 test "no material or grade in the dictionary changes a size, or supplies a length" {
   set_time_limit(2m)
@@ -89,12 +34,12 @@ test "a metric class that the dictionary lacks changes no size" {
 }
 
 test "a size that's spelled like a grade is still a size" {
-  expect size_of("M20x2.5 {each("x 304", "304 mm", "304-mm", "304 LG", "length: 304")}", trade)
+  expect size_with("M20x2.5 {each("x 304", "304 mm", "304-mm", "304 LG", "length: 304")}", trade)
     == "M20-2.5 x 304 mm"
-  expect size_of(each("5/16-18-8-1/2", `5/16"-18-8-1/2"`, "5/16 18 8 1/2"), trade)
+  expect size_with(each("5/16-18-8-1/2", `5/16"-18-8-1/2"`, "5/16 18 8 1/2"), trade)
     == "5/16-18 x 8-1/2 in"
   book = Dictionary(trade_terms.all + [Term { phrase: "1", facts: [:grade("1")] }])
-  expect size_of("1 1/4-7 1 1/2 LG", book) == "1-1/4-7 x 1-1/2 in"
+  expect size_with("1 1/4-7 1 1/2 LG", book) == "1-1/4-7 x 1-1/2 in"
 }
 
 test "a type number changes no size, and supplies no length" {
@@ -137,7 +82,7 @@ test "a term that ends in a digit doesn't take it from a size that stands apart"
   for size in sizes_from_a_digit.map(it => it.replace("#", "{digit}")) {
     for gap in gaps.split('|') {
       line = "{name}{gap}{size}"
-      expect (line, size_of(line, book)) == (line, size_of(size, trade))
+      expect (line, size_with(line, book)) == (line, size_with(size, trade))
     }
   }
 
@@ -177,15 +122,15 @@ test "only a number that belongs to the type or the code is kept from its fracti
     `1 3/4-5 ZP-1 1/2"`,
     "1 3/4-5 length 1 1/2",
   )
-  expect size_of(written, trade) == "1-3/4-5 x 1-1/2 in"
+  expect size_with(written, trade) == "1-3/4-5 x 1-1/2 in"
 }
 
 test "a size isn't a code" {
-  expect size_of(
+  expect size_with(
     each("M6-1 x 20", "SHCS-M6-1 x 20", "6MM-1 x 20", "A2M6-1 x 20", "DIN 963-M 6-1 x 20"),
     trade,
   ) == "M6-1 x 20 mm"
-  expect size_of(
+  expect size_with(
     each("PPHMS10-32 x 1", "No10-32 x 1", "10GA-32 x 1", "A2-10-32 x 1", "Type 10-32 x 1"),
     trade,
   ) == "#10-32 x 1 in"

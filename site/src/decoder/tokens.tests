@@ -1,4 +1,4 @@
-fn cut(description: Str) -> Text { split(description).map(token => token.text).join(" ") }
+import ./helpers { cut }
 
 expect cut("hhcs 1/4-20x1ss") == "HHCS 1/4 - 20 X 1 SS"
 expect cut("SCREW,CAP;(S/S)") == "SCREW CAP S S"

@@ -9,10 +9,8 @@ import ../parts/wording
 import ../suppliers { Clarity, Style }
 import ./decode { decode }
 import ./dictionary { Dictionary, Term }
-import ./helpers { trade }
+import ./helpers { is_held_open, names_of, parts_per_seed, trade, with_gaps_from }
 import ./trade_terms
-
-const parts_per_seed = 100
 
 test "a worded part is read as itself or left in doubt, and never as another" (seed: u64) {
   set_time_limit(2m)
@@ -36,26 +34,8 @@ test "a worded part is read as itself or left in doubt, and never as another" (s
 fn is_fair_reading(found: Part, meant: Part, clarity: Clarity) -> Bool {
   found == meant or match clarity {
     :clear => false
-    :unclear => not found.is_certain() and filled_in(found, meant) == meant
+    :unclear => not found.is_certain() and with_gaps_from(found, meant) == meant
     :ambiguous => not found.is_certain()
-  }
-}
-
-// What was found, with whatever it leaves unknown taken from what was meant.
-fn filled_in(found: Part, meant: Part) -> Part {
-  Part {
-    thread: found.thread.map(thread => part.Thread {
-      system: thread.system,
-      diameter: thread.diameter else meant.diameter(),
-      spacing: thread.spacing else meant.spacing(),
-    }) else meant.thread,
-    length: found.length else meant.length,
-    head: found.head else meant.head,
-    material: found.material else meant.material,
-    finish: found.finish else meant.finish,
-    grade: found.grade else meant.grade,
-    drive: found.drive else meant.drive,
-    feature: found.feature else meant.feature,
   }
 }
 
@@ -117,7 +97,8 @@ test "a slash in a metric size gives no measure that the line doesn't have" (see
       "{across}x{pitch}, {length}/{threaded} long",
     ] {
       found = decode(text, trade).part
-      if wording.size(filled_in(found, meant)) != wording.size(meant) or found.doubts.is_empty() {
+      if wording.size(with_gaps_from(found, meant)) != wording.size(meant)
+          or found.doubts.is_empty() {
         misread.push("{text} is {wording.describe(found)}")
       }
     }
@@ -144,7 +125,7 @@ test "a measure that touches the word before it is read rightly or left in doubt
       "{thread} {catalog.one_of(edit rng, "SCR|THD|HD")}{along}{catalog.pick(edit rng, [" LG", unit])}",
     ] {
       found = decode(text, trade).part
-      if filled_in(found, meant) != meant { misread.push("{text} is {wording.size(found)}") }
+      if with_gaps_from(found, meant) != meant { misread.push("{text} is {wording.size(found)}") }
     }
   }
 
@@ -216,17 +197,6 @@ test "a bolt with its length first joins no group, and is offered to its own par
   }
 
   expect misread == []
-}
-
-// Something is highlighted, and nothing that was read keeps the line from the part that it is.
-fn is_held_open(found: Part, meant: Part) -> Bool {
-  not found.doubts.is_empty() and matching.compare(found, meant) == :possible
-}
-
-fn names_of(edit rng: random.Rng, fastener: catalog.Fastener) -> Text {
-  [fastener.head, fastener.material, fastener.finish]
-    .map(name => catalog.one_of(edit rng, name.spellings))
-    .join(", ")
 }
 
 test "a tool's size, or a measure in brackets, is left over and is never the length" (seed: u64) {
