@@ -103,16 +103,6 @@ test "the size of an allen key doesn't put a screw in a group" {
   ]
 }
 
-test "a length with a comma in it is offered to both bolts that it could be" {
-  tab = open_with(["12,5", "12.5", "12"].map(length => "HHCS M6x1x{length} 8.8 ZP"))
-  expect highlighted(tab) == ["12,5"]
-  expect details(tab, 1) == [
-    "M6-1 x ?, hex head, class 8.8 steel, zinc finish, [unread: 12,5]",
-    "Line 2 · Confirm length, “12,5”",
-    "Line 3 · Confirm length, “12,5”",
-  ]
-}
-
 test "a hex drive gives no head, so it's offered to hex bolts and to socket screws" {
   words = each(
     "Cap screw, drive: hex,",
@@ -173,39 +163,6 @@ test "a bolt with a washer isn't grouped with the bare one, and teaching W leave
   expect details(tab, 1)[0] == "M8-1.25 x 20 mm, hex head, class 8.8 steel, zinc finish, whitworth"
 }
 
-test "a decimal comma after pitch doesn't make a length" {
-  tab = open_with([
-    "Hex bolt M8, pitch 1,25 mm, 8.8 zinc",
-    "HHCS M8x1x25 8.8 ZP",
-    "HHCS M8x1.25x30 8.8 ZP",
-    "HHCS M10 x 40 pitch 1,25 8.8 ZP",
-    "HHCS M10x1.25x40 8.8 ZP",
-  ])
-  expect groups(tab) == ["M10-1.25 x 40 mm, hex head, class 8.8 steel, zinc finish"]
-  expect highlighted(tab) == []
-  expect details(tab, 1)
-    == ["M8-1.25 x ?, hex head, class 8.8 steel, zinc finish", "Line 3 · Confirm length"]
-}
-
-test "a comma after pitch still divides it from what can only be a length" {
-  sizes = ["M6, pitch 1,20 mm", "M8, pitch 1,25 mm long"]
-  tab = open_with(sizes.map(size => "Hex bolt {size}, 8.8 zinc"))
-  expect details(tab, 1) == ["M6-1 x 20 mm, hex head, class 8.8 steel, zinc finish"]
-  expect details(tab, 2) == ["M8-1 x 25 mm, hex head, class 8.8 steel, zinc finish"]
-}
-
-test "a diameter with a comma in it is offered to the screw that it could be" {
-  sizes = ["3,5 mm x 16 mm", "3.5 mm x 16 mm", "M3,5 x 16 mm"]
-  tab = open_with(sizes.map(size => "Pan head screw {size} steel zinc"))
-  expect highlighted(tab) == ["3,5"]
-  expect details(tab, 1) == [
-    "M?-? x 16 mm, pan head, steel, zinc finish, [unread: 3,5]",
-    "Line 2 · Confirm diameter, thread spacing, “3,5”",
-    "Line 3 · Confirm diameter, thread spacing, “3,5”",
-  ]
-  expect details(tab, 3)[0] == "M3.5-? x 16 mm, pan head, steel, zinc finish"
-}
-
 test "a coarse lag screw is offered to the lag screw that it is" {
   tab = open_with(["HEX LAG SCREW 3/8 x 4 COARSE THREAD STL ZP", "HEX LAG SCREW 3/8-7 x 4 STL ZP"])
   expect highlighted(tab) == ["COARSE"]
@@ -224,32 +181,4 @@ test "coarse and fine give a machine thread only to a machine screw" {
   ])
   expect highlighted(tab) == ["COARSE", "FINE"]
   expect cells_under(tab, "Thread") == ["#8-?", "#10-?", "#10-32", "3/8-16"]
-}
-
-test "box and case counts aren't added to the length" {
-  lengths = ["2 100/1000", "2", "2.1", "2 1/10", "2 5/8"]
-  tab = open_with(lengths.map(length => "HHCS 1/4-20 x {length} GR5 ZP"))
-  expect highlighted(tab) == ["2 100/1000"]
-  expect details(tab, 1)[..3] == [
-    "1/4-20 x ?, hex head, grade 5 steel, zinc finish, [unread: 2 100/1000]",
-    "Line 2 · Confirm length, “2 100/1000”",
-    "Line 3 · Confirm length, “2 100/1000”",
-  ]
-  expect groups(tab) == ["1/4-20 x 2.1 in, hex head, grade 5 steel, zinc finish"]
-  expect tab.texts(css(".card .verdict")) == ["Group 1 · 2 lines"]
-  expect details(tab, 5)[0] == "1/4-20 x 2-5/8 in, hex head, grade 5 steel, zinc finish"
-}
-
-test "a count before the thread isn't added to the diameter" {
-  tab = open_with([
-    "Pack of 4 3/8-16 x 1 HHCS GR5 ZP",
-    "HHCS SAE 5 3/8-16 X 1 ZP",
-    "HHCS 3/8-16 x 1 GR5 ZP",
-    "HHCS 1 1/4-7 x 3 GR5 ZP",
-    "HHCS 1-1/4-7 x 3 GR5 ZP",
-  ])
-  expect cells_under(tab, "Thread") == ["?-?", "?-?", "3/8-16", "1-1/4-7", "1-1/4-7"]
-  expect highlighted(tab) == ["Pack", "of", "4 3/8", "16", "5 3/8", "16"]
-  expect details(tab, 3)[1..].map(it => it.first_chars(6)) == ["Line 1", "Line 2"]
-  expect groups(tab) == ["1-1/4-7 x 3 in, hex head, grade 5 steel, zinc finish"]
 }

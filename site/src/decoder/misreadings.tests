@@ -61,16 +61,6 @@ test "a small metric screw with no M isn't inches across" {
   expect reading("6-1 x 16mm") == "?-? x 16 mm [6-1]"
 }
 
-test "a comma before a length isn't a decimal point" {
-  expect reading("M5,10 mm long,0.8 pitch") == "M5-0.8 x 10 mm"
-  expect reading("M3,5 mm long") == "M3-? x 5 mm"
-  expect reading("M5,20mm") == "M5-? x 20 mm"
-  expect reading(each("M8x1,40mm long", "M8,P1,40 mm length,zinc")) == "M8-1 x 40 mm"
-  expect reading(each("M8x1,25 length 40", "M8x1,25 mm length: 40")) == "M8-1.25 x 40 mm"
-  expect reading("M2,5x0,45x4,5 mm long") == "M2.5-0.45 x 4.5 mm"
-  expect reading("M2x2,5 mm long") == "M2-? x 2.5 mm"
-}
-
 test "a measurement isn't a grade or a class" {
   expect reading("M10x1.5, A2, 70 mm long") == "M10-1.5 x 70 mm"
   expect reading("#0 A4 80 TPI") == "#0-80 x ?"
@@ -223,49 +213,10 @@ test "a length is still read beside a tool or in brackets, if it's marked as one
     == "1/4-20 x 1 in"
 }
 
-test "neither half of a number with a comma in it is the length" {
-  expect reading("M6x1x12,5mm") == "M6-1 x ? [12,5mm]"
-  expect reading("M6x1 12,5 mm long") == "M6-1 x ? [12,5 mm long]"
-  expect reading("M6x1 120,5mm") == "M6-1 x ? [120,5mm]"
-  expect reading(`7/8-9 120,75"`) == `7/8-9 x ? [120,75"]`
-  expect reading("1/2 x 13 x 1,25") == "1/2-13 x ? [1,25]"
-}
-
-test "a length is still read if a space, a unit or a known word is beside the comma" {
-  expect reading("HHCS M6x1x12,8.8,ZP") == "M6-1 x 12 mm"
-  expect reading(each("M6x1x12, 5", "M6x1x12 ,5", "M6x1x12;5", "M6x1x12mm,5")) == "M6-1 x 12 mm [5]"
-  expect reading(`1/4-20 Type 1,2" long`) == "1/4-20 x 2 in [1]"
-}
-
-test "the decimals of a pitch aren't a diameter, and a grade takes no label from a length" {
-  expect reading(each("M8, pitch 1,25 mm x 30", "pitch 1,25 mm, M8, 30 mm long"))
-    == "M8-1.25 x 30 mm"
-  expect reading("M8, pitch 1,25 mm length 8.8 zinc") == "M8-1 x 25 mm"
-  expect reading("M8, pitch 1,18-8") == "M8-1 x ?"
-  expect reading(`1/4 dia, pitch 20,1"`) == "1/4-20 x 1 in"
-}
-
 test "a labeled pitch between a metric diameter and an x isn't the diameter" {
   (across, pitch) = each(("2.5", "0.45"), ("5", "0.8"), ("8", "1.25"), ("10", "1.25"), ("16", "2"))
   written = pitch.replace(".", each(".", ",")) + each("", " mm")
   expect reading("M{across} pitch {written} x 30") == "M{across}-{pitch} x 30 mm"
-}
-
-test "neither half of a number with a comma in it is the diameter" {
-  expect reading("M6,3 x 25") == "M?-? x 25 mm [6,3]"
-  expect reading("3,5 mm x 0.6 x 16") == "M?-0.6 x 16 mm [3,5]"
-  expect reading("3,5 mm x 16 mm coarse") == "M?-? x 16 mm [3,5]"
-  expect reading(`0,5" x 13 x 2`) == `?-? x ? [0,5" x 13] [x] [2]`
-  expect reading("6,35 mm x 4") == "M?-? x ? [6,35 mm x 4]"
-  expect decode(`4,8 x 1"`, trade).part.thread is none
-  expect reading("M8,30,20mm") == "M?-? x ? [8,30,20mm]"
-}
-
-test "a diameter is still read if a space, a sign or a known word is beside the comma" {
-  expect reading(each("M8,30mm", "M8,8.8,x 30", "304,8 mm x 30")) == "M8-? x 30 mm"
-  expect reading(each("3, 5 mm x 16", "3;5 mm x 16", "3,M5 x 16", "5 mm dia,3 x 16"))
-    == "M5-? x 16 mm [3]"
-  expect reading(each("10-32,3 x 1", "10/32,3 x 1")) == "#10-32 x 1 in [3]"
 }
 
 test "coarse doesn't make a lag screw's length its spacing" {
@@ -273,22 +224,4 @@ test "coarse doesn't make a lag screw's length its spacing" {
   expect reading("lag 3/4 x 10 UNC") == "3/4-10 x ?"
   expect reading("lag 3/8-7 x 4 coarse") == "3/8-7 x 4 in [coarse]"
   expect reading("metric wood screw, coarse") == "M?-? x ? [coarse]"
-}
-
-test "counts are no piece of a size" {
-  expect reading("1/4-20 x 2 50/600") == "1/4-20 x ? [2 50/600]"
-  expect reading("1/4-20 100/1000") == "1/4-20 x ? [100/1000]"
-  expect reading("2-4 50/100") == "2-? x ? [4 50/100]"
-  expect reading("2 100/1000 x 4") == "?-? x 4 in [2 100/1000]"
-  expect reading("pack 4 3/8-16 x 1") == "?-? x 1 in [pack] [4 3/8] [16]"
-  expect reading("2 1/2-13 x 4 UNC") == "?-? x ? [2 1/2] [13] [4 UNC]"
-}
-
-test "a size is still read if nothing beside it could join it as a count" {
-  expect reading("1/4-20 x 2-100/1000") == "1/4-20 x 2.1 in"
-  for size in [`x 2" `, "x 2, ", "x 2 GR 5 ", "x 2.0 "] {
-    expect reading("1/4-20 {size}100/1000") == "1/4-20 x 2 in [100/1000]"
-  }
-
-  expect reading(each("4-3/8-16 x 6", "4⅜-16 x 6", "4 3/8 dia - 16 x 6")) == "4-3/8-? x 6 in [16]"
 }

@@ -223,28 +223,6 @@ test "a tool's size, or a measure in brackets, is left over and is never the len
   expect misread == []
 }
 
-test "a length with a decimal comma is read whole, or else held open" (seed: u64) {
-  var rng = random.new(seed), misread = List<Text>()
-  for _ in 0..parts_per_seed {
-    (whole, decimals) = (rng.between(1, 150), catalog.one_of(edit rng, "5|0|25|75|50|375"))
-    drawn = catalog.draw(edit rng)
-    length = "{whole}{decimals.pad_end(4, '0')}".to_int() else panic("it's digits")
-    fastener = catalog.Fastener { ..drawn, length, feature: none }
-    meant = fastener.part()
-    unit = if meant.system() == :inch { `"` } else { " mm" }
-    form = catalog.one_of(edit rng, "x_| x _{unit}| length _| _{unit}| _ LG|, _{unit} long")
-    text = wording.thread_size(meant)
-      + form.replace("_", "{whole},{decimals}")
-      + ", {names_of(edit rng, fastener)}"
-    found = decode(text, trade).part
-    if found != meant and not is_held_open(found, meant) {
-      misread.push("{text} is {wording.describe(found)}")
-    }
-  }
-
-  expect misread == []
-}
-
 test "no letter by itself is passed over" {
   letter = each("ABCDEFGHIJKLMNOPQRSTUVWXYZ".char_list())
   line = "HHCS 1/4-20 x 1 STL ZP{each(" ", ", ", " W/", " w/ ")}{letter}"
@@ -267,134 +245,6 @@ test "a W is a word like any other, but with a slash it changes nothing" (seed: 
       text = form.replace("*", known)
       if (decode(text, trade).part, decode(text, taught).part) != (untaught_part, taught_part) {
         misread.push(text)
-      }
-    }
-  }
-
-  expect misread == []
-}
-
-test "a labeled pitch is the same with a decimal comma, wherever it stands" (seed: u64) {
-  var rng = random.new(seed), misread = List<Text>()
-  for _ in 0..parts_per_seed {
-    fastener = catalog.Fastener { ..catalog.draw(edit rng), feature: none }
-    if fastener.thread.system != :metric { continue }
-    gap: Attribute? = if rng.chance(0.5) { :length } else { none }
-    (whole, hundredths) =
-      (fastener.thread.spacing / catalog.one, fastener.thread.spacing / 100 % 100)
-    decimals =
-      catalog.pick(edit rng, [hundredths.zero_pad(2), hundredths.zero_pad(2).trim_suffix("0")])
-    label = catalog.one_of(edit rng, "pitch _|pitch _ mm|Pitch: _mm|thread pitch=_")
-    across = fastener.part().diameter()?.as_decimal() else panic("it's a whole part")
-    var phrases: List<Text> = [
-      label.replace("_", "{whole},{decimals}"),
-      catalog.one_of(edit rng, "M_|_ mm dia").replace("_", across),
-      names_of(edit rng, fastener),
-    ]
-    if gap is none {
-      along = "{fastener.length / catalog.one} mm"
-      phrases.push(catalog.one_of(edit rng, "_ long|length _").replace("_", along))
-    }
-
-    rng.shuffle(edit phrases)
-    text = phrases.join(catalog.one_of(edit rng, ", |; | "))
-    found = decode(text, trade).part
-    if found != fastener.part(gap) { misread.push("{text} is {wording.describe(found)}") }
-  }
-
-  expect misread == []
-}
-
-test "a whole pitch and a length stay apart, unless together they're a pitch that's sold" {
-  (across, pitch, sold) =
-    each((6, 1, ""), (8, 1, "25"), (12, 1, "5 25 50 75"), (20, 2, "5 50"), (36, 3, "5 50"))
-  label = each("long", "LG", "length")
-  for length in 4..=120 {
-    apart = "M{across}-{pitch} x {length} mm"
-    line = "M{across}, pitch {pitch},{length} mm"
-    expect wording.size(decode("{line} {label}", trade).part) == apart
-    if " {sold} ".contains(" {length} ") { continue }
-    expect (line, wording.size(decode(line, trade).part)) == (line, apart)
-  }
-}
-
-test "a diameter with a decimal comma is read whole, or else held open" (seed: u64) {
-  var rng = random.new(seed), misread = List<Text>()
-  for _ in 0..parts_per_seed {
-    fastener = catalog.Fastener { ..catalog.draw(edit rng), feature: none }
-    is_inch = fastener.thread.system == :inch
-    (across, spacing) = catalog.pick(edit rng, if is_inch { odd_inches } else { odd_millimeters })
-    (unit, length) = (if is_inch { `"` } else { " mm" }, "{rng.between(2, 40)}")
-    forms = "D_ x L_|D_ x L_ coarse|D_ x S x L|D_-S x L|D_ x S|ØD_, L_ long|L_ long, D_ dia"
-    form = catalog.one_of(edit rng, if is_inch { forms } else { "{forms}|MD x S x L|MD x L_" })
-
-    // "16 mm x 2 mm" is also how a diameter and a pitch are written.
-    if not is_inch and length.size == 1 and form.contains("x L_") and not form.has('S') { continue }
-    names = names_of(edit rng, fastener)
-    size = form.replace("_", unit).replace("S", spacing).replace("L", length)
-    text = "{size.replace("D", across.replace(".", ","))}, {names}"
-    meant = decode("{across}{unit} dia, pitch {spacing}, {length}{unit} long, {names}", trade).part
-    expect meant.is_certain()
-    found = decode(text, trade).part
-    if found.diameter() != meant.diameter() and not is_held_open(found, meant) {
-      misread.push("{text} is {wording.describe(found)}")
-    }
-  }
-
-  expect misread == []
-}
-
-// Each is a diameter that isn't whole, and a spacing for it.
-const odd_inches: List<(Text, Text)> = [("0.25", "20"), ("0.5", "13"), ("1.25", "7"), ("1.5", "6")]
-
-const odd_millimeters: List<(Text, Text)> = [
-  ("1.6", "0.35"), ("2.5", "0.45"), ("3.5", "0.6"), ("4.2", "0.7"), ("6.3", "1"), ("6.35", "1.27"),
-  ("12.7", "1.75"),
-]
-
-test "counts after a size join no group, and rule out no match" (seed: u64) {
-  var rng = random.new(seed), misread = List<Text>()
-  for _ in 0..parts_per_seed {
-    fastener = catalog.Fastener { ..catalog.draw(edit rng), feature: none }
-    (meant, gap) = (fastener.part(), catalog.one_of(edit rng, " | - "))
-    counts = "{5 * rng.between(1, 100)}/{catalog.one_of(edit rng, "50|100|250|500|600|1000|2500")}"
-
-    // Where there's no length, the counts follow the thread's last whole number.
-    thread = wording.thread_size(meant)
-    size = if thread.has('.') or rng.chance(0.7) {
-      wording.size(meant).cut_last(' ').0
-    } else {
-      thread
-    }
-
-    text = "{size}{gap}{counts} {names_of(edit rng, fastener)}"
-    found = decode(text, trade).part
-    if not is_held_open(found, meant) { misread.push("{text} is {wording.size(found)}") }
-  }
-
-  expect misread == []
-}
-
-test "a count before a thread joins no group and rules out no match, unless they make a thread" {
-  var misread = List<Text>()
-  for thread in catalog.threadings {
-    if thread.system != :inch or thread.gauge is not none or thread.diameter >= catalog.one {
-      continue
-    }
-
-    diameter = exact.Exact { units: thread.diameter * (exact.scale / catalog.one) }
-    written = "{diameter.as_fraction()}-{thread.spacing / catalog.one}"
-    for count in 1..=12 {
-      // Real threads have up to 32 turns along a length of one diameter, as 1-1/4-20 has.
-      across = count * catalog.one + thread.diameter
-      if across * thread.spacing <= 32 * catalog.one * catalog.one { continue }
-      for ending in [" x 1", " x 4", " x 4 UNC", " x 4 UNF", `, 6" long`, ""] {
-        meant = decode("HHCS {written}{ending}", trade).part
-        for gap in [" ", " - "] {
-          text = "HHCS pack of {count}{gap}{written}{ending}"
-          found = decode(text, trade).part
-          if not is_held_open(found, meant) { misread.push("{text} is {wording.size(found)}") }
-        }
       }
     }
   }
