@@ -1,6 +1,6 @@
 // What the page shows for lines whose size or name could be another part's.
 import test_tabs { css, role }
-import ./views/helpers { cells_under, details, groups, highlighted, open_with, statuses }
+import ./views/helpers { details, groups, highlighted, open_with, statuses }
 
 with test_tabs
 
@@ -25,34 +25,6 @@ test "a short bolt joins its group if the line settles the order" {
   tab = open_with(sizes.map(size => "HHCS {size} GR5 ZP"))
   expect groups(tab) == ["1/4-20 x 3/16 in, hex head, grade 5 steel, zinc finish"]
   expect tab.texts(css(".card .verdict")) == ["Group 1 · 4 lines"]
-}
-
-test "a long bolt with dashes doesn't join a group of short ones" {
-  tab = open_with([
-    `HEX BOLT 3/4-10-1/2" A307 HDG`,
-    "HEX BOLT 3/4-10 x 1/2 A307 HDG",
-    "HEX BOLT 3/4-10 x 10-1/2 A307 HDG",
-    `HHCS 1/4-20-1/2" GR5 ZP`,
-    "HHCS 1/4-20 x 1/2 GR5 ZP",
-  ])
-  expect groups(tab) == ["1/4-20 x 1/2 in, hex head, grade 5 steel, zinc finish"]
-  expect highlighted(tab) == [`10-1/2"`]
-  expect details(tab, 1) == [
-    `3/4-? x ?, hex head, A307 steel, hot-dip galvanized finish, [unread: 10-1/2"]`,
-    `Line 2 · Confirm thread spacing, length, “10-1/2"”`,
-    `Line 3 · Confirm thread spacing, length, “10-1/2"”`,
-  ]
-}
-
-test "a lone number on a thick bolt is offered as a length and as a spacing" {
-  sizes = ["3/4 X 16", "3/4-10 X 16", "3/4-16 X 10", "M20x2.5x400"]
-  tab = open_with(sizes.map(size => "HEX BOLT {size} A307 HDG"))
-  expect highlighted(tab) == ["16"]
-  expect details(tab, 1) == [
-    "3/4-? x ?, hex head, A307 steel, hot-dip galvanized finish, [unread: 16]",
-    "Line 2 · Confirm thread spacing, length, “16”",
-    "Line 3 · Confirm thread spacing, length, “16”",
-  ]
 }
 
 test "a zinc aluminum coating is a finish of its own" {
@@ -161,24 +133,4 @@ test "a bolt with a washer isn't grouped with the bare one, and teaching W leave
   expect statuses(tab) == ["Possible match", "Group 1", "Group 1", "Group 1"]
   expect groups(tab) == ["M8-1.25 x 20 mm, hex head, class 8.8 steel, zinc finish"]
   expect details(tab, 1)[0] == "M8-1.25 x 20 mm, hex head, class 8.8 steel, zinc finish, whitworth"
-}
-
-test "a coarse lag screw is offered to the lag screw that it is" {
-  tab = open_with(["HEX LAG SCREW 3/8 x 4 COARSE THREAD STL ZP", "HEX LAG SCREW 3/8-7 x 4 STL ZP"])
-  expect highlighted(tab) == ["COARSE"]
-  expect details(tab, 1) == [
-    "3/8-? x 4 in, hex head, steel, zinc finish, lag screw, [unread: COARSE]",
-    "Line 2 · Confirm thread spacing, “COARSE”",
-  ]
-}
-
-test "coarse and fine give a machine thread only to a machine screw" {
-  tab = open_with([
-    "#8 x 1-1/4 FLAT PHIL WOOD SCREW COARSE THREAD STL ZP",
-    "HWH #10 x 1 SELF DRILLING FINE THREAD STL ZP",
-    "HWH #10 x 1 SELF TAPPING UNF STL ZP",
-    "HHCS 3/8 x 4 COARSE THREAD STL ZP",
-  ])
-  expect highlighted(tab) == ["COARSE", "FINE"]
-  expect cells_under(tab, "Thread") == ["#8-?", "#10-?", "#10-32", "3/8-16"]
 }

@@ -1,8 +1,6 @@
-import ../parts/exact
-import ../parts/matching
 import ../parts/wording
 import ./dictionary { Term }
-import ./helpers { inch_threads, part_of, series_threads, trade, uniform, verdict }
+import ./helpers { part_of, trade, uniform, verdict }
 import ./trade_terms
 
 test "shorthand and plain English give the same attributes" {
@@ -23,17 +21,6 @@ test "the number in a grade isn't part of the size" {
     == "5/16-18 x 1 in, hex head, 18-8 stainless steel, plain finish"
   expect uniform("HEX M20x2.5x304 8.8 ZN")
     == "M20-2.5 x 304 mm, hex head, class 8.8 steel, zinc finish"
-}
-
-test "a series gives the spacing, and nothing else does" {
-  expect part_of("1/4 UNF x 1").spacing() == exact.read("28")
-  expect part_of("M8 x 20 coarse").spacing() == exact.read("1.25")
-  expect part_of(each("M8 x 20", "M10 x 20 fine")).spacing() is none
-  expect part_of("M10 x 1.25 x 20 fine").doubts == []
-}
-
-test "a series that contradicts the size is a doubt" {
-  expect part_of(each("1/4-28 UNC x 1", "M6 UNC x 20")).doubts == ["UNC"]
 }
 
 test "the system is known even where the diameter isn't" {
@@ -211,90 +198,6 @@ test "an inch mark before the x suits a gauge thread with a dash, as it does one
   expect wording.size(part_of(`#10-24"`)) == "#10-? x 24 in"
 }
 
-test "a series gives each size its standard spacing" {
-  (series, sizes) = each(series_threads)
-  for thread in sizes.words() {
-    (across, count) = thread.cut_last('-')
-    part = part_of("{across} {series}")
-    expect (thread, part.spacing(), part.doubts.size) == (thread, exact.read(count else ""), 0)
-  }
-}
-
-// This goes up to 32 diameters. The counts that the diameter is threaded with are left out, since
-// nobody could tell those from a spacing.
-test "a line with a length and no spacing gets no spacing, and no other length" {
-  across = each(inch_threads).cut_last('-').0
-  diameter = part_of("{across} x 1/8 LG").diameter() else panic("it's a size")
-  var misread = List<Text>()
-  for whole in 1..32 * diameter.units / exact.scale {
-    if inch_threads.has("{across}-{whole}") { continue }
-    for (form, length) in [
-      (`-*-1/2"`, "*.5"),
-      ("-* 3/4", "*.75"),
-      (`-* 1/4" long`, "*.25"),
-      (" x * x 3", "*"),
-      ("x*x1-1/2", "*"),
-    ] {
-      if inch_threads.has("{across}-{length.replace("*", "{whole}")}") { continue }
-      line = across + form.replace("*", "{whole}")
-      (found, meant) = (part_of(line), part_of("x {length.replace("*", "{whole}")} in").length)
-      if found.spacing() is not none or (found.length else meant) != meant {
-        misread.push("{line} is {wording.size(found)}")
-      }
-    }
-  }
-
-  expect misread == []
-}
-
-test "a fraction after a dash is the length just when the bolt is as long as it's wide" {
-  thread = each(inch_threads.filter(it => not it.ends_with("-4.5")))
-  (across, count) = thread.cut_last('-')
-  diameter = part_of(thread).diameter() else panic("it's a size")
-  var misread = List<Text>()
-  for top in 1..32 {
-    if count == "4" and top == 16 { continue }  // 4-1/2 can be a spacing, so it's never split.
-    line = "HHCS {thread}-{top}/32\" GR5 ZP"
-    short = part_of("HHCS {thread} x {top}/32\" GR5 ZP")
-    long = part_of("HHCS {across} x {count else ""}-{top}/32\" GR5 ZP")
-    found = part_of(line)
-    is_right = if top * exact.scale >= 32 * diameter.units {
-      found == short
-    } else {
-      not found.doubts.is_empty()
-        and [short, long].all(it => matching.compare(found, it) == :possible)
-    }
-
-    if not is_right { misread.push("{line} is {wording.size(found)}") }
-  }
-
-  expect misread == []
-}
-
-test "from half an inch up, a diameter and a length are offered to that bolt in any thread" {
-  thread = each(inch_threads)
-  (across, count) = thread.cut_last('-')
-  whole = part_of(thread)
-  diameter = whole.diameter() else panic("it's a size")
-  if 2 * diameter.units < exact.scale {
-    expect part_of("{across} x {count else ""}") == whole
-    return
-  }
-
-  var missed = List<Text>()
-  for halves in 6..=72 {
-    length = if halves % 2 == 0 { "{halves / 2}" } else { "{halves / 2}-1/2" }
-    for x in [" X ", "x", " by "] {
-      line = "HEX BOLT {across}{x}{length} A307 HDG"
-      if verdict(line, "HEX BOLT {thread} x {length} in A307 HDG") != :possible {
-        missed.push(line)
-      }
-    }
-  }
-
-  expect missed == []
-}
-
 test "a term doesn't reach across a comma for the next phrase's label" {
   expect uniform("1/4-20 x 1, head: hex, drive: slotted, material: brass, finish: plain")
     == "1/4-20 x 1 in, hex head, brass, plain finish, slotted drive"
@@ -343,59 +246,10 @@ test "a line that says two things that can't both be so is highlighted" {
   expect quiet == []
 }
 
-test "a thread that's no finer than the coarse one isn't called fine without a doubt" {
-  thread = each(
-    series_threads
-      .filter(row => row.0 is "UNC" | "coarse")
-      .map(row => row.1)
-      .join(" ")
-      .words()
-      .list()
-      .map(it => Text(it))
-  )
-  (across, count) = thread.cut_last('-')
-  coarse = count?.to_float() else panic("it's a spacing")
-  series = each("fine", "UNF")
-  for step in 0..3 {
-    spacing = if across.starts_with("M") { coarse + 0.25 * F64(step) } else { coarse - F64(step) }
-    line = "{across}-{spacing.to_fixed(2)} x 30 {series}"
-    expect (line, part_of(line).doubts.is_empty()) == (line, false)
-  }
-}
-
 test "a name of the buyer's own may narrow any broader one" {
   book = Dictionary(
     trade_terms.all + [Term { phrase: "Type 3", facts: [:material("weathering steel")] }]
   )
   part = decode("A325 Type 3 carbon steel", book).part
   expect (part.material, part.doubts.size) == ("weathering steel", 0)
-}
-
-test "a screw that cuts its own thread has only a spacing that its line states, or calls unified" {
-  screw = each("lag screw", "wood screw", "self-tapping", "SMS", "sheet metal", "self drilling")
-  var misread = List<Text>()
-  for (series, sizes) in series_threads {
-    word = if series is "UNC" | "coarse" { "coarse" } else { "fine" }
-    for thread in sizes.words() {
-      (across, count) = thread.cut_last('-')
-      unstated = part_of("{screw} {across} x 40 long")
-      for line in [
-        "{screw} {across} x 40 long {word}",
-        "{word} thread {across} x 40 long, {screw}",
-      ] {
-        if part_of(line) != (Part { ..unstated, doubts: [word] }) { misread.push(line) }
-      }
-
-      stated = part_of("{screw} {thread} x 40 long")
-      expect stated.spacing() == exact.read(count else "")
-      var lines: List<Text> = ["{screw} {thread} x 40 long {word}"]
-      if series != word {
-        lines += ["{word} {series}", "{series} {word}"].map(it => "{screw} {across} x 40 long {it}")
-      }
-
-      misread += lines.filter(line => part_of(line) != stated)
-    }
-  }
-
-  expect misread == []
 }

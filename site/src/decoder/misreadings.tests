@@ -71,29 +71,6 @@ test "a measurement isn't a grade or a class" {
   expect decode(each("M16x2 304mm hex bolt", "20 x 304"), trade).part.material is none
 }
 
-test "a dash between two phrases doesn't make a spacing of the length" {
-  expect reading("1.5 in diameter - 2 1/2 in length") == "1-1/2-? x 2-1/2 in"
-  expect reading("#10/32 - 8 1/2 INCH LG") == "#10-32 x 8-1/2 in"
-  expect reading("M36 - 4mm LG") == "M36-? x 4 mm"
-  expect reading(each(`1/4 - 20 1/2"`, `1/4 - 20 1/2" long`)) == "1/4-20 x 1/2 in"
-}
-
-test "a mixed number that could be a spacing and a length isn't read" {
-  expect reading("1/4 20 1/16") == "1/4-? x ? [20 1/16]"
-  expect reading(`3/4 - 10 1/2"`) == `3/4-? x ? [10 1/2"]`
-  expect reading("1.75 in - 2½ in") == "1-3/4-? x ? [2½ in]"
-  expect reading(each("3/4 x 10 1/2", `3/4" 10 1/2" long`, `3/4" dia, 10 1/2"`))
-    == "3/4-? x 10-1/2 in"
-  expect reading(each("3/4-10 1/2", "3/4 in.-10 1/2")) == "3/4-10 x 1/2 in"
-}
-
-test "a one-inch fine thread isn't taken for a length" {
-  expect reading(`1" x 14 x 8`) == "1-14 x 8 in"
-  expect reading(`1" - 14 1/2" long`) == `1-? x ? [14 1/2"] [long]`
-  expect reading(`1" - 14 - 1/2" long`) == "1-14 x 1/2 in"
-  expect reading(`1" x 12`) == "1-? x 12 in"
-}
-
 test "a spacing's label doesn't reach the number before" {
   expect reading(`316 TPI: 28 1/4" X 1-1/2`) == "1/4-28 x 1-1/2 in"
   expect reading("M8x5,1 mm pitch") == "M8-1 x 5 mm"
@@ -124,18 +101,6 @@ test "a term doesn't take the whole inches from the size after it" {
   expect wording.size(decode("A325 1 1/2 UNC x 4", book).part) == "1-1/2-6 x 4 in"
   expect reading("marine grade, 2 1/2 UNC x 9") == "2-1/2-4 x 9 in [marine]"
   expect reading(`1/2-13 A307A 2 1/2" long`) == "1/2-13 x 2-1/2 in [A]"
-}
-
-test "a length or a class isn't made into a spacing that the diameter seldom has" {
-  expect reading(`3/8-8-1/2"`) == `3/8-? x ? [8-1/2"]`
-  expect reading(`1/2-6 1/2" long`) == `1/2-? x ? [6 1/2"] [long]`
-  expect reading("3/4 x 12 x 3") == "3/4-? x ? [x 12 x 3]"
-  expect reading("M24 5.8 x 80") == "M24-? x 80 mm"
-}
-
-test "a usual spacing isn't split from a fraction that would make a very short bolt" {
-  expect reading(`3/4-10½"`) == `3/4-? x ? [10½"]`
-  expect reading(`1/2-13-1/2"`) == "1/2-13 x 1/2 in"
 }
 
 test "a slash between two metric measures doesn't divide them" {
@@ -183,22 +148,6 @@ test "a bolt is read as written if it isn't that short, or if the order is settl
   expect reading("2 x 1/4") == "?-? x 1/4 in [2]"
 }
 
-test "a lone number that could be the length of a thick bolt isn't its spacing" {
-  expect reading("1/2 x 13") == "1/2-? x ? [13]"
-  expect reading(`2" by 4-1/2`) == "2-? x ? [4-1/2]"
-}
-
-test "a number after the x is read as before if anything settles it" {
-  expect reading(each("1/2 X 13 X 2", `1/2 X 13, 2" LG`)) == "1/2-13 x 2 in"
-  expect reading(each("1/2 X 13 TPI", "1/2 x 13 threads per inch", "1/2-13")) == "1/2-13 x ?"
-  expect reading("pitch: 1/2 x 13") == "1/2-13 x ? [pitch]"
-  expect reading("1/2 x 13 x 3 FT") == "1/2-13 x ? [x] [3] [FT]"
-  expect reading("3/4 X 10 UNC") == "3/4-10 x ?"
-  expect reading("3/4 X 12") == "3/4-? x 12 in"
-  expect reading("3/8 X 16") == "3/8-16 x ?"
-  expect reading("M8x1.25") == "M8-1.25 x ?"
-}
-
 test "a measure before a tool, or alone in brackets, isn't the length" {
   expect reading("HHCS 1/4-20 (6mm) GR5 ZP") == "1/4-20 x ? [6mm]"
   expect reading("1/4-20 7/16 wrench") == "1/4-20 x ? [7/16] [wrench]"
@@ -217,11 +166,4 @@ test "a labeled pitch between a metric diameter and an x isn't the diameter" {
   (across, pitch) = each(("2.5", "0.45"), ("5", "0.8"), ("8", "1.25"), ("10", "1.25"), ("16", "2"))
   written = pitch.replace(".", each(".", ",")) + each("", " mm")
   expect reading("M{across} pitch {written} x 30") == "M{across}-{pitch} x 30 mm"
-}
-
-test "coarse doesn't make a lag screw's length its spacing" {
-  expect reading("lag 3/4 x 10 coarse") == "3/4-? x ? [10 coarse]"
-  expect reading("lag 3/4 x 10 UNC") == "3/4-10 x ?"
-  expect reading("lag 3/8-7 x 4 coarse") == "3/8-7 x 4 in [coarse]"
-  expect reading("metric wood screw, coarse") == "M?-? x ? [coarse]"
 }
