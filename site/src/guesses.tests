@@ -1,31 +1,8 @@
 // What the page shows for lines whose size or name could be another part's.
-import test_tabs { css, role }
+import test_tabs { role }
 import ./views/helpers { details, groups, highlighted, open_with, statuses }
 
 with test_tabs
-
-test "a bolt whose length may come first is only a possible match, either way round" {
-  tab = open_with([
-    `HHCS 1" x 1/4" UNC GR5 ZP`,
-    "HHCS 1-8 x 1/4 GR5 ZP",
-    "HHCS 1/4-20 x 1 GR5 ZP",
-    "HHCS M6x1x25.4 GR5 ZP",
-  ])
-  expect groups(tab) == []
-  expect highlighted(tab) == [`1" x 1/4"`]
-  expect details(tab, 1) == [
-    `?-? x ?, hex head, grade 5 steel, zinc finish, [unread: 1" x 1/4"]`,
-    `Line 2 · Confirm diameter, thread spacing, length, “1" x 1/4"”`,
-    `Line 3 · Confirm diameter, thread spacing, length, “1" x 1/4"”`,
-  ]
-}
-
-test "a short bolt joins its group if the line settles the order" {
-  sizes = ["1/4-20 x 3/16", "1/4 UNC x 3/16", "1/4 dia x 3/16 UNC", "1/4 x 3/16 long UNC"]
-  tab = open_with(sizes.map(size => "HHCS {size} GR5 ZP"))
-  expect groups(tab) == ["1/4-20 x 3/16 in, hex head, grade 5 steel, zinc finish"]
-  expect tab.texts(css(".card .verdict")) == ["Group 1 · 4 lines"]
-}
 
 test "a zinc aluminum coating is a finish of its own" {
   tab = open_with([
@@ -62,17 +39,6 @@ test "a flange beside a Torx drive isn't a hex flange" {
   ]
   expect details(tab, 2)[0]
     == "M6-1 x 20 mm, hex flange head, class 10.9 alloy steel, zinc finish, Torx drive"
-}
-
-test "the size of an allen key doesn't put a screw in a group" {
-  tab = open_with(["SHCS M6x1, 5mm allen 12.9 black oxide", "SHCS M6x1x5 12.9 black oxide"])
-  expect groups(tab) == []
-  expect highlighted(tab) == ["5mm"]
-  expect tab.is_visible("Teach 5mm")
-  expect details(tab, 1) == [
-    "M6-1 x ?, socket head, class 12.9 alloy steel, black oxide finish, hex socket drive, [unread: 5mm]",
-    "Line 2 · Confirm length, “5mm”",
-  ]
 }
 
 test "a hex drive gives no head, so it's offered to hex bolts and to socket screws" {

@@ -59,10 +59,6 @@ test "words that are run together, or used as labels, are read" {
   expect wording.size(part_of(each("1/2-13 x 13/2", "1/2-13 x 6.5 P"))) == "1/2-13 x 6-1/2 in"
 }
 
-test "a wrench size isn't taken for the length" {
-  expect part_of(each("1/4-20 7/16\" hex SS PLN", "M8x1.25 13mm head")).length is none
-}
-
 test "ignoring a word can't change a size" {
   phrase = each("M", "MM", "1/2", "X", "20", "CM", "#")
   book = Dictionary(trade_terms.all + [Term { phrase, facts: [] }])

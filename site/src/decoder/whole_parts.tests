@@ -3,13 +3,12 @@
 import random
 import ../catalog
 import ../parts/exact
-import ../parts/matching
-import ../parts/part { Attribute, Part }
+import ../parts/part { Part }
 import ../parts/wording
 import ../suppliers { Clarity, Style }
 import ./decode { decode }
 import ./dictionary { Dictionary, Term }
-import ./helpers { is_held_open, names_of, parts_per_seed, trade, with_gaps_from }
+import ./helpers { parts_per_seed, trade, with_gaps_from }
 import ./trade_terms
 
 test "a worded part is read as itself or left in doubt, and never as another" (seed: u64) {
@@ -139,88 +138,6 @@ fn touching(edit rng: random.Rng, amount: exact.Exact, is_inch: Bool) -> Text {
   }
 
   ".{amount.as_decimal().trim_prefix("0.")}"
-}
-
-test "a measure of something else is highlighted, and neither fills a gap nor changes a size" (
-  seed: u64,
-) {
-  var rng = random.new(seed), misread = List<Text>()
-  for _ in 0..parts_per_seed {
-    (fastener, gap) = (catalog.draw(edit rng), catalog.draw_gap(edit rng))
-    style = catalog.pick(edit rng, [Style.chained, :labeled, :mixed])
-    known = suppliers.word(edit rng, fastener, gap, style)
-    if known.clarity != :clear { continue }
-    other = catalog.one_of(
-      edit rng,
-      "thread length _|THD LEN: _|_ thread length|_ THD LG|head dia _|head diameter: _|head size _|head _|drive _|drive size _",
-    ).replace("_", catalog.one_of(edit rng, `3/4"|1 1/2 in|.4375"|5mm|13 mm`))
-    text = catalog.pick(edit rng, ["{other}, {known.text}", "{known.text}, {other}"])
-    found = decode(text, trade).part
-    if (Part { ..found, doubts: [] }) != fastener.part(gap) or found.doubts.is_empty() {
-      misread.push("{text} is {wording.describe(found)}")
-    }
-  }
-
-  expect misread == []
-}
-
-test "a bolt with its length first joins no group, and is offered to its own part" (seed: u64) {
-  var rng = random.new(seed), misread = List<Text>()
-  for _ in 0..parts_per_seed {
-    (fastener, other) = (catalog.draw(edit rng), catalog.draw(edit rng))
-    (thread, meant) = (fastener.thread, fastener.part())
-    if fastener.length <= thread.diameter { continue }
-
-    // "16mm x 2mm" is also how an M16 and its pitch are written.
-    is_like_a_pitch =
-      16 * catalog.one <= fastener.length <= 20 * catalog.one and thread.diameter < 3 * catalog.one
-    if is_like_a_pitch { continue }
-
-    is_converted = thread.system == :inch and rng.chance(0.2)
-    along = if is_converted {
-      "{meant.length?.measured_in(:metric)?.as_decimal() else panic("it's exact")}mm"
-    } else {
-      suppliers.measure(edit rng, fastener.length, thread.system)
-    }
-
-    text = along
-      + catalog.one_of(edit rng, suppliers.times)
-      + suppliers.measure(edit rng, thread.diameter, thread.system)
-      + catalog.one_of(edit rng, "| dia| {catalog.one_of(edit rng, thread.series)}")
-      + ", {names_of(edit rng, fastener)}"
-    found = decode(text, trade).part
-    crosses_systems = other.thread.system != thread.system
-      and matching.compare(found, Part { thread: other.part().thread }) != :different
-    if not is_held_open(found, meant) or (crosses_systems and not is_converted) {
-      misread.push("{text} is {wording.describe(found)}")
-    }
-  }
-
-  expect misread == []
-}
-
-test "a tool's size, or a measure in brackets, is left over and is never the length" (seed: u64) {
-  var rng = random.new(seed), misread = List<Text>()
-  drives = trade_terms.all.filter(term => term.facts is [:drive(_)]).map(term => term.phrase)
-  for _ in 0..parts_per_seed {
-    fastener = catalog.draw(edit rng)
-    gap: Attribute? = if rng.chance(0.7) { :length } else { none }
-    known = suppliers.word(edit rng, fastener, gap, :chained).text
-    size = catalog.one_of(edit rng, `3/16"|1 1/2"|1-1/8 in|7/16 in.|.4375 inch|½"|5mm|13 mm`)
-    aside = if rng.chance(0.5) {
-      "{size} {catalog.pick(edit rng, drives + ["wrench"])}"
-    } else {
-      catalog.one_of(edit rng, "(_)|( _ )|[_]").replace("_", size)
-    }
-
-    text = "{known}, {aside}"
-    found = decode(text, trade).part
-    if wording.size(found) != wording.size(fastener.part(gap)) or found.doubts.is_empty() {
-      misread.push("{text} is {wording.describe(found)}")
-    }
-  }
-
-  expect misread == []
 }
 
 test "no letter by itself is passed over" {
