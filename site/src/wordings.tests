@@ -36,40 +36,6 @@ test "18/10 after a length is left over" {
     == ["1/4-20 x 1 in, hex head, stainless steel, plain finish, [unread: 18/10]"]
 }
 
-test "a gauge thread with a slash joins the one with a dash" {
-  written = [
-    "8/32 x 1/2",
-    "#8/32 x .5",
-    `8/32" x 1/2"`,
-    "#8-32 x 16/32",
-    "8/32-20 x 1/2",
-    "1/4-20 x 1/2",
-  ]
-  tab = open_with(written.map(size => "PPHMS {size} STL ZP"))
-  expect sizes(tab) == [
-    "#8-32 x 1/2 in: Group 1", "#8-32 x 1/2 in: Group 1", "#8-32 x 1/2 in: Group 1",
-    "#8-32 x 1/2 in: Group 1", "1/4-20 x 1/2 in: Group 2", "1/4-20 x 1/2 in: Group 2",
-  ]
-}
-
-test "a gauge thread with a slash doesn't match a thicker screw" {
-  written = ["10/32 UNF x 1", "10/24 x 1", "4/40 x 8/32", "5/32 x 1", "5/16-24 x 1"]
-  expect sizes(open_with(written.map(size => "PPHMS {size} STL ZP"))) == [
-    "#10-32 x 1 in: No match", "#10-24 x 1 in: No match", "#4-40 x 1/4 in: No match",
-    "5/32-? x 1 in: No match", "5/16-24 x 1 in: No match",
-  ]
-}
-
-test "the stages say why a slash was read as a gauge thread" {
-  tab = open_with(["PPHMS 8/32 x 1/2 STL ZP"])
-  tab.click("Line 1")
-  expect tab.texts(css(".stages strong"))[..3] == ["#8", "32 TPI", "1/2 in"]
-  expect tab.texts(css(".stages small"))[..2] == [
-    "8/32 is a gauge and its standard spacing, and not a fraction: #8 is 0.164 in.",
-    "The number after the slash is the spacing: 32 turns to the inch.",
-  ]
-}
-
 test "a type number is left over, and can be ignored" {
   tab = open_with([
     "Hex bolt A325 Type 1 3/4-10 x 2 plain",

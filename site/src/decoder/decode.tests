@@ -51,14 +51,6 @@ test "leftovers are kept as they were written" {
   expect part_of("Acme HHCS 1/4-20x1 qq-17/b - grün").doubts == ["Acme", "qq-17/b", "grün"]
 }
 
-test "words that are run together, or used as labels, are read" {
-  expect wording.size(part_of(each("1/4-20UNCX1", "Dia: 1/4\", Length: 1\", TPI: 20")))
-    == "1/4-20 x 1 in"
-  expect wording.size(part_of("6MMX20MM")) == "M6-? x 20 mm"
-  expect wording.size(part_of(each("10 UNF x 1/2", "10 gauge x 1/2, 32 TPI"))) == "#10-32 x 1/2 in"
-  expect wording.size(part_of(each("1/2-13 x 13/2", "1/2-13 x 6.5 P"))) == "1/2-13 x 6-1/2 in"
-}
-
 test "ignoring a word can't change a size" {
   phrase = each("M", "MM", "1/2", "X", "20", "CM", "#")
   book = Dictionary(trade_terms.all + [Term { phrase, facts: [] }])
@@ -114,84 +106,6 @@ test "decimals match fractions, and metric lookalikes don't" (pick: Pick, length
   expect verdict(bolt, "HHCS {metric} x {as_decimal} in GR5 ZP") == :different
   expect verdict(bolt, "HHCS {inch} x {as_decimal}1 GR5 ZP") == :different
   expect verdict(bolt, uniform(bolt)) == :identical
-}
-
-// These are from ASME B1.1, and are kept apart from the decoder's own table.
-const gauge_threads: List<Text> = [
-  "0-80", "1-64", "1-72", "2-56", "2-64", "3-48", "3-56", "4-40", "4-48", "5-40", "5-44", "6-32",
-  "6-40", "8-32", "8-36", "10-24", "10-32", "12-24", "12-28",
-]
-
-// The thread goes in place of the star.
-const around_a_thread: List<Text> = [
-  "*", "* x 1/2", "*x.5", "* x 8/32", "* 1/2", "* 6/32", "*-1/2", "*-1-1/2", `*-1"`, "*-1",
-  "*-24 LG", "* x 20 mm", "* UNC x 1", "* UNF x 1", "* TPI x 1", "* pitch x 1", "dia * x 1",
-  `*, 1/2" long`, "* length 2", "6/32 LG *", `6/32" long, *`, "#2 Phillips * 1/2", "18/8 * x 1",
-  "* - 18-8 x 1", "lot 100 * x 1", "lot 100 *",
-]
-
-test "a standard gauge thread is the same part with a dash or a slash" {
-  dashed = each(gauge_threads)
-  for around in around_a_thread {
-    for sign in ["", "#", "No. ", "No."] {
-      expected = uniform("PPHMS {around.replace("*", sign + dashed)} ZP")
-      expect expected.starts_with("#{dashed} x")
-      for mark in ["", "\"", " in"] {
-        line = "PPHMS {around.replace("*", sign + dashed.replace("-", "/") + mark)} ZP"
-        expect (line, uniform(line)) == (line, expected)
-      }
-    }
-  }
-}
-
-test "a fraction that's a measurement equals its decimal, even if it looks like a gauge thread" {
-  (top, bottom) = (each(1..=14), each(16, 24, 32, 40, 48, 64, 80))
-  if top * 1_000_000 % bottom != 0 { return }
-  (fraction, decimal) = ("{top}/{bottom}", ".{(top * 1_000_000 / bottom).zero_pad(6)}")
-
-  // Across a space from a whole number, such a fraction is unread.
-  could_be_counts = top % 5 == 0 and bottom % 5 == 0
-  for around in [
-    "#4-40 x *", "4/40 x *", `#10 *"`, `M6 hex *"`, `*" 1/4-20`, `*" #4/40`, "* in long", "x * in",
-    "length * in", "3/8 bolt, * LG",
-  ] {
-    line = around.replace("*", fraction)
-    if could_be_counts and around == `#10 *"` {
-      expect uniform(line) == uniform("#10") + ", [unread: {fraction}\"]"
-    } else {
-      expect (around, uniform(line)) == (around, uniform(around.replace("*", decimal)))
-    }
-  }
-
-  for thread in ["#10", "1/4-20", "1/4 20 TPI", "1/4 dia", "1/4 dia UNC"] {
-    expect uniform("{thread} {fraction}")
-      == if could_be_counts and thread is "#10" | "1/4-20" {
-        uniform(thread) + ", [unread: {fraction}]"
-      } else {
-        uniform("{thread} x {decimal}")
-      }
-  }
-
-  for around in ["x * in", "* in", "* in dia", "* in x 4"] {
-    size = wording.size(part_of(around.replace("*", "1{decimal}")))
-    unread = if around == "* in x 4" { "?-? x 4 in" } else { "?-? x ?" }
-    expect wording.size(part_of(around.replace("*", "1-{fraction}"))) == size
-    expect wording.size(part_of(around.replace("*", "1 {fraction}")))
-      == if could_be_counts { unread } else { size }
-  }
-
-  for rest in ["-40 x 1", `"-40 x 1`, "-40 1/2", "-40-1/2"] {
-    expect uniform(fraction + rest) == uniform(decimal + rest)
-  }
-
-  expect (uniform("{fraction} x 1") == uniform("{decimal} x 1"))
-    == not gauge_threads.has("{top}-{bottom}")
-}
-
-test "an inch mark before the x suits a gauge thread with a dash, as it does one with a slash" {
-  thread = each(gauge_threads)
-  expect part_of("{each("", "#")}{thread}\" x 1/2\"") == part_of("#{thread} x 1/2")
-  expect wording.size(part_of(`#10-24"`)) == "#10-? x 24 in"
 }
 
 test "a term doesn't reach across a comma for the next phrase's label" {

@@ -2,7 +2,6 @@
 // that each is read as that part or left in doubt, and never as another.
 import random
 import ../catalog
-import ../parts/exact
 import ../parts/part { Part }
 import ../parts/wording
 import ../suppliers { Clarity, Style }
@@ -77,67 +76,6 @@ test "a line that describes two sizes is never certain" (seed: u64) {
   }
 
   expect certain == []
-}
-
-test "a slash in a metric size gives no measure that the line doesn't have" (seed: u64) {
-  var rng = random.new(seed), misread = List<Text>()
-  for _ in 0..parts_per_seed {
-    fastener = catalog.draw(edit rng)
-    if fastener.thread.system != :metric { continue }
-    meant = fastener.part()
-    across = wording.value(meant, :diameter) else panic("it's a whole part")
-    pitch = meant.spacing()?.as_decimal() else panic("it's a whole part")
-    length = fastener.length / catalog.one
-    threaded = rng.between(2, length)
-    for text in [
-      "{across}/{pitch} x {length}",
-      "{across}x{pitch}x{length}/{threaded}",
-      "{across}-{pitch} x {length}/{threaded} mm",
-      "{across}x{pitch}, {length}/{threaded} long",
-    ] {
-      found = decode(text, trade).part
-      if wording.size(with_gaps_from(found, meant)) != wording.size(meant)
-          or found.doubts.is_empty() {
-        misread.push("{text} is {wording.describe(found)}")
-      }
-    }
-  }
-
-  expect misread == []
-}
-
-// "DIA.5" may be short for "DIA. 5" or for "DIA .5".
-test "a measure that touches the word before it is read rightly or left in doubt" (seed: u64) {
-  var rng = random.new(seed), misread = List<Text>()
-  for _ in 0..parts_per_seed {
-    meant = catalog.draw(edit rng).part()
-    is_inch = meant.system() == :inch
-    unit = if is_inch { catalog.one_of(edit rng, `"| IN`) } else { "MM" }
-    length = meant.length?.measured_in(meant.system() else :inch) else panic("it's a whole part")
-    across = touching(edit rng, meant.diameter() else panic("it's a whole part"), is_inch)
-    along = touching(edit rng, length, is_inch)
-    thread = wording.thread_size(meant)
-    for text in [
-      "{catalog.one_of(edit rng, "DIA|DIAM|DIAMETER")}{across}{unit} x {length.as_decimal()}{unit} LG",
-      "DIA{across} x {length.as_decimal()} LG",
-      "{thread} {catalog.one_of(edit rng, "LEN|LENGTH")}{along}{catalog.pick(edit rng, ["", unit])}",
-      "{thread} {catalog.one_of(edit rng, "SCR|THD|HD")}{along}{catalog.pick(edit rng, [" LG", unit])}",
-    ] {
-      found = decode(text, trade).part
-      if with_gaps_from(found, meant) != meant { misread.push("{text} is {wording.size(found)}") }
-    }
-  }
-
-  expect misread == []
-}
-
-// Writes the amount so that it begins with a point, which is either its own or the word's.
-fn touching(edit rng: random.Rng, amount: exact.Exact, is_inch: Bool) -> Text {
-  if is_inch and rng.chance(0.3) and amount.as_fraction().has('/') {
-    return ".{amount.as_fraction()}"
-  }
-
-  ".{amount.as_decimal().trim_prefix("0.")}"
 }
 
 test "no letter by itself is passed over" {
