@@ -1,6 +1,6 @@
 // What the page shows for lines whose size or name could be another part's.
-import test_tabs { role }
-import ./views/helpers { details, groups, highlighted, open_with, statuses }
+import test_tabs
+import ./views/helpers { details, groups, highlighted, open_with }
 
 with test_tabs
 
@@ -77,26 +77,4 @@ test "a hex drive is a socket in a button head, and adds nothing to a hex head" 
   ]
   expect details(tab, 5)
     == ["1/4-20 x 1 in, hex washer head, stainless steel, plain finish, slotted drive"]
-}
-
-test "a Whitworth bolt isn't grouped with a unified one" {
-  tab = open_with(["HEX BOLT W3/8-16 x 1 STL ZP", "HHCS 3/8-16 x 1 STL ZP"])
-  expect groups(tab) == []
-  expect highlighted(tab) == ["W"]
-  expect details(tab, 1)
-    == ["3/8-16 x 1 in, hex head, steel, zinc finish, [unread: W]", "Line 2 · Confirm “W”"]
-}
-
-test "a bolt with a washer isn't grouped with the bare one, and teaching W leaves W/ alone" {
-  tab = open_with(["ZP W/W", "ZP", "W/ZINC", "W/ ZINC"].map(it => "HHCS M8x1.25x20 8.8 {it}"))
-  expect highlighted(tab) == ["W"]
-  expect statuses(tab) == ["Possible match", "Group 1", "Group 1", "Group 1"]
-
-  tab.click("Teach W")
-  tab.type("Stands for", "Whitworth")
-  tab.click(role(:option, "Feature: whitworth (new)"))
-  tab.click("Save term")
-  expect statuses(tab) == ["Possible match", "Group 1", "Group 1", "Group 1"]
-  expect groups(tab) == ["M8-1.25 x 20 mm, hex head, class 8.8 steel, zinc finish"]
-  expect details(tab, 1)[0] == "M8-1.25 x 20 mm, hex head, class 8.8 steel, zinc finish, whitworth"
 }

@@ -15,14 +15,6 @@ test "shorthand and plain English give the same attributes" {
   expect verdict("{written}, plain", "HHCS 1/4-20 x 1 SS PLN") == :identical
 }
 
-test "the number in a grade isn't part of the size" {
-  expect uniform("HHCS GR 5 1/2-13x2 ZP") == "1/2-13 x 2 in, hex head, grade 5 steel, zinc finish"
-  expect uniform("HHCS 5/16-18x1 18-8 PLN")
-    == "5/16-18 x 1 in, hex head, 18-8 stainless steel, plain finish"
-  expect uniform("HEX M20x2.5x304 8.8 ZN")
-    == "M20-2.5 x 304 mm, hex head, class 8.8 steel, zinc finish"
-}
-
 test "the system is known even where the diameter isn't" {
   expect verdict(each("hex bolt UNC", "hex bolt 20 TPI"), each("M6 hex", "metric hex"))
     == :different

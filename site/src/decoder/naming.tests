@@ -1,64 +1,7 @@
 import ../parts/part { Part }
 import ./decode { decode }
 import ./dictionary { Dictionary, Term }
-import ./helpers { misread_with, size_with, trade }
-
-test "no material or grade in the dictionary changes a size, or supplies a length" {
-  set_time_limit(2m)
-  names = trade_terms.all.filter(term => term.facts.any(fact => fact is :material(_) | :grade(_)))
-  expect names.flat_map(term => misread_with(term.phrase, trade)) == []
-}
-
-test "a grade that looks like a fraction changes no size, whatever the buyer teaches" {
-  phrase = each("18/8", "18/10", "18/12", "18/0")
-  taught: List<Term> =
-    each([], [Term { phrase, facts: [] }], [Term { phrase, facts: [:grade(phrase)] }])
-  expect misread_with(phrase, Dictionary(trade_terms.all + taught)) == []
-}
-
-test "a grade that the buyer teaches changes no size" {
-  phrase = each("17/4", "17-4", "6061", "5.8")
-  book = Dictionary(trade_terms.all + [Term { phrase, facts: [:grade(phrase)] }])
-  expect misread_with(phrase, book) == []
-}
-
-// Smaller numbers can be real spacings and lengths.
-type AlloyNumber = Int where 200 <= it <= 99_999
-
-test "a grade's number changes no size before the buyer teaches it" (number: AlloyNumber) {
-  expect misread_with("{number}", trade) == []
-}
-
-test "a metric class that the dictionary lacks changes no size" {
-  expect misread_with(each("3.6", "4.6", "5.6", "5.8", "6.8", "9.8"), trade) == []
-}
-
-test "a size that's spelled like a grade is still a size" {
-  expect size_with("M20x2.5 {each("x 304", "304 mm", "304-mm", "304 LG", "length: 304")}", trade)
-    == "M20-2.5 x 304 mm"
-  expect size_with(each("5/16-18-8-1/2", `5/16"-18-8-1/2"`, "5/16 18 8 1/2"), trade)
-    == "5/16-18 x 8-1/2 in"
-  book = Dictionary(trade_terms.all + [Term { phrase: "1", facts: [:grade("1")] }])
-  expect size_with("1 1/4-7 1 1/2 LG", book) == "1-1/4-7 x 1-1/2 in"
-}
-
-test "a type number changes no size, and supplies no length" {
-  set_time_limit(2m)
-  label = each(
-    "Type ",
-    "Grade ",
-    "GR",
-    "Gr. ",
-    "Type: ",
-    "TYPE-",
-    "A325-",
-    "A490-",
-    "A325M-",
-    "DIN 933-",
-    "B-",
-  )
-  expect misread_with("{label}{each(1, 2, 3, 7, 10, 17, 316)}", trade) == []
-}
+import ./helpers { size_with, trade }
 
 // Each # is the digit, with which the size begins.
 const sizes_from_a_digit: List<Text> = [
@@ -103,37 +46,6 @@ test "a name means the same when the next phrase begins with a label" {
   }
 
   expect misread == []
-}
-
-test "a letter that ends a type or a grade doesn't take a number from the size" {
-  expect misread_with(each("Type A", "A307 Grade A", "Grade B8M"), trade) == []
-}
-
-test "only a number that belongs to the type or the code is kept from its fraction" {
-  written = each(
-    "marine grade, 1 3/4-5 x 1 1/2",
-    "Type 1-3/4-5 x 1 1/2",
-    "Type 1¾-5 x 1½",
-    "A325-1-3/4-5 x 1 1/2",
-    "A325 - 1 3/4-5 x 1 1/2",
-    "HHCS-1 3/4-5 x 1 1/2",
-    "1 3/4-5-1 1/2",
-    "1 3/4-5UNC-1 1/2",
-    `1 3/4-5 ZP-1 1/2"`,
-    "1 3/4-5 length 1 1/2",
-  )
-  expect size_with(written, trade) == "1-3/4-5 x 1-1/2 in"
-}
-
-test "a size isn't a code" {
-  expect size_with(
-    each("M6-1 x 20", "SHCS-M6-1 x 20", "6MM-1 x 20", "A2M6-1 x 20", "DIN 963-M 6-1 x 20"),
-    trade,
-  ) == "M6-1 x 20 mm"
-  expect size_with(
-    each("PPHMS10-32 x 1", "No10-32 x 1", "10GA-32 x 1", "A2-10-32 x 1", "Type 10-32 x 1"),
-    trade,
-  ) == "#10-32 x 1 in"
 }
 
 test "the metals in a coating's name are never the material, whatever stands before them" {

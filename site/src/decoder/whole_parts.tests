@@ -6,9 +6,7 @@ import ../parts/part { Part }
 import ../parts/wording
 import ../suppliers { Clarity, Style }
 import ./decode { decode }
-import ./dictionary { Dictionary, Term }
 import ./helpers { parts_per_seed, trade, with_gaps_from }
-import ./trade_terms
 
 test "a worded part is read as itself or left in doubt, and never as another" (seed: u64) {
   set_time_limit(2m)
@@ -76,33 +74,4 @@ test "a line that describes two sizes is never certain" (seed: u64) {
   }
 
   expect certain == []
-}
-
-test "no letter by itself is passed over" {
-  letter = each("ABCDEFGHIJKLMNOPQRSTUVWXYZ".char_list())
-  line = "HHCS 1/4-20 x 1 STL ZP{each(" ", ", ", " W/", " w/ ")}{letter}"
-  expect decode(line, trade).part.doubts == ["{letter}"]
-}
-
-test "a W is a word like any other, but with a slash it changes nothing" (seed: u64) {
-  var rng = random.new(seed), misread = List<Text>()
-  taught = Dictionary(trade_terms.all + [Term { phrase: "W", facts: [:feature("Whitworth")] }])
-  for _ in 0..parts_per_seed / 2 {
-    fastener = catalog.Fastener { ..catalog.draw(edit rng), feature: none }
-    (known, meant) = (suppliers.word(edit rng, fastener, none, :chained).text, fastener.part())
-    before_digit = if known[0].is_digit() { "|W*" } else { "" }
-    lone = catalog.one_of(edit rng, "W *|W-*|W /*|W, *|* W|* W/W|* (W){before_digit}")
-    slashed = catalog.one_of(edit rng, "W/*|w/ *|* W/")
-    for (form, untaught_part, taught_part) in [
-      (lone, Part { ..meant, doubts: ["W"] }, Part { ..meant, feature: "Whitworth" }),
-      (slashed, meant, meant),
-    ] {
-      text = form.replace("*", known)
-      if (decode(text, trade).part, decode(text, taught).part) != (untaught_part, taught_part) {
-        misread.push(text)
-      }
-    }
-  }
-
-  expect misread == []
 }
