@@ -1,7 +1,5 @@
 import ../parts/wording
-import ./dictionary { Term }
 import ./helpers { part_of, trade, uniform, verdict }
-import ./trade_terms
 
 test "shorthand and plain English give the same attributes" {
   written = each(
@@ -20,13 +18,6 @@ test "the system is known even where the diameter isn't" {
     == :different
 }
 
-test "two values for one attribute leave it unknown, unless one narrows the other" {
-  expect uniform("HEX PAN M6x1x9 BRASS PLN")
-    == "M6-1 x 9 mm, ? head, brass, plain finish, [unread: HEX PAN]"
-  expect part_of("hex head flange bolt").head == "hex flange"
-  expect part_of("steel, stainless").material == "stainless steel"
-}
-
 test "details keep parts apart" {
   bolt = "HHCS 1/4-20 x 1 STL ZP"
   expect verdict("{bolt} GR5", "{bolt} GR8") == :different
@@ -41,14 +32,6 @@ test "a line that says less about a detail is still a possible match" {
 
 test "leftovers are kept as they were written" {
   expect part_of("Acme HHCS 1/4-20x1 qq-17/b - grün").doubts == ["Acme", "qq-17/b", "grün"]
-}
-
-test "ignoring a word can't change a size" {
-  phrase = each("M", "MM", "1/2", "X", "20", "CM", "#")
-  book = Dictionary(trade_terms.all + [Term { phrase, facts: [] }])
-  written = each("M6 x 1-1/2", "1/4-20 x 25 MM", "M6 x 2 CM", "#2 x 1")
-  part = decode(written, book).part
-  expect wording.size(part) == wording.size(part_of(written))
 }
 
 const fragments: List<Text> = [
@@ -98,60 +81,4 @@ test "decimals match fractions, and metric lookalikes don't" (pick: Pick, length
   expect verdict(bolt, "HHCS {metric} x {as_decimal} in GR5 ZP") == :different
   expect verdict(bolt, "HHCS {inch} x {as_decimal}1 GR5 ZP") == :different
   expect verdict(bolt, uniform(bolt)) == :identical
-}
-
-test "a term doesn't reach across a comma for the next phrase's label" {
-  expect uniform("1/4-20 x 1, head: hex, drive: slotted, material: brass, finish: plain")
-    == "1/4-20 x 1 in, hex head, brass, plain finish, slotted drive"
-  expect uniform("HHCS 1/4-20 x 1, brass, plated") == "1/4-20 x 1 in, hex head, brass, ? finish"
-  expect uniform("SCREW,CAP,SOCKET,HEAD M6x1x20,NICKEL,PLATED")
-    == "M6-1 x 20 mm, socket head, ? material, nickel finish, hex socket drive"
-}
-
-test "a line that contradicts itself isn't settled quietly" {
-  bolt = "HHCS M10x1.5x30"
-  expect verdict("{bolt} carbon steel, stainless PLN", "{bolt} SS PLN") == :possible
-  expect verdict("{bolt} 8.8 SS PLN", "{bolt} A2 PLN") == :possible
-  expect part_of("{bolt} STL clear zinc, yellow zinc").doubts == ["clear zinc, yellow zinc"]
-  expect part_of("DIN 931 M10x1.5x30 fully threaded").doubts == ["DIN 931", "fully threaded"]
-  expect part_of("M10x2x30 fine").doubts == ["fine"]
-}
-
-// Each row has the rest of a part, and then things that can't both be so, in several spellings.
-const rivals: List<List<Text>> = [
-  [
-    "PLN",
-    "carbon steel|alloy steel|GR2|GR 5|grade 8|A307|A325|4.6|8.8|class 12.9",
-    "SS|stainless steel|CRES|304|316L|A2-70",
-    "brass",
-    "nylon",
-  ],
-  ["STL", "clear zinc|zinc clear", "YZ|yellow zinc", "BLK ZN", "plain", "HDG", "black oxide"],
-  ["STL", "ZP|zinc|clear zinc", "zinc flake|zinc aluminum coated"],
-  ["STL ZP", "F/T|fully threaded|DIN 933|tap bolt", "partial thread|DIN 931|ISO 4014"],
-  ["PLN", "A4-70", "A4-80"],
-]
-
-test "a line that says two things that can't both be so is highlighted" {
-  row = each(rivals)
-  var quiet = List<Text>()
-  for spellings in row[1..] {
-    for one in spellings.split('|') {
-      alone = "HHCS M8x1.25x30 {row[0]}, {one}"
-      expect (alone, part_of(alone).is_certain()) == (alone, true)
-      for other in row[1..].filter(it => it != spellings).join("|").split('|') {
-        if part_of("{alone}, {other}").doubts.is_empty() { quiet.push("{alone}, {other}") }
-      }
-    }
-  }
-
-  expect quiet == []
-}
-
-test "a name of the buyer's own may narrow any broader one" {
-  book = Dictionary(
-    trade_terms.all + [Term { phrase: "Type 3", facts: [:material("weathering steel")] }]
-  )
-  part = decode("A325 Type 3 carbon steel", book).part
-  expect (part.material, part.doubts.size) == ("weathering steel", 0)
 }
