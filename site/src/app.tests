@@ -2,9 +2,35 @@ import csv
 import test_tabs { css, open_tab }
 import ./parts/part { System }
 import ./rules/rule { Rule }
-import ./views/helpers { counts, listed_rules, open_with, open_with_rules }
+import ./views/helpers { counts, groups, listed_rules, open_with, open_with_rules, statuses }
 
 with test_tabs
+
+test "the example in README.md gives what it shows there" {
+  tab = open_tab("/")
+  tab.click("Paste lines")
+  text = """
+    Supplier,Description,Qty
+    Acme,HHCS 1/4-20 x 1 SS PLN,100
+    Best,Stainless hex bolt .250-20 x 1.00 plain,250
+    Cole,HHCS 1/4-20 x 1 SS,40
+    Acme,SHCS M6x1x20 A2 PLN,500
+    Best,DIN 912 M6 x 20 coarse 304 plain,1200
+    Cole,HHCS M6x1x25.4 SS PLN,75
+    """
+  tab.paste("Descriptions", text)
+  tab.click("Add 6 lines")
+  expect statuses(tab) == ["Group 2", "Group 2", "Possible match", "Group 1", "Group 1", "No match"]
+  expect groups(tab) == [
+    "M6-1 x 20 mm, socket head, 18-8 stainless steel, plain finish, hex socket drive",
+    "1/4-20 x 1 in, hex head, stainless steel, plain finish",
+  ]
+  expect tab.texts(css(".card header .verdict")) == ["Group 1 · 2 lines", "Group 2 · 2 lines"]
+  expect tab.texts(css(".total")) == ["1,700 pcs combined", "350 pcs combined"]
+  expect tab.texts(css(".card summary")) == ["1 possible match, not counted"]
+  tab.click("Possible matches")
+  expect tab.texts(css(".card header .verdict")) == ["Unknown: finish"]
+}
 
 // Each of 2,000 sizes has two lines that are the same part, a possible match for them, and two
 // lines that match nothing. The last kind are the slowest to rule out.
