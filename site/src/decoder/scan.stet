@@ -112,4 +112,7 @@ pub fn Scan.gap_before(self, at: Int) -> Str {
   @description[(@tokens.get(at - 1)?.end else 0)..(@tokens.get(at)?.start else @description.size)]
 }
 
-pub fn Scan.sign(self, at: Int) -> Sign? { words.sign_for((try @leftover(at)).text) }
+pub fn Scan.sign(self, at: Int) -> Sign? {
+  token = try @leftover(at)
+  if token.kind == :number { none } else { words.sign_for(token.text) }
+}

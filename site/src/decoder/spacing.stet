@@ -210,8 +210,8 @@ fn suits(thread: Thread, figure: Figure) -> Bool {
   is_well_formed and threads.is_believable(thread.system, diameter, figure.amount)
 }
 
-// This is for a line with no series. From half an inch up, bolts are as many inches
-// long as they have turns to the inch, so the 16 in "3/4 x 16" could be either.
+// This is for a line with no series. From half an inch up, bolts are as many inches long as they
+// have turns to the inch, so the 16 in "3/4 x 16" could be either.
 pub fn doubt_lone_number(line: Scan) -> Doubt? {
   diameter = try line.part.diameter()
   if line.part.has(:length) { return none }
